@@ -1,11 +1,17 @@
 // Who is calling, and which rows they may reach. A statement takes each table from one of these
 // functions, and the library adds the owner's condition, so a handler can't forget it.
 
+import error
+import json { Json }
 import keys
 import sql { Row }
 import server/auth
-import server/http { Staff }
-import server/tables
+import server/db { Tx }
+import server/http { SignedIn, Staff }
+import server/owned
+import server/row_ids
+import server/tables { Admits, OfTenant }
+import server/verbs
 
 // ## Accounts
 
@@ -41,4 +47,82 @@ pub fn sign_in(request: http.SignInRequest, admin_token: keys.Key) -> auth.SignI
 // Every account but the admin's own.
 pub fn accounts(admin: Staff<Text>) -> sql.Writable<Accounts, sql.Everyone> {
   Accounts.whole().for_staff(admin).where("id <> {admin_id}")
+}
+
+// ## Farms and their members
+
+pub type Farm {}
+pub Farm is auth.TenantKind { name = "farm" }
+
+pub type Farms {}
+
+Farms is tables.OfTenant {
+  Tenant = Farm
+  name = "farm"
+  tenant_column = "id"
+}
+
+pub Farms is row_ids.Table {
+  Key = Int
+  fn column() -> row_ids.Column { Farms.whole().ids_in("id") }
+}
+
+// What someone does on one farm. The admin is a member of every farm.
+pub type Role = admin | farmer | adjuster | reviewer
+pub Role is Json, Row
+
+pub type Members {}
+pub data Membership is Row { role: Role }
+
+Members is tables.OfTenant {
+  Tenant = Farm
+  name = "membership"
+  tenant_column = "farm_id"
+}
+
+Members is tables.Admits {
+  Row = Membership
+  member_column = "account_id"
+}
+
+// Returns the new farm's row.
+pub fn add_farm(_: Staff<Text>, edit tx: Tx, name: Str) -> sql.Rows<Farms> {
+  farm = Farms.add_tenant(edit tx, "name = {name}")
+  tx.execute(
+    "insert into {Members.writable(farm)} (account_id, role) values ({admin_id}, {Role.admin})"
+  )
+  Farms.readable(farm)
+}
+
+pub fn farms_of(caller: SignedIn<Text>) -> sql.Rows<Farms> {
+  Farms.readable_in(Members.tenants_of(caller.owner()))
+}
+
+// Someone who is assigned to the farm in the path. Anyone else gets 404.
+pub check Member { farm: owned.TenantOf<Farm>, role: Role }
+
+pub data OnFarm { farm: Int }
+
+pub Member is verbs.Caller<Text> {
+  checks = ["member"]
+
+  fn admit(take by: SignedIn<Text>, given: OnFarm, edit tx: Tx) -> Member {
+    (farm, membership) = Members.admit_in(edit tx, by.owner(), "{given.farm}")
+    Member { farm, role: membership.role }
+  }
+}
+
+fn Member.require_role(self, role: Role) {
+  if @role != role {
+    fail error.forbidden("your role on this farm doesn't allow that")
+  }
+}
+
+pub fn Member.members(self) -> sql.Rows<Members> { Members.readable(@farm) }
+
+// For the admin to change `account`'s membership.
+pub fn Member.editable_members(self, account: Int) -> sql.Writable<Members> {
+  @require_role(:admin)
+  if account == admin_id { fail error.conflict("the admin stays on every farm") }
+  Members.writable(@farm)
 }

@@ -1,6 +1,7 @@
 // The admin adds accounts, and hands out their tokens.
 import json { Json }
 import sql { Row }
+import server/auth
 import server/db { Tx }
 import server/http { Created, Staff }
 import server/row
@@ -8,7 +9,12 @@ import server/verbs { Verbs }
 import ./access
 import ./names { Name }
 
-pub fn add_routes(edit router: http.Router<Text>) { router.change("POST /accounts", add_account) }
+pub fn add_routes(edit router: http.Router<Text>) {
+  router.change("POST /accounts", add_account)
+
+  // A token is never stored, so a retry can't be sent the same one. It gets a new one.
+  router.change("POST /accounts/:id/token", replace_token, key: :ignored)
+}
 
 data NewAccount is Json { name: Name }
 data Added is Json, Row { id: Int }
@@ -21,4 +27,11 @@ fn add_account(admin: Staff<Text>, edit tx: Tx, new: NewAccount) -> Created<Adde
       )
     )
   )
+}
+
+// The account's last token stops working.
+fn replace_token(admin: Staff<Text>, edit tx: Tx, id: Int) -> http.Response {
+  token = auth.new_token()
+  tx.must_change("update {access.accounts(admin)} set token_hash = {token.hash} where id = {id}")
+  http.json_with_token(201, "token", token)
 }

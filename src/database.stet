@@ -20,5 +20,17 @@ pub Migrations is db.Schema {
         insert into account (name) values ('admin')
         """,
     ),
+    db.step(
+      "create_farm",
+      """
+        create table farm (id bigserial primary key, name text not null);
+        create table membership (
+          farm_id bigint not null references farm,
+          account_id bigint not null references account,
+          role text not null,
+          primary key (farm_id, account_id));
+        create index membership_by_account on membership (account_id, farm_id)
+        """,
+    ),
   ]
 }
