@@ -1,0 +1,128 @@
+// A span is one bin's account of one crop, from one measurement to the next. New grain is whatever
+// the closing measurement finds beyond what the account explains. The next span opens with that
+// measurement, so nothing that later happens to the same grain can count it again.
+//
+// Every weight here is in standard kilograms.
+import json { Json }
+
+// Grain from one or more fields, which may not have been weighed.
+pub data Load { record: Int, fields: List<Int>, kg: Size? }
+
+// How a span's opening stock is known.
+pub type Basis =
+  | assumed_empty  // Nothing was ever recorded in this bin.
+  | measured       // An adjuster measured it, or gave its carryover.
+  | books          // It's what last year's records left in the bin.
+  | unknown        // The bin held old grain, and nothing says how much.
+
+pub Basis is Json
+
+pub type Use = sale | feeding | transfer
+
+pub type Span {
+  pub readonly bin: Int,
+  pub readonly basis: Basis,
+  pub readonly opened_by: Int? = none,  // the record of the opening measurement
+  pub readonly opening_kg: Size = 0,
+
+  // Grain that turned up beyond the account, before this year's harvest began and after.
+  pub readonly undeclared_kg: Size = 0,
+  pub readonly unexplained_kg: Size = 0,
+
+  pub readonly moved_in_kg: Size = 0,
+  pub readonly moved_out_kg: Size = 0,
+  pub readonly sold_kg: Size = 0,
+  pub readonly fed_kg: Size = 0,
+  pub readonly closing_kg: Size? = none,
+
+  // Whether an amount came or went that only a measurement can tell.
+  pub readonly is_uncounted: Bool = false,
+  pub readonly loads: List<Load> = [],
+  pub readonly records: List<Int> = [],
+}
+  // A bin never gives more than it had, unless some of what it had hasn't been counted yet.
+  claim @is_uncounted or (@stock_kg() >= 0 and @loads.is_empty())
+
+pub fn Span.new(bin: Int) -> Span { Span { bin, basis: :assumed_empty } }
+
+// What the bin would hold if no load had gone into it.
+pub fn Span.stock_kg(self) -> Int {
+  @opening_kg + @undeclared_kg + @unexplained_kg + @moved_in_kg - @moved_out_kg - @sold_kg - @fed_kg
+}
+
+// What the closing measurement found beyond that, or none if there hasn't been one.
+pub fn Span.gain_kg(self) -> Int? { (try @closing_kg) - @stock_kg() }
+
+pub fn Span.add_load(edit self, take load: Load) {
+  // A load's own weight only divides the harvest, and never adds to it.
+  claim @is_uncounted and @stock_kg() == (old self).stock_kg()
+
+  @is_uncounted = true
+  @records.push(load.record)
+  @loads.push(load)
+}
+
+// Grain that the account didn't know of is never taken for new grain.
+fn Span.add_found(edit self, kg: Size, has_harvest_begun: Bool) {
+  if has_harvest_begun { @unexplained_kg += kg } else { @undeclared_kg += kg }
+}
+
+pub fn Span.take_out(edit self, record: Int, use: Use, kg: Size, has_harvest_begun: Bool) {
+  claim @is_uncounted == old @is_uncounted and @loads == old @loads
+  claim @stock_kg()
+    == if @is_uncounted { (old self).stock_kg() - kg } else { max((old self).stock_kg() - kg, 0) }
+
+  if not @is_uncounted and kg > @stock_kg() {
+    @add_found(kg - @stock_kg(), has_harvest_begun)
+
+    // The bin wasn't empty after all, and there may be more.
+    if @basis == :assumed_empty { @basis = :unknown }
+  }
+
+  match use {
+    :sale => @sold_kg += kg
+    :feeding => @fed_kg += kg
+    :transfer => @moved_out_kg += kg
+  }
+
+  @records.push(record)
+}
+
+// The giving end of a transfer that has no weight.
+pub fn Span.take_out_unweighed(edit self, record: Int) {
+  if @basis == :assumed_empty and not @is_uncounted and @stock_kg() == 0 { @basis = :unknown }
+  @is_uncounted = true
+  @records.push(record)
+}
+
+// The receiving end of a transfer. `is_uncounted` is the giving end's, after it has given.
+pub fn Span.move_in(edit self, record: Int, kg: Size, is_uncounted: Bool) {
+  if is_uncounted { @is_uncounted = true }
+  @moved_in_kg += kg
+  @records.push(record)
+}
+
+// Ends this span with a measurement, and returns the next.
+pub fn Span.close(edit self, record: Int, kg: Size, has_harvest_begun: Bool) -> Span {
+  // The next span starts with all of this grain already counted.
+  claim @closing_kg == kg and result.stock_kg() == kg and not result.is_uncounted
+
+  if not has_harvest_begun and not @is_uncounted and kg > @stock_kg() {
+    @add_found(kg - @stock_kg(), has_harvest_begun)
+  }
+
+  @closing_kg = kg
+  @records.push(record)
+  Span { bin: @bin, basis: :measured, opened_by: record, opening_kg: kg }
+}
+
+// The span that takes over from this open one in a new crop year.
+pub fn Span.carried_over(self) -> Span {
+  // Last year's grain is either in the opening stock, or is known to be unknown.
+  claim result.basis == :unknown or (not @is_uncounted and result.stock_kg() == @stock_kg())
+  claim result.loads.is_empty()
+
+  if @is_uncounted or @basis == :unknown { return Span { bin: @bin, basis: :unknown } }
+  basis = if @records.is_empty() { @basis } else { :books }
+  Span { bin: @bin, basis, opened_by: @opened_by, opening_kg: @stock_kg() }
+}
