@@ -96,9 +96,9 @@ pub fn Span.take_out_unweighed(edit self, record: Int) {
 }
 
 // The receiving end of a transfer. `is_uncounted` is the giving end's, after it has given.
-pub fn Span.move_in(edit self, record: Int, kg: Size, is_uncounted: Bool) {
+pub fn Span.move_in(edit self, record: Int, kg: Size?, is_uncounted: Bool) {
   if is_uncounted { @is_uncounted = true }
-  @moved_in_kg += kg
+  if kg is some(weight) { @moved_in_kg += weight }
   @records.push(record)
 }
 

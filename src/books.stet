@@ -1,0 +1,105 @@
+// Replays a farm's history of one crop, to give the spans of all its bins for one crop year.
+import ./spans { Load, Span, Use }
+
+// What a record means for one crop, in standard kilograms.
+pub type Action =
+  | load(bin: Int, fields: List<Int>, kg: Size?)
+  | delivery(fields: List<Int>, kg: Size)  // sold or fed straight from the field
+  | transfer(from: Int, to: Int, kg: Size?)
+  | removal(bin: Int, use: Use, kg: Size)
+  | stocktake(bin: Int, kg: Size)
+  | crop_failure(field: Int)
+
+pub data Event { record: Int, year: Int, action: Action }
+
+pub data Delivery { record: Int, fields: List<Int>, kg: Size }
+pub data Failure { record: Int, field: Int }
+
+// A transfer, by the positions of its two spans.
+pub data Move { from: Size, to: Size, is_weighed: Bool }
+
+pub type Books {
+  pub readonly spans: List<Span> = [],
+  pub readonly moves: List<Move> = [],
+  pub readonly deliveries: List<Delivery> = [],
+  pub readonly failures: List<Failure> = [],
+
+  // The old grain that was known to be in the bins when harvest began, or none until it has.
+  pub readonly carryover_kg: Int? = none,
+
+  // The position of each bin's open span.
+  open: Map<Int, Size> = Map(),
+}
+
+// `events` are in the order that they happened. Those after `year` are ignored.
+pub fn Books.of_year(events: [Event], year: Int) -> Books {
+  var books = Books {}
+  for same_year in events.chunks_by(event => event.year) {
+    if same_year[0].year > year { break }
+    for event in same_year { books.apply(event) }
+    if same_year[0].year < year { books = books.next_year() }
+  }
+
+  books
+}
+
+fn Books.next_year(self) -> Books {
+  var next = Books {}
+  for bin, at in @open {
+    next.open[bin] = next.spans.size
+    next.spans.push(@spans[at].carried_over())
+  }
+
+  next
+}
+
+fn Books.open_span(edit self, bin: Int) -> Size {
+  if @open.get(bin) is some(at) { return at }
+  @open[bin] = @spans.size
+  @spans.push(Span(bin))
+  @spans.size - 1
+}
+
+fn Books.begin_harvest(edit self) {
+  if @carryover_kg is none {
+    @carryover_kg = @open.values().sum(at => @spans[at].stock_kg())
+  }
+}
+
+fn Books.apply(edit self, event: Event) {
+  (record, has_harvest_begun) = (event.record, @carryover_kg is not none)
+  match event.action {
+    :load(bin, fields, kg) => {
+      @begin_harvest()
+      at = @open_span(bin)
+      @spans[at].add_load(Load { record, fields, kg })
+    }
+    :delivery(fields, kg) => {
+      @begin_harvest()
+      @deliveries.push(Delivery { record, fields, kg })
+    }
+    :transfer(from_bin, to_bin, kg) => {
+      from = @open_span(from_bin)
+      to = @open_span(to_bin)
+      match kg {
+        some(weight) => @spans[from].take_out(record, :transfer, weight, has_harvest_begun)
+        none => @spans[from].take_out_unweighed(record)
+      }
+
+      is_uncounted = @spans[from].is_uncounted
+      @spans[to].move_in(record, kg, is_uncounted)
+      @moves.push(Move { from, to, is_weighed: kg is not none })
+    }
+    :removal(bin, use, kg) => {
+      at = @open_span(bin)
+      @spans[at].take_out(record, use, kg, has_harvest_begun)
+    }
+    :stocktake(bin, kg) => {
+      at = @open_span(bin)
+      next = @spans[at].close(record, kg, has_harvest_begun)
+      @open[bin] = @spans.size
+      @spans.push(next)
+    }
+    :crop_failure(field) => @failures.push(Failure { record, field })
+  }
+}

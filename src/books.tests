@@ -1,0 +1,32 @@
+import ./history { books_of, events_of, load, measure, sale, transfer }
+
+test "each measurement begins a new span" {
+  books = books_of([load(1, 7, 90), measure(7, 100), sale(7, 100), load(2, 7, 50), measure(7, 60)])
+  expect books.spans.map(span => span.gain_kg()) == [some(100), some(60), none]
+  expect books.spans.map(span => span.records) == [[1, 2], [3, 4, 5], []]
+}
+
+test "carryover is what's left of earlier years' grain when harvest begins" {
+  last_year = [load(1, 7, 90), measure(7, 100), sale(7, 60)]
+  expect books_of([sale(7, 10)], last_year).carryover_kg is none
+
+  books = books_of([sale(7, 10), measure(8, 5), load(2, 7, 50), sale(7, 1)], last_year)
+  expect books.carryover_kg == 35
+  expect books.spans[0].basis == :books and books.spans[0].opening_kg == 40
+}
+
+test "a year with no records still has its carryover, and later years are left out" {
+  events = events_of([measure(7, 30)], last_year: [measure(7, 100)])
+  expect Books.of_year(events, 2024).spans.is_empty()
+  expect Books.of_year(events, 2025).spans.last()?.opening_kg == 100
+  expect Books.of_year(events, 2030).spans.map(span => span.opening_kg) == [30]
+}
+
+test "grain that hasn't been counted stays so when it's moved" {
+  books = books_of([measure(7, 10), transfer(7, 8, 10), load(1, 7, 50), transfer(7, 9, 20)])
+  expect books.spans.filter(span => span.is_uncounted).map(span => span.bin) == [7, 9]
+  expect books.moves.size == 2
+
+  unweighed = books_of([measure(7, 10), transfer(7, 8, none)])
+  expect unweighed.spans.filter(span => span.is_uncounted).map(span => span.bin) == [7, 8]
+}
