@@ -1,0 +1,76 @@
+// Divides a weight of grain by the records of the loads that it came in.
+import json { Json }
+import ./spans { Load }
+
+type Kg = Decimal(0)
+
+// Splits `kg` in proportion to `weights`. Returns none if they can't divide anything.
+pub fn split(kg: Size, weights: [Int]) -> List<Int>? {
+  spec whole = weights.sum()
+  claim (result is not none) == (weights.all(weight => weight >= 0) and whole > 0)
+  claim if result is some(parts) { parts.size == weights.size and parts.sum() == kg }
+
+  // Each part is within a kilogram of its exact proportion.
+  claim if result is some(parts) {
+    every i in 0..weights.size { -whole < parts[i] * whole - kg * weights[i] < whole }
+  }
+
+  (try Kg.units(kg).split_by_weights(weights)).map(part => part.units)
+}
+
+// Grain that belongs to `fields` jointly, and the loads that say so.
+pub data Share is Json { fields: List<Int>, kg: Int, load_kg: Int?, records: List<Int> }
+
+// Loads from the same fields share in proportion to their weight. But if any load has no weight,
+// nothing says how much of the grain is its own, so all of the fields get one share.
+pub fn by_loads(kg: Size, loads: [Load]) -> List<Share> {
+  claim result.sum(share => share.kg) == kg
+  claim if loads.any(load => load.kg is none) {
+    result.size == 1 and every load in loads {
+      every field in load.fields { result[0].fields.has(field) }
+    }
+  }
+
+  var shares = by_source(loads) else return [joint_share(kg, loads)]
+  parts = split(kg, shares.map(share => share.kg)) else return [joint_share(kg, loads)]
+  for at, part in parts {
+    invariant shares.size == parts.size and shares[..at].sum(share => share.kg) == parts[..at].sum()
+
+    shares[at].kg = part
+  }
+
+  shares
+}
+
+// A share for each list of fields, at its loads' own weight. Returns none if a load has no weight.
+fn by_source(loads: [Load]) -> List<Share>? {
+  claim (result is none) == loads.any(load => load.kg is none)
+
+  var sources = Map<List<Int>, Share>()
+  for load in loads {
+    kg = try load.kg
+    edit share = sources.get_or_insert(load.fields, Share {
+      fields: load.fields,
+      kg: 0,
+      load_kg: 0,
+      records: [],
+    })
+
+    share.kg += kg
+    share.load_kg = share.kg
+    share.records.push(load.record)
+  }
+
+  sources.values()
+}
+
+fn joint_share(kg: Size, loads: [Load]) -> Share {
+  claim result.kg == kg
+  claim every load in loads {
+    every field in load.fields { result.fields.has(field) }
+  }
+
+  var fields = Set<Int>()
+  for load in loads { fields.extend(load.fields) }
+  Share { fields: fields.keys(), kg, load_kg: none, records: loads.map(load => load.record) }
+}
