@@ -1,0 +1,148 @@
+// A pool is the spans that transfers connect. Its harvest is worked out as a whole, so a transfer's
+// weight, which is often a guess, is taken from one span and given to another and cancels out.
+import graph { UnionFind }
+import json { Json }
+import ./books { Books }
+import ./shares { Share }
+import ./spans { Span }
+
+// What has to be recorded before a yield can be given.
+pub type Wait =
+  | measurement   // New grain is in a bin that hasn't been measured since.
+  | carryover     // New grain went in with an unknown amount of old.
+  | correction    // Loads went in, but no new grain was found.
+  | load_records  // Nothing says where the field's grain went.
+  | explanation   // Too much grain was found that no load leads to.
+
+pub Wait is Json
+
+// The grain of one span, or of several that no weights keep apart.
+pub data Lot is Json { bins: List<Int>, kg: Int, shares: List<Share> }
+
+pub data Pool {
+  spans: List<Span>,
+  harvest_kg: Size,
+  lots: List<Lot>,
+  waits: List<Wait>,
+  unexplained_kg: Int,
+  missing_kg: Int,
+}
+
+pub fn Pool.shared_kg(self) -> Int { @lots.sum(lot => lot.shares.sum(share => share.kg)) }
+
+pub fn of_books(books: Books) -> List<Pool> {
+  claim every pool in result { pool.shared_kg() == pool.harvest_kg }
+
+  var connected = UnionFind(), inseparable = UnionFind()
+  for move in books.moves {
+    _ = connected.union(move.from, move.to)
+    if not move.is_weighed { _ = inseparable.union(move.from, move.to) }
+  }
+
+  // Each pool's spans, in the parts that weighed transfers keep apart.
+  var parts_by_pool = Map<Int, Map<Int, List<Span>>>()
+  for at, span in books.spans {
+    edit parts = parts_by_pool.get_or_insert(connected.find(at), Map())
+    parts.get_or_insert(inseparable.find(at), []).push(span)
+  }
+
+  var pools = List<Pool>()
+  for _, parts in parts_by_pool { pools.push(settle(parts.values())) }
+  pools
+}
+
+fn settle(parts: [List<Span>]) -> Pool {
+  claim result.shared_kg() == result.harvest_kg
+
+  spans = parts.flat_map(part => copy part)
+  waits = waits_of(spans)
+  harvest_kg = if waits.is_empty() { new_grain_kg(spans) } else { 0 }
+  lots = lots_apart(harvest_kg, parts) else [lot_of(harvest_kg, spans)]
+  (unexplained_kg, missing_kg) = differences(spans)
+  Pool { spans, harvest_kg, lots, waits, unexplained_kg, missing_kg }
+}
+
+fn has_loads(spans: [Span]) -> Bool { spans.any(span => not span.loads.is_empty()) }
+
+// What the measurements of the spans with uncounted grain found beyond their accounts. A span that
+// hasn't been measured is taken as empty, which is the least that it could hold.
+fn uncounted_gain_kg(spans: [Span]) -> Int {
+  spans.sum(span => if span.is_uncounted { (span.closing_kg else 0) - span.stock_kg() } else { 0 })
+}
+
+// The same for the other spans, whose grain is old or was counted before. Until one is measured,
+// its account stands.
+fn counted_gain_kg(spans: [Span]) -> Int {
+  spans.sum(span => if span.is_uncounted { 0 } else { span.gain_kg() else 0 })
+}
+
+fn is_measured(spans: [Span]) -> Bool {
+  spans.all(span => not span.is_uncounted or span.closing_kg is not none)
+}
+
+// If a bin of counted grain lost more than its transfers say, the rest may have gone with them. So
+// that loss comes off the harvest, but such a bin's gain is never added.
+fn new_grain_kg(spans: [Span]) -> Size {
+  claim if spans.all(span => span.loads.is_empty()) { result == 0 }
+  claim result <= max(uncounted_gain_kg(spans), 0)
+  claim result <= max(uncounted_gain_kg(spans) + counted_gain_kg(spans), 0)
+  claim if has_loads(spans) and counted_gain_kg(spans) == 0 {
+    result == max(uncounted_gain_kg(spans), 0)
+  }
+
+  if not has_loads(spans) { return 0 }
+  max(uncounted_gain_kg(spans) + min(counted_gain_kg(spans), 0), 0)
+}
+
+fn waits_of(spans: [Span]) -> List<Wait> {
+  claim if has_loads(spans) and result.is_empty() {
+    every span in spans {
+      if span.is_uncounted { span.closing_kg is not none and span.basis != :unknown }
+    }
+  }
+
+  var waits = List<Wait>()
+  if not has_loads(spans) { return waits }
+  if not is_measured(spans) { waits.push(:measurement) }
+  if spans.any(span => span.is_uncounted and span.basis == :unknown) { waits.push(:carryover) }
+  if waits.is_empty() and new_grain_kg(spans) == 0 { waits.push(:correction) }
+  waits
+}
+
+// The grain that no load accounts for, and the grain that's gone with no record.
+fn differences(spans: [Span]) -> (Int, Int) {
+  var difference = counted_gain_kg(spans)
+  if not has_loads(spans) { difference += uncounted_gain_kg(spans) }
+  is_exact = has_loads(spans) or is_measured(spans)
+  found = spans.sum(span => span.unexplained_kg)
+  (max(found + difference, 0), if is_exact { max(-difference, 0) } else { 0 })
+}
+
+// A lot for each part that has loads, in proportion to its own gain. Returns none if one of them
+// gained nothing, since the transfers' weights can't be right then.
+fn lots_apart(kg: Size, parts: [List<Span>]) -> List<Lot>? {
+  claim if result is some(lots) { lots.sum(lot => lot.shares.sum(share => share.kg)) == kg }
+
+  loaded = parts.filter(part => has_loads(part))
+  if loaded.is_empty() and kg == 0 { return List<Lot>() }
+
+  gains = loaded.map(part => uncounted_gain_kg(part))
+  if gains.any(gain => gain <= 0) { return none }
+
+  amounts = try shares.split(kg, gains)
+  var lots = List<Lot>()
+  for at, amount in amounts {
+    invariant lots.sum(lot => lot.shares.sum(share => share.kg)) == amounts[..at].sum()
+
+    lots.push(lot_of(amount, loaded[at]))
+  }
+
+  lots
+}
+
+fn lot_of(kg: Size, spans: [Span]) -> Lot {
+  claim result.shares.sum(share => share.kg) == kg
+
+  bins = Set.of(spans.map(span => span.bin)).keys()
+  Lot { bins, kg, shares: shares.by_loads(kg, spans.flat_map(span => copy span.loads)) }
+}
