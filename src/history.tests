@@ -10,8 +10,14 @@ pub fn measure(bin: Int, kg: Size) -> Action { :stocktake(bin, kg) }
 // The records are numbered from 1, and `this_year` is 2026.
 pub fn events_of(this_year: [Action], last_year: [Action] = []) -> List<Event> {
   var events = List<Event>()
-  for action in last_year { events.push(Event { record: events.size + 1, year: 2025, action }) }
-  for action in this_year { events.push(Event { record: events.size + 1, year: 2026, action }) }
+  for action in last_year {
+    events.push(Event { record: events.size + 1, year: 2025, action })
+  }
+
+  for action in this_year {
+    events.push(Event { record: events.size + 1, year: 2026, action })
+  }
+
   events
 }
 

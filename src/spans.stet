@@ -53,6 +53,13 @@ pub fn Span.stock_kg(self) -> Int {
 // What the closing measurement found beyond that, or none if there hasn't been one.
 pub fn Span.gain_kg(self) -> Int? { (try @closing_kg) - @stock_kg() }
 
+// False if the bin was empty of this crop throughout, as when it held another.
+pub fn Span.has_seen_grain(self) -> Bool {
+  @is_uncounted
+    or @opening_kg + @undeclared_kg + @unexplained_kg + @moved_in_kg > 0
+    or (@closing_kg is some(kg) and kg > 0)
+}
+
 pub fn Span.add_load(edit self, take load: Load) {
   // A load's own weight only divides the harvest, and never adds to it.
   claim @is_uncounted and @stock_kg() == (old self).stock_kg()

@@ -1,0 +1,146 @@
+// Reconstructs one crop's harvest for one year, with the evidence behind it.
+import json { Json }
+import ./books { Books, Event }
+import ./pools { Lot, Pool, Wait }
+import ./spans { Basis, Span }
+import ./yields { Finding, InsuredField, Portion, Source }
+
+// Two measurements of the same grain differ a little. Beyond this share of the harvest, grain that
+// no load leads to probably means that load records are missing.
+const max_unexplained_percent = 5
+
+pub data Harvest {
+  harvest_kg: Int,
+  carryover_kg: Int?,
+  unexplained_kg: Int,
+  missing_kg: Int,
+  results: List<Finding>,
+  pools: List<PoolEvidence>,
+}
+
+pub Harvest is Json { writes_null = true }
+
+// `fields` are this crop's in `year`, and `events` are its whole history, in order.
+pub fn reconstruct(fields: [InsuredField], events: [Event], year: Int) -> Harvest {
+  // The fields' shares add up exactly to the farm's harvest.
+  claim result.results.sum(finding => finding.harvest_kg) == result.harvest_kg
+
+  books = Books.of_year(events, year)
+  settled = pools.of_books(books).filter(pool => pool.spans.any(span => span.has_seen_grain()))
+  harvest_kg = settled.sum(pool => pool.harvest_kg) + books.deliveries.sum(delivery => delivery.kg)
+  unexplained_kg = settled.sum(pool => pool.unexplained_kg)
+  is_explained = unexplained_kg * 100 <= harvest_kg * max_unexplained_percent
+
+  groups = yields.gather(fields, portions_of(settled, books))
+  Harvest {
+    harvest_kg,
+    carryover_kg: books.carryover_kg,
+    unexplained_kg,
+    missing_kg: settled.sum(pool => pool.missing_kg),
+    results: groups.map(group => group.finding(is_explained)),
+    pools: List.filled_by(settled.size, at => evidence_of(at, settled[at])),
+  }
+}
+
+fn portions_of(settled: [Pool], books: Books) -> List<Portion> {
+  claim result.sum(portion => portion.source.kg)
+    == settled.sum(pool => pool.shared_kg()) + books.deliveries.sum(delivery => delivery.kg)
+
+  var portions = List<Portion>()
+  for at, pool in settled {
+    invariant portions.sum(portion => portion.source.kg)
+      == settled[..at].sum(done => done.shared_kg())
+
+    portions.append(portions_in(at, pool))
+  }
+
+  delivered = books.deliveries.map(delivery => Portion {
+    fields: delivery.fields,
+    source: Source { kg: delivery.kg, record: delivery.record },
+  })
+
+  failed = books.failures.map(failure => Portion {
+    fields: [failure.field],
+    source: Source { kg: 0, record: failure.record },
+  })
+
+  portions + delivered + failed
+}
+
+fn portions_in(number: Int, pool: Pool) -> List<Portion> {
+  claim result.sum(portion => portion.source.kg) == pool.shared_kg()
+
+  var portions = List<Portion>()
+  for at, lot in pool.lots {
+    invariant portions.sum(portion => portion.source.kg)
+      == pool.lots[..at].sum(done => done.shares.sum(share => share.kg))
+
+    portions.append(lot.shares.map(share => Portion {
+      fields: share.fields,
+      source: Source { kg: share.kg, pool: number },
+      waits: pool.waits,
+    }))
+  }
+
+  portions
+}
+
+// ## Evidence
+
+pub data PoolEvidence is Json {
+  pool: Int,
+  harvest_kg: Int,
+  unexplained_kg: Int,
+  missing_kg: Int,
+  waiting_for: List<Wait>,
+  spans: List<SpanEvidence>,
+  lots: List<Lot>,
+}
+
+pub data SpanEvidence {
+  bin: Int,
+  opening_basis: Basis,
+  opening_record: Int?,
+  opening_kg: Int,
+  found_kg: Int,
+  moved_in_kg: Int,
+  moved_out_kg: Int,
+  sold_kg: Int,
+  fed_kg: Int,
+  closing_kg: Int?,
+  gain_kg: Int?,
+  has_uncounted_grain: Bool,
+  records: List<Int>,
+}
+
+pub SpanEvidence is Json { writes_null = true }
+
+fn evidence_of(number: Int, pool: Pool) -> PoolEvidence {
+  PoolEvidence {
+    pool: number,
+    harvest_kg: pool.harvest_kg,
+    unexplained_kg: pool.unexplained_kg,
+    missing_kg: pool.missing_kg,
+    waiting_for: pool.waits,
+    spans: pool.spans.map(span => span_evidence(span)),
+    lots: pool.lots,
+  }
+}
+
+fn span_evidence(span: Span) -> SpanEvidence {
+  SpanEvidence {
+    bin: span.bin,
+    opening_basis: span.basis,
+    opening_record: span.opened_by,
+    opening_kg: span.opening_kg,
+    found_kg: span.undeclared_kg + span.unexplained_kg,
+    moved_in_kg: span.moved_in_kg,
+    moved_out_kg: span.moved_out_kg,
+    sold_kg: span.sold_kg,
+    fed_kg: span.fed_kg,
+    closing_kg: span.closing_kg,
+    gain_kg: span.gain_kg(),
+    has_uncounted_grain: span.is_uncounted,
+    records: span.records,
+  }
+}

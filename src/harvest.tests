@@ -1,0 +1,142 @@
+import ./books { Action }
+import ./history { events_of, load, measure, sale }
+
+fn harvest_of(field_count: Size, this_year: [Action], last_year: [Action] = []) -> Harvest {
+  fields = List.filled_by(field_count, at => InsuredField {
+    id: at + 1,
+    name: "",
+    acres: 1,
+    insured_kg_per_acre: 100,
+  })
+
+  reconstruct(fields, events_of(this_year, last_year), 2026)
+}
+
+test "a field's harvest is its share of each bin, and what it delivered directly" {
+  found = harvest_of(
+    3,
+    [load(1, 7, 30), load(2, 7, 10), :delivery([2], 7), :crop_failure(3), measure(7, 100)],
+    last_year: [measure(7, 20), measure(8, 0)],
+  )
+  expect found.harvest_kg == 87 and found.carryover_kg == 20
+  expect found.results.map(finding => finding.yield?.shortfall_kg)
+    == [some(40), some(73), some(100)]
+  expect found.results[1].sources == [Source { kg: 20, pool: 0 }, Source { kg: 7, record: 5 }]
+  expect found.pools.flat_map(pool => pool.spans.map(span => span.bin)) == [7, 7]
+}
+
+test "yields are withheld while over 5% more grain is unexplained" {
+  counted = [load(1, 7, 90), measure(7, 100)]
+  expect harvest_of(1, counted + [sale(7, 105)]).results[0].yield?.kg_per_acre == 100
+
+  found = harvest_of(1, counted + [sale(7, 106)])
+  expect found.harvest_kg == 100 and found.unexplained_kg == 6
+  expect found.results[0].yield is none and found.results[0].waiting_for == [:explanation]
+}
+
+test "a crop with no records has no harvest and no yields" {
+  found = harvest_of(2, [])
+  expect found.harvest_kg == 0 and found.carryover_kg is none
+  expect found.results.map(finding => copy finding.waiting_for)
+    == [[:load_records], [:load_records]]
+}
+
+// ## A pretend farm
+// It moves real grain about, so it knows what each field truly produced, and writes the records.
+
+type Bin = Int where 0 <= it <= 2
+type FieldId = Int where 1 <= it <= 3
+
+type Step =
+  | haul(field: FieldId, bin: Bin, kg: u8, is_weighed: Bool)
+  | deliver(field: FieldId, kg: u8)
+  | move(from: Bin, to: Bin, kg: u8, recorded: Recorded)
+  | sell(bin: Bin, kg: u8)
+  | visit(bin: Bin)
+
+type Recorded = exactly | unweighed | guessed(u8)
+
+type PretendFarm {
+  guesses: Bool,
+  stocks: [Int; 3] = [0; 3],
+  produced: [Int; 3] = [0; 3],
+  actions: List<Action> = [],
+}
+
+fn PretendFarm.act(edit self, step: Step) {
+  match step {
+    :haul(field, bin, less_one, is_weighed) => {
+      kg = Int(less_one) + 1
+      @stocks[bin] += kg
+      @produced[field - 1] += kg
+      @actions.push(load(field, bin, if is_weighed { some(kg) } else { none }))
+    }
+    :deliver(field, kg) => {
+      @produced[field - 1] += kg
+      @actions.push(:delivery([field], kg))
+    }
+    :move(from, to, wanted, recorded) => {
+      kg = min(Int(wanted), @stocks[from])
+      if from == to or kg == 0 { return }
+      @stocks[from] -= kg
+      @stocks[to] += kg
+      @actions.push(:transfer(from, to, match recorded {
+        :unweighed => none
+        :guessed(guess) if @guesses => some(Int(guess))
+        else => some(kg)
+      }))
+    }
+    :sell(bin, wanted) => {
+      kg = min(Int(wanted), @stocks[bin])
+      @stocks[bin] -= kg
+      @actions.push(sale(bin, kg))
+    }
+    :visit(bin) => @actions.push(measure(bin, @stocks[bin]))
+  }
+}
+
+// Takes the steps, has every bin measured, and returns the records since the last call.
+fn PretendFarm.season(edit self, steps: [Step]) -> List<Action> {
+  @produced = [0; 3]
+  for step in steps { @act(step) }
+  for bin in 0..3 { @act(:visit(bin)) }
+  replace(edit @actions, [])
+}
+
+test "true records give each reported field or group what it truly produced" (
+  before: List<Step>,
+  steps: List<Step>,
+) {
+  var farm = PretendFarm { guesses: false }
+  last_year = farm.season(before)
+  found = harvest_of(3, farm.season(steps), last_year)
+  expect found.harvest_kg == farm.produced.sum()
+  expect found.unexplained_kg == 0 and found.missing_kg == 0
+  for finding in found.results {
+    truth = finding.fields.sum(field => farm.produced[field.id - 1])
+    expect finding.harvest_kg == truth
+    expect finding.waiting_for.is_empty() or (truth == 0 and finding.waiting_for == [:load_records])
+  }
+}
+
+test "however wrong the transfers' weights are, old grain never raises the harvest" (
+  before: List<Step>,
+  steps: List<Step>,
+) {
+  var farm = PretendFarm { guesses: true }
+  last_year = farm.season(before)
+  found = harvest_of(3, farm.season(steps), last_year)
+  expect found.harvest_kg <= farm.produced.sum()
+}
+
+test "once the bins are measured, nothing done with their grain changes a field's harvest" (
+  steps: List<Step>,
+  afterward: List<Step>,
+) {
+  var farm = PretendFarm { guesses: true }
+  counted = farm.season(steps)
+  later = farm.season(afterward.filter(step => step is not (:haul(..) | :deliver(..))))
+  (first, second) = (harvest_of(3, counted), harvest_of(3, counted + later))
+  expect first.results.map(finding => finding.harvest_kg)
+    == second.results.map(finding => finding.harvest_kg)
+}
