@@ -112,8 +112,8 @@ pub Member is verbs.Caller<Text> {
   }
 }
 
-fn Member.require_role(self, role: Role) {
-  if @role != role {
+fn Member.require_role(self, allowed: [Role]) {
+  if not allowed.has(@role) {
     fail error.forbidden("your role on this farm doesn't allow that")
   }
 }
@@ -122,7 +122,51 @@ pub fn Member.members(self) -> sql.Rows<Members> { Members.readable(@farm) }
 
 // For the admin to change `account`'s membership.
 pub fn Member.editable_members(self, account: Int) -> sql.Writable<Members> {
-  @require_role(:admin)
+  @require_role([:admin])
   if account == admin_id { fail error.conflict("the admin stays on every farm") }
   Members.writable(@farm)
+}
+
+// ## Bins and fields
+
+pub type Bins {}
+
+Bins is tables.OfTenant {
+  Tenant = Farm
+  name = "bin"
+  tenant_column = "farm_id"
+}
+
+pub Bins is row_ids.Table {
+  Key = Int
+  fn column() -> row_ids.Column { Bins.whole().ids_in("id") }
+}
+
+pub fn Member.bins(self) -> sql.Rows<Bins> { Bins.readable(@farm) }
+
+pub fn Member.editable_bins(self) -> sql.Writable<Bins> {
+  @require_role([:admin, :farmer, :adjuster])
+  Bins.writable(@farm)
+}
+
+pub type Fields {}
+
+// Records are checked against a field's year and crop when they're entered, so those can't change.
+Fields is tables.OfTenant {
+  Tenant = Farm
+  name = "field"
+  tenant_column = "farm_id"
+  fixed = ["year", "crop"]
+}
+
+pub Fields is row_ids.Table {
+  Key = Int
+  fn column() -> row_ids.Column { Fields.whole().ids_in("id") }
+}
+
+pub fn Member.fields(self) -> sql.Rows<Fields> { Fields.readable(@farm) }
+
+pub fn Member.editable_fields(self) -> sql.Writable<Fields> {
+  @require_role([:admin])
+  Fields.writable(@farm)
 }

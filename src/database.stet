@@ -32,5 +32,33 @@ pub Migrations is db.Schema {
         create index membership_by_account on membership (account_id, farm_id)
         """,
     ),
+    db.step(
+      "create_bin",
+      """
+        create table bin (
+          id bigserial primary key,
+          farm_id bigint not null references farm,
+          name text not null,
+          name_key text not null,
+          unique (farm_id, id),
+          unique (farm_id, name_key))
+        """,
+    ),
+    db.step(
+      "create_field",
+      """
+        create table field (
+          id bigserial primary key,
+          farm_id bigint not null references farm,
+          name text not null,
+          name_key text not null,
+          year integer not null,
+          crop text not null,
+          acres numeric(8, 2) not null check (acres > 0),
+          insured_kg_per_acre numeric(6, 1) not null check (insured_kg_per_acre > 0),
+          unique (farm_id, id),
+          unique (farm_id, year, crop, name_key))
+        """,
+    ),
   ]
 }

@@ -11,11 +11,15 @@ import server/http
 import ./access
 import ./accounts
 import ./database
+import ./fields
+import ./bins
 import ./farms
 
 fn add_routes(edit router: http.Router<Text>) {
   accounts.add_routes(edit router)
   farms.add_routes(edit router)
+  bins.add_routes(edit router)
+  fields.add_routes(edit router)
   router.health("/healthz", () => true)
 }
 

@@ -96,3 +96,48 @@ test "only the admin assigns roles, and there's no second admin" {
     expect admin().get("{farm.path}/members").text_at("items.1.role") == "reviewer"
   })
 }
+
+// ## Bins and fields
+
+fn TestFarm.add_bin(self, name: Str) -> Int {
+  @farmer.post("{@path}/bins", named(name)).int_at("id")
+}
+
+// The body for 100 acres, insured for 900 kg each.
+fn field_body(name: Str, year: Int = 2026, crop: Str = "wheat") -> Text {
+  field = json.object().put("name", name).put("year", year).put("crop", crop)
+  field.put("acres", 100).put("insured_kg_per_acre", 900).finish()
+}
+
+fn TestFarm.add_field(self, name: Str, year: Int = 2026, crop: Str = "wheat") -> Int {
+  admin().post("{@path}/fields", field_body(name, year, crop)).int_at("id")
+}
+
+test "a bin can't be added twice under two spellings" {
+  with_server(() => {
+    farm = add_farm()
+    _ = farm.add_bin("East")
+    expect farm.adjuster.post("{farm.path}/bins", named(" east")).status() == 409
+    expect farm.reviewer.post("{farm.path}/bins", named("West")).status() == 403
+    expect farm.reviewer.get("{farm.path}/bins").int_at("items.size") == 1
+  })
+}
+
+test "only the admin says what's insured" {
+  with_server(() => {
+    farm = add_farm()
+    (fields, id) = ("{farm.path}/fields", farm.add_field("Home"))
+    _ = farm.add_field("Home", year: 2025)
+    expect admin().post(fields, field_body("HOME")).status() == 409
+    expect admin().post(fields, field_body("Far", crop: "rice")).status() == 400
+    expect farm.farmer.post(fields, field_body("Far")).status() == 403
+
+    (path, coverage) = ("{fields}/{id}/coverage", `{"acres":80.5,"insured_kg_per_acre":950}`)
+    expect farm.farmer.put(path, coverage).status() == 403
+    expect admin().put(path, coverage.replace("80.5", "0")).status() == 400
+    expect admin().put(path, coverage).status() == 200
+
+    listed = farm.farmer.get("{fields}?year=2026")
+    expect listed.int_at("items.size") == 1 and listed.json_at("items.0.acres") == "80.50"
+  })
+}
