@@ -1,0 +1,191 @@
+// What farmers and adjusters enter, and what each entry means for the books. Entries are saved as
+// they were made, and everything else is worked out from them.
+import json { Json }
+import sql { Row }
+import unicode
+import ./books { Action }
+import ./crop_year { CropYear }
+import ./grain { Crop, Standing, Weight }
+import ./names { Name, Note }
+import ./spans { Use }
+
+// Several fields mean that their grain was already mixed, in unknown amounts.
+pub type FieldIds = List<Int> where 1 <= it.size <= 50, "must have 1 to 50 fields"
+
+// A zero is refused, since it would most likely stand for a weight that isn't known.
+pub type Hauled = Weight where it.kg > 0, "must be over 0 kg"
+
+pub type Origin = bin(Int) | fields(FieldIds)
+
+pub data Load is Json { at: Moment, crop: Crop, fields: FieldIds, bin: Int, weight: Hauled? = none }
+
+pub data Transfer is Json {
+  at: Moment,
+  crop: Crop,
+  from_bin: Int,
+  to_bin: Int,
+  weight: Hauled? = none,
+} where from_bin != to_bin, "must be between two different bins"
+
+pub data Sale is Json {
+  at: Moment,
+  crop: Crop,
+  from: Origin,
+  buyer: Name,
+  receipt: Name,
+  weight: Hauled,
+}
+
+pub data Feeding is Json { at: Moment, crop: Crop, from: Origin, weight: Hauled }
+
+pub type Possible = Standing where it.weight() is not none, "has a funnel deeper than the grain"
+pub data Measurement is Json { at: Moment, crop: Crop, bin: Int, grain: Possible }
+
+// All that the bin held when `year` began.
+pub data Carryover is Json { year: CropYear, crop: Crop, bin: Int, weight: Weight }
+
+// The field produced nothing.
+pub data CropFailure is Json { at: Moment, crop: Crop, field: Int, cause: Note }
+
+pub type Entry =
+  | load(Load)
+  | transfer(Transfer)
+  | sale(Sale)
+  | feeding(Feeding)
+  | measurement(Measurement)
+  | carryover(Carryover)
+  | crop_failure(CropFailure)
+
+pub Entry is Json {
+  tag = :member("kind")
+  is_saved = true
+}
+
+// Entries for the same moment are taken in this order.
+pub table Kind | is_adjusters: Bool {
+  carryover    | true
+  load         | false
+  transfer     | false
+  sale         | false
+  feeding      | false
+  measurement  | true
+  crop_failure | true
+}
+
+pub Kind is Json, Row
+
+// What every kind of entry has. `bins` and `fields` are all that it names.
+pub data Outline {
+  kind: Kind,
+  at: Moment,
+  crop: Crop,
+  bins: List<Int> = [],
+  fields: List<Int> = [],
+}
+
+pub fn Entry.outline(self) -> Outline {
+  match self {
+    :load(load) => Outline {
+      kind: :load,
+      at: load.at,
+      crop: load.crop,
+      bins: [load.bin],
+      fields: distinct(load.fields),
+    }
+    :transfer(move) => Outline {
+      kind: :transfer,
+      at: move.at,
+      crop: move.crop,
+      bins: [move.from_bin, move.to_bin],
+    }
+    :sale(sale) => sale.from.outline(:sale, sale.at, sale.crop)
+    :feeding(feeding) => feeding.from.outline(:feeding, feeding.at, feeding.crop)
+    :measurement(visit) => Outline {
+      kind: :measurement,
+      at: visit.at,
+      crop: visit.crop,
+      bins: [visit.bin],
+    }
+    :carryover(old_grain) => {
+      at = crop_year.start_of(old_grain.year)
+      Outline { kind: :carryover, at, crop: old_grain.crop, bins: [old_grain.bin] }
+    }
+    :crop_failure(loss) => Outline {
+      kind: :crop_failure,
+      at: loss.at,
+      crop: loss.crop,
+      fields: [loss.field],
+    }
+  }
+}
+
+fn Origin.outline(self, kind: Kind, at: Moment, crop: Crop) -> Outline {
+  match self {
+    :bin(bin) => Outline { kind, at, crop, bins: [bin] }
+    :fields(fields) => Outline { kind, at, crop, fields: distinct(fields) }
+  }
+}
+
+fn distinct(ids: [Int]) -> List<Int> {
+  var sorted = ids.sorted()
+  sorted.dedup()
+  sorted
+}
+
+// Returns none if the entry has no weight.
+pub fn Entry.standard_kg(self) -> Size? {
+  match self {
+    :load(load) => (try load.weight).standard_kg(load.crop)
+    :transfer(move) => (try move.weight).standard_kg(move.crop)
+    :sale(sale) => sale.weight.standard_kg(sale.crop)
+    :feeding(feeding) => feeding.weight.standard_kg(feeding.crop)
+    :measurement(visit) => visit.standard_kg()
+    :carryover(old_grain) => old_grain.weight.standard_kg(old_grain.crop)
+    :crop_failure(_) => none
+  }
+}
+
+fn Measurement.standard_kg(self) -> Size {
+  (@grain.weight() else panic("its type says that it has a weight")).standard_kg(@crop)
+}
+
+// What the entry means for its own crop.
+pub fn Entry.action(self) -> Action {
+  match self {
+    :load(load) => :load(load.bin, distinct(load.fields), @standard_kg())
+    :transfer(move) => :transfer(move.from_bin, move.to_bin, @standard_kg())
+    :sale(sale) => sale.from.action(:sale, sale.weight.standard_kg(sale.crop))
+    :feeding(feeding) => feeding.from.action(:feeding, feeding.weight.standard_kg(feeding.crop))
+    :measurement(visit) => :stocktake(visit.bin, visit.standard_kg())
+    :carryover(old_grain) => :stocktake(old_grain.bin, old_grain.weight.standard_kg(old_grain.crop))
+    :crop_failure(loss) => :crop_failure(loss.field)
+  }
+}
+
+fn Origin.action(self, use: Use, kg: Size) -> Action {
+  match self {
+    :bin(bin) => :removal(bin, use, kg)
+    :fields(fields) => :delivery(distinct(fields), kg)
+  }
+}
+
+// Two sales with the same key are the same receipt.
+pub fn Entry.receipt_key(self) -> Text? {
+  :sale(sale) = self else return none
+  json.encode([unicode.name_key(sale.buyer), unicode.name_key(sale.receipt)])
+}
+
+// Whether two entries for one bin can't have the same time. Nothing would say whether a measurement
+// saw the other's grain, so that grain could count twice. A carryover comes before all of its year.
+pub table clashes(a: Kind, b: Kind) -> Bool {
+  :carryover   | :carryover   => true
+  :carryover   | _            => false
+  _            | :carryover   => false
+  :measurement | _            => true
+  _            | :measurement => true
+  _            | _            => false
+}
+
+claim every a: Kind {
+  every b: Kind { clashes(a, b) == clashes(b, a) }
+}
