@@ -10,8 +10,9 @@ import server/db { Tx }
 import server/http { SignedIn, Staff }
 import server/owned
 import server/row_ids
-import server/tables { Admits, OfTenant }
+import server/tables { Admits, OfAuthor, OfTenant }
 import server/verbs
+import ./entries { Kind }
 
 // ## Accounts
 
@@ -99,7 +100,7 @@ pub fn farms_of(caller: SignedIn<Text>) -> sql.Rows<Farms> {
 }
 
 // Someone who is assigned to the farm in the path. Anyone else gets 404.
-pub check Member { farm: owned.TenantOf<Farm>, role: Role }
+pub check Member { farm: owned.TenantOf<Farm>, role: Role, account: auth.Owner }
 
 pub data OnFarm { farm: Int }
 
@@ -108,7 +109,7 @@ pub Member is verbs.Caller<Text> {
 
   fn admit(take by: SignedIn<Text>, given: OnFarm, edit tx: Tx) -> Member {
     (farm, membership) = Members.admit_in(edit tx, by.owner(), "{given.farm}")
-    Member { farm, role: membership.role }
+    Member { farm, role: membership.role, account: by.owner() }
   }
 }
 
@@ -169,4 +170,36 @@ pub fn Member.fields(self) -> sql.Rows<Fields> { Fields.readable(@farm) }
 pub fn Member.editable_fields(self) -> sql.Writable<Fields> {
   @require_role([:admin])
   Fields.writable(@farm)
+}
+
+// ## Records
+
+pub type Records {}
+
+// A record can be voided, but nothing else about it can change.
+Records is tables.OfAuthor {
+  Tenant = Farm
+  name = "record"
+  tenant_column = "farm_id"
+  author_column = "entered_by"
+  may_cross = ["voided_by"]
+  fixed = ["kind", "year", "at", "bin_ids", "field_ids", "receipt_key", "entry", "entered_at"]
+}
+
+pub fn Member.records(self) -> sql.Rows<Records> { Records.readable(@farm) }
+
+// A record is entered, and voided, by the role that knows about it.
+fn Member.require_role_for(self, kind: Kind) {
+  claim succeeds
+    == (@role
+      == if kind is :measurement | :carryover | :crop_failure { :adjuster } else { :farmer })
+
+  @require_role([if kind.is_adjusters { :adjuster } else { :farmer }])
+}
+
+// For entering a record of this kind.
+pub fn Member.own_records(self, kind: Kind) -> sql.Writable<Records> {
+  @require_role_for(kind)
+  tables.any_owner_references<Records>()  // `voided_by` is only ever the caller's own account.
+  Records.mine(@farm, @account)
 }

@@ -60,5 +60,30 @@ pub Migrations is db.Schema {
           unique (farm_id, year, crop, name_key))
         """,
     ),
+    db.step(
+      "create_record",
+      """
+        create table record (
+          id bigserial primary key,
+          farm_id bigint not null references farm,
+          kind text not null,
+          year integer not null,
+          at timestamptz not null,
+          bin_ids bigint[] not null,
+          field_ids bigint[] not null,
+          receipt_key text,
+          entry jsonb not null,
+          entered_by bigint not null references account,
+          entered_at timestamptz not null default now(),
+          voided_by bigint references account,
+          voided_at timestamptz,
+          void_reason text,
+          check (num_nulls(voided_by, voided_at, void_reason) in (0, 3)));
+        create index record_by_farm on record (farm_id, id);
+        create index record_by_time on record (farm_id, at);
+        create unique index receipt_once on record (farm_id, receipt_key)
+          where voided_at is null
+        """,
+    ),
   ]
 }

@@ -11,6 +11,7 @@ import server/http
 import ./access
 import ./accounts
 import ./database
+import ./records
 import ./fields
 import ./bins
 import ./farms
@@ -20,6 +21,7 @@ fn add_routes(edit router: http.Router<Text>) {
   farms.add_routes(edit router)
   bins.add_routes(edit router)
   fields.add_routes(edit router)
+  records.add_routes(edit router)
   router.health("/healthz", () => true)
 }
 

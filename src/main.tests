@@ -1,8 +1,9 @@
 // These tests run the real server beside an empty database, on a simulated network and clock.
 import json
 import keys { FakeKeys }
+import tasks
 import server/db { Schema }
-import server/scenarios { TestClient, anonymous, as_user }
+import server/scenarios { Reply, TestClient, anonymous, as_user }
 import server/test_db
 
 with scenarios
@@ -139,5 +140,156 @@ test "only the admin says what's insured" {
 
     listed = farm.farmer.get("{fields}?year=2026")
     expect listed.int_at("items.size") == 1 and listed.json_at("items.0.acres") == "80.50"
+  })
+}
+
+// ## Records
+// The clock starts on 2027-03-01, in crop year 2026. The wheat here is at its standard moisture.
+
+fn wheat_on(day: Str, members: Str) -> Text {
+  "\{\"at\":\"{day}T12:00:00Z\",\"crop\":\"wheat\",{members}}"
+}
+
+fn weight(kg: Int?) -> Text {
+  if kg is some(n) { "\"weight\":\{\"kg\":{n},\"moisture_percent\":14.5}" } else { `"weight":null` }
+}
+
+fn TestFarm.load(self, day: Str, fields: [Int], bin: Int, kg: Int?) -> Reply {
+  members = "\"fields\":{json.encode(fields)},\"bin\":{bin},{weight(kg)}"
+  @farmer.post("{@path}/loads", wheat_on(day, members))
+}
+
+fn TestFarm.transfer(self, day: Str, from: Int, to: Int, kg: Int?) -> Reply {
+  members = "\"from_bin\":{from},\"to_bin\":{to},{weight(kg)}"
+  @farmer.post("{@path}/transfers", wheat_on(day, members))
+}
+
+fn TestFarm.sell(self, day: Str, bin: Int, kg: Int, receipt: Str) -> Reply {
+  members = "\"from\":\{\"bin\":{bin}},\"buyer\":\"Mill\",\"receipt\":\"{receipt}\",{weight(kg)}"
+  @farmer.post("{@path}/sales", wheat_on(day, members))
+}
+
+fn TestFarm.feed(self, day: Str, bin: Int, kg: Int) -> Reply {
+  @farmer.post("{@path}/feedings", wheat_on(day, "\"from\":\{\"bin\":{bin}},{weight(kg)}"))
+}
+
+// Each metre of depth in this bin is 10,000 kg.
+fn measurement(day: Str, bin: Int, depth_m: Str) -> Text {
+  floor = `"floor":{"shape":"rectangular","length_m":5,"width_m":2.5}`
+  sample = `"test_weight_kg_per_hl":80,"moisture_percent":14.5`
+  wheat_on(day, "\"bin\":{bin},\"grain\":\{{floor},\"depth_m\":{depth_m},{sample}}")
+}
+
+fn TestFarm.measure(self, day: Str, bin: Int, depth_m: Str) -> Reply {
+  @adjuster.post("{@path}/measurements", measurement(day, bin, depth_m))
+}
+
+fn TestFarm.carry_over(self, year: Int, bin: Int, kg: Int) -> Reply {
+  body = "\{\"year\":{year},\"crop\":\"wheat\",\"bin\":{bin},{weight(kg)}}"
+  @adjuster.post("{@path}/carryovers", body)
+}
+
+fn TestFarm.write_off(self, day: Str, field: Int, cause: Str = "hail") -> Reply {
+  @adjuster.post("{@path}/crop-failures", wheat_on(day, "\"field\":{field},\"cause\":\"{cause}\""))
+}
+
+test "a record is kept as it was entered, with its author and its standard weight" {
+  with_server(() => {
+    farm = add_farm()
+    (field, east, west) = (farm.add_field("Home"), farm.add_bin("East"), farm.add_bin("West"))
+    expect farm.load("2026-09-01", [field], east, 9000).int_at("standard_kg") == 9000
+    expect farm.transfer("2026-09-02", east, west, none).status() == 201
+    expect farm.carry_over(2025, west, 0).int_at("year") == 2025
+    id = farm.measure("2027-01-05", east, "1.25").int_at("id")
+
+    shown = farm.reviewer.get("{farm.path}/records/{id}")
+    expect shown.text_at("entry.kind") == "measurement" and shown.int_at("entered_by") == 3
+    expect shown.json_at("entry.grain.depth_m") == "1.25" and shown.int_at("standard_kg") == 12_500
+    for (query, count) in [("", 4), ("year=2026", 3), ("bin={west}", 2), ("field={field}", 1)] {
+      expect farm.reviewer.get("{farm.path}/records?{query}").int_at("items.size") == count
+    }
+  })
+}
+
+test "only adjusters say what stands in a bin, and only farmers where the grain went" {
+  with_server(() => {
+    farm = add_farm()
+    (field, bin) = (farm.add_field("Home"), farm.add_bin("East"))
+    for client in [copy farm.farmer, copy farm.reviewer, admin()] {
+      posing = TestFarm { ..copy farm, adjuster: client }
+      expect posing.measure("2026-10-01", bin, "1").status() == 403
+      expect posing.carry_over(2026, bin, 5).status() == 403
+      expect posing.write_off("2026-08-01", field).status() == 403
+    }
+
+    for client in [copy farm.adjuster, copy farm.reviewer, admin()] {
+      posing = TestFarm { ..copy farm, farmer: client }
+      expect posing.load("2026-09-01", [field], bin, 5).status() == 403
+      expect posing.sell("2026-09-01", bin, 5, "1").status() == 403
+    }
+  })
+}
+
+test "a record has to fit the farm's bins, fields and calendar" {
+  with_server(() => {
+    (farm, other) = (add_farm(), add_farm("Slough"))
+    (field, bin) = (farm.add_field("Home"), farm.add_bin("East"))
+    strangers = [
+      other.add_field("Home"),
+      farm.add_field("Home", 2025),
+      farm.add_field("Far", crop: "oats"),
+    ]
+    for stranger in strangers {
+      expect farm.load("2026-09-01", [field, stranger], bin, 5).text_at("code") == "unknown_field"
+    }
+
+    expect farm.transfer("2026-09-01", bin, other.add_bin("East"), 5).text_at("code")
+      == "unknown_bin"
+    expect farm.transfer("2026-09-01", bin, bin, 5).status() == 400
+    expect farm.measure("2027-03-02", bin, "1").status() == 400
+    expect farm.measure("1999-10-01", bin, "1").status() == 400
+    expect farm.carry_over(2027, bin, 5).status() == 400
+    expect farm.reviewer.get("{farm.path}/records").int_at("items.size") == 0
+  })
+}
+
+test "a measurement is always before or after its bin's other records" {
+  with_server(() => {
+    farm = add_farm()
+    (east, west) = (farm.add_bin("East"), farm.add_bin("West"))
+    expect farm.measure("2026-10-01", east, "1").status() == 201
+    expect farm.transfer("2026-10-01", west, east, 5).text_at("code") == "same_time"
+    expect farm.feed("2026-10-01", west, 5).status() == 201
+    expect farm.feed("2026-10-01", west, 5).status() == 201
+    expect farm.measure("2026-10-01", west, "1").text_at("code") == "same_time"
+    expect farm.carry_over(2026, east, 5).status() == 201
+    expect farm.carry_over(2026, east, 6).text_at("code") == "same_time"
+  })
+}
+
+test "of two clashing records that are sent at once, one is kept" {
+  with_server(() => {
+    farm = add_farm()
+    bin = farm.add_bin("East")
+    receipts = tasks.map_index(3, _ => farm.sell("2026-09-01", bin, 5, "A1").status())
+    expect receipts.sorted() == [201, 409, 409]
+
+    day = "2026-10-01"
+    ties = tasks.map_index(2, i => {
+      (if i == 0 { farm.measure(day, bin, "1") } else { farm.feed(day, bin, 5) }).status()
+    })
+
+    expect ties.sorted() == [201, 409]
+  })
+}
+
+test "a retry doesn't enter a load twice, even if a reply is lost" {
+  with_server(() => {
+    farm = add_farm()
+    (field, bin) = (farm.add_field("Home"), farm.add_bin("East"))
+    keyed = TestFarm { ..copy farm, farmer: farm.farmer.with_header("idempotency-key", "k") }
+    _ = simulate(only: [:lost_reply], () => keyed.load("2026-09-01", [field], bin, 5))
+    expect keyed.load("2026-09-01", [field], bin, 5).status() == 201
+    expect farm.farmer.get("{farm.path}/records").int_at("items.size") == 1
   })
 }

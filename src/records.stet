@@ -1,0 +1,148 @@
+// The routes that enter and show a farm's records, which are the evidence for its harvests.
+import error
+import format
+import json { AsText, Json }
+import sql { Row }
+import server/db { Page, Tx }
+import server/http { Created }
+import server/row
+import server/verbs { Verbs }
+import ./access { Member }
+import ./crop_year { CropYear }
+import ./entries { Entry, Kind, Outline }
+import ./farms { Paging }
+
+// A report replays all of a farm's records. A large farm makes under 2,000 a year.
+const max_records = 50_000
+
+// How far a client's clock may be ahead of ours.
+const clock_allowance = 5m
+
+pub fn add_routes(edit router: http.Router<Text>) {
+  router.change("POST /farms/:farm/loads", add_load)
+  router.change("POST /farms/:farm/transfers", add_transfer)
+  router.change("POST /farms/:farm/sales", add_sale)
+  router.change("POST /farms/:farm/feedings", add_feeding)
+  router.change("POST /farms/:farm/measurements", add_measurement)
+  router.change("POST /farms/:farm/carryovers", add_carryover)
+  router.change("POST /farms/:farm/crop-failures", add_crop_failure)
+  router.query("GET /farms/:farm/records", list_records)
+  router.query("GET /farms/:farm/records/:id", show_record)
+}
+
+// ## Entering
+
+data Added is Json { id: Int, year: Int, standard_kg: Int? }
+
+fn add_load(member: Member, edit tx: Tx, new: entries.Load) -> Created<Added> {
+  enter(member, edit tx, :load(new))
+}
+
+fn add_transfer(member: Member, edit tx: Tx, new: entries.Transfer) -> Created<Added> {
+  enter(member, edit tx, :transfer(new))
+}
+
+fn add_sale(member: Member, edit tx: Tx, new: entries.Sale) -> Created<Added> {
+  enter(member, edit tx, :sale(new))
+}
+
+fn add_feeding(member: Member, edit tx: Tx, new: entries.Feeding) -> Created<Added> {
+  enter(member, edit tx, :feeding(new))
+}
+
+fn add_measurement(member: Member, edit tx: Tx, new: entries.Measurement) -> Created<Added> {
+  enter(member, edit tx, :measurement(new))
+}
+
+fn add_carryover(member: Member, edit tx: Tx, new: entries.Carryover) -> Created<Added> {
+  enter(member, edit tx, :carryover(new))
+}
+
+fn add_crop_failure(member: Member, edit tx: Tx, new: entries.CropFailure) -> Created<Added> {
+  enter(member, edit tx, :crop_failure(new))
+}
+
+fn enter(member: Member, edit tx: Tx, entry: Entry) -> Created<Added> {
+  outline = entry.outline()
+  records = member.own_records(outline.kind)
+  year = crop_year.at(outline.at) else fail error.bad_request("its time is out of range")
+  error.check(outline.at <= Clock.now() + clock_allowance, "its time is in the future")
+  check_bins(member, edit tx, outline)
+  check_fields(member, edit tx, outline, year)
+  if row.required(tx.one<Int>("select count(*) from {member.records()}")) >= max_records {
+    fail error.conflict("this farm has as many records as it may", code: "over_quota")
+  }
+
+  id = tx.execute_one<Int>("""
+    insert into {records} (kind, year, at, bin_ids, field_ids, receipt_key, entry)
+    values ({outline.kind}, {year}, {outline.at}, {outline.bins}::bigint[],
+      {outline.fields}::bigint[], {entry.receipt_key()}, {AsText(entry)})
+    on conflict (farm_id, receipt_key) where voided_at is null do nothing returning id
+    """)
+    else fail error.conflict("that receipt is already entered", code: "duplicate_receipt")
+
+  Created(Added { id, year, standard_kg: entry.standard_kg() })
+}
+
+fn check_bins(member: Member, edit tx: Tx, outline: Outline) {
+  known = tx.all<Int>("select id from {member.bins()} where id = any({outline.bins})")
+  error.check(known.size == outline.bins.size, "this farm has no such bin", code: "unknown_bin")
+
+  at_once = tx.all<Kind>("""
+    select distinct kind from {member.records()}
+    where at = {outline.at} and bin_ids && {outline.bins}::bigint[] and voided_at is null
+    """)
+  if at_once.any(kind => entries.clashes(kind, outline.kind)) {
+    fail error.conflict(
+      "a bin's measurement or carryover can't have the same time as another of its records",
+      code: "same_time",
+    )
+  }
+}
+
+fn check_fields(member: Member, edit tx: Tx, outline: Outline, year: CropYear) {
+  known = tx.all<Int>("""
+    select id from {member.fields()}
+    where id = any({outline.fields}) and crop = {outline.crop} and year = {year}
+    """)
+  error.check(
+    known.size == outline.fields.size,
+    "each field must be this farm's, with that crop in that crop year",
+    code: "unknown_field",
+  )
+}
+
+// ## Showing
+
+pub data Stored is Json, Row {
+  id: Int,
+  year: Int,
+  entry: AsText<Entry>,
+  entered_by: Int,
+  entered_at: Moment,
+  voided_by: Int?,
+  voided_at: Moment?,
+  void_reason: Text?,
+}
+
+pub data Record is Json { stored: format.Flat<Stored>, standard_kg: Int? }
+
+pub fn Record.of(take stored: Stored) -> Record {
+  standard_kg = stored.entry.value.standard_kg()
+  Record { stored: format.Flat(stored), standard_kg }
+}
+
+data Filter is http.Query { year: CropYear? = none, bin: Int? = none, field: Int? = none }
+
+fn list_records(member: Member, edit tx: Tx, filter: Filter, paging: Paging) -> Page<Record> {
+  var rows = member.records()
+  if filter.year is some(year) { rows = rows.where("year = {year}") }
+  if filter.bin is some(bin) { rows = rows.where("{bin} = any(bin_ids)") }
+  if filter.field is some(field) { rows = rows.where("{field} = any(field_ids)") }
+  page = tx.page<Stored>(rows, "id", paging.page())
+  Page { items: page.items.map(stored => Record.of(stored)), next: page.next }
+}
+
+fn show_record(member: Member, edit tx: Tx, id: Int) -> Record {
+  Record.of(error.found(tx.find<Stored>(member.records(), id)))
+}
