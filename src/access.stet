@@ -203,3 +203,13 @@ pub fn Member.own_records(self, kind: Kind) -> sql.Writable<Records> {
   tables.any_owner_references<Records>()  // `voided_by` is only ever the caller's own account.
   Records.mine(@farm, @account)
 }
+
+// The statement that voids a record of this kind, whoever entered it.
+pub fn Member.void_record(self, id: Int, kind: Kind, reason: Str) -> sql.Statement {
+  @require_role_for(kind)
+  """
+    update {Records.by_anyone(@farm)}
+    set voided_by = {@account.id}::text::bigint, voided_at = now(), void_reason = {reason}
+    where id = {id} and kind = {kind} and voided_at is null
+    """
+}

@@ -21,6 +21,7 @@ pub fn add_routes(edit router: http.Router<Text>) {
   router.change("POST /farms/:farm/fields", add_field)
   router.query("GET /farms/:farm/fields", list_fields)
   router.change("PUT /farms/:farm/fields/:id/coverage", set_coverage)
+  router.change("DELETE /farms/:farm/fields/:id", remove_field)
 }
 
 data NewField is Json {
@@ -73,4 +74,17 @@ fn set_coverage(member: Member, edit tx: Tx, id: Int, new: Coverage) -> Field {
     set acres = {new.acres}, insured_kg_per_acre = {new.insured_kg_per_acre}
     where id = {id} returning *
     """))
+}
+
+// This is for a field that was added by mistake.
+fn remove_field(member: Member, edit tx: Tx, id: Int) {
+  fields = member.editable_fields()
+  naming = tx.one<Int>("""
+    select id from {member.records()} where {id} = any(field_ids) and voided_at is null limit 1
+    """)
+  if naming is not none {
+    fail error.conflict("void that field's records first", code: "in_use")
+  }
+
+  tx.must_change("delete from {fields} where id = {id}")
 }

@@ -293,3 +293,58 @@ test "a retry doesn't enter a load twice, even if a reply is lost" {
     expect farm.farmer.get("{farm.path}/records").int_at("items.size") == 1
   })
 }
+
+// ## Corrections
+
+fn TestFarm.void(self, by: TestClient, record: Int, reason: Str = "a slip") -> Reply {
+  by.post("{@path}/records/{record}/void", json.object().put("reason", reason).finish())
+}
+
+test "a voided record stays, with who voided it and why, and its receipt can be entered again" {
+  with_server(() => {
+    farm = add_farm()
+    bin = farm.add_bin("East")
+    id = farm.sell("2026-09-01", bin, 50, "A1").int_at("id")
+    expect farm.sell("2026-09-02", bin, 500, "a1").text_at("code") == "duplicate_receipt"
+    expect farm.void(farm.farmer, id).status() == 204
+    expect farm.void(farm.farmer, id, "a better story").status() == 409
+    expect farm.sell("2026-09-01", bin, 500, "A1").status() == 201
+
+    shown = farm.reviewer.get("{farm.path}/records/{id}")
+    expect shown.text_at("void_reason") == "a slip" and shown.int_at("voided_by") == 2
+    expect shown.int_at("entry.weight.kg") == 50
+  })
+}
+
+test "only an adjuster voids a measurement, and it needn't be the one who made it" {
+  with_server(() => {
+    farm = add_farm()
+    bin = farm.add_bin("East")
+    id = farm.measure("2026-10-01", bin, "1").int_at("id")
+    for client in [copy farm.farmer, copy farm.reviewer, admin()] {
+      expect farm.void(client, id).status() == 403
+    }
+
+    expect farm.void(join(farm.path, "relief", "adjuster").client, id).status() == 204
+    expect farm.measure("2026-10-01", bin, "2").status() == 201
+  })
+}
+
+test "a field can't be removed while a record names it, even one that's being entered" {
+  with_server(() => {
+    farm = add_farm()
+    (home, far, bin) = (farm.add_field("Home"), farm.add_field("Far"), farm.add_bin("East"))
+    id = farm.load("2026-09-01", [home], bin, 5).int_at("id")
+    expect admin().delete("{farm.path}/fields/{home}").status() == 409
+    _ = farm.void(farm.farmer, id)
+    expect farm.farmer.delete("{farm.path}/fields/{home}").status() == 403
+    expect admin().delete("{farm.path}/fields/{home}").status() == 204
+
+    statuses = tasks.map_index(2, i => {
+      if i == 0 { return farm.load("2026-09-01", [far], bin, 5).status() }
+      admin().delete("{farm.path}/fields/{far}").status()
+    })
+
+    expect statuses == [201, 409] or statuses == [400, 204]
+  })
+}

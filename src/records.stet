@@ -11,6 +11,7 @@ import ./access { Member }
 import ./crop_year { CropYear }
 import ./entries { Entry, Kind, Outline }
 import ./farms { Paging }
+import ./names { Note }
 
 // A report replays all of a farm's records. A large farm makes under 2,000 a year.
 const max_records = 50_000
@@ -26,6 +27,7 @@ pub fn add_routes(edit router: http.Router<Text>) {
   router.change("POST /farms/:farm/measurements", add_measurement)
   router.change("POST /farms/:farm/carryovers", add_carryover)
   router.change("POST /farms/:farm/crop-failures", add_crop_failure)
+  router.change("POST /farms/:farm/records/:id/void", void)
   router.query("GET /farms/:farm/records", list_records)
   router.query("GET /farms/:farm/records/:id", show_record)
 }
@@ -110,6 +112,18 @@ fn check_fields(member: Member, edit tx: Tx, outline: Outline, year: CropYear) {
     "each field must be this farm's, with that crop in that crop year",
     code: "unknown_field",
   )
+}
+
+// ## Correcting
+
+data Voiding is Json { reason: Note }
+
+// A voided record no longer counts, but stays for reviewers to see.
+fn void(member: Member, edit tx: Tx, id: Int, voiding: Voiding) {
+  kind = error.found(tx.one<Kind>("select kind from {member.records()} where id = {id}"))
+  if tx.execute_and_count(member.void_record(id, kind, voiding.reason)) == 0 {
+    fail error.conflict("that record is already void", code: "already_void")
+  }
 }
 
 // ## Showing
