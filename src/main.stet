@@ -11,6 +11,7 @@ import server/http
 import ./access
 import ./accounts
 import ./database
+import ./reports
 import ./records
 import ./fields
 import ./bins
@@ -22,6 +23,7 @@ fn add_routes(edit router: http.Router<Text>) {
   bins.add_routes(edit router)
   fields.add_routes(edit router)
   records.add_routes(edit router)
+  reports.add_routes(edit router)
   router.health("/healthz", () => true)
 }
 

@@ -348,3 +348,123 @@ test "a field can't be removed while a record names it, even one that's being en
     expect statuses == [201, 409] or statuses == [400, 204]
   })
 }
+
+// ## Reports
+
+fn TestFarm.report(self, year: Int = 2026) -> Reply { @reviewer.get("{@path}/harvests/{year}") }
+
+test "a mixed bin is divided among its fields, without the carryover or a later sale" {
+  with_server(() => {
+    farm = add_farm()
+    (home, far, bin) = (farm.add_field("Home"), farm.add_field("Far"), farm.add_bin("East"))
+
+    // The paperwork arrives in no particular order.
+    _ = farm.sell("2026-12-01", bin, 90_000, "A2")
+    _ = farm.measure("2026-10-15", bin, "15")
+    _ = farm.load("2026-09-02", [far], bin, 50_000)
+    _ = farm.sell("2026-09-20", bin, 25_000, "A1")
+    _ = farm.feed("2026-10-01", bin, 5000)
+    _ = farm.load("2026-09-01", [home], bin, 150_000)
+    _ = farm.carry_over(2026, bin, 20_000)
+
+    report = farm.report()
+    expect report.int_at("crops.0.harvest_kg") == 160_000
+    expect report.int_at("crops.0.carryover_kg") == 20_000
+    expect report.json_at("crops.0.results.0.yield.kg_per_acre") == "1200.0"
+    expect report.int_at("crops.0.results.0.yield.shortfall_kg") == 0
+    expect report.json_at("crops.0.results.1.yield.kg_per_acre") == "400.0"
+    expect report.int_at("crops.0.results.1.yield.shortfall_kg") == 50_000
+
+    expect report.json_at("crops.0.results.1.sources") == `[{"kg":40000,"pool":0}]`
+    expect report.json_at("crops.0.pools.0.spans.0.records") == "[6,3,4,5,2]"
+    expect report.int_at("crops.0.pools.0.spans.0.opening_record") == 7
+    expect report.int_at("crops.0.pools.0.spans.0.sold_kg") == 25_000
+    expect report.int_at("crops.0.pools.0.spans.0.fed_kg") == 5000
+    expect report.int_at("records.size") == 7
+  })
+}
+
+test "fields are reported together until a corrected record separates them" {
+  with_server(() => {
+    farm = add_farm()
+    (home, far, bin) = (farm.add_field("Home"), farm.add_field("Far"), farm.add_bin("East"))
+    _ = farm.load("2026-09-01", [home], bin, 30_000)
+    unweighed = farm.load("2026-09-02", [far], bin, none).int_at("id")
+    expect farm.report().json_at("crops.0.results.0.waiting_for") == `["measurement"]`
+
+    _ = farm.measure("2026-10-15", bin, "4")
+    together = farm.report()
+    expect together.int_at("crops.0.results.size") == 1
+    expect together.json_at("crops.0.results.0.yield") == "null"
+    expect together.json_at("crops.0.results.0.combined_yield.kg_per_acre") == "200.0"
+
+    _ = farm.void(farm.farmer, unweighed, "found the ticket")
+    _ = farm.load("2026-09-02", [far], bin, 10_000)
+    apart = farm.report()
+    expect apart.int_at("crops.0.results.1.harvest_kg") == 10_000
+    expect apart.text_at("records.1.void_reason") == "found the ticket"
+  })
+}
+
+test "last year's grain is carried over with no new entry" {
+  with_server(() => {
+    farm = add_farm()
+    (before, now, bin) =
+      (farm.add_field("Home", 2025), farm.add_field("Home"), farm.add_bin("East"))
+    _ = farm.load("2025-09-01", [before], bin, none)
+    _ = farm.measure("2025-10-15", bin, "9")
+    _ = farm.sell("2026-07-20", bin, 60_000, "A1")
+    _ = farm.load("2026-09-01", [now], bin, none)
+    _ = farm.measure("2026-10-15", bin, "10")
+    expect farm.report(2025).int_at("crops.0.harvest_kg") == 90_000
+    expect farm.report().int_at("crops.0.harvest_kg") == 70_000
+    expect farm.report().int_at("records.0.id") == 2  // what the year opened with
+    expect farm.report(2024).int_at("crops.size") == 0
+  })
+}
+
+test "a carryover settles both years of a bin that wasn't measured between them" {
+  with_server(() => {
+    farm = add_farm()
+    (before, now, bin) =
+      (farm.add_field("Home", 2025), farm.add_field("Home"), farm.add_bin("East"))
+    _ = farm.load("2025-09-01", [before], bin, 80_000)
+    _ = farm.sell("2026-02-01", bin, 60_000, "A1")
+    _ = farm.load("2026-09-01", [now], bin, 70_000)
+    _ = farm.measure("2026-10-15", bin, "10")
+    expect farm.report(2025).json_at("crops.0.results.0.waiting_for") == `["measurement"]`
+    expect farm.report().json_at("crops.0.results.0.waiting_for") == `["carryover"]`
+
+    _ = farm.carry_over(2026, bin, 25_000)
+    expect farm.report(2025).int_at("crops.0.harvest_kg") == 85_000
+    expect farm.report().int_at("crops.0.harvest_kg") == 75_000
+  })
+}
+
+test "two crops that take turns in a bin are kept apart" {
+  with_server(() => {
+    farm = add_farm()
+    (home, far, bin) =
+      (farm.add_field("Home"), farm.add_field("Far", crop: "rye"), farm.add_bin("East"))
+    _ = farm.load("2026-08-10", [home], bin, none)
+    _ = farm.sell("2026-08-20", bin, 60_000, "A1")
+    rye_load = wheat_on("2026-09-01", "\"fields\":[{far}],\"bin\":{bin}").replace("wheat", "rye")
+    _ = farm.farmer.post("{farm.path}/loads", rye_load)
+    rye = measurement("2026-10-15", bin, "8.6").replace("wheat", "rye")
+    _ = farm.adjuster.post("{farm.path}/measurements", rye)
+
+    report = farm.report()
+    expect report.text_at("crops.0.crop") == "rye" and report.int_at("crops.0.harvest_kg") == 85_500
+    expect report.int_at("crops.1.results.0.yield.shortfall_kg") == 30_000
+  })
+}
+
+test "a field yields nothing only if an adjuster says so" {
+  with_server(() => {
+    farm = add_farm()
+    field = farm.add_field("Home")
+    expect farm.report().json_at("crops.0.results.0.waiting_for") == `["load_records"]`
+    _ = farm.write_off("2026-08-01", field)
+    expect farm.report().int_at("crops.0.results.0.yield.shortfall_kg") == 90_000
+  })
+}

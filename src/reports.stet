@@ -1,0 +1,107 @@
+// A farm's report for one crop year. It's worked out afresh from the records at each request.
+import format { Flat }
+import json { Json }
+import server/db
+import server/http
+import server/verbs { Verbs }
+import ./access { Member }
+import ./bins { Bin }
+import ./books { Action, Event }
+import ./crop_year { CropYear }
+import ./entries { Kind, Outline }
+import ./fields { Field }
+import ./grain { Crop, Percent }
+import ./harvest { Harvest }
+import ./records { Record, Stored }
+import ./yields { InsuredField }
+
+pub fn add_routes(edit router: http.Router<Text>) {
+  // These allow for a farm that's at all of its quotas.
+  router.with(http.Options { cpu: 10s, memory: 1 << 30 }, group => {
+    group.read("GET /farms/:farm/harvests/:year", show_report)
+  })
+}
+
+data CropReport is Json { crop: Crop, standard_moisture_percent: Percent, harvest: Flat<Harvest> }
+
+// `records` has all of the year's, voided or not, and any other that a span opens or closes with.
+data Report is Json { year: Int, crops: List<CropReport>, bins: List<Bin>, records: List<Record> }
+
+fn show_report(member: Member, request: http.Request, year: CropYear) -> http.Response {
+  (insured, farm_bins, history) = db.snapshot(
+    tx => (
+      tx.all<Field>("select * from {member.fields()} where year = {year} order by id"),
+      tx.all<Bin>("select id, name from {member.bins()} order by id"),
+      tx.all<Stored>("""
+        select * from {member.records()}
+        where year <= {year} or (year = {year + 1} and kind = {Kind.carryover}) order by id
+        """),
+    )
+  )
+
+  http.json(200, request.compute(() => json.encode(report(year, insured, farm_bins, history))))
+}
+
+fn report(year: CropYear, insured: [Field], farm_bins: [Bin], history: [Stored]) -> Report {
+  timeline = timeline_of(history)
+  var crops = List<CropReport>(), cited = Set<Int>()
+  for crop in Crop.all {
+    crop_fields = insured.filter(field => field.crop == crop).map(field => as_insured(field))
+    if crop_fields.is_empty() { continue }
+
+    found = harvest.reconstruct(crop_fields, timeline.filter_map(step => step.event(crop)), year)
+    for pool in found.pools {
+      for span in pool.spans {
+        cited.extend(span.records)
+        if span.opening_record is some(record) { cited.add(record) }
+      }
+    }
+
+    crops.push(CropReport {
+      crop,
+      standard_moisture_percent: crop.standard_moisture,
+      harvest: Flat(found),
+    })
+  }
+
+  evidence = history.filter(stored => stored.year == year or cited.has(stored.id))
+  Report { year, crops, bins: copy farm_bins, records: evidence.map(stored => Record.of(stored)) }
+}
+
+fn as_insured(field: Field) -> InsuredField {
+  InsuredField {
+    id: field.id.value,
+    name: field.name,
+    acres: field.acres,
+    insured_kg_per_acre: field.insured_kg_per_acre,
+  }
+}
+
+// A record that counts, and the year whose books it belongs in.
+data Step { record: Int, year: Int, outline: Outline, action: Action }
+
+// Records count in the order that they happened, whatever order they were entered in.
+fn timeline_of(history: [Stored]) -> List<Step> {
+  var steps = List<Step>()
+  for stored in history {
+    if stored.voided_at is not none { continue }
+    outline = stored.entry.value.outline()
+
+    // A carryover is the last measurement of the year before, and so what its own year opens with.
+    year = if outline.kind == :carryover { stored.year - 1 } else { stored.year }
+    steps.push(Step { record: stored.id, year, outline, action: stored.entry.value.action() })
+  }
+
+  steps.sort_by(step => (step.outline.at, Int(step.outline.kind), step.record))
+  steps
+}
+
+// A bin holds one crop at a time, so measuring one there finds none of any other.
+fn Step.event(self, crop: Crop) -> Event? {
+  if @outline.crop == crop {
+    return Event { record: @record, year: @year, action: @action }
+  }
+
+  :stocktake(bin, _) = @action else return none
+  Event { record: @record, year: @year, action: :stocktake(bin, 0) }
+}
