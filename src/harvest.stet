@@ -6,7 +6,7 @@ import ./spans { Basis, Span }
 import ./yields { Finding, InsuredField, Portion, Source }
 
 // Two measurements of the same grain differ a little. Beyond this share of the harvest, grain that
-// no load leads to probably means that load records are missing.
+// no load leads to, or carryover that has vanished, probably means that records are missing.
 const max_unexplained_percent = 5
 
 pub data Harvest {
@@ -14,6 +14,7 @@ pub data Harvest {
   carryover_kg: Int?,
   unexplained_kg: Int,
   missing_kg: Int,
+  missing_carryover_kg: Int,
   results: List<Finding>,
   pools: List<PoolEvidence>,
 }
@@ -29,7 +30,9 @@ pub fn reconstruct(fields: [InsuredField], events: [Event], year: Int) -> Harves
   settled = pools.of_books(books).filter(pool => pool.spans.any(span => span.has_seen_grain()))
   harvest_kg = settled.sum(pool => pool.harvest_kg) + books.deliveries.sum(delivery => delivery.kg)
   unexplained_kg = settled.sum(pool => pool.unexplained_kg)
-  is_explained = unexplained_kg * 100 <= harvest_kg * max_unexplained_percent
+  missing_carryover_kg = settled.sum(pool => pool.missing_carryover_kg)
+  is_explained =
+    (unexplained_kg + missing_carryover_kg) * 100 <= harvest_kg * max_unexplained_percent
 
   groups = yields.gather(fields, portions_of(settled, books))
   Harvest {
@@ -37,6 +40,7 @@ pub fn reconstruct(fields: [InsuredField], events: [Event], year: Int) -> Harves
     carryover_kg: books.carryover_kg,
     unexplained_kg,
     missing_kg: settled.sum(pool => pool.missing_kg),
+    missing_carryover_kg,
     results: groups.map(group => group.finding(is_explained)),
     pools: List.filled_by(settled.size, at => evidence_of(at, settled[at])),
   }

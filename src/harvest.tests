@@ -34,6 +34,21 @@ test "yields are withheld while over 5% more grain is unexplained" {
   expect found.results[0].yield is none and found.results[0].waiting_for == [:explanation]
 }
 
+test "yields are withheld if old grain vanished during harvest, since it may be in with the new" {
+  old_grain = [measure(8, 20)]
+  filled: List<Action> = [load(1, 7, 100), measure(7, 120)]
+  found = harvest_of(1, filled + [measure(8, 0)], old_grain)
+  expect found.missing_carryover_kg == 20 and found.results[0].waiting_for == [:explanation]
+
+  // It's explained, it went before harvest, or it went after the new grain was counted.
+  this_year = each(
+    filled + [sale(8, 20), measure(8, 0)],
+    [measure(8, 0)] + filled,
+    filled + [measure(8, 20), measure(8, 0), measure(7, 0)],
+  )
+  expect harvest_of(1, this_year, old_grain).results[0].yield?.kg_per_acre == 120
+}
+
 test "a crop with no records has no harvest and no yields" {
   found = harvest_of(2, [])
   expect found.harvest_kg == 0 and found.carryover_kg is none

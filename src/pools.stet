@@ -12,7 +12,7 @@ pub type Wait =
   | carryover     // New grain went in with an unknown amount of old.
   | correction    // Loads went in, but no new grain was found.
   | load_records  // Nothing says where the field's grain went.
-  | explanation   // Too much grain was found that no load leads to.
+  | explanation   // Too much grain has turned up, or old grain has vanished, with no record.
 
 pub Wait is Json
 
@@ -26,6 +26,7 @@ pub data Pool {
   waits: List<Wait>,
   unexplained_kg: Int,
   missing_kg: Int,
+  missing_carryover_kg: Int,
 }
 
 pub spec fn Pool.shared_kg(self) -> Int { @lots.sum(lot => lot.shares.sum(share => share.kg)) }
@@ -59,7 +60,12 @@ fn settle(parts: [List<Span>]) -> Pool {
   harvest_kg = if waits.is_empty() { new_grain_kg(spans) } else { 0 }
   lots = lots_apart(harvest_kg, parts) else [lot_of(harvest_kg, spans)]
   (unexplained_kg, missing_kg) = differences(spans)
-  Pool { spans, harvest_kg, lots, waits, unexplained_kg, missing_kg }
+
+  // Old grain that vanished during harvest may have been moved in with the new, with no record.
+  // If this pool has loads, it has already come off their harvest.
+  carried_kg = if has_loads(spans) { 0 } else { spans.sum(span => span.carried_into_harvest_kg()) }
+  missing_carryover_kg = min(missing_kg, carried_kg)
+  Pool { spans, harvest_kg, lots, waits, unexplained_kg, missing_kg, missing_carryover_kg }
 }
 
 fn has_loads(spans: [Span]) -> Bool { spans.any(span => not span.loads.is_empty()) }

@@ -25,6 +25,10 @@ pub type Span {
   pub readonly opened_by: Int? = none,  // the record of the opening measurement
   pub readonly opening_kg: Size = 0,
 
+  // Whether this year's harvest had begun when the span opened, and when it closed.
+  opened_in_harvest: Bool = false,
+  closed_in_harvest: Bool = false,
+
   // Grain that turned up beyond the account, before this year's harvest began and after.
   pub readonly undeclared_kg: Size = 0,
   pub readonly unexplained_kg: Size = 0,
@@ -52,6 +56,11 @@ pub fn Span.stock_kg(self) -> Int {
 
 // What the closing measurement found beyond that, or none if there hasn't been one.
 pub fn Span.gain_kg(self) -> Int? { (try @closing_kg) - @stock_kg() }
+
+// The old grain that this span opened with, if harvest began between its two measurements.
+pub fn Span.carried_into_harvest_kg(self) -> Size {
+  if @closed_in_harvest and not @opened_in_harvest { @opening_kg } else { 0 }
+}
 
 // False if the bin was empty of this crop throughout, as when it held another.
 pub fn Span.has_seen_grain(self) -> Bool {
@@ -119,8 +128,15 @@ pub fn Span.close(edit self, record: Int, kg: Size, has_harvest_begun: Bool) -> 
   }
 
   @closing_kg = kg
+  @closed_in_harvest = has_harvest_begun
   @records.push(record)
-  Span { bin: @bin, basis: :measured, opened_by: record, opening_kg: kg }
+  Span {
+    bin: @bin,
+    basis: :measured,
+    opened_by: record,
+    opening_kg: kg,
+    opened_in_harvest: has_harvest_begun,
+  }
 }
 
 // The span that takes over from this open one in a new crop year.
