@@ -55,7 +55,7 @@ pub Migrations is db.Schema {
           year integer not null,
           crop text not null,
           acres numeric(8, 2) not null check (acres > 0),
-          insured_kg_per_acre numeric(6, 1) not null check (insured_kg_per_acre > 0),
+          insured_kg_per_acre numeric(6, 1) not null check (insured_kg_per_acre >= 0),
           unique (farm_id, id),
           unique (farm_id, year, crop, name_key))
         """,

@@ -459,6 +459,18 @@ test "two crops that take turns in a bin are kept apart" {
   })
 }
 
+test "land that isn't insured takes its share of a bin, and has no shortfall" {
+  with_server(() => {
+    farm = add_farm()
+    (home, far, bin) = (farm.add_field("Home"), farm.add_field("Far"), farm.add_bin("East"))
+    _ = admin().put("{farm.path}/fields/{far}/coverage", `{"acres":10,"insured_kg_per_acre":0}`)
+    for field in [home, far] { _ = farm.load("2026-09-01", [field], bin, 5000) }
+    _ = farm.measure("2026-10-15", bin, "1")
+    expect farm.report().int_at("crops.0.results.0.yield.shortfall_kg") == 85_000
+    expect farm.report().int_at("crops.0.results.1.yield.shortfall_kg") == 0
+  })
+}
+
 test "a field yields nothing only if an adjuster says so" {
   with_server(() => {
     farm = add_farm()

@@ -5,7 +5,9 @@ import ./pools { Wait }
 
 pub type Acres = Decimal(2) where 0 < it <= 100_000
 pub type KgPerAcre = Decimal(1)
-pub type InsuredLevel = KgPerAcre where 0 < it <= 20_000
+
+// It's 0 for land that isn't insured, whose grain still has to be told from the rest.
+pub type InsuredLevel = KgPerAcre where 0 <= it <= 20_000
 
 pub data InsuredField is Json {
   id: Int,
