@@ -119,7 +119,10 @@ fn Member.require_role(self, allowed: [Role]) {
   }
 }
 
-pub fn Member.members(self) -> sql.Rows<Members> { Members.readable(@farm) }
+// Those who have been assigned, which leaves out the admin.
+pub fn Member.members(self) -> sql.Rows<Members> {
+  Members.readable(@farm).where("account_id <> {admin_id}")
+}
 
 // For the admin to change `account`'s membership.
 pub fn Member.editable_members(self, account: Int) -> sql.Writable<Members> {

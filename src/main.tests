@@ -2,6 +2,7 @@
 import json
 import keys { FakeKeys }
 import tasks
+import server/access_test { Customer }
 import server/db { Schema }
 import server/scenarios { Reply, TestClient, anonymous, as_user }
 import server/test_db
@@ -80,7 +81,7 @@ test "people see a farm only while they're assigned to it" {
     expect admin().get("/farms/north/members").status() == 404
 
     relief = join(farm.path, "relief", "adjuster")
-    expect relief.client.get("{farm.path}/members").int_at("items.size") == 5
+    expect relief.client.get("{farm.path}/members").int_at("items.size") == 4
     expect admin().delete("{farm.path}/members/{relief.id}").status() == 204
     expect relief.client.get("{farm.path}/members").status() == 404
   })
@@ -94,7 +95,7 @@ test "only the admin assigns roles, and there's no second admin" {
     expect admin().put("{farm.path}/members/99", `{"role":"farmer"}`).status() == 409
     expect admin().delete("{farm.path}/members/1").status() == 409
     expect admin().put("{farm.path}/members/2", `{"role":"reviewer"}`).status() == 204
-    expect admin().get("{farm.path}/members").text_at("items.1.role") == "reviewer"
+    expect admin().get("{farm.path}/members").text_at("items.0.role") == "reviewer"
   })
 }
 
@@ -171,6 +172,14 @@ fn TestFarm.sell(self, day: Str, bin: Int, kg: Int, receipt: Str) -> Reply {
 
 fn TestFarm.feed(self, day: Str, bin: Int, kg: Int) -> Reply {
   @farmer.post("{@path}/feedings", wheat_on(day, "\"from\":\{\"bin\":{bin}},{weight(kg)}"))
+}
+
+// Sells one load straight from these fields, and feeds another.
+fn TestFarm.deliver(self, day: Str, fields: [Int], kg: Int, receipt: Str) {
+  members = "\"from\":\{\"fields\":{json.encode(fields)}},{weight(kg)}"
+  sale = wheat_on(day, "{members},\"buyer\":\"Mill\",\"receipt\":\"{receipt}\"")
+  expect @farmer.post("{@path}/sales", sale).status() == 201
+  expect @farmer.post("{@path}/feedings", wheat_on(day, members)).status() == 201
 }
 
 // Each metre of depth in this bin is 10,000 kg.
@@ -459,6 +468,18 @@ test "two crops that take turns in a bin are kept apart" {
   })
 }
 
+test "grain that goes straight from the field needs no measurement" {
+  with_server(() => {
+    farm = add_farm()
+    (home, far) = (farm.add_field("Home"), farm.add_field("Far"))
+    farm.deliver("2026-09-01", [home], 10_000, "A1")
+    expect farm.report().json_at("crops.0.results.0.yield.kg_per_acre") == "200.0"
+
+    farm.deliver("2026-09-02", [home, far], 5000, "A2")
+    expect farm.report().json_at("crops.0.results.0.combined_yield.kg_per_acre") == "150.0"
+  })
+}
+
 test "land that isn't insured takes its share of a bin, and has no shortfall" {
   with_server(() => {
     farm = add_farm()
@@ -479,4 +500,48 @@ test "a field yields nothing only if an adjuster says so" {
     _ = farm.write_off("2026-08-01", field)
     expect farm.report().int_at("crops.0.results.0.yield.shortfall_kg") == 90_000
   })
+}
+
+// ## Access
+
+fn set_up_farm(name: Str) -> Customer {
+  farm = add_farm(name)
+  (field, spare) = (farm.add_field("{name} home"), farm.add_field("{name} spare"))
+  (east, west) = (farm.add_bin("{name} east"), farm.add_bin("{name} west"))
+  _ = farm.carry_over(2026, east, 1000)
+  _ = farm.load("2026-09-01", [field], east, 30_000)
+  _ = farm.transfer("2026-09-02", east, west, 5000)
+  _ = farm.sell("2026-09-03", west, 4000, "{name} ticket")
+  _ = farm.feed("2026-09-04", west, 1000)
+  farm.deliver("2026-09-05", [field], 500, "{name} direct")
+  _ = farm.measure("2026-10-01", east, "2.6")
+  _ = farm.void(
+    farm.adjuster,
+    farm.write_off("2026-08-01", spare, "{name} hail").int_at("id"),
+    name,
+  )
+  _ = farm.report()
+
+  leaver = join(farm.path, "{name} relief", "adjuster")
+  Customer {
+    people: [copy farm.farmer, copy farm.adjuster, copy farm.reviewer],
+    staff: [admin()],
+    staff_only: [
+      "/accounts/*",
+      "POST /farms",
+      "/farms/:farm/members/:account",
+      "POST /farms/:farm/fields",
+      "/farms/:farm/fields/:id/*",
+    ],
+    refused: [(copy farm.reviewer, "POST PUT DELETE /farms/*")],
+    leavers: [
+      (copy leaver.client, admin().new_request("DELETE", "{farm.path}/members/{leaver.id}", "")),
+    ],
+  }
+}
+
+// This finds each route by itself, and fails if one farm's people can see or change another's data.
+test "each route keeps farms apart" {
+  set_time_limit(10m)
+  access_test.run(with_server, set_up_farm)
 }
