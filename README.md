@@ -1,4 +1,128 @@
 # Which Field Filled the Bin
 
-An HTTP service on Postgres that works out what each insured field produced, from bin measurements,
-load records and sales.
+An HTTP service on Postgres that works out what each insured field produced, though its grain has
+since been mixed, moved, sold or fed. Farmers enter loads, transfers and sales, adjusters measure
+bins, and reviewers get each field's yield against its insured level, with the evidence.
+
+## Running it
+Postgres 14 or later has to be installed.
+
+    stet build    # writes tmp/main
+    export ADMIN_TOKEN=$(openssl rand -hex 16)
+    DATABASE_URL=postgres://… tmp/main
+
+It creates its tables, and listens on 127.0.0.1:8080 unless `HOST` or `PORT` says otherwise.
+
+## A season
+Two fields go into one bin, on top of last year's wheat. This assumes an empty database.
+
+```sh
+post() { curl -sS --fail-with-body "${URL:-http://127.0.0.1:8080}$2" -H "Authorization: Bearer $1" --json "$3" $4; }
+person() {  # Adds an account, assigns it to farm 1, and prints its token.
+  id=$(post $ADMIN_TOKEN /accounts "{\"name\":\"$1\"}" | tr -dc 0-9)
+  post $ADMIN_TOKEN /farms/1/members/$id "{\"role\":\"$2\"}" -XPUT
+  post $ADMIN_TOKEN /accounts/$id/token '' | cut -d'"' -f4
+}
+
+post $ADMIN_TOKEN /farms '{"name":"Coulee Farm"}'
+farmer=$(person Ann farmer); adjuster=$(person Bo adjuster); reviewer=$(person Cy reviewer)
+post $ADMIN_TOKEN /farms/1/fields '{"name":"Home","year":2026,"crop":"wheat","acres":80,"insured_kg_per_acre":900}'
+post $ADMIN_TOKEN /farms/1/fields '{"name":"Far","year":2026,"crop":"wheat","acres":60,"insured_kg_per_acre":900}'
+post $farmer /farms/1/bins '{"name":"East"}'
+
+post $adjuster /farms/1/carryovers '{"year":2026,"crop":"wheat","bin":1,"weight":{"kg":20000,"moisture_percent":14.5}}'
+post $farmer /farms/1/loads '{"at":"2026-09-01T15:00:00-06:00","crop":"wheat","fields":[1],"bin":1,"weight":{"kg":75000,"moisture_percent":16}}'
+post $farmer /farms/1/loads '{"at":"2026-09-03T15:00:00-06:00","crop":"wheat","fields":[2],"bin":1,"weight":{"kg":25000,"moisture_percent":16}}'
+post $adjuster /farms/1/measurements '{"at":"2026-10-15T10:00:00-06:00","crop":"wheat","bin":1,
+  "grain":{"floor":{"shape":"round","diameter_m":6},"depth_m":5,"peak_m":1.2,"test_weight_kg_per_hl":80,"moisture_percent":14.5}}'
+post $farmer /farms/1/sales '{"at":"2026-12-01T09:00:00-06:00","crop":"wheat","from":{"bin":1},
+  "buyer":"Prairie Mill","receipt":"A-1041","weight":{"kg":42000,"moisture_percent":14,"dockage_percent":1.5}}'
+
+echo; curl -sS "${URL:-http://127.0.0.1:8080}/farms/1/harvests/2026" -H "Authorization: Bearer $reviewer"
+```
+The bin measures 122,145 kg. Less the carryover, the harvest is 102,145 kg, and the later sale adds
+nothing. Home gets 76,609 kg. Far gets 25,536 kg, which is 28,464 kg short of its insured level.
+
+## Routes
+Everyone on a farm can read all of it. Lists take `limit` and `after`. A write that's repeated with
+the same `Idempotency-Key` header is done once. Paths that begin with `…` are under `/farms/:farm`.
+
+| Who | Route | Body |
+|-|-|-|
+| admin | `POST /accounts`, `POST /farms` | `name` |
+| admin | `POST /accounts/:id/token` | none. It replaces the last token |
+| admin | `PUT` or `DELETE …/members/:account` | `role`: `farmer`, `adjuster` or `reviewer` |
+| admin | `POST …/fields` | `name`, `year`, `crop`, `acres`, `insured_kg_per_acre` |
+| admin | `PUT …/fields/:id/coverage`, `DELETE …/fields/:id` | `acres`, `insured_kg_per_acre` |
+| all but reviewers | `POST …/bins` | `name` |
+| farmer | `POST …/loads` | `at`, `crop`, `fields`, `bin`, `weight` if it's known |
+| farmer | `POST …/transfers` | `at`, `crop`, `from_bin`, `to_bin`, `weight` if it's known |
+| farmer | `POST …/sales` | `at`, `crop`, `from`, `buyer`, `receipt`, `weight` |
+| farmer | `POST …/feedings` | `at`, `crop`, `from`, `weight` |
+| adjuster | `POST …/measurements` | `at`, `crop`, `bin`, `grain` |
+| adjuster | `POST …/carryovers` | `year`, `crop`, `bin`, and the `weight` that it held on July 1 |
+| adjuster | `POST …/crop-failures` | `at`, `crop`, `field`, `cause` |
+| the role that enters it | `POST …/records/:id/void` | `reason` |
+| everyone | `GET /farms`, `…/members`, `…/bins`, `…/fields?year=`, `…/records?year=&bin=&field=`, `…/records/:id` | |
+| everyone | `GET …/harvests/:year` | |
+
+- `at` is when the grain moved or was measured. Records may be entered in any order.
+- `crop` is barley, canola, corn, durum, flax, lentils, mustard, oats, peas, rye, soybeans or wheat.
+- `weight` has `kg`, `moisture_percent` and, if there's any, `dockage_percent`.
+- `from` is `{"bin":1}`, or `{"fields":[1]}` for grain that never went into a bin.
+- `grain` is as above. Its `floor` may be `{"shape":"rectangular","length_m":10,"width_m":4}`.
+  `peak_m` is negative for a funnel, `hopper_m` is a cone below the wall, and `dockage_percent` is
+  optional. An empty bin has a `depth_m` of 0.
+
+## Reading a report
+A report has `crops`, the farm's `bins`, and the `records` that it cites. Outside a record's own
+`entry`, every weight is clean grain at the crop's standard moisture.
+
+Each crop has a `harvest_kg`, and `results` that add up to it. A result with one field has a
+`yield`. One with several, which the records can't separate, has only a `combined_yield`. It has
+neither while it's `waiting_for` something, and its `harvest_kg` is then what's been counted so far.
+
+| `waiting_for` | What to enter |
+|-|-|
+| `measurement` | A measurement of each bin that has uncounted grain, even if it's now empty |
+| `carryover` | The carryover of a bin whose `opening_basis` is `unknown` |
+| `load_records` | The field's loads or sales, or its crop failure |
+| `correction` | Loads went in but no new grain was found, so a record is wrong or missing |
+| `explanation` | The loads, carryovers or sales behind `unexplained_kg` or `missing_carryover_kg` |
+
+A result's `sources` point to records and to `pools`, which show the working:
+- A **span** is one bin from one measurement to the next. Its `gain_kg` is its closing measurement,
+  plus what left, less what it opened with, what was moved in, and old grain that was `found`.
+- A **pool** is the spans that transfers connect. Its harvest is the gain of those that had
+  uncounted grain, less any loss from the others, which may have gone with the transfers.
+- A **lot** is the part of that harvest which belongs to one filled bin, or to several that
+  unweighed transfers mixed. Its `shares` are in proportion to the weights of its loads.
+
+`carryover_kg` is the old grain that was known to be in the bins when harvest began.
+`unexplained_kg` turned up with no load behind it, and `missing_kg` left with no record.
+
+## What's checked
+**Proved**
+- Each crop's results add up exactly to its harvest.
+- A split by weights gives each part its proportion, to within a kilogram.
+- A standard weight has the same clean dry matter as the grain that was weighed, to the nearest
+  kilogram.
+- A measurement leaves its bin with exactly what was measured, all of it counted, and taking grain
+  out never makes it uncounted. A pool with no loads has no harvest, and a pool's harvest is never
+  more than its spans with uncounted grain gained.
+- A new year's span opens with all that the last one left, or is marked unknown.
+- One load with no weight puts all of its lot's fields in one share. A result has a `yield` exactly
+  when it has one field and is waiting for nothing.
+- The check of a record's role passes only adjusters for measurements, carryovers and crop failures,
+  and only farmers for the rest.
+
+**Only tested**
+- That those steps together count grain once, keep last year's out, and group the right fields.
+  A pretend farm that knows each field's true harvest checks this on generated seasons, including
+  ones whose transfer weights are wrong.
+- Bin volumes, the arithmetic of yields, and the order in which records are taken.
+- The routes: who may call each, that farms are kept apart, voiding, retries and races. A script
+  runs the season above, and another a farm that's at its quotas.
+
+The database itself refuses a second copy of a receipt. Nothing can find old grain that was never
+recorded in any way, so check a span whose `opening_basis` is `assumed_empty`.

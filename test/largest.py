@@ -1,0 +1,111 @@
+#!/usr/bin/env python3
+"""Asks the built server for the reports of farms that are at all of their quotas."""
+import datetime, json, os, shutil, subprocess, sys, time, urllib.error, urllib.request
+
+BINS, FIELDS, RECORDS = 1000, 10_000, 50_000
+CROPS = "barley canola corn durum flax lentils mustard oats peas rye soybeans wheat".split()
+TOKEN = "a-token-only-for-this-test"
+HEAVIEST = {"kg": 500_000_000, "moisture_percent": 0}
+FULLEST = {
+    "floor": {"shape": "rectangular", "length_m": 80, "width_m": 80},
+    "depth_m": 40, "peak_m": 20, "hopper_m": 40, "test_weight_kg_per_hl": 100, "moisture_percent": 0,
+}
+
+
+def call(path, body=None, method=None, token=TOKEN):
+    data = None if body is None else json.dumps(body).encode()
+    headers = {"Authorization": f"Bearer {token}", "Content-Type": "application/json"}
+    request = urllib.request.Request(os.environ["URL"] + path, data, headers, method=method)
+    try:
+        with urllib.request.urlopen(request, timeout=120) as reply:
+            return json.loads(reply.read() or "null")
+    except urllib.error.HTTPError as refusal:
+        return json.loads(refusal.read())
+
+
+def copy_in(table, rows):
+    text = "".join("\t".join(map(str, row)) + "\n" for row in rows)
+    command = ["psql", "-q", os.environ["DATABASE_URL"], "-c", f"copy {table} from stdin"]
+    subprocess.run(command, input=text, text=True, check=True)
+
+
+def widest_loads(n, bins, fields):
+    """One crop, in one pool, from loads that each name as many fields as they may."""
+    if n >= RECORDS - BINS:
+        return {"kind": "measurement", "crop": "wheat", "bin": bins[n % BINS], "grain": FULLEST}
+    if n >= RECORDS - 2 * BINS:
+        ends = {"from_bin": bins[n % BINS], "to_bin": bins[(n + 1) % BINS]}
+        return {"kind": "transfer", "crop": "wheat", **ends}
+    sources = [fields[(n + step * (1 + n // FIELDS)) % FIELDS] for step in range(50)]
+    return {"kind": "load", "crop": "wheat", "fields": sources, "bin": bins[n % BINS], "weight": HEAVIEST}
+
+
+def most_spans(n, bins, fields):
+    """Every crop takes turns in every bin, and each load is measured."""
+    crop, bin = CROPS[n // 2 % FIELDS % 12], bins[n // 2 % BINS]
+    if n % 2:
+        return {"kind": "measurement", "crop": crop, "bin": bin, "grain": FULLEST}
+    return {"kind": "load", "crop": crop, "fields": [fields[n // 2 % FIELDS]], "bin": bin}
+
+
+def record_row(farm, n, entry):
+    at = (datetime.datetime(2025, 8, 1) + datetime.timedelta(minutes=n)).isoformat() + "Z"
+    bins = [entry[key] for key in ("bin", "from_bin", "to_bin") if key in entry]
+    bin_ids, field_ids = ("{" + ",".join(map(str, ids)) + "}" for ids in (bins, entry.get("fields", [])))
+    return farm, entry["kind"], 2025, at, bin_ids, field_ids, json.dumps({**entry, "at": at}), 1
+
+
+def try_farm(make_entry, crops):
+    farm = call("/farms", {"name": make_entry.__name__})["id"]
+    bins, fields = (range(farm * 10**6, farm * 10**6 + count) for count in (BINS, FIELDS))
+    copy_in("bin (id, farm_id, name, name_key)", ((id, farm, f"{id:x<100}", id) for id in bins))
+    copy_in(
+        "field (id, farm_id, name, name_key, year, crop, acres, insured_kg_per_acre)",
+        ((id, farm, f"{id:x<100}", id, 2025, crops[n % len(crops)], 100_000, 20_000) for n, id in enumerate(fields)),
+    )
+    copy_in(
+        "record (farm_id, kind, year, at, bin_ids, field_ids, entry, entered_by)",
+        (record_row(farm, n, make_entry(n, bins, fields)) for n in range(RECORDS)),
+    )
+
+    started = time.time()
+    report = call(f"/farms/{farm}/harvests/2025")
+    print(f"{make_entry.__name__}: {time.time() - started:.1f} s")
+    assert "crops" in report, report
+    assert len(report["records"]) == RECORDS and len(report["crops"]) == len(crops)
+    for crop in report["crops"]:
+        assert sum(result["harvest_kg"] for result in crop["results"]) == crop["harvest_kg"] > 0
+
+    farmer = call("/accounts", {"name": "Ann"})["id"]
+    call(f"/farms/{farm}/members/{farmer}", {"role": "farmer"}, "PUT")
+    token = call(f"/accounts/{farmer}/token", {})["token"]
+    field = {"name": "More", "year": 2025, "crop": "rye", "acres": 1, "insured_kg_per_acre": 1}
+    feeding = {"at": "2026-01-01T00:00:00Z", "crop": "rye", "from": {"bin": bins[0]}, "weight": HEAVIEST}
+    assert call(f"/farms/{farm}/bins", {"name": "More"})["code"] == "over_quota"
+    assert call(f"/farms/{farm}/fields", field)["code"] == "over_quota"
+    assert call(f"/farms/{farm}/feedings", feeding, token=token)["code"] == "over_quota"
+    assert call(f"/farms/{farm}/records?field={fields[-1]}")["items"]
+
+
+def wait_until_up():
+    for _ in range(600):
+        try:
+            return urllib.request.urlopen(os.environ["URL"] + "/healthz").close()
+        except OSError:
+            time.sleep(0.1)
+    sys.exit("the server didn't start")
+
+
+if not shutil.which("psql"):
+    with open(os.environ["SKIP_FILE"], "w") as reason:
+        reason.write("psql isn't installed")
+    sys.exit()
+
+server = subprocess.Popen(os.environ["PROGRAM"], env={**os.environ, "ADMIN_TOKEN": TOKEN})
+try:
+    wait_until_up()
+    try_farm(widest_loads, ["wheat"])
+    try_farm(most_spans, CROPS)
+finally:
+    server.terminate()
+    server.wait()
