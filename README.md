@@ -107,9 +107,10 @@ A result's `sources` point to records and to `pools`, which show the working:
 - A split by weights gives each part its proportion, to within a kilogram.
 - A standard weight has the same clean dry matter as the grain that was weighed, to the nearest
   kilogram.
-- A measurement leaves its bin with exactly what was measured, all of it counted, and taking grain
-  out never makes it uncounted. A pool with no loads has no harvest, and a pool's harvest is never
-  more than its spans with uncounted grain gained.
+- The span after a measurement opens with exactly what was measured, all of it counted, and a sale
+  or a feeding never makes it uncounted.
+- A pool with no loads has no harvest. Otherwise its harvest is at most what its spans with
+  uncounted grain held and gave, less what they opened with and were given.
 - A new year's span opens with all that the last one left, or is marked unknown.
 - One load with no weight puts all of its lot's fields in one share. A result has a `yield` exactly
   when it has one field and is waiting for nothing.
@@ -120,7 +121,7 @@ A result's `sources` point to records and to `pools`, which show the working:
 - That those steps together count grain once, keep last year's out, and group the right fields.
   A pretend farm that knows each field's true harvest checks this on generated seasons, including
   ones whose transfer weights are wrong.
-- Bin volumes, the arithmetic of yields, and the order in which records are taken.
+- Bin volumes, the arithmetic of yields, and which span each record goes to, in what order.
 - The routes: who may call each, that farms are kept apart, voiding, retries and races. A script
   runs the season above, and another a farm that's at its quotas.
 

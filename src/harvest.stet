@@ -34,7 +34,12 @@ pub fn reconstruct(fields: [InsuredField], events: [Event], year: Int) -> Harves
   is_explained =
     (unexplained_kg + missing_carryover_kg) * 100 <= harvest_kg * max_unexplained_percent
 
-  groups = yields.gather(fields, portions_of(settled, books))
+  // Each kilogram of the harvest is in one portion, and each portion is in one group.
+  portions = portions_of(settled, books)
+  prove settled.sum(pool => pool.shared_kg()) == settled.sum(pool => pool.harvest_kg)
+  groups = yields.gather(fields, portions)
+  prove groups.sum(group => group.kg) == harvest_kg
+
   Harvest {
     harvest_kg,
     carryover_kg: books.carryover_kg,

@@ -31,8 +31,23 @@ pub data Pool {
 
 pub spec fn Pool.shared_kg(self) -> Int { @lots.sum(lot => lot.shares.sum(share => share.kg)) }
 
+// The most that can be new in a span: all that it was seen to hold or give, less what it opened
+// with and what it was given. A span whose grain was all counted before has nothing new.
+spec fn most_new_kg(span: Span) -> Int {
+  if not span.is_uncounted { return 0 }
+  held = span.closing_kg else 0
+  held + span.sold_kg + span.fed_kg + span.moved_out_kg - span.opening_kg - span.moved_in_kg
+}
+
+// Grain that's old, or was counted before, never raises the harvest.
+pub spec fn Pool.counts_only_new_grain(self) -> Bool {
+  if @spans.all(span => span.loads.is_empty()) { return @harvest_kg == 0 }
+  @harvest_kg <= max(@spans.sum(span => most_new_kg(span)), 0)
+}
+
 pub fn of_books(books: Books) -> List<Pool> {
   claim every pool in result { pool.shared_kg() == pool.harvest_kg }
+  claim every pool in result { pool.counts_only_new_grain() }
 
   var connected = UnionFind(), inseparable = UnionFind()
   for move in books.moves {
@@ -54,6 +69,7 @@ pub fn of_books(books: Books) -> List<Pool> {
 
 fn settle(parts: [List<Span>]) -> Pool {
   claim result.shared_kg() == result.harvest_kg
+  claim result.counts_only_new_grain()
 
   spans = parts.flat_map(part => copy part)
   waits = waits_of(spans)
@@ -91,6 +107,7 @@ fn is_measured(spans: [Span]) -> Bool {
 fn new_grain_kg(spans: [Span]) -> Size {
   claim if spans.all(span => span.loads.is_empty()) { result == 0 }
   claim result <= max(uncounted_gain_kg(spans), 0)
+  claim result <= max(spans.sum(span => most_new_kg(span)), 0)
   claim result <= max(uncounted_gain_kg(spans) + counted_gain_kg(spans), 0)
   claim if has_loads(spans) and counted_gain_kg(spans) == 0 {
     result == max(uncounted_gain_kg(spans), 0)
