@@ -4,9 +4,15 @@
 SPEC.md leaves these open. Each has the answer that the program gives today.
 
 - **Is grain that no load leads to this year's?** No, since it may be last year's. The report shows
-  it as unexplained, and withholds the crop's yields while it's over 5% of the harvest.
+  it as unexplained. The crop's yields are withheld while that, plus any carryover that vanished
+  during harvest, is over 5% of the harvest. The insurer should confirm that figure.
 - **Does a later sale correct a measurement?** No. The first measurement after a bin is filled
   stands, so shrink in storage doesn't lower a yield. An adjuster voids a wrong one.
+- **Is a bin with no history empty?** Yes, unless grain is taken from it before any goes in. So a
+  farm's first year needs a carryover, or a measurement before harvest, for each bin of old grain.
+- **Is a report ever final?** No. It's worked out afresh, so a late or voided record changes it.
+- **What about grain that's bought, or kept for seed?** Neither has a record of its own. Seed can be
+  entered as a feeding. Bought grain needs a bin to itself, left out of the records.
 - **When does a crop year begin?** On July 1, in UTC, so that early harvests and crops that
   overwinter in the field both fall inside it.
 - **Which standards apply?** Each crop has one standard moisture, in src/grain.stet, which the
@@ -21,3 +27,24 @@ SPEC.md leaves these open. Each has the answer that the program gives today.
    yield. Nor is a field whose records are missing.
 5. Evidence is never changed or erased, and only adjusters say what stands in a bin.
 6. Nobody sees or changes a farm that they aren't assigned to.
+
+## Other rules
+- A load's weight only divides grain. The amount comes from measurements, sales and feedings.
+- If a filled bin gained nothing by its transfers' weights, those weights aren't believed, and the
+  whole pool is divided by its loads.
+- A transfer with no weight has to be followed by a measurement of both bins. Until then their
+  pool's yields are withheld, even if they were given before.
+- A bin holds one crop at a time, so a measurement or a carryover finds none of any other crop.
+- A carryover is also the last measurement of the year before. A bin has one for each year.
+- With no carryover or new measurement, a bin opens with what last year's records left in it.
+- A bin's measurement can't have the same time as another of its records. Otherwise, records with
+  the same time are taken as loads, then transfers, then sales and feedings, each as entered.
+- A record can't be dated over five minutes ahead. The fields that it names have to have its crop
+  in the crop year of its date.
+- A buyer's receipt number can be entered once on a farm, ignoring case, unless it's voided.
+- A crop failure doesn't cancel a field's loads, if it has any.
+- A field's year and crop can't change. It can be removed while only voided records name it.
+- A field that's insured for 0 kg is uninsured land, and still takes its share.
+- A report lists only the crops that have a field in its year.
+- A farm may have 1,000 bins, 10,000 fields and 50,000 records, including voided ones, over all
+  years. A record may name 50 fields.
