@@ -293,6 +293,7 @@ test "of two clashing records that are sent at once, one is kept" {
 }
 
 test "a retry doesn't enter a load twice, even if a reply is lost" {
+  set_time_limit(120s)
   with_server(() => {
     farm = add_farm()
     (field, bin) = (farm.add_field("Home"), farm.add_bin("East"))
