@@ -503,6 +503,147 @@ test "a field yields nothing only if an adjuster says so" {
   })
 }
 
+// ## Grain that goes missing in harvest
+
+// A farm with two fields of 160 acres, and three bins.
+data Yard { farm: TestFarm, home: Int, far: Int, a: Int, b: Int, c: Int }
+
+fn add_yard() -> Yard {
+  farm = add_farm()
+  (home, far) = (farm.add_field("Home"), farm.add_field("Far"))
+  coverage = `{"acres":160,"insured_kg_per_acre":900}`
+  for field in [home, far] {
+    _ = admin().put("{farm.path}/fields/{field}/coverage", coverage)
+  }
+
+  (a, b, c) = (farm.add_bin("A"), farm.add_bin("B"), farm.add_bin("C"))
+  Yard { farm, home, far, a, b, c }
+}
+
+// A result's yield in kilograms an acre, or else what it's waiting for.
+fn outcome(report: Reply, position: Int) -> Text {
+  path = "crops.0.results.{position}"
+  has_yield = report.json_at("{path}.yield") != "null"
+  report.json_at(if has_yield { "{path}.yield.kg_per_acre" } else { "{path}.waiting_for" })
+}
+
+const withheld: Str = `["explanation"]`
+
+// Home fills B, and A's carryover is measured between the two loads. Returns that measurement.
+fn Yard.measure_carryover_between_loads(self) -> Int {
+  _ = @farm.carry_over(2026, @a, 40_000)
+  for day in ["2026-09-01", "2026-09-10"] { _ = @farm.load(day, [@home], @b, 50_000) }
+  @farm.measure("2026-09-02", @a, "4").int_at("id")
+}
+
+test "carryover that vanishes withholds yields, even if it was measured between the loads" {
+  with_server(() => {
+    yard = add_yard()
+    Yard { farm, a, b, .. } = yard
+    september = yard.measure_carryover_between_loads()
+    _ = farm.measure("2026-10-15", a, "0")
+    _ = farm.measure("2026-10-15", b, "14")
+
+    measured = farm.report()
+    expect farm.void(farm.adjuster, september).status() == 204
+    for report in [measured, farm.report()] {
+      expect outcome(report, 0) == withheld
+      expect report.int_at("crops.0.harvest_kg") == 140_000
+      expect report.int_at("crops.0.missing_kg") == 40_000
+      expect report.int_at("crops.0.missing_in_harvest_kg") == 40_000
+      expect not report.contains("missing_carryover_kg")
+    }
+  })
+}
+
+test "this year's measured grain that vanishes withholds yields, until its transfer is entered" {
+  with_server(() => {
+    Yard { farm, home, far, a, b, .. } = add_yard()
+    _ = farm.load("2026-09-01", [home], a, 100_000)
+    _ = farm.measure("2026-09-02", a, "10")
+    _ = farm.load("2026-09-10", [far], b, 50_000)
+    _ = farm.measure("2026-10-15", a, "0")
+    _ = farm.measure("2026-10-15", b, "15")
+
+    doubled = farm.report()
+    expect outcome(doubled, 0) == withheld and outcome(doubled, 1) == withheld
+    expect doubled.int_at("crops.0.harvest_kg") == 250_000
+    expect doubled.int_at("crops.0.missing_in_harvest_kg") == 100_000
+
+    _ = farm.transfer("2026-09-05", a, b, none)
+    explained = farm.report()
+    expect outcome(explained, 0) == "625.0" and outcome(explained, 1) == "312.5"
+    expect explained.int_at("crops.0.harvest_kg") == 150_000
+    expect explained.int_at("crops.0.missing_kg") == 0
+    expect explained.int_at("crops.0.missing_in_harvest_kg") == 0
+  })
+}
+
+test "carryover that vanishes from the bin that it was moved to withholds yields" {
+  with_server(() => {
+    Yard { farm, home, a, b, c, .. } = add_yard()
+    _ = farm.carry_over(2026, a, 40_000)
+    _ = farm.transfer("2026-08-01", a, c, 40_000)
+    _ = farm.load("2026-09-01", [home], b, 100_000)
+    _ = farm.measure("2026-10-15", b, "14")
+    _ = farm.measure("2026-10-15", c, "0")
+
+    report = farm.report()
+    expect outcome(report, 0) == withheld
+    expect report.int_at("crops.0.harvest_kg") == 140_000
+    expect report.int_at("crops.0.missing_in_harvest_kg") == 40_000
+  })
+}
+
+test "exactly 5% of the harvest may vanish" {
+  (depth_m, missing_kg, expected) = each(("3.49", 5100, withheld), ("3.5", 5000, "625.0"))
+  with_server(() => {
+    yard = add_yard()
+    Yard { farm, a, b, .. } = yard
+    _ = yard.measure_carryover_between_loads()
+    _ = farm.measure("2026-10-15", a, depth_m)
+    _ = farm.measure("2026-10-15", b, "10")
+
+    report = farm.report()
+    expect outcome(report, 0) == expected
+    expect report.int_at("crops.0.missing_in_harvest_kg") == missing_kg
+  })
+}
+
+test "grain that's measured after the last load, and vanishes later, withholds nothing" {
+  with_server(() => {
+    Yard { farm, home, far, a, b, .. } = add_yard()
+    _ = farm.load("2026-09-01", [home], a, 100_000)
+    _ = farm.load("2026-09-10", [far], b, 50_000)
+    for (bin, depth_m, hour) in [(a, "10", "T10"), (b, "5", "T11")] {
+      body = measurement("2026-10-15", bin, depth_m).replace("T12", hour)
+      _ = farm.adjuster.post("{farm.path}/measurements", body)
+    }
+
+    _ = farm.measure("2026-12-15", a, "7")
+
+    report = farm.report()
+    expect outcome(report, 0) == "625.0" and outcome(report, 1) == "312.5"
+    expect report.int_at("crops.0.missing_kg") == 30_000
+    expect report.int_at("crops.0.missing_in_harvest_kg") == 0
+  })
+}
+
+test "grain that's found to have vanished before the first load withholds nothing" {
+  with_server(() => {
+    Yard { farm, home, a, b, .. } = add_yard()
+    _ = farm.carry_over(2026, a, 40_000)
+    _ = farm.measure("2026-08-01", a, "0")
+    _ = farm.load("2026-09-01", [home], b, 100_000)
+    _ = farm.measure("2026-10-15", b, "10")
+
+    report = farm.report()
+    expect outcome(report, 0) == "625.0"
+    expect report.int_at("crops.0.missing_kg") == 40_000
+    expect report.int_at("crops.0.missing_in_harvest_kg") == 0
+  })
+}
+
 // ## Access
 
 fn set_up_farm(name: Str) -> Customer {
