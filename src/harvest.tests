@@ -69,6 +69,9 @@ type Step =
   | sell(bin: Bin, kg: u8)
   | visit(bin: Bin)
 
+fn Step.is_load(self) -> Bool { self is :haul(..) | :deliver(..) }
+fn without_loads(steps: [Step]) -> List<Step> { steps.filter(step => not step.is_load()) }
+
 type Recorded = exactly | unweighed | guessed(u8)
 
 type PretendFarm {
@@ -150,8 +153,92 @@ test "once the bins are measured, nothing done with their grain changes a field'
 ) {
   var farm = PretendFarm { guesses: true }
   counted = farm.season(steps)
-  later = farm.season(afterward.filter(step => step is not (:haul(..) | :deliver(..))))
+  later = farm.season(without_loads(afterward))
   (first, second) = (harvest_of(3, counted), harvest_of(3, counted + later))
   expect first.results.map(finding => finding.harvest_kg)
     == second.results.map(finding => finding.harvest_kg)
+}
+
+// ## Grain that leaves a bin with no record
+
+// A step that's recorded, or grain that's taken with no record, to another bin or off the farm.
+type CarelessStep = recorded(Step) | forgotten(from: Bin, to: Bin?, kg: u8)
+
+// Returns how much was taken.
+fn PretendFarm.forget(edit self, from: Bin, to: Bin?, wanted: u8) -> Int {
+  kg = min(Int(wanted), @stocks[from])
+  @stocks[from] -= kg
+  if to is some(bin) { @stocks[bin] += kg }
+  kg
+}
+
+fn has_any_yield(found: Harvest) -> Bool {
+  found.results.any(finding => finding.yield is not none or finding.combined_yield is not none)
+}
+
+test "whatever is forgotten in harvest, no yield is given on a harvest that's over 5% too high" (
+  before: List<Step>,
+  in_harvest: List<CarelessStep>,
+  afterward: List<Step>,
+) {
+  var farm = PretendFarm { guesses: false }
+  last_year = farm.season(before)
+  farm.produced = [0; 3]
+  farm.act(:deliver(1, 1))
+  for careless in in_harvest {
+    match careless {
+      :recorded(step) => farm.act(step)
+      :forgotten(from, to, kg) => _ = farm.forget(from, to, kg)
+    }
+  }
+
+  farm.act(:deliver(1, 1))
+  produced = farm.produced.sum()
+  found = harvest_of(3, farm.season(without_loads(afterward)), last_year)
+  if has_any_yield(found) {
+    expect (found.harvest_kg - produced) * 20 <= found.harvest_kg
+  }
+}
+
+// A step, and then a loss from one bin.
+data LossyStep { step: Step, bin: Bin, lost_kg: u8 }
+
+// Leaves out the steps that are loads, and returns how much was lost.
+fn PretendFarm.lose(edit self, steps: [LossyStep]) -> Int {
+  var lost_kg = 0
+  for lossy in steps {
+    if not lossy.step.is_load() { @act(lossy.step) }
+    lost_kg += @forget(lossy.bin, none, lossy.lost_kg)
+  }
+
+  lost_kg
+}
+
+test "a loss in harvest counts in full, however its grain was moved or measured before and after" (
+  before: List<Step>,
+  filling: List<Step>,
+  moving: List<Step>,
+  in_harvest: List<LossyStep>,
+  afterward: List<Step>,
+  in_winter: List<LossyStep>,
+) {
+  var farm = PretendFarm { guesses: false }
+  last_year = farm.season(before)
+  filled = farm.season(filling)
+  for step in without_loads(moving) { farm.act(step) }
+  farm.act(:deliver(1, 1))
+  lost_kg = farm.lose(in_harvest)
+  if lost_kg == 0 { return }
+
+  until_last_load = filled + replace(edit farm.actions, [])
+  var since = farm.season(without_loads(afterward))
+  _ = farm.lose(in_winter)
+  since += farm.season([])
+
+  // The last load brings the loss to exactly 5% of the harvest, or leaves it just over.
+  needed_kg = lost_kg * 20 - harvest_of(3, until_last_load, last_year).harvest_kg
+  for kg in [needed_kg, needed_kg - 1].filter(kg => kg > 0) {
+    found = harvest_of(3, until_last_load + [:delivery([1], kg)] + since, last_year)
+    expect has_any_yield(found) == (kg == needed_kg)
+  }
 }
