@@ -3,9 +3,17 @@
 ## Open questions
 SPEC.md leaves these open. Each has the answer that the program gives today.
 
+- **Is a loss missing in harvest if its pool has loads, but no harvest for it to come off?** Yes,
+  whatever is beyond the pool's gains so far, as when a bin is emptied and refilled with less, or
+  the filled bin isn't measured yet. So `missing_in_harvest_kg` can be more than `missing_kg`.
+- **Which loss does a gain cancel, if a pool lost grain both in harvest and outside it?** The one
+  outside it first, which is the choice that withholds yields.
+- **Which grain is lost, where some that was measured after the last load is mixed with some that
+  wasn't?** The grain that wasn't, up to its amount. Sales, feedings and weighed transfers take the
+  measured grain first, and a transfer with no weight may have taken either.
 - **Is grain that no load leads to this year's?** No, since it may be last year's. The report shows
-  it as unexplained. The crop's yields are withheld while that, plus any carryover that vanished
-  during harvest, is over 5% of the harvest. The insurer should confirm that figure.
+  it as unexplained. The crop's yields are withheld while that, plus any grain that's missing in
+  harvest, is over 5% of the harvest. The insurer should confirm that figure.
 - **Does a later sale correct a measurement?** No. The first measurement after a bin is filled
   stands, so shrink in storage doesn't lower a yield. An adjuster voids a wrong one.
 - **Is a bin with no history empty?** Yes, unless grain is taken from it before any goes in. So a
@@ -27,6 +35,9 @@ SPEC.md leaves these open. Each has the answer that the program gives today.
    yield. Nor is a field whose records are missing.
 5. Evidence is never changed or erased, and only adjusters say what stands in a bin.
 6. Nobody sees or changes a farm that they aren't assigned to.
+7. No yield is given while the grain that's unexplained or missing in harvest is over 5% of the
+   crop's harvest.
+8. A true measurement between the first and last loads never hides a loss that comes after it.
 
 ## Other rules
 - A load's weight only divides grain. The amount comes from measurements, sales and feedings.
@@ -34,11 +45,14 @@ SPEC.md leaves these open. Each has the answer that the program gives today.
   whole pool is divided by its loads.
 - A transfer with no weight has to be followed by a measurement of both bins. Until then their
   pool's yields are withheld, even if they were given before.
+- Grain isn't missing in harvest while a transfer with no weight may have taken it to a bin that
+  hasn't been measured since.
 - A bin holds one crop at a time, so a measurement or a carryover finds none of any other crop.
 - A carryover is also the last measurement of the year before. A bin has one for each year.
 - With no carryover or new measurement, a bin opens with what last year's records left in it.
 - A bin's measurement can't have the same time as another of its records. Otherwise, records with
-  the same time are taken as loads, then transfers, then sales and feedings, each as entered.
+  the same time are taken as loads, then transfers, then sales and feedings, then measurements,
+  each as entered.
 - A record can't be dated over five minutes ahead. The fields that it names have to have its crop
   in the crop year of its date.
 - A buyer's receipt number can be entered once on a farm, ignoring case, unless it's voided.

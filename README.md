@@ -88,7 +88,7 @@ neither while it's `waiting_for` something, and its `harvest_kg` is then what's 
 | `carryover` | The carryover of a bin whose `opening_basis` is `unknown` |
 | `load_records` | The field's loads or sales, or its crop failure |
 | `correction` | Loads went in but no new grain was found, so a record is wrong or missing |
-| `explanation` | The loads, carryovers or sales behind `unexplained_kg` or `missing_carryover_kg` |
+| `explanation` | The loads, transfers, carryovers or sales behind `unexplained_kg` or `missing_in_harvest_kg` |
 
 A result's `sources` point to records and to `pools`, which show the working:
 - A **span** is one bin from one measurement to the next. Its `gain_kg` is its closing measurement,
@@ -100,6 +100,17 @@ A result's `sources` point to records and to `pools`, which show the working:
 
 `carryover_kg` is the old grain that was known to be in the bins when harvest began.
 `unexplained_kg` turned up with no load behind it, and `missing_kg` left with no record.
+
+Grain that leaves one bin with no record may be counted again in another. So `missing_in_harvest_kg`
+is the grain, old or this year's, that the records put in a bin at some time between the crop's
+first and last loads, and that the measurement which should next have found it shows gone. A sale or
+a feeding straight from a field counts as a load here. The crop's yields wait for an `explanation`
+while that plus `unexplained_kg` is over 5% of its harvest. The rule has these limits:
+- A loss is left out as far as it comes off its pool's harvest, or a gain in that pool cancels it.
+- A loss that was found before the first load withholds nothing.
+- Nor does the later loss of grain that was measured after the last load.
+- A transfer's weight is believed until the bin that it left is measured, so **an adjuster should
+  measure all of a crop's bins at one visit.**
 
 ## What's checked
 **Proved**
@@ -114,6 +125,8 @@ A result's `sources` point to records and to `pools`, which show the working:
 - A new year's span opens with all that the last one left, or is marked unknown.
 - One load with no weight puts all of its lot's fields in one share. A result has a `yield` exactly
   when it has one field and is waiting for nothing.
+- A crop has no yield, single or combined, while its `unexplained_kg` and `missing_in_harvest_kg`
+  come to over 5% of its harvest. Working out those two weights is only tested.
 - The check of a record's role passes only adjusters for measurements, carryovers and crop failures,
   and only farmers for the rest.
 
@@ -121,6 +134,9 @@ A result's `sources` point to records and to `pools`, which show the working:
 - That those steps together count grain once, keep last year's out, and group the right fields.
   A pretend farm that knows each field's true harvest checks this on generated seasons, including
   ones whose transfer weights are wrong.
+- Which grain is missing in harvest. The pretend farm also moves and loses grain with no record.
+  Once all its bins are measured, a loss in harvest has to count in full, whatever was measured
+  between the loads, and no yield may rest on a harvest of which over 5% didn't grow that year.
 - Bin volumes, the arithmetic of yields, and which span each record goes to, in what order.
 - The routes: who may call each, that farms are kept apart, voiding, retries and races. A script
   runs the season above, and another a farm that's at its quotas.

@@ -36,11 +36,27 @@ pub fn Books.of_year(events: [Event], year: Int) -> Books {
   var books = Books {}
   for same_year in events.chunks_by(event => event.year) {
     if same_year[0].year > year { break }
-    for event in same_year { books.apply(event) }
+    books.replay(same_year)
     if same_year[0].year < year { books = books.next_year() }
   }
 
   books
+}
+
+// `events` are all of one year's.
+fn Books.replay(edit self, events: [Event]) {
+  last_load = events.find_last_where(event => event.action is :load(..) | :delivery(..))
+  for at, event in events {
+    @apply(event)
+    if at == last_load {
+      for edit span in @spans { span.end_harvest() }
+    }
+  }
+
+  // Going backward follows grain along a chain of unweighed transfers.
+  for move in reverse @moves {
+    if not move.is_weighed { @spans[move.from].wait_for(@spans[move.to].measured) }
+  }
 }
 
 fn Books.next_year(self) -> Books {
@@ -81,18 +97,18 @@ fn Books.apply(edit self, event: Event) {
     :transfer(from_bin, to_bin, kg) => {
       from = @open_span(from_bin)
       to = @open_span(to_bin)
-      match kg {
+      moved = match kg {
         some(weight) => @spans[from].take_out(record, :transfer, weight, has_harvest_begun)
         none => @spans[from].take_out_unweighed(record)
       }
 
       is_uncounted = @spans[from].is_uncounted
-      @spans[to].move_in(record, kg, is_uncounted)
+      @spans[to].move_in(record, kg, is_uncounted, moved)
       @moves.push(Move { from, to, is_weighed: kg is not none })
     }
     :removal(bin, use, kg) => {
       at = @open_span(bin)
-      @spans[at].take_out(record, use, kg, has_harvest_begun)
+      _ = @spans[at].take_out(record, use, kg, has_harvest_begun)
     }
     :stocktake(bin, kg) => {
       at = @open_span(bin)

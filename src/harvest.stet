@@ -6,7 +6,7 @@ import ./spans { Basis, Span }
 import ./yields { Finding, InsuredField, Portion, Source }
 
 // Two measurements of the same grain differ a little. Beyond this share of the harvest, grain that
-// no load leads to, or carryover that has vanished, probably means that records are missing.
+// no load leads to, or that vanished in harvest, probably means that records are missing.
 const max_unexplained_percent = 5
 
 pub data Harvest {
@@ -14,7 +14,7 @@ pub data Harvest {
   carryover_kg: Int?,
   unexplained_kg: Int,
   missing_kg: Int,
-  missing_carryover_kg: Int,
+  missing_in_harvest_kg: Int,
   results: List<Finding>,
   pools: List<PoolEvidence>,
 }
@@ -26,13 +26,18 @@ pub fn reconstruct(fields: [InsuredField], events: [Event], year: Int) -> Harves
   // The fields' shares add up exactly to the farm's harvest.
   claim result.results.sum(finding => finding.harvest_kg) == result.harvest_kg
 
+  // No yield is given while over 5% of the harvest is unexplained, or missing in harvest.
+  claim if (result.unexplained_kg + result.missing_in_harvest_kg) * 20 > result.harvest_kg {
+    every finding in result.results { finding.yield is none and finding.combined_yield is none }
+  }
+
   books = Books.of_year(events, year)
   settled = pools.of_books(books).filter(pool => pool.spans.any(span => span.has_seen_grain()))
   harvest_kg = settled.sum(pool => pool.harvest_kg) + books.deliveries.sum(delivery => delivery.kg)
   unexplained_kg = settled.sum(pool => pool.unexplained_kg)
-  missing_carryover_kg = settled.sum(pool => pool.missing_carryover_kg)
+  missing_in_harvest_kg = settled.sum(pool => pool.missing_in_harvest_kg)
   is_explained =
-    (unexplained_kg + missing_carryover_kg) * 100 <= harvest_kg * max_unexplained_percent
+    (unexplained_kg + missing_in_harvest_kg) * 100 <= harvest_kg * max_unexplained_percent
 
   // Each kilogram of the harvest is in one portion, and each portion is in one group.
   portions = portions_of(settled, books)
@@ -45,7 +50,7 @@ pub fn reconstruct(fields: [InsuredField], events: [Event], year: Int) -> Harves
     carryover_kg: books.carryover_kg,
     unexplained_kg,
     missing_kg: settled.sum(pool => pool.missing_kg),
-    missing_carryover_kg,
+    missing_in_harvest_kg,
     results: groups.map(group => group.finding(is_explained)),
     pools: List.filled_by(settled.size, at => evidence_of(at, settled[at])),
   }

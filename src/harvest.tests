@@ -38,7 +38,7 @@ test "yields are withheld if old grain vanished during harvest, since it may be 
   old_grain = [measure(8, 20)]
   filled: List<Action> = [load(1, 7, 100), measure(7, 120)]
   found = harvest_of(1, filled + [measure(8, 0)], old_grain)
-  expect found.missing_carryover_kg == 20 and found.results[0].waiting_for == [:explanation]
+  expect found.missing_in_harvest_kg == 20 and found.results[0].waiting_for == [:explanation]
 
   // It's explained, it went before harvest, or it went after the new grain was counted.
   this_year = each(
@@ -228,17 +228,34 @@ test "a loss in harvest counts in full, however its grain was moved or measured 
   for step in without_loads(moving) { farm.act(step) }
   farm.act(:deliver(1, 1))
   lost_kg = farm.lose(in_harvest)
-  if lost_kg == 0 { return }
 
   until_last_load = filled + replace(edit farm.actions, [])
   var since = farm.season(without_loads(afterward))
   _ = farm.lose(in_winter)
   since += farm.season([])
 
+  whole_year = until_last_load + [:delivery([1], 1)] + since
+  expect harvest_of(3, whole_year, last_year).missing_in_harvest_kg == lost_kg
+
   // The last load brings the loss to exactly 5% of the harvest, or leaves it just over.
   needed_kg = lost_kg * 20 - harvest_of(3, until_last_load, last_year).harvest_kg
   for kg in [needed_kg, needed_kg - 1].filter(kg => kg > 0) {
     found = harvest_of(3, until_last_load + [:delivery([1], kg)] + since, last_year)
     expect has_any_yield(found) == (kg == needed_kg)
+  }
+}
+
+test "true records show nothing missing in harvest, whichever bins are still to be measured" (
+  before: List<Step>,
+  in_summer: List<LossyStep>,
+  steps: List<Step>,
+) {
+  var farm = PretendFarm { guesses: false }
+  last_year = farm.season(before)
+  _ = farm.lose(in_summer)
+  found_early = farm.season([])
+  for step in steps {
+    farm.act(step)
+    expect harvest_of(3, found_early + farm.actions, last_year).missing_in_harvest_kg == 0
   }
 }

@@ -12,7 +12,7 @@ pub type Wait =
   | carryover     // New grain went in with an unknown amount of old.
   | correction    // Loads went in, but no new grain was found.
   | load_records  // Nothing says where the field's grain went.
-  | explanation   // Too much grain has turned up, or old grain has vanished, with no record.
+  | explanation   // Too much grain has turned up, or has vanished in harvest, with no record.
 
 pub Wait is Json
 
@@ -26,7 +26,7 @@ pub data Pool {
   waits: List<Wait>,
   unexplained_kg: Int,
   missing_kg: Int,
-  missing_carryover_kg: Int,
+  missing_in_harvest_kg: Int,
 }
 
 pub spec fn Pool.shared_kg(self) -> Int { @lots.sum(lot => lot.shares.sum(share => share.kg)) }
@@ -76,12 +76,8 @@ fn settle(parts: [List<Span>]) -> Pool {
   harvest_kg = if waits.is_empty() { new_grain_kg(spans) } else { 0 }
   lots = lots_apart(harvest_kg, parts) else [lot_of(harvest_kg, spans)]
   (unexplained_kg, missing_kg) = differences(spans)
-
-  // Old grain that vanished during harvest may have been moved in with the new, with no record.
-  // If this pool has loads, it has already come off their harvest.
-  carried_kg = if has_loads(spans) { 0 } else { spans.sum(span => span.carried_into_harvest_kg()) }
-  missing_carryover_kg = min(missing_kg, carried_kg)
-  Pool { spans, harvest_kg, lots, waits, unexplained_kg, missing_kg, missing_carryover_kg }
+  missing_in_harvest_kg = lost_in_harvest_kg(parts)
+  Pool { spans, harvest_kg, lots, waits, unexplained_kg, missing_kg, missing_in_harvest_kg }
 }
 
 fn has_loads(spans: [Span]) -> Bool { spans.any(span => not span.loads.is_empty()) }
@@ -139,6 +135,27 @@ fn differences(spans: [Span]) -> (Int, Int) {
   is_exact = has_loads(spans) or is_measured(spans)
   found = spans.sum(span => span.unexplained_kg)
   (max(found + difference, 0), if is_exact { max(-difference, 0) } else { 0 })
+}
+
+// Grain that vanished between the first and last loads may have been counted as new in another
+// pool. This pool's gains cancel its losses, and that includes the new grain that they come off.
+fn lost_in_harvest_kg(parts: [List<Span>]) -> Int {
+  net_loss_kg = parts.sum(part => shown_loss_kg(part))
+  gone_kg = parts.sum(part => {
+    min(max(shown_loss_kg(part), 0), part.sum(span => span.most_gone_in_harvest_kg()))
+  })
+
+  // Unweighed transfers can leave the same unchecked grain in the accounts of several parts.
+  held_kg = parts.sum(part => part.sum(span => span.unfound_at_last_load_kg))
+  max(min(gone_kg, min(net_loss_kg, held_kg)), 0)
+}
+
+// What spans that no weights keep apart are known to have lost, which is negative for a gain.
+// Grain that may be in a bin that hasn't been measured isn't lost.
+fn shown_loss_kg(part: [Span]) -> Int {
+  most_kg = part.sum(span => span.unfound_kg())
+  least_kg = part.sum(span => span.least_unfound_kg())
+  min(max(least_kg, 0), most_kg)
 }
 
 // A lot for each part that has loads, in proportion to its own gain. Returns none if one of them

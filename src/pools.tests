@@ -74,3 +74,103 @@ test "a pool waits for what it lacks, and has no harvest until then" {
   )
   expect waits_in(found) == [wait] and found.all(pool => pool.harvest_kg == 0)
 }
+
+// ## Grain that's missing in harvest
+
+// A whole harvest, which leaves the bins alone.
+fn harvest() -> Action { :delivery([1], 1000) }
+
+// Bin 1 has a carryover of 40 kg.
+fn missing_in_harvest(this_year: [Action]) -> Int {
+  pools(this_year, last_year: [measure(1, 40)]).sum(pool => pool.missing_in_harvest_kg)
+}
+
+test "nothing is missing in harvest without a load, or until a measurement shows it" {
+  expect missing_in_harvest([:crop_failure(1), measure(1, 0)]) == 0
+  expect missing_in_harvest([harvest()]) == 0
+  expect missing_in_harvest([harvest(), measure(1, 10), harvest()]) == 30
+
+  // A transfer's weight is believed until the bin that it left is measured.
+  understated = [load(1, 2, 100), transfer(1, 2, 10), measure(2, 140)]
+  expect missing_in_harvest(understated) == 0
+  expect shares_in(pools(understated, [measure(1, 40)])) == [([1], 130)]
+  expect shares_in(pools(understated + [measure(1, 0)], [measure(1, 40)])) == [([1], 100)]
+}
+
+test "a loss is left out as far as it comes off its pool's harvest" {
+  emptied = [load(1, 2, none), transfer(1, 2, 10), measure(1, 0)]
+  expect missing_in_harvest(emptied + [measure(2, 140)]) == 0
+  expect missing_in_harvest(emptied + [measure(2, 15)]) == 25
+  expect missing_in_harvest(emptied) == 30
+
+  // The bin was emptied with no record, and refilled with less.
+  expect missing_in_harvest([load(1, 2, 100), measure(2, 100), load(2, 2, 30), measure(2, 30)])
+    == 70
+}
+
+test "a gain cancels a loss in its own pool, and only once" {
+  expect missing_in_harvest([harvest(), transfer(1, 2, 10), measure(1, 0), measure(2, 35)]) == 5
+  expect missing_in_harvest([harvest(), measure(1, 0), measure(2, 35)]) == 40
+
+  // Only 10 kg of the 50 moved, which doesn't explain the carryover.
+  overstated = [harvest(), measure(2, 100), transfer(2, 1, 50)]
+  expect missing_in_harvest(overstated + [measure(1, 10), measure(2, 90)]) == 40
+}
+
+test "a transfer doesn't bring a loss from before or after harvest into it" {
+  expect missing_in_harvest([transfer(1, 2, 10), measure(1, 0), harvest(), measure(2, 10)]) == 0
+
+  checked: List<Action> = [harvest(), measure(2, 100)]
+  expect missing_in_harvest(checked + [transfer(2, 1, 1), measure(1, 41), measure(2, 69)]) == 0
+  expect missing_in_harvest(checked + [sale(1, 40), transfer(2, 1, 30), measure(1, 0)]) == 0
+
+  passed_on = [transfer(2, 1, 1), transfer(2, 3, none), transfer(3, 4, 99)]
+  measured = [measure(1, 41), measure(2, 0), measure(3, 0), measure(4, 69)]
+  expect missing_in_harvest(checked + passed_on + measured) == 0
+}
+
+test "grain is followed to the measurement that should next find it" {
+  (first, second) = (each(some(40), none), each(some(40), none))
+  var moved: List<Action> = [
+    transfer(1, 2, first),
+    measure(1, 0),
+    transfer(2, 3, second),
+    measure(2, 0),
+  ]
+  moved.insert(each(0..5), harvest())
+  expect missing_in_harvest(moved) == 0
+  expect missing_in_harvest(moved + [measure(3, 40), measure(3, 0)]) == 0
+  expect missing_in_harvest(moved + [measure(3, 10)]) == 30
+}
+
+test "a loss from mixed grain counts up to the amount that was unchecked" {
+  checked: List<Action> = [harvest(), measure(2, 100)]
+  mixed = checked + [transfer(1, 2, each(some(1), none)), measure(1, 39)]
+  expect missing_in_harvest(mixed + [measure(2, 71)]) == 1
+
+  refilled = checked + [transfer(2, 1, each(some(50), none)), measure(2, 50)]
+  expect missing_in_harvest(refilled + [measure(1, 50)]) == 40
+  expect missing_in_harvest(refilled + [sale(1, 50), measure(1, 0)]) == 40
+
+  passed_on = checked + [transfer(2, 1, none), transfer(1, 3, 70), transfer(1, 3, 70)]
+  expect missing_in_harvest(passed_on + [measure(1, 0), measure(2, 0), measure(3, 0)]) == 40
+}
+
+test "an unmeasured bin hides no loss, unless an unweighed transfer may have taken it there" {
+  expect missing_in_harvest([harvest(), transfer(1, 2, none), measure(1, 0)]) == 0
+  expect missing_in_harvest([harvest(), transfer(2, 1, none), measure(1, 0)]) == 40
+  expect missing_in_harvest([harvest(), transfer(1, 2, 10), transfer(2, 3, none), measure(1, 0)])
+    == 30
+}
+
+test "grain is followed when a bin is emptied and refilled, both with no weight" {
+  shifted: List<Action> = [
+    measure(2, 40),
+    transfer(2, 3, none),
+    transfer(1, 2, none),
+    measure(1, 0),
+  ]
+  expect missing_in_harvest(shifted + [harvest(), measure(2, 40)]) == 0
+  expect missing_in_harvest(shifted + [harvest(), measure(2, 10)]) == 30
+  expect missing_in_harvest(shifted + [measure(2, 40), harvest(), measure(3, 10)]) == 30
+}

@@ -4,6 +4,7 @@
 //
 // Every weight here is in standard kilograms.
 import json { Json }
+import ./unchecked { Unchecked }
 
 // Grain from one or more fields, which may not have been weighed.
 pub data Load { record: Int, fields: List<Int>, kg: Size? }
@@ -19,15 +20,14 @@ pub Basis is Json
 
 pub type Use = sale | feeding | transfer
 
+// When a span's grain is next measured, from the earliest to the latest.
+pub type Measured = before_harvest | since_harvest_began | not_yet
+
 pub type Span {
   pub readonly bin: Int,
   pub readonly basis: Basis,
   pub readonly opened_by: Int? = none,  // the record of the opening measurement
   pub readonly opening_kg: Size = 0,
-
-  // Whether this year's harvest had begun when the span opened, and when it closed.
-  opened_in_harvest: Bool = false,
-  closed_in_harvest: Bool = false,
 
   // Grain that turned up beyond the account, before this year's harvest began and after.
   pub readonly undeclared_kg: Size = 0,
@@ -39,8 +39,16 @@ pub type Span {
   pub readonly fed_kg: Size = 0,
   pub readonly closing_kg: Size? = none,
 
+  // This is later than the span's own closing if unweighed transfers took its grain elsewhere.
+  pub readonly measured: Measured = :not_yet,
+
+  // These are set at the year's last load, and `unchecked` then follows the grain.
+  pub readonly unfound_at_last_load_kg: Int = 0,
+  pub readonly unchecked: Unchecked = Unchecked {},
+
   // Whether an amount came or went that only a measurement can tell.
   pub readonly is_uncounted: Bool = false,
+  was_given_unweighed: Bool = false,
   pub readonly loads: List<Load> = [],
   pub readonly records: List<Int> = [],
 }
@@ -57,9 +65,20 @@ pub fn Span.stock_kg(self) -> Int {
 // What the closing measurement found beyond that, or none if there hasn't been one.
 pub fn Span.gain_kg(self) -> Int? { (try @closing_kg) - @stock_kg() }
 
-// The old grain that this span opened with, if harvest began between its two measurements.
-pub fn Span.carried_into_harvest_kg(self) -> Size {
-  if @closed_in_harvest and not @opened_in_harvest { @opening_kg } else { 0 }
+// The stock that no measurement has found.
+pub fn Span.unfound_kg(self) -> Int { @stock_kg() - (@closing_kg else 0) }
+
+// The same, leaving out any stock that may be in a bin that hasn't been measured. What such a span
+// was seen to hold or give may still be another's grain, if some came with no weight.
+pub fn Span.least_unfound_kg(self) -> Int {
+  if @measured != :not_yet { return @unfound_kg() }
+  held_kg = @closing_kg else return 0
+  if @was_given_unweighed { -(held_kg + @moved_out_kg + @sold_kg + @fed_kg) } else { 0 }
+}
+
+// The most that can be gone of what this span held between the first and last loads.
+pub fn Span.most_gone_in_harvest_kg(self) -> Size {
+  if @measured == :since_harvest_began { @unchecked.most_gone_kg(@unfound_kg()) } else { 0 }
 }
 
 // False if the bin was empty of this crop throughout, as when it held another.
@@ -83,7 +102,14 @@ fn Span.add_found(edit self, kg: Size, has_harvest_begun: Bool) {
   if has_harvest_begun { @unexplained_kg += kg } else { @undeclared_kg += kg }
 }
 
-pub fn Span.take_out(edit self, record: Int, use: Use, kg: Size, has_harvest_begun: Bool) {
+// Returns what's unchecked of the grain that left.
+pub fn Span.take_out(
+  edit self,
+  record: Int,
+  use: Use,
+  kg: Size,
+  has_harvest_begun: Bool,
+) -> Unchecked {
   claim @is_uncounted == old @is_uncounted and @loads == old @loads
   claim @stock_kg()
     == if @is_uncounted { (old self).stock_kg() - kg } else { max((old self).stock_kg() - kg, 0) }
@@ -95,6 +121,7 @@ pub fn Span.take_out(edit self, record: Int, use: Use, kg: Size, has_harvest_beg
     if @basis == :assumed_empty { @basis = :unknown }
   }
 
+  taken = @unchecked.take_out(kg, @stock_kg())
   match use {
     :sale => @sold_kg += kg
     :feeding => @fed_kg += kg
@@ -102,20 +129,44 @@ pub fn Span.take_out(edit self, record: Int, use: Use, kg: Size, has_harvest_beg
   }
 
   @records.push(record)
+  taken
 }
 
 // The giving end of a transfer that has no weight.
-pub fn Span.take_out_unweighed(edit self, record: Int) {
+pub fn Span.take_out_unweighed(edit self, record: Int) -> Unchecked {
   if @basis == :assumed_empty and not @is_uncounted and @stock_kg() == 0 { @basis = :unknown }
   @is_uncounted = true
   @records.push(record)
+  @unchecked.unweighed(@stock_kg())
 }
 
 // The receiving end of a transfer. `is_uncounted` is the giving end's, after it has given.
-pub fn Span.move_in(edit self, record: Int, kg: Size?, is_uncounted: Bool) {
+pub fn Span.move_in(edit self, record: Int, kg: Size?, is_uncounted: Bool, moved: Unchecked) {
   if is_uncounted { @is_uncounted = true }
-  if kg is some(weight) { @moved_in_kg += weight }
+  if kg is some(weight) { @moved_in_kg += weight } else { @was_given_unweighed = true }
+  @unchecked.add(moved)
   @records.push(record)
+}
+
+// This is for every span that has opened by the year's last load, even one that has closed.
+pub fn Span.end_harvest(edit self) {
+  // It makes no difference when the span opened, or how its grain got there.
+  claim @unchecked.kg == max(@stock_kg(), 0)
+
+  @unfound_at_last_load_kg = @unfound_kg()
+
+  // A measurement before harvest may have found another bin's grain in place of this one's.
+  has_more_checked = @was_given_unweighed and @measured == :before_harvest
+  @unchecked = Unchecked {
+    kg: max(@stock_kg(), 0),
+    has_more_unchecked: @is_uncounted,
+    has_more_checked,
+  }
+}
+
+// Some of this span's grain may be in another, whose grain is next measured at `other`.
+pub fn Span.wait_for(edit self, other: Measured) {
+  if Int(other) > Int(@measured) { @measured = other }
 }
 
 // Ends this span with a measurement, and returns the next.
@@ -128,15 +179,9 @@ pub fn Span.close(edit self, record: Int, kg: Size, has_harvest_begun: Bool) -> 
   }
 
   @closing_kg = kg
-  @closed_in_harvest = has_harvest_begun
+  @measured = if has_harvest_begun { :since_harvest_began } else { :before_harvest }
   @records.push(record)
-  Span {
-    bin: @bin,
-    basis: :measured,
-    opened_by: record,
-    opening_kg: kg,
-    opened_in_harvest: has_harvest_begun,
-  }
+  Span { bin: @bin, basis: :measured, opened_by: record, opening_kg: kg }
 }
 
 // The span that takes over from this open one in a new crop year.

@@ -8,8 +8,8 @@ fn load() -> Load { Load { record: 2, fields: [1], kg: 999 } }
 test "new grain is what's measured, plus what left, less what was there" {
   var span = holding(20)
   span.add_load(load())
-  span.take_out(3, :sale, 30, has_harvest_begun: true)
-  span.take_out(4, :feeding, 5, has_harvest_begun: true)
+  _ = span.take_out(3, :sale, 30, has_harvest_begun: true)
+  _ = span.take_out(4, :feeding, 5, has_harvest_begun: true)
   expect span.gain_kg() is none
 
   next = span.close(5, 85, has_harvest_begun: true)
@@ -19,7 +19,7 @@ test "new grain is what's measured, plus what left, less what was there" {
 
 test "old grain that weighs more than it measured isn't new grain" {
   var span = holding(20)
-  span.take_out(2, :sale, 23, has_harvest_begun: false)
+  _ = span.take_out(2, :sale, 23, has_harvest_begun: false)
   span.add_load(load())
   _ = span.close(3, 100, has_harvest_begun: true)
   expect span.gain_kg() == 100 and span.undeclared_kg == 3
@@ -27,8 +27,8 @@ test "old grain that weighs more than it measured isn't new grain" {
 
 test "grain from a bin that was assumed empty makes its stock unknown" {
   var sold = Span(1), moved = Span(2)
-  sold.take_out(1, :sale, 10, has_harvest_begun: true)
-  moved.take_out_unweighed(2)
+  _ = sold.take_out(1, :sale, 10, has_harvest_begun: true)
+  _ = moved.take_out_unweighed(2)
   expect sold.basis == :unknown and sold.unexplained_kg == 10 and moved.basis == :unknown
 }
 
@@ -36,7 +36,7 @@ test "a new year opens with what the last one left" {
   var span = holding(20)
   expect span.carried_over().basis == :measured
 
-  span.take_out(2, :sale, 15, has_harvest_begun: true)
+  _ = span.take_out(2, :sale, 15, has_harvest_begun: true)
   expect span.carried_over().basis == :books and span.carried_over().opening_kg == 5
 
   span.add_load(load())
