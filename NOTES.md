@@ -11,21 +11,6 @@ SPEC.md leaves these open. Each has the answer that the program gives today.
 - **Which grain is lost, where some that was measured after the last load is mixed with some that
   wasn't?** The grain that wasn't, up to its amount. Sales, feedings and weighed transfers take the
   measured grain first, and a transfer with no weight may have taken either.
-- **Is grain that no load leads to this year's?** No, since it may be last year's. The report shows
-  it as unexplained. The crop's yields are withheld while that, plus any grain that's missing in
-  harvest, is over 5% of the harvest. The insurer should confirm that figure.
-- **Does a later sale correct a measurement?** No. The first measurement after a bin is filled
-  stands, so shrink in storage doesn't lower a yield. An adjuster voids a wrong one.
-- **Is a bin with no history empty?** Yes, unless grain is taken from it before any goes in. So a
-  farm's first year needs a carryover, or a measurement before harvest, for each bin of old grain.
-- **Is a report ever final?** No. It's worked out afresh, so a late or voided record changes it.
-- **What about grain that's bought, or kept for seed?** Neither has a record of its own. Seed can be
-  entered as a feeding. Bought grain needs a bin to itself, left out of the records.
-- **When does a crop year begin?** On July 1, in UTC, so that early harvests and crops that
-  overwinter in the field both fall inside it.
-- **Which standards apply?** Each crop has one standard moisture, in src/grain.stet, which the
-  insurer should confirm. Drier grain is adjusted up, as wetter grain is down. Grade and packing
-  aren't adjusted for.
 
 ## Rules that must always hold
 1. Grain that's measured in a bin, and later sold, fed, moved or measured again, counts once.
@@ -40,6 +25,17 @@ SPEC.md leaves these open. Each has the answer that the program gives today.
 8. A true measurement between the first and last loads never hides a loss that comes after it.
 
 ## Other rules
+- Grain that no load leads to isn't counted as this year's, since it may be last year's.
+- The first measurement after a bin is filled stands, so shrink in storage doesn't lower a yield,
+  and a later sale doesn't correct it. An adjuster voids a wrong one.
+- A bin with no history is empty, unless grain is taken from it before any goes in. So a farm's
+  first year needs a carryover, or a measurement before harvest, for each bin of old grain.
+- A report is worked out afresh, so a late or voided record changes it.
+- Bought grain and seed have no record of their own. Seed can be entered as a feeding. Bought grain
+  needs a bin to itself, left out of the records.
+- A crop year begins on July 1, in UTC.
+- Each crop has one standard moisture, in src/grain.stet. Drier grain is adjusted up, as wetter
+  grain is down. Grade and packing aren't adjusted for.
 - A load's weight only divides grain. The amount comes from measurements, sales and feedings.
 - If a filled bin gained nothing by its transfers' weights, those weights aren't believed, and the
   whole pool is divided by its loads.
