@@ -1,5 +1,6 @@
 // The tables. Every statement in the program is checked against them.
 import server/db
+import server/db_rules
 import server/idempotency_sql
 
 pub type Migrations {}
@@ -83,6 +84,78 @@ pub Migrations is db.Schema {
         create index record_by_time on record (farm_id, at);
         create unique index receipt_once on record (farm_id, receipt_key)
           where voided_at is null
+        """,
+    ),
+
+    // The database checks these before each commit, whatever made the change. The routes refuse
+    // such a change first, so a broken rule is a bug.
+
+    // Evidence is never changed or erased. All that can happen to a record is to be voided, once.
+    db_rules.on_delete("record_is_never_erased", "record", "false"),
+    db_rules.on_update(
+      "record_is_only_voided",
+      "record",
+      """
+        old.voided_at is null and new.voided_at is not null
+        and (new.id, new.farm_id, new.kind, new.year, new.at, new.bin_ids, new.field_ids,
+          new.receipt_key, new.entry, new.entered_by, new.entered_at)
+        is not distinct from (old.id, old.farm_id, old.kind, old.year, old.at, old.bin_ids,
+          old.field_ids, old.receipt_key, old.entry, old.entered_by, old.entered_at)
+        """,
+    ),
+
+    // A record is entered and voided only by someone on its farm, in the role that knows about it.
+    db_rules.on_insert(
+      "record_is_entered_by_its_role",
+      "record",
+      """
+        (select role from membership where farm_id = new.farm_id and account_id = new.entered_by)
+        = case when new.entry->>'kind' in ('measurement', 'carryover', 'crop_failure')
+          then 'adjuster' else 'farmer' end
+        """,
+    ),
+    db_rules.on_update(
+      "record_is_voided_by_its_role",
+      "record",
+      """
+        (select role from membership where farm_id = new.farm_id and account_id = new.voided_by)
+        = case when new.entry->>'kind' in ('measurement', 'carryover', 'crop_failure')
+          then 'adjuster' else 'farmer' end
+        """,
+    ),
+
+    // A live record's fields exist, with its farm, crop and year, or its report would panic. As one
+    // `always` rule, this would read all of a farm's records whenever a field was added.
+    db_rules.always(
+      "record_lists_its_fields",
+      "record",
+      """
+        to_jsonb(field_ids)
+        @> coalesce(entry->'fields', entry->'from'->'fields', entry->'field', '[]')
+        """,
+    ),
+    db_rules.on_insert(
+      "record_names_its_crops_fields",
+      "record",
+      """
+        new.field_ids <@ array(
+          select id from field
+          where id = any(new.field_ids) and farm_id = new.farm_id
+            and year = new.year and crop = new.entry->>'crop')
+        """,
+    ),
+    db_rules.on_update(
+      "field_keeps_its_crop_and_year",
+      "field",
+      "(new.id, new.farm_id, new.year, new.crop) = (old.id, old.farm_id, old.year, old.crop)",
+    ),
+    db_rules.on_delete(
+      "field_outlasts_its_live_records",
+      "field",
+      """
+        not exists (
+          select from record
+          where farm_id = old.farm_id and old.id = any(field_ids) and voided_at is null)
         """,
     ),
   ]

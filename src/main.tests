@@ -1,11 +1,13 @@
 // These tests run the real server beside an empty database, on a simulated network and clock.
 import json
 import keys { FakeKeys }
+import sql
 import tasks
 import server/access_test { Customer }
 import server/db { Schema }
 import server/scenarios { Reply, TestClient, anonymous, as_user }
 import server/test_db
+import ./entries
 
 with scenarios
 
@@ -356,6 +358,114 @@ test "a field can't be removed while a record names it, even one that's being en
     })
 
     expect statuses == [201, 409] or statuses == [400, 204]
+  })
+}
+
+// ## Rules on saved data
+// These go around the routes, as a later route with a bug might.
+
+// Returns why the database refused `change`, or none if it was saved.
+fn refusal_of(change: sql.Statement) -> Text? {
+  with db.Pool = db.new_pool(), db.Db = test_db.of_scene() {
+    db.transaction(tx => tx.execute(change)) catch e { return "{e}" }
+  }
+
+  none
+}
+
+fn breaks(rule: Str, change: sql.Statement) -> Bool {
+  refusal_of(change) is some(why) and why.contains(rule)
+}
+
+// Adds farms 1 and 2, with accounts 2 to 4 and 5 to 7. Record 1 is a load from field 1, and record
+// 2 is a voided measurement.
+fn add_saved_farms() {
+  (farm, other) = (add_farm(), add_farm("Slough"))
+  (field, bin) = (farm.add_field("Home"), farm.add_bin("East"))
+  _ = [farm.add_field("Home", 2025), farm.add_field("Far", crop: "oats"), other.add_field("Home")]
+  expect farm.load("2026-09-01", [field], bin, 5).int_at("id") == 1
+  expect farm.void(farm.adjuster, farm.measure("2026-10-01", bin, "1").int_at("id")).status() == 204
+}
+
+// Enters wheat on farm 1 in 2026. `members` is the part of the entry that names its fields.
+fn insertion(kind: Str, author: Int, field_ids: [Int] = [], members: Str = "") -> sql.Statement {
+  entry = "\{\"kind\":\"{kind}\",\"crop\":\"wheat\"{members}}"
+  """
+    insert into record (farm_id, kind, year, at, bin_ids, field_ids, entry, entered_by)
+    values (1, {kind}, 2026, now(), array[1], {field_ids}::bigint[], {entry}::text::jsonb, {author})
+    """
+}
+
+fn voiding(record: Int, by: Int) -> sql.Statement {
+  "update record set voided_by = {by}, voided_at = now(), void_reason = 'why' where id = {record}"
+}
+
+test "the database never lets a record be erased, changed or un-voided" {
+  with_server(() => {
+    add_saved_farms()
+    for id in [1, 2] {
+      expect breaks("record_is_never_erased", "delete from record where id = {id}")
+    }
+
+    rule = "record_is_only_voided"
+    expect breaks(rule, "update record set entry = entry - 'weight' where id = 1")
+    expect breaks(rule, "update record set void_reason = 'a better story' where id = 2")
+    expect breaks(
+      rule,
+      "update record set voided_by = null, voided_at = null, void_reason = null where id = 2",
+    )
+    expect breaks(rule, """
+      update record set voided_by = 2, voided_at = now(), void_reason = 'why', year = 2025
+      where id = 1
+      """)
+    expect refusal_of(voiding(1, by: 2)) is none
+  })
+}
+
+test "the database lets only the farm's own adjusters and farmers enter and void their records" {
+  with_server(() => {
+    add_saved_farms()
+    for kind in entries.Kind.all {
+      rightful = if kind.is_adjusters { 3 } else { 2 }
+      for author in 1..=7 {
+        if author == rightful { continue }
+        expect breaks("record_is_entered_by_its_role", insertion(kind.name, author))
+      }
+
+      expect refusal_of(insertion(kind.name, rightful)) is none
+      id = test_db.rows("select max(id) from record")[0][0]?.to_int() else panic("it was added")
+      for voider in 1..=7 {
+        if voider == rightful { continue }
+        expect breaks("record_is_voided_by_its_role", voiding(id, voider))
+      }
+
+      expect refusal_of(voiding(id, rightful)) is none
+    }
+  })
+}
+
+test "the database keeps a live record's fields, with its farm, crop and year" {
+  with_server(() => {
+    add_saved_farms()
+
+    // These are last year's, another crop's, another farm's and nobody's.
+    for stranger in [2, 3, 4, 99] {
+      expect breaks("record_names_its_crops_fields", insertion("load", 2, [1, stranger]))
+    }
+
+    for members in [`,"fields":[1,2]`, `,"from":{"fields":[2]}`, `,"field":2`] {
+      expect breaks("record_lists_its_fields", insertion("load", 2, [1], members))
+    }
+
+    rule = "field_keeps_its_crop_and_year"
+    expect breaks(rule, "update field set year = 2024 where id = 1")
+    expect breaks(rule, "update field set crop = 'rye' where id = 1")
+    expect breaks(rule, "update field set farm_id = 2 where id = 2")
+    expect breaks(rule, "update field set id = 99 where id = 1")
+    expect breaks("field_outlasts_its_live_records", "delete from field where id = 1")
+
+    expect refusal_of(voiding(1, by: 2)) is none
+    expect refusal_of("delete from field where id = 1") is none
   })
 }
 

@@ -24,9 +24,13 @@ def call(path, body=None, method=None, token=TOKEN):
 
 
 def copy_in(table, rows):
-    text = "".join("\t".join(map(str, row)) + "\n" for row in rows)
-    command = ["psql", "-q", os.environ["DATABASE_URL"], "-c", f"copy {table} from stdin"]
-    subprocess.run(command, input=text, text=True, check=True)
+    """Commits in batches, since the database notes each row for its rules until the commit."""
+    lines = ["\t".join(map(str, row)) + "\n" for row in rows]
+    batches = ("".join(lines[at:at + 1000]) for at in range(0, len(lines), 1000))
+    script = "".join(f"copy {table} from stdin;\n{batch}\\.\n" for batch in batches)
+    script += f"analyze {table.split()[0]};\n"  # Without statistics, each rule scans the farm's fields.
+    command = ["psql", "-q", "-v", "ON_ERROR_STOP=1", os.environ["DATABASE_URL"]]
+    subprocess.run(command, input=script, text=True, check=True)
 
 
 def widest_loads(n, bins, fields):
@@ -48,15 +52,23 @@ def most_spans(n, bins, fields):
     return {"kind": "load", "crop": crop, "fields": [fields[n // 2 % FIELDS]], "bin": bin}
 
 
-def record_row(farm, n, entry):
+def add_member(farm, role):
+    account = call("/accounts", {"name": role})["id"]
+    call(f"/farms/{farm}/members/{account}", {"role": role}, "PUT")
+    return account
+
+
+def record_row(farm, n, entry, farmer, adjuster):
     at = (datetime.datetime(2025, 8, 1) + datetime.timedelta(minutes=n)).isoformat() + "Z"
     bins = [entry[key] for key in ("bin", "from_bin", "to_bin") if key in entry]
     bin_ids, field_ids = ("{" + ",".join(map(str, ids)) + "}" for ids in (bins, entry.get("fields", [])))
-    return farm, entry["kind"], 2025, at, bin_ids, field_ids, json.dumps({**entry, "at": at}), 1
+    author = adjuster if entry["kind"] == "measurement" else farmer
+    return farm, entry["kind"], 2025, at, bin_ids, field_ids, json.dumps({**entry, "at": at}), author
 
 
 def try_farm(make_entry, crops):
     farm = call("/farms", {"name": make_entry.__name__})["id"]
+    farmer, adjuster = add_member(farm, "farmer"), add_member(farm, "adjuster")
     bins, fields = (range(farm * 10**6, farm * 10**6 + count) for count in (BINS, FIELDS))
     copy_in("bin (id, farm_id, name, name_key)", ((id, farm, f"{id:x<100}", id) for id in bins))
     copy_in(
@@ -65,7 +77,7 @@ def try_farm(make_entry, crops):
     )
     copy_in(
         "record (farm_id, kind, year, at, bin_ids, field_ids, entry, entered_by)",
-        (record_row(farm, n, make_entry(n, bins, fields)) for n in range(RECORDS)),
+        (record_row(farm, n, make_entry(n, bins, fields), farmer, adjuster) for n in range(RECORDS)),
     )
 
     started = time.time()
@@ -76,8 +88,6 @@ def try_farm(make_entry, crops):
     for crop in report["crops"]:
         assert sum(result["harvest_kg"] for result in crop["results"]) == crop["harvest_kg"] > 0
 
-    farmer = call("/accounts", {"name": "Ann"})["id"]
-    call(f"/farms/{farm}/members/{farmer}", {"role": "farmer"}, "PUT")
     token = call(f"/accounts/{farmer}/token", {})["token"]
     field = {"name": "More", "year": 2025, "crop": "rye", "acres": 1, "insured_kg_per_acre": 1}
     feeding = {"at": "2026-01-01T00:00:00Z", "crop": "rye", "from": {"bin": bins[0]}, "weight": HEAVIEST}
