@@ -3,6 +3,9 @@
 ## Open questions
 SPEC.md leaves these open. Each has the answer that the program gives today.
 
+- **May ids show how busy other farms are?** Yes. Bins, fields and records are numbered across all
+  farms, so a gap between two of a farm's ids says how many the others added in between, though not
+  whose or what. Numbering each farm's apart would change the ids that clients see.
 - **Is a loss missing in harvest if its pool has loads, but no harvest for it to come off?** Yes,
   whatever is beyond the pool's gains so far, as when a bin is emptied and refilled with less, or
   the filled bin isn't measured yet. So `missing_in_harvest_kg` can be more than `missing_kg`.

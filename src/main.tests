@@ -7,6 +7,7 @@ import server/access_test { Customer }
 import server/db { Schema }
 import server/scenarios { Reply, TestClient, anonymous, as_user }
 import server/test_db
+import server/two_worlds
 import ./entries
 
 with scenarios
@@ -796,4 +797,77 @@ fn set_up_farm(name: Str) -> Customer {
 test "each route keeps farms apart" {
   set_time_limit(10m)
   access_test.run(with_server, set_up_farm)
+}
+
+// Every farm's ids come from the same counters (NOTES.md). This moves them to the same place in
+// both worlds, so that replies can be compared whole.
+fn align_ids() {
+  expect refusal_of("""
+    select setval(name || '_id_seq', 1000) from unnest(array['bin', 'field', 'record']) name
+    """)
+    is none
+}
+
+// Gives the farm the same names, receipt and times as any other that's filled by this.
+fn TestFarm.fill(self) -> Reply {
+  (field, east, west) = (@add_field("Home"), @add_bin("East"), @add_bin("West"))
+  replies = [
+    @carry_over(2026, east, 1000),
+    @load("2026-09-01", [field], east, 30_000),
+    @transfer("2026-09-02", east, west, 5000),
+    @sell("2026-09-03", west, 4000, "A1"),
+    @feed("2026-09-04", west, 1000),
+    @measure("2026-10-01", east, "2.6"),
+    @write_off("2026-08-01", field),
+  ]
+  expect replies.all(reply => reply.status() == 201)
+  @void(@adjuster, replies[6].int_at("id"))
+}
+
+// The hidden farm is number 2. Its field, its first bin and its carryover are each number 1, and
+// its load is record 2. This tries them on both farms, in each write that `own`'s people may send.
+fn pry(own: TestFarm) {
+  (field, bin) = (1001, 1001)
+  for farm in [copy own, TestFarm { ..copy own, path: "/farms/2" }] {
+    _ = farm.farmer.post("{farm.path}/bins", named("East"))
+    _ = farm.load("2026-10-01", [field], 1, 5)
+    _ = farm.load("2026-09-01", [1], bin, 5)
+    _ = farm.transfer("2026-10-01", bin, 1, 5)
+    _ = farm.sell("2026-09-03", 1, 5, "A1")
+    _ = farm.feed("2026-10-01", 1, 5)
+    _ = farm.measure("2026-09-01", 1, "1")
+    _ = farm.carry_over(2026, 1, 5)
+    _ = farm.write_off("2026-08-01", 1)
+    _ = [farm.void(farm.adjuster, 1), farm.void(farm.farmer, 2)]
+  }
+}
+
+// The scene sends these itself, with inputs that agree. Each other write is tried for it.
+const sent_by_the_scene: List<Text> = [
+  "POST /farms/:farm/bins",
+  "POST /farms/:farm/loads",
+  "POST /farms/:farm/transfers",
+  "POST /farms/:farm/sales",
+  "POST /farms/:farm/feedings",
+  "POST /farms/:farm/measurements",
+  "POST /farms/:farm/carryovers",
+  "POST /farms/:farm/crop-failures",
+  "POST /farms/:farm/records/:id/void",
+]
+
+test "no reply or refusal depends on another farm's data, or on whether it exists" {
+  set_time_limit(10m)
+  two_worlds.run(with_server, except: sent_by_the_scene.map(route => route[..]), worlds => {
+    own = add_farm()
+    _ = worlds.secretly(
+      owner: admin(),
+      outsiders: [copy own.farmer, copy own.adjuster],
+      () => add_farm("Slough").fill(),
+    )
+
+    align_ids()
+    _ = own.fill()
+    pry(own)
+    worlds.also_get(["{own.path}/records?bin=1", "{own.path}/records?field=1"])
+  })
 }
