@@ -64,8 +64,34 @@ pub data Standing is Json {
   dockage_percent: Dockage = 0,
 }
 
+// Whether `kg` is the weight of a prism and two cones of grain, to the nearest kilogram. Their
+// floor is `cm2` over `divisor` square centimetres. A cubic metre is 10 hectolitres.
+spec fn Standing.weighs(self, kg: Int, cm2: Int, divisor: Int) -> Bool {
+  thirds_of_cm3 = 3 * cm2 * @depth_m.units + cm2 * @peak_m.units + cm2 * @hopper_m.units
+  kg_per_m3 = @test_weight_kg_per_hl.units
+  in_each_m3 = 3 * 1_000_000 * divisor
+  is_rounded(kg, thirds_of_cm3 * kg_per_m3, in_each_m3)
+}
+
+// Whether no whole number is nearer to `a / b` than `n` is.
+pub spec fn is_rounded(n: Int, a: Int, b: Int) -> Bool { b > 0 and -b <= 2 * (n * b - a) <= b }
+
 // Returns none if the funnel is deeper than the grain.
 pub fn Standing.weight(self) -> Weight? {
+  claim never panics
+  claim (result is none) == (-@peak_m.units > @depth_m.units + @hopper_m.units)
+  claim if result is some(found) {
+    found.moisture_percent == @moisture_percent and found.dockage_percent == @dockage_percent
+  }
+
+  claim if result is some(found) {
+    match @floor {
+      :round(floor) =>
+        @weighs(found.kg, 355 * floor.diameter_m.units * floor.diameter_m.units, 113 * 4)
+      :rectangular(floor) => @weighs(found.kg, floor.length_m.units * floor.width_m.units, 1)
+    }
+  }
+
   if @depth_m.units + @hopper_m.units + @peak_m.units < 0 { return none }
 
   // The area is in square centimetres, over `area_scale`. Pi is 355/113, to 1 part in 10 million.

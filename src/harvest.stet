@@ -31,6 +31,9 @@ pub fn reconstruct(fields: [InsuredField], events: [Event], year: Int) -> Harves
     every finding in result.results { finding.yield is none and finding.combined_yield is none }
   }
 
+  // A yield is its fields' harvest over their acres, set against what they're insured for.
+  claim every finding in result.results { finding.has_right_figures() }
+
   books = Books.of_year(events, year)
   settled = pools.of_books(books).filter(pool => pool.spans.any(span => span.has_seen_grain()))
   harvest_kg = settled.sum(pool => pool.harvest_kg) + books.deliveries.sum(delivery => delivery.kg)

@@ -1,6 +1,7 @@
 // Gathers each field's grain, and sets its yield against its insured level.
 import graph { UnionFind }
 import json { Json }
+import ./grain { is_rounded }
 import ./pools { Wait }
 
 pub type Acres = Decimal(2) where 0 < it <= 100_000
@@ -88,9 +89,19 @@ pub data Yield is Json {
   shortfall_kg: Int,
 }
 
-// The yield of all of `fields` together.
+// Whether this is the yield of `kg` from all of `fields` together, with each figure rounded once.
+// An acre is 100 units, and a kilogram an acre is 10.
+pub spec fn Yield.is_of(self, fields: [InsuredField], kg: Int) -> Bool {
+  acres = fields.sum(field => field.acres.units)
+  insured = fields.sum(field => field.acres.units * field.insured_kg_per_acre.units)
+  is_rounded(@kg_per_acre.units, kg * 100 * 10, acres)
+    and is_rounded(@insured_kg_per_acre.units, insured, acres)
+    and is_rounded(@insured_kg, insured, 100 * 10)
+    and @shortfall_kg == max(@insured_kg - kg, 0)
+}
+
 fn yield_of(fields: [InsuredField], kg: Int) -> Yield {
-  claim result.shortfall_kg == max(result.insured_kg - kg, 0)
+  claim result.is_of(fields, kg)
 
   // These are in hundredths of an acre, and thousandths of a kilogram.
   area = fields.sum(field => field.acres.units)
@@ -118,6 +129,11 @@ pub data Finding {
 
 pub Finding is Json { writes_null = true }
 
+pub spec fn Finding.has_right_figures(self) -> Bool {
+  (if @yield is some(given) { given.is_of(@fields, @harvest_kg) })
+    and (if @combined_yield is some(given) { given.is_of(@fields, @harvest_kg) })
+}
+
 // `is_explained` says whether the crop's grain is accounted for well enough to give any yield.
 pub fn Group.finding(self, is_explained: Bool) -> Finding {
   spec is_settled = is_explained and @waits.is_empty()
@@ -125,6 +141,7 @@ pub fn Group.finding(self, is_explained: Bool) -> Finding {
   claim (result.yield is not none) == (is_settled and @fields.size == 1)
   claim (result.combined_yield is not none) == (is_settled and @fields.size > 1)
   claim result.waiting_for.is_empty() == is_settled
+  claim result.has_right_figures()
 
   var waiting_for = copy @waits
   if not is_explained { waiting_for.push(:explanation) }
