@@ -49,6 +49,7 @@ SPEC.md leaves these open. Each has the answer that the program gives today.
 - A bin holds one crop at a time, so a measurement or a carryover finds none of any other crop.
 - A carryover is also the last measurement of the year before. A bin has one for each year.
 - With no carryover or new measurement, a bin opens with what last year's records left in it.
+- `carryover_kg` takes the bins of an unweighed transfer together, until both have been measured.
 - A bin's measurement can't have the same time as another of its records. Otherwise, records with
   the same time are taken as loads, then transfers, then sales and feedings, then measurements,
   each as entered.

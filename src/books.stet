@@ -1,4 +1,5 @@
 // Replays a farm's history of one crop, to give the spans of all its bins for one crop year.
+import graph { UnionFind }
 import ./spans { Load, Span, Use }
 
 // What a record means for one crop, in standard kilograms.
@@ -77,9 +78,27 @@ fn Books.open_span(edit self, bin: Int) -> Size {
 }
 
 fn Books.begin_harvest(edit self) {
-  if @carryover_kg is none {
-    @carryover_kg = @open.values().sum(at => @spans[at].stock_kg())
+  if @carryover_kg is none { @carryover_kg = @stock_kg() }
+}
+
+// The grain that's known to be in the bins, before any load. An unweighed transfer leaves its grain
+// in the giver's account, so spans that those connect are taken together. What a measurement found
+// in one of them is in the next span's account instead.
+fn Books.stock_kg(self) -> Int {
+  claim result >= 0
+
+  var inseparable = UnionFind()
+  for move in @moves {
+    if not move.is_weighed { _ = inseparable.union(move.from, move.to) }
   }
+
+  var unfound_kg = Map<Int, Int>()
+  for at, span in @spans {
+    unfound_kg.get_or_insert(inseparable.find(at), 0) += span.unfound_kg()
+  }
+
+  open_parts = Set.of(@open.values().map(at => inseparable.find(at)))
+  open_parts.keys().sum(part => max(unfound_kg[part], 0))
 }
 
 fn Books.apply(edit self, event: Event) {

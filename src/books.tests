@@ -15,6 +15,23 @@ test "carryover is what's left of earlier years' grain when harvest begins" {
   expect books.spans[0].basis == :books and books.spans[0].opening_kg == 40
 }
 
+test "carryover counts once, whichever end of an unweighed transfer is measured before harvest" {
+  (since, expected_kg) = each(
+    ([measure(8, 15)], 20),
+    ([measure(7, 5)], 20),
+    ([sale(8, 15)], 5),
+    ([measure(8, 25)], 25),
+    ([sale(8, 25)], 0),
+  )
+  books = books_of([transfer(7, 8, none)] + since + [load(1, 9, 50)], last_year: [measure(7, 20)])
+  expect books.carryover_kg == expected_kg
+}
+
+test "carryover is what was measured, once both ends of an unweighed transfer have been" {
+  this_year = [transfer(7, 8, none), measure(7, 5), measure(8, 12), load(1, 9, 50)]
+  expect books_of(this_year, last_year: [measure(7, 20)]).carryover_kg == 17
+}
+
 test "a year with no records still has its carryover, and later years are left out" {
   events = events_of([measure(7, 30)], last_year: [measure(7, 100)])
   expect Books.of_year(events, 2024).spans.is_empty()
