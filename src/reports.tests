@@ -1,0 +1,289 @@
+// A pretend farm grows two crops for three years, and knows what each field truly produced. Its
+// paperwork is true, but arrives in no order, among wrong records that were voided.
+import json { AsText }
+import random
+import server/row_ids { Id }
+import ./entries { Entry, Origin }
+import ./grain { Floor, Rectangular, Standing, Weight }
+import ./pools { Wait }
+
+const years: List<Int> = [2025, 2026, 2027]
+const crops: List<Crop> = [:rye, :wheat]
+
+type Grown = Int where 0 <= it <= 1  // a position in `crops`
+type Plot = Int where 0 <= it <= 2
+type BinId = Int where 0 <= it <= 2
+type Kg = Int where 1 <= it <= 50
+
+// Grain from a plot, which may have some from a second mixed in.
+data Cut { grown: Grown, plot: Plot, kg: Kg, mixed_with: (Plot, Kg)? }
+
+type Work =
+  | haul(cut: Cut, bin: BinId, is_weighed: Bool)
+  | deliver(cut: Cut, is_fed: Bool)
+  | move(from: BinId, to: BinId, kg: Kg, is_weighed: Bool)
+  | take_out(bin: BinId, kg: Kg?, is_fed: Bool)  // None empties the bin, for either crop.
+  | visit(bin: BinId)
+
+// `at_once` gives the work the same time as the last, where the rules say which came first.
+type Chore = later(Work) | at_once(Work) | voided(Work)
+
+// Each bin ends the year with a carryover, or else with a visit.
+data Season { chores: List<Chore>, has_carryover: [Bool; 3] }
+
+fn field_id(year: Int, grown: Int, plot: Int) -> Int { year * 100 + grown * 10 + plot }
+
+data Held { grown: Grown = 0, kg: Int = 0 }
+data Paper { year: Int, entry: Entry, is_void: Bool }
+
+// What's true of one crop in one year.
+data Truth {
+  produced: Map<Int, Int> = Map(),  // by field
+  mixed: List<List<Int>> = [],      // the fields of each load
+  carryover_kg: Int? = none,
+  is_all_weighed: Bool = true,
+}
+
+type Yard {
+  year: CropYear = 2025,
+  now: Moment = crop_year.start_of(2025),
+  bins: [Held; 3] = [Held {}; 3],
+  truths: Map<(Int, Int), Truth> = Map(),
+  papers: List<Paper> = [],
+}
+
+fn dry(grown: Grown, kg: Int) -> Weight {
+  Weight { kg, moisture_percent: crops[grown].standard_moisture }
+}
+
+// Each centimetre of depth is 1 kg.
+fn standing(held: Held) -> Standing {
+  Standing {
+    floor: Floor.rectangular(Rectangular { length_m: 1, width_m: 0.1 }),
+    depth_m: grain.Metres.units(held.kg),
+    test_weight_kg_per_hl: 100,
+    moisture_percent: crops[held.grown].standard_moisture,
+  }
+}
+
+fn outgoing(at: Moment, grown: Grown, take from: Origin, kg: Int, is_fed: Bool) -> Entry {
+  (crop, weight) = (crops[grown], dry(grown, kg))
+  if is_fed { return :feeding(entries.Feeding { at, crop, from, weight }) }
+  :sale(entries.Sale { at, crop, from, buyer: "Mill", receipt: "1", weight })
+}
+
+// Returns the fields that the grain came from, and its weight.
+fn Yard.cut(edit self, cut: Cut) -> (List<Int>, Int) {
+  old_kg = @bins.sum(held => if held.grown == cut.grown { held.kg } else { 0 })
+  edit truth = @truths.get_or_insert((@year, cut.grown), Truth {})
+  if truth.carryover_kg is none { truth.carryover_kg = old_kg }
+
+  var parts: List<(Plot, Kg)> = [(cut.plot, cut.kg)]
+  if cut.mixed_with is some(part) { parts.push(part) }
+  ids = parts.map(((plot, _)) => field_id(@year, cut.grown, plot))
+  for at, (_, kg) in parts { truth.produced.get_or_insert(ids[at], 0) += kg }
+  truth.mixed.push(ids)
+  (ids, parts.sum(((_, kg)) => kg))
+}
+
+fn Yard.can_take(self, bin: BinId, grown: Grown) -> Bool {
+  @bins[bin].grown == grown or @bins[bin].kg == 0
+}
+
+// Puts grain in a bin, and returns its weight if that's recorded.
+fn Yard.pour(edit self, bin: BinId, grown: Grown, kg: Int, is_weighed: Bool) -> Weight? {
+  @bins[bin] = Held { grown, kg: @bins[bin].kg + kg }
+  if is_weighed { return dry(grown, kg) }
+  @truths.get_or_insert((@year, grown), Truth {}).is_all_weighed = false
+  none
+}
+
+// Does the work and returns its record, or none if it can't be done.
+fn Yard.work(edit self, work: Work) -> Entry? {
+  at = @now
+  match work {
+    :haul(cut, bin, is_weighed) => {
+      // The three bins together then never hold more than one measurement can say.
+      if not @can_take(bin, cut.grown) or @bins[bin].kg > 1000 { return none }
+      (fields, kg) = @cut(cut)
+      weight = @pour(bin, cut.grown, kg, is_weighed)
+      :load(entries.Load { at, crop: crops[cut.grown], fields, bin, weight })
+    }
+    :deliver(cut, is_fed) => {
+      (fields, kg) = @cut(cut)
+      outgoing(at, cut.grown, :fields(fields), kg, is_fed)
+    }
+    :move(from_bin, to_bin, wanted, is_weighed) => {
+      (grown, kg) = (@bins[from_bin].grown, min(wanted, @bins[from_bin].kg))
+      if from_bin == to_bin or kg == 0 or not @can_take(to_bin, grown) { return none }
+      @bins[from_bin].kg -= kg
+      weight = @pour(to_bin, grown, kg, is_weighed)
+      :transfer(entries.Transfer { at, crop: crops[grown], from_bin, to_bin, weight })
+    }
+    :take_out(bin, wanted, is_fed) => {
+      kg = if wanted is some(most) { min(most, @bins[bin].kg) } else { @bins[bin].kg }
+      if kg == 0 { return none }
+      @bins[bin].kg -= kg
+      outgoing(at, @bins[bin].grown, :bin(bin), kg, is_fed)
+    }
+    :visit(bin) => {
+      held = @bins[bin]
+      :measurement(entries.Measurement { at, crop: crops[held.grown], bin, grain: standing(held) })
+    }
+  }
+}
+
+// NOTES.md's order for records with the same time. Only a carryover is before any of these.
+table Work.rank(self) -> Int {
+  :haul(..) or :deliver(..) => 1
+  :move(..)                 => 2
+  :take_out(..)             => 3
+  :visit(_)                 => 4
+}
+
+fn Yard.run(edit self, year: CropYear, season: Season) {
+  @year = year
+  @now = crop_year.start_of(year)
+  var last_rank = 0
+  for chore in season.chores {
+    match chore {
+      :voided(work) => {
+        var imagined = Yard { ..copy self, papers: [] }
+        if imagined.work(work) is some(entry) { @papers.push(Paper { year, entry, is_void: true }) }
+      }
+      :later(work) | :at_once(work) => {
+        is_tie =
+          chore is :at_once(_) and work is not :visit(_) | :deliver(..) and work.rank() > last_rank
+        if not is_tie { @now += 1h }
+        last_rank = if work is :deliver(..) { 3 } else { work.rank() }
+        if @work(work) is some(entry) { @papers.push(Paper { year, entry, is_void: false }) }
+      }
+    }
+  }
+
+  @now = crop_year.start_of(year + 1) - 1ms
+  for bin, held in copy @bins {
+    if season.has_carryover[bin] {
+      weight = dry(held.grown, held.kg)
+      entry =
+        Entry.carryover(entries.Carryover { year: year + 1, crop: crops[held.grown], bin, weight })
+      @papers.push(Paper { year: year + 1, entry, is_void: false })
+    } else if @work(:visit(bin)) is some(entry) {
+      @papers.push(Paper { year, entry, is_void: false })
+    }
+  }
+}
+
+// The papers as they're saved, numbered in a random order.
+fn Yard.history(self, seed: u64) -> List<Stored> {
+  var papers = copy @papers, rng = random.new(seed)
+  rng.shuffle(edit papers)
+  List.filled_by(papers.size, at => Stored {
+    id: at + 1,
+    year: papers[at].year,
+    entry: AsText(papers[at].entry),
+    entered_by: 2,
+    entered_at: @now,
+    voided_by: if papers[at].is_void { some(2) } else { none },
+    voided_at: if papers[at].is_void { some(@now) } else { none },
+    void_reason: if papers[at].is_void { some("a slip") } else { none },
+  })
+}
+
+// Each is one acre, and is insured for 100 kg.
+fn fields_in(year: Int) -> List<Field> {
+  List.filled_by(6, at => Field {
+    id: Id(field_id(year, at / 3, at % 3)),
+    name: "",
+    year,
+    crop: crops[at / 3],
+    acres: 1,
+    insured_kg_per_acre: 100,
+  })
+}
+
+fn expect_true(found: Harvest, truth: Truth) {
+  expect found.harvest_kg == truth.produced.values().sum()
+  expect found.carryover_kg == truth.carryover_kg
+  expect (found.unexplained_kg, found.missing_kg, found.missing_in_harvest_kg) == (0, 0, 0)
+  expect found.results.sum(finding => finding.fields.size) == 3
+  for finding in found.results {
+    ids = finding.fields.map(field => field.id)
+    kg = ids.sum(id => truth.produced.get(id) else 0)
+    expect finding.harvest_kg == kg
+    expect finding.waiting_for == if kg == 0 { [Wait.load_records] } else { List<Wait>() }
+    shortfall_kg = if kg == 0 { none } else { some(max(100 * ids.size - kg, 0)) }
+    expect (if ids.size == 1 { finding.yield } else { finding.combined_yield })?.shortfall_kg
+      == shortfall_kg
+
+    // Fields that share a load are together, and if all is weighed, nothing else joins them.
+    expect truth.mixed.all(load => load.all(id => ids.has(id)) or not load.any(id => ids.has(id)))
+    if truth.is_all_weighed and ids.size > 1 {
+      expect ids.all(id => truth.mixed.any(load => load.has(id) and load.any(other => other != id)))
+    }
+  }
+}
+
+fn expect_true_reports(seasons: [Season], seed: u64) {
+  var yard = Yard {}
+  for at, season in seasons { yard.run(years[at], season) }
+
+  history = yard.history(seed)
+  for year in years {
+    shown = report(year, fields_in(year), [], history)
+    expect shown.crops.map(each => each.crop) == crops
+    for grown, each in shown.crops {
+      expect_true(each.harvest.value, yard.truths.get((year, grown)) else Truth {})
+    }
+
+    // The evidence has all of the year's records, even voided ones, and any that a span names.
+    cited = shown.records.map(record => record.stored.value.id)
+    expect history.all(stored => stored.year != year or cited.has(stored.id))
+    for span in shown.crops.flat_map(
+      each => each.harvest.value.pools.flat_map(pool => copy pool.spans)
+    ) {
+      expect span.records.all(id => cited.has(id))
+      if span.opening_record is some(id) { expect cited.has(id) }
+    }
+  }
+}
+
+test "each year's report says what each crop's fields truly produced" (
+  seasons: [Season; 3],
+  seed: u64,
+) {
+  expect_true_reports(seasons, seed)
+}
+
+// Generated lists are mostly short, so these make full years. Each has a summer with no loads.
+fn busy_season(edit rng: random.Rng) -> Season {
+  (summer, is_careful) = (rng.below(8), rng.below(2) == 0)
+  var chores = List<Chore>()
+  for done in 0..30 {
+    (bin, kg, is_fed) = (rng.below(3), rng.below(50) + 1, rng.below(2) == 0)
+    is_weighed = is_careful or rng.below(2) == 0
+    mixed_with: (Plot, Kg)? = if rng.below(8) == 0 { (rng.below(3), 7) } else { none }
+    cut = Cut { grown: rng.below(2), plot: rng.below(3), kg, mixed_with }
+    work: Work = match rng.below(if done < summer { 5 } else { 9 }) {
+      0 | 1 => :move(bin, rng.below(3), kg, is_weighed)
+      2 => :take_out(bin, kg, is_fed)
+      3 => :take_out(bin, none, is_fed)
+      4 => :visit(bin)
+      5 => :deliver(cut, is_fed)
+      else => :haul(cut, bin, is_weighed)
+    }
+
+    chores.push(match rng.below(5) {
+      0 => :voided(work)
+      1 | 2 => :at_once(work)
+      else => :later(work)
+    })
+  }
+
+  Season { chores, has_carryover: [rng.below(2) == 0, rng.below(2) == 0, rng.below(2) == 0] }
+}
+
+test "the reports are as true of busy years" (seed: u64) {
+  var rng = random.new(seed)
+  expect_true_reports([busy_season(edit rng), busy_season(edit rng), busy_season(edit rng)], seed)
+}
