@@ -1,9 +1,9 @@
 // Reconstructs one crop's harvest for one year, with the evidence behind it.
 import json { Json }
-import ./books { Books, Event }
-import ./pools { Lot, Pool, Wait }
+import ./books { Books, Event, events_name }
+import ./pools { Lot, Pool, Wait, lots_name, pools_name }
 import ./spans { Basis, Span }
-import ./yields { Finding, InsuredField, Portion, Source }
+import ./yields { Finding, InsuredField, Portion, Source, has_field }
 
 // Two measurements of the same grain differ a little. Beyond this share of the harvest, grain that
 // no load leads to, or that vanished in harvest, probably means that records are missing.
@@ -31,11 +31,34 @@ pub fn reconstruct(fields: [InsuredField], events: [Event], year: Int) -> Harves
     every finding in result.results { finding.yield is none and finding.combined_yield is none }
   }
 
+  // Each field is in one result.
+  claim every field: InsuredField {
+    result.results.sum(finding => finding.fields.count_of(field)) == fields.count_of(field)
+  }
+
+  // Fields that share a load, a sale or a feeding are in the same result.
+  claim every finding in result.results {
+    every a: Int {
+      every b: Int {
+        if has_field(finding.fields, a) and events_name(events, year, a, b) {
+          has_field(finding.fields, b)
+        }
+      }
+    }
+  }
+
+  // A field with no records gets no yield, even together with others.
+  claim every finding in result.results {
+    if finding.fields.any(field => not events_name(events, year, field.id, field.id)) {
+      finding.yield is none and finding.combined_yield is none
+    }
+  }
+
   // A yield is its fields' harvest over their acres, set against what they're insured for.
   claim every finding in result.results { finding.has_right_figures() }
 
   books = Books.of_year(events, year)
-  settled = pools.of_books(books).filter(pool => pool.spans.any(span => span.has_seen_grain()))
+  settled = pools.of_books(books)
   harvest_kg = settled.sum(pool => pool.harvest_kg) + books.deliveries.sum(delivery => delivery.kg)
   unexplained_kg = settled.sum(pool => pool.unexplained_kg)
   missing_in_harvest_kg = settled.sum(pool => pool.missing_in_harvest_kg)
@@ -47,6 +70,31 @@ pub fn reconstruct(fields: [InsuredField], events: [Event], year: Int) -> Harves
   prove settled.sum(pool => pool.shared_kg()) == settled.sum(pool => pool.harvest_kg)
   groups = yields.gather(fields, portions)
   prove groups.sum(group => group.kg) == harvest_kg
+  prove every a: Int {
+    every b: Int {
+      if events_name(events, year, a, b) { portions_name(portions, a, b) }
+    }
+  }
+
+  prove every a: Int {
+    if portions_name(portions, a, a) { events_name(events, year, a, a) }
+  }
+
+  prove every group in groups {
+    every a: Int {
+      every b: Int {
+        if has_field(group.fields, a) and portions_name(portions, a, b) {
+          has_field(group.fields, b)
+        }
+      }
+    }
+  }
+
+  prove every group in groups {
+    every field in group.fields {
+      group.waits.has(:load_records) or portions_name(portions, field.id, field.id)
+    }
+  }
 
   Harvest {
     harvest_kg,
@@ -59,14 +107,28 @@ pub fn reconstruct(fields: [InsuredField], events: [Event], year: Int) -> Harves
   }
 }
 
+spec fn portions_name(portions: [Portion], a: Int, b: Int) -> Bool {
+  portions.any(portion => portion.fields.has(a) and portion.fields.has(b))
+}
+
 fn portions_of(settled: [Pool], books: Books) -> List<Portion> {
   claim result.sum(portion => portion.source.kg)
     == settled.sum(pool => pool.shared_kg()) + books.deliveries.sum(delivery => delivery.kg)
+  claim every a: Int {
+    every b: Int {
+      portions_name(result, a, b) == (pools_name(settled, a, b) or books.name_outside_bins(a, b))
+    }
+  }
 
   var portions = List<Portion>()
   for at, pool in settled {
     invariant portions.sum(portion => portion.source.kg)
       == settled[..at].sum(done => done.shared_kg())
+    invariant every a: Int {
+      every b: Int {
+        portions_name(portions, a, b) == pools_name(settled[..at], a, b)
+      }
+    }
 
     portions.append(portions_in(at, pool))
   }
@@ -86,9 +148,20 @@ fn portions_of(settled: [Pool], books: Books) -> List<Portion> {
 
 fn portions_in(number: Int, pool: Pool) -> List<Portion> {
   claim result.sum(portion => portion.source.kg) == pool.shared_kg()
+  claim every a: Int {
+    every b: Int { portions_name(result, a, b) == lots_name(pool.lots, a, b) }
+  }
 
   var portions = List<Portion>()
-  for lot in pool.lots {
+  for at, lot in pool.lots {
+    invariant portions.sum(portion => portion.source.kg)
+      == pool.lots[..at].sum(done => done.shares.sum(share => share.kg))
+    invariant every a: Int {
+      every b: Int {
+        portions_name(portions, a, b) == lots_name(pool.lots[..at], a, b)
+      }
+    }
+
     portions.append(lot.shares.map(share => Portion {
       fields: share.fields,
       source: Source { kg: share.kg, pool: number },

@@ -1,10 +1,9 @@
 // A pool is the spans that transfers connect. Its harvest is worked out as a whole, so a transfer's
 // weight, which is often a guess, is taken from one span and given to another and cancels out.
-import graph { UnionFind }
 import json { Json }
 import ./books { Books }
-import ./shares { Share }
-import ./spans { Span }
+import ./shares { Share, shares_name }
+import ./spans { Span, loads_name, spans_name }
 
 // What has to be recorded before a yield can be given.
 pub type Wait =
@@ -45,31 +44,73 @@ pub spec fn Pool.counts_only_new_grain(self) -> Bool {
   @harvest_kg <= max(@spans.sum(span => most_new_kg(span)), 0)
 }
 
+pub spec fn lots_name(lots: [Lot], a: Int, b: Int) -> Bool {
+  lots.any(lot => shares_name(lot.shares, a, b))
+}
+
+pub spec fn pools_name(pools: [Pool], a: Int, b: Int) -> Bool {
+  pools.any(pool => lots_name(pool.lots, a, b))
+}
+
+// Fields that share a load share a share, and a field with no load has none.
+spec fn follow_loads(lots: [Lot], parts: [List<Span>]) -> Bool {
+  every a: Int {
+    every b: Int {
+      if parts.any(part => spans_name(part, a, b)) { lots_name(lots, a, b) }
+    } and (if lots_name(lots, a, a) { parts.any(part => spans_name(part, a, a)) })
+  }
+}
+
+// Leaves out the pools whose bins never held this crop.
 pub fn of_books(books: Books) -> List<Pool> {
   claim every pool in result { pool.shared_kg() == pool.harvest_kg }
   claim every pool in result { pool.counts_only_new_grain() }
-
-  var connected = UnionFind(), inseparable = UnionFind()
-  for move in books.moves {
-    _ = connected.union(move.from, move.to)
-    if not move.is_weighed { _ = inseparable.union(move.from, move.to) }
+  claim every a: Int {
+    every b: Int {
+      if spans_name(books.spans, a, b) { pools_name(result, a, b) }
+    }
   }
 
-  // Each pool's spans, in the parts that weighed transfers keep apart.
-  var parts_by_pool = Map<Int, Map<Int, List<Span>>>()
-  for at, span in books.spans {
-    edit parts = parts_by_pool.get_or_insert(connected.find(at), Map())
-    parts.get_or_insert(inseparable.find(at), []).push(span)
+  claim every a: Int {
+    if pools_name(result, a, a) { spans_name(books.spans, a, a) }
   }
 
-  var pools = List<Pool>()
-  for _, parts in parts_by_pool { pools.push(settle(parts.values())) }
-  pools
+  pool_of = books.linked(only_unweighed: false)
+  part_of = books.linked(only_unweighed: true)
+  positions = List.filled_by(books.spans.size, at => at)
+  members_by_pool = positions.group_by(at => pool_of[at]).values()
+  pools = members_by_pool.map(members => settle(parts_of(members, books, part_of)))
+  prove every a: Int {
+    every b: Int {
+      if spans_name(books.spans, a, b) { pools_name(pools, a, b) }
+    }
+  }
+
+  prove every a: Int {
+    if pools_name(pools, a, a) { spans_name(books.spans, a, a) }
+  }
+
+  prove every pool in pools { pool.lots.is_empty() or pool.has_seen_grain() }
+  pools.filter(pool => pool.has_seen_grain())
+}
+
+fn Pool.has_seen_grain(self) -> Bool { @spans.any(span => span.has_seen_grain()) }
+
+// One pool's spans, in the parts that weighed transfers keep apart.
+fn parts_of(members: [Int], books: Books, part_of: [Int]) -> List<List<Span>> {
+  claim every at in members { result.any(part => part.has(books.spans[at])) }
+  claim every part in result {
+    every span in part { books.spans.has(span) }
+  }
+
+  members.group_by(at => part_of[at]).values().map(part => part.map(at => copy books.spans[at]))
 }
 
 fn settle(parts: [List<Span>]) -> Pool {
   claim result.shared_kg() == result.harvest_kg
   claim result.counts_only_new_grain()
+  claim follow_loads(result.lots, parts)
+  claim result.lots.is_empty() or result.has_seen_grain()
 
   spans = parts.flat_map(part => copy part)
   waits = waits_of(spans)
@@ -162,6 +203,10 @@ fn shown_loss_kg(part: [Span]) -> Int {
 // gained nothing, since the transfers' weights can't be right then.
 fn lots_apart(kg: Size, parts: [List<Span>]) -> List<Lot>? {
   claim if result is some(lots) { lots.sum(lot => lot.shares.sum(share => share.kg)) == kg }
+  claim if result is some(lots) { follow_loads(lots, parts) }
+  claim if kg == 0 and not parts.any(part => has_loads(part)) {
+    result is some(lots) and lots.is_empty()
+  }
 
   loaded = parts.filter(part => has_loads(part))
   if loaded.is_empty() and kg == 0 { return List<Lot>() }
@@ -173,6 +218,7 @@ fn lots_apart(kg: Size, parts: [List<Span>]) -> List<Lot>? {
   var lots = List<Lot>()
   for at, amount in amounts {
     invariant lots.sum(lot => lot.shares.sum(share => share.kg)) == amounts[..at].sum()
+    invariant lots.size == at and every i, lot in lots { lot.follows_loads(loaded[i]) }
 
     lots.push(lot_of(amount, loaded[at]))
   }
@@ -180,8 +226,17 @@ fn lots_apart(kg: Size, parts: [List<Span>]) -> List<Lot>? {
   lots
 }
 
+spec fn Lot.follows_loads(self, spans: [Span]) -> Bool {
+  every a: Int {
+    every b: Int {
+      if spans_name(spans, a, b) { shares_name(@shares, a, b) }
+    } and (if shares_name(@shares, a, a) { spans_name(spans, a, a) })
+  }
+}
+
 fn lot_of(kg: Size, spans: [Span]) -> Lot {
   claim result.shares.sum(share => share.kg) == kg
+  claim result.follows_loads(spans)
 
   bins = Set.of(spans.map(span => span.bin)).keys()
   Lot { bins, kg, shares: shares.by_loads(kg, spans.flat_map(span => copy span.loads)) }

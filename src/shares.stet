@@ -1,6 +1,6 @@
 // Divides a weight of grain by the records of the loads that it came in.
 import json { Json }
-import ./spans { Load }
+import ./spans { Load, loads_name }
 
 type Kg = Decimal(0)
 
@@ -21,10 +21,24 @@ pub fn split(kg: Size, weights: [Int]) -> List<Int>? {
 // Grain that belongs to `fields` jointly, and the loads that say so.
 pub data Share is Json { fields: List<Int>, kg: Int, load_kg: Int?, records: List<Int> }
 
+pub spec fn shares_name(shares: [Share], a: Int, b: Int) -> Bool {
+  shares.any(share => share.fields.has(a) and share.fields.has(b))
+}
+
+// Fields that share a load share a share, and a field with no load has none.
+spec fn follow_loads(shares: [Share], loads: [Load]) -> Bool {
+  every a: Int {
+    every b: Int {
+      if loads_name(loads, a, b) { shares_name(shares, a, b) }
+    } and (if shares_name(shares, a, a) { loads_name(loads, a, a) })
+  }
+}
+
 // Loads from the same fields share in proportion to their weight. But if any load has no weight,
 // nothing says how much of the grain is its own, so all of the fields get one share.
 pub fn by_loads(kg: Size, loads: [Load]) -> List<Share> {
   claim result.sum(share => share.kg) == kg
+  claim follow_loads(result, loads)
   claim if loads.any(load => load.kg is none) {
     result.size == 1 and every load in loads {
       every field in load.fields { result[0].fields.has(field) }
@@ -33,7 +47,10 @@ pub fn by_loads(kg: Size, loads: [Load]) -> List<Share> {
 
   var shares = by_source(loads) else return [joint_share(kg, loads)]
   parts = split(kg, shares.map(share => share.kg)) else return [joint_share(kg, loads)]
+  spec sources = shares
   for at, part in parts {
+    invariant shares.size == sources.size
+      and every i, share in shares { share.fields == sources[i].fields }
     invariant shares.size == parts.size and shares[..at].sum(share => share.kg) == parts[..at].sum()
 
     shares[at].kg = part
@@ -45,9 +62,21 @@ pub fn by_loads(kg: Size, loads: [Load]) -> List<Share> {
 // A share for each list of fields, at its loads' own weight. Returns none if a load has no weight.
 fn by_source(loads: [Load]) -> List<Share>? {
   claim (result is none) == loads.any(load => load.kg is none)
+  claim if result is some(shares) {
+    every load in loads { shares.any(share => share.fields == load.fields) }
+  }
+
+  claim if result is some(shares) {
+    every share in shares { loads.any(load => load.fields == share.fields) }
+  }
 
   var sources = Map<List<Int>, Share>()
-  for load in loads {
+  for done, load in loads {
+    invariant every one in loads[..done] { sources.has(one.fields) and one.kg is not none }
+    invariant every fields, share in sources {
+      share.fields == fields and loads.any(one => one.fields == fields)
+    }
+
     kg = try load.kg
     edit share = sources.get_or_insert(load.fields, Share {
       fields: load.fields,
@@ -69,6 +98,8 @@ fn joint_share(kg: Size, loads: [Load]) -> Share {
   claim every load in loads {
     every field in load.fields { result.fields.has(field) }
   }
+
+  claim every field in result.fields { loads_name(loads, field, field) }
 
   var fields = Set<Int>()
   for load in loads { fields.extend(load.fields) }

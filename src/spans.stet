@@ -9,6 +9,15 @@ import ./unchecked { Unchecked }
 // Grain from one or more fields, which may not have been weighed.
 pub data Load { record: Int, fields: List<Int>, kg: Size? }
 
+// Whether one of `loads` has grain from both fields, which may be the same.
+pub spec fn loads_name(loads: [Load], a: Int, b: Int) -> Bool {
+  loads.any(load => load.fields.has(a) and load.fields.has(b))
+}
+
+pub spec fn spans_name(spans: [Span], a: Int, b: Int) -> Bool {
+  spans.any(span => loads_name(span.loads, a, b))
+}
+
 // How a span's opening stock is known.
 pub type Basis =
   | assumed_empty  // Nothing was ever recorded in this bin.

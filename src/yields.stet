@@ -29,23 +29,89 @@ pub data Group {
   waits: List<Wait> = [],
 }
 
+pub spec fn has_field(fields: [InsuredField], id: Int) -> Bool {
+  fields.any(field => field.id == id)
+}
+
 // Every portion has at least one field, and all of its fields are among `fields`.
 pub fn gather(fields: [InsuredField], portions: [Portion]) -> List<Group> {
   claim result.sum(group => group.kg) == portions.sum(portion => portion.source.kg)
+  claim every field: InsuredField {
+    result.sum(group => group.fields.count_of(field)) == fields.count_of(field)
+  }
+
+  // A group has all of a portion's fields, or none of them.
+  claim every portion in portions {
+    every group in result {
+      every a in portion.fields {
+        every b in portion.fields {
+          if has_field(group.fields, a) { has_field(group.fields, b) }
+        }
+      }
+    }
+  }
+
+  // A field with no portion makes its group wait.
+  claim every group in result {
+    every field in group.fields {
+      group.waits.has(:load_records) or portions.any(portion => portion.fields.has(field.id))
+    }
+  }
+
+  // A group waits for nothing else, but what its portions do.
+  claim if portions.all(portion => portion.waits.is_empty()) {
+    every group in result {
+      group.waits.is_empty()
+        or group.fields.any(field => not portions.any(portion => portion.fields.has(field.id)))
+    }
+  }
 
   group_of = group_numbers(fields, portions)
   var groups = List.filled(Set.of(group_of.values()).size, Group {})
   with_records = Set.of(portions.flat_map(portion => copy portion.fields))
-  for field in fields {
+  for done, field in fields {
     invariant groups.sum(group => group.kg) == 0
+    invariant every one: InsuredField {
+      groups.sum(group => group.fields.count_of(one)) == fields[..done].count_of(one)
+    }
+
+    invariant every at, group in groups {
+      every one in group.fields { group_of.get(one.id) == at }
+    }
+
+    invariant every one in fields[..done] {
+      group_of.get(one.id) is some(at) and 0 <= at < groups.size and groups[at].fields.has(one)
+    }
+
+    invariant every group in groups {
+      group.waits.has(:load_records) or group.fields.all(one => with_records.has(one.id))
+    }
+
+    invariant every group in groups {
+      group.waits.is_empty() or group.fields.any(one => not with_records.has(one.id))
+    }
 
     at = group_of.get(field.id) else panic("every field has a group")
     groups[at].fields.push(field)
     if not with_records.has(field.id) { groups[at].waits.push(:load_records) }
   }
 
+  spec placed = groups
   for done, portion in portions {
     invariant groups.sum(group => group.kg) == portions[..done].sum(portion => portion.source.kg)
+    invariant groups.size == placed.size
+    invariant every one: InsuredField {
+      groups.sum(group => group.fields.count_of(one)) == fields.count_of(one)
+    }
+
+    invariant every at, group in groups { group.fields == placed[at].fields }
+    invariant every at, group in groups {
+      if placed[at].waits.has(:load_records) { group.waits.has(:load_records) }
+    }
+
+    invariant if portions.all(one => one.waits.is_empty()) {
+      every at, group in groups { group.waits == placed[at].waits }
+    }
 
     at = group_of.get(portion.fields[0]) else panic("a record names only this crop's fields")
     groups[at].add(portion)
@@ -56,6 +122,8 @@ pub fn gather(fields: [InsuredField], portions: [Portion]) -> List<Group> {
 
 fn Group.add(edit self, portion: Portion) {
   claim @kg == old @kg + portion.source.kg
+  claim every wait in old @waits { @waits.has(wait) }
+  claim if portion.waits.is_empty() { @waits == old @waits }
 
   @kg += portion.source.kg
   @sources.push(portion.source)
@@ -65,21 +133,52 @@ fn Group.add(edit self, portion: Portion) {
 // Numbers the groups from 0, and returns each field's. Fields that share a portion are in one
 // group, and so are any that share another with one of them.
 fn group_numbers(fields: [InsuredField], portions: [Portion]) -> Map<Int, Int> {
+  claim every portion in portions {
+    every id in portion.fields {
+      has_field(fields, id) and result.get(id) == result.get(portion.fields[0])
+    }
+  }
+
   var positions = Map<Int, Int>(), joined = UnionFind()
-  for at, field in fields { positions[field.id] = at }
-  for portion in portions {
+  for at, field in fields {
+    invariant every id, position in positions { 0 <= position < at and fields[position].id == id }
+
+    positions[field.id] = at
+  }
+
+  for done, portion in portions {
+    invariant every one in portions[..done] { are_joined(one.fields, positions, joined) }
+
     members =
       portion.fields.map(id => positions.get(id) else panic("it's one of this crop's fields"))
-    for member in members { _ = joined.union(members[0], member) }
+    for at, member in members {
+      invariant every one in portions[..done] { are_joined(one.fields, positions, joined) }
+      invariant every other in members[..at] {
+        joined.smallest_in_set(other) == joined.smallest_in_set(members[0])
+      }
+
+      _ = joined.union(members[0], member)
+    }
   }
 
-  var number_of_root = Map<Int, Int>(), numbers = Map<Int, Int>()
-  for at, field in fields {
+  roots = joined.labels(fields.size)
+  var number_of_root = Map<Int, Int>()
+  for root in roots {
     next = number_of_root.size
-    numbers[field.id] = number_of_root.get_or_insert(joined.find(at), next)
+    _ = number_of_root.get_or_insert(root, next)
   }
 
+  var numbers = Map<Int, Int>()
+  for id, at in positions { numbers[id] = number_of_root[roots[at]] }
   numbers
+}
+
+spec fn are_joined(ids: [Int], positions: Map<Int, Int>, joined: UnionFind) -> Bool {
+  every id in ids {
+    positions.get(id) is some(at)
+      and positions.get(ids[0]) is some(first)
+      and joined.smallest_in_set(at) == joined.smallest_in_set(first)
+  }
 }
 
 pub data Yield is Json {
