@@ -1,6 +1,7 @@
 // Replays a farm's history of one crop, to give the spans of all its bins for one crop year.
 import graph { UnionFind }
 import ./spans { Load, Span, Use, spans_name }
+import ./truth { Total, TrueKg }
 
 // What a record means for one crop, in standard kilograms.
 pub type Action =
@@ -11,13 +12,18 @@ pub type Action =
   | stocktake(bin: Int, kg: Size)
   | crop_failure(field: Int)
 
-pub data Event { record: Int, year: Int, action: Action }
+pub data Event {
+  record: Int,
+  year: Int,
+  action: Action,
+  true_kg: ProofOnly<TrueKg> = proof_only(1),
+}
 
 pub data Delivery { record: Int, fields: List<Int>, kg: Size }
 pub data Failure { record: Int, field: Int }
 
 // A transfer, by the positions of its two spans.
-pub data Move { from: Size, to: Size, is_weighed: Bool }
+pub data Move { from: Size, to: Size, is_weighed: Bool, true_kg: ProofOnly<TrueKg> }
 
 pub type Books {
   pub readonly spans: List<Span> = [],
@@ -30,6 +36,68 @@ pub type Books {
 
   // The position of each bin's open span.
   open: Map<Int, Size> = Map(),
+
+  // The events so far, and the position of this year's first.
+  pub readonly history: ProofOnly<List<Event>> = proof_only([]),
+  pub readonly year_start: ProofOnly<Total> = proof_only(Total {}),
+}
+  claim 0 <= @year_start.value <= @history.size
+  claim every bin, at in @open {
+    at < @spans.size and @spans[at].bin == bin and @spans[at].closing_kg is none
+  }
+  claim every at, span in @spans {
+    if span.closing_kg is none { @open.get(span.bin) == at }
+  }
+  claim every move in @moves {
+    move.from < @spans.size
+      and move.to < @spans.size
+      and (move.is_weighed or (@spans[move.from].is_uncounted and @spans[move.to].is_uncounted))
+  }
+  claim every at, span in @spans {
+    span.shifted_kg.value == @moves.sum(move => move.shifted_kg(at))
+  }
+
+  // The books have each of this year's loads, with its fields.
+  claim every a: Int {
+    every b: Int {
+      @name(a, b) == @this_year().any(event => event.action.names(a) and event.action.names(b))
+    }
+  }
+  claim @spans.sum(span => span.loaded_kg()) + @deliveries.sum(delivery => delivery.kg)
+    == @this_year().sum(event => truth.grown_kg(event))
+
+  // If the records are true, so is each span's account.
+  claim if truth.are_possible(@history) {
+    every bin: Int { @agree_on(bin) }
+  }
+  claim if @are_true() {
+    every span in @spans {
+      if span.closing_kg is some(kg) { span.agrees_with(kg) }
+    }
+  }
+  claim if @are_true() and truth.are_all_measured(@history[..@year_start.value]) {
+    every span in @spans { span.basis != :unknown }
+  }
+
+pub spec fn Books.this_year(self) -> [Event] {
+  @history[@year_start.value.clamp(0, @history.size)..]
+}
+
+pub spec fn Books.are_true(self) -> Bool {
+  truth.are_possible(@history) and truth.measure_truly(@history, @year_start.value)
+}
+
+spec fn Books.agree_on(self, bin: Int) -> Bool {
+  held_kg = truth.held_kg(@history, bin)
+  at = @open.get(bin) else return held_kg == 0
+  span = @spans.get(at) else return false
+  span.agrees_with(held_kg) and (span.is_settled() or not truth.is_measured(@history, bin))
+}
+
+// What a transfer with no weight truly gave the span at `at`, less what it took.
+pub spec fn Move.shifted_kg(self, at: Int) -> Int {
+  if @is_weighed { return 0 }
+  (if @to == at { @true_kg } else { 0 }) - (if @from == at { @true_kg } else { 0 })
 }
 
 pub spec fn Action.names(self, field: Int) -> Bool {
@@ -61,9 +129,13 @@ pub fn Books.of_year(events: [Event], year: Int) -> Books {
     every b: Int { result.name(a, b) == events_name(events, year, a, b) }
   }
 
+  claim if events.all(event => event.year <= year) {
+    identical(result.history, events) and result.year_start.value == truth.before(events, year).size
+  }
+
   var books = Books {}, start = 0
   while start < events.size and events[start].year < year {
-    invariant books.is_new()
+    invariant identical(books.history, events[..start]) and books.year_start.value == start
     invariant every event in events[..start] { event.year < year }
 
     end = end_of_year(events, start, events[start].year)
@@ -81,17 +153,111 @@ fn end_of_year(events: [Event], start: Size, year: Int) -> Size {
   start + (events[start..].find_where(event => event.year > year) else events.size - start)
 }
 
-// Nothing has happened yet in this year.
-spec fn Books.is_new(self) -> Bool {
-  @spans.all(span => span.loads.is_empty()) and @deliveries.is_empty() and @failures.is_empty()
+// Whether a transfer begins or ends at this span.
+pub spec fn Books.is_linked(self, at: Int, only_unweighed: Bool) -> Bool {
+  @moves.any(
+    move => not (only_unweighed and move.is_weighed) and (move.from == at or move.to == at)
+  )
+}
+
+// Whether each transfer's spans have the same label, and a span with none has its own.
+pub spec fn Books.are_links(self, labels: [Int], only_unweighed: Bool) -> Bool {
+  labels.size == @spans.size
+    and every move in @moves {
+      (only_unweighed and move.is_weighed) or labels.get(move.from) == labels.get(move.to)
+    }
+    and every a, label in labels {
+      every b, other in labels { a == b or label != other or @is_linked(a, only_unweighed) }
+    }
+}
+
+// Whether `positions` are of different spans, with both ends of any unweighed transfer of theirs.
+pub spec fn Books.are_whole(self, positions: [Int]) -> Bool {
+  every at in positions { 0 <= at < @spans.size }
+    and positions.all_distinct(at => at)
+    and every move in @moves {
+      move.is_weighed or positions.has(move.from) == positions.has(move.to)
+    }
+}
+
+pub spec fn Books.keep_unweighed_together(self, labels: [Int]) -> Bool {
+  labels.size == @spans.size and every move in @moves {
+    move.is_weighed or labels.get(move.from) == labels.get(move.to)
+  }
+}
+
+// Whether these are one span, or several that unweighed transfers link.
+pub spec fn Books.is_part(self, positions: [Int]) -> Bool {
+  @are_whole(positions)
+    and (positions.size == 1 or positions.all(at => @is_linked(at, only_unweighed: true)))
+}
+
+pub spec fn Books.loaded_kg_at(self, at: Int) -> Int {
+  if @spans.get(at) is some(span) { span.loaded_kg() } else { 0 }
+}
+
+pub spec fn Books.are_settled(self) -> Bool { @spans.all(span => span.is_settled()) }
+
+// Unweighed transfers among some spans bring them as much as they take.
+pub proof fn shifts_cancel(books: Books, positions: [Int]) {
+  require books.are_whole(positions)
+  claim positions.map(at => books.spans[at]).sum(span => span.shifted_kg.value) == 0
+
+  prove every move in books.moves { positions.sum(at => move.shifted_kg(at)) == 0 } by {
+    shift_of(move, positions)
+  }
+
+  sum_by_rows_or_columns(
+    positions,
+    books.moves,
+    (at, move) => move.shifted_kg(at),
+    at => books.spans.get(at)?.shifted_kg.value else 0,
+    move => 0,
+  )
+}
+
+proof fn shift_of(move: Move, positions: [Int]) {
+  require positions.all_distinct(at => at)
+  claim positions.sum(at => move.shifted_kg(at))
+    == if move.is_weighed {
+      0
+    } else {
+      (if positions.has(move.to) { move.true_kg } else { 0 })
+        - (if positions.has(move.from) { move.true_kg } else { 0 })
+    }
+}
+
+pub proof fn true_books_have_true_spans(books: Books) {
+  require books.are_true()
+  claim every span in books.spans { span.is_true() }
+  claim if truth.are_all_measured(books.history[..books.year_start.value])
+      and truth.are_all_measured(books.history) {
+    every span in books.spans { span.is_settled() }
+  }
+
+  prove every span in books.spans { books.agree_on(span.bin) }
 }
 
 // For each span, the first that transfers connect it with.
 pub fn Books.linked(self, only_unweighed: Bool) -> List<Size> {
-  claim result.size == @spans.size
+  claim @are_links(result, only_unweighed)
 
   var sets = UnionFind()
-  for move in @moves {
+  for done, move in @moves {
+    invariant every one in @moves[..done] {
+      if not (only_unweighed and one.is_weighed) {
+        sets.smallest_in_set(one.from) == sets.smallest_in_set(one.to)
+      }
+    }
+
+    invariant every a: Size {
+      every b: Size {
+        if a != b and sets.smallest_in_set(a) == sets.smallest_in_set(b) {
+          @is_linked(a, only_unweighed)
+        }
+      }
+    }
+
     if not (only_unweighed and move.is_weighed) { _ = sets.union(move.from, move.to) }
   }
 
@@ -100,23 +266,11 @@ pub fn Books.linked(self, only_unweighed: Bool) -> List<Size> {
 
 // `events` are all of one year's.
 fn Books.replay(edit self, events: [Event]) {
-  claim every a: Int {
-    every b: Int {
-      @name(a, b)
-        == ((old self).name(a, b)
-          or events.any(event => event.action.names(a) and event.action.names(b)))
-    }
-  }
+  claim identical(@history, old @history + events) and @year_start == old @year_start
 
   last_load = events.find_last_where(event => event.action is :load(..) | :delivery(..))
   for at, event in events {
-    invariant every a: Int {
-      every b: Int {
-        @name(a, b)
-          == ((old self).name(a, b)
-            or events[..at].any(done => done.action.names(a) and done.action.names(b)))
-      }
-    }
+    invariant identical(@history, old @history + events[..at]) and @year_start == old @year_start
 
     @apply(event)
     if at == last_load { @end_harvest() }
@@ -126,18 +280,10 @@ fn Books.replay(edit self, events: [Event]) {
 }
 
 fn Books.end_harvest(edit self) {
-  claim every a: Int {
-    every b: Int { @name(a, b) == (old self).name(a, b) }
-  }
-
   for edit span in @spans { span.end_harvest() }
 }
 
 fn Books.follow_unweighed(edit self) {
-  claim every a: Int {
-    every b: Int { @name(a, b) == (old self).name(a, b) }
-  }
-
   // Going backward follows grain along a chain of unweighed transfers.
   for move in reverse @moves {
     if not move.is_weighed { @spans[move.from].wait_for(@spans[move.to].measured) }
@@ -145,18 +291,39 @@ fn Books.follow_unweighed(edit self) {
 }
 
 fn Books.next_year(self) -> Books {
-  claim result.is_new()
+  claim identical(result.history, @history) and result.year_start.value == @history.size
 
-  var next = Books {}
+  var spans = List<Span>(), open = Map<Int, Size>()
   for bin, at in @open {
-    next.open[bin] = next.spans.size
-    next.spans.push(@spans[at].carried_over())
+    invariant every done, position in open {
+      position < spans.size
+        and @open.get(done) is some(was)
+        and not _rest.has(done)
+        and identical(spans[position], @spans[was].carried_over())
+    }
+
+    invariant every position, span in spans { open.get(span.bin) == position }
+    invariant every other, _ in @open { _rest.has(other) or open.has(other) }
+
+    open[bin] = spans.size
+    spans.push(@spans[at].carried_over())
   }
 
-  next
+  prove every bin: Int {
+    if truth.are_possible(@history) and @open.get(bin) is some(was) {
+      @agree_on(bin)
+        and open.get(bin) is some(at)
+        and identical(spans[at], @spans[was].carried_over())
+    }
+  }
+
+  Books { spans, open, history: @history, year_start: proof_only(Total { value: @history.size }) }
 }
 
 fn Books.open_span(edit self, bin: Int) -> Size {
+  claim @open.get(bin) == result
+  claim every other, at in old @open { @open.get(other) == at }
+
   if @open.get(bin) is some(at) { return at }
   @open[bin] = @spans.size
   @spans.push(Span(bin))
@@ -183,46 +350,120 @@ fn Books.stock_kg(self) -> Int {
   open_parts.keys().sum(part => max(unfound_kg[part], 0))
 }
 
-fn Books.apply(edit self, event: Event) {
-  claim every a: Int {
-    every b: Int {
-      @name(a, b) == ((old self).name(a, b) or (event.action.names(a) and event.action.names(b)))
-    }
-  }
+spec fn Books.is_next(self, earlier: Books, event: Event) -> Bool {
+  identical(@history, earlier.history + [event]) and @year_start == earlier.year_start
+}
 
-  (record, has_harvest_begun) = (event.record, @carryover_kg is not none)
+fn Books.apply(edit self, event: Event) {
+  claim @is_next(old self, event)
+
   match event.action {
-    :load(bin, fields, kg) => {
-      @begin_harvest()
-      at = @open_span(bin)
-      @spans[at].add_load(Load { record, fields, kg })
-    }
+    :load(bin, fields, kg) => @add_load(event, bin, fields, kg)
     :delivery(fields, kg) => {
       @begin_harvest()
-      @deliveries.push(Delivery { record, fields, kg })
+      @deliveries.push(Delivery { record: event.record, fields, kg })
+      @history = extended(@history, @year_start, event)
     }
-    :transfer(from_bin, to_bin, kg) => {
-      from = @open_span(from_bin)
-      to = @open_span(to_bin)
-      moved = match kg {
-        some(weight) => @spans[from].take_out(record, :transfer, weight, has_harvest_begun)
-        none => @spans[from].take_out_unweighed(record)
-      }
-
-      is_uncounted = @spans[from].is_uncounted
-      @spans[to].move_in(record, kg, is_uncounted, moved)
-      @moves.push(Move { from, to, is_weighed: kg is not none })
+    :transfer(from_bin, to_bin, kg) => @transfer(event, from_bin, to_bin, kg)
+    :removal(bin, use, kg) => @take_out(event, bin, use, kg)
+    :stocktake(bin, kg) => @measure(event, bin, kg)
+    :crop_failure(field) => {
+      @failures.push(Failure { record: event.record, field })
+      @history = extended(@history, @year_start, event)
     }
-    :removal(bin, use, kg) => {
-      at = @open_span(bin)
-      _ = @spans[at].take_out(record, use, kg, has_harvest_begun)
-    }
-    :stocktake(bin, kg) => {
-      at = @open_span(bin)
-      next = @spans[at].close(record, kg, has_harvest_begun)
-      @open[bin] = @spans.size
-      @spans.push(next)
-    }
-    :crop_failure(field) => @failures.push(Failure { record, field })
   }
+}
+
+fn extended(
+  history: ProofOnly<List<Event>>,
+  start: ProofOnly<Total>,
+  event: Event,
+) -> ProofOnly<List<Event>> {
+  proved require 0 <= start.value <= history.size
+  claim identical(result, history + [event]) and identical(result[..history.size], history)
+  claim identical(result[..start.value], history[..start.value])
+  claim identical(result[start.value..], history[start.value..] + [event])
+
+  proof_only(history + [event])
+}
+
+fn Books.has_harvest_begun(self) -> Bool { @carryover_kg is not none }
+
+fn Books.add_load(edit self, event: Event, bin: Int, fields: List<Int>, kg: Size?) {
+  proved require event.action == :load(bin, fields, kg)
+  claim @is_next(old self, event)
+
+  @begin_harvest()
+  at = @open_span(bin)
+  @spans[at].add_load(Load { record: event.record, fields, kg, true_kg: event.true_kg })
+  @history = extended(@history, @year_start, event)
+}
+
+fn Books.transfer(edit self, event: Event, from_bin: Int, to_bin: Int, kg: Size?) {
+  proved require event.action == :transfer(from_bin, to_bin, kg)
+  claim @is_next(old self, event)
+
+  has_harvest_begun = @has_harvest_begun()
+  from = @open_span(from_bin)
+  to = @open_span(to_bin)
+  spec opened = self
+  spec moved_kg = kg else event.true_kg
+  spec from_kg = truth.held_kg(@history, from_bin)
+  spec to_kg = truth.held_kg(@history, to_bin)
+  prove if truth.are_possible(@history) {
+    @agree_on(from_bin)
+      and @agree_on(to_bin)
+      and @spans[from].agrees_with(from_kg)
+      and @spans[to].agrees_with(to_kg)
+  }
+
+  moved = match kg {
+    some(weight) => @spans[from].take_out(event.record, :transfer, weight, has_harvest_begun)
+    none => @spans[from].take_out_unweighed(event.record, event.true_kg)
+  }
+
+  prove if truth.are_possible(@history) and moved_kg <= from_kg {
+    @spans[from].agrees_with(from_kg - moved_kg)
+  }
+
+  spec given = @spans[from]
+  prove from == to or identical(@spans[to], opened.spans[to])
+  is_uncounted = @spans[from].is_uncounted
+  @spans[to].move_in(event.record, kg, is_uncounted, moved, event.true_kg)
+  prove from == to or identical(@spans[from], given)
+  prove if truth.are_possible(@history) and from != to { @spans[to].agrees_with(to_kg + moved_kg) }
+  @moves.push(Move { from, to, is_weighed: kg is not none, true_kg: event.true_kg })
+  @history = extended(@history, @year_start, event)
+  prove if truth.are_possible(@history) {
+    truth.are_possible(opened.history) and from != to and moved_kg <= from_kg
+  }
+
+  prove if truth.are_possible(@history) { @spans[from].agrees_with(from_kg - moved_kg) }
+  prove if truth.are_possible(@history) { @spans[to].agrees_with(to_kg + moved_kg) }
+  prove if truth.are_possible(@history) { @agree_on(from_bin) and @agree_on(to_bin) }
+  prove every bin: Int {
+    if bin != from_bin and bin != to_bin { @agree_on(bin) == opened.agree_on(bin) }
+  }
+}
+
+fn Books.take_out(edit self, event: Event, bin: Int, use: Use, kg: Size) {
+  proved require event.action == :removal(bin, use, kg)
+  claim @is_next(old self, event)
+
+  has_harvest_begun = @has_harvest_begun()
+  at = @open_span(bin)
+  _ = @spans[at].take_out(event.record, use, kg, has_harvest_begun)
+  @history = extended(@history, @year_start, event)
+}
+
+fn Books.measure(edit self, event: Event, bin: Int, kg: Size) {
+  proved require event.action == :stocktake(bin, kg)
+  claim @is_next(old self, event)
+
+  has_harvest_begun = @has_harvest_begun()
+  at = @open_span(bin)
+  next = @spans[at].close(event.record, kg, has_harvest_begun)
+  @open[bin] = @spans.size
+  @spans.push(next)
+  @history = extended(@history, @year_start, event)
 }

@@ -1,8 +1,9 @@
 // Reconstructs one crop's harvest for one year, with the evidence behind it.
 import json { Json }
-import ./books { Books, Event, events_name }
+import ./books { Books, Event, true_books_have_true_spans, events_name }
 import ./pools { Lot, Pool, Wait, lots_name, pools_name }
 import ./spans { Basis, Span }
+import ./truth
 import ./yields { Finding, InsuredField, Portion, Source, has_field }
 
 // Two measurements of the same grain differ a little. Beyond this share of the harvest, grain that
@@ -29,6 +30,31 @@ pub fn reconstruct(fields: [InsuredField], events: [Event], year: Int) -> Harves
   // No yield is given while over 5% of the harvest is unexplained, or missing in harvest.
   claim if (result.unexplained_kg + result.missing_in_harvest_kg) * 20 > result.harvest_kg {
     every finding in result.results { finding.yield is none and finding.combined_yield is none }
+  }
+
+  // If the records are true, the harvest is what grew this year, however often that grain was
+  // measured, moved or sold, and whatever was left from last year. It's less while a pool waits.
+  spec grown_kg = truth.since(events, year).sum(event => truth.grown_kg(event))
+  claim if truth.are_true(events, year) { result.harvest_kg <= grown_kg }
+  claim if truth.are_true(events, year) and result.pools.all(pool => pool.waiting_for.is_empty()) {
+    result.harvest_kg == grown_kg
+  }
+
+  // If each bin was also measured at the end of both years, then nothing is unexplained or missing,
+  // and a yield is only withheld for a field with no records.
+  claim if truth.are_complete(events, year) {
+    result.harvest_kg == grown_kg
+      and result.unexplained_kg == 0
+      and result.missing_kg == 0
+      and result.missing_in_harvest_kg == 0
+  }
+
+  claim if truth.are_complete(events, year) {
+    every finding in result.results {
+      if finding.fields.all(field => events_name(events, year, field.id, field.id)) {
+        finding.waiting_for.is_empty()
+      }
+    }
   }
 
   // Each field is in one result.
@@ -59,6 +85,13 @@ pub fn reconstruct(fields: [InsuredField], events: [Event], year: Int) -> Harves
 
   books = Books.of_year(events, year)
   settled = pools.of_books(books)
+  prove if truth.are_true(events, year) { books.are_true() }
+  prove if truth.are_true(events, year) {
+    books.this_year().sum(event => truth.grown_kg(event)) == grown_kg
+  }
+
+  proof if books.are_true() { true_books_have_true_spans(books) }
+  prove if truth.are_complete(events, year) { settled.all(pool => pool.is_in_order()) }
   harvest_kg = settled.sum(pool => pool.harvest_kg) + books.deliveries.sum(delivery => delivery.kg)
   unexplained_kg = settled.sum(pool => pool.unexplained_kg)
   missing_in_harvest_kg = settled.sum(pool => pool.missing_in_harvest_kg)
@@ -120,8 +153,16 @@ fn portions_of(settled: [Pool], books: Books) -> List<Portion> {
     }
   }
 
+  claim if settled.all(pool => pool.waits.is_empty()) {
+    result.all(portion => portion.waits.is_empty())
+  }
+
   var portions = List<Portion>()
   for at, pool in settled {
+    invariant if settled.all(one => one.waits.is_empty()) {
+      portions.all(portion => portion.waits.is_empty())
+    }
+
     invariant portions.sum(portion => portion.source.kg)
       == settled[..at].sum(done => done.shared_kg())
     invariant every a: Int {
@@ -148,12 +189,14 @@ fn portions_of(settled: [Pool], books: Books) -> List<Portion> {
 
 fn portions_in(number: Int, pool: Pool) -> List<Portion> {
   claim result.sum(portion => portion.source.kg) == pool.shared_kg()
+  claim every portion in result { portion.waits == pool.waits }
   claim every a: Int {
     every b: Int { portions_name(result, a, b) == lots_name(pool.lots, a, b) }
   }
 
   var portions = List<Portion>()
   for at, lot in pool.lots {
+    invariant every portion in portions { portion.waits == pool.waits }
     invariant portions.sum(portion => portion.source.kg)
       == pool.lots[..at].sum(done => done.shares.sum(share => share.kg))
     invariant every a: Int {

@@ -1,7 +1,7 @@
 // A pool is the spans that transfers connect. Its harvest is worked out as a whole, so a transfer's
 // weight, which is often a guess, is taken from one span and given to another and cancels out.
 import json { Json }
-import ./books { Books }
+import ./books { Books, shifts_cancel, true_books_have_true_spans }
 import ./shares { Share, shares_name }
 import ./spans { Span, loads_name, spans_name }
 
@@ -61,6 +61,22 @@ spec fn follow_loads(lots: [Lot], parts: [List<Span>]) -> Bool {
   }
 }
 
+// Whether these spans, which no weights keep apart, are accounts of a true history.
+spec fn is_true_part(part: [Span]) -> Bool {
+  part.all(span => span.is_true())
+    and part.sum(span => span.shifted_kg.value) == 0
+    and (part.size == 1 or part.all(span => span.is_uncounted))
+}
+
+// Whether its harvest is what its loads truly weighed, or nothing while it waits.
+spec fn Pool.harvests(self, loaded_kg: Int) -> Bool {
+  loaded_kg >= 0 and @harvest_kg == if @waits.is_empty() { loaded_kg } else { 0 }
+}
+
+pub spec fn Pool.is_in_order(self) -> Bool {
+  @waits.is_empty() and @unexplained_kg == 0 and @missing_kg == 0 and @missing_in_harvest_kg == 0
+}
+
 // Leaves out the pools whose bins never held this crop.
 pub fn of_books(books: Books) -> List<Pool> {
   claim every pool in result { pool.shared_kg() == pool.harvest_kg }
@@ -75,11 +91,22 @@ pub fn of_books(books: Books) -> List<Pool> {
     if pools_name(result, a, a) { spans_name(books.spans, a, a) }
   }
 
+  // True records lead to what the loads truly weighed, less those of any pool that's waiting.
+  spec harvest_kg = result.sum(pool => pool.harvest_kg)
+  spec loaded_kg = books.spans.sum(span => span.loaded_kg())
+  claim if books.are_true() { harvest_kg <= loaded_kg }
+  claim if books.are_true() and result.all(pool => pool.waits.is_empty()) {
+    harvest_kg == loaded_kg
+  }
+
+  claim if books.are_true() and books.are_settled() { result.all(pool => pool.is_in_order()) }
+
   pool_of = books.linked(only_unweighed: false)
   part_of = books.linked(only_unweighed: true)
   positions = List.filled_by(books.spans.size, at => at)
-  members_by_pool = positions.group_by(at => pool_of[at]).values()
-  pools = members_by_pool.map(members => settle(parts_of(members, books, part_of)))
+  prove every at in 0..books.spans.size { positions[at] == at and positions.has(at) }
+  members_by_pool = grouped(positions, pool_of, books)
+  pools = members_by_pool.map(members => settle_members(members, books, part_of))
   prove every a: Int {
     every b: Int {
       if spans_name(books.spans, a, b) { pools_name(pools, a, b) }
@@ -90,35 +117,152 @@ pub fn of_books(books: Books) -> List<Pool> {
     if pools_name(pools, a, a) { spans_name(books.spans, a, a) }
   }
 
-  prove every pool in pools { pool.lots.is_empty() or pool.has_seen_grain() }
+  prove positions.sum(at => books.loaded_kg_at(at)) == loaded_kg
+  spec loads = members_by_pool.map(members => members.sum(at => books.loaded_kg_at(at)))
+  prove loads.sum() == loaded_kg
+  prove if books.are_true() {
+    every i, pool in pools { pool.harvests(loads[i]) }
+  }
+
+  proof if books.are_true() { harvests_add_up(pools, loads) }
+  prove if books.are_true() { pools.sum(pool => pool.harvest_kg) <= loaded_kg }
+  prove if books.are_true() and pools.all(pool => pool.waits.is_empty()) {
+    pools.sum(pool => pool.harvest_kg) == loaded_kg
+  }
+
+  prove every pool in pools { pool.has_seen_grain() or pool.is_blank() }
   pools.filter(pool => pool.has_seen_grain())
+}
+
+proof fn harvests_add_up(pools: [Pool], loads: [Int]) {
+  require pools.size == loads.size, every i, pool in pools { pool.harvests(loads[i]) }
+  claim pools.sum(pool => pool.harvest_kg) <= loads.sum()
+  claim if pools.all(pool => pool.waits.is_empty()) {
+    pools.sum(pool => pool.harvest_kg) == loads.sum()
+  }
+
+  if pools.size > 0 {
+    harvests_add_up(pools[..pools.size - 1], loads[..pools.size - 1])
+  }
 }
 
 fn Pool.has_seen_grain(self) -> Bool { @spans.any(span => span.has_seen_grain()) }
 
-// One pool's spans, in the parts that weighed transfers keep apart.
-fn parts_of(members: [Int], books: Books, part_of: [Int]) -> List<List<Span>> {
-  claim every at in members { result.any(part => part.has(books.spans[at])) }
-  claim every part in result {
-    every span in part { books.spans.has(span) }
+spec fn Pool.is_blank(self) -> Bool { @lots.is_empty() and @harvest_kg == 0 and @waits.is_empty() }
+
+// The positions that have each label.
+fn grouped(positions: [Int], labels: [Int], books: Books) -> List<List<Int>> {
+  proved require books.are_whole(positions) and books.keep_unweighed_together(labels)
+  claim every group in result { books.are_whole(group) }
+  claim every at in positions { result.any(group => group.has(at)) }
+  claim every group in result {
+    every at in group { positions.has(at) and labels[at] == labels[group[0]] }
   }
 
-  members.group_by(at => part_of[at]).values().map(part => part.map(at => copy books.spans[at]))
+  claim result.sum(group => group.sum(at => books.loaded_kg_at(at)))
+    == positions.sum(at => books.loaded_kg_at(at))
+
+  groups = positions.group_by(at => labels[at])
+  proof sum_by_groups(positions, at => labels.get(at) else 0, groups, at => books.loaded_kg_at(at))
+  groups.values()
+}
+
+// The pool of the spans at these positions.
+fn settle_members(members: [Int], books: Books, part_of: [Int]) -> Pool {
+  proved require books.are_whole(members) and books.are_links(part_of, only_unweighed: true)
+  claim result.shared_kg() == result.harvest_kg and result.counts_only_new_grain()
+  claim result.has_seen_grain() or result.is_blank()
+  claim every a: Int {
+    every b: Int {
+      if members.any(at => loads_name(books.spans[at].loads, a, b)) { lots_name(result.lots, a, b) }
+    }
+  }
+
+  claim every a: Int {
+    if lots_name(result.lots, a, a) { spans_name(books.spans, a, a) }
+  }
+
+  claim if books.are_true() { result.harvests(members.sum(at => books.loaded_kg_at(at))) }
+  claim if books.are_true() and books.are_settled() { result.is_in_order() }
+
+  // These are the parts that weighed transfers keep apart.
+  groups = grouped(members, part_of, books)
+  prove every group in groups { books.is_part(group) }
+  parts = groups.map(group => spans_of(group, books))
+  prove parts.sum(part => part.sum(span => span.loaded_kg()))
+    == members.sum(at => books.loaded_kg_at(at))
+  prove every a: Int {
+    every b: Int {
+      if members.any(at => loads_name(books.spans[at].loads, a, b)) {
+        parts.any(part => spans_name(part, a, b))
+      }
+    }
+  }
+
+  prove every a: Int {
+    if parts.any(part => spans_name(part, a, a)) { spans_name(books.spans, a, a) }
+  }
+
+  settle(parts)
+}
+
+fn spans_of(part: [Int], books: Books) -> List<Span> {
+  proved require books.is_part(part)
+  claim result.size == part.size and every i, at in part { identical(result[i], books.spans[at]) }
+  claim result.sum(span => span.loaded_kg()) == part.sum(at => books.loaded_kg_at(at))
+  claim if books.are_true() { is_true_part(result) }
+  claim if books.are_settled() { result.all(span => span.is_settled()) }
+
+  proof shifts_cancel(books, part)
+  proof if books.are_true() { true_books_have_true_spans(books) }
+  part.map(at => copy books.spans[at])
 }
 
 fn settle(parts: [List<Span>]) -> Pool {
   claim result.shared_kg() == result.harvest_kg
   claim result.counts_only_new_grain()
   claim follow_loads(result.lots, parts)
-  claim result.lots.is_empty() or result.has_seen_grain()
+  claim result.has_seen_grain() or result.is_blank()
+  spec are_true = parts.all(part => is_true_part(part))
+  claim if are_true {
+    result.harvests(parts.sum(part => part.sum(span => span.loaded_kg())))
+  }
+
+  claim if are_true and parts.all(part => part.all(span => span.is_settled())) {
+    result.is_in_order()
+  }
 
   spans = parts.flat_map(part => copy part)
+  proof sum_by_pieces(spans, parts, span => span.loaded_kg())
+  proof sum_by_pieces(spans, parts, span => span.shifted_kg.value)
+  prove if are_true { is_balanced(spans) }
+  prove if are_true { spans.sum(span => span.loaded_kg()) >= 0 } by { true_gains(spans) }
+  proof if are_true { true_gains(spans) }
   waits = waits_of(spans)
   harvest_kg = if waits.is_empty() { new_grain_kg(spans) } else { 0 }
   lots = lots_apart(harvest_kg, parts) else [lot_of(harvest_kg, spans)]
   (unexplained_kg, missing_kg) = differences(spans)
   missing_in_harvest_kg = lost_in_harvest_kg(parts)
   Pool { spans, harvest_kg, lots, waits, unexplained_kg, missing_kg, missing_in_harvest_kg }
+}
+
+spec fn is_balanced(spans: [Span]) -> Bool {
+  spans.all(span => span.is_true()) and spans.sum(span => span.shifted_kg.value) == 0
+}
+
+proof fn true_gains(spans: [Span]) {
+  require is_balanced(spans)
+
+  spec loaded_kg = spans.sum(span => span.loaded_kg())
+  claim if spans.all(span => span.loads.is_empty()) { loaded_kg == 0 } else { loaded_kg > 0 }
+  claim if spans.all(span => not span.is_uncounted or span.is_settled()) {
+    uncounted_gain_kg(spans) == loaded_kg
+  }
+
+  claim counted_gain_kg(spans) >= 0
+  claim if spans.all(span => span.is_settled()) {
+    counted_gain_kg(spans) == 0 and spans.sum(span => span.unexplained_kg) == 0
+  }
 }
 
 fn has_loads(spans: [Span]) -> Bool { spans.any(span => not span.loads.is_empty()) }
@@ -181,6 +325,10 @@ fn differences(spans: [Span]) -> (Int, Int) {
 // Grain that vanished between the first and last loads may have been counted as new in another
 // pool. This pool's gains cancel its losses, and that includes the new grain that they come off.
 fn lost_in_harvest_kg(parts: [List<Span>]) -> Int {
+  claim if parts.all(part => is_true_part(part) and part.all(span => span.is_settled())) {
+    result == 0
+  }
+
   net_loss_kg = parts.sum(part => shown_loss_kg(part))
   gone_kg = parts.sum(part => {
     min(max(shown_loss_kg(part), 0), part.sum(span => span.most_gone_in_harvest_kg()))
@@ -194,6 +342,8 @@ fn lost_in_harvest_kg(parts: [List<Span>]) -> Int {
 // What spans that no weights keep apart are known to have lost, which is negative for a gain.
 // Grain that may be in a bin that hasn't been measured isn't lost.
 fn shown_loss_kg(part: [Span]) -> Int {
+  claim if is_true_part(part) and part.all(span => span.is_settled()) { result <= 0 }
+
   most_kg = part.sum(span => span.unfound_kg())
   least_kg = part.sum(span => span.least_unfound_kg())
   min(max(least_kg, 0), most_kg)

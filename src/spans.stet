@@ -4,10 +4,16 @@
 //
 // Every weight here is in standard kilograms.
 import json { Json }
+import ./truth { Total, TrueKg }
 import ./unchecked { Unchecked }
 
 // Grain from one or more fields, which may not have been weighed.
-pub data Load { record: Int, fields: List<Int>, kg: Size? }
+pub data Load {
+  record: Int,
+  fields: List<Int>,
+  kg: Size?,
+  true_kg: ProofOnly<TrueKg> = proof_only(1),
+}
 
 // Whether one of `loads` has grain from both fields, which may be the same.
 pub spec fn loads_name(loads: [Load], a: Int, b: Int) -> Bool {
@@ -60,9 +66,37 @@ pub type Span {
   was_given_unweighed: Bool = false,
   pub readonly loads: List<Load> = [],
   pub readonly records: List<Int> = [],
+
+  // What its unweighed transfers truly brought, less what they took.
+  pub readonly shifted_kg: ProofOnly<Total> = proof_only(Total {}),
 }
   // A bin never gives more than it had, unless some of what it had hasn't been counted yet.
   claim @is_uncounted or (@stock_kg() >= 0 and @loads.is_empty())
+  claim @closing_kg is not none or @measured == :not_yet
+  claim @is_uncounted or @shifted_kg.value == 0
+
+// What its loads truly weighed.
+pub spec fn Span.loaded_kg(self) -> Int {
+  claim if @loads.is_empty() { result == 0 } else { result > 0 }
+
+  @loads.sum(load => load.true_kg)
+}
+
+// Whether the account agrees with a bin that truly holds `kg`.
+pub spec fn Span.agrees_with(self, kg: Int) -> Bool {
+  if @basis == :unknown { return kg >= 0 and (@is_uncounted or kg >= @stock_kg()) }
+  kg >= 0 and kg == @stock_kg() + @loaded_kg() + @shifted_kg.value and @unexplained_kg == 0
+}
+
+// Whether the account agrees with its closing measurement, or else with some amount.
+pub spec fn Span.is_true(self) -> Bool {
+  @agrees_with(@closing_kg else max(@stock_kg() + @loaded_kg() + @shifted_kg.value, 0))
+}
+
+// Whether nothing about the span is still to be found out.
+pub spec fn Span.is_settled(self) -> Bool {
+  @basis != :unknown and (not @is_uncounted or @closing_kg is not none)
+}
 
 pub fn Span.new(bin: Int) -> Span { Span { bin, basis: :assumed_empty } }
 
@@ -119,9 +153,10 @@ pub fn Span.take_out(
   kg: Size,
   has_harvest_begun: Bool,
 ) -> Unchecked {
-  claim @is_uncounted == old @is_uncounted and @loads == old @loads
+  claim @is_uncounted == old @is_uncounted and identical(@loads, old @loads)
   claim @stock_kg()
     == if @is_uncounted { (old self).stock_kg() - kg } else { max((old self).stock_kg() - kg, 0) }
+  claim @loaded_kg() == (old self).loaded_kg()
 
   if not @is_uncounted and kg > @stock_kg() {
     @add_found(kg - @stock_kg(), has_harvest_begun)
@@ -142,17 +177,32 @@ pub fn Span.take_out(
 }
 
 // The giving end of a transfer that has no weight.
-pub fn Span.take_out_unweighed(edit self, record: Int) -> Unchecked {
+pub fn Span.take_out_unweighed(edit self, record: Int, true_kg: ProofOnly<TrueKg>) -> Unchecked {
   if @basis == :assumed_empty and not @is_uncounted and @stock_kg() == 0 { @basis = :unknown }
   @is_uncounted = true
   @records.push(record)
+  @shifted_kg = proof_only(Total { value: @shifted_kg.value - true_kg })
   @unchecked.unweighed(@stock_kg())
 }
 
 // The receiving end of a transfer. `is_uncounted` is the giving end's, after it has given.
-pub fn Span.move_in(edit self, record: Int, kg: Size?, is_uncounted: Bool, moved: Unchecked) {
+pub fn Span.move_in(
+  edit self,
+  record: Int,
+  kg: Size?,
+  is_uncounted: Bool,
+  moved: Unchecked,
+  true_kg: ProofOnly<TrueKg>,
+) {
+  proved require is_uncounted or kg is not none
+  claim @loaded_kg() == (old self).loaded_kg()
+
   if is_uncounted { @is_uncounted = true }
   if kg is some(weight) { @moved_in_kg += weight } else { @was_given_unweighed = true }
+  if kg is none {
+    @shifted_kg = proof_only(Total { value: @shifted_kg.value + true_kg })
+  }
+
   @unchecked.add(moved)
   @records.push(record)
 }
@@ -198,6 +248,11 @@ pub fn Span.carried_over(self) -> Span {
   // Last year's grain is either in the opening stock, or is known to be unknown.
   claim result.basis == :unknown or (not @is_uncounted and result.stock_kg() == @stock_kg())
   claim result.loads.is_empty()
+  claim every kg: Int {
+    if @agrees_with(kg) { result.agrees_with(kg) }
+  }
+
+  claim if @is_settled() and @closing_kg is none { result.is_settled() }
 
   if @is_uncounted or @basis == :unknown { return Span { bin: @bin, basis: :unknown } }
   basis = if @records.is_empty() { @basis } else { :books }
