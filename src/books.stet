@@ -40,6 +40,9 @@ pub type Books {
   // The events so far, and the position of this year's first.
   pub readonly history: ProofOnly<List<Event>> = proof_only([]),
   pub readonly year_start: ProofOnly<Total> = proof_only(Total {}),
+
+  // Whether the spans were told of the last load so far.
+  pub readonly has_harvest_ended: ProofOnly<Bool> = proof_only(false),
 }
   claim 0 <= @year_start.value <= @history.size
   claim every bin, at in @open {
@@ -78,6 +81,31 @@ pub type Books {
   claim if @are_true() and truth.are_all_measured(@history[..@year_start.value]) {
     every span in @spans { span.basis != :unknown }
   }
+
+  // True or not, what turns up in a quiet bin or goes from it is in its span's account.
+  claim every move in @moves {
+    @spans[move.from].has_transfer and @spans[move.to].has_transfer
+  }
+  claim (@carryover_kg is not none) == truth.has_harvest_begun(@history, @year_start.value)
+  claim every bin: Int { @expect_of(bin) }
+  claim @spans.sum(span => span.appeared_kg()) >= truth.appeared_kg(@history, @year_start.value)
+  claim @spans.sum(span => span.vanished_kg()) >= truth.vanished_kg(@history, @year_start.value)
+  claim if @has_harvest_ended {
+    @spans.sum(span => span.vanished_in_harvest_kg())
+      >= truth.vanished_in_harvest_kg(@history, @year_start.value)
+  }
+
+spec fn Books.expect_of(self, bin: Int) -> Bool {
+  expected_kg = truth.expected_kg(@history, bin) else return true
+  at = @open.get(bin) else return false
+  span = @spans.get(at) else return false
+  span.is_quiet()
+    and span.basis is :measured | :books
+    and span.stock_kg() == expected_kg
+    and if @has_harvest_ended and not truth.is_checked(@history, bin) {
+      span.at_risk_kg() >= expected_kg
+    }
+}
 
 pub spec fn Books.this_year(self) -> [Event] {
   @history[@year_start.value.clamp(0, @history.size)..]
@@ -133,6 +161,8 @@ pub fn Books.of_year(events: [Event], year: Int) -> Books {
     identical(result.history, events) and result.year_start.value == truth.before(events, year).size
   }
 
+  claim result.has_harvest_ended or result.carryover_kg is none
+
   var books = Books {}, start = 0
   while start < events.size and events[start].year < year {
     invariant identical(books.history, events[..start]) and books.year_start.value == start
@@ -186,14 +216,26 @@ pub spec fn Books.keep_unweighed_together(self, labels: [Int]) -> Bool {
   }
 }
 
-// Whether these are one span, or several that unweighed transfers link.
-pub spec fn Books.is_part(self, positions: [Int]) -> Bool {
+// Whether these are one span, or several that transfers link.
+pub spec fn Books.is_group(self, positions: [Int], only_unweighed: Bool) -> Bool {
   @are_whole(positions)
-    and (positions.size == 1 or positions.all(at => @is_linked(at, only_unweighed: true)))
+    and (positions.size == 1 or positions.all(at => @is_linked(at, only_unweighed)))
 }
 
-pub spec fn Books.loaded_kg_at(self, at: Int) -> Int {
-  if @spans.get(at) is some(span) { span.loaded_kg() } else { 0 }
+// The weights that claims add up over the spans.
+pub type Tally = loaded | appeared | vanished_in_harvest
+
+pub spec fn Books.tally(self, what: Tally, positions: [Int]) -> Int {
+  positions.sum(at => @tally_at(what, at))
+}
+
+pub spec fn Books.tally_at(self, what: Tally, at: Int) -> Int {
+  span = @spans.get(at) else return 0
+  match what {
+    :loaded => span.loaded_kg()
+    :appeared => span.appeared_kg()
+    :vanished_in_harvest => span.vanished_in_harvest_kg()
+  }
 }
 
 pub spec fn Books.are_settled(self) -> Bool { @spans.all(span => span.is_settled()) }
@@ -268,9 +310,17 @@ pub fn Books.linked(self, only_unweighed: Bool) -> List<Size> {
 fn Books.replay(edit self, events: [Event]) {
   claim identical(@history, old @history + events) and @year_start == old @year_start
 
+  claim @has_harvest_ended or not events.any(event => truth.is_load(event))
+  claim (@carryover_kg is none)
+    == (old @carryover_kg is none and not events.any(event => truth.is_load(event)))
+
   last_load = events.find_last_where(event => event.action is :load(..) | :delivery(..))
   for at, event in events {
     invariant identical(@history, old @history + events[..at]) and @year_start == old @year_start
+
+    invariant if last_load is some(last) and at > last { @has_harvest_ended }
+    invariant (@carryover_kg is none)
+      == (old @carryover_kg is none and not events[..at].any(done => truth.is_load(done)))
 
     @apply(event)
     if at == last_load { @end_harvest() }
@@ -280,7 +330,11 @@ fn Books.replay(edit self, events: [Event]) {
 }
 
 fn Books.end_harvest(edit self) {
+  proved require @history.size > @year_start.value and truth.is_load(@history[@history.size - 1])
+  claim @has_harvest_ended
+
   for edit span in @spans { span.end_harvest() }
+  @has_harvest_ended = proof_only(true)
 }
 
 fn Books.follow_unweighed(edit self) {
@@ -317,6 +371,18 @@ fn Books.next_year(self) -> Books {
     }
   }
 
+  prove every bin: Int {
+    if truth.expected_kg(@history, bin) is some(kg) {
+      @expect_of(bin)
+        and @open.get(bin) is some(was)
+        and open.get(bin) is some(at)
+        and identical(spans[at], @spans[was].carried_over())
+        and spans[at].is_quiet()
+        and spans[at].basis is :measured | :books
+        and spans[at].stock_kg() == kg
+    }
+  }
+
   Books { spans, open, history: @history, year_start: proof_only(Total { value: @history.size }) }
 }
 
@@ -328,10 +394,6 @@ fn Books.open_span(edit self, bin: Int) -> Size {
   @open[bin] = @spans.size
   @spans.push(Span(bin))
   @spans.size - 1
-}
-
-fn Books.begin_harvest(edit self) {
-  if @carryover_kg is none { @carryover_kg = @stock_kg() }
 }
 
 // The grain that's known to be in the bins, before any load. An unweighed transfer leaves its grain
@@ -351,7 +413,9 @@ fn Books.stock_kg(self) -> Int {
 }
 
 spec fn Books.is_next(self, earlier: Books, event: Event) -> Bool {
-  identical(@history, earlier.history + [event]) and @year_start == earlier.year_start
+  identical(@history, earlier.history + [event])
+    and @year_start == earlier.year_start
+    and (truth.is_load(event) or @has_harvest_ended == earlier.has_harvest_ended)
 }
 
 fn Books.apply(edit self, event: Event) {
@@ -360,8 +424,9 @@ fn Books.apply(edit self, event: Event) {
   match event.action {
     :load(bin, fields, kg) => @add_load(event, bin, fields, kg)
     :delivery(fields, kg) => {
-      @begin_harvest()
+      @carryover_kg = @carryover_kg else @stock_kg()
       @deliveries.push(Delivery { record: event.record, fields, kg })
+      @has_harvest_ended = proof_only(false)
       @history = extended(@history, @year_start, event)
     }
     :transfer(from_bin, to_bin, kg) => @transfer(event, from_bin, to_bin, kg)
@@ -393,8 +458,9 @@ fn Books.add_load(edit self, event: Event, bin: Int, fields: List<Int>, kg: Size
   proved require event.action == :load(bin, fields, kg)
   claim @is_next(old self, event)
 
-  @begin_harvest()
   at = @open_span(bin)
+  @carryover_kg = @carryover_kg else @stock_kg()
+  @has_harvest_ended = proof_only(false)
   @spans[at].add_load(Load { record: event.record, fields, kg, true_kg: event.true_kg })
   @history = extended(@history, @year_start, event)
 }
@@ -410,40 +476,41 @@ fn Books.transfer(edit self, event: Event, from_bin: Int, to_bin: Int, kg: Size?
   spec moved_kg = kg else event.true_kg
   spec from_kg = truth.held_kg(@history, from_bin)
   spec to_kg = truth.held_kg(@history, to_bin)
-  prove if truth.are_possible(@history) {
-    @agree_on(from_bin)
-      and @agree_on(to_bin)
-      and @spans[from].agrees_with(from_kg)
-      and @spans[to].agrees_with(to_kg)
-  }
-
-  moved = match kg {
-    some(weight) => @spans[from].take_out(event.record, :transfer, weight, has_harvest_begun)
-    none => @spans[from].take_out_unweighed(event.record, event.true_kg)
-  }
-
-  prove if truth.are_possible(@history) and moved_kg <= from_kg {
-    @spans[from].agrees_with(from_kg - moved_kg)
-  }
-
-  spec given = @spans[from]
-  prove from == to or identical(@spans[to], opened.spans[to])
+  moved = @spans[from].move_out(event.record, kg, has_harvest_begun, event.true_kg)
   is_uncounted = @spans[from].is_uncounted
   @spans[to].move_in(event.record, kg, is_uncounted, moved, event.true_kg)
-  prove from == to or identical(@spans[from], given)
-  prove if truth.are_possible(@history) and from != to { @spans[to].agrees_with(to_kg + moved_kg) }
   @moves.push(Move { from, to, is_weighed: kg is not none, true_kg: event.true_kg })
   @history = extended(@history, @year_start, event)
+
+  // Only these two spans have changed, and they still agree with their bins.
+  prove every at, span in @spans { at == from or at == to or identical(span, opened.spans[at]) }
   prove if truth.are_possible(@history) {
-    truth.are_possible(opened.history) and from != to and moved_kg <= from_kg
+    truth.are_possible(opened.history)
+      and from != to
+      and moved_kg <= from_kg
+      and opened.agree_on(from_bin)
+      and opened.agree_on(to_bin)
+      and opened.spans[from].agrees_with(from_kg)
+      and opened.spans[to].agrees_with(to_kg)
   }
 
-  prove if truth.are_possible(@history) { @spans[from].agrees_with(from_kg - moved_kg) }
-  prove if truth.are_possible(@history) { @spans[to].agrees_with(to_kg + moved_kg) }
+  prove if truth.are_possible(@history) {
+    @spans[from].agrees_with(from_kg - moved_kg) and @spans[to].agrees_with(to_kg + moved_kg)
+  }
+
+  prove if truth.are_possible(@history) {
+    (@spans[from].basis != :unknown or opened.spans[from].basis == :unknown)
+      and @spans[to].basis == opened.spans[to].basis
+  }
+
   prove if truth.are_possible(@history) { @agree_on(from_bin) and @agree_on(to_bin) }
   prove every bin: Int {
-    if bin != from_bin and bin != to_bin { @agree_on(bin) == opened.agree_on(bin) }
+    if bin != from_bin and bin != to_bin {
+      @agree_on(bin) == opened.agree_on(bin) and @expect_of(bin) == opened.expect_of(bin)
+    }
   }
+
+  prove if @are_true() { opened.are_true() }
 }
 
 fn Books.take_out(edit self, event: Event, bin: Int, use: Use, kg: Size) {

@@ -40,22 +40,38 @@ pub fn reconstruct(fields: [InsuredField], events: [Event], year: Int) -> Harves
     result.harvest_kg == grown_kg
   }
 
-  // If each bin was also measured at the end of both years, then nothing is unexplained or missing,
-  // and a yield is only withheld for a field with no records.
+  // If each bin was also measured at the end of both years, nothing waits or is amiss.
   claim if truth.are_complete(events, year) {
-    result.harvest_kg == grown_kg
+    result.pools.all(pool => pool.waiting_for.is_empty())
       and result.unexplained_kg == 0
       and result.missing_kg == 0
       and result.missing_in_harvest_kg == 0
   }
 
-  claim if truth.are_complete(events, year) {
+  // Whatever the records are, grain that turns up in a quiet bin once harvest has begun is
+  // unexplained, and grain that goes from one in harvest is missing. Nothing elsewhere cancels it.
+  spec start = truth.before(events, year).size
+  claim if events.all(event => event.year <= year) {
+    result.unexplained_kg >= truth.appeared_kg(events, start)
+      and result.missing_in_harvest_kg >= truth.vanished_in_harvest_kg(events, start)
+  }
+
+  // Up to 5%, fields that have records do get a yield, unless a pool is waiting.
+  claim if (result.unexplained_kg + result.missing_in_harvest_kg) * 20 <= result.harvest_kg
+      and result.pools.all(pool => pool.waiting_for.is_empty()) {
     every finding in result.results {
       if finding.fields.all(field => events_name(events, year, field.id, field.id)) {
-        finding.waiting_for.is_empty()
+        if finding.fields.size == 1 {
+          finding.yield is not none
+        } else {
+          finding.combined_yield is not none
+        }
       }
     }
   }
+
+  // A field that's reported with others has no yield of its own.
+  claim every finding in result.results { finding.yield is none or finding.fields.size == 1 }
 
   // Each field is in one result.
   claim every field: InsuredField {

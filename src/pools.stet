@@ -1,7 +1,7 @@
 // A pool is the spans that transfers connect. Its harvest is worked out as a whole, so a transfer's
 // weight, which is often a guess, is taken from one span and given to another and cancels out.
 import json { Json }
-import ./books { Books, shifts_cancel, true_books_have_true_spans }
+import ./books { Books, Tally, shifts_cancel, true_books_have_true_spans }
 import ./shares { Share, shares_name }
 import ./spans { Span, loads_name, spans_name }
 
@@ -101,11 +101,17 @@ pub fn of_books(books: Books) -> List<Pool> {
 
   claim if books.are_true() and books.are_settled() { result.all(pool => pool.is_in_order()) }
 
+  // All that turned up in a quiet bin is unexplained, and all that went in harvest is missing.
+  claim result.sum(pool => pool.unexplained_kg) >= books.spans.sum(span => span.appeared_kg())
+  claim result.sum(pool => pool.missing_in_harvest_kg)
+    >= books.spans.sum(span => span.vanished_in_harvest_kg())
+
   pool_of = books.linked(only_unweighed: false)
   part_of = books.linked(only_unweighed: true)
   positions = List.filled_by(books.spans.size, at => at)
   prove every at in 0..books.spans.size { positions[at] == at and positions.has(at) }
   members_by_pool = grouped(positions, pool_of, books)
+  prove every members in members_by_pool { books.is_group(members, only_unweighed: false) }
   pools = members_by_pool.map(members => settle_members(members, books, part_of))
   prove every a: Int {
     every b: Int {
@@ -117,8 +123,8 @@ pub fn of_books(books: Books) -> List<Pool> {
     if pools_name(pools, a, a) { spans_name(books.spans, a, a) }
   }
 
-  prove positions.sum(at => books.loaded_kg_at(at)) == loaded_kg
-  spec loads = members_by_pool.map(members => members.sum(at => books.loaded_kg_at(at)))
+  prove books.tally(:loaded, positions) == loaded_kg
+  spec loads = members_by_pool.map(members => books.tally(:loaded, members))
   prove loads.sum() == loaded_kg
   prove if books.are_true() {
     every i, pool in pools { pool.harvests(loads[i]) }
@@ -130,6 +136,13 @@ pub fn of_books(books: Books) -> List<Pool> {
     pools.sum(pool => pool.harvest_kg) == loaded_kg
   }
 
+  prove books.tally(:appeared, positions) == books.spans.sum(span => span.appeared_kg())
+  prove books.tally(:vanished_in_harvest, positions)
+    == books.spans.sum(span => span.vanished_in_harvest_kg())
+  prove pools.sum(pool => pool.unexplained_kg)
+    >= members_by_pool.sum(members => books.tally(:appeared, members))
+  prove pools.sum(pool => pool.missing_in_harvest_kg)
+    >= members_by_pool.sum(members => books.tally(:vanished_in_harvest, members))
   prove every pool in pools { pool.has_seen_grain() or pool.is_blank() }
   pools.filter(pool => pool.has_seen_grain())
 }
@@ -148,28 +161,57 @@ proof fn harvests_add_up(pools: [Pool], loads: [Int]) {
 
 fn Pool.has_seen_grain(self) -> Bool { @spans.any(span => span.has_seen_grain()) }
 
-spec fn Pool.is_blank(self) -> Bool { @lots.is_empty() and @harvest_kg == 0 and @waits.is_empty() }
+spec fn Pool.is_blank(self) -> Bool {
+  @lots.is_empty()
+    and @harvest_kg == 0
+    and @waits.is_empty()
+    and @unexplained_kg == 0
+    and @missing_in_harvest_kg == 0
+}
 
 // The positions that have each label.
 fn grouped(positions: [Int], labels: [Int], books: Books) -> List<List<Int>> {
   proved require books.are_whole(positions) and books.keep_unweighed_together(labels)
   claim every group in result { books.are_whole(group) }
+  claim if positions.size == 1 { result.size == 1 and result[0] == positions }
   claim every at in positions { result.any(group => group.has(at)) }
   claim every group in result {
     every at in group { positions.has(at) and labels[at] == labels[group[0]] }
   }
 
-  claim result.sum(group => group.sum(at => books.loaded_kg_at(at)))
-    == positions.sum(at => books.loaded_kg_at(at))
+  claim result.sum(group => books.tally(:loaded, group)) == books.tally(:loaded, positions)
+  claim result.sum(group => books.tally(:appeared, group)) == books.tally(:appeared, positions)
+  claim result.sum(group => books.tally(:vanished_in_harvest, group))
+    == books.tally(:vanished_in_harvest, positions)
 
   groups = positions.group_by(at => labels[at])
-  proof sum_by_groups(positions, at => labels.get(at) else 0, groups, at => books.loaded_kg_at(at))
+  proof tallies_add_up(:loaded, positions, labels, groups, books)
+  proof tallies_add_up(:appeared, positions, labels, groups, books)
+  proof tallies_add_up(:vanished_in_harvest, positions, labels, groups, books)
   groups.values()
+}
+
+proof fn tallies_add_up(
+  what: Tally,
+  positions: [Int],
+  labels: [Int],
+  groups: Map<Int, List<Int>>,
+  books: Books,
+) {
+  require every at in positions { groups.has(labels.get(at) else 0) }
+  require every label, group in groups {
+    identical(group, positions.filter(at => (labels.get(at) else 0) == label))
+  }
+
+  claim groups.values().sum(group => books.tally(what, group)) == books.tally(what, positions)
+
+  sum_by_groups(positions, at => labels.get(at) else 0, groups, at => books.tally_at(what, at))
 }
 
 // The pool of the spans at these positions.
 fn settle_members(members: [Int], books: Books, part_of: [Int]) -> Pool {
-  proved require books.are_whole(members) and books.are_links(part_of, only_unweighed: true)
+  proved require books.is_group(members, only_unweighed: false)
+    and books.are_links(part_of, only_unweighed: true)
   claim result.shared_kg() == result.harvest_kg and result.counts_only_new_grain()
   claim result.has_seen_grain() or result.is_blank()
   claim every a: Int {
@@ -182,15 +224,16 @@ fn settle_members(members: [Int], books: Books, part_of: [Int]) -> Pool {
     if lots_name(result.lots, a, a) { spans_name(books.spans, a, a) }
   }
 
-  claim if books.are_true() { result.harvests(members.sum(at => books.loaded_kg_at(at))) }
+  claim if books.are_true() { result.harvests(books.tally(:loaded, members)) }
   claim if books.are_true() and books.are_settled() { result.is_in_order() }
+  claim result.unexplained_kg >= books.tally(:appeared, members)
+  claim result.missing_in_harvest_kg >= books.tally(:vanished_in_harvest, members)
 
   // These are the parts that weighed transfers keep apart.
   groups = grouped(members, part_of, books)
-  prove every group in groups { books.is_part(group) }
+  prove every group in groups { books.is_group(group, only_unweighed: true) }
   parts = groups.map(group => spans_of(group, books))
-  prove parts.sum(part => part.sum(span => span.loaded_kg()))
-    == members.sum(at => books.loaded_kg_at(at))
+  prove parts.sum(part => part.sum(span => span.loaded_kg())) == books.tally(:loaded, members)
   prove every a: Int {
     every b: Int {
       if members.any(at => loads_name(books.spans[at].loads, a, b)) {
@@ -203,13 +246,19 @@ fn settle_members(members: [Int], books: Books, part_of: [Int]) -> Pool {
     if parts.any(part => spans_name(part, a, a)) { spans_name(books.spans, a, a) }
   }
 
+  prove members.size == 1 or members.all(at => not books.spans[at].is_quiet())
+  prove if members.size == 1 { groups.size == 1 and groups[0] == members }
+  prove if members.size == 1 {
+    parts.size == 1 and parts[0].size == 1 and identical(parts[0][0], books.spans[members[0]])
+  }
+
   settle(parts)
 }
 
 fn spans_of(part: [Int], books: Books) -> List<Span> {
-  proved require books.is_part(part)
+  proved require books.is_group(part, only_unweighed: true)
   claim result.size == part.size and every i, at in part { identical(result[i], books.spans[at]) }
-  claim result.sum(span => span.loaded_kg()) == part.sum(at => books.loaded_kg_at(at))
+  claim result.sum(span => span.loaded_kg()) == books.tally(:loaded, part)
   claim if books.are_true() { is_true_part(result) }
   claim if books.are_settled() { result.all(span => span.is_settled()) }
 
@@ -223,6 +272,12 @@ fn settle(parts: [List<Span>]) -> Pool {
   claim result.counts_only_new_grain()
   claim follow_loads(result.lots, parts)
   claim result.has_seen_grain() or result.is_blank()
+  claim result.unexplained_kg >= 0 and result.missing_in_harvest_kg >= 0
+  claim if parts is [[span]] {
+    result.unexplained_kg >= span.appeared_kg()
+      and result.missing_in_harvest_kg >= span.vanished_in_harvest_kg()
+  }
+
   spec are_true = parts.all(part => is_true_part(part))
   claim if are_true {
     result.harvests(parts.sum(part => part.sum(span => span.loaded_kg())))
@@ -238,6 +293,11 @@ fn settle(parts: [List<Span>]) -> Pool {
   prove if are_true { is_balanced(spans) }
   prove if are_true { spans.sum(span => span.loaded_kg()) >= 0 } by { true_gains(spans) }
   proof if are_true { true_gains(spans) }
+  prove every part in parts {
+    every span in part { spans.any(other => identical(other, span)) }
+  }
+
+  prove if parts is [[span]] { spans.size == 1 and identical(spans[0], span) }
   waits = waits_of(spans)
   harvest_kg = if waits.is_empty() { new_grain_kg(spans) } else { 0 }
   lots = lots_apart(harvest_kg, parts) else [lot_of(harvest_kg, spans)]
@@ -315,6 +375,10 @@ fn waits_of(spans: [Span]) -> List<Wait> {
 
 // The grain that no load accounts for, and the grain that's gone with no record.
 fn differences(spans: [Span]) -> (Int, Int) {
+  claim result.0 >= 0
+  claim if spans is [span] { result.0 >= span.appeared_kg() }
+  claim if spans.all(span => not span.has_seen_grain()) { result.0 == 0 }
+
   var difference = counted_gain_kg(spans)
   if not has_loads(spans) { difference += uncounted_gain_kg(spans) }
   is_exact = has_loads(spans) or is_measured(spans)
@@ -328,6 +392,10 @@ fn lost_in_harvest_kg(parts: [List<Span>]) -> Int {
   claim if parts.all(part => is_true_part(part) and part.all(span => span.is_settled())) {
     result == 0
   }
+
+  claim result >= 0
+  claim if parts.all(part => part.all(span => not span.has_seen_grain())) { result == 0 }
+  claim if parts is [[span]] { result >= span.vanished_in_harvest_kg() }
 
   net_loss_kg = parts.sum(part => shown_loss_kg(part))
   gone_kg = parts.sum(part => {
@@ -343,6 +411,9 @@ fn lost_in_harvest_kg(parts: [List<Span>]) -> Int {
 // Grain that may be in a bin that hasn't been measured isn't lost.
 fn shown_loss_kg(part: [Span]) -> Int {
   claim if is_true_part(part) and part.all(span => span.is_settled()) { result <= 0 }
+
+  claim if part.all(span => not span.has_seen_grain()) { result <= 0 }
+  claim if part is [span] and span.measured != :not_yet { result == span.unfound_kg() }
 
   most_kg = part.sum(span => span.unfound_kg())
   least_kg = part.sum(span => span.least_unfound_kg())

@@ -69,6 +69,7 @@ pub type Span {
 
   // What its unweighed transfers truly brought, less what they took.
   pub readonly shifted_kg: ProofOnly<Total> = proof_only(Total {}),
+  pub readonly has_transfer: ProofOnly<Bool> = proof_only(false),
 }
   // A bin never gives more than it had, unless some of what it had hasn't been counted yet.
   claim @is_uncounted or (@stock_kg() >= 0 and @loads.is_empty())
@@ -82,16 +83,39 @@ pub spec fn Span.loaded_kg(self) -> Int {
   @loads.sum(load => load.true_kg)
 }
 
+// What the bin holds, if its opening stock and its records are true.
+pub spec fn Span.true_stock_kg(self) -> Int { @stock_kg() + @loaded_kg() + @shifted_kg.value }
+
 // Whether the account agrees with a bin that truly holds `kg`.
 pub spec fn Span.agrees_with(self, kg: Int) -> Bool {
   if @basis == :unknown { return kg >= 0 and (@is_uncounted or kg >= @stock_kg()) }
-  kg >= 0 and kg == @stock_kg() + @loaded_kg() + @shifted_kg.value and @unexplained_kg == 0
+  kg >= 0 and kg == @true_stock_kg() and @unexplained_kg == 0
 }
 
 // Whether the account agrees with its closing measurement, or else with some amount.
-pub spec fn Span.is_true(self) -> Bool {
-  @agrees_with(@closing_kg else max(@stock_kg() + @loaded_kg() + @shifted_kg.value, 0))
+pub spec fn Span.is_true(self) -> Bool { @agrees_with(@closing_kg else max(@true_stock_kg(), 0)) }
+
+// Whether the span has had no load and no transfer, and so is a pool by itself.
+pub spec fn Span.is_quiet(self) -> Bool { not @has_transfer and not @is_uncounted }
+
+// What a quiet span's closing measurement found extra.
+pub spec fn Span.appeared_kg(self) -> Int {
+  if @is_quiet() and @closing_kg is some(kg) { max(kg - @stock_kg(), 0) } else { 0 }
 }
+
+// What it found gone, if harvest had begun.
+pub spec fn Span.vanished_kg(self) -> Int {
+  if @is_quiet() and @measured == :since_harvest_began and @closing_kg is some(kg) {
+    max(@stock_kg() - kg, 0)
+  } else {
+    0
+  }
+}
+
+// As much of its stock as it has held since the last load.
+pub spec fn Span.at_risk_kg(self) -> Int { max(min(@unchecked.kg, @unfound_at_last_load_kg), 0) }
+
+pub spec fn Span.vanished_in_harvest_kg(self) -> Int { min(@vanished_kg(), @at_risk_kg()) }
 
 // Whether nothing about the span is still to be found out.
 pub spec fn Span.is_settled(self) -> Bool {
@@ -176,8 +200,40 @@ pub fn Span.take_out(
   taken
 }
 
-// The giving end of a transfer that has no weight.
-pub fn Span.take_out_unweighed(edit self, record: Int, true_kg: ProofOnly<TrueKg>) -> Unchecked {
+// Whether this is `earlier` after one end of a transfer. `kg` is what that truly brought, which is
+// negative for the giving end.
+spec fn Span.follows_transfer(self, earlier: Span, kg: Int, is_weighed: Bool) -> Bool {
+  @has_transfer
+    and @bin == earlier.bin
+    and @closing_kg == earlier.closing_kg
+    and identical(@loads, earlier.loads)
+    and @shifted_kg.value == earlier.shifted_kg.value + (if is_weighed { 0 } else { kg })
+    and (@is_uncounted or (is_weighed and not earlier.is_uncounted))
+}
+
+// The giving end of a transfer. Returns what's unchecked of the grain that left.
+pub fn Span.move_out(
+  edit self,
+  record: Int,
+  kg: Size?,
+  has_harvest_begun: Bool,
+  true_kg: ProofOnly<TrueKg>,
+) -> Unchecked {
+  spec moved_kg = kg else true_kg
+  claim @follows_transfer(old self, -moved_kg, kg is not none)
+  claim if moved_kg <= (old self).true_stock_kg() or old @basis == :unknown { @basis == old @basis }
+  claim if moved_kg <= (old self).true_stock_kg() {
+    @true_stock_kg() == (old self).true_stock_kg() - moved_kg
+      and @unexplained_kg == old @unexplained_kg
+  }
+
+  claim @is_uncounted or @stock_kg() == max((old self).stock_kg() - moved_kg, 0)
+
+  @has_transfer = proof_only(true)
+  if kg is some(weight) {
+    return @take_out(record, :transfer, weight, has_harvest_begun)
+  }
+
   if @basis == :assumed_empty and not @is_uncounted and @stock_kg() == 0 { @basis = :unknown }
   @is_uncounted = true
   @records.push(record)
@@ -195,11 +251,17 @@ pub fn Span.move_in(
   true_kg: ProofOnly<TrueKg>,
 ) {
   proved require is_uncounted or kg is not none
-  claim @loaded_kg() == (old self).loaded_kg()
+  spec moved_kg = kg else true_kg
+  claim @follows_transfer(old self, moved_kg, kg is not none) and @basis == old @basis
+  claim @true_stock_kg() == (old self).true_stock_kg() + moved_kg
+    and @unexplained_kg == old @unexplained_kg
 
+  @has_transfer = proof_only(true)
   if is_uncounted { @is_uncounted = true }
-  if kg is some(weight) { @moved_in_kg += weight } else { @was_given_unweighed = true }
-  if kg is none {
+  if kg is some(weight) {
+    @moved_in_kg += weight
+  } else {
+    @was_given_unweighed = true
     @shifted_kg = proof_only(Total { value: @shifted_kg.value + true_kg })
   }
 
@@ -247,7 +309,8 @@ pub fn Span.close(edit self, record: Int, kg: Size, has_harvest_begun: Bool) -> 
 pub fn Span.carried_over(self) -> Span {
   // Last year's grain is either in the opening stock, or is known to be unknown.
   claim result.basis == :unknown or (not @is_uncounted and result.stock_kg() == @stock_kg())
-  claim result.loads.is_empty()
+  claim result.loads.is_empty() and result.is_quiet() and result.closing_kg is none
+  claim if @is_quiet() and @basis is :measured | :books { result.basis is :measured | :books }
   claim every kg: Int {
     if @agrees_with(kg) { result.agrees_with(kg) }
   }

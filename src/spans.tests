@@ -28,7 +28,7 @@ test "old grain that weighs more than it measured isn't new grain" {
 test "grain from a bin that was assumed empty makes its stock unknown" {
   var sold = Span(1), moved = Span(2)
   _ = sold.take_out(1, :sale, 10, has_harvest_begun: true)
-  _ = moved.take_out_unweighed(2, true_kg: proof_only(10))
+  _ = moved.move_out(2, none, has_harvest_begun: true, true_kg: proof_only(10))
   expect sold.basis == :unknown and sold.unexplained_kg == 10 and moved.basis == :unknown
 }
 

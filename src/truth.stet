@@ -104,3 +104,88 @@ pub proof fn some_history_is_complete(events: [Event]) {
   claim are_complete(events, 2026)
   claim since(events, 2026).sum(event => grown_kg(event)) == 100
 }
+
+// ## Records that needn't be true
+// These add up what turns up in, or goes from, a bin that no load or transfer has touched since it
+// was last measured. Each takes the position where the year starts.
+
+pub spec fn is_load(event: Event) -> Bool { event.action is :load(..) | :delivery(..) }
+
+// What such a bin should hold: its last measurement, less what was sold or fed since.
+pub spec fn expected_kg(events: [Event], bin: Int) -> Int? {
+  last = events.last() else return none
+  before_kg = expected_kg(events[..events.size - 1], bin)
+  match last.action {
+    :load(to, _, _) if to == bin => none
+    :transfer(from, to, _) if from == bin or to == bin => none
+    :removal(from, _, kg) if from == bin => if before_kg is some(held) {
+      some(max(held - kg, 0))
+    } else {
+      none
+    }
+    :stocktake(measured, kg) if measured == bin => some(kg)
+    else => before_kg
+  }
+}
+
+pub spec fn has_harvest_begun(events: [Event], start: Int) -> Bool {
+  if events.size <= max(start, 0) { return false }
+  is_load(events[events.size - 1]) or has_harvest_begun(events[..events.size - 1], start)
+}
+
+// What the last event found beyond that, if it's a measurement since the year's first load.
+pub spec fn excess_kg(events: [Event], start: Int) -> Int {
+  last = events.last() else return 0
+  earlier = events[..events.size - 1]
+  if has_harvest_begun(earlier, start) and last.action is :stocktake(bin, kg) {
+    kg - (expected_kg(earlier, bin) else kg)
+  } else {
+    0
+  }
+}
+
+// All that those measurements found extra.
+pub spec fn appeared_kg(events: [Event], start: Int) -> Int {
+  if events.size <= max(start, 0) { return 0 }
+  appeared_kg(events[..events.size - 1], start) + max(excess_kg(events, start), 0)
+}
+
+// All that they found gone.
+pub spec fn vanished_kg(events: [Event], start: Int) -> Int {
+  if events.size <= max(start, 0) { return 0 }
+  vanished_kg(events[..events.size - 1], start) + max(-excess_kg(events, start), 0)
+}
+
+// Whether a bin has been measured since the last load, into any bin or none.
+pub spec fn is_checked(events: [Event], bin: Int) -> Bool {
+  last = events.last() else return false
+  if last.action is :stocktake(measured, _) and measured == bin { return true }
+  not is_load(last) and is_checked(events[..events.size - 1], bin)
+}
+
+// All that was found gone up to the last load, and by each bin's first measurement after it.
+pub spec fn vanished_in_harvest_kg(events: [Event], start: Int) -> Int {
+  claim has_harvest_begun(events, start) or result == 0
+
+  if events.size <= max(start, 0) { return 0 }
+  (earlier, last) = (events[..events.size - 1], events[events.size - 1])
+  if is_load(last) { return vanished_kg(events, start) }
+  is_first_look = last.action is :stocktake(bin, _) and not is_checked(earlier, bin)
+  vanished_in_harvest_kg(earlier, start)
+    + if is_first_look { max(-excess_kg(events, start), 0) } else { 0 }
+}
+
+// A slip above could leave these totals always 0. Here a carryover of 40 kg is measured between the
+// loads, 10 kg of it is sold, and 25 kg goes with no record. Later, 2 kg more goes, and 9 turn up.
+pub proof fn some_grain_vanishes(events: [Event]) {
+  require events.size == 8
+  require events[0].action is :stocktake(1, 40)
+  require events[1].action is :load(2, _, _)
+  require events[2].action is :stocktake(1, 40)
+  require events[3].action is :delivery(..)
+  require events[4].action is :removal(1, :sale, 10)
+  require events[5].action is :stocktake(1, 5)
+  require events[6].action is :stocktake(1, 3)
+  require events[7].action is :stocktake(1, 12)
+  claim vanished_in_harvest_kg(events, 1) == 25 and appeared_kg(events, 1) == 9
+}

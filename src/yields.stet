@@ -240,6 +240,7 @@ pub fn Group.finding(self, is_explained: Bool) -> Finding {
   claim (result.yield is not none) == (is_settled and @fields.size == 1)
   claim (result.combined_yield is not none) == (is_settled and @fields.size > 1)
   claim result.waiting_for.is_empty() == is_settled
+  claim if is_settled { not @fields.is_empty() }
   claim result.has_right_figures()
 
   var waiting_for = copy @waits
