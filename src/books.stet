@@ -245,10 +245,6 @@ pub proof fn shifts_cancel(books: Books, positions: [Int]) {
   require books.are_whole(positions)
   claim positions.map(at => books.spans[at]).sum(span => span.shifted_kg.value) == 0
 
-  prove every move in books.moves { positions.sum(at => move.shifted_kg(at)) == 0 } by {
-    shift_of(move, positions)
-  }
-
   sum_by_rows_or_columns(
     positions,
     books.moves,
@@ -258,17 +254,6 @@ pub proof fn shifts_cancel(books: Books, positions: [Int]) {
   )
 }
 
-proof fn shift_of(move: Move, positions: [Int]) {
-  require positions.all_distinct(at => at)
-  claim positions.sum(at => move.shifted_kg(at))
-    == if move.is_weighed {
-      0
-    } else {
-      (if positions.has(move.to) { move.true_kg } else { 0 })
-        - (if positions.has(move.from) { move.true_kg } else { 0 })
-    }
-}
-
 pub proof fn true_books_have_true_spans(books: Books) {
   require books.are_true()
   claim every span in books.spans { span.is_true() }
@@ -276,8 +261,6 @@ pub proof fn true_books_have_true_spans(books: Books) {
       and truth.are_all_measured(books.history) {
     every span in books.spans { span.is_settled() }
   }
-
-  prove every span in books.spans { books.agree_on(span.bin) }
 }
 
 // For each span, the first that transfers connect it with.

@@ -108,6 +108,11 @@ pub fn reconstruct(fields: [InsuredField], events: [Event], year: Int) -> Harves
 
   proof if books.are_true() { true_books_have_true_spans(books) }
   prove if truth.are_complete(events, year) { settled.all(pool => pool.is_in_order()) }
+
+  // The books count what vanished once they know the last load. With no load, nothing did.
+  prove books.spans.sum(span => span.vanished_in_harvest_kg())
+    >= truth.vanished_in_harvest_kg(books.history, books.year_start.value)
+
   harvest_kg = settled.sum(pool => pool.harvest_kg) + books.deliveries.sum(delivery => delivery.kg)
   unexplained_kg = settled.sum(pool => pool.unexplained_kg)
   missing_in_harvest_kg = settled.sum(pool => pool.missing_in_harvest_kg)
@@ -175,10 +180,6 @@ fn portions_of(settled: [Pool], books: Books) -> List<Portion> {
 
   var portions = List<Portion>()
   for at, pool in settled {
-    invariant if settled.all(one => one.waits.is_empty()) {
-      portions.all(portion => portion.waits.is_empty())
-    }
-
     invariant portions.sum(portion => portion.source.kg)
       == settled[..at].sum(done => done.shared_kg())
     invariant every a: Int {
@@ -212,14 +213,8 @@ fn portions_in(number: Int, pool: Pool) -> List<Portion> {
 
   var portions = List<Portion>()
   for at, lot in pool.lots {
-    invariant every portion in portions { portion.waits == pool.waits }
     invariant portions.sum(portion => portion.source.kg)
       == pool.lots[..at].sum(done => done.shares.sum(share => share.kg))
-    invariant every a: Int {
-      every b: Int {
-        portions_name(portions, a, b) == lots_name(pool.lots[..at], a, b)
-      }
-    }
 
     portions.append(lot.shares.map(share => Portion {
       fields: share.fields,

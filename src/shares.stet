@@ -47,10 +47,7 @@ pub fn by_loads(kg: Size, loads: [Load]) -> List<Share> {
 
   var shares = by_source(loads) else return [joint_share(kg, loads)]
   parts = split(kg, shares.map(share => share.kg)) else return [joint_share(kg, loads)]
-  spec sources = shares
   for at, part in parts {
-    invariant shares.size == sources.size
-      and every i, share in shares { share.fields == sources[i].fields }
     invariant shares.size == parts.size and shares[..at].sum(share => share.kg) == parts[..at].sum()
 
     shares[at].kg = part
