@@ -3,6 +3,8 @@
 // measurement, so nothing that later happens to the same grain can count it again.
 //
 // Every weight here is in standard kilograms.
+part proofs/spans
+
 import json { Json }
 import ./truth { Total, TrueKg }
 import ./unchecked { Unchecked }
@@ -13,15 +15,6 @@ pub data Load {
   fields: List<Int>,
   kg: Size?,
   true_kg: ProofOnly<TrueKg> = proof_only(1),
-}
-
-// Whether one of `loads` has grain from both fields, which may be the same.
-pub spec fn loads_name(loads: [Load], a: Int, b: Int) -> Bool {
-  loads.any(load => load.fields.has(a) and load.fields.has(b))
-}
-
-pub spec fn spans_name(spans: [Span], a: Int, b: Int) -> Bool {
-  spans.any(span => loads_name(span.loads, a, b))
 }
 
 // How a span's opening stock is known.
@@ -75,52 +68,6 @@ pub type Span {
   claim @is_uncounted or (@stock_kg() >= 0 and @loads.is_empty())
   claim @closing_kg is not none or @measured == :not_yet
   claim @is_uncounted or @shifted_kg.value == 0
-
-// What its loads truly weighed.
-pub spec fn Span.loaded_kg(self) -> Int {
-  claim if @loads.is_empty() { result == 0 } else { result > 0 }
-
-  @loads.sum(load => load.true_kg)
-}
-
-// What the bin holds, if its opening stock and its records are true.
-pub spec fn Span.true_stock_kg(self) -> Int { @stock_kg() + @loaded_kg() + @shifted_kg.value }
-
-// Whether the account agrees with a bin that truly holds `kg`.
-pub spec fn Span.agrees_with(self, kg: Int) -> Bool {
-  if @basis == :unknown { return kg >= 0 and (@is_uncounted or kg >= @stock_kg()) }
-  kg >= 0 and kg == @true_stock_kg() and @unexplained_kg == 0
-}
-
-// Whether the account agrees with its closing measurement, or else with some amount.
-pub spec fn Span.is_true(self) -> Bool { @agrees_with(@closing_kg else max(@true_stock_kg(), 0)) }
-
-// Whether the span has had no load and no transfer, and so is a pool by itself.
-pub spec fn Span.is_quiet(self) -> Bool { not @has_transfer and not @is_uncounted }
-
-// What a quiet span's closing measurement found extra.
-pub spec fn Span.appeared_kg(self) -> Int {
-  if @is_quiet() and @closing_kg is some(kg) { max(kg - @stock_kg(), 0) } else { 0 }
-}
-
-// What it found gone, if harvest had begun.
-pub spec fn Span.vanished_kg(self) -> Int {
-  if @is_quiet() and @measured == :since_harvest_began and @closing_kg is some(kg) {
-    max(@stock_kg() - kg, 0)
-  } else {
-    0
-  }
-}
-
-// As much of its stock as it has held since the last load.
-pub spec fn Span.at_risk_kg(self) -> Int { max(min(@unchecked.kg, @unfound_at_last_load_kg), 0) }
-
-pub spec fn Span.vanished_in_harvest_kg(self) -> Int { min(@vanished_kg(), @at_risk_kg()) }
-
-// Whether nothing about the span is still to be found out.
-pub spec fn Span.is_settled(self) -> Bool {
-  @basis != :unknown and (not @is_uncounted or @closing_kg is not none)
-}
 
 pub fn Span.new(bin: Int) -> Span { Span { bin, basis: :assumed_empty } }
 
@@ -198,17 +145,6 @@ pub fn Span.take_out(
 
   @records.push(record)
   taken
-}
-
-// Whether this is `earlier` after one end of a transfer. `kg` is what that truly brought, which is
-// negative for the giving end.
-spec fn Span.follows_transfer(self, earlier: Span, kg: Int, is_weighed: Bool) -> Bool {
-  @has_transfer
-    and @bin == earlier.bin
-    and @closing_kg == earlier.closing_kg
-    and identical(@loads, earlier.loads)
-    and @shifted_kg.value == earlier.shifted_kg.value + (if is_weighed { 0 } else { kg })
-    and (@is_uncounted or (is_weighed and not earlier.is_uncounted))
 }
 
 // The giving end of a transfer. Returns what's unchecked of the grain that left.

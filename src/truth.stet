@@ -49,7 +49,7 @@ pub spec fn are_all_measured(events: [Event]) -> Bool {
   every bin: Int { is_measured(events, bin) }
 }
 
-// Whether no bin gave more than it held.
+// Whether no bin gave more than it held, or gave to itself.
 pub spec fn are_possible(events: [Event]) -> Bool {
   last = events.last() else return true
   earlier = events[..events.size - 1]
@@ -106,12 +106,13 @@ pub proof fn some_history_is_complete(events: [Event]) {
 }
 
 // ## Records that needn't be true
-// These add up what turns up in, or goes from, a bin that no load or transfer has touched since it
-// was last measured. Each takes the position where the year starts.
+// A bin is quiet if no load or transfer has touched it since it was last measured. These add up
+// what turns up in quiet bins, and what goes from them. `start` is the position of the year's first
+// event.
 
 pub spec fn is_load(event: Event) -> Bool { event.action is :load(..) | :delivery(..) }
 
-// What such a bin should hold: its last measurement, less what was sold or fed since.
+// What a quiet bin should hold: its last measurement, less what was sold or fed since.
 pub spec fn expected_kg(events: [Event], bin: Int) -> Int? {
   last = events.last() else return none
   before_kg = expected_kg(events[..events.size - 1], bin)

@@ -1,0 +1,115 @@
+// What the claims about pools mean, and the lemmas that they need. None of this is built.
+part of pools
+
+pub spec fn Pool.shared_kg(self) -> Int { @lots.sum(lot => lot.shares.sum(share => share.kg)) }
+
+// The most that can be new in a span: all that it was seen to hold or give, less what it opened
+// with and what it was given. A span whose grain was all counted before has nothing new.
+spec fn most_new_kg(span: Span) -> Int {
+  if not span.is_uncounted { return 0 }
+  held = span.closing_kg else 0
+  held + span.sold_kg + span.fed_kg + span.moved_out_kg - span.opening_kg - span.moved_in_kg
+}
+
+// Grain that's old, or was counted before, never raises the harvest.
+pub spec fn Pool.counts_only_new_grain(self) -> Bool {
+  if @spans.all(span => span.loads.is_empty()) { return @harvest_kg == 0 }
+  @harvest_kg <= max(@spans.sum(span => most_new_kg(span)), 0)
+}
+
+pub spec fn lots_name(lots: [Lot], a: Int, b: Int) -> Bool {
+  lots.any(lot => shares_name(lot.shares, a, b))
+}
+
+pub spec fn pools_name(pools: [Pool], a: Int, b: Int) -> Bool {
+  pools.any(pool => lots_name(pool.lots, a, b))
+}
+
+// Fields that share a load share a share, and a field with no load has none.
+spec fn follow_loads(lots: [Lot], parts: [List<Span>]) -> Bool {
+  every a: Int {
+    every b: Int {
+      if parts.any(part => spans_name(part, a, b)) { lots_name(lots, a, b) }
+    } and (if lots_name(lots, a, a) { parts.any(part => spans_name(part, a, a)) })
+  }
+}
+
+// Whether these spans, which no weights keep apart, are accounts of a true history.
+spec fn is_true_part(part: [Span]) -> Bool {
+  part.all(span => span.is_true())
+    and part.sum(span => span.shifted_kg.value) == 0
+    and (part.size == 1 or part.all(span => span.is_uncounted))
+}
+
+// Whether its harvest is what its loads truly weighed, or nothing while it waits.
+spec fn Pool.harvests(self, loaded_kg: Int) -> Bool {
+  loaded_kg >= 0 and @harvest_kg == if @waits.is_empty() { loaded_kg } else { 0 }
+}
+
+pub spec fn Pool.is_in_order(self) -> Bool {
+  @waits.is_empty() and @unexplained_kg == 0 and @missing_kg == 0 and @missing_in_harvest_kg == 0
+}
+
+proof fn harvests_add_up(pools: [Pool], loads: [Int]) {
+  require pools.size == loads.size, every i, pool in pools { pool.harvests(loads[i]) }
+  claim pools.sum(pool => pool.harvest_kg) <= loads.sum()
+  claim if pools.all(pool => pool.waits.is_empty()) {
+    pools.sum(pool => pool.harvest_kg) == loads.sum()
+  }
+
+  if pools.size > 0 {
+    harvests_add_up(pools[..pools.size - 1], loads[..pools.size - 1])
+  }
+}
+
+spec fn Pool.is_blank(self) -> Bool {
+  @lots.is_empty()
+    and @harvest_kg == 0
+    and @waits.is_empty()
+    and @unexplained_kg == 0
+    and @missing_in_harvest_kg == 0
+}
+
+proof fn tallies_add_up(
+  what: Tally,
+  positions: [Int],
+  labels: [Int],
+  groups: Map<Int, List<Int>>,
+  books: Books,
+) {
+  require every at in positions { groups.has(labels.get(at) else 0) }
+  require every label, group in groups {
+    identical(group, positions.filter(at => (labels.get(at) else 0) == label))
+  }
+
+  claim groups.values().sum(group => books.tally(what, group)) == books.tally(what, positions)
+
+  sum_by_groups(positions, at => labels.get(at) else 0, groups, at => books.tally_at(what, at))
+}
+
+spec fn is_balanced(spans: [Span]) -> Bool {
+  spans.all(span => span.is_true()) and spans.sum(span => span.shifted_kg.value) == 0
+}
+
+proof fn true_gains(spans: [Span]) {
+  require is_balanced(spans)
+
+  spec loaded_kg = spans.sum(span => span.loaded_kg())
+  claim if spans.all(span => span.loads.is_empty()) { loaded_kg == 0 } else { loaded_kg > 0 }
+  claim if spans.all(span => not span.is_uncounted or span.is_settled()) {
+    uncounted_gain_kg(spans) == loaded_kg
+  }
+
+  claim counted_gain_kg(spans) >= 0
+  claim if spans.all(span => span.is_settled()) {
+    counted_gain_kg(spans) == 0 and spans.sum(span => span.unexplained_kg) == 0
+  }
+}
+
+spec fn Lot.follows_loads(self, spans: [Span]) -> Bool {
+  every a: Int {
+    every b: Int {
+      if spans_name(spans, a, b) { shares_name(@shares, a, b) }
+    } and (if shares_name(@shares, a, a) { spans_name(spans, a, a) })
+  }
+}
