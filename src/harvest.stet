@@ -70,6 +70,16 @@ pub fn reconstruct(fields: [InsuredField], events: [Event], year: Int) -> Harves
     }
   }
 
+  // No yield rests on a pool that's waiting, whose grain hasn't been counted.
+  claim every finding in result.results {
+    if finding.yield is not none or finding.combined_yield is not none {
+      every pool in result.pools {
+        pool.waiting_for.is_empty()
+          or finding.fields.all(field => not lots_name(pool.lots, field.id, field.id))
+      }
+    }
+  }
+
   // A field that's reported with others has no yield of its own.
   claim every finding in result.results { finding.yield is none or finding.fields.size == 1 }
 
@@ -150,6 +160,12 @@ pub fn reconstruct(fields: [InsuredField], events: [Event], year: Int) -> Harves
     }
   }
 
+  prove every group in groups {
+    every field in group.fields {
+      if is_waited_on(portions, field.id) { not group.waits.is_empty() }
+    }
+  }
+
   Harvest {
     harvest_kg,
     carryover_kg: books.carryover_kg,
@@ -165,6 +181,11 @@ spec fn portions_name(portions: [Portion], a: Int, b: Int) -> Bool {
   portions.any(portion => portion.fields.has(a) and portion.fields.has(b))
 }
 
+// Whether some of a field's grain is still to be counted.
+spec fn is_waited_on(portions: [Portion], id: Int) -> Bool {
+  portions.any(portion => portion.fields.has(id) and not portion.waits.is_empty())
+}
+
 fn portions_of(settled: [Pool], books: Books) -> List<Portion> {
   claim result.sum(portion => portion.source.kg)
     == settled.sum(pool => pool.shared_kg()) + books.deliveries.sum(delivery => delivery.kg)
@@ -178,8 +199,20 @@ fn portions_of(settled: [Pool], books: Books) -> List<Portion> {
     result.all(portion => portion.waits.is_empty())
   }
 
+  claim every pool in settled {
+    every id: Int {
+      if lots_name(pool.lots, id, id) and not pool.waits.is_empty() { is_waited_on(result, id) }
+    }
+  }
+
   var portions = List<Portion>()
   for at, pool in settled {
+    invariant every done in settled[..at] {
+      every id: Int {
+        if lots_name(done.lots, id, id) and not done.waits.is_empty() { is_waited_on(portions, id) }
+      }
+    }
+
     invariant portions.sum(portion => portion.source.kg)
       == settled[..at].sum(done => done.shared_kg())
     invariant every a: Int {

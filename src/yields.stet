@@ -58,6 +58,15 @@ pub fn gather(fields: [InsuredField], portions: [Portion]) -> List<Group> {
     }
   }
 
+  // So does a field whose portion is waiting.
+  claim every portion in portions {
+    every group in result {
+      if not portion.waits.is_empty() and portion.fields.any(id => has_field(group.fields, id)) {
+        not group.waits.is_empty()
+      }
+    }
+  }
+
   // A group waits for nothing else, but what its portions do.
   claim if portions.all(portion => portion.waits.is_empty()) {
     every group in result {
@@ -100,6 +109,12 @@ pub fn gather(fields: [InsuredField], portions: [Portion]) -> List<Group> {
   for done, portion in portions {
     invariant groups.sum(group => group.kg) == portions[..done].sum(portion => portion.source.kg)
     invariant groups.size == placed.size
+    invariant every one in portions[..done] {
+      group_of.get(one.fields.first() else 0) is some(at)
+        and 0 <= at < groups.size
+        and (one.waits.is_empty() or not groups[at].waits.is_empty())
+    }
+
     invariant every one: InsuredField {
       groups.sum(group => group.fields.count_of(one)) == fields.count_of(one)
     }
@@ -124,6 +139,7 @@ fn Group.add(edit self, portion: Portion) {
   claim @kg == old @kg + portion.source.kg
   claim every wait in old @waits { @waits.has(wait) }
   claim if portion.waits.is_empty() { @waits == old @waits }
+  claim @waits.is_empty() == (portion.waits.is_empty() and (old @waits).is_empty())
 
   @kg += portion.source.kg
   @sources.push(portion.source)
