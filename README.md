@@ -113,33 +113,67 @@ while that plus `unexplained_kg` is over 5% of its harvest. The rule has these l
   measure all of a crop's bins at one visit.**
 
 ## What's checked
-**Proved**
-- Each crop's results add up exactly to its harvest.
-- A split by weights gives each part its proportion, to within a kilogram.
-- A standard weight has the same clean dry matter as the grain that was weighed, to the nearest
-  kilogram.
-- The span after a measurement opens with exactly what was measured, all of it counted, and a sale
-  or a feeding never makes it uncounted.
-- A pool with no loads has no harvest. Otherwise its harvest is at most what its spans with
-  uncounted grain held and gave, less what they opened with and were given.
-- A new year's span opens with all that the last one left, or is marked unknown.
-- One load with no weight puts all of its lot's fields in one share. A result has a `yield` exactly
-  when it has one field and is waiting for nothing.
-- A crop has no yield, single or combined, while its `unexplained_kg` and `missing_in_harvest_kg`
-  come to over 5% of its harvest. Working out those two weights is only tested.
+**Proved of each crop's report,** from its records once they're in order and in standard weights.
+The claims are on `reconstruct`, in src/harvest.stet.
+
+*Whatever the records say:*
+- The results add up exactly to the harvest, and each field is in one result.
+- Fields that share a load, a sale or a feeding are in the same result, and a field that's reported
+  with others has no yield of its own.
+- A result has no yield, single or combined, if one of its fields has no records that year, or has a
+  share in a pool that's waiting.
+- A crop has no yield while its `unexplained_kg` and `missing_in_harvest_kg` come to over 5% of its
+  harvest. Up to 5%, and with no pool waiting, each result whose fields all have records has one.
+- Those two weights count all that turns up in a *quiet* bin after the first load, and all that goes
+  from one in harvest. A bin is quiet if no load or transfer has touched it since it was last
+  measured. What they count in other bins is only tested.
+- A yield is its result's harvest over its acres. That, the insured level and the insured weight
+  are each rounded once, and the shortfall is what the harvest lacks of the insured weight.
+
+*If the records are true* (src/truth.stet), which means that every bin began empty or was measured
+in an earlier year, every movement is recorded, no bin gave more than it held, and this year's
+measurements and all weights of sales, feedings and transfers are exact. A load's weight may be
+wrong, and a load or a transfer may have none.
+- The harvest is never more than grew this year, and is exactly that unless a pool is waiting. So
+  grain counts once, however it's measured, moved or sold, and last year's never raises the harvest.
+- If each bin was also measured after its last movement of this year, and of the years before, then
+  no pool waits, and nothing is unexplained or missing.
+
+**Proved of single steps**
+- A bin's grain weighs its volume times its test weight, to the nearest kilogram, with pi as
+  355/113. A standard weight has the same clean dry matter as the grain, to the nearest kilogram.
+- A split by weights gives each part its proportion, to within a kilogram. One load with no weight
+  puts all of its lot's fields in one share.
+- Even if the records are wrong, a pool with no loads has no harvest. Otherwise its harvest is at
+  most what its spans with uncounted grain held and gave, less what they opened with and were given.
 - The check of a record's role passes only adjusters for measurements, carryovers and crop failures,
   and only farmers for the rest.
 
+**Checked as it runs.** The database refuses these, whichever route or program tries them:
+- To erase a record, change it or un-void it.
+- To enter or void a record in the name of anyone but its farm's farmer or adjuster, by its kind.
+- To enter a record whose fields aren't its farm's, with its crop and year, or to remove a field
+  that a live record names, or to change a field's farm, crop or year.
+- A second copy of a receipt.
+
+Each report also checks that its records are in order of year, and fails if they aren't.
+
 **Only tested**
-- That those steps together count grain once, keep last year's out, and group the right fields.
-  A pretend farm that knows each field's true harvest checks this on generated seasons, including
-  ones whose transfer weights are wrong.
-- Which grain is missing in harvest. The pretend farm also moves and loses grain with no record.
-  Once all its bins are measured, a loss in harvest has to count in full, whatever was measured
-  between the loads, and no yield may rest on a harvest of which over 5% didn't grow that year.
-- Bin volumes, the arithmetic of yields, and which span each record goes to, in what order.
-- The routes: who may call each, that farms are kept apart, voiding, retries and races. A script
+- What each field's own share is, that fields are kept apart where the records allow it, and
+  `carryover_kg`. Turning saved records into a crop's history: their order, voiding, a carryover's
+  year, and a bin that changes crop. A pretend farm with two crops checks all of these against what
+  it truly grew over three years, with its paperwork shuffled.
+- That old grain never raises the harvest when transfers' weights are wrong, once all bins are
+  measured.
+- Which grain is missing in harvest, where there are loads and transfers. Another pretend farm moves
+  and loses grain with no record. Once all its bins are measured, a loss in harvest has to count in
+  full, whatever was measured between the loads, and no yield may rest on a harvest of which over 5%
+  didn't grow that year.
+- That farms are kept apart. One test tries each route on another farm's data. Another runs a scene
+  with a second farm and without it, and the first farm's farmer and adjuster have to get the same
+  replies and refusals. That leaves out timing, and gaps in ids (NOTES.md).
+- The rest of the routes: who may call each, which rows a report reads, retries and races. A script
   runs the season above, and another a farm that's at its quotas.
 
-The database itself refuses a second copy of a receipt. Nothing can find old grain that was never
-recorded in any way, so check a span whose `opening_basis` is `assumed_empty`.
+Nothing can find old grain that was never recorded in any way, so check a span whose
+`opening_basis` is `assumed_empty`.
