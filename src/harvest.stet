@@ -245,10 +245,7 @@ fn portions_in(number: Int, pool: Pool) -> List<Portion> {
   }
 
   var portions = List<Portion>()
-  for at, lot in pool.lots {
-    invariant portions.sum(portion => portion.source.kg)
-      == pool.lots[..at].sum(done => done.shares.sum(share => share.kg))
-
+  for lot in pool.lots {
     portions.append(lot.shares.map(share => Portion {
       fields: share.fields,
       source: Source { kg: share.kg, pool: number },

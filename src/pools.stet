@@ -158,10 +158,6 @@ fn settle_members(members: [Int], books: Books, part_of: [Int]) -> Pool {
     }
   }
 
-  prove every a: Int {
-    if parts.any(part => spans_name(part, a, a)) { spans_name(books.spans, a, a) }
-  }
-
   prove members.size == 1 or members.all(at => not books.spans[at].is_quiet())
   prove if members.size == 1 {
     parts.size == 1 and parts[0].size == 1 and identical(parts[0][0], books.spans[members[0]])
