@@ -1,5 +1,5 @@
 import ./books { Action }
-import ./history { events_of, load, measure, sale }
+import ./history { events_of, load, measure, sale, transfer }
 
 fn harvest_of(field_count: Size, this_year: [Action], last_year: [Action] = []) -> Harvest {
   fields = List.filled_by(field_count, at => InsuredField {
@@ -47,6 +47,15 @@ test "yields are withheld if old grain vanished during harvest, since it may be 
     filled + [measure(8, 20), measure(8, 0), measure(7, 0)],
   )
   expect harvest_of(1, this_year, old_grain).results[0].yield?.kg_per_acre == 120
+}
+
+test "a transfer from a bin that held an unknown amount waits for that bin's carryover" {
+  // All 40 kg of last year's grain moved, and 100 kg grew.
+  (last_year, this_year) =
+    ([load(1, 7, 40)], [transfer(7, 8, 10), load(1, 8, 100), measure(7, 0), measure(8, 140)])
+  found = harvest_of(1, this_year, last_year)
+  expect found.harvest_kg == 0 and found.results[0].waiting_for == [:carryover]
+  expect harvest_of(1, this_year, last_year + [measure(7, 40)]).results[0].yield?.kg_per_acre == 100
 }
 
 test "a crop with no records has no harvest and no yields" {
