@@ -1,3 +1,4 @@
+import random
 import ./books { Action }
 import ./history { events_of, load, measure, sale, transfer }
 
@@ -130,6 +131,24 @@ fn PretendFarm.season(edit self, steps: [Step]) -> List<Action> {
   replace(edit @actions, [])
 }
 
+// Generated lists are mostly short, so this makes one in which the bins' grain does get mixed.
+fn busy_steps(edit rng: random.Rng) -> List<Step> {
+  var steps = List<Step>()
+  for _ in 0..rng.below(10) {
+    (field, bin, kg) = (rng.below(3) + 1, rng.below(3), u8(rng.below(256)))
+    steps.push(match rng.below(10) {
+      0 | 1 | 2 => :move(bin, rng.below(3), kg, :guessed(u8(rng.below(256))))
+      3 => :move(bin, rng.below(3), kg, :unweighed)
+      4 => :sell(bin, kg)
+      5 => :visit(bin)
+      6 => :deliver(field, kg)
+      else => :haul(field, bin, kg, true)
+    })
+  }
+
+  steps
+}
+
 test "true records give each reported field or group what it truly produced" (
   before: List<Step>,
   steps: List<Step>,
@@ -154,6 +173,19 @@ test "however wrong the transfers' weights are, old grain never raises the harve
   last_year = farm.season(before)
   found = harvest_of(3, farm.season(steps), last_year)
   expect found.harvest_kg <= farm.produced.sum()
+}
+
+test "nor does old grain raise it when some bins weren't measured last year" (seed: u64) {
+  var rng = random.new(seed)
+  for _ in 0..20 {
+    var farm = PretendFarm { guesses: false }
+    for step in busy_steps(edit rng) { farm.act(step) }
+    last_year = replace(edit farm.actions, [])
+
+    farm.guesses = true
+    found = harvest_of(3, farm.season(busy_steps(edit rng)), last_year)
+    expect found.harvest_kg <= farm.produced.sum()
+  }
 }
 
 test "once the bins are measured, nothing done with their grain changes a field's harvest" (
