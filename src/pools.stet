@@ -10,7 +10,7 @@ import ./spans { Span, loads_name, spans_name }
 // What has to be recorded before a yield can be given.
 pub type Wait =
   | measurement   // New grain is in a bin that hasn't been measured since.
-  | carryover     // New grain went in with an unknown amount of old.
+  | carryover     // New grain may be in with an unknown amount of old.
   | correction    // Loads went in, but no new grain was found.
   | load_records  // Nothing says where the field's grain went.
   | explanation   // Too much grain has turned up, or has vanished in harvest, with no record.
@@ -250,17 +250,16 @@ fn new_grain_kg(spans: [Span]) -> Size {
   max(uncounted_gain_kg(spans) + min(counted_gain_kg(spans), 0), 0)
 }
 
+// A bin needs its carryover even if it got no new grain, or nothing could check its transfers.
 fn waits_of(spans: [Span]) -> List<Wait> {
   claim if has_loads(spans) and result.is_empty() {
-    every span in spans {
-      if span.is_uncounted { span.closing_kg is not none and span.basis != :unknown }
-    }
+    every span in spans { span.is_settled() }
   }
 
   var waits = List<Wait>()
   if not has_loads(spans) { return waits }
   if not is_measured(spans) { waits.push(:measurement) }
-  if spans.any(span => span.is_uncounted and span.basis == :unknown) { waits.push(:carryover) }
+  if spans.any(span => span.basis == :unknown) { waits.push(:carryover) }
   if waits.is_empty() and new_grain_kg(spans) == 0 { waits.push(:correction) }
   waits
 }
