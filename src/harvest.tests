@@ -59,6 +59,21 @@ test "a transfer from a bin that held an unknown amount waits for that bin's car
   expect harvest_of(1, this_year, last_year + [measure(7, 40)]).results[0].yield?.kg_per_acre == 100
 }
 
+test "a transfer's wrong weight can't take new grain off the harvest unnoticed" {
+  // Bin 7 had 40 kg of old grain, and the load brought 100.
+  (harvest_begins, refill) = (Action.delivery([1], 0), load(1, 7, 100))
+  seasons: List<(List<Action>, Int)> = [
+    ([transfer(7, 8, 100), load(1, 8, 100), measure(7, 0), measure(8, 140)], 60),
+    ([transfer(7, 8, 40), measure(7, 30), load(1, 8, 100), measure(8, 110)], 30),
+    ([transfer(7, 8, 10), sale(8, 40), refill, measure(7, 100)], 30),
+    ([harvest_begins, transfer(7, 8, 100), refill, measure(7, 100), measure(8, 40)], 60),
+  ]
+  (this_year, hidden_kg) = each(seasons)
+  found = harvest_of(1, this_year, last_year: [measure(7, 40), measure(8, 0)])
+  expect found.harvest_kg == 100 - hidden_kg and found.unexplained_kg == hidden_kg
+  expect found.results[0].waiting_for == [:explanation]
+}
+
 test "a crop with no records has no harvest and no yields" {
   found = harvest_of(2, [])
   expect found.harvest_kg == 0 and found.carryover_kg is none
