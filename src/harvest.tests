@@ -203,6 +203,26 @@ test "nor does old grain raise it when some bins weren't measured last year" (se
   }
 }
 
+// Unless a pool is waiting, all that the harvest lacks counts toward withholding its yields.
+fn expect_no_hidden_grain(found: Harvest, farm: PretendFarm) {
+  if found.pools.all(pool => pool.waiting_for.is_empty()) {
+    expect farm.produced.sum() - found.harvest_kg <= found.unexplained_kg
+  }
+}
+
+test "however wrong the transfers' weights are, what they take off the harvest is unexplained" (
+  seed: u64,
+) {
+  var rng = random.new(seed)
+  for _ in 0..20 {
+    var farm = PretendFarm { guesses: true }
+    last_year = farm.season(busy_steps(edit rng))
+    in_summer = without_loads(busy_steps(edit rng))
+    found = harvest_of(3, farm.season(in_summer + busy_steps(edit rng)), last_year)
+    expect_no_hidden_grain(found, farm)
+  }
+}
+
 test "once the bins are measured, nothing done with their grain changes a field's harvest" (
   steps: List<Step>,
   afterward: List<Step>,
