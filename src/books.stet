@@ -81,7 +81,7 @@ pub type Books {
     }
   }
   claim if @are_true() and truth.are_all_measured(@history[..@year_start.value]) {
-    every span in @spans { span.basis != :unknown }
+    every span in @spans { span.basis != :unknown and span.doubted_kg == 0 }
   }
 
   // True or not, what turns up in a quiet bin or goes from it is in its span's account.

@@ -274,6 +274,7 @@ pub data SpanEvidence {
   opening_record: Int?,
   opening_kg: Int,
   found_kg: Int,
+  doubted_kg: Int,
   moved_in_kg: Int,
   moved_out_kg: Int,
   sold_kg: Int,
@@ -305,6 +306,7 @@ fn span_evidence(span: Span) -> SpanEvidence {
     opening_record: span.opened_by,
     opening_kg: span.opening_kg,
     found_kg: span.undeclared_kg + span.unexplained_kg,
+    doubted_kg: span.doubted_kg,
     moved_in_kg: span.moved_in_kg,
     moved_out_kg: span.moved_out_kg,
     sold_kg: span.sold_kg,

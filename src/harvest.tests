@@ -74,6 +74,15 @@ test "a transfer's wrong weight can't take new grain off the harvest unnoticed" 
   expect found.results[0].waiting_for == [:explanation]
 }
 
+test "old grain that turns up withholds nothing, if no transfer can have taken it off the harvest" {
+  this_year = each(
+    [sale(7, 70), transfer(8, 7, 10), load(1, 7, 100), measure(7, 110)],
+    [transfer(8, 9, 10), measure(9, 70), load(1, 8, 100), measure(8, 100)],
+  )
+  found = harvest_of(1, this_year, last_year: [measure(7, 40), measure(8, 10)])
+  expect found.unexplained_kg == 0 and found.results[0].yield?.kg_per_acre == 100
+}
+
 test "a crop with no records has no harvest and no yields" {
   found = harvest_of(2, [])
   expect found.harvest_kg == 0 and found.carryover_kg is none

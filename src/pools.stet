@@ -209,10 +209,15 @@ fn settle(parts: [List<Span>]) -> Pool {
   }
 
   prove if parts is [[span]] { spans.size == 1 and identical(spans[0], span) }
+  prove if parts.all(part => part.all(span => span.is_settled())) {
+    spans.all(span => span.is_settled())
+  }
+
   waits = waits_of(spans)
   harvest_kg = if waits.is_empty() { new_grain_kg(spans) } else { 0 }
   lots = lots_apart(harvest_kg, parts) else [lot_of(harvest_kg, spans)]
-  (unexplained_kg, missing_kg) = differences(spans)
+  (extra_kg, missing_kg) = differences(spans)
+  unexplained_kg = extra_kg + if harvest_kg > 0 { doubted_kg(spans) } else { 0 }
   missing_in_harvest_kg = lost_in_harvest_kg(parts)
   Pool { spans, harvest_kg, lots, waits, unexplained_kg, missing_kg, missing_in_harvest_kg }
 }
@@ -253,9 +258,12 @@ fn new_grain_kg(spans: [Span]) -> Size {
 // A bin needs its carryover even if it got no new grain, or nothing could check its transfers.
 fn waits_of(spans: [Span]) -> List<Wait> {
   claim if has_loads(spans) and result.is_empty() {
-    every span in spans { span.is_settled() }
+    every span in spans { span.has_known_ends() }
   }
 
+  claim if is_balanced(spans) and spans.all(span => span.is_settled()) { result.is_empty() }
+
+  proof if is_balanced(spans) { true_gains(spans) }
   var waits = List<Wait>()
   if not has_loads(spans) { return waits }
   if not is_measured(spans) { waits.push(:measurement) }
@@ -269,12 +277,33 @@ fn differences(spans: [Span]) -> (Int, Int) {
   claim result.0 >= 0
   claim if spans is [span] { result.0 >= span.appeared_kg() }
   claim if spans.all(span => not span.has_seen_grain()) { result.0 == 0 }
+  claim if is_balanced(spans) and spans.all(span => span.is_settled()) { result == (0, 0) }
 
-  var difference = counted_gain_kg(spans)
-  if not has_loads(spans) { difference += uncounted_gain_kg(spans) }
-  is_exact = has_loads(spans) or is_measured(spans)
-  found = spans.sum(span => span.unexplained_kg)
-  (max(found + difference, 0), if is_exact { max(-difference, 0) } else { 0 })
+  proof if is_balanced(spans) { true_gains(spans) }
+  found_kg = spans.sum(span => span.unexplained_kg)
+  if has_loads(spans) {
+    // A loss has come off the harvest, so it can't also cancel what was found.
+    gain_kg = counted_gain_kg(spans)
+    return (found_kg + max(gain_kg, 0), max(-gain_kg, 0))
+  }
+
+  gain_kg = counted_gain_kg(spans) + uncounted_gain_kg(spans)
+  (max(found_kg + gain_kg, 0), if is_measured(spans) { max(-gain_kg, 0) } else { 0 })
+}
+
+// The old grain that came off the harvest, and may never have been there.
+fn doubted_kg(spans: [Span]) -> Int {
+  claim result >= 0
+  claim if spans.all(span => span.is_settled()) { result == 0 }
+
+  mixed_in_kg = spans.sum(span => if span.is_uncounted {
+    span.stock_kg() + span.sold_kg + span.fed_kg
+  } else {
+    0
+  })
+
+  deducted_kg = max(mixed_in_kg - min(counted_gain_kg(spans), 0), 0)
+  min(spans.sum(span => span.doubted_kg), deducted_kg)
 }
 
 // Grain that vanished between the first and last loads may have been counted as new in another

@@ -41,6 +41,11 @@ pub type Span {
   pub readonly undeclared_kg: Size = 0,
   pub readonly unexplained_kg: Size = 0,
 
+  // The undeclared grain that turned up after a transfer. If that was given a wrong weight, the
+  // same grain is in another bin's account too.
+  pub readonly doubted_kg: Size = 0,
+
+  pub readonly has_transfer: Bool = false,
   pub readonly moved_in_kg: Size = 0,
   pub readonly moved_out_kg: Size = 0,
   pub readonly sold_kg: Size = 0,
@@ -62,7 +67,6 @@ pub type Span {
 
   // What its unweighed transfers truly brought, less what they took.
   pub readonly shifted_kg: ProofOnly<Total> = proof_only(Total {}),
-  pub readonly has_transfer: ProofOnly<Bool> = proof_only(false),
 }
   // A bin never gives more than it had, unless some of what it had hasn't been counted yet.
   claim @is_uncounted or (@stock_kg() >= 0 and @loads.is_empty())
@@ -114,6 +118,7 @@ pub fn Span.add_load(edit self, take load: Load) {
 // Grain that the account didn't know of is never taken for new grain.
 fn Span.add_found(edit self, kg: Size, has_harvest_begun: Bool) {
   if has_harvest_begun { @unexplained_kg += kg } else { @undeclared_kg += kg }
+  if @has_transfer and not has_harvest_begun { @doubted_kg += kg }
 }
 
 // Returns what's unchecked of the grain that left.
@@ -161,11 +166,12 @@ pub fn Span.move_out(
   claim if moved_kg <= (old self).true_stock_kg() {
     @true_stock_kg() == (old self).true_stock_kg() - moved_kg
       and @unexplained_kg == old @unexplained_kg
+      and @doubted_kg == old @doubted_kg
   }
 
   claim @is_uncounted or @stock_kg() == max((old self).stock_kg() - moved_kg, 0)
 
-  @has_transfer = proof_only(true)
+  @has_transfer = true
   if kg is some(weight) {
     return @take_out(record, :transfer, weight, has_harvest_begun)
   }
@@ -191,8 +197,9 @@ pub fn Span.move_in(
   claim @follows_transfer(old self, moved_kg, kg is not none) and @basis == old @basis
   claim @true_stock_kg() == (old self).true_stock_kg() + moved_kg
     and @unexplained_kg == old @unexplained_kg
+    and @doubted_kg == old @doubted_kg
 
-  @has_transfer = proof_only(true)
+  @has_transfer = true
   if is_uncounted { @is_uncounted = true }
   if kg is some(weight) {
     @moved_in_kg += weight

@@ -96,13 +96,21 @@ proof fn true_gains(spans: [Span]) {
 
   spec loaded_kg = spans.sum(span => span.loaded_kg())
   claim if spans.all(span => span.loads.is_empty()) { loaded_kg == 0 } else { loaded_kg > 0 }
-  claim if spans.all(span => not span.is_uncounted or span.is_settled()) {
+  claim if spans.all(span => not span.is_uncounted or span.has_known_ends()) {
     uncounted_gain_kg(spans) == loaded_kg
   }
 
   claim counted_gain_kg(spans) >= 0
   claim if spans.all(span => span.is_settled()) {
     counted_gain_kg(spans) == 0 and spans.sum(span => span.unexplained_kg) == 0
+  }
+
+  prove every span in spans {
+    if not span.is_uncounted {
+      span.loaded_kg() + span.shifted_kg.value == 0
+    } else if span.has_known_ends() {
+      (span.closing_kg else 0) - span.stock_kg() == span.loaded_kg() + span.shifted_kg.value
+    }
   }
 }
 

@@ -51,10 +51,13 @@ pub spec fn Span.at_risk_kg(self) -> Int { max(min(@unchecked.kg, @unfound_at_la
 
 pub spec fn Span.vanished_in_harvest_kg(self) -> Int { min(@vanished_kg(), @at_risk_kg()) }
 
-// Whether nothing about the span is still to be found out.
-pub spec fn Span.is_settled(self) -> Bool {
+// Whether it's known what the bin opened with, and what it ended with.
+pub spec fn Span.has_known_ends(self) -> Bool {
   @basis != :unknown and (not @is_uncounted or @closing_kg is not none)
 }
+
+// Whether nothing about the span is still to be found out.
+pub spec fn Span.is_settled(self) -> Bool { @has_known_ends() and @doubted_kg == 0 }
 
 // Whether this is `earlier` after one end of a transfer. `kg` is what that truly brought, which is
 // negative for the giving end.
