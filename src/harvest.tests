@@ -74,6 +74,17 @@ test "a transfer's wrong weight can't take new grain off the harvest unnoticed" 
   expect found.results[0].waiting_for == [:explanation]
 }
 
+test "nor can one that's dated before July 1" {
+  last_year = [measure(7, 40), transfer(7, 8, 100), measure(7, 0)]
+  this_year = [load(1, 8, 100), measure(8, 140)]
+  found = harvest_of(1, this_year, last_year[..each(2, 3)])
+  expect found.harvest_kg == 40 and found.unexplained_kg == 60
+  expect found.results[0].waiting_for == [:explanation]
+
+  // The filled bin's own carryover settles it.
+  expect harvest_of(1, this_year, last_year + [measure(8, 40)]).results[0].yield?.kg_per_acre == 100
+}
+
 test "old grain that turns up withholds nothing, if no transfer can have taken it off the harvest" {
   this_year = each(
     [sale(7, 70), transfer(8, 7, 10), load(1, 7, 100), measure(7, 110)],
