@@ -243,6 +243,20 @@ test "however wrong the transfers' weights are, what they take off the harvest i
   }
 }
 
+test "so is what they take off it when they were made since last year's measurements" (seed: u64) {
+  var rng = random.new(seed)
+  for _ in 0..20 {
+    var farm = PretendFarm { guesses: true }
+    var last_year = farm.season(busy_steps(edit rng))
+    for step in without_loads(busy_steps(edit rng)) { farm.act(step) }
+    last_year += replace(edit farm.actions, [])
+
+    // Harvest begins at once. NOTES.md has an open question about the summer.
+    found = harvest_of(3, farm.season([Step.deliver(1, 1)] + busy_steps(edit rng)), last_year)
+    expect_no_hidden_grain(found, farm)
+  }
+}
+
 test "once the bins are measured, nothing done with their grain changes a field's harvest" (
   steps: List<Step>,
   afterward: List<Step>,
