@@ -156,6 +156,13 @@ pub fn Books.linked(self, only_unweighed: Bool) -> List<Size> {
   sets.labels(@spans.size)
 }
 
+// The positions of each set of spans that no weights keep apart. An unweighed transfer leaves its
+// grain in the giver's account, so only their total means anything.
+fn Books.parts(self) -> List<List<Int>> {
+  part_of = @linked(only_unweighed: true)
+  List.filled_by(@spans.size, at => at).group_by(at => part_of[at]).values()
+}
+
 // `events` are all of one year's.
 fn Books.replay(edit self, events: [Event]) {
   claim identical(@history, old @history + events) and @year_start == old @year_start
@@ -195,27 +202,28 @@ fn Books.follow_unweighed(edit self) {
 fn Books.next_year(self) -> Books {
   claim identical(result.history, @history) and result.year_start.value == @history.size
 
+  surplus_kg = @surpluses_kg()
   var spans = List<Span>(), open = Map<Int, Size>()
   for bin, at in @open {
     invariant every done, position in open {
       position < spans.size
         and @open.get(done) is some(was)
         and not _rest.has(done)
-        and identical(spans[position], @spans[was].carried_over())
+        and identical(spans[position], @spans[was].carried_over(surplus_kg[was]))
     }
 
     invariant every position, span in spans { open.get(span.bin) == position }
     invariant every other, _ in @open { _rest.has(other) or open.has(other) }
 
     open[bin] = spans.size
-    spans.push(@spans[at].carried_over())
+    spans.push(@spans[at].carried_over(surplus_kg[at]))
   }
 
   prove every bin: Int {
     if truth.are_possible(@history) and @open.get(bin) is some(was) {
       @agree_on(bin)
         and open.get(bin) is some(at)
-        and identical(spans[at], @spans[was].carried_over())
+        and identical(spans[at], @spans[was].carried_over(surplus_kg[was]))
     }
   }
 
@@ -224,7 +232,7 @@ fn Books.next_year(self) -> Books {
       @expect_of(bin)
         and @open.get(bin) is some(was)
         and open.get(bin) is some(at)
-        and identical(spans[at], @spans[was].carried_over())
+        and identical(spans[at], @spans[was].carried_over(surplus_kg[was]))
         and spans[at].is_quiet()
         and spans[at].basis is :measured | :books
         and spans[at].stock_kg() == kg
@@ -232,6 +240,31 @@ fn Books.next_year(self) -> Books {
   }
 
   Books { spans, open, history: @history, year_start: proof_only(Total { value: @history.size }) }
+}
+
+// For each span, the grain that turned up in its pool with no load behind it, less what went.
+fn Books.surpluses_kg(self) -> List<Size> {
+  claim result.size == @spans.size
+
+  pool_of = @linked(only_unweighed: false)
+  var with_loads = Set<Int>(), surplus_kg = List.filled(@spans.size, 0)
+  for at, span in @spans {
+    if not span.loads.is_empty() { with_loads.add(pool_of[at]) }
+  }
+
+  for part in @parts() {
+    // Where there are loads, an uncounted part's gain was harvest, and a loss came off that.
+    pool = pool_of[part[0]]
+    var gain_kg = -part.sum(at => @spans[at].unfound_kg())
+    if with_loads.has(pool) and @spans[part[0]].is_uncounted { gain_kg = 0 }
+    if with_loads.has(pool) or part.any(at => @spans[at].closing_kg is none) {
+      gain_kg = max(gain_kg, 0)
+    }
+
+    surplus_kg[pool] += gain_kg + part.sum(at => @spans[at].doubted_kg + @spans[at].unexplained_kg)
+  }
+
+  pool_of.map(pool => max(surplus_kg[pool], 0))
 }
 
 fn Books.open_span(edit self, bin: Int) -> Size {

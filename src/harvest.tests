@@ -257,6 +257,14 @@ test "so is what they take off it when they were made since last year's measurem
   }
 }
 
+test "true weights leave nothing in doubt for the next year" (seed: u64) {
+  var rng = random.new(seed), farm = PretendFarm { guesses: false }
+  for step in busy_steps(edit rng) + busy_steps(edit rng) + without_loads(busy_steps(edit rng)) {
+    farm.act(step)
+    expect history.books_of([], farm.actions).spans.all(span => span.doubted_kg == 0)
+  }
+}
+
 test "once the bins are measured, nothing done with their grain changes a field's harvest" (
   steps: List<Step>,
   afterward: List<Step>,

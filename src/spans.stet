@@ -41,8 +41,8 @@ pub type Span {
   pub readonly undeclared_kg: Size = 0,
   pub readonly unexplained_kg: Size = 0,
 
-  // The undeclared grain that turned up after a transfer. If that was given a wrong weight, the
-  // same grain is in another bin's account too.
+  // Old grain that turned up after a transfer, this year or before. If that was given a wrong
+  // weight, the same grain is in two bins' accounts.
   pub readonly doubted_kg: Size = 0,
 
   pub readonly has_transfer: Bool = false,
@@ -248,8 +248,9 @@ pub fn Span.close(edit self, record: Int, kg: Size, has_harvest_begun: Bool) -> 
   Span { bin: @bin, basis: :measured, opened_by: record, opening_kg: kg }
 }
 
-// The span that takes over from this open one in a new crop year.
-pub fn Span.carried_over(self) -> Span {
+// The span that takes over from this open one in a new crop year. `surplus_kg` is the grain that
+// turned up in its pool, by which a transfer may have overstated its stock.
+pub fn Span.carried_over(self, surplus_kg: Size) -> Span {
   // Last year's grain is either in the opening stock, or is known to be unknown.
   claim result.basis == :unknown or (not @is_uncounted and result.stock_kg() == @stock_kg())
   claim result.loads.is_empty() and result.is_quiet() and result.closing_kg is none
@@ -258,9 +259,10 @@ pub fn Span.carried_over(self) -> Span {
     if @agrees_with(kg) { result.agrees_with(kg) }
   }
 
-  claim if @is_settled() and @closing_kg is none { result.is_settled() }
+  claim if @is_settled() and @is_quiet() { result.is_settled() }
 
   if @is_uncounted or @basis == :unknown { return Span { bin: @bin, basis: :unknown } }
   basis = if @records.is_empty() { @basis } else { :books }
-  Span { bin: @bin, basis, opened_by: @opened_by, opening_kg: @stock_kg() }
+  doubted_kg = min(if @has_transfer { surplus_kg } else { @doubted_kg }, @stock_kg())
+  Span { bin: @bin, basis, opened_by: @opened_by, opening_kg: @stock_kg(), doubted_kg }
 }

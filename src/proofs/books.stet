@@ -27,7 +27,8 @@ spec fn Books.agree_on(self, bin: Int) -> Bool {
   held_kg = truth.held_kg(@history, bin)
   at = @open.get(bin) else return held_kg == 0
   span = @spans.get(at) else return false
-  span.agrees_with(held_kg) and (span.is_settled() or not truth.is_measured(@history, bin))
+  span.agrees_with(held_kg)
+    and ((span.is_settled() and span.is_quiet()) or not truth.is_measured(@history, bin))
 }
 
 // What a transfer with no weight truly gave the span at `at`, less what it took.
