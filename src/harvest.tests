@@ -94,6 +94,17 @@ test "old grain that turns up withholds nothing, if no transfer can have taken i
   expect found.unexplained_kg == 0 and found.results[0].yield?.kg_per_acre == 100
 }
 
+test "old grain that turns up before harvest is carryover, even after an unweighed transfer" {
+  // Bin 7 is cleaned out into bin 8, whose own 50 kg had no record.
+  in_summer = [transfer(7, 8, none), each(measure(8, 60), sale(8, 60))]
+  filled = each(7, 9)
+  found = harvest_of(1, in_summer + [load(1, filled, 100), measure(filled, 100)], [measure(7, 10)])
+  expect found.harvest_kg == 100
+
+  // If bin 7 was filled, nothing says how much it had kept.
+  expect (found.results[0].yield is none) == (filled == 7)
+}
+
 test "a crop with no records has no harvest and no yields" {
   found = harvest_of(2, [])
   expect found.harvest_kg == 0 and found.carryover_kg is none
