@@ -276,6 +276,26 @@ test "true weights leave nothing in doubt for the next year" (seed: u64) {
   }
 }
 
+test "in a farm's first year, old grain that's measured before harvest never counts" (seed: u64) {
+  var rng = random.new(seed)
+  for _ in 0..20 {
+    var farm = PretendFarm { guesses: false }
+    for edit kg in farm.stocks { kg = rng.below(3) * 100 }
+    for step in without_loads(busy_steps(edit rng)) { farm.act(step) }
+    skips_empty_bins = rng.below(2) == 0
+    for bin in 0..3 {
+      if farm.stocks[bin] > 0 or not skips_empty_bins { farm.act(:visit(bin)) }
+    }
+
+    found = harvest_of(3, farm.season(busy_steps(edit rng)))
+    is_waiting = found.pools.any(pool => not pool.waiting_for.is_empty())
+    expect found.harvest_kg <= farm.produced.sum()
+    expect is_waiting or found.harvest_kg == farm.produced.sum()
+    expect found.missing_kg == 0 and found.missing_in_harvest_kg == 0
+    expect skips_empty_bins or (not is_waiting and found.unexplained_kg == 0)
+  }
+}
+
 test "once the bins are measured, nothing done with their grain changes a field's harvest" (
   steps: List<Step>,
   afterward: List<Step>,
