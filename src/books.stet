@@ -89,6 +89,7 @@ pub type Books {
     @spans[move.from].has_transfer and @spans[move.to].has_transfer
   }
   claim (@carryover_kg is not none) == truth.has_harvest_begun(@history, @year_start.value)
+  claim @carryover_kg is not none or every span in @spans { span.loads.is_empty() }
   claim every bin: Int { @expect_of(bin) }
   claim @spans.sum(span => span.appeared_kg()) >= truth.appeared_kg(@history, @year_start.value)
   claim @spans.sum(span => span.vanished_kg()) >= truth.vanished_kg(@history, @year_start.value)
@@ -156,12 +157,40 @@ pub fn Books.linked(self, only_unweighed: Bool) -> List<Size> {
   sets.labels(@spans.size)
 }
 
+// The positions that have each label.
+pub fn Books.grouped(self, positions: [Int], labels: [Int]) -> List<List<Int>> {
+  proved require @are_whole(positions) and @keep_unweighed_together(labels)
+  claim every group in result { @are_whole(group) }
+  claim if positions.size == 1 { result.size == 1 and result[0] == positions }
+  claim every at in positions { result.any(group => group.has(at)) }
+  claim every group in result {
+    every at in group { positions.has(at) and labels[at] == labels[group[0]] }
+  }
+
+  claim result.sum(group => @tally(:loaded, group)) == @tally(:loaded, positions)
+  claim result.sum(group => @tally(:appeared, group)) == @tally(:appeared, positions)
+  claim result.sum(group => @tally(:vanished_in_harvest, group))
+    == @tally(:vanished_in_harvest, positions)
+
+  groups = positions.group_by(at => labels[at])
+  proof tallies_add_up(:loaded, positions, labels, groups, self)
+  proof tallies_add_up(:appeared, positions, labels, groups, self)
+  proof tallies_add_up(:vanished_in_harvest, positions, labels, groups, self)
+  groups.values()
+}
+
 // The positions of each set of spans that no weights keep apart. An unweighed transfer leaves its
 // grain in the giver's account, so only their total means anything.
 fn Books.parts(self) -> List<List<Int>> {
+  claim every part in result { @are_whole(part) }
+
   part_of = @linked(only_unweighed: true)
-  List.filled_by(@spans.size, at => at).group_by(at => part_of[at]).values()
+  positions = List.filled_by(@spans.size, at => at)
+  prove every at in 0..@spans.size { positions[at] == at and positions.has(at) }
+  @grouped(positions, part_of)
 }
+
+fn Books.unfound_kg(self, part: [Int]) -> Int { part.sum(at => @spans[at].unfound_kg()) }
 
 // `events` are all of one year's.
 fn Books.replay(edit self, events: [Event]) {
@@ -177,11 +206,46 @@ fn Books.replay(edit self, events: [Event]) {
     invariant (@carryover_kg is none)
       == (old @carryover_kg is none and not events[..at].any(done => truth.is_load(done)))
 
+    if event.action is :load(..) | :delivery(..) and not @has_harvest_begun() { @end_summer() }
     @apply(event)
     if at == last_load { @end_harvest() }
   }
 
+  if not @has_harvest_begun() { @end_summer() }
   @follow_unweighed()
+}
+
+// No load has come in yet, so whatever has turned up beyond the accounts is old grain. A span sees
+// that for itself, unless it had an unweighed transfer.
+fn Books.end_summer(edit self) {
+  proved require @carryover_kg is none
+
+  parts = @parts()
+  for part in parts {
+    invariant every each in parts { @are_whole(each) }
+
+    @add_undeclared(part)
+  }
+}
+
+fn Books.add_undeclared(edit self, part: [Int]) {
+  proved require @carryover_kg is none and @are_whole(part)
+  claim @spans.size == old @spans.size
+
+  extra_kg = -@unfound_kg(part)
+  if extra_kg <= 0 { return }
+
+  // It goes to a bin whose stock wasn't known, or else to one that was measured.
+  finder = part.first_where(at => @spans[at].basis == :unknown)
+    else part.first_where(at => @spans[at].closing_kg is not none)
+    else part[0]
+  proof nothing_turns_up(self, part)
+  proof if @are_true() { true_books_have_true_spans(self) }
+  prove @spans[finder].basis == :unknown or not @are_true()
+  prove @spans[finder].basis == :unknown
+    or @spans[finder].closing_kg is not none
+    or not truth.are_possible(@history)
+  @spans[finder].add_undeclared(extra_kg)
 }
 
 fn Books.end_harvest(edit self) {
@@ -255,7 +319,7 @@ fn Books.surpluses_kg(self) -> List<Size> {
   for part in @parts() {
     // Where there are loads, an uncounted part's gain was harvest, and a loss came off that.
     pool = pool_of[part[0]]
-    var gain_kg = -part.sum(at => @spans[at].unfound_kg())
+    var gain_kg = -@unfound_kg(part)
     if with_loads.has(pool) and @spans[part[0]].is_uncounted { gain_kg = 0 }
     if with_loads.has(pool) or part.any(at => @spans[at].closing_kg is none) {
       gain_kg = max(gain_kg, 0)
@@ -277,20 +341,13 @@ fn Books.open_span(edit self, bin: Int) -> Size {
   @spans.size - 1
 }
 
-// The grain that's known to be in the bins, before any load. An unweighed transfer leaves its grain
-// in the giver's account, so spans that those connect are taken together. What a measurement found
-// in one of them is in the next span's account instead.
+// The grain that's known to be in the bins, before any load. What a measurement found in one span
+// of a part is in the next span's account instead.
 fn Books.stock_kg(self) -> Int {
   claim result >= 0
 
-  part_of = @linked(only_unweighed: true)
-  var unfound_kg = Map<Int, Int>()
-  for at, span in @spans {
-    unfound_kg.get_or_insert(part_of[at], 0) += span.unfound_kg()
-  }
-
-  open_parts = Set.of(@open.values().map(at => part_of[at]))
-  open_parts.keys().sum(part => max(unfound_kg[part], 0))
+  open_parts = @parts().filter(part => part.any(at => @spans[at].closing_kg is none))
+  open_parts.sum(part => Size(@unfound_kg(part)))
 }
 
 fn Books.apply(edit self, event: Event) {

@@ -96,9 +96,10 @@ test "old grain that turns up withholds nothing, if no transfer can have taken i
 
 test "old grain that turns up before harvest is carryover, even after an unweighed transfer" {
   // Bin 7 is cleaned out into bin 8, whose own 50 kg had no record.
-  in_summer = [transfer(7, 8, none), each(measure(8, 60), sale(8, 60))]
+  (in_summer, left_kg) = each((measure(8, 60), 60), (sale(8, 60), 0))
   filled = each(7, 9)
-  found = harvest_of(1, in_summer + [load(1, filled, 100), measure(filled, 100)], [measure(7, 10)])
+  in_fall = [load(1, filled, 100), measure(filled, 100), measure(8, left_kg)]
+  found = harvest_of(1, [transfer(7, 8, none), in_summer] + in_fall, last_year: [measure(7, 10)])
   expect found.harvest_kg == 100
 
   // If bin 7 was filled, nothing says how much it had kept.
@@ -287,10 +288,13 @@ test "in a farm's first year, old grain that's measured before harvest never cou
       if farm.stocks[bin] > 0 or not skips_empty_bins { farm.act(:visit(bin)) }
     }
 
-    found = harvest_of(3, farm.season(busy_steps(edit rng)))
+    // If a bin was skipped, harvest begins before a transfer can leave old grain in it unmeasured.
+    if skips_empty_bins { farm.act(:deliver(1, 1)) }
+    for step in busy_steps(edit rng) { farm.act(step) }
+    produced = farm.produced.sum()
+    found = harvest_of(3, farm.season([]))
     is_waiting = found.pools.any(pool => not pool.waiting_for.is_empty())
-    expect found.harvest_kg <= farm.produced.sum()
-    expect is_waiting or found.harvest_kg == farm.produced.sum()
+    expect found.harvest_kg == produced or (is_waiting and found.harvest_kg < produced)
     expect found.missing_kg == 0 and found.missing_in_harvest_kg == 0
     expect skips_empty_bins or (not is_waiting and found.unexplained_kg == 0)
   }

@@ -63,7 +63,7 @@ pub fn of_books(books: Books) -> List<Pool> {
   part_of = books.linked(only_unweighed: true)
   positions = List.filled_by(books.spans.size, at => at)
   prove every at in 0..books.spans.size { positions[at] == at and positions.has(at) }
-  members_by_pool = grouped(positions, pool_of, books)
+  members_by_pool = books.grouped(positions, pool_of)
   prove every members in members_by_pool { books.is_group(members, only_unweighed: false) }
   pools = members_by_pool.map(members => settle_members(members, books, part_of))
   prove every a: Int {
@@ -102,28 +102,6 @@ pub fn of_books(books: Books) -> List<Pool> {
 
 fn Pool.has_seen_grain(self) -> Bool { @spans.any(span => span.has_seen_grain()) }
 
-// The positions that have each label.
-fn grouped(positions: [Int], labels: [Int], books: Books) -> List<List<Int>> {
-  proved require books.are_whole(positions) and books.keep_unweighed_together(labels)
-  claim every group in result { books.are_whole(group) }
-  claim if positions.size == 1 { result.size == 1 and result[0] == positions }
-  claim every at in positions { result.any(group => group.has(at)) }
-  claim every group in result {
-    every at in group { positions.has(at) and labels[at] == labels[group[0]] }
-  }
-
-  claim result.sum(group => books.tally(:loaded, group)) == books.tally(:loaded, positions)
-  claim result.sum(group => books.tally(:appeared, group)) == books.tally(:appeared, positions)
-  claim result.sum(group => books.tally(:vanished_in_harvest, group))
-    == books.tally(:vanished_in_harvest, positions)
-
-  groups = positions.group_by(at => labels[at])
-  proof tallies_add_up(:loaded, positions, labels, groups, books)
-  proof tallies_add_up(:appeared, positions, labels, groups, books)
-  proof tallies_add_up(:vanished_in_harvest, positions, labels, groups, books)
-  groups.values()
-}
-
 // The pool of the spans at these positions.
 fn settle_members(members: [Int], books: Books, part_of: [Int]) -> Pool {
   proved require books.is_group(members, only_unweighed: false)
@@ -146,7 +124,7 @@ fn settle_members(members: [Int], books: Books, part_of: [Int]) -> Pool {
   claim result.missing_in_harvest_kg >= books.tally(:vanished_in_harvest, members)
 
   // These are the parts that weighed transfers keep apart.
-  groups = grouped(members, part_of, books)
+  groups = books.grouped(members, part_of)
   prove every group in groups { books.is_group(group, only_unweighed: true) }
   parts = groups.map(group => spans_of(group, books))
   prove parts.sum(part => part.sum(span => span.loaded_kg())) == books.tally(:loaded, members)

@@ -121,6 +121,13 @@ fn Span.add_found(edit self, kg: Size, has_harvest_begun: Bool) {
   if @has_transfer and not has_harvest_begun { @doubted_kg += kg }
 }
 
+// Old grain that turned up among the spans of an unweighed transfer, of which this is one.
+pub fn Span.add_undeclared(edit self, kg: Size) {
+  require @is_uncounted
+
+  @add_found(kg, has_harvest_begun: false)
+}
+
 // Returns what's unchecked of the grain that left.
 pub fn Span.take_out(
   edit self,

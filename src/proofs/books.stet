@@ -116,6 +116,23 @@ pub spec fn Books.tally_at(self, what: Tally, at: Int) -> Int {
   }
 }
 
+proof fn tallies_add_up(
+  what: Tally,
+  positions: [Int],
+  labels: [Int],
+  groups: Map<Int, List<Int>>,
+  books: Books,
+) {
+  require every at in positions { groups.has(labels.get(at) else 0) }
+  require every label, group in groups {
+    identical(group, positions.filter(at => (labels.get(at) else 0) == label))
+  }
+
+  claim groups.values().sum(group => books.tally(what, group)) == books.tally(what, positions)
+
+  sum_by_groups(positions, at => labels.get(at) else 0, groups, at => books.tally_at(what, at))
+}
+
 pub spec fn Books.are_settled(self) -> Bool { @spans.all(span => span.is_settled()) }
 
 // Unweighed transfers among some spans bring them as much as they take.
@@ -130,6 +147,21 @@ pub proof fn shifts_cancel(books: Books, positions: [Int]) {
     at => books.spans.get(at)?.shifted_kg.value else 0,
     move => 0,
   )
+}
+
+// Before any load, spans whose accounts are true can't be seen to have more than those say.
+proof fn nothing_turns_up(books: Books, part: [Int]) {
+  require books.are_whole(part) and books.carryover_kg is none
+  claim if part.all(at => books.spans[at].is_true() and books.spans[at].basis != :unknown) {
+    part.sum(at => books.spans[at].unfound_kg()) >= 0
+  }
+
+  shifts_cancel(books, part)
+  prove part.sum(at => books.spans[at].shifted_kg.value) == 0
+  prove every at in part {
+    span = books.spans[at]
+    if span.is_true() and span.basis != :unknown { span.unfound_kg() + span.shifted_kg.value >= 0 }
+  }
 }
 
 pub proof fn true_books_have_true_spans(books: Books) {

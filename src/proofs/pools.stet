@@ -70,23 +70,6 @@ spec fn Pool.is_blank(self) -> Bool {
     and @missing_in_harvest_kg == 0
 }
 
-proof fn tallies_add_up(
-  what: Tally,
-  positions: [Int],
-  labels: [Int],
-  groups: Map<Int, List<Int>>,
-  books: Books,
-) {
-  require every at in positions { groups.has(labels.get(at) else 0) }
-  require every label, group in groups {
-    identical(group, positions.filter(at => (labels.get(at) else 0) == label))
-  }
-
-  claim groups.values().sum(group => books.tally(what, group)) == books.tally(what, positions)
-
-  sum_by_groups(positions, at => labels.get(at) else 0, groups, at => books.tally_at(what, at))
-}
-
 spec fn is_balanced(spans: [Span]) -> Bool {
   spans.all(span => span.is_true()) and spans.sum(span => span.shifted_kg.value) == 0
 }
