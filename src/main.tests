@@ -544,6 +544,21 @@ test "last year's grain is carried over with no new entry" {
   })
 }
 
+test "a report has the records of last year that its opening stock rests on" {
+  with_server(() => {
+    farm = add_farm()
+    (home, bin) = (farm.add_field("Home"), farm.add_bin("East"))
+    _ = farm.measure("2025-10-15", bin, "9")
+    sale = farm.sell("2026-02-01", bin, 60_000, "A1").int_at("id")
+    _ = farm.load("2026-09-01", [home], bin, none)
+    _ = farm.measure("2026-10-15", bin, "10")
+
+    report = farm.report()
+    expect report.int_at("crops.0.pools.0.spans.0.opening_kg") == 30_000
+    expect report.int_at("records.size") == 4 and report.int_at("records.1.id") == sale
+  })
+}
+
 test "a carryover settles both years of a bin that wasn't measured between them" {
   with_server(() => {
     farm = add_farm()
