@@ -28,8 +28,10 @@ type Work =
 // `at_once` gives the work the same time as the last, where the rules say which came first.
 type Chore = later(Work) | at_once(Work) | voided(Work)
 
-// Each bin ends the year with a carryover, or else with a visit.
-data Season { chores: List<Chore>, has_carryover: [Bool; 3] }
+// Each bin ends the year with a carryover, or else with a visit. After those visits, grain may
+// still be moved or sold in `spring`, with weights.
+data Season { chores: List<Chore>, has_carryover: [Bool; 3], spring: List<Outflow> }
+data Outflow { from: BinId, to: BinId?, kg: Kg }
 
 fn field_id(year: Int, grown: Int, plot: Int) -> Int { year * 100 + grown * 10 + plot }
 
@@ -156,21 +158,36 @@ fn Yard.run(edit self, year: CropYear, season: Season) {
           chore is :at_once(_) and work is not :visit(_) | :deliver(..) and work.rank() > last_rank
         if not is_tie { @now += 1h }
         last_rank = if work is :deliver(..) { 3 } else { work.rank() }
-        if @work(work) is some(entry) { @papers.push(Paper { year, entry, is_void: false }) }
+        @record(work)
       }
     }
   }
 
-  @now = crop_year.start_of(year + 1) - 1ms
+  @end_year(season)
+}
+
+fn Yard.record(edit self, work: Work) {
+  if @work(work) is some(entry) { @papers.push(Paper { year: @year, entry, is_void: false }) }
+}
+
+fn Yard.end_year(edit self, season: Season) {
+  year = @year + 1
+  @now = crop_year.start_of(year) - 1ms * (season.spring.size + 1)
+  for bin in 0..3 {
+    if not season.has_carryover[bin] { @record(:visit(bin)) }
+  }
+
+  for Outflow { from, to, kg } in season.spring {
+    @now += 1ms
+    if season.has_carryover[from] or season.has_carryover[to else from] { continue }
+    @record(if to is some(bin) { :move(from, bin, kg, true) } else { :take_out(from, kg, false) })
+  }
+
   for bin, held in copy @bins {
-    if season.has_carryover[bin] {
-      weight = dry(held.grown, held.kg)
-      entry =
-        Entry.carryover(entries.Carryover { year: year + 1, crop: crops[held.grown], bin, weight })
-      @papers.push(Paper { year: year + 1, entry, is_void: false })
-    } else if @work(:visit(bin)) is some(entry) {
-      @papers.push(Paper { year, entry, is_void: false })
-    }
+    if not season.has_carryover[bin] { continue }
+    weight = dry(held.grown, held.kg)
+    entry = Entry.carryover(entries.Carryover { year, crop: crops[held.grown], bin, weight })
+    @papers.push(Paper { year, entry, is_void: false })
   }
 }
 
@@ -224,6 +241,22 @@ fn expect_true(found: Harvest, truth: Truth) {
   }
 }
 
+// What a reviewer would work out that a bin opened with, from only the records in the report.
+fn Report.opening_kg(self, crop: Crop, bin: Int) -> Int {
+  var kg = 0
+  for step in timeline_of(@records.map(record => copy record.stored.value)) {
+    if step.year >= @year { break }
+    match (step.event(crop) else continue).action {
+      :stocktake(measured, found) if measured == bin => kg = found
+      :transfer(_, to, some(moved)) if to == bin => kg += moved
+      :transfer(from, _, some(taken)) | :removal(from, _, taken) if from == bin => kg -= taken
+      else => {}
+    }
+  }
+
+  kg
+}
+
 fn expect_true_reports(seasons: [Season], seed: u64) {
   var yard = Yard {}
   for at, season in seasons { yard.run(years[at], season) }
@@ -234,6 +267,11 @@ fn expect_true_reports(seasons: [Season], seed: u64) {
     expect shown.crops.map(each => each.crop) == crops
     for grown, each in shown.crops {
       expect_true(each.harvest.value, yard.truths.get((year, grown)) else Truth {})
+      for span in each.harvest.value.pools.flat_map(pool => copy pool.spans) {
+        if span.opening_basis == :books {
+          expect span.opening_kg == shown.opening_kg(each.crop, span.bin)
+        }
+      }
     }
 
     // The evidence has all of the year's records, even voided ones, and any that a span names.
@@ -280,7 +318,14 @@ fn busy_season(edit rng: random.Rng) -> Season {
     })
   }
 
-  Season { chores, has_carryover: [rng.below(2) == 0, rng.below(2) == 0, rng.below(2) == 0] }
+  var spring = List<Outflow>()
+  for _ in 0..rng.below(4) {
+    to: BinId? = if rng.below(2) == 0 { rng.below(3) } else { none }
+    spring.push(Outflow { from: rng.below(3), to, kg: rng.below(50) + 1 })
+  }
+
+  has_carryover = [rng.below(2) == 0, rng.below(2) == 0, rng.below(2) == 0]
+  Season { chores, has_carryover, spring }
 }
 
 test "the reports are as true of busy years" (seed: u64) {
