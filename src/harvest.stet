@@ -272,6 +272,7 @@ pub data SpanEvidence {
   bin: Int,
   opening_basis: Basis,
   opening_record: Int?,
+  earlier_records: List<Int>,
   opening_kg: Int,
   found_kg: Int,
   doubted_kg: Int,
@@ -304,6 +305,7 @@ fn span_evidence(span: Span) -> SpanEvidence {
     bin: span.bin,
     opening_basis: span.basis,
     opening_record: span.opened_by,
+    earlier_records: span.earlier_records,
     opening_kg: span.opening_kg,
     found_kg: span.undeclared_kg + span.unexplained_kg,
     doubted_kg: span.doubted_kg,

@@ -24,7 +24,7 @@ pub fn add_routes(edit router: http.Router<Text>) {
 
 data CropReport is Json { crop: Crop, standard_moisture_percent: Percent, harvest: Flat<Harvest> }
 
-// `records` has all of the year's, voided or not, and any other that a span opens or closes with.
+// `records` has all of the year's, voided or not, and any other that a span rests on.
 data Report is Json { year: Int, crops: List<CropReport>, bins: List<Bin>, records: List<Record> }
 
 fn show_report(member: Member, request: http.Request, year: CropYear) -> http.Response {
@@ -52,6 +52,7 @@ fn report(year: CropYear, insured: [Field], farm_bins: [Bin], history: [Stored])
     found = harvest.reconstruct(crop_fields, timeline.filter_map(step => step.event(crop)), year)
     for pool in found.pools {
       for span in pool.spans {
+        cited.extend(span.earlier_records)
         cited.extend(span.records)
         if span.opening_record is some(record) { cited.add(record) }
       }

@@ -37,6 +37,9 @@ pub type Span {
   pub readonly opened_by: Int? = none,  // the record of the opening measurement
   pub readonly opening_kg: Size = 0,
 
+  // What earlier years recorded after that measurement.
+  pub readonly earlier_records: List<Int> = [],
+
   // Grain that turned up beyond the account, before this year's harvest began and after.
   pub readonly undeclared_kg: Size = 0,
   pub readonly unexplained_kg: Size = 0,
@@ -271,5 +274,12 @@ pub fn Span.carried_over(self, surplus_kg: Size) -> Span {
   if @is_uncounted or @basis == :unknown { return Span { bin: @bin, basis: :unknown } }
   basis = if @records.is_empty() { @basis } else { :books }
   doubted_kg = min(if @has_transfer { surplus_kg } else { @doubted_kg }, @stock_kg())
-  Span { bin: @bin, basis, opened_by: @opened_by, opening_kg: @stock_kg(), doubted_kg }
+  Span {
+    bin: @bin,
+    basis,
+    opened_by: @opened_by,
+    opening_kg: @stock_kg(),
+    earlier_records: @earlier_records + @records,
+    doubted_kg,
+  }
 }
