@@ -401,6 +401,16 @@ fn voiding(record: Int, by: Int) -> sql.Statement {
   "update record set voided_by = {by}, voided_at = now(), void_reason = 'why' where id = {record}"
 }
 
+// Enters a copy of a record, which is void from the start.
+fn void_copy(record: Int, by: Int) -> sql.Statement {
+  """
+    insert into record (farm_id, kind, year, at, bin_ids, field_ids, entry, entered_by,
+      voided_by, voided_at, void_reason)
+    select farm_id, kind, year, at, bin_ids, field_ids, entry, entered_by, {by}, now(), 'why'
+    from record where id = {record}
+    """
+}
+
 test "the database never lets a record be erased, changed or un-voided" {
   with_server(() => {
     add_saved_farms()
@@ -438,9 +448,11 @@ test "the database lets only the farm's own adjusters and farmers enter and void
       for voider in 1..=7 {
         if voider == rightful { continue }
         expect breaks("record_is_voided_by_its_role", voiding(id, voider))
+        expect breaks("record_arrives_voided_by_its_role", void_copy(id, voider))
       }
 
       expect refusal_of(voiding(id, rightful)) is none
+      expect refusal_of(void_copy(id, rightful)) is none
     }
   })
 }
