@@ -158,5 +158,17 @@ pub Migrations is db.Schema {
           where farm_id = old.farm_id and old.id = any(field_ids) and voided_at is null)
         """,
     ),
+
+    // An import may add a record that's already void.
+    db_rules.on_insert(
+      "record_arrives_voided_by_its_role",
+      "record",
+      """
+        new.voided_by is null
+        or (select role from membership where farm_id = new.farm_id and account_id = new.voided_by)
+        = case when new.entry->>'kind' in ('measurement', 'carryover', 'crop_failure')
+          then 'adjuster' else 'farmer' end
+        """,
+    ),
   ]
 }
