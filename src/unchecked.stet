@@ -23,6 +23,11 @@ pub fn Unchecked.take_out(edit self, kg: Size, stock_kg: Int) -> Unchecked {
   // Unchecked grain stays or goes, and is never dropped.
   claim @kg + result.kg >= old @kg
 
+  // Where the stock is all that the bin holds, the checked grain leaves first.
+  claim if not @has_more_checked and old @kg <= stock_kg and kg <= stock_kg {
+    @kg == min(old @kg, stock_kg - kg) and result.kg == old @kg - @kg
+  }
+
   checked_kg = max(stock_kg - @kg, 0)
   rest_kg = max(kg - checked_kg, 0)
   from_stock_kg = min(rest_kg, @kg)
