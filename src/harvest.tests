@@ -106,6 +106,12 @@ test "old grain that turns up before harvest is carryover, even after an unweigh
   expect (found.results[0].yield is none) == (filled == 7)
 }
 
+test "a new bin needs no carryover when it gives a little more than it was said to get" {
+  this_year = [transfer(7, 8, 40), sale(8, 41), load(1, 8, 100), measure(8, 100)]
+  found = harvest_of(1, this_year, last_year: [measure(7, 41)])
+  expect found.results[0].yield?.kg_per_acre == 100
+}
+
 test "a crop with no records has no harvest and no yields" {
   found = harvest_of(2, [])
   expect found.harvest_kg == 0 and found.carryover_kg is none
