@@ -306,6 +306,17 @@ test "in a farm's first year, old grain that's measured before harvest never cou
   }
 }
 
+test "bins that began empty never need a carryover, however wrong the weights are" (seed: u64) {
+  var rng = random.new(seed)
+  for _ in 0..20 {
+    var farm = PretendFarm { guesses: true, stocks: [200, 0, 0] }
+    found = harvest_of(3, farm.season(busy_steps(edit rng)), last_year: [measure(0, 200)])
+    expect found.results.all(finding => not finding.waiting_for.has(:carryover))
+    expect found.harvest_kg <= farm.produced.sum()
+    expect_no_hidden_grain(found, farm)
+  }
+}
+
 test "once the bins are measured, nothing done with their grain changes a field's harvest" (
   steps: List<Step>,
   afterward: List<Step>,
