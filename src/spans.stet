@@ -73,6 +73,7 @@ pub type Span {
 }
   // A bin never gives more than it had, unless some of what it had hasn't been counted yet.
   claim @is_uncounted or (@stock_kg() >= 0 and @loads.is_empty())
+  claim not (@has_no_history() and @has_seen_grain())
   claim @closing_kg is not none or @measured == :not_yet
   claim @is_uncounted or @shifted_kg.value == 0
 
@@ -118,8 +119,13 @@ pub fn Span.add_load(edit self, take load: Load) {
   @loads.push(load)
 }
 
+// Such a bin is taken as empty. If grain comes out of it, it wasn't, and there may be more.
+fn Span.has_no_history(self) -> Bool { @basis == :assumed_empty and @records.is_empty() }
+
 // Grain that the account didn't know of is never taken for new grain.
 fn Span.add_found(edit self, kg: Size, has_harvest_begun: Bool) {
+  proved require not @has_no_history()
+
   if has_harvest_begun { @unexplained_kg += kg } else { @undeclared_kg += kg }
   if @has_transfer and not has_harvest_begun { @doubted_kg += kg }
 }
@@ -145,10 +151,8 @@ pub fn Span.take_out(
   claim @loaded_kg() == (old self).loaded_kg()
 
   if not @is_uncounted and kg > @stock_kg() {
+    if @has_no_history() { @basis = :unknown }
     @add_found(kg - @stock_kg(), has_harvest_begun)
-
-    // The bin wasn't empty after all, and there may be more.
-    if @basis == :assumed_empty { @basis = :unknown }
   }
 
   taken = @unchecked.take_out(kg, @stock_kg())
@@ -186,7 +190,7 @@ pub fn Span.move_out(
     return @take_out(record, :transfer, weight, has_harvest_begun)
   }
 
-  if @basis == :assumed_empty and not @is_uncounted and @stock_kg() == 0 { @basis = :unknown }
+  if @has_no_history() { @basis = :unknown }
   @is_uncounted = true
   @records.push(record)
   @shifted_kg = proof_only(Total { value: @shifted_kg.value - true_kg })
@@ -248,13 +252,13 @@ pub fn Span.close(edit self, record: Int, kg: Size, has_harvest_begun: Bool) -> 
   // The next span starts with all of this grain already counted.
   claim @closing_kg == kg and result.stock_kg() == kg and not result.is_uncounted
 
+  @records.push(record)
   if not has_harvest_begun and not @is_uncounted and kg > @stock_kg() {
     @add_found(kg - @stock_kg(), has_harvest_begun)
   }
 
   @closing_kg = kg
   @measured = if has_harvest_begun { :since_harvest_began } else { :before_harvest }
-  @records.push(record)
   Span { bin: @bin, basis: :measured, opened_by: record, opening_kg: kg }
 }
 
