@@ -106,6 +106,20 @@ test "old grain that turns up before harvest is carryover, even after an unweigh
   expect (found.results[0].yield is none) == (filled == 7)
 }
 
+test "grain that no load leads to isn't harvest, even after an unweighed transfer" {
+  // Bin 7 is cleaned out before it's filled, so no more than its 10 kg can have reached bin 8.
+  cleaned_out = transfer(7, 8, each(some(10), none))
+  this_year = [cleaned_out, load(1, 7, 100), measure(7, 100), measure(8, 60)]
+  found = harvest_of(1, this_year, last_year: [measure(7, 10)])
+  expect found.harvest_kg == 100 and found.unexplained_kg == 50
+}
+
+test "old grain stays old when it's measured in summer, and moved back before harvest" {
+  in_summer = [transfer(7, 8, none), measure(8, 200), transfer(8, 7, 100)]
+  found = harvest_of(1, in_summer + [load(1, 7, 100), measure(7, 200)], [measure(7, 100)])
+  expect found.harvest_kg == 100 and found.carryover_kg == 200
+}
+
 test "a new bin needs no carryover when it gives a little more than it was said to get" {
   this_year = [transfer(7, 8, 40), sale(8, 41), load(1, 8, 100), measure(8, 100)]
   found = harvest_of(1, this_year, last_year: [measure(7, 41)])
