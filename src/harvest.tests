@@ -331,6 +331,34 @@ test "bins that began empty never need a carryover, however wrong the weights ar
   }
 }
 
+// Whether any record could have brought this year's grain to a bin.
+fn is_reached_by_a_load(bin: Int, actions: [Action]) -> Bool {
+  var reached = Set<Int>()
+  for action in actions {
+    if action is :load(to, _, _) { reached.add(to) }
+    if action is :transfer(from, to, _) and reached.has(from) { reached.add(to) }
+  }
+
+  reached.has(bin)
+}
+
+test "a heap of old grain in a bin that no load reached is never taken for harvest" (seed: u64) {
+  // This is far more than all of the farm's other grain.
+  heap_kg = 1_000_000_000
+  var rng = random.new(seed)
+  for _ in 0..20 {
+    var farm = PretendFarm { guesses: true, stocks: [100, 100, 100] }
+    (last_year, bin) = (farm.season([]), rng.below(3))
+    for step in busy_steps(edit rng) { farm.act(step) }
+    if is_reached_by_a_load(bin, farm.actions) { continue }
+
+    farm.act(:deliver(1, 1))
+    farm.stocks[bin] += heap_kg
+    found = harvest_of(3, farm.season([]), last_year)
+    expect found.harvest_kg < heap_kg / 100 and not has_any_yield(found)
+  }
+}
+
 test "once the bins are measured, nothing done with their grain changes a field's harvest" (
   steps: List<Step>,
   afterward: List<Step>,
