@@ -273,7 +273,7 @@ fn Books.next_year(self) -> Books {
       position < spans.size
         and @open.get(done) is some(was)
         and not _rest.has(done)
-        and identical(spans[position], @spans[was].carried_over(surplus_kg[was]))
+        and spans[position].takes_over_from(@spans[was])
     }
 
     invariant every position, span in spans { open.get(span.bin) == position }
@@ -285,9 +285,7 @@ fn Books.next_year(self) -> Books {
 
   prove every bin: Int {
     if truth.are_possible(@history) and @open.get(bin) is some(was) {
-      @agree_on(bin)
-        and open.get(bin) is some(at)
-        and identical(spans[at], @spans[was].carried_over(surplus_kg[was]))
+      @agree_on(bin) and open.get(bin) is some(at) and spans[at].takes_over_from(@spans[was])
     }
   }
 
@@ -296,7 +294,7 @@ fn Books.next_year(self) -> Books {
       @expect_of(bin)
         and @open.get(bin) is some(was)
         and open.get(bin) is some(at)
-        and identical(spans[at], @spans[was].carried_over(surplus_kg[was]))
+        and spans[at].takes_over_from(@spans[was])
         and spans[at].is_quiet()
         and spans[at].basis is :measured | :books
         and spans[at].stock_kg() == kg
@@ -320,7 +318,10 @@ fn Books.surpluses_kg(self) -> List<Size> {
     // Where there are loads, an uncounted part's gain was harvest, and a loss came off that.
     pool = pool_of[part[0]]
     var gain_kg = -@unfound_kg(part)
-    if with_loads.has(pool) and @spans[part[0]].is_uncounted { gain_kg = 0 }
+    if with_loads.has(pool) and @spans[part[0]].is_uncounted {
+      gain_kg = part.sum(at => @spans[at].stray_kg())
+    }
+
     if with_loads.has(pool) or part.any(at => @spans[at].closing_kg is none) {
       gain_kg = max(gain_kg, 0)
     }
@@ -396,8 +397,8 @@ fn Books.transfer(edit self, event: Event, from_bin: Int, to_bin: Int, kg: Size?
   spec from_kg = truth.held_kg(@history, from_bin)
   spec to_kg = truth.held_kg(@history, to_bin)
   moved = @spans[from].move_out(event.record, kg, has_harvest_begun, event.true_kg)
-  is_uncounted = @spans[from].is_uncounted
-  @spans[to].move_in(event.record, kg, is_uncounted, moved, event.true_kg)
+  (is_uncounted, most_kg) = (@spans[from].is_uncounted, @spans[from].most_kg())
+  @spans[to].move_in(event.record, kg, is_uncounted, most_kg, moved, event.true_kg)
   @moves.push(Move { from, to, is_weighed: kg is not none, true_kg: event.true_kg })
   @history = extended(@history, @year_start, event)
 

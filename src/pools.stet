@@ -195,7 +195,7 @@ fn settle(parts: [List<Span>]) -> Pool {
   harvest_kg = if waits.is_empty() { new_grain_kg(spans) } else { 0 }
   lots = lots_apart(harvest_kg, parts) else [lot_of(harvest_kg, spans)]
   (extra_kg, missing_kg) = differences(spans)
-  unexplained_kg = extra_kg + if harvest_kg > 0 { doubted_kg(spans) } else { 0 }
+  unexplained_kg = extra_kg + if harvest_kg > 0 { doubted_kg(spans, harvest_kg) } else { 0 }
   missing_in_harvest_kg = lost_in_harvest_kg(parts)
   Pool { spans, harvest_kg, lots, waits, unexplained_kg, missing_kg, missing_in_harvest_kg }
 }
@@ -203,15 +203,20 @@ fn settle(parts: [List<Span>]) -> Pool {
 fn has_loads(spans: [Span]) -> Bool { spans.any(span => not span.loads.is_empty()) }
 
 // What the measurements of the spans with uncounted grain found beyond their accounts. A span that
-// hasn't been measured is taken as empty, which is the least that it could hold.
+// hasn't been measured is taken as empty, which is the least that it could hold. Stray grain is
+// left out.
 fn uncounted_gain_kg(spans: [Span]) -> Int {
-  spans.sum(span => if span.is_uncounted { (span.closing_kg else 0) - span.stock_kg() } else { 0 })
+  spans.sum(span => if span.is_uncounted {
+    (span.closing_kg else 0) - span.stock_kg() - span.stray_kg()
+  } else {
+    0
+  })
 }
 
 // The same for the other spans, whose grain is old or was counted before. Until one is measured,
-// its account stands.
+// its account stands. Stray grain goes with these, since it isn't new either.
 fn counted_gain_kg(spans: [Span]) -> Int {
-  spans.sum(span => if span.is_uncounted { 0 } else { span.gain_kg() else 0 })
+  spans.sum(span => if span.is_uncounted { span.stray_kg() } else { span.gain_kg() else 0 })
 }
 
 fn is_measured(spans: [Span]) -> Bool {
@@ -270,17 +275,15 @@ fn differences(spans: [Span]) -> (Int, Int) {
 }
 
 // The old grain that came off the harvest, and may never have been there.
-fn doubted_kg(spans: [Span]) -> Int {
+fn doubted_kg(spans: [Span], harvest_kg: Size) -> Int {
   claim result >= 0
   claim if spans.all(span => span.is_settled()) { result == 0 }
 
-  mixed_in_kg = spans.sum(span => if span.is_uncounted {
-    span.stock_kg() + span.sold_kg + span.fed_kg
-  } else {
-    0
+  gross_kg = spans.sum(span => {
+    if span.is_uncounted { (span.closing_kg else 0) + span.sold_kg + span.fed_kg } else { 0 }
   })
 
-  deducted_kg = max(mixed_in_kg - min(counted_gain_kg(spans), 0), 0)
+  deducted_kg = max(gross_kg - harvest_kg, 0)
   min(spans.sum(span => span.doubted_kg), deducted_kg)
 }
 

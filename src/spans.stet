@@ -68,6 +68,10 @@ pub type Span {
   pub readonly loads: List<Load> = [],
   pub readonly records: List<Int> = [],
 
+  // The most that the bin can hold beyond its stock, or none once a load or an unknown amount of
+  // old grain may have reached it.
+  pub readonly leeway_kg: Size? = 0,
+
   // What its unweighed transfers truly brought, less what they took.
   pub readonly shifted_kg: ProofOnly<Total> = proof_only(Total {}),
 }
@@ -75,6 +79,7 @@ pub type Span {
   claim @is_uncounted or (@stock_kg() >= 0 and @loads.is_empty())
   claim not (@has_no_history() and @has_seen_grain())
   claim @closing_kg is not none or @measured == :not_yet
+  claim @is_uncounted or @leeway_kg == 0
   claim @is_uncounted or @shifted_kg.value == 0
 
 pub fn Span.new(bin: Int) -> Span { Span { bin, basis: :assumed_empty } }
@@ -86,6 +91,20 @@ pub fn Span.stock_kg(self) -> Int {
 
 // What the closing measurement found beyond that, or none if there hasn't been one.
 pub fn Span.gain_kg(self) -> Int? { (try @closing_kg) - @stock_kg() }
+
+// The most that the records can have put in the bin, or none if they set no limit.
+pub fn Span.most_kg(self) -> Int? {
+  if @is_uncounted and @basis == :unknown { return none }
+  @stock_kg() + try @leeway_kg
+}
+
+// What an uncounted span was seen to hold or give beyond that. No load can have brought it.
+pub fn Span.stray_kg(self) -> Int {
+  claim result >= 0 and (@is_uncounted or result == 0)
+  claim if @is_true() { result == 0 }
+
+  if @is_uncounted and @most_kg() is some(most) { max((@closing_kg else 0) - most, 0) } else { 0 }
+}
 
 // The stock that no measurement has found.
 pub fn Span.unfound_kg(self) -> Int { @stock_kg() - (@closing_kg else 0) }
@@ -115,6 +134,7 @@ pub fn Span.add_load(edit self, take load: Load) {
   claim @is_uncounted and @stock_kg() == (old self).stock_kg()
 
   @is_uncounted = true
+  @leeway_kg = none
   @records.push(load.record)
   @loads.push(load)
 }
@@ -146,13 +166,14 @@ pub fn Span.take_out(
   has_harvest_begun: Bool,
 ) -> Unchecked {
   claim @is_uncounted == old @is_uncounted and identical(@loads, old @loads)
+  spec beyond_kg = max(kg - ((old @most_kg()) else kg), 0)
   claim @stock_kg()
-    == if @is_uncounted { (old self).stock_kg() - kg } else { max((old self).stock_kg() - kg, 0) }
+    == (old self).stock_kg() - kg + if @is_uncounted and has_harvest_begun { 0 } else { beyond_kg }
   claim @loaded_kg() == (old self).loaded_kg()
 
-  if not @is_uncounted and kg > @stock_kg() {
+  if not (@is_uncounted and has_harvest_begun) and @most_kg() is some(most) and kg > most {
     if @has_no_history() { @basis = :unknown }
-    @add_found(kg - @stock_kg(), has_harvest_begun)
+    @add_found(kg - most, has_harvest_begun)
   }
 
   taken = @unchecked.take_out(kg, @stock_kg())
@@ -177,7 +198,7 @@ pub fn Span.move_out(
   spec moved_kg = kg else true_kg
   claim @follows_transfer(old self, -moved_kg, kg is not none)
   claim if moved_kg <= (old self).true_stock_kg() or old @basis == :unknown { @basis == old @basis }
-  claim if moved_kg <= (old self).true_stock_kg() {
+  claim if moved_kg <= (old self).true_stock_kg() and moved_kg <= ((old @most_kg()) else moved_kg) {
     @true_stock_kg() == (old self).true_stock_kg() - moved_kg
       and @unexplained_kg == old @unexplained_kg
       and @doubted_kg == old @doubted_kg
@@ -197,12 +218,14 @@ pub fn Span.move_out(
   @unchecked.unweighed(@stock_kg())
 }
 
-// The receiving end of a transfer. `is_uncounted` is the giving end's, after it has given.
+// The receiving end of a transfer. `is_uncounted` and `most_kg` are the giving end's, after it has
+// given.
 pub fn Span.move_in(
   edit self,
   record: Int,
   kg: Size?,
   is_uncounted: Bool,
+  most_kg: Int?,
   moved: Unchecked,
   true_kg: ProofOnly<TrueKg>,
 ) {
@@ -214,7 +237,11 @@ pub fn Span.move_in(
     and @doubted_kg == old @doubted_kg
 
   @has_transfer = true
-  if is_uncounted { @is_uncounted = true }
+  if is_uncounted {
+    @is_uncounted = true
+    @leeway_kg = widened(@leeway_kg, most_kg)
+  }
+
   if kg is some(weight) {
     @moved_in_kg += weight
   } else {
@@ -225,6 +252,9 @@ pub fn Span.move_in(
   @unchecked.add(moved)
   @records.push(record)
 }
+
+// Transfers back and forth can double a leeway each time, until it's as good as no limit.
+fn widened(leeway_kg: Size?, by_kg: Int?) -> Size? { Size.of((try leeway_kg) + max(try by_kg, 0)) }
 
 // This is for every span that has opened by the year's last load, even one that has closed.
 pub fn Span.end_harvest(edit self) {
@@ -253,8 +283,8 @@ pub fn Span.close(edit self, record: Int, kg: Size, has_harvest_begun: Bool) -> 
   claim @closing_kg == kg and result.stock_kg() == kg and not result.is_uncounted
 
   @records.push(record)
-  if not has_harvest_begun and not @is_uncounted and kg > @stock_kg() {
-    @add_found(kg - @stock_kg(), has_harvest_begun)
+  if not has_harvest_begun and @most_kg() is some(most) and kg > most {
+    @add_found(kg - most, has_harvest_begun)
   }
 
   @closing_kg = kg
@@ -267,8 +297,7 @@ pub fn Span.close(edit self, record: Int, kg: Size, has_harvest_begun: Bool) -> 
 pub fn Span.carried_over(self, surplus_kg: Size) -> Span {
   // Last year's grain is either in the opening stock, or is known to be unknown.
   claim result.basis == :unknown or (not @is_uncounted and result.stock_kg() == @stock_kg())
-  claim result.loads.is_empty() and result.is_quiet() and result.closing_kg is none
-  claim if @is_quiet() and @basis is :measured | :books { result.basis is :measured | :books }
+  claim result.takes_over_from(self)
   claim every kg: Int {
     if @agrees_with(kg) { result.agrees_with(kg) }
   }

@@ -23,7 +23,7 @@ pub spec fn Span.true_stock_kg(self) -> Int { @stock_kg() + @loaded_kg() + @shif
 // Whether the account agrees with a bin that truly holds `kg`.
 pub spec fn Span.agrees_with(self, kg: Int) -> Bool {
   if @basis == :unknown { return kg >= 0 and (@is_uncounted or kg >= @stock_kg()) }
-  kg >= 0 and kg == @true_stock_kg() and @unexplained_kg == 0
+  kg >= 0 and kg == @true_stock_kg() and @unexplained_kg == 0 and kg <= (@most_kg() else kg)
 }
 
 // Whether the account agrees with its closing measurement, or else with some amount.
@@ -68,4 +68,18 @@ spec fn Span.follows_transfer(self, earlier: Span, kg: Int, is_weighed: Bool) ->
     and identical(@loads, earlier.loads)
     and @shifted_kg.value == earlier.shifted_kg.value + (if is_weighed { 0 } else { kg })
     and (@is_uncounted or (is_weighed and not earlier.is_uncounted))
+}
+
+// Whether this is a new year's empty account, which opens with what `last` left in its bin.
+pub spec fn Span.takes_over_from(self, last: Span) -> Bool {
+  is_known = last.basis != :unknown and not last.is_uncounted
+  @bin == last.bin
+    and @loads.is_empty()
+    and @is_quiet()
+    and @closing_kg is none
+    and @unexplained_kg == 0
+    and (@basis != :unknown) == is_known
+    and @stock_kg() == (if is_known { last.stock_kg() } else { 0 })
+    and (if last.is_quiet() and last.basis is :measured | :books { @basis is :measured | :books })
+    and (if last.is_quiet() { @doubted_kg <= last.doubted_kg })
 }
