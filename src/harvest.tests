@@ -256,9 +256,9 @@ test "nor does old grain raise it when some bins weren't measured last year" (se
 }
 
 // Unless a pool is waiting, all that the harvest lacks counts toward withholding its yields.
-fn expect_no_hidden_grain(found: Harvest, farm: PretendFarm) {
+fn expect_no_hidden_grain(found: Harvest, farm: PretendFarm, except_kg: Int = 0) {
   if found.pools.all(pool => pool.waiting_for.is_empty()) {
-    expect farm.produced.sum() - found.harvest_kg <= found.unexplained_kg
+    expect farm.produced.sum() - found.harvest_kg <= found.unexplained_kg + except_kg
   }
 }
 
@@ -275,7 +275,7 @@ test "however wrong the transfers' weights are, what they take off the harvest i
   }
 }
 
-test "so is what they take off it when they were made since last year's measurements" (seed: u64) {
+test "so is the grain that last spring's wrong weights added to the books" (seed: u64) {
   var rng = random.new(seed)
   for _ in 0..20 {
     var farm = PretendFarm { guesses: true }
@@ -283,9 +283,12 @@ test "so is what they take off it when they were made since last year's measurem
     for step in without_loads(busy_steps(edit rng)) { farm.act(step) }
     last_year += replace(edit farm.actions, [])
 
-    // Harvest begins at once. NOTES.md has an open question about the summer.
-    found = harvest_of(3, farm.season([Step.deliver(1, 1)] + busy_steps(edit rng)), last_year)
-    expect_no_hidden_grain(found, farm)
+    // A weight that nothing has contradicted by July 1 is believed (NOTES.md), though it may have
+    // put one bin's grain in another's account.
+    opening = history.books_of([], last_year).spans
+    misplaced_kg = opening.sum(span => max(farm.stocks[span.bin] - span.opening_kg, 0))
+    found = harvest_of(3, farm.season(busy_steps(edit rng)), last_year)
+    expect_no_hidden_grain(found, farm, misplaced_kg)
   }
 }
 
