@@ -215,8 +215,8 @@ fn Books.replay(edit self, events: [Event]) {
   @follow_unweighed()
 }
 
-// No load has come in yet, so whatever has turned up beyond the accounts is old grain. A span sees
-// that for itself, unless it had an unweighed transfer.
+// No load has come in yet, so whatever has turned up beyond the accounts is old grain. After an
+// unweighed transfer, that may show only in the total of several spans.
 fn Books.end_summer(edit self) {
   proved require @carryover_kg is none
 

@@ -282,6 +282,7 @@ pub data SpanEvidence {
   fed_kg: Int,
   closing_kg: Int?,
   gain_kg: Int?,
+  stray_kg: Int,
   has_uncounted_grain: Bool,
   records: List<Int>,
 }
@@ -315,6 +316,7 @@ fn span_evidence(span: Span) -> SpanEvidence {
     fed_kg: span.fed_kg,
     closing_kg: span.closing_kg,
     gain_kg: span.gain_kg(),
+    stray_kg: span.stray_kg(),
     has_uncounted_grain: span.is_uncounted,
     records: span.records,
   }

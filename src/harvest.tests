@@ -108,10 +108,11 @@ test "old grain that turns up before harvest is carryover, even after an unweigh
 
 test "grain that no load leads to isn't harvest, even after an unweighed transfer" {
   // Bin 7 is cleaned out before it's filled, so no more than its 10 kg can have reached bin 8.
-  cleaned_out = transfer(7, 8, each(some(10), none))
-  this_year = [cleaned_out, load(1, 7, 100), measure(7, 100), measure(8, 60)]
+  (kg, stray_kg) = each((some(10), 0), (none, 50))
+  this_year = [transfer(7, 8, kg), load(1, 7, 100), measure(7, 100), measure(8, 60)]
   found = harvest_of(1, this_year, last_year: [measure(7, 10)])
   expect found.harvest_kg == 100 and found.unexplained_kg == 50
+  expect found.pools[0].spans.map(span => span.stray_kg) == [0, stray_kg]
 }
 
 test "old grain stays old when it's measured in summer, and moved back before harvest" {
