@@ -3,6 +3,30 @@
 ## Open questions
 SPEC.md leaves these open. Each has the answer that the program gives today.
 
+- **Should a loss come off a harvest that it can't have gone into?** It does, anywhere in the pool.
+  Clean 10 t out of B into A, fill B with 50 t, and let A lose 30 t by December: B's field gets a
+  yield on 20 t. Instead, such a loss could count toward the 5%.
+- **Should a bin that had a weighed transfer last spring need a carryover before it's filled?** No.
+  But if 40 t moved in June as "10 t", and only the emptied bin is measured before harvest, a crop
+  of 100 t gets a yield on 130 t. An overstated weight lowers it in the same way. Asking for the
+  carryover would stop both, and hold up the farms whose weights are right.
+- **Should loads that disagree with their bin withhold yields?** Only if it gained nothing. Loads of
+  100 t into a bin that measures 1 t give a yield on 1 t. And if two fields' 100 t each are moved
+  to one bin, one as "10 t", they get 18 t and 182 t. A check would need a tolerance.
+- **Can a measurement after June 30 show grain missing in the harvest before?** No, though it may be
+  the one that should next have found it. The adjuster has to give a carryover. Otherwise a visit
+  in July could withhold yields that were settled in the fall.
+- **Should yields wait for a bin of unknown stock that no transfer ties to the harvest?** No. So if
+  last year's unmeasured 40 t is moved with no record, it counts as new, and nothing is missing.
+- **Should a bin with no history need a carryover once an unweighed transfer goes into it?** No. So
+  its own old grain can pass for what came in, and raise the harvest of the bin that gave it,
+  unless both are measured before harvest.
+- **Is a crop failure in June for the crop that's growing?** No. Its date is in the crop year
+  before, so it's refused for that crop's field, and has to be dated July 1 or later.
+- **Are "A-1041" and "A 1041" one receipt?** No, so that sale can be entered twice. Only case and
+  spaces at either end are ignored, in buyers' and bins' names too.
+- **Should adjusters have a quota of their own?** No. A farmer can use all of a farm's 50,000
+  records, and then nobody can enter a measurement.
 - **May ids show how busy other farms are?** Yes. Bins, fields and records are numbered across all
   farms, so a gap between two of a farm's ids says how many the others added in between, though not
   whose or what. Numbering each farm's apart would change the ids that clients see.
@@ -29,10 +53,12 @@ SPEC.md leaves these open. Each has the answer that the program gives today.
 
 ## Other rules
 - Grain that no load leads to isn't counted as this year's, since it may be last year's.
-- The first measurement after a bin is filled stands, so shrink in storage doesn't lower a yield,
-  and a later sale doesn't correct it. An adjuster voids a wrong one.
+- The first measurement after a bin is filled stands, so that grain's shrink in storage doesn't
+  lower its yield, and a later sale doesn't correct it. An adjuster voids a wrong one. The first
+  open question has the exception.
 - A bin with no history is empty, unless grain is taken from it before any goes in. So a farm's
   first year needs a carryover, or a measurement before harvest, for each bin of old grain.
+- A pool with loads waits for the carryover of any of its bins whose opening stock is unknown.
 - A report is worked out afresh, so a late or voided record changes it.
 - Bought grain and seed have no record of their own. Seed can be entered as a feeding. Bought grain
   needs a bin to itself, left out of the records.
@@ -51,7 +77,7 @@ SPEC.md leaves these open. Each has the answer that the program gives today.
 - With no carryover or new measurement, a bin opens with what last year's records left in it.
 - `carryover_kg` takes the bins of an unweighed transfer together, until both have been measured.
 - A bin's measurement can't have the same time as another of its records. Otherwise, records with
-  the same time are taken as loads, then transfers, then sales and feedings, then measurements,
+  the same time are taken as loads, then transfers, then sales, then feedings, then measurements,
   each as entered.
 - A record can't be dated over five minutes ahead. The fields that it names have to have its crop
   in the crop year of its date.

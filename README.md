@@ -84,7 +84,7 @@ neither while it's `waiting_for` something, and its `harvest_kg` is then what's 
 
 | `waiting_for` | What to enter |
 |-|-|
-| `measurement` | A measurement of each bin that has uncounted grain, even if it's now empty |
+| `measurement` | A measurement of each bin that has uncounted grain, even if it's now empty. After June 30, give its next carryover |
 | `carryover` | The carryover of a bin whose `opening_basis` is `unknown` |
 | `load_records` | The field's loads or sales, or its crop failure |
 | `correction` | Loads went in but no new grain was found, so a record is wrong or missing |
@@ -93,13 +93,20 @@ neither while it's `waiting_for` something, and its `harvest_kg` is then what's 
 A result's `sources` point to records and to `pools`, which show the working:
 - A **span** is one bin from one measurement to the next. Its `gain_kg` is its closing measurement,
   plus what left, less what it opened with, what was moved in, and old grain that was `found`.
+  If it opened by the `books`, its `earlier_records` lead from its `opening_record` to that stock.
 - A **pool** is the spans that transfers connect. Its harvest is the gain of those that had
-  uncounted grain, less any loss from the others, which may have gone with the transfers.
+  uncounted grain, less any net loss from the others, which may have gone with the transfers.
+  `stray_kg` counts with the others. It's more than could have reached a bin that no load led to.
 - A **lot** is the part of that harvest which belongs to one filled bin, or to several that
   unweighed transfers mixed. Its `shares` are in proportion to the weights of its loads.
 
 `carryover_kg` is the old grain that was known to be in the bins when harvest began.
 `unexplained_kg` turned up with no load behind it, and `missing_kg` left with no record.
+
+Old grain that turns up before harvest is carryover. But if it turns up after a transfer, a wrong
+weight may have put it in two bins' accounts, so it's also that span's `doubted_kg`. That's
+unexplained as far as old grain came off the pool's harvest. A bin that opens the next year by the
+books keeps its pool's doubt. To settle one, correct the weight or give the bin's carryover.
 
 Grain that leaves one bin with no record may be counted again in another. So `missing_in_harvest_kg`
 is the grain, old or this year's, that the records put in a bin at some time between the crop's
@@ -109,8 +116,9 @@ while that plus `unexplained_kg` is over 5% of its harvest. The rule has these l
 - A loss is left out as far as it comes off its pool's harvest, or a gain in that pool cancels it.
 - A loss that was found before the first load withholds nothing.
 - Nor does the later loss of grain that was measured after the last load.
-- A transfer's weight is believed until the bin that it left is measured, so **an adjuster should
-  measure all of a crop's bins at one visit.**
+- A year's report sees no measurement after June 30, except a carryover.
+- A transfer's weight is believed until the bin that it left is measured, and for good if that's
+  not in the same crop year. So **an adjuster should measure all of a crop's bins at one visit.**
 
 ## What's checked
 **Proved of each crop's report,** from its records once they're in order and in standard weights.
@@ -154,7 +162,7 @@ wrong, and a load or a transfer may have none.
 - To enter or void a record in the name of anyone but its farm's farmer or adjuster, by its kind.
 - To enter a record whose fields aren't its farm's, with its crop and year, or to remove a field
   that a live record names, or to change a field's farm, crop or year.
-- A second copy of a receipt.
+- A second live record with the same `receipt_key`. Working out a sale's key is only tested.
 
 Each report also checks that its records are in order of year, and fails if they aren't.
 
@@ -163,8 +171,12 @@ Each report also checks that its records are in order of year, and fails if they
   `carryover_kg`. Turning saved records into a crop's history: their order, voiding, a carryover's
   year, and a bin that changes crop. A pretend farm with two crops checks all of these against what
   it truly grew over three years, with its paperwork shuffled.
-- That old grain never raises the harvest when transfers' weights are wrong, once all bins are
-  measured.
+- That an opening stock can be worked out from the records that the report cites.
+- That when this year's transfers have wrong weights, and all bins are measured, the harvest is never
+  more than grew, and unless a pool waits, what it lacks is unexplained. Of an earlier year's wrong
+  weights, only the grain that they added to the books is caught, and not what they misplaced.
+- That old grain with no carryover stays out of the harvest if every bin that holds any is measured
+  before the first load, and that far more than could have reached a bin with no loads does too.
 - Which grain is missing in harvest, where there are loads and transfers. Another pretend farm moves
   and loses grain with no record. Once all its bins are measured, a loss in harvest has to count in
   full, whatever was measured between the loads, and no yield may rest on a harvest of which over 5%
