@@ -221,11 +221,7 @@ fn Books.end_summer(edit self) {
   proved require @carryover_kg is none
 
   parts = @parts()
-  for part in parts {
-    invariant every each in parts { @are_whole(each) }
-
-    @add_undeclared(part)
-  }
+  for part in parts { @add_undeclared(part) }
 }
 
 fn Books.add_undeclared(edit self, part: [Int]) {
