@@ -172,11 +172,13 @@ Each report also checks that its records are in order of year, and fails if they
   year, and a bin that changes crop. A pretend farm with two crops checks all of these against what
   it truly grew over three years, with its paperwork shuffled.
 - That an opening stock can be worked out from the records that the report cites.
-- That when this year's transfers have wrong weights, and all bins are measured, the harvest is never
-  more than grew, and unless a pool waits, what it lacks is unexplained. Of an earlier year's wrong
-  weights, only the grain that they added to the books is caught, and not what they misplaced.
-- That old grain with no carryover stays out of the harvest if every bin that holds any is measured
-  before the first load, and that far more than could have reached a bin with no loads does too.
+- That when this year's transfers have wrong weights, and all bins are measured, the harvest is
+  never more than grew, and unless a pool waits, what it lacks is unexplained. Of an earlier year's
+  wrong weights, only the grain that they added to the books is caught, and not what they misplaced.
+- That old grain with no carryover stays out of the harvest, if the weights are true and every bin
+  that holds any is measured just before the first load.
+- That a great heap of old grain stays out of it too, in a bin that no load led to. The limit behind
+  `stray_kg` is loose, and grows with each unweighed transfer.
 - Which grain is missing in harvest, where there are loads and transfers. Another pretend farm moves
   and loses grain with no record. Once all its bins are measured, a loss in harvest has to count in
   full, whatever was measured between the loads, and no yield may rest on a harvest of which over 5%
