@@ -782,6 +782,75 @@ test "grain that's found to have vanished before the first load withholds nothin
   })
 }
 
+// ## Loads that disagree with their bin
+
+fn TestFarm.add_three_bins(self) -> (Int, Int, Int) {
+  (@add_bin("X"), @add_bin("Y"), @add_bin("Z"))
+}
+
+const needs_correction: Str = `["correction"]`
+
+test "a bin may differ from its loads by 15% or by 5,000 kg, and holds up only its own fields" {
+  (load_kg, depth_m, harvest_kg, expected) = each(
+    (100_000, "8.5", 85_000, "850.0"),
+    (100_000, "11.5", 115_000, "1150.0"),
+    (100_000, "8.49", 84_900, needs_correction),
+    (100_000, "11.51", 115_100, needs_correction),
+    (10_000, "0.5", 5000, "50.0"),
+    (10_000, "0.49", 4900, needs_correction),
+  )
+  with_server(() => {
+    farm = add_farm()
+    (home, far) = (farm.add_field("Home"), farm.add_field("Far"))
+    (x, y, _) = farm.add_three_bins()
+    _ = farm.load("2026-09-01", [home], x, load_kg)
+    _ = farm.load("2026-09-01", [far], y, 50_000)
+    _ = farm.measure("2026-10-15", x, depth_m)
+    _ = farm.measure("2026-10-15", y, "5")
+
+    report = farm.report()
+    expect outcome(report, 0) == expected and outcome(report, 1) == "500.0"
+    expect report.int_at("crops.0.results.0.harvest_kg") == harvest_kg
+  })
+}
+
+test "a mistyped transfer can't give one field's grain to another's yield" {
+  with_server(() => {
+    farm = add_farm()
+    (home, far) = (farm.add_field("Home"), farm.add_field("Far"))
+    (x, y, z) = farm.add_three_bins()
+    _ = farm.load("2026-09-01", [home], x, 100_000)
+    _ = farm.load("2026-09-01", [far], y, 100_000)
+    mistyped = farm.transfer("2026-09-10", x, z, 10_000).int_at("id")
+    _ = farm.transfer("2026-09-10", y, z, 100_000)
+    for (bin, depth_m) in [(x, "0"), (y, "0"), (z, "20")] {
+      _ = farm.measure("2026-10-15", bin, depth_m)
+    }
+
+    report = farm.report()
+    expect outcome(report, 0) == needs_correction and outcome(report, 1) == needs_correction
+    expect report.int_at("crops.0.results.0.harvest_kg") == 18_182
+    expect report.int_at("crops.0.results.1.harvest_kg") == 181_818
+
+    _ = farm.void(farm.farmer, mistyped)
+    _ = farm.transfer("2026-09-10", x, z, 100_000)
+    corrected = farm.report()
+    expect outcome(corrected, 0) == "1000.0" and outcome(corrected, 1) == "1000.0"
+  })
+}
+
+test "a load with no weight can explain any gain, but no shortage" {
+  (depth_m, expected) = each(("8.49", needs_correction), ("20", "2000.0"))
+  with_server(() => {
+    farm = add_farm()
+    (home, x) = (farm.add_field("Home"), farm.add_bin("X"))
+    _ = farm.load("2026-09-01", [home], x, 100_000)
+    _ = farm.load("2026-09-02", [home], x, none)
+    _ = farm.measure("2026-10-15", x, depth_m)
+    expect outcome(farm.report(), 0) == expected
+  })
+}
+
 // ## Access
 
 fn set_up_farm(name: Str) -> Customer {
