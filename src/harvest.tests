@@ -375,6 +375,77 @@ test "once the bins are measured, nothing done with their grain changes a field'
     == second.results.map(finding => finding.harvest_kg)
 }
 
+// ## Loads that disagree with their bin
+
+fn reweighed(action: Action, change: fn(Size) -> Size) -> Action {
+  match action {
+    :load(bin, fields, some(kg)) => :load(bin, fields, change(kg))
+    :delivery(fields, kg) => :delivery(fields, change(kg))
+    :transfer(from, to, some(kg)) => :transfer(from, to, change(kg))
+    :removal(bin, use, kg) => :removal(bin, use, change(kg))
+    :stocktake(bin, kg) => :stocktake(bin, change(kg))
+    :load(..) | :transfer(..) | :crop_failure(_) => action
+  }
+}
+
+// A season's records, of which any may be lost or mistyped.
+fn garbled_season(edit rng: random.Rng) -> List<Action> {
+  var farm = PretendFarm { guesses: true }
+  farm.season(busy_steps(edit rng)).filter_map(action => match rng.below(12) {
+    0 => none
+    1 | 2 => some(reweighed(action, _ => rng.below(256)))
+    3 | 4 if action is :load(bin, fields, _) => some(Action.load(bin, fields, none))
+    else => some(copy action)
+  })
+}
+
+// Whether a lot is too far from the loads that it cites, whose records are numbered from 1.
+fn is_far_from_loads(lot: Lot, actions: [Action]) -> Bool {
+  var total_kg = 0, is_all_weighed = true
+  for record in lot.shares.flat_map(share => copy share.records) {
+    :load(_, _, weight) = actions[record - 1] else panic("a share cites only loads")
+    if weight is some(kg) { total_kg += kg } else { is_all_weighed = false }
+  }
+
+  allowed_kg = max(total_kg * 3 / 20, 5000)
+  lot.kg < total_kg - allowed_kg or (is_all_weighed and lot.kg > total_kg + allowed_kg)
+}
+
+fn Harvest.totals(self) -> List<Int> {
+  [@harvest_kg, @carryover_kg else 0, @unexplained_kg, @missing_kg, @missing_in_harvest_kg]
+}
+
+test "whichever record is wrong, a lot that's far from its loads holds up just its pool's fields" (
+  seed: u64,
+) {
+  var rng = random.new(seed)
+  for _ in 0..20 {
+    // The pretend farm is too small to be 5,000 kg out, so its report shows all the other waits.
+    small_records = garbled_season(edit rng)
+    records = small_records.map(action => reweighed(action, kg => kg * 200))
+    (small, found) = (harvest_of(3, small_records), harvest_of(3, records))
+    expect found.totals() == small.totals().map(kg => kg * 200)
+
+    var held_up = Set<Int>()
+    for at, pool in found.pools {
+      for lot in pool.lots {
+        disagrees = small.pools[at].waiting_for.is_empty() and is_far_from_loads(lot, records)
+        if disagrees { held_up.add(at) }
+      }
+    }
+
+    for at, finding in found.results {
+      var waits = Set.of(small.results[at].waiting_for)
+      if finding.sources.any(source => source.pool is some(pool) and held_up.has(pool)) {
+        waits.add(:correction)
+      }
+
+      expect Set.of(finding.waiting_for) == waits
+      expect ((finding.yield else finding.combined_yield) is not none) == waits.is_empty()
+    }
+  }
+}
+
 // ## Grain that leaves a bin with no record
 
 // A step that's recorded, or grain that's taken with no record, to another bin or off the farm.
