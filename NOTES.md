@@ -10,9 +10,6 @@ SPEC.md leaves these open. Each has the answer that the program gives today.
   But if 40 t moved in June as "10 t", and only the emptied bin is measured before harvest, a crop
   of 100 t gets a yield on 130 t. An overstated weight lowers it in the same way. Asking for the
   carryover would stop both, and hold up the farms whose weights are right.
-- **Should loads that disagree with their bin withhold yields?** Only if it gained nothing. Loads of
-  100 t into a bin that measures 1 t give a yield on 1 t. And if two fields' 100 t each are moved
-  to one bin, one as "10 t", they get 18 t and 182 t. A check would need a tolerance.
 - **Can a measurement after June 30 show grain missing in the harvest before?** No, though it may be
   the one that should next have found it. The adjuster has to give a carryover. Otherwise a visit
   in July could withhold yields that were settled in the fall.
@@ -50,6 +47,7 @@ SPEC.md leaves these open. Each has the answer that the program gives today.
 7. No yield is given while the grain that's unexplained or missing in harvest is over 5% of the
    crop's harvest.
 8. A true measurement between the first and last loads never hides a loss that comes after it.
+9. No yield, single or combined, rests on a lot that disagrees with its loads.
 
 ## Other rules
 - Grain that no load leads to isn't counted as this year's, since it may be last year's.
@@ -65,7 +63,9 @@ SPEC.md leaves these open. Each has the answer that the program gives today.
 - A crop year begins on July 1, in UTC.
 - Each crop has one standard moisture, in src/grain.stet. Drier grain is adjusted up, as wetter
   grain is down. Grade and packing aren't adjusted for.
-- A load's weight only divides grain. The amount comes from measurements, sales and feedings.
+- A load's weight only divides and checks a lot. The amount comes from measurements, sales and
+  feedings.
+- A field that's reported together with one whose pool is waiting waits too.
 - If a filled bin gained nothing by its transfers' weights, those weights aren't believed, and the
   whole pool is divided by its loads.
 - A transfer with no weight has to be followed by a measurement of both bins. Until then their

@@ -87,7 +87,7 @@ neither while it's `waiting_for` something, and its `harvest_kg` is then what's 
 | `measurement` | A measurement of each bin that has uncounted grain, even if it's now empty. After June 30, give its next carryover |
 | `carryover` | The carryover of a bin whose `opening_basis` is `unknown` |
 | `load_records` | The field's loads or sales, or its crop failure |
-| `correction` | Loads went in but no new grain was found, so a record is wrong or missing |
+| `correction` | Loads went in but no new grain was found, or a lot `disagrees_with_loads`, so a record is wrong or missing |
 | `explanation` | The loads, transfers, carryovers or sales behind `unexplained_kg` or `missing_in_harvest_kg` |
 
 A result's `sources` point to records and to `pools`, which show the working:
@@ -99,6 +99,14 @@ A result's `sources` point to records and to `pools`, which show the working:
   `stray_kg` counts with the others. It's more than could have reached a bin that no load led to.
 - A **lot** is the part of that harvest which belongs to one filled bin, or to several that
   unweighed transfers mixed. Its `shares` are in proportion to the weights of its loads.
+
+A lot `disagrees_with_loads` if it differs from their total weight by over 15% of that total, and
+also by over 5,000 kg. If some have no weight, it can only disagree by falling short of the others.
+Its pool then waits for a `correction`, and keeps all of its weights. No lot is marked while its pool
+waits for another reason. The rule has these limits:
+- It doesn't say which record is wrong: a load, a transfer, a sale, a carryover or a measurement.
+- It misses a smaller error, and any error in a lot whose loads all lack weights.
+- It checks only the total, so one load's wrong weight can still shift grain among a lot's fields.
 
 `carryover_kg` is the old grain that was known to be in the bins when harvest began.
 `unexplained_kg` turned up with no load behind it, and `missing_kg` left with no record.

@@ -1,7 +1,7 @@
 // Reconstructs one crop's harvest for one year, with the evidence behind it.
 import json { Json }
 import ./books { Books, Event, true_books_have_true_spans, events_name }
-import ./pools { Lot, Pool, Wait, lots_name, pools_name }
+import ./pools { Lot, Pool, Wait, checks_loads, has_no_other_wait, lots_name, pools_name }
 import ./spans { Basis, Span }
 import ./truth
 import ./yields { Finding, InsuredField, Portion, Source, has_field }
@@ -33,16 +33,18 @@ pub fn reconstruct(fields: [InsuredField], events: [Event], year: Int) -> Harves
   }
 
   // If the records are true, the harvest is what grew this year, however often that grain was
-  // measured, moved or sold, and whatever was left from last year. It's less while a pool waits.
+  // measured, moved or sold, and whatever was left from last year. It's less while a pool waits,
+  // unless that's only for a lot that disagrees with its loads, whose weights needn't be true.
   spec grown_kg = truth.since(events, year).sum(event => truth.grown_kg(event))
   claim if truth.are_true(events, year) { result.harvest_kg <= grown_kg }
-  claim if truth.are_true(events, year) and result.pools.all(pool => pool.waiting_for.is_empty()) {
+  claim if truth.are_true(events, year)
+      and result.pools.all(pool => has_no_other_wait(pool.lots, pool.waiting_for)) {
     result.harvest_kg == grown_kg
   }
 
-  // If each bin was also measured at the end of both years, nothing waits or is amiss.
+  // If each bin was also measured at the end of both years, nothing else waits or is amiss.
   claim if truth.are_complete(events, year) {
-    result.pools.all(pool => pool.waiting_for.is_empty())
+    result.pools.all(pool => has_no_other_wait(pool.lots, pool.waiting_for))
       and result.unexplained_kg == 0
       and result.missing_kg == 0
       and result.missing_in_harvest_kg == 0
@@ -70,7 +72,10 @@ pub fn reconstruct(fields: [InsuredField], events: [Event], year: Int) -> Harves
     }
   }
 
-  // No yield rests on a pool that's waiting, whose grain hasn't been counted.
+  // A pool waits if one of its lots disagrees with its loads.
+  claim every pool in result.pools { checks_loads(pool.lots, pool.waiting_for, pool.harvest_kg) }
+
+  // No yield rests on a pool that's waiting.
   claim every finding in result.results {
     if finding.yield is not none or finding.combined_yield is not none {
       every pool in result.pools {

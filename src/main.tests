@@ -494,10 +494,10 @@ test "a mixed bin is divided among its fields, without the carryover or a later 
     // The paperwork arrives in no particular order.
     _ = farm.sell("2026-12-01", bin, 90_000, "A2")
     _ = farm.measure("2026-10-15", bin, "15")
-    _ = farm.load("2026-09-02", [far], bin, 50_000)
+    _ = farm.load("2026-09-02", [far], bin, 45_000)
     _ = farm.sell("2026-09-20", bin, 25_000, "A1")
     _ = farm.feed("2026-10-01", bin, 5000)
-    _ = farm.load("2026-09-01", [home], bin, 150_000)
+    _ = farm.load("2026-09-01", [home], bin, 135_000)
     _ = farm.carry_over(2026, bin, 20_000)
 
     report = farm.report()
@@ -667,6 +667,9 @@ fn outcome(report: Reply, position: Int) -> Text {
 
 const withheld: Str = `["explanation"]`
 
+// The grain that vanished has also left a bin with far more than its loads.
+const withheld_and_overfull: Str = `["correction","explanation"]`
+
 // Home fills B, and A's carryover is measured between the two loads. Returns that measurement.
 fn Yard.measure_carryover_between_loads(self) -> Int {
   _ = @farm.carry_over(2026, @a, 40_000)
@@ -685,7 +688,7 @@ test "carryover that vanishes withholds yields, even if it was measured between 
     measured = farm.report()
     expect farm.void(farm.adjuster, september).status() == 204
     for report in [measured, farm.report()] {
-      expect outcome(report, 0) == withheld
+      expect outcome(report, 0) == withheld_and_overfull
       expect report.int_at("crops.0.harvest_kg") == 140_000
       expect report.int_at("crops.0.missing_kg") == 40_000
       expect report.int_at("crops.0.missing_in_harvest_kg") == 40_000
@@ -704,7 +707,7 @@ test "this year's measured grain that vanishes withholds yields, until its trans
     _ = farm.measure("2026-10-15", b, "15")
 
     doubled = farm.report()
-    expect outcome(doubled, 0) == withheld and outcome(doubled, 1) == withheld
+    expect outcome(doubled, 0) == withheld and outcome(doubled, 1) == withheld_and_overfull
     expect doubled.int_at("crops.0.harvest_kg") == 250_000
     expect doubled.int_at("crops.0.missing_in_harvest_kg") == 100_000
 
@@ -727,7 +730,7 @@ test "carryover that vanishes from the bin that it was moved to withholds yields
     _ = farm.measure("2026-10-15", c, "0")
 
     report = farm.report()
-    expect outcome(report, 0) == withheld
+    expect outcome(report, 0) == withheld_and_overfull
     expect report.int_at("crops.0.harvest_kg") == 140_000
     expect report.int_at("crops.0.missing_in_harvest_kg") == 40_000
   })
@@ -811,6 +814,8 @@ test "a bin may differ from its loads by 15% or by 5,000 kg, and holds up only i
     report = farm.report()
     expect outcome(report, 0) == expected and outcome(report, 1) == "500.0"
     expect report.int_at("crops.0.results.0.harvest_kg") == harvest_kg
+    expect report.json_at("crops.0.pools.0.lots.0.disagrees_with_loads")
+      == "{expected == needs_correction}"
   })
 }
 

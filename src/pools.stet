@@ -5,20 +5,32 @@ part proofs/pools
 import json { Json }
 import ./books { Books, Tally, shifts_cancel, true_books_have_true_spans }
 import ./shares { Share, shares_name }
-import ./spans { Span, loads_name, spans_name }
+import ./spans { Load, Span, loads_name, spans_name }
+
+// Loads' weights are often estimates, so a lot disagrees with them only if it's past both of these.
+const load_tolerance_percent = 15
+const load_tolerance_kg = 5000
 
 // What has to be recorded before a yield can be given.
 pub type Wait =
   | measurement   // New grain is in a bin that hasn't been measured since.
   | carryover     // New grain may be in with an unknown amount of old.
-  | correction    // Loads went in, but no new grain was found.
+  | correction    // Loads went in, but no new grain was found, or a lot disagrees with them.
   | load_records  // Nothing says where the field's grain went.
   | explanation   // Too much grain has turned up, or has vanished in harvest, with no record.
 
 pub Wait is Json
 
 // The grain of one span, or of several that no weights keep apart.
-pub data Lot is Json { bins: List<Int>, kg: Int, shares: List<Share> }
+pub data Lot {
+  bins: List<Int>,
+  kg: Int,
+  disagrees_with_loads: Bool,
+  shares: List<Share>,
+  loads: ProofOnly<List<Load>> = proof_only([]),
+}
+
+pub Lot is Json { skip loads }
 
 pub data Pool {
   spans: List<Span>,
@@ -34,6 +46,7 @@ pub data Pool {
 pub fn of_books(books: Books) -> List<Pool> {
   claim every pool in result { pool.shared_kg() == pool.harvest_kg }
   claim every pool in result { pool.counts_only_new_grain() }
+  claim every pool in result { checks_loads(pool.lots, pool.waits, pool.harvest_kg) }
   claim every a: Int {
     every b: Int {
       if spans_name(books.spans, a, b) { pools_name(result, a, b) }
@@ -44,13 +57,11 @@ pub fn of_books(books: Books) -> List<Pool> {
     if pools_name(result, a, a) { spans_name(books.spans, a, a) }
   }
 
-  // True records lead to what the loads truly weighed, less those of any pool that's waiting.
+  // True records lead to what the loads truly weighed, less those of any pool that isn't counted.
   spec harvest_kg = result.sum(pool => pool.harvest_kg)
   spec loaded_kg = books.spans.sum(span => span.loaded_kg())
   claim if books.are_true() { harvest_kg <= loaded_kg }
-  claim if books.are_true() and result.all(pool => pool.waits.is_empty()) {
-    harvest_kg == loaded_kg
-  }
+  claim if books.are_true() and result.all(pool => pool.is_counted()) { harvest_kg == loaded_kg }
 
   claim if books.are_true() and books.are_settled() { result.all(pool => pool.is_in_order()) }
 
@@ -85,7 +96,7 @@ pub fn of_books(books: Books) -> List<Pool> {
 
   proof if books.are_true() { harvests_add_up(pools, loads) }
   prove if books.are_true() { pools.sum(pool => pool.harvest_kg) <= loaded_kg }
-  prove if books.are_true() and pools.all(pool => pool.waits.is_empty()) {
+  prove if books.are_true() and pools.all(pool => pool.is_counted()) {
     pools.sum(pool => pool.harvest_kg) == loaded_kg
   }
 
@@ -107,6 +118,7 @@ fn settle_members(members: [Int], books: Books, part_of: [Int]) -> Pool {
   proved require books.is_group(members, only_unweighed: false)
     and books.are_links(part_of, only_unweighed: true)
   claim result.shared_kg() == result.harvest_kg and result.counts_only_new_grain()
+  claim checks_loads(result.lots, result.waits, result.harvest_kg)
   claim result.has_seen_grain() or result.is_blank()
   claim every a: Int {
     every b: Int {
@@ -159,6 +171,7 @@ fn spans_of(part: [Int], books: Books) -> List<Span> {
 fn settle(parts: [List<Span>]) -> Pool {
   claim result.shared_kg() == result.harvest_kg
   claim result.counts_only_new_grain()
+  claim checks_loads(result.lots, result.waits, result.harvest_kg)
   claim follow_loads(result.lots, parts)
   claim result.has_seen_grain() or result.is_blank()
   claim result.unexplained_kg >= 0 and result.missing_in_harvest_kg >= 0
@@ -191,9 +204,12 @@ fn settle(parts: [List<Span>]) -> Pool {
     spans.all(span => span.is_settled())
   }
 
-  waits = waits_of(spans)
-  harvest_kg = if waits.is_empty() { new_grain_kg(spans) } else { 0 }
-  lots = lots_apart(harvest_kg, parts) else [lot_of(harvest_kg, spans)]
+  var waits = waits_of(spans)
+  is_counted = waits.is_empty()
+  harvest_kg = if is_counted { new_grain_kg(spans) } else { 0 }
+  lots = lots_apart(harvest_kg, parts, is_counted) else [lot_of(harvest_kg, spans, is_counted)]
+  if lots.any(lot => lot.disagrees_with_loads) { waits.push(:correction) }
+
   (extra_kg, missing_kg) = differences(spans)
   unexplained_kg = extra_kg + if harvest_kg > 0 { doubted_kg(spans, harvest_kg) } else { 0 }
   missing_in_harvest_kg = lost_in_harvest_kg(parts)
@@ -322,9 +338,15 @@ fn shown_loss_kg(part: [Span]) -> Int {
 
 // A lot for each part that has loads, in proportion to its own gain. Returns none if one of them
 // gained nothing, since the transfers' weights can't be right then.
-fn lots_apart(kg: Size, parts: [List<Span>]) -> List<Lot>? {
+fn lots_apart(kg: Size, parts: [List<Span>], is_counted: Bool) -> List<Lot>? {
   claim if result is some(lots) { lots.sum(lot => lot.shares.sum(share => share.kg)) == kg }
   claim if result is some(lots) { follow_loads(lots, parts) }
+  claim if result is some(lots) {
+    every lot in lots {
+      lot.disagrees_with_loads == (is_counted and lot.is_contradicted())
+    }
+  }
+
   claim if kg == 0 and not parts.any(part => has_loads(part)) {
     result is some(lots) and lots.is_empty()
   }
@@ -341,16 +363,33 @@ fn lots_apart(kg: Size, parts: [List<Span>]) -> List<Lot>? {
     invariant lots.sum(lot => lot.shares.sum(share => share.kg)) == amounts[..at].sum()
     invariant lots.size == at and every i, lot in lots { lot.follows_loads(loaded[i]) }
 
-    lots.push(lot_of(amount, loaded[at]))
+    lots.push(lot_of(amount, loaded[at], is_counted))
   }
 
   lots
 }
 
-fn lot_of(kg: Size, spans: [Span]) -> Lot {
+// Until its pool's harvest is counted, a lot has no weight to set against its loads.
+fn lot_of(kg: Size, spans: [Span], is_counted: Bool) -> Lot {
   claim result.shares.sum(share => share.kg) == kg
   claim result.follows_loads(spans)
+  claim result.disagrees_with_loads == (is_counted and result.is_contradicted())
 
   bins = Set.of(spans.map(span => span.bin)).keys()
-  Lot { bins, kg, shares: shares.by_loads(kg, spans.flat_map(span => copy span.loads)) }
+  loads = spans.flat_map(span => copy span.loads)
+  Lot {
+    bins,
+    kg,
+    disagrees_with_loads: is_counted and disagrees(kg, loads),
+    shares: shares.by_loads(kg, loads),
+    loads: proof_only(loads),
+  }
+}
+
+// A load with no weight can explain any excess, but no shortage.
+fn disagrees(kg: Size, loads: [Load]) -> Bool {
+  weighed_kg = loads.sum(load => load.kg else 0)
+  if kg > weighed_kg and loads.any(load => load.kg is none) { return false }
+  difference_kg = (kg - weighed_kg).abs()
+  difference_kg > load_tolerance_kg and difference_kg * 100 > weighed_kg * load_tolerance_percent
 }

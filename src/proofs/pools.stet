@@ -41,19 +41,44 @@ spec fn is_true_part(part: [Span]) -> Bool {
     and (part.size == 1 or part.all(span => span.is_uncounted))
 }
 
-// Whether its harvest is what its loads truly weighed, or nothing while it waits.
+// Whether it's over 15% and over 5,000 kg from its weighed loads. If there are others too, only a
+// shortage counts.
+pub spec fn Lot.is_contradicted(self) -> Bool {
+  total_kg = @loads.sum(load => load.kg else 0)
+  is_short = @kg * 100 < total_kg * 85 and @kg < total_kg - 5000
+  is_over = @kg * 100 > total_kg * 115 and @kg > total_kg + 5000
+  is_short or (is_over and @loads.all(load => load.kg is not none))
+}
+
+// Whether a pool waits if it has such a lot, and marks those lots unless it has no harvest yet.
+pub spec fn checks_loads(lots: [Lot], waits: [Wait], harvest_kg: Int) -> Bool {
+  every lot in lots {
+    lot.disagrees_with_loads == (harvest_kg > 0 and lot.is_contradicted())
+      and (if lot.disagrees_with_loads { waits is [:correction] })
+      and (if lot.is_contradicted() { not waits.is_empty() })
+  }
+}
+
+// Whether a pool waits for nothing, unless for a lot that disagrees with its loads.
+pub spec fn has_no_other_wait(lots: [Lot], waits: [Wait]) -> Bool {
+  waits.is_empty() or (waits is [:correction] and lots.any(lot => lot.disagrees_with_loads))
+}
+
+pub spec fn Pool.is_counted(self) -> Bool { has_no_other_wait(@lots, @waits) }
+
+// Whether its harvest is what its loads truly weighed, or nothing until it's counted.
 spec fn Pool.harvests(self, loaded_kg: Int) -> Bool {
-  loaded_kg >= 0 and @harvest_kg == if @waits.is_empty() { loaded_kg } else { 0 }
+  loaded_kg >= 0 and @harvest_kg == if @is_counted() { loaded_kg } else { 0 }
 }
 
 pub spec fn Pool.is_in_order(self) -> Bool {
-  @waits.is_empty() and @unexplained_kg == 0 and @missing_kg == 0 and @missing_in_harvest_kg == 0
+  @is_counted() and @unexplained_kg == 0 and @missing_kg == 0 and @missing_in_harvest_kg == 0
 }
 
 proof fn harvests_add_up(pools: [Pool], loads: [Int]) {
   require pools.size == loads.size, every i, pool in pools { pool.harvests(loads[i]) }
   claim pools.sum(pool => pool.harvest_kg) <= loads.sum()
-  claim if pools.all(pool => pool.waits.is_empty()) {
+  claim if pools.all(pool => pool.is_counted()) {
     pools.sum(pool => pool.harvest_kg) == loads.sum()
   }
 
