@@ -9,6 +9,7 @@ import server/scenarios { Reply, TestClient, anonymous, as_user }
 import server/test_db
 import server/two_worlds
 import ./entries
+import ./harvest
 
 with scenarios
 
@@ -853,6 +854,63 @@ test "a load with no weight can explain any gain, but no shortage" {
     _ = farm.load("2026-09-02", [home], x, none)
     _ = farm.measure("2026-10-15", x, depth_m)
     expect outcome(farm.report(), 0) == expected
+  })
+}
+
+// ## Last spring's transfers
+
+// How the first span of a bin opened, and with what.
+fn opening(report: Reply, bin: Int) -> (Text, Int) {
+  pools = json.decode<List<harvest.PoolEvidence>>(report.json_at("crops.0.pools"))
+  spans = pools.flat_map(pool => copy pool.spans)
+  span = spans.first_where(span => span.bin == bin) else panic("the bin is in the report")
+  ("{span.opening_basis.name}", span.opening_kg)
+}
+
+const needs_carryover: Str = `["carryover"]`
+
+test "a bin that got a transfer last spring waits until an adjuster says what it held" {
+  has_carryover = each(true, false)
+  with_server(() => {
+    farm = add_farm()
+    home = farm.add_field("Home")
+    (x, y, _) = farm.add_three_bins()
+    _ = farm.measure("2025-10-15", x, "4")
+    _ = farm.measure("2025-10-15", y, "0")
+    _ = farm.transfer("2026-06-16", x, y, 10_000)
+    _ = farm.measure("2026-08-01", x, "0")
+    _ = farm.load("2026-09-01", [home], y, none)
+    _ = farm.measure("2026-10-15", y, "14")
+
+    report = farm.report()
+    expect outcome(report, 0) == needs_carryover and report.int_at("crops.0.harvest_kg") == 0
+    expect opening(report, y) == ("unconfirmed", 10_000)
+
+    _ = if has_carryover {
+      farm.carry_over(2026, y, 40_000)
+    } else {
+      farm.measure("2026-08-01", y, "4")
+    }
+
+    expect outcome(farm.report(), 0) == "1000.0"
+  })
+}
+
+test "a bin that gave a transfer last spring waits too, but not one that made a sale" {
+  (is_sold, basis, expected) =
+    each((false, "unconfirmed", needs_carryover), (true, "books", "1000.0"))
+  with_server(() => {
+    farm = add_farm()
+    home = farm.add_field("Home")
+    (x, y, _) = farm.add_three_bins()
+    _ = farm.measure("2025-10-15", x, "8")
+    day = "2026-06-16"
+    _ = if is_sold { farm.sell(day, x, 10_000, "A1") } else { farm.transfer(day, x, y, 10_000) }
+    _ = farm.load("2026-09-01", [home], x, none)
+    _ = farm.measure("2026-10-15", x, "17")
+
+    report = farm.report()
+    expect outcome(report, 0) == expected and opening(report, x) == (basis, 70_000)
   })
 }
 
