@@ -2,15 +2,17 @@ import random
 import ./books { Action }
 import ./history { events_of, load, measure, sale, transfer }
 
-fn harvest_of(field_count: Size, this_year: [Action], last_year: [Action] = []) -> Harvest {
-  fields = List.filled_by(field_count, at => InsuredField {
+fn fields_of(count: Size) -> List<InsuredField> {
+  List.filled_by(count, at => InsuredField {
     id: at + 1,
     name: "",
     acres: 1,
     insured_kg_per_acre: 100,
   })
+}
 
-  reconstruct(fields, events_of(this_year, last_year), 2026)
+fn harvest_of(field_count: Size, this_year: [Action], last_year: [Action] = []) -> Harvest {
+  reconstruct(fields_of(field_count), events_of(this_year, last_year), 2026)
 }
 
 test "a field's harvest is its share of each bin, and what it delivered directly" {
@@ -257,9 +259,9 @@ test "nor does old grain raise it when some bins weren't measured last year" (se
 }
 
 // Unless a pool is waiting, all that the harvest lacks counts toward withholding its yields.
-fn expect_no_hidden_grain(found: Harvest, farm: PretendFarm, except_kg: Int = 0) {
+fn expect_no_hidden_grain(found: Harvest, farm: PretendFarm) {
   if found.pools.all(pool => pool.waiting_for.is_empty()) {
-    expect farm.produced.sum() - found.harvest_kg <= found.unexplained_kg + except_kg
+    expect farm.produced.sum() - found.harvest_kg <= found.unexplained_kg
   }
 }
 
@@ -276,7 +278,7 @@ test "however wrong the transfers' weights are, what they take off the harvest i
   }
 }
 
-test "so is the grain that last spring's wrong weights added to the books" (seed: u64) {
+test "so is what last spring's wrong weights take off it, and they never raise it" (seed: u64) {
   var rng = random.new(seed)
   for _ in 0..20 {
     var farm = PretendFarm { guesses: true }
@@ -284,12 +286,28 @@ test "so is the grain that last spring's wrong weights added to the books" (seed
     for step in without_loads(busy_steps(edit rng)) { farm.act(step) }
     last_year += replace(edit farm.actions, [])
 
-    // A weight that nothing has contradicted by July 1 is believed (NOTES.md), though it may have
-    // put one bin's grain in another's account.
-    opening = history.books_of([], last_year).spans
-    misplaced_kg = opening.sum(span => max(farm.stocks[span.bin] - span.opening_kg, 0))
     found = harvest_of(3, farm.season(busy_steps(edit rng)), last_year)
-    expect_no_hidden_grain(found, farm, misplaced_kg)
+    expect_no_hidden_grain(found, farm)
+    expect found.harvest_kg <= farm.produced.sum()
+  }
+}
+
+test "no yield rests on the weight of a transfer in any earlier year" (seed: u64) {
+  var rng = random.new(seed)
+  for _ in 0..20 {
+    var farm = PretendFarm { guesses: true, stocks: [200, 200, 200] }
+    var earlier = farm.season([])
+    for step in without_loads(busy_steps(edit rng)) { farm.act(step) }
+    earlier += replace(edit farm.actions, [])
+
+    farm.guesses = false
+    var events = events_of(farm.season(busy_steps(edit rng)), earlier)
+    for edit event in events[..rng.below(earlier.size + 1)] { event.year = 2023 }
+    for finding in reconstruct(fields_of(3), events, 2026).results {
+      if finding.waiting_for.is_empty() {
+        expect finding.harvest_kg == finding.fields.sum(field => farm.produced[field.id - 1])
+      }
+    }
   }
 }
 
