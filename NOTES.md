@@ -6,10 +6,6 @@ SPEC.md leaves these open. Each has the answer that the program gives today.
 - **Should a loss come off a harvest that it can't have gone into?** It does, anywhere in the pool.
   Clean 10 t out of B into A, fill B with 50 t, and let A lose 30 t by December: B's field gets a
   yield on 20 t. Instead, such a loss could count toward the 5%.
-- **Should a bin that had a weighed transfer last spring need a carryover before it's filled?** No.
-  But if 40 t moved in June as "10 t", and only the emptied bin is measured before harvest, a crop
-  of 100 t gets a yield on 130 t. An overstated weight lowers it in the same way. Asking for the
-  carryover would stop both, and hold up the farms whose weights are right.
 - **Can a measurement after June 30 show grain missing in the harvest before?** No, though it may be
   the one that should next have found it. The adjuster has to give a carryover. Otherwise a visit
   in July could withhold yields that were settled in the fall.
@@ -48,6 +44,7 @@ SPEC.md leaves these open. Each has the answer that the program gives today.
    crop's harvest.
 8. A true measurement between the first and last loads never hides a loss that comes after it.
 9. No yield, single or combined, rests on a lot that disagrees with its loads.
+10. No yield rests on an opening stock that only an earlier year's transfer weight vouches for.
 
 ## Other rules
 - Grain that no load leads to isn't counted as this year's, since it may be last year's.

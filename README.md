@@ -85,7 +85,7 @@ neither while it's `waiting_for` something, and its `harvest_kg` is then what's 
 | `waiting_for` | What to enter |
 |-|-|
 | `measurement` | A measurement of each bin that has uncounted grain, even if it's now empty. After June 30, give its next carryover |
-| `carryover` | The carryover of a bin whose `opening_basis` is `unknown` |
+| `carryover` | The carryover of a bin whose `opening_basis` is `unknown` or `unconfirmed` |
 | `load_records` | The field's loads or sales, or its crop failure |
 | `correction` | Loads went in but no new grain was found, or a lot `disagrees_with_loads`, so a record is wrong or missing |
 | `explanation` | The loads, transfers, carryovers or sales behind `unexplained_kg` or `missing_in_harvest_kg` |
@@ -93,7 +93,8 @@ neither while it's `waiting_for` something, and its `harvest_kg` is then what's 
 A result's `sources` point to records and to `pools`, which show the working:
 - A **span** is one bin from one measurement to the next. Its `gain_kg` is its closing measurement,
   plus what left, less what it opened with, what was moved in, and old grain that was `found`.
-  If it opened by the `books`, its `earlier_records` lead from its `opening_record` to that stock.
+  If it opened by the `books` or as `unconfirmed`, its `earlier_records` lead from its
+  `opening_record` to that stock.
 - A **pool** is the spans that transfers connect. Its harvest is the gain of those that had
   uncounted grain, less any net loss from the others, which may have gone with the transfers.
   `stray_kg` counts with the others. It's more than could have reached a bin that no load led to.
@@ -113,8 +114,15 @@ waits for another reason. The rule has these limits:
 
 Old grain that turns up before harvest is carryover. But if it turns up after a transfer, a wrong
 weight may have put it in two bins' accounts, so it's also that span's `doubted_kg`. That's
-unexplained as far as old grain came off the pool's harvest. A bin that opens the next year by the
-books keeps its pool's doubt. To settle one, correct the weight or give the bin's carryover.
+unexplained as far as old grain came off the pool's harvest. To settle it, correct the weight or
+give the bin's carryover.
+
+A bin opens as `unconfirmed`, and not by the `books`, if it gave or got a transfer of that crop since
+its last measurement or carryover, or ever, if it has had neither. Its `opening_kg` still counts in
+`carryover_kg` and in missing grain, but a pool with loads and such a span waits for `carryover`.
+A measurement before the bin's first load or transfer of the year does as well. The limits are:
+- The pool waits even if the transfer's weight was right.
+- The weights of an earlier year's sales and feedings are believed, and so is a lack of records.
 
 Grain that leaves one bin with no record may be counted again in another. So `missing_in_harvest_kg`
 is the grain, old or this year's, that the records put in a bin at some time between the crop's
@@ -125,8 +133,8 @@ while that plus `unexplained_kg` is over 5% of its harvest. The rule has these l
 - A loss that was found before the first load withholds nothing.
 - Nor does the later loss of grain that was measured after the last load.
 - A year's report sees no measurement after June 30, except a carryover.
-- A transfer's weight is believed until the bin that it left is measured, and for good if that's
-  not in the same crop year. So **an adjuster should measure all of a crop's bins at one visit.**
+- A year's report believes its own transfers' weights until the bin that each left is measured in
+  that year. So **an adjuster should measure all of a crop's bins at one visit.**
 
 ## What's checked
 **Proved of each crop's report,** from its records once they're in order and in standard weights.

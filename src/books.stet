@@ -81,7 +81,7 @@ pub type Books {
     }
   }
   claim if @are_true() and truth.are_all_measured(@history[..@year_start.value]) {
-    every span in @spans { span.basis != :unknown and span.doubted_kg == 0 }
+    every span in @spans { not span.basis.needs_carryover() and span.doubted_kg == 0 }
   }
 
   // True or not, what turns up in a quiet bin or goes from it is in its span's account.
@@ -262,7 +262,6 @@ fn Books.follow_unweighed(edit self) {
 fn Books.next_year(self) -> Books {
   claim identical(result.history, @history) and result.year_start.value == @history.size
 
-  surplus_kg = @surpluses_kg()
   var spans = List<Span>(), open = Map<Int, Size>()
   for bin, at in @open {
     invariant every done, position in open {
@@ -276,7 +275,7 @@ fn Books.next_year(self) -> Books {
     invariant every other, _ in @open { _rest.has(other) or open.has(other) }
 
     open[bin] = spans.size
-    spans.push(@spans[at].carried_over(surplus_kg[at]))
+    spans.push(@spans[at].carried_over())
   }
 
   prove every bin: Int {
@@ -298,34 +297,6 @@ fn Books.next_year(self) -> Books {
   }
 
   Books { spans, open, history: @history, year_start: proof_only(Total { value: @history.size }) }
-}
-
-// For each span, the grain that turned up in its pool with no load behind it, less what went.
-fn Books.surpluses_kg(self) -> List<Size> {
-  claim result.size == @spans.size
-
-  pool_of = @linked(only_unweighed: false)
-  var with_loads = Set<Int>(), surplus_kg = List.filled(@spans.size, 0)
-  for at, span in @spans {
-    if not span.loads.is_empty() { with_loads.add(pool_of[at]) }
-  }
-
-  for part in @parts() {
-    // Where there are loads, an uncounted part's gain was harvest, and a loss came off that.
-    pool = pool_of[part[0]]
-    var gain_kg = -@unfound_kg(part)
-    if with_loads.has(pool) and @spans[part[0]].is_uncounted {
-      gain_kg = part.sum(at => @spans[at].stray_kg())
-    }
-
-    if with_loads.has(pool) or part.any(at => @spans[at].closing_kg is none) {
-      gain_kg = max(gain_kg, 0)
-    }
-
-    surplus_kg[pool] += gain_kg + part.sum(at => @spans[at].doubted_kg + @spans[at].unexplained_kg)
-  }
-
-  pool_of.map(pool => max(surplus_kg[pool], 0))
 }
 
 fn Books.open_span(edit self, bin: Int) -> Size {

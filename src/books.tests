@@ -48,18 +48,29 @@ test "grain that hasn't been counted stays so when it's moved" {
   expect unweighed.spans.filter(span => span.is_uncounted).map(span => span.bin) == [7, 8]
 }
 
-test "a doubt stays with a bin's stock from year to year, until the bin is measured" {
+fn openings(events: [Event], year: Int) -> List<(spans.Basis, Size)> {
+  Books.of_year(events, year).spans.map(span => (span.basis, span.opening_kg))
+}
+
+test "a transfer leaves both bins unconfirmed from year to year, until each is measured" {
   events = events_of([sale(8, 70)], last_year: [measure(7, 40), transfer(7, 8, 100)])
-  expect Books.of_year(events, 2026).spans.map(span => span.doubted_kg) == [0, 60]
-  expect Books.of_year(events, 2027).spans.map(span => span.doubted_kg) == [0, 30]
+  expect openings(events, 2026) == [(:unconfirmed, 0), (:unconfirmed, 100)]
+  expect openings(events, each(2027, 2030)) == [(:unconfirmed, 0), (:unconfirmed, 30)]
 
   measured = events + [Event { record: 4, year: 2026, action: measure(8, 30) }]
-  expect Books.of_year(measured, 2027).spans.all(span => span.doubted_kg == 0)
+  expect openings(measured, 2027) == [(:unconfirmed, 0), (:measured, 30)]
+
+  sold = measured + [Event { record: 5, year: 2026, action: sale(8, 5) }]
+  expect openings(sold, 2027) == [(:unconfirmed, 0), (:books, 25)]
 }
 
 test "grain that turns up after an unweighed transfer is doubted, but not the grain that it moved" {
-  moved = [measure(7, 100), measure(9, 0), transfer(7, 8, 60), transfer(7, 9, none)]
   (shown_kg, doubted_kg) = each((90, 50), (40, 0))
-  books = books_of([], last_year: moved + [each(sale(9, shown_kg), measure(9, shown_kg))])
+  this_year = [
+    transfer(7, 8, 60),
+    transfer(7, 9, none),
+    each(sale(9, shown_kg), measure(9, shown_kg)),
+  ]
+  books = books_of(this_year, last_year: [measure(7, 100), measure(9, 0)])
   expect books.spans.sum(span => span.doubted_kg) == doubted_kg
 }

@@ -75,6 +75,14 @@ pub fn reconstruct(fields: [InsuredField], events: [Event], year: Int) -> Harves
   // A pool waits if one of its lots disagrees with its loads.
   claim every pool in result.pools { checks_loads(pool.lots, pool.waiting_for, pool.harvest_kg) }
 
+  // So does one with loads, if one of its spans opened with a stock that nothing vouches for.
+  claim every pool in result.pools {
+    if not pool.lots.is_empty()
+        and pool.spans.any(span => span.opening_basis is :unconfirmed | :unknown) {
+      pool.waiting_for.has(:carryover)
+    }
+  }
+
   // No yield rests on a pool that's waiting.
   claim every finding in result.results {
     if finding.yield is not none or finding.combined_yield is not none {

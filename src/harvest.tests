@@ -80,11 +80,18 @@ test "nor can one that's dated before July 1" {
   last_year = [measure(7, 40), transfer(7, 8, 100), measure(7, 0)]
   this_year = [load(1, 8, 100), measure(8, 140)]
   found = harvest_of(1, this_year, last_year[..each(2, 3)])
-  expect found.harvest_kg == 40 and found.unexplained_kg == 60
-  expect found.results[0].waiting_for == [:explanation]
+  expect found.harvest_kg == 0 and found.unexplained_kg == 0
+  expect found.results[0].waiting_for == [:carryover]
 
   // The filled bin's own carryover settles it.
   expect harvest_of(1, this_year, last_year + [measure(8, 40)]).results[0].yield?.kg_per_acre == 100
+}
+
+test "an unconfirmed stock is carryover and can go missing, but holds up no other pool" {
+  (last_year, filled) = ([measure(7, 40), transfer(7, 8, 10)], [load(1, 9, 100), measure(9, 100)])
+  found = harvest_of(1, filled + [measure(8, 6)], last_year)
+  expect found.carryover_kg == 40 and found.missing_kg == 4 and found.missing_in_harvest_kg == 4
+  expect found.results[0].yield?.kg_per_acre == 100
 }
 
 test "old grain that turns up withholds nothing, if no transfer can have taken it off the harvest" {

@@ -45,7 +45,7 @@ pub data Pool {
 // Leaves out the pools whose bins never held this crop.
 pub fn of_books(books: Books) -> List<Pool> {
   claim every pool in result { pool.shared_kg() == pool.harvest_kg }
-  claim every pool in result { pool.counts_only_new_grain() }
+  claim every pool in result { pool.counts_only_new_grain() and pool.checks_openings() }
   claim every pool in result { checks_loads(pool.lots, pool.waits, pool.harvest_kg) }
   claim every a: Int {
     every b: Int {
@@ -118,7 +118,7 @@ fn settle_members(members: [Int], books: Books, part_of: [Int]) -> Pool {
   proved require books.is_group(members, only_unweighed: false)
     and books.are_links(part_of, only_unweighed: true)
   claim result.shared_kg() == result.harvest_kg and result.counts_only_new_grain()
-  claim checks_loads(result.lots, result.waits, result.harvest_kg)
+  claim checks_loads(result.lots, result.waits, result.harvest_kg) and result.checks_openings()
   claim result.has_seen_grain() or result.is_blank()
   claim every a: Int {
     every b: Int {
@@ -171,7 +171,7 @@ fn spans_of(part: [Int], books: Books) -> List<Span> {
 fn settle(parts: [List<Span>]) -> Pool {
   claim result.shared_kg() == result.harvest_kg
   claim result.counts_only_new_grain()
-  claim checks_loads(result.lots, result.waits, result.harvest_kg)
+  claim checks_loads(result.lots, result.waits, result.harvest_kg) and result.checks_openings()
   claim follow_loads(result.lots, parts)
   claim result.has_seen_grain() or result.is_blank()
   claim result.unexplained_kg >= 0 and result.missing_in_harvest_kg >= 0
@@ -266,7 +266,7 @@ fn waits_of(spans: [Span]) -> List<Wait> {
   var waits = List<Wait>()
   if not has_loads(spans) { return waits }
   if not is_measured(spans) { waits.push(:measurement) }
-  if spans.any(span => span.basis == :unknown) { waits.push(:carryover) }
+  if spans.any(span => span.basis.needs_carryover()) { waits.push(:carryover) }
   if waits.is_empty() and new_grain_kg(spans) == 0 { waits.push(:correction) }
   waits
 }

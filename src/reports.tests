@@ -29,7 +29,7 @@ type Work =
 type Chore = later(Work) | at_once(Work) | voided(Work)
 
 // Each bin ends the year with a carryover, or else with a visit. After those visits, grain may
-// still be moved or sold in `spring`, with weights.
+// still be moved or sold in `spring`, with weights. A transfer's bins are visited again on July 1.
 data Season { chores: List<Chore>, has_carryover: [Bool; 3], spring: List<Outflow> }
 data Outflow { from: BinId, to: BinId?, kg: Kg }
 
@@ -50,6 +50,7 @@ type Yard {
   year: CropYear = 2025,
   now: Moment = crop_year.start_of(2025),
   bins: [Held; 3] = [Held {}; 3],
+  unconfirmed: List<BinId> = [],
   truths: Map<(Int, Int), Truth> = Map(),
   papers: List<Paper> = [],
 }
@@ -147,6 +148,11 @@ fn Yard.run(edit self, year: CropYear, season: Season) {
   @year = year
   @now = crop_year.start_of(year)
   var last_rank = 0
+  for bin in replace(edit @unconfirmed, []) {
+    @record(:visit(bin))
+    last_rank = Work.visit(bin).rank()
+  }
+
   for chore in season.chores {
     match chore {
       :voided(work) => {
@@ -181,6 +187,10 @@ fn Yard.end_year(edit self, season: Season) {
     @now += 1ms
     if season.has_carryover[from] or season.has_carryover[to else from] { continue }
     @record(if to is some(bin) { :move(from, bin, kg, true) } else { :take_out(from, kg, false) })
+    if to is some(bin) {
+      @unconfirmed.push_unique(from)
+      @unconfirmed.push_unique(bin)
+    }
   }
 
   for bin, held in copy @bins {
@@ -268,7 +278,7 @@ fn expect_true_reports(seasons: [Season], seed: u64) {
     for grown, each in shown.crops {
       expect_true(each.harvest.value, yard.truths.get((year, grown)) else Truth {})
       for span in each.harvest.value.pools.flat_map(pool => copy pool.spans) {
-        if span.opening_basis == :books {
+        if span.opening_basis is :books | :unconfirmed {
           expect span.opening_kg == shown.opening_kg(each.crop, span.bin)
         }
       }

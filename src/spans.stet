@@ -22,9 +22,13 @@ pub type Basis =
   | assumed_empty  // Nothing was ever recorded in this bin.
   | measured       // An adjuster measured it, or gave its carryover.
   | books          // It's what last year's records left in the bin.
+  | unconfirmed    // The same, but it rests on a transfer's weight, which nothing has checked.
   | unknown        // The bin held old grain, and nothing says how much.
 
 pub Basis is Json
+
+// Whether no harvest can be counted on top of such a stock.
+pub fn Basis.needs_carryover(self) -> Bool { self is :unconfirmed | :unknown }
 
 pub type Use = sale | feeding | transfer
 
@@ -44,8 +48,8 @@ pub type Span {
   pub readonly undeclared_kg: Size = 0,
   pub readonly unexplained_kg: Size = 0,
 
-  // Old grain that turned up after a transfer, this year or before. If that was given a wrong
-  // weight, the same grain is in two bins' accounts.
+  // Old grain that turned up after one of this year's transfers. If that was given a wrong weight,
+  // the same grain is in two bins' accounts.
   pub readonly doubted_kg: Size = 0,
 
   pub readonly has_transfer: Bool = false,
@@ -292,9 +296,8 @@ pub fn Span.close(edit self, record: Int, kg: Size, has_harvest_begun: Bool) -> 
   Span { bin: @bin, basis: :measured, opened_by: record, opening_kg: kg }
 }
 
-// The span that takes over from this open one in a new crop year. `surplus_kg` is the grain that
-// turned up in its pool, by which a transfer may have overstated its stock.
-pub fn Span.carried_over(self, surplus_kg: Size) -> Span {
+// The span that takes over from this open one in a new crop year.
+pub fn Span.carried_over(self) -> Span {
   // Last year's grain is either in the opening stock, or is known to be unknown.
   claim result.basis == :unknown or (not @is_uncounted and result.stock_kg() == @stock_kg())
   claim result.takes_over_from(self)
@@ -304,15 +307,25 @@ pub fn Span.carried_over(self, surplus_kg: Size) -> Span {
 
   claim if @is_settled() and @is_quiet() { result.is_settled() }
 
+  // However many years pass, a transfer's weight never comes to vouch for a bin's stock.
+  claim (result.basis is :unconfirmed | :unknown)
+    == (not @is_quiet() or @basis is :unconfirmed | :unknown)
+
   if @is_uncounted or @basis == :unknown { return Span { bin: @bin, basis: :unknown } }
-  basis = if @records.is_empty() { @basis } else { :books }
-  doubted_kg = min(if @has_transfer { surplus_kg } else { @doubted_kg }, @stock_kg())
+  is_unconfirmed = @has_transfer or @basis == :unconfirmed
+  basis: Basis = if is_unconfirmed {
+    :unconfirmed
+  } else if @records.is_empty() {
+    @basis
+  } else {
+    :books
+  }
+
   Span {
     bin: @bin,
     basis,
     opened_by: @opened_by,
     opening_kg: @stock_kg(),
     earlier_records: @earlier_records + @records,
-    doubted_kg,
   }
 }

@@ -34,11 +34,11 @@ test "grain from a bin that was assumed empty makes its stock unknown" {
 
 test "a new year opens with what the last one left" {
   var span = holding(20)
-  expect span.carried_over(0).basis == :measured
+  expect span.carried_over().basis == :measured
 
   _ = span.take_out(2, :sale, 15, has_harvest_begun: true)
-  expect span.carried_over(0).basis == :books and span.carried_over(0).opening_kg == 5
+  expect span.carried_over().basis == :books and span.carried_over().opening_kg == 5
 
   span.add_load(load())
-  expect span.carried_over(0).carried_over(0).basis == :unknown
+  expect span.carried_over().carried_over().basis == :unknown
 }

@@ -17,6 +17,13 @@ pub spec fn Pool.counts_only_new_grain(self) -> Bool {
   @harvest_kg <= max(@spans.sum(span => most_new_kg(span)), 0)
 }
 
+// New grain is never counted on top of a stock that's unknown, or that rests on an old transfer.
+pub spec fn Pool.checks_openings(self) -> Bool {
+  if not @lots.is_empty() and @spans.any(span => span.basis is :unconfirmed | :unknown) {
+    @waits.has(:carryover)
+  }
+}
+
 pub spec fn lots_name(lots: [Lot], a: Int, b: Int) -> Bool {
   lots.any(lot => shares_name(lot.shares, a, b))
 }

@@ -53,7 +53,7 @@ pub spec fn Span.vanished_in_harvest_kg(self) -> Int { min(@vanished_kg(), @at_r
 
 // Whether it's known what the bin opened with, and what it ended with.
 pub spec fn Span.has_known_ends(self) -> Bool {
-  @basis != :unknown and (not @is_uncounted or @closing_kg is not none)
+  @basis is not :unconfirmed | :unknown and (not @is_uncounted or @closing_kg is not none)
 }
 
 // Whether nothing about the span is still to be found out.
@@ -81,5 +81,6 @@ pub spec fn Span.takes_over_from(self, last: Span) -> Bool {
     and (@basis != :unknown) == is_known
     and @stock_kg() == (if is_known { last.stock_kg() } else { 0 })
     and (if last.is_quiet() and last.basis is :measured | :books { @basis is :measured | :books })
-    and (if last.is_quiet() { @doubted_kg <= last.doubted_kg })
+    and (if last.is_quiet() and last.basis != :unconfirmed { @basis != :unconfirmed })
+    and @doubted_kg == 0
 }
