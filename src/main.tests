@@ -914,6 +914,36 @@ test "a bin that gave a transfer last spring waits too, but not one that made a 
   })
 }
 
+// ## A bin that loses its own stock
+
+// The wheat's harvest, what's missing, and what's missing in harvest.
+fn weights(report: Reply) -> List<Int> {
+  ["harvest_kg", "missing_kg", "missing_in_harvest_kg"].map(name => report.int_at("crops.0.{name}"))
+}
+
+test "old grain that's fed with no record doesn't come off the harvest in another bin" {
+  (moved_kg, missing_kg) = each((some(10_000), 30_000), (none, 20_000))
+  with_server(() => {
+    farm = add_farm()
+    home = farm.add_field("Home")
+    (x, y, _) = farm.add_three_bins()
+    _ = farm.carry_over(2026, x, 40_000)
+    _ = farm.carry_over(2026, y, 10_000)
+    _ = farm.transfer("2026-08-01", y, x, moved_kg)
+    _ = farm.load("2026-09-01", [home], y, none)
+    _ = farm.measure("2026-10-15", y, "5")
+    _ = farm.measure("2026-12-15", x, "2")
+
+    // The transfer's 10 t may have stayed in Y.
+    report = farm.report()
+    expect weights(report) == [40_000, missing_kg, 20_000] and outcome(report, 0) == withheld
+
+    _ = farm.feed("2026-11-15", x, 30_000)
+    explained = farm.report()
+    expect weights(explained) == [50_000, 0, 0] and outcome(explained, 0) == "500.0"
+  })
+}
+
 // ## Access
 
 fn set_up_farm(name: Str) -> Customer {
