@@ -1,6 +1,6 @@
 import random
 import ./books { Action }
-import ./history { events_of, load, measure, sale, transfer }
+import ./history { events_of, feeding, load, measure, sale, transfer }
 
 fn fields_of(count: Size) -> List<InsuredField> {
   List.filled_by(count, at => InsuredField {
@@ -570,5 +570,78 @@ test "true records show nothing missing in harvest, whichever bins are still to 
   for step in steps {
     farm.act(step)
     expect harvest_of(3, found_early + farm.actions, last_year).missing_in_harvest_kg == 0
+  }
+}
+
+// ## A bin that loses its own stock
+
+// What the measurement that ends `actions` lacks of its bin's own stock, and the position of the
+// first action in that span. Each bin began the year with `opening_kg`.
+fn own_loss_of(actions: [Action], opening_kg: Int) -> (Size, Size)? {
+  :stocktake(bin, closing_kg) = try actions.last() else return none
+  var own_kg = some(opening_kg), start = 0
+  for at, action in actions[..actions.size - 1] {
+    match action {
+      :stocktake(measured, kg) if measured == bin => {
+        own_kg = kg
+        start = at + 1
+      }
+      :load(other, _, _) | :transfer(other, _, _) if other == bin => own_kg = none
+      :removal(from, _, kg) if from == bin => own_kg = own_kg.map(held => held - kg)
+      else => {}
+    }
+  }
+
+  (try Size.of((try own_kg) - closing_kg), start)
+}
+
+// Grain may vanish after any step. Once harvest has begun it may also turn up in another bin, and
+// transfers' weights are guesses.
+fn PretendFarm.careless_season(edit self, edit rng: random.Rng) -> List<Action> {
+  for step in busy_steps(edit rng) + without_loads(busy_steps(edit rng)) {
+    @act(step)
+    if step.is_load() { @guesses = true }
+    to: Bin? = if @guesses and rng.below(2) == 0 { rng.below(3) } else { none }
+    if rng.below(3) == 0 { _ = @forget(rng.below(3), to, u8(rng.below(256))) }
+  }
+
+  @season([])
+}
+
+fn has_load(actions: [Action]) -> Bool {
+  actions.any(action => action is :load(..) | :delivery(..))
+}
+
+test "a bin's loss of its own stock is missing, and otherwise counts as a feeding would" (
+  seed: u64,
+) {
+  var rng = random.new(seed)
+  for _ in 0..50 {
+    var farm = PretendFarm { guesses: false, stocks: [200, 200, 200] }
+    last_year = farm.season([])
+    records = farm.careless_season(edit rng)
+    found = harvest_of(3, records, last_year)
+    with_loads = found.pools.filter(pool => not pool.lots.is_empty())
+    their_records = with_loads.flat_map(pool => pool.spans.flat_map(span => copy span.records))
+
+    var with_feedings = List<Action>(), lost_kg = 0, in_harvest_kg = 0
+    for at, action in records {
+      if their_records.has(last_year.size + at + 1)
+          and own_loss_of(records[..at + 1], 200) is some((kg, start))
+          and action is :stocktake(bin, _) {
+        with_feedings.push(feeding(bin, kg))
+        lost_kg += kg
+        if has_load(records[..at]) and has_load(records[start..]) { in_harvest_kg += kg }
+      }
+
+      with_feedings.push(action)
+    }
+
+    fed = harvest_of(3, with_feedings, last_year)
+    expect found.results.map(finding => finding.harvest_kg)
+      == fed.results.map(finding => finding.harvest_kg)
+    expect found.unexplained_kg == fed.unexplained_kg
+    expect found.missing_kg == fed.missing_kg + lost_kg
+    expect found.missing_in_harvest_kg == fed.missing_in_harvest_kg + in_harvest_kg
   }
 }
