@@ -3,9 +3,6 @@
 ## Open questions
 SPEC.md leaves these open. Each has the answer that the program gives today.
 
-- **Should a loss come off a harvest that it can't have gone into?** It does, anywhere in the pool.
-  Clean 10 t out of B into A, fill B with 50 t, and let A lose 30 t by December: B's field gets a
-  yield on 20 t. Instead, such a loss could count toward the 5%.
 - **Can a measurement after June 30 show grain missing in the harvest before?** No, though it may be
   the one that should next have found it. The adjuster has to give a carryover. Otherwise a visit
   in July could withhold yields that were settled in the fall.
@@ -45,12 +42,12 @@ SPEC.md leaves these open. Each has the answer that the program gives today.
 8. A true measurement between the first and last loads never hides a loss that comes after it.
 9. No yield, single or combined, rests on a lot that disagrees with its loads.
 10. No yield rests on an opening stock that only an earlier year's transfer weight vouches for.
+11. A bin that took no load and gave no transfer never lowers a harvest by losing its own stock.
 
 ## Other rules
 - Grain that no load leads to isn't counted as this year's, since it may be last year's.
 - The first measurement after a bin is filled stands, so that grain's shrink in storage doesn't
-  lower its yield, and a later sale doesn't correct it. An adjuster voids a wrong one. The first
-  open question has the exception.
+  lower its yield, and a later sale doesn't correct it. An adjuster voids a wrong one.
 - A bin with no history is empty, unless grain is taken from it before any goes in. So a farm's
   first year needs a carryover, or a measurement before harvest, for each bin of old grain.
 - A pool with loads waits for the carryover of any of its bins whose opening stock is unknown.
@@ -69,6 +66,10 @@ SPEC.md leaves these open. Each has the answer that the program gives today.
   pool's yields are withheld, even if they were given before.
 - Grain isn't missing in harvest while a transfer with no weight may have taken it to a bin that
   hasn't been measured since.
+- Whether a span's own stock is missing in harvest goes by that stock's dates alone. If it was
+  measured after the last load, it isn't, whatever was moved in on top of it.
+- Grain that turns up before harvest among the bins of unweighed transfers stays out of the harvest,
+  even if one of them lost as much of its own stock. It's then `stray_kg`.
 - A bin holds one crop at a time, so a measurement or a carryover finds none of any other crop.
 - A carryover is also the last measurement of the year before. A bin has one for each year.
 - With no carryover or new measurement, a bin opens with what last year's records left in it.

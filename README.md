@@ -98,6 +98,7 @@ A result's `sources` point to records and to `pools`, which show the working:
 - A **pool** is the spans that transfers connect. Its harvest is the gain of those that had
   uncounted grain, less any net loss from the others, which may have gone with the transfers.
   `stray_kg` counts with the others. It's more than could have reached a bin that no load led to.
+  A span's loss of its own stock (below) is first added back to its gain.
 - A **lot** is the part of that harvest which belongs to one filled bin, or to several that
   unweighed transfers mixed. Its `shares` are in proportion to the weights of its loads.
 
@@ -124,12 +125,22 @@ A measurement before the bin's first load or transfer of the year does as well. 
 - The pool waits even if the transfer's weight was right.
 - The weights of an earlier year's sales and feedings are believed, and so is a lack of records.
 
+If a span took no load and gave no transfer, its **own stock** is its `opening_kg`, less `sold_kg`
+and `fed_kg`. In a pool with loads, whatever its closing measurement lacks of that never comes off
+the harvest, and no gain cancels it. It's in `missing_kg`, and in `missing_in_harvest_kg` if the
+dates below put it there. The limits are:
+- The rest of its loss, up to what it was given, still comes off, since that may never have moved.
+- So does any loss from a span that took a load, or gave a transfer however small.
+- If the stock really went into a filled bin with no record, it counts there as new grain. Only
+  that bin's loads, or the 5% below, can then withhold the yield.
+
 Grain that leaves one bin with no record may be counted again in another. So `missing_in_harvest_kg`
 is the grain, old or this year's, that the records put in a bin at some time between the crop's
 first and last loads, and that the measurement which should next have found it shows gone. A sale or
 a feeding straight from a field counts as a load here. The crop's yields wait for an `explanation`
 while that plus `unexplained_kg` is over 5% of its harvest. The rule has these limits:
 - A loss is left out as far as it comes off its pool's harvest, or a gain in that pool cancels it.
+  In a pool with loads, neither happens to a span's own stock.
 - A loss that was found before the first load withholds nothing.
 - Nor does the later loss of grain that was measured after the last load.
 - A year's report sees no measurement after June 30, except a carryover.

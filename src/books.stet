@@ -77,7 +77,7 @@ pub type Books {
   }
   claim if @are_true() {
     every span in @spans {
-      if span.closing_kg is some(kg) { span.agrees_with(kg) }
+      span.summer_stray_kg == 0 and if span.closing_kg is some(kg) { span.agrees_with(kg) }
     }
   }
   claim if @are_true() and truth.are_all_measured(@history[..@year_start.value]) {
@@ -221,7 +221,10 @@ fn Books.end_summer(edit self) {
   proved require @carryover_kg is none
 
   parts = @parts()
-  for part in parts { @add_undeclared(part) }
+  for part in parts {
+    @add_undeclared(part)
+    @add_summer_stray(part)
+  }
 }
 
 fn Books.add_undeclared(edit self, part: [Int]) {
@@ -242,6 +245,21 @@ fn Books.add_undeclared(edit self, part: [Int]) {
     or @spans[finder].closing_kg is not none
     or not truth.are_possible(@history)
   @spans[finder].add_undeclared(extra_kg)
+}
+
+// A bin's loss of its own stock can hide more such grain in that total. The loss won't come off a
+// harvest, so the grain has to be kept out of it. With an unknown stock, there'll be no harvest.
+fn Books.add_summer_stray(edit self, part: [Int]) {
+  proved require @are_whole(part)
+  claim @spans.size == old @spans.size
+
+  hidden_kg = part.sum(at => @spans[at].own_loss().kg) - max(@unfound_kg(part), 0)
+  if hidden_kg <= 0 or part.any(at => @spans[at].basis == :unknown) { return }
+
+  finder = part.min_by(at => @spans[at].unfound_kg()) else panic("one of them has a loss")
+  proof if @are_true() { true_books_have_true_spans(self) }
+  prove not @are_true()
+  @spans[finder].add_summer_stray(hidden_kg)
 }
 
 fn Books.end_harvest(edit self) {

@@ -624,20 +624,19 @@ test "a bin's loss of its own stock is missing, and otherwise counts as a feedin
     with_loads = found.pools.filter(pool => not pool.lots.is_empty())
     their_records = with_loads.flat_map(pool => pool.spans.flat_map(span => copy span.records))
 
-    var with_feedings = List<Action>(), lost_kg = 0, in_harvest_kg = 0
+    // Each feeding begins its span, so that it takes the bin's own grain, and none that came later.
+    var feedings = List.filled(records.size, List<Action>()), lost_kg = 0, in_harvest_kg = 0
     for at, action in records {
-      if their_records.has(last_year.size + at + 1)
-          and own_loss_of(records[..at + 1], 200) is some((kg, start))
-          and action is :stocktake(bin, _) {
-        with_feedings.push(feeding(bin, kg))
-        lost_kg += kg
-        if has_load(records[..at]) and has_load(records[start..]) { in_harvest_kg += kg }
-      }
-
-      with_feedings.push(action)
+      :stocktake(bin, _) = action else continue
+      (kg, start) = own_loss_of(records[..at + 1], 200) else continue
+      if not their_records.has(last_year.size + at + 1) { continue }
+      feedings[start].push(feeding(bin, kg))
+      lost_kg += kg
+      if has_load(records[..at]) and has_load(records[start..]) { in_harvest_kg += kg }
     }
 
-    fed = harvest_of(3, with_feedings, last_year)
+    with_feedings = List.filled_by(records.size, at => feedings[at] + [copy records[at]])
+    fed = harvest_of(3, with_feedings.flat_map(actions => copy actions), last_year)
     expect found.results.map(finding => finding.harvest_kg)
       == fed.results.map(finding => finding.harvest_kg)
     expect found.unexplained_kg == fed.unexplained_kg

@@ -5,7 +5,7 @@ part proofs/pools
 import json { Json }
 import ./books { Books, Tally, shifts_cancel, true_books_have_true_spans }
 import ./shares { Share, shares_name }
-import ./spans { Load, Span, loads_name, spans_name }
+import ./spans { Load, OwnLoss, Span, loads_name, spans_name }
 
 // Loads' weights are often estimates, so a lot disagrees with them only if it's past both of these.
 const load_tolerance_percent = 15
@@ -220,10 +220,10 @@ fn has_loads(spans: [Span]) -> Bool { spans.any(span => not span.loads.is_empty(
 
 // What the measurements of the spans with uncounted grain found beyond their accounts. A span that
 // hasn't been measured is taken as empty, which is the least that it could hold. Stray grain is
-// left out.
+// left out, and so is a loss of a span's own stock.
 fn uncounted_gain_kg(spans: [Span]) -> Int {
   spans.sum(span => if span.is_uncounted {
-    (span.closing_kg else 0) - span.stock_kg() - span.stray_kg()
+    (span.closing_kg else 0) - span.stock_kg() - span.stray_kg() + span.own_loss().kg
   } else {
     0
   })
@@ -232,7 +232,11 @@ fn uncounted_gain_kg(spans: [Span]) -> Int {
 // The same for the other spans, whose grain is old or was counted before. Until one is measured,
 // its account stands. Stray grain goes with these, since it isn't new either.
 fn counted_gain_kg(spans: [Span]) -> Int {
-  spans.sum(span => if span.is_uncounted { span.stray_kg() } else { span.gain_kg() else 0 })
+  spans.sum(span => if span.is_uncounted {
+    span.stray_kg()
+  } else {
+    (span.gain_kg() else 0) + span.own_loss().kg
+  })
 }
 
 fn is_measured(spans: [Span]) -> Bool {
@@ -245,6 +249,10 @@ fn new_grain_kg(spans: [Span]) -> Size {
   claim if spans.all(span => span.loads.is_empty()) { result == 0 }
   claim result <= max(uncounted_gain_kg(spans), 0)
   claim result <= max(spans.sum(span => most_new_kg(span)), 0)
+  claim if has_loads(spans) and is_measured(spans) {
+    result >= spans.sum(span => least_new_kg(span))
+  }
+
   claim result <= max(uncounted_gain_kg(spans) + counted_gain_kg(spans), 0)
   claim if has_loads(spans) and counted_gain_kg(spans) == 0 {
     result == max(uncounted_gain_kg(spans), 0)
@@ -280,13 +288,14 @@ fn differences(spans: [Span]) -> (Int, Int) {
 
   proof if is_balanced(spans) { true_gains(spans) }
   found_kg = spans.sum(span => span.unexplained_kg)
+  own_loss_kg = spans.sum(span => span.own_loss().kg)
   if has_loads(spans) {
     // A loss has come off the harvest, so it can't also cancel what was found.
     gain_kg = counted_gain_kg(spans)
-    return (found_kg + max(gain_kg, 0), max(-gain_kg, 0))
+    return (found_kg + max(gain_kg, 0), max(-gain_kg, 0) + own_loss_kg)
   }
 
-  gain_kg = counted_gain_kg(spans) + uncounted_gain_kg(spans)
+  gain_kg = counted_gain_kg(spans) + uncounted_gain_kg(spans) - own_loss_kg
   (max(found_kg + gain_kg, 0), if is_measured(spans) { max(-gain_kg, 0) } else { 0 })
 }
 
@@ -305,6 +314,7 @@ fn doubted_kg(spans: [Span], harvest_kg: Size) -> Int {
 
 // Grain that vanished between the first and last loads may have been counted as new in another
 // pool. This pool's gains cancel its losses, and that includes the new grain that they come off.
+// But where there are loads, nothing cancels a loss of a span's own stock.
 fn lost_in_harvest_kg(parts: [List<Span>]) -> Int {
   claim if parts.all(part => is_true_part(part) and part.all(span => span.is_settled())) {
     result == 0
@@ -314,25 +324,39 @@ fn lost_in_harvest_kg(parts: [List<Span>]) -> Int {
   claim if parts.all(part => part.all(span => not span.has_seen_grain())) { result == 0 }
   claim if parts is [[span]] { result >= span.vanished_in_harvest_kg() }
 
-  net_loss_kg = parts.sum(part => shown_loss_kg(part))
+  is_loaded = parts.any(part => has_loads(part))
+  net_loss_kg = parts.sum(part => shown_loss_kg(part, is_loaded))
   gone_kg = parts.sum(part => {
-    min(max(shown_loss_kg(part), 0), part.sum(span => span.most_gone_in_harvest_kg()))
+    most_kg =
+      part.sum(span => span.most_gone_in_harvest_kg() - set_apart(span, is_loaded).in_harvest_kg)
+    min(max(shown_loss_kg(part, is_loaded), 0), most_kg)
   })
 
   // Unweighed transfers can leave the same unchecked grain in the accounts of several parts.
-  held_kg = parts.sum(part => part.sum(span => span.unfound_at_last_load_kg))
-  max(min(gone_kg, min(net_loss_kg, held_kg)), 0)
+  held_kg = parts.sum(part => {
+    part.sum(span => span.unfound_at_last_load_kg - set_apart(span, is_loaded).held_by_last_load_kg)
+  })
+
+  own_kg = parts.sum(part => part.sum(span => set_apart(span, is_loaded).in_harvest_kg))
+  own_kg + max(min(gone_kg, min(net_loss_kg, held_kg)), 0)
+}
+
+// The loss that's kept out of the pool's net. `is_loaded` says whether the pool has loads.
+fn set_apart(span: Span, is_loaded: Bool) -> OwnLoss {
+  if is_loaded { span.own_loss() } else { OwnLoss {} }
 }
 
 // What spans that no weights keep apart are known to have lost, which is negative for a gain.
 // Grain that may be in a bin that hasn't been measured isn't lost.
-fn shown_loss_kg(part: [Span]) -> Int {
+fn shown_loss_kg(part: [Span], is_loaded: Bool) -> Int {
   claim if is_true_part(part) and part.all(span => span.is_settled()) { result <= 0 }
   claim if part.all(span => not span.has_seen_grain()) { result <= 0 }
-  claim if part is [span] and span.measured != :not_yet { result == span.unfound_kg() }
+  claim if part is [span] and span.measured != :not_yet {
+    result == span.unfound_kg() - set_apart(span, is_loaded).kg
+  }
 
-  most_kg = part.sum(span => span.unfound_kg())
-  least_kg = part.sum(span => span.least_unfound_kg())
+  most_kg = part.sum(span => span.unfound_kg() - set_apart(span, is_loaded).kg)
+  least_kg = part.sum(span => span.least_unfound_kg() - set_apart(span, is_loaded).kg)
   min(max(least_kg, 0), most_kg)
 }
 

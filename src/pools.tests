@@ -174,3 +174,50 @@ test "grain is followed when a bin is emptied and refilled, both with no weight"
   expect missing_in_harvest(shifted + [harvest(), measure(2, 10)]) == 30
   expect missing_in_harvest(shifted + [measure(2, 40), harvest(), measure(3, 10)]) == 30
 }
+
+// ## A bin that loses its own stock
+
+// The harvest, and what's unexplained, missing and missing in harvest. Bin 1 has a carryover of 40
+// kg, and bin 2 has one of 10 kg.
+fn weights(this_year: [Action]) -> List<Int> {
+  found = pools(this_year, last_year: [measure(1, 40), measure(2, 10)])
+  [
+    found.sum(pool => pool.harvest_kg),
+    found.sum(pool => pool.unexplained_kg),
+    found.sum(pool => pool.missing_kg),
+    found.sum(pool => pool.missing_in_harvest_kg),
+  ]
+}
+
+test "no gain cancels the loss of a bin's own stock, if its pool has loads" {
+  moved: List<Action> = [
+    transfer(2, 1, 5),
+    transfer(2, 3, 5),
+    harvest(),
+    measure(1, 20),
+    measure(3, 30),
+  ]
+  expect weights(moved + [load(1, 2, none), measure(2, 100)]) == [100, 20, 20, 20]
+  expect weights(moved + [measure(2, 0)]) == [0, 0, 0, 0]
+}
+
+test "that loss is missing in harvest only if its dates put it there" {
+  (cleaned, filled) = (transfer(2, 1, 10), load(1, 2, none))
+  expect weights([cleaned, filled, measure(2, 50), measure(1, 20)]) == [40, 0, 30, 20]
+  expect weights([cleaned, measure(1, 20), filled, measure(2, 50)]) == [40, 0, 30, 0]
+  expect weights([filled, measure(1, 40), cleaned, measure(2, 50), measure(1, 20)])
+    == [40, 0, 20, 0]
+}
+
+test "a loss still comes off the harvest if its bin gave a transfer, with a weight or not" {
+  swapped = [transfer(2, 1, 10), transfer(1, 2, each(some(1), none))]
+  expect weights(swapped[..] + [load(1, 2, none), measure(2, 50), measure(1, 20)])[0] == 20
+}
+
+test "that loss doesn't hide old grain that turns up before harvest" {
+  // Bin 2 had 10 kg to give, but bins 3 and 4 have 20 kg.
+  cleaned = [1, 3, 4].map(bin => transfer(2, bin, none))
+  in_summer = [measure(1, 20), measure(3, 10), measure(4, 10)]
+  expect weights(cleaned + in_summer + [load(1, 2, none), measure(2, 100)]) == [100, 10, 20, 0]
+  expect weights(cleaned + in_summer + [harvest(), measure(2, 0)]) == [0, 0, 10, 10]
+}

@@ -52,7 +52,11 @@ pub type Span {
   // the same grain is in two bins' accounts.
   pub readonly doubted_kg: Size = 0,
 
+  // More that turned up before harvest, which only another bin's loss of its own stock offsets.
+  pub readonly summer_stray_kg: Size = 0,
+
   pub readonly has_transfer: Bool = false,
+  pub readonly gave_transfer: Bool = false,
   pub readonly moved_in_kg: Size = 0,
   pub readonly moved_out_kg: Size = 0,
   pub readonly sold_kg: Size = 0,
@@ -85,6 +89,8 @@ pub type Span {
   claim @closing_kg is not none or @measured == :not_yet
   claim @is_uncounted or @leeway_kg == 0
   claim @is_uncounted or @shifted_kg.value == 0
+  claim @gave_transfer or (@moved_out_kg == 0 and @shifted_kg.value >= 0)
+  claim @opening_kg == 0 or @basis is not :assumed_empty | :unknown
 
 pub fn Span.new(bin: Int) -> Span { Span { bin, basis: :assumed_empty } }
 
@@ -102,12 +108,35 @@ pub fn Span.most_kg(self) -> Int? {
   @stock_kg() + try @leeway_kg
 }
 
-// What an uncounted span was seen to hold or give beyond that. No load can have brought it.
+// What an uncounted span was seen to hold or give beyond that, and its stray grain from the summer.
+// No load can have brought either.
 pub fn Span.stray_kg(self) -> Int {
   claim result >= 0 and (@is_uncounted or result == 0)
   claim if @is_true() { result == 0 }
 
-  if @is_uncounted and @most_kg() is some(most) { max((@closing_kg else 0) - most, 0) } else { 0 }
+  if not @is_uncounted { return 0 }
+  @summer_stray_kg + if @most_kg() is some(most) { max((@closing_kg else 0) - most, 0) } else { 0 }
+}
+
+// What's gone of a span's own stock, which is what it opened with, less its sales and feedings.
+pub data OwnLoss {
+  kg: Size = 0,
+  held_by_last_load_kg: Size = 0,  // all of it, unless the span opened after that load
+  in_harvest_kg: Size = 0,         // the same, unless it was found gone before the first load
+}
+
+// Only a span that took no load and gave no transfer has one, since no record can have taken its
+// grain into a harvest.
+pub fn Span.own_loss(self) -> OwnLoss {
+  claim result.in_harvest_kg <= result.held_by_last_load_kg <= result.kg
+  claim if @is_true() or not @has_seen_grain() { result.kg == 0 }
+
+  if @gave_transfer or not @loads.is_empty() { return OwnLoss {} }
+  closing_kg = @closing_kg else return OwnLoss {}
+  kg = max(@opening_kg - @sold_kg - @fed_kg - closing_kg, 0)
+  held_by_last_load_kg = if @unfound_at_last_load_kg > 0 { kg } else { 0 }
+  in_harvest_kg = if @measured == :since_harvest_began { held_by_last_load_kg } else { 0 }
+  OwnLoss { kg, held_by_last_load_kg, in_harvest_kg }
 }
 
 // The stock that no measurement has found.
@@ -161,6 +190,8 @@ pub fn Span.add_undeclared(edit self, kg: Size) {
   @add_found(kg, has_harvest_begun: false)
 }
 
+pub fn Span.add_summer_stray(edit self, kg: Size) { @summer_stray_kg += kg }
+
 // Returns what's unchecked of the grain that left.
 pub fn Span.take_out(
   edit self,
@@ -184,7 +215,10 @@ pub fn Span.take_out(
   match use {
     :sale => @sold_kg += kg
     :feeding => @fed_kg += kg
-    :transfer => @moved_out_kg += kg
+    :transfer => {
+      @gave_transfer = true
+      @moved_out_kg += kg
+    }
   }
 
   @records.push(record)
@@ -216,6 +250,7 @@ pub fn Span.move_out(
   }
 
   if @has_no_history() { @basis = :unknown }
+  @gave_transfer = true
   @is_uncounted = true
   @records.push(record)
   @shifted_kg = proof_only(Total { value: @shifted_kg.value - true_kg })

@@ -152,7 +152,7 @@ pub proof fn shifts_cancel(books: Books, positions: [Int]) {
 // Before any load, spans whose accounts are true can't be seen to have more than those say.
 proof fn nothing_turns_up(books: Books, part: [Int]) {
   require books.are_whole(part) and books.carryover_kg is none
-  claim if part.all(at => books.spans[at].is_true() and books.spans[at].basis != :unknown) {
+  claim if part.all(at => books.spans[at].adds_up() and books.spans[at].basis != :unknown) {
     part.sum(at => books.spans[at].unfound_kg()) >= 0
   }
 
@@ -160,7 +160,7 @@ proof fn nothing_turns_up(books: Books, part: [Int]) {
   prove part.sum(at => books.spans[at].shifted_kg.value) == 0
   prove every at in part {
     span = books.spans[at]
-    if span.is_true() and span.basis != :unknown { span.unfound_kg() + span.shifted_kg.value >= 0 }
+    if span.adds_up() and span.basis != :unknown { span.unfound_kg() + span.shifted_kg.value >= 0 }
   }
 }
 

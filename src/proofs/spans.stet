@@ -27,7 +27,9 @@ pub spec fn Span.agrees_with(self, kg: Int) -> Bool {
 }
 
 // Whether the account agrees with its closing measurement, or else with some amount.
-pub spec fn Span.is_true(self) -> Bool { @agrees_with(@closing_kg else max(@true_stock_kg(), 0)) }
+pub spec fn Span.adds_up(self) -> Bool { @agrees_with(@closing_kg else max(@true_stock_kg(), 0)) }
+
+pub spec fn Span.is_true(self) -> Bool { @adds_up() and @summer_stray_kg == 0 }
 
 // Whether the span has had no load and no transfer, and so is a pool by itself.
 pub spec fn Span.is_quiet(self) -> Bool { not @has_transfer and not @is_uncounted }
