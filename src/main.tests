@@ -944,6 +944,35 @@ test "old grain that's fed with no record doesn't come off the harvest in anothe
   })
 }
 
+// ## Crop failures before July
+
+fn TestFarm.write_off_at(self, at: Str, field: Int) -> Reply {
+  body = json.object().put("at", at).put("crop", "wheat").put("field", field).put("cause", "flood")
+  @adjuster.post("{@path}/crop-failures", body.finish())
+}
+
+test "a crop can fail from April 1, and that leaves last year's report alone" {
+  with_server(() => {
+    farm = add_farm()
+    (before, now, x) = (farm.add_field("Home", 2025), farm.add_field("Home"), farm.add_bin("X"))
+    _ = farm.load("2025-09-01", [before], x, none)
+    _ = farm.measure("2025-10-15", x, "4")
+    _ = farm.sell("2026-06-16", x, 10_000, "A1")
+    last_year = farm.report(2025)
+    expect outcome(last_year, 0) == "400.0"
+
+    expect farm.write_off_at("2026-03-31T23:59:00Z", now).status() == 400
+    added = farm.write_off_at("2026-04-01T00:00:00Z", now)
+    expect added.status() == 201 and added.int_at("year") == 2026
+
+    listed = farm.reviewer.get("{farm.path}/records?year=2026")
+    expect listed.int_at("items.size") == 1 and listed.int_at("items.0.id") == added.int_at("id")
+    expect farm.reviewer.get("{farm.path}/records?year=2025").int_at("items.size") == 3
+    expect outcome(farm.report(), 0) == "0.0"
+    expect farm.report(2025).body == last_year.body
+  })
+}
+
 // ## Access
 
 fn set_up_farm(name: Str) -> Customer {
