@@ -3,6 +3,7 @@ import json
 import keys { FakeKeys }
 import sql
 import tasks
+import time
 import server/access_test { Customer }
 import server/db { Schema }
 import server/scenarios { Reply, TestClient, anonymous, as_user }
@@ -970,6 +971,31 @@ test "a crop can fail from April 1, and that leaves last year's report alone" {
     expect farm.reviewer.get("{farm.path}/records?year=2025").int_at("items.size") == 3
     expect outcome(farm.report(), 0) == "0.0"
     expect farm.report(2025).body == last_year.body
+  })
+}
+
+test "a field can fail from its April to the next June, and is loaded only in its crop year" {
+  year = each(2000, 2025)
+  with_server(() => {
+    farm = add_farm()
+    (field, bin) = (farm.add_field("Home", year), farm.add_bin("X"))
+
+    // Each month's first moment, and the one before it, from the field's January to the next fall.
+    for month in 0..22 {
+      first_day = time.Date.of(year + month / 12, month % 12 + 1, 1) else panic("it's a date")
+      for moment in [first_day.start_of_day() - 1ms, first_day.start_of_day()] {
+        at = "{moment}"
+        failure = farm.write_off_at(at, field)
+        if "{year}-04" <= at < "{year + 1}-07" {
+          expect failure.status() == 201 and failure.int_at("year") == year
+        } else {
+          expect failure.status() == 400
+        }
+
+        is_in_year = "{year}-07" <= at < "{year + 1}-07"
+        expect farm.load(at[..10], [field], bin, 5).status() == if is_in_year { 201 } else { 400 }
+      }
+    }
   })
 }
 

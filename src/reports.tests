@@ -342,3 +342,38 @@ test "the reports are as true of busy years" (seed: u64) {
   var rng = random.new(seed)
   expect_true_reports([busy_season(edit rng), busy_season(edit rng), busy_season(edit rng)], seed)
 }
+
+test "a crop failure on any of its days belongs to its field's year, and changes no other" (
+  seed: u64,
+) {
+  var rng = random.new(seed), yard = Yard {}
+  for year in years { yard.run(year, busy_season(edit rng)) }
+  history = yard.history(seed)
+
+  // It's a field that the yard never cuts. There are 91 days from April 1 to July 1.
+  failed_year = years[rng.below(3)]
+  field = Field { ..copy fields_in(failed_year)[0], id: Id(1) }
+  at = crop_year.start_of(failed_year) + 24h * (rng.below(91 + 365) - 91)
+  entry = Entry.crop_failure(entries.CropFailure { at, crop: field.crop, field: 1, cause: "hail" })
+  failure = Stored {
+    id: history.size + 1,
+    year: failed_year,
+    entry: AsText(entry),
+    entered_by: 3,
+    entered_at: yard.now,
+    voided_by: none,
+    voided_at: none,
+    void_reason: none,
+  }
+
+  for year in years {
+    insured = fields_in(year) + [copy field].filter(_ => year == failed_year)
+    shown = report(year, insured, [], history + [copy failure])
+    if year == failed_year {
+      expect shown.crops[0].harvest.value.results.last()?.yield?.kg_per_acre == 0
+      expect shown.records.last()?.stored.value.id == failure.id
+    } else {
+      expect json.encode(shown) == json.encode(report(year, insured, [], history))
+    }
+  }
+}
