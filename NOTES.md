@@ -11,8 +11,6 @@ SPEC.md leaves these open. Each has the answer that the program gives today.
 - **Should a bin with no history need a carryover once an unweighed transfer goes into it?** No. So
   its own old grain can pass for what came in, and raise the harvest of the bin that gave it,
   unless both are measured before harvest.
-- **Is a crop failure in June for the crop that's growing?** No. Its date is in the crop year
-  before, so it's refused for that crop's field, and has to be dated July 1 or later.
 - **Are "A-1041" and "A 1041" one receipt?** No, so that sale can be entered twice. Only case and
   spaces at either end are ignored, in buyers' and bins' names too.
 - **Should adjusters have a quota of their own?** No. A farmer can use all of a farm's 50,000
@@ -78,7 +76,7 @@ SPEC.md leaves these open. Each has the answer that the program gives today.
   the same time are taken as loads, then transfers, then sales, then feedings, then measurements,
   each as entered.
 - A record can't be dated over five minutes ahead. The fields that it names have to have its crop
-  in the crop year of its date.
+  in the crop year of its date, or for a crop failure in April to June, in that year or the next.
 - A buyer's receipt number can be entered once on a farm, ignoring case, unless it's voided.
 - A crop failure doesn't cancel a field's loads, if it has any.
 - A field's year and crop can't change. It can be removed while only voided records name it.

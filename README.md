@@ -67,6 +67,8 @@ the same `Idempotency-Key` header is done once. Paths that begin with `…` are 
 | everyone | `GET …/harvests/:year` | |
 
 - `at` is when the grain moved or was measured. Records may be entered in any order.
+- A crop failure may be dated from April 1 of its field's year, in UTC, to June 30 of the next. It
+  belongs to its field's year. Any other record belongs to the crop year of its date.
 - `crop` is barley, canola, corn, durum, flax, lentils, mustard, oats, peas, rye, soybeans or wheat.
 - `weight` has `kg`, `moisture_percent` and, if there's any, `dockage_percent`.
 - `from` is `{"bin":1}`, or `{"fields":[1]}` for grain that never went into a bin.

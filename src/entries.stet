@@ -119,6 +119,12 @@ pub fn Entry.outline(self) -> Outline {
   }
 }
 
+// The crop years that an entry may belong to. If there are two, its field says which.
+pub fn Outline.years(self) -> List<CropYear> {
+  seeded = if @kind == :crop_failure { crop_year.seeded_at(@at) } else { none }
+  [crop_year.at(@at), seeded].filter_map(year => year)
+}
+
 fn Origin.outline(self, kind: Kind, at: Moment, crop: Crop) -> Outline {
   match self {
     :bin(bin) => Outline { kind, at, crop, bins: [bin] }

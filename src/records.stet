@@ -67,10 +67,11 @@ fn add_crop_failure(member: Member, edit tx: Tx, new: entries.CropFailure) -> Cr
 fn enter(member: Member, edit tx: Tx, entry: Entry) -> Created<Added> {
   outline = entry.outline()
   records = member.own_records(outline.kind)
-  year = crop_year.at(outline.at) else fail error.bad_request("its time is out of range")
+  years = outline.years()
+  dated_year = years.first() else fail error.bad_request("its time is out of range")
   error.check(outline.at <= Clock.now() + clock_allowance, "its time is in the future")
   check_bins(member, edit tx, outline)
-  check_fields(member, edit tx, outline, year)
+  year = year_of_fields(member, edit tx, outline, years) else dated_year
   if row.required(tx.one<Int>("select count(*) from {member.records()}")) >= max_records {
     fail error.conflict("this farm has as many records as it may", code: "over_quota")
   }
@@ -102,16 +103,18 @@ fn check_bins(member: Member, edit tx: Tx, outline: Outline) {
   }
 }
 
-fn check_fields(member: Member, edit tx: Tx, outline: Outline, year: CropYear) {
+// Checks the fields that an entry names, and returns their year, or none if it names none.
+fn year_of_fields(member: Member, edit tx: Tx, outline: Outline, years: [CropYear]) -> Int? {
   known = tx.all<Int>("""
-    select id from {member.fields()}
-    where id = any({outline.fields}) and crop = {outline.crop} and year = {year}
+    select year from {member.fields()}
+    where id = any({outline.fields}) and crop = {outline.crop} and year = any({years})
     """)
   error.check(
     known.size == outline.fields.size,
     "each field must be this farm's, with that crop in that crop year",
     code: "unknown_field",
   )
+  known.first()
 }
 
 // ## Correcting

@@ -78,8 +78,8 @@ fn as_insured(field: Field) -> InsuredField {
   }
 }
 
-// A record that counts, and the year whose books it belongs in.
-data Step { record: Int, year: Int, outline: Outline, action: Action }
+// A record that counts, the year whose books it belongs in, and when it enters them.
+data Step { record: Int, year: Int, at: Moment, outline: Outline, action: Action }
 
 // Records count in the order that they happened, whatever order they were entered in.
 fn timeline_of(history: [Stored]) -> List<Step> {
@@ -90,10 +90,14 @@ fn timeline_of(history: [Stored]) -> List<Step> {
 
     // A carryover is the last measurement of the year before, and so what its own year opens with.
     year = if outline.kind == :carryover { stored.year - 1 } else { stored.year }
-    steps.push(Step { record: stored.id, year, outline, action: stored.entry.value.action() })
+
+    // A crop failure in spring has to come after all of the year before.
+    var at = outline.at
+    if outline.kind == :crop_failure { at = max(at, crop_year.start_of(year)) }
+    steps.push(Step { record: stored.id, year, at, outline, action: stored.entry.value.action() })
   }
 
-  steps.sort_by(step => (step.outline.at, Int(step.outline.kind), step.record))
+  steps.sort_by(step => (step.at, Int(step.outline.kind), step.outline.at, step.record))
   steps
 }
 
