@@ -1,31 +1,7 @@
 # Notes
 
 ## Open questions
-SPEC.md leaves these open. Each has the answer that the program gives today.
-
-- **Can a measurement after June 30 show grain missing in the harvest before?** No, though it may be
-  the one that should next have found it. The adjuster has to give a carryover. Otherwise a visit
-  in July could withhold yields that were settled in the fall.
-- **Should yields wait for a bin of unknown stock that no transfer ties to the harvest?** No. So if
-  last year's unmeasured 40 t is moved with no record, it counts as new, and nothing is missing.
-- **Should a bin with no history need a carryover once an unweighed transfer goes into it?** No. So
-  its own old grain can pass for what came in, and raise the harvest of the bin that gave it,
-  unless both are measured before harvest.
-- **Are "A-1041" and "A 1041" one receipt?** No, so that sale can be entered twice. Only case and
-  spaces at either end are ignored, in buyers' and bins' names too.
-- **Should adjusters have a quota of their own?** No. A farmer can use all of a farm's 50,000
-  records, and then nobody can enter a measurement.
-- **May ids show how busy other farms are?** Yes. Bins, fields and records are numbered across all
-  farms, so a gap between two of a farm's ids says how many the others added in between, though not
-  whose or what. Numbering each farm's apart would change the ids that clients see.
-- **Is a loss missing in harvest if its pool has loads, but no harvest for it to come off?** Yes,
-  whatever is beyond the pool's gains so far, as when a bin is emptied and refilled with less, or
-  the filled bin isn't measured yet. So `missing_in_harvest_kg` can be more than `missing_kg`.
-- **Which loss does a gain cancel, if a pool lost grain both in harvest and outside it?** The one
-  outside it first, which is the choice that withholds yields.
-- **Which grain is lost, where some that was measured after the last load is mixed with some that
-  wasn't?** The grain that wasn't, up to its amount. Sales, feedings and weighed transfers take the
-  measured grain first, and a transfer with no weight may have taken either.
+None.
 
 ## Rules that must always hold
 1. Grain that's measured in a bin, and later sold, fed, moved or measured again, counts once.
@@ -48,7 +24,12 @@ SPEC.md leaves these open. Each has the answer that the program gives today.
   lower its yield, and a later sale doesn't correct it. An adjuster voids a wrong one.
 - A bin with no history is empty, unless grain is taken from it before any goes in. So a farm's
   first year needs a carryover, or a measurement before harvest, for each bin of old grain.
-- A pool with loads waits for the carryover of any of its bins whose opening stock is unknown.
+- A pool with loads waits for the carryover of any of its bins whose opening stock is unknown or
+  unconfirmed. No yield waits for such a bin that no transfer ties to the harvest. So if last year's
+  unmeasured grain is moved with no record, it counts as new, and nothing is missing.
+- A bin with no history needs no carryover when an unweighed transfer goes into it. So its own old
+  grain can pass for what came in, and raise the harvest of the bin that gave it, unless both are
+  measured before harvest.
 - A report is worked out afresh, so a late or voided record changes it.
 - Bought grain and seed have no record of their own. Seed can be entered as a feeding. Bought grain
   needs a bin to itself, left out of the records.
@@ -64,8 +45,15 @@ SPEC.md leaves these open. Each has the answer that the program gives today.
   pool's yields are withheld, even if they were given before.
 - Grain isn't missing in harvest while a transfer with no weight may have taken it to a bin that
   hasn't been measured since.
-- Whether a span's own stock is missing in harvest goes by that stock's dates alone. If it was
-  measured after the last load, it isn't, whatever was moved in on top of it.
+- In a pool with loads, a loss beyond the gains so far can be missing in harvest, as when a bin is
+  emptied and refilled with less, or the filled bin isn't measured yet. So `missing_in_harvest_kg`
+  can be more than `missing_kg`.
+- If a pool lost grain both in harvest and outside it, a gain cancels the loss outside it first.
+- Where grain that was measured after the last load is mixed with some that wasn't, a loss is of the
+  grain that wasn't, up to its amount. Sales, feedings and weighed transfers take the measured grain
+  first, and a transfer with no weight may have taken either.
+- But whether a span's own stock is missing in harvest, in a pool with loads, goes by that stock's
+  dates alone. If it was measured after the last load, it isn't, whatever was moved in on top.
 - Grain that turns up before harvest among the bins of unweighed transfers stays out of the harvest,
   even if one of them lost as much of its own stock. It's then `stray_kg`.
 - A bin holds one crop at a time, so a measurement or a carryover finds none of any other crop.
@@ -77,10 +65,14 @@ SPEC.md leaves these open. Each has the answer that the program gives today.
   each as entered.
 - A record can't be dated over five minutes ahead. The fields that it names have to have its crop
   in the crop year of its date, or for a crop failure in April to June, in that year or the next.
-- A buyer's receipt number can be entered once on a farm, ignoring case, unless it's voided.
+- A buyer's receipt number can be entered once on a farm, unless it's voided. Only case and spaces
+  at either end are ignored, in buyers' and bins' names too, so "A-1041" and "A 1041" are two.
 - A crop failure doesn't cancel a field's loads, if it has any.
 - A field's year and crop can't change. It can be removed while only voided records name it.
 - A field that's insured for 0 kg is uninsured land, and still takes its share.
 - A report lists only the crops that have a field in its year.
 - A farm may have 1,000 bins, 10,000 fields and 50,000 records, including voided ones, over all
-  years. A record may name 50 fields.
+  years. A record may name 50 fields. Adjusters have no quota of their own, so a farmer can use up
+  the records, and then nobody can enter a measurement.
+- Bins, fields and records are numbered across all farms, so a gap between two of a farm's ids says
+  how many the others added in between, though not whose or what.

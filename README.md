@@ -159,6 +159,9 @@ The claims are on `reconstruct`, in src/harvest.stet.
   with others has no yield of its own.
 - A result has no yield, single or combined, if one of its fields has no records that year, or has a
   share in a pool that's waiting.
+- A pool waits if one of its lots is too far from its loads, and just those lots are marked, unless
+  the pool has no harvest. That a lot is set against the loads that it cites is only tested.
+- A pool that has a lot waits for `carryover` if one of its spans is `unknown` or `unconfirmed`.
 - A crop has no yield while its `unexplained_kg` and `missing_in_harvest_kg` come to over 5% of its
   harvest. Up to 5%, and with no pool waiting, each result whose fields all have records has one.
 - Those two weights count all that turns up in a *quiet* bin after the first load, and all that goes
@@ -171,10 +174,11 @@ The claims are on `reconstruct`, in src/harvest.stet.
 in an earlier year, every movement is recorded, no bin gave more than it held, and this year's
 measurements and all weights of sales, feedings and transfers are exact. A load's weight may be
 wrong, and a load or a transfer may have none.
-- The harvest is never more than grew this year, and is exactly that unless a pool is waiting. So
-  grain counts once, however it's measured, moved or sold, and last year's never raises the harvest.
+- The harvest is never more than grew this year, and is exactly that unless a pool is waiting for
+  more than a lot that disagrees with its loads. So grain counts once, however it's measured, moved
+  or sold, and last year's never raises the harvest.
 - If each bin was also measured after its last movement of this year, and of the years before, then
-  no pool waits, and nothing is unexplained or missing.
+  no pool waits except for such a lot, and nothing is unexplained or missing.
 
 **Proved of single steps**
 - A bin's grain weighs its volume times its test weight, to the nearest kilogram, with pi as
@@ -182,7 +186,12 @@ wrong, and a load or a transfer may have none.
 - A split by weights gives each part its proportion, to within a kilogram. One load with no weight
   puts all of its lot's fields in one share.
 - Even if the records are wrong, a pool with no loads has no harvest. Otherwise its harvest is at
-  most what its spans with uncounted grain held and gave, less what they opened with and were given.
+  most what its spans with uncounted grain held and gave, less what they opened with and were given,
+  leaving out any loss of their own stock.
+- When a pool's harvest is added up, a span that took no load and gave no transfer takes off no more
+  than was moved into it or found in it, however little its measurement shows.
+- A span that's open at the year's end, and had a transfer, leaves its bin `unconfirmed` or
+  `unknown`. So does one that opened that way.
 - The check of a record's role passes only adjusters for measurements, carryovers and crop failures,
   and only farmers for the rest.
 
@@ -202,8 +211,12 @@ Each report also checks that its records are in order of year, and fails if they
   it truly grew over three years, with its paperwork shuffled.
 - That an opening stock can be worked out from the records that the report cites.
 - That when this year's transfers have wrong weights, and all bins are measured, the harvest is
-  never more than grew, and unless a pool waits, what it lacks is unexplained. Of an earlier year's
-  wrong weights, only the grain that they added to the books is caught, and not what they misplaced.
+  never more than grew, and unless a pool waits, what it lacks is unexplained. The same goes for last
+  spring's, and with true records this year, no earlier year's wrong transfer gives a wrong yield.
+- That a lot which disagrees changes no weight, and holds up no result without a share in its pool.
+- That a span's loss of its own stock is missing, is missing in harvest by its dates, and otherwise
+  leaves each result as a recorded feeding would.
+- Which dates a record may have, and that a crop failure changes no other year's report.
 - That old grain with no carryover stays out of the harvest, if the weights are true and every bin
   that holds any is measured just before the first load.
 - That a great heap of old grain stays out of it too, in a bin that no load led to. The limit behind
