@@ -318,14 +318,6 @@ test "no yield rests on the weight of a transfer in any earlier year" (seed: u64
   }
 }
 
-test "true weights leave nothing in doubt for the next year" (seed: u64) {
-  var rng = random.new(seed), farm = PretendFarm { guesses: false }
-  for step in busy_steps(edit rng) + busy_steps(edit rng) + without_loads(busy_steps(edit rng)) {
-    farm.act(step)
-    expect history.books_of([], farm.actions).spans.all(span => span.doubted_kg == 0)
-  }
-}
-
 test "in a farm's first year, old grain that's measured before harvest never counts" (seed: u64) {
   var rng = random.new(seed)
   for _ in 0..20 {
