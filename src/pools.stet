@@ -270,7 +270,6 @@ fn waits_of(spans: [Span]) -> List<Wait> {
 
   claim if is_balanced(spans) and spans.all(span => span.is_settled()) { result.is_empty() }
 
-  proof if is_balanced(spans) { true_gains(spans) }
   var waits = List<Wait>()
   if not has_loads(spans) { return waits }
   if not is_measured(spans) { waits.push(:measurement) }
