@@ -106,8 +106,8 @@ A result's `sources` point to records and to `pools`, which show the working:
 
 A lot `disagrees_with_loads` if it differs from their total weight by over 15% of that total, and
 also by over 5,000 kg. If some have no weight, it can only disagree by falling short of the others.
-Its pool then waits for a `correction`, and keeps all of its weights. No lot is marked while its pool
-waits for another reason. The rule has these limits:
+Its pool then waits for a `correction`, and keeps all of its weights. No lot is marked while its
+pool waits for another reason. The rule has these limits:
 - It doesn't say which record is wrong: a load, a transfer, a sale, a carryover or a measurement.
 - It misses a smaller error, and any error in a lot whose loads all lack weights.
 - It checks only the total, so one load's wrong weight can still shift grain among a lot's fields.
@@ -120,10 +120,11 @@ weight may have put it in two bins' accounts, so it's also that span's `doubted_
 unexplained as far as old grain came off the pool's harvest. To settle it, correct the weight or
 give the bin's carryover.
 
-A bin opens as `unconfirmed`, and not by the `books`, if it gave or got a transfer of that crop since
-its last measurement or carryover, or ever, if it has had neither. Its `opening_kg` still counts in
-`carryover_kg` and in missing grain, but a pool with loads and such a span waits for `carryover`.
-A measurement before the bin's first load or transfer of the year does as well. The limits are:
+A bin opens as `unconfirmed`, and not by the `books`, if it gave or got a transfer of that crop
+since its last measurement or carryover, or ever, if it has had neither. Its `opening_kg` still
+counts in `carryover_kg` and in missing grain, but a pool with loads and such a span waits for
+`carryover`. A measurement before the bin's first load or transfer of the year also ends the wait.
+The limits are:
 - The pool waits even if the transfer's weight was right.
 - The weights of an earlier year's sales and feedings are believed, and so is a lack of records.
 
@@ -211,8 +212,8 @@ Each report also checks that its records are in order of year, and fails if they
   it truly grew over three years, with its paperwork shuffled.
 - That an opening stock can be worked out from the records that the report cites.
 - That when this year's transfers have wrong weights, and all bins are measured, the harvest is
-  never more than grew, and unless a pool waits, what it lacks is unexplained. The same goes for last
-  spring's, and with true records this year, no earlier year's wrong transfer gives a wrong yield.
+  never more than grew, and unless a pool waits, what it lacks is unexplained. The same goes for
+  last spring's. With true records this year, no earlier year's transfer gives a wrong yield.
 - That a lot which disagrees changes no weight, and holds up no result without a share in its pool.
 - That a span's loss of its own stock is missing, is missing in harvest by its dates, and otherwise
   leaves each result as a recorded feeding would.
