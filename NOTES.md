@@ -17,6 +17,11 @@ None.
 9. No yield, single or combined, rests on a lot that disagrees with its loads.
 10. No yield rests on an opening stock that only an earlier year's transfer weight vouches for.
 11. A bin that took no load and gave no transfer never lowers a harvest by losing its own stock.
+12. If the records and their weights are true, what each field grew is within its range.
+13. A division only moves grain among fields. It never changes what a crop, a pool or a lot weighs,
+    or whether a pool waits.
+14. Fields that share a record with no live division are reported together, and none has a yield of
+    its own, even if its range's ends meet.
 
 ## Other rules
 - Grain that no load leads to isn't counted as this year's, since it may be last year's.
@@ -38,6 +43,14 @@ None.
   grain is down. Grade and packing aren't adjusted for.
 - A load's weight only divides and checks a lot. The amount comes from measurements, sales and
   feedings.
+- A divided record is cited by its own id, once in its span and once in each share that it's in.
+- A division stays live when its record is voided, though it has no effect. Its fields can't be
+  removed until an adjuster voids it too.
+- A division that doesn't fit its record gets 400, even if that record is already divided.
+- Loads that together come to 0 standard kg divide nothing. If they're all of a lot's loads, its
+  fields are reported together, even after a division, and `joined_by` may be empty.
+- `joined_by` goes by the lots as they're reported. A waiting pool may be one lot, so an unweighed
+  load can be listed until its bin is measured, and not after.
 - A field that's reported together with one whose pool is waiting waits too.
 - If a filled bin gained nothing by its transfers' weights, those weights aren't believed, and the
   whole pool is divided by its loads.
