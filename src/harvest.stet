@@ -2,6 +2,7 @@
 import json { Json }
 import ./books { Books, Event, true_books_have_true_spans, events_name }
 import ./pools { Lot, Pool, Wait, checks_loads, has_no_other_wait, lots_name, pools_name }
+import ./ranges
 import ./spans { Basis, Span }
 import ./truth
 import ./yields { Finding, InsuredField, Portion, Source, has_field }
@@ -179,13 +180,14 @@ pub fn reconstruct(fields: [InsuredField], events: [Event], year: Int) -> Harves
     }
   }
 
+  bounds = ranges.by_field(settled, books.deliveries)
   Harvest {
     harvest_kg,
     carryover_kg: books.carryover_kg,
     unexplained_kg,
     missing_kg: settled.sum(pool => pool.missing_kg),
     missing_in_harvest_kg,
-    results: groups.map(group => group.finding(is_explained)),
+    results: groups.map(group => group.finding(is_explained, bounds)),
     pools: List.filled_by(settled.size, at => evidence_of(at, settled[at])),
   }
 }

@@ -28,6 +28,25 @@ test "a field's harvest is its share of each bin, and what it delivered directly
   expect found.pools.flat_map(pool => pool.spans.map(span => span.bin)) == [7, 7]
 }
 
+test "a range never becomes a yield, even if its ends meet" {
+  found = harvest_of(2, [:delivery([1], 30), :delivery([2], 120), :delivery([1, 2], 0)])
+  expect found.results[0].ranges.map(range => (range.least_kg, range.most_kg))
+    == [(30, 30), (120, 120)]
+  expect found.results[0].yield is none and found.results[0].least_shortfall_kg == 70
+}
+
+test "a field whose crop failed has a range of nothing" {
+  expect harvest_of(1, [:crop_failure(1)]).results[0].ranges == [
+    yields.Range {
+      field: 1,
+      least_kg: 0,
+      most_kg: 0,
+      least_shortfall_kg: 100,
+      most_shortfall_kg: 100,
+    },
+  ]
+}
+
 test "yields are withheld while over 5% more grain is unexplained" {
   counted = [load(1, 7, 90), measure(7, 100)]
   expect harvest_of(1, counted + [sale(7, 105)]).results[0].yield?.kg_per_acre == 100
@@ -35,6 +54,7 @@ test "yields are withheld while over 5% more grain is unexplained" {
   found = harvest_of(1, counted + [sale(7, 106)])
   expect found.harvest_kg == 100 and found.unexplained_kg == 6
   expect found.results[0].yield is none and found.results[0].waiting_for == [:explanation]
+  expect found.results[0].ranges.is_empty() and found.results[0].least_shortfall_kg is none
 }
 
 test "yields are withheld if old grain vanished during harvest, since it may be in with the new" {

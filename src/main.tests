@@ -11,6 +11,7 @@ import server/test_db
 import server/two_worlds
 import ./entries
 import ./harvest
+import ./yields
 
 with scenarios
 
@@ -996,6 +997,84 @@ test "a field can fail from its April to the next June, and is loaded only in it
         expect farm.load(at[..10], [field], bin, 5).status() == if is_in_year { 201 } else { 400 }
       }
     }
+  })
+}
+
+// ## Ranges
+
+// A result's ranges, each as its field, its least and most, and its least and most shortfall.
+fn ranges(report: Reply, position: Int = 0) -> List<List<Int>> {
+  json.decode<List<yields.Range>>(result_at(report, position, "ranges")).map(range => {
+    [range.field, range.least_kg, range.most_kg, range.least_shortfall_kg, range.most_shortfall_kg]
+  })
+}
+
+fn result_at(report: Reply, position: Int, name: Str) -> Text {
+  report.json_at("crops.0.results.{position}.{name}")
+}
+
+const cut_day: Str = "2026-09-01"
+const visit_day: Str = "2026-10-15"
+
+// Home fills A, which is measured, and Far fills B, which isn't yet. One truck is topped up in Far
+// on its way to A. Returns that load.
+fn Yard.share_one_load(self) -> Int {
+  _ = @farm.load(cut_day, [@home], @a, 170_000)
+  topped_up = @farm.load(cut_day, [@home, @far], @a, 8000).int_at("id")
+  _ = @farm.load(cut_day, [@far], @b, 60_000)
+  _ = @farm.measure(visit_day, @a, "17.8")
+  topped_up
+}
+
+test "one shared load doesn't hide a field's loss behind its neighbour's good crop" {
+  with_server(() => {
+    yard = add_yard()
+    Yard { farm, home, far, b, .. } = yard
+    _ = yard.share_one_load()
+    waiting = farm.report()
+    expect outcome(waiting, 0) == `["measurement"]`
+    expect ranges(waiting).is_empty() and result_at(waiting, 0, "least_shortfall_kg") == "null"
+
+    _ = farm.measure(visit_day, b, "6")
+    report = farm.report()
+    expect report.int_at("crops.0.results.size") == 1 and result_at(report, 0, "yield") == "null"
+    expect result_at(report, 0, "harvest_kg") == "238000"
+    expect result_at(report, 0, "combined_yield.shortfall_kg") == "50000"
+    expect ranges(report) == [[home, 170_000, 178_000, 0, 0], [far, 60_000, 68_000, 76_000, 84_000]]
+    expect result_at(report, 0, "least_shortfall_kg") == "76000"
+  })
+}
+
+test "ranges go by the bin's measurement, and the least shortfall may be the combined one" {
+  with_server(() => {
+    Yard { farm, home, far, a, .. } = add_yard()
+    _ = farm.load(cut_day, [home], a, 100_000)
+    _ = farm.load(cut_day, [home, far], a, 10_000)
+    _ = farm.load(cut_day, [far], a, 90_000)
+    _ = farm.measure(visit_day, a, "19")
+
+    report = farm.report()
+    expect ranges(report)
+      == [[home, 95_000, 104_500, 39_500, 49_000], [far, 85_500, 95_000, 49_000, 58_500]]
+    expect result_at(report, 0, "least_shortfall_kg") == "98000"
+  })
+}
+
+// Sells 30 t of damp wheat straight from both fields, which is 28,884 kg. Returns that sale.
+fn Yard.share_one_sale(self) -> Int {
+  damp = `"weight":{"kg":30000,"moisture_percent":16,"dockage_percent":2},`
+  from = "\"from\":\{\"fields\":[{@home},{@far}]}"
+  sale = wheat_on(cut_day, damp + from + `,"buyer":"Mill","receipt":"A1"`)
+  @farm.farmer.post("{@farm.path}/sales", sale).int_at("id")
+}
+
+test "a sale straight from two fields may be all of either's" {
+  with_server(() => {
+    yard = add_yard()
+    Yard { farm, home, far, .. } = yard
+    _ = yard.share_one_sale()
+    expect ranges(farm.report())
+      == [[home, 0, 28_884, 115_116, 144_000], [far, 0, 28_884, 115_116, 144_000]]
   })
 }
 

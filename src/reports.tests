@@ -6,6 +6,7 @@ import server/row_ids { Id }
 import ./entries { Entry, Origin }
 import ./grain { Floor, Rectangular, Standing, Weight }
 import ./pools { Wait }
+import ./yields { Finding }
 
 const years: List<Int> = [2025, 2026, 2027]
 const crops: List<Crop> = [:rye, :wheat]
@@ -243,12 +244,35 @@ fn expect_true(found: Harvest, truth: Truth) {
     expect (if ids.size == 1 { finding.yield } else { finding.combined_yield })?.shortfall_kg
       == shortfall_kg
 
+    expect_true_ranges(finding, truth)
+
     // Fields that share a load are together, and if all is weighed, nothing else joins them.
     expect truth.mixed.all(load => load.all(id => ids.has(id)) or not load.any(id => ids.has(id)))
     if truth.is_all_weighed and ids.size > 1 {
       expect ids.all(id => truth.mixed.any(load => load.has(id) and load.any(other => other != id)))
     }
   }
+}
+
+// What each field grew is within its range, and the least shortfall is never more than is owed.
+fn expect_true_ranges(finding: Finding, truth: Truth) {
+  if not finding.waiting_for.is_empty() {
+    expect finding.ranges.is_empty() and finding.least_shortfall_kg is none
+    return
+  }
+
+  expect finding.ranges.map(range => range.field) == finding.fields.map(field => field.id)
+  var owed_kg = 0
+  for range in finding.ranges {
+    kg = truth.produced[range.field]
+    shortfall_kg = max(100 - kg, 0)
+    expect 0 <= range.least_kg <= kg <= range.most_kg <= finding.harvest_kg
+    expect range.least_shortfall_kg <= shortfall_kg <= range.most_shortfall_kg
+    expect finding.fields.size > 1 or range.least_kg == range.most_kg
+    owed_kg += shortfall_kg
+  }
+
+  expect finding.least_shortfall_kg is some(least_kg) and least_kg <= owed_kg
 }
 
 // What a reviewer would work out that a bin opened with, from only the records in the report.

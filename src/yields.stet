@@ -3,6 +3,7 @@ import graph { UnionFind }
 import json { Json }
 import ./grain { is_rounded }
 import ./pools { Wait }
+import ./ranges { Bounds }
 
 pub type Acres = Decimal(2) where 0 < it <= 100_000
 pub type KgPerAcre = Decimal(1)
@@ -231,6 +232,26 @@ fn yield_of(fields: [InsuredField], kg: Int) -> Yield {
   }
 }
 
+// What the records show of one field. It's never a yield, even if its ends meet.
+pub data Range is Json {
+  field: Int,
+  least_kg: Int,
+  most_kg: Int,
+  least_shortfall_kg: Int,
+  most_shortfall_kg: Int,
+}
+
+fn range_of(field: InsuredField, bounds: Bounds) -> Range {
+  insured_kg = yield_of([copy field], 0).insured_kg
+  Range {
+    field: field.id,
+    least_kg: bounds.least_kg,
+    most_kg: bounds.most_kg,
+    least_shortfall_kg: max(insured_kg - bounds.most_kg, 0),
+    most_shortfall_kg: max(insured_kg - bounds.least_kg, 0),
+  }
+}
+
 // What a reviewer is told about a group. While it's waiting, `harvest_kg` is only what has been
 // counted so far.
 pub data Finding {
@@ -238,6 +259,8 @@ pub data Finding {
   harvest_kg: Int,
   yield: Yield?,
   combined_yield: Yield?,
+  ranges: List<Range>,
+  least_shortfall_kg: Int?,
   waiting_for: List<Wait>,
   sources: List<Source>,
 }
@@ -250,7 +273,8 @@ pub spec fn Finding.has_right_figures(self) -> Bool {
 }
 
 // `is_explained` says whether the crop's grain is accounted for well enough to give any yield.
-pub fn Group.finding(self, is_explained: Bool) -> Finding {
+// `bounds` are by field, and a field with none grew nothing.
+pub fn Group.finding(self, is_explained: Bool, bounds: Map<Int, Bounds>) -> Finding {
   spec is_settled = is_explained and @waits.is_empty()
   claim result.harvest_kg == @kg and result.fields == @fields
   claim (result.yield is not none) == (is_settled and @fields.size == 1)
@@ -262,11 +286,20 @@ pub fn Group.finding(self, is_explained: Bool) -> Finding {
   var waiting_for = copy @waits
   if not is_explained { waiting_for.push(:explanation) }
   measured = if waiting_for.is_empty() { some(yield_of(@fields, @kg)) } else { none }
+  ranges = if waiting_for.is_empty() {
+    @fields.map(field => range_of(field, bounds.get(field.id) else Bounds {}))
+  } else {
+    List<Range>()
+  }
+
+  least_of_fields_kg = ranges.sum(range => range.least_shortfall_kg)
   Finding {
     fields: @fields,
     harvest_kg: @kg,
     yield: if @fields.size == 1 { measured } else { none },
     combined_yield: if @fields.size > 1 { measured } else { none },
+    ranges,
+    least_shortfall_kg: measured.map(given => max(given.shortfall_kg, least_of_fields_kg)),
     waiting_for,
     sources: @sources,
   }

@@ -5,7 +5,7 @@ fn field(id: Int, acres: Acres = 100, insured_kg_per_acre: InsuredLevel = 900) -
 fn portion(take fields: List<Int>, kg: Int) -> Portion { Portion { fields, source: Source { kg } } }
 
 fn findings(fields: [InsuredField], portions: [Portion]) -> List<Finding> {
-  gather(fields, portions).map(group => group.finding(is_explained: true))
+  gather(fields, portions).map(group => group.finding(is_explained: true, bounds: Map()))
 }
 
 test "a field's yield is set against its insured level" {
@@ -50,6 +50,19 @@ test "a field has no yield while some of its grain is still to be counted" {
     findings([field(1)], [portion([1], 500), Portion { ..portion([1], 0), waits: [:measurement] }])
   expect found[0].harvest_kg == 500 and found[0].yield is none
   expect found[0].waiting_for == [:measurement]
+}
+
+test "a range's shortfalls are against its own field's insured weight, rounded as for a yield" {
+  fields = [field(1, acres: 75.25, insured_kg_per_acre: 612.5), field(2, insured_kg_per_acre: 0)]
+  bounds = Map.of_pairs([
+    (1, Bounds { least_kg: 40_000, most_kg: 46_090 }),
+    (2, Bounds { least_kg: 1000, most_kg: 7090 }),
+  ])
+
+  found = gather(fields, [portion([1, 2], 47_090)])[0].finding(is_explained: true, bounds)
+  expect found.ranges.map(range => (range.least_shortfall_kg, range.most_shortfall_kg))
+    == [(1, 6091), (0, 0)]
+  expect found.combined_yield?.shortfall_kg == 0 and found.least_shortfall_kg == 1
 }
 
 type FieldId = Int where 1 <= it <= 6
