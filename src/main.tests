@@ -1060,6 +1060,40 @@ test "ranges go by the bin's measurement, and the least shortfall may be the com
   })
 }
 
+test "a load with no weight leaves the weighed ones 15% either way, within their bin" {
+  with_server(() => {
+    Yard { farm, home, far, a, .. } = add_yard()
+    _ = farm.load(cut_day, [home], a, 140_000)
+    _ = farm.load(cut_day, [home], a, none)
+    _ = farm.load(cut_day, [far], a, 50_000)
+    _ = farm.measure(visit_day, a, "20")
+
+    report = farm.report()
+    expect ranges(report)
+      == [[home, 147_368, 157_500, 0, 0], [far, 42_500, 52_632, 91_368, 101_500]]
+    expect result_at(report, 0, "least_shortfall_kg") == "91368"
+  })
+}
+
+// The least and the most of each field in the first result.
+fn ends(report: Reply) -> List<(Int, Int)> { ranges(report).map(range => (range[1], range[2])) }
+
+test "the rest of a bin belongs jointly to the fields of its unweighed loads" {
+  with_server(() => {
+    Yard { farm, home, far, a, .. } = add_yard()
+    weighed = farm.load(cut_day, [home], a, 100_000).int_at("id")
+    _ = farm.load(cut_day, [far], a, none)
+    _ = farm.measure(visit_day, a, "15")
+    expect ends(farm.report()) == [(85_000, 115_000), (35_000, 65_000)]
+
+    _ = farm.load(cut_day, [home], a, none)
+    expect ends(farm.report()) == [(85_000, 150_000), (0, 65_000)]
+
+    _ = farm.void(farm.farmer, weighed)
+    expect ends(farm.report()) == [(0, 150_000), (0, 150_000)]
+  })
+}
+
 // Sells 30 t of damp wheat straight from both fields, which is 28,884 kg. Returns that sale.
 fn Yard.share_one_sale(self) -> Int {
   damp = `"weight":{"kg":30000,"moisture_percent":16,"dockage_percent":2},`

@@ -8,7 +8,7 @@ import ./shares { Share, shares_name }
 import ./spans { Load, OwnLoss, Span, loads_name, spans_name }
 
 // Loads' weights are often estimates, so a lot disagrees with them only if it's past both of these.
-const load_tolerance_percent = 15
+pub const load_tolerance_percent = 15
 const load_tolerance_kg = 5000
 
 // What has to be recorded before a yield can be given.
@@ -27,7 +27,7 @@ pub data Lot {
   kg: Int,
   disagrees_with_loads: Bool,
   shares: List<Share>,
-  loads: ProofOnly<List<Load>> = proof_only([]),
+  loads: List<Load> = [],
 }
 
 pub Lot is Json { skip loads }
@@ -405,7 +405,7 @@ fn lot_of(kg: Size, spans: [Span], is_counted: Bool) -> Lot {
     kg,
     disagrees_with_loads: is_counted and disagrees(kg, loads),
     shares: shares.by_loads(kg, loads),
-    loads: proof_only(loads),
+    loads,
   }
 }
 
