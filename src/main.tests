@@ -1030,10 +1030,11 @@ test "one shared load doesn't hide a field's loss behind its neighbour's good cr
   with_server(() => {
     yard = add_yard()
     Yard { farm, home, far, b, .. } = yard
-    _ = yard.share_one_load()
+    shared_load = yard.share_one_load()
     waiting = farm.report()
     expect outcome(waiting, 0) == `["measurement"]`
     expect ranges(waiting).is_empty() and result_at(waiting, 0, "least_shortfall_kg") == "null"
+    expect result_at(waiting, 0, "joined_by") == "[{shared_load}]"
 
     _ = farm.measure(visit_day, b, "6")
     report = farm.report()
@@ -1042,6 +1043,7 @@ test "one shared load doesn't hide a field's loss behind its neighbour's good cr
     expect result_at(report, 0, "combined_yield.shortfall_kg") == "50000"
     expect ranges(report) == [[home, 170_000, 178_000, 0, 0], [far, 60_000, 68_000, 76_000, 84_000]]
     expect result_at(report, 0, "least_shortfall_kg") == "76000"
+    expect result_at(report, 0, "joined_by") == "[{shared_load}]"
   })
 }
 
@@ -1064,7 +1066,7 @@ test "a load with no weight leaves the weighed ones 15% either way, within their
   with_server(() => {
     Yard { farm, home, far, a, .. } = add_yard()
     _ = farm.load(cut_day, [home], a, 140_000)
-    _ = farm.load(cut_day, [home], a, none)
+    unweighed = farm.load(cut_day, [home], a, none).int_at("id")
     _ = farm.load(cut_day, [far], a, 50_000)
     _ = farm.measure(visit_day, a, "20")
 
@@ -1072,6 +1074,7 @@ test "a load with no weight leaves the weighed ones 15% either way, within their
     expect ranges(report)
       == [[home, 147_368, 157_500, 0, 0], [far, 42_500, 52_632, 91_368, 101_500]]
     expect result_at(report, 0, "least_shortfall_kg") == "91368"
+    expect result_at(report, 0, "joined_by") == "[{unweighed}]"
   })
 }
 
@@ -1106,9 +1109,11 @@ test "a sale straight from two fields may be all of either's" {
   with_server(() => {
     yard = add_yard()
     Yard { farm, home, far, .. } = yard
-    _ = yard.share_one_sale()
-    expect ranges(farm.report())
+    sale = yard.share_one_sale()
+    report = farm.report()
+    expect ranges(report)
       == [[home, 0, 28_884, 115_116, 144_000], [far, 0, 28_884, 115_116, 144_000]]
+    expect result_at(report, 0, "joined_by") == "[{sale}]"
   })
 }
 

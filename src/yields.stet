@@ -2,6 +2,7 @@
 import graph { UnionFind }
 import json { Json }
 import ./grain { is_rounded }
+import ./links { Links }
 import ./pools { Wait }
 import ./ranges { Bounds }
 
@@ -262,6 +263,7 @@ pub data Finding {
   ranges: List<Range>,
   least_shortfall_kg: Int?,
   waiting_for: List<Wait>,
+  joined_by: List<Int>,
   sources: List<Source>,
 }
 
@@ -274,7 +276,7 @@ pub spec fn Finding.has_right_figures(self) -> Bool {
 
 // `is_explained` says whether the crop's grain is accounted for well enough to give any yield.
 // `bounds` are by field, and a field with none grew nothing.
-pub fn Group.finding(self, is_explained: Bool, bounds: Map<Int, Bounds>) -> Finding {
+pub fn Group.finding(self, is_explained: Bool, bounds: Map<Int, Bounds>, links: Links) -> Finding {
   spec is_settled = is_explained and @waits.is_empty()
   claim result.harvest_kg == @kg and result.fields == @fields
   claim (result.yield is not none) == (is_settled and @fields.size == 1)
@@ -292,6 +294,7 @@ pub fn Group.finding(self, is_explained: Bool, bounds: Map<Int, Bounds>) -> Find
     List<Range>()
   }
 
+  ids = @fields.map(field => field.id)
   least_of_fields_kg = ranges.sum(range => range.least_shortfall_kg)
   Finding {
     fields: @fields,
@@ -301,6 +304,7 @@ pub fn Group.finding(self, is_explained: Bool, bounds: Map<Int, Bounds>) -> Find
     ranges,
     least_shortfall_kg: measured.map(given => max(given.shortfall_kg, least_of_fields_kg)),
     waiting_for,
+    joined_by: links.joined_by(ids),
     sources: @sources,
   }
 }

@@ -4,8 +4,12 @@ fn field(id: Int, acres: Acres = 100, insured_kg_per_acre: InsuredLevel = 900) -
 
 fn portion(take fields: List<Int>, kg: Int) -> Portion { Portion { fields, source: Source { kg } } }
 
-fn findings(fields: [InsuredField], portions: [Portion]) -> List<Finding> {
-  gather(fields, portions).map(group => group.finding(is_explained: true, bounds: Map()))
+fn findings(
+  fields: [InsuredField],
+  portions: [Portion],
+  bounds: Map<Int, Bounds> = Map(),
+) -> List<Finding> {
+  gather(fields, portions).map(group => group.finding(is_explained: true, bounds, Links.of([], [])))
 }
 
 test "a field's yield is set against its insured level" {
@@ -59,7 +63,7 @@ test "a range's shortfalls are against its own field's insured weight, rounded a
     (2, Bounds { least_kg: 1000, most_kg: 7090 }),
   ])
 
-  found = gather(fields, [portion([1, 2], 47_090)])[0].finding(is_explained: true, bounds)
+  found = findings(fields, [portion([1, 2], 47_090)], bounds)[0]
   expect found.ranges.map(range => (range.least_shortfall_kg, range.most_shortfall_kg))
     == [(1, 6091), (0, 0)]
   expect found.combined_yield?.shortfall_kg == 0 and found.least_shortfall_kg == 1

@@ -1,0 +1,43 @@
+// The records that join a result's fields, which tell an adjuster where to look.
+import ./books { Delivery }
+import ./pools { Pool }
+
+// Records are kept by field. One that joins fields is under just its first, since they're all in
+// the same result.
+pub type Links { joining: Map<Int, List<Int>> = Map() }
+
+pub fn Links.of(settled: [Pool], deliveries: [Delivery]) -> Links {
+  var links = Links {}
+  for pool in settled {
+    for lot in pool.lots {
+      // A load with no weight puts all of its lot's fields in one share.
+      is_mixed = lot.shares.any(share => share.fields.size > 1)
+      for load in lot.loads {
+        if load.fields.size > 1 or (is_mixed and load.kg is none) {
+          links.joining.get_or_insert(load.fields[0], []).push(load.record)
+        }
+      }
+    }
+  }
+
+  for delivery in deliveries {
+    if delivery.fields.size > 1 {
+      links.joining.get_or_insert(delivery.fields[0], []).push(delivery.record)
+    }
+  }
+
+  links
+}
+
+// `fields` are all of one result's.
+pub fn Links.joined_by(self, fields: [Int]) -> List<Int> { records_of(fields, @joining) }
+
+fn records_of(fields: [Int], by_field: Map<Int, List<Int>>) -> List<Int> {
+  var records = List<Int>()
+  for field in fields {
+    if by_field.get(field) is some(own) { records.extend(own) }
+  }
+
+  records.sort()
+  records
+}
