@@ -192,10 +192,14 @@ Records is tables.OfAuthor {
 pub fn Member.records(self) -> sql.Rows<Records> { Records.readable(@farm) }
 
 // A record is entered, and voided, by the role that knows about it.
-fn Member.require_role_for(self, kind: Kind) {
+pub fn Member.require_role_for(self, kind: Kind) {
   claim succeeds
     == (@role
-      == if kind is :measurement | :carryover | :crop_failure { :adjuster } else { :farmer })
+      == if kind is :measurement | :carryover | :crop_failure | :division {
+        :adjuster
+      } else {
+        :farmer
+      })
 
   @require_role([if kind.is_adjusters { :adjuster } else { :farmer }])
 }

@@ -170,5 +170,75 @@ pub Migrations is db.Schema {
           then 'adjuster' else 'farmer' end
         """,
     ),
+
+    // Divisions are adjusters' records too, and have their record's crop. Each of these four rules
+    // is in place before the one that it replaces is dropped.
+    db_rules.on_insert(
+      "record_is_entered_by_its_role_2",
+      "record",
+      """
+        (select role from membership where farm_id = new.farm_id and account_id = new.entered_by)
+        = case when new.entry->>'kind' in ('measurement', 'carryover', 'crop_failure', 'division')
+          then 'adjuster' else 'farmer' end
+        """,
+    ),
+    db_rules.on_update(
+      "record_is_voided_by_its_role_2",
+      "record",
+      """
+        (select role from membership where farm_id = new.farm_id and account_id = new.voided_by)
+        = case when new.entry->>'kind' in ('measurement', 'carryover', 'crop_failure', 'division')
+          then 'adjuster' else 'farmer' end
+        """,
+    ),
+    db_rules.on_insert(
+      "record_arrives_voided_by_its_role_2",
+      "record",
+      """
+        new.voided_by is null
+        or (select role from membership where farm_id = new.farm_id and account_id = new.voided_by)
+        = case when new.entry->>'kind' in ('measurement', 'carryover', 'crop_failure', 'division')
+          then 'adjuster' else 'farmer' end
+        """,
+    ),
+    db_rules.on_insert(
+      "record_names_its_crops_fields_2",
+      "record",
+      """
+        new.field_ids <@ array(
+          select id from field
+          where id = any(new.field_ids) and farm_id = new.farm_id and year = new.year
+            and crop = coalesce(
+              new.entry->>'crop',
+              (select entry->>'crop' from record where id = (new.entry->>'record')::bigint)))
+        """,
+    ),
+
+    // A division's parts are all of its record's fields and weight, and a record has one at most.
+    db_rules.on_insert(
+      "division_fits_its_record",
+      "record",
+      """
+        new.entry->>'kind' <> 'division' or exists (
+          select from record divided
+          where divided.id = (new.entry->>'record')::bigint and divided.farm_id = new.farm_id
+            and divided.field_ids = new.field_ids
+            and (divided.field_ids, (divided.entry->'weight'->>'kg')::numeric) = (
+              select array_agg(part.field order by part.field), sum(part.kg)
+              from jsonb_to_recordset(new.entry->'parts') as part (field bigint, kg bigint)))
+        """,
+    ),
+    db.step(
+      "index_division_once",
+      """
+        create unique index concurrently if not exists division_once
+          on record (farm_id, ((entry->>'record')::bigint))
+          where entry->>'kind' = 'division' and voided_at is null
+        """,
+    ),
+    db_rules.drop("record_is_entered_by_its_role"),
+    db_rules.drop("record_is_voided_by_its_role"),
+    db_rules.drop("record_arrives_voided_by_its_role"),
+    db_rules.drop("record_names_its_crops_fields"),
   ]
 }

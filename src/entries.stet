@@ -5,7 +5,7 @@ import sql { Row }
 import unicode
 import ./books { Action }
 import ./crop_year { CropYear }
-import ./grain { Crop, Standing, Weight }
+import ./grain { Crop, GrossKg, Standing, Weight }
 import ./names { Name, Note }
 import ./spans { Use }
 
@@ -47,6 +47,12 @@ pub data Carryover is Json { year: CropYear, crop: Crop, bin: Int, weight: Weigh
 // The field produced nothing.
 pub data CropFailure is Json { at: Moment, crop: Crop, field: Int, cause: Note }
 
+pub type PartKg = GrossKg where it > 0, "must be over 0 kg"
+pub data Part { field: Int, kg: PartKg }
+
+// How much of a shared load, sale or feeding came from each of its fields, in its own kilograms.
+pub data Division is Json { record: Int, parts: List<Part>, reason: Note }
+
 pub type Entry =
   | load(Load)
   | transfer(Transfer)
@@ -55,6 +61,7 @@ pub type Entry =
   | measurement(Measurement)
   | carryover(Carryover)
   | crop_failure(CropFailure)
+  | division(Division)
 
 pub Entry is Json {
   tag = :member("kind")
@@ -70,6 +77,7 @@ pub table Kind | is_adjusters: Bool {
   feeding      | false
   measurement  | true
   crop_failure | true
+  division     | true
 }
 
 pub Kind is Json, Row
@@ -83,7 +91,8 @@ pub data Outline {
   fields: List<Int> = [],
 }
 
-pub fn Entry.outline(self) -> Outline {
+// Returns none for a division, which has no time, crop or bin of its own.
+pub fn Entry.outline(self) -> Outline? {
   match self {
     :load(load) => Outline {
       kind: :load,
@@ -116,6 +125,7 @@ pub fn Entry.outline(self) -> Outline {
       crop: loss.crop,
       fields: [loss.field],
     }
+    :division(_) => none
   }
 }
 
@@ -147,7 +157,7 @@ pub fn Entry.standard_kg(self) -> Size? {
     :feeding(feeding) => feeding.weight.standard_kg(feeding.crop)
     :measurement(visit) => visit.standard_kg()
     :carryover(old_grain) => old_grain.weight.standard_kg(old_grain.crop)
-    :crop_failure(_) => none
+    :crop_failure(_) | :division(_) => none
   }
 }
 
@@ -155,8 +165,8 @@ fn Measurement.standard_kg(self) -> Size {
   (@grain.weight() else panic("its type says that it has a weight")).standard_kg(@crop)
 }
 
-// What the entry means for its own crop.
-pub fn Entry.action(self) -> Action {
+// What the entry means for its own crop, or none for a division, which only changes another's.
+pub fn Entry.action(self) -> Action? {
   match self {
     :load(load) => :load(load.bin, distinct(load.fields), @standard_kg())
     :transfer(move) => :transfer(move.from_bin, move.to_bin, @standard_kg())
@@ -165,6 +175,7 @@ pub fn Entry.action(self) -> Action {
     :measurement(visit) => :stocktake(visit.bin, visit.standard_kg())
     :carryover(old_grain) => :stocktake(old_grain.bin, old_grain.weight.standard_kg(old_grain.crop))
     :crop_failure(loss) => :crop_failure(loss.field)
+    :division(_) => none
   }
 }
 
@@ -173,6 +184,28 @@ fn Origin.action(self, use: Use, kg: Size) -> Action {
     :bin(bin) => :removal(bin, use, kg)
     :fields(fields) => :delivery(distinct(fields), kg)
   }
+}
+
+// Grain from several fields, with its weight as it was entered.
+pub data Mixed { fields: List<Int>, kg: Int }
+
+// Returns none unless this is a load, a sale or a feeding with a weight and several fields.
+pub fn Entry.mixed(self) -> Mixed? {
+  weight = match self {
+    :load(load) => try load.weight
+    :sale(sale) => sale.weight
+    :feeding(feeding) => feeding.weight
+    :transfer(_) | :measurement(_) | :carryover(_) | :crop_failure(_) | :division(_) => return none
+  }
+
+  fields = (try @outline()).fields
+  if fields.size > 1 { Mixed { fields, kg: weight.kg } } else { none }
+}
+
+// Whether the parts name each field once, and add up to the weight.
+pub fn Division.fits(self, mixed: Mixed) -> Bool {
+  @parts.map(part => part.field).sorted() == mixed.fields
+    and @parts.sum(part => Int(part.kg)) == mixed.kg
 }
 
 // Two sales with the same key are the same receipt.

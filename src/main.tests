@@ -208,6 +208,16 @@ fn TestFarm.write_off(self, day: Str, field: Int, cause: Str = "hail") -> Reply 
   @adjuster.post("{@path}/crop-failures", wheat_on(day, "\"field\":{field},\"cause\":\"{cause}\""))
 }
 
+// Each part is a field and its kilograms.
+fn division(record: Int, parts: [(Int, Int)]) -> Text {
+  listed = parts.map(((field, kg)) => "\{\"field\":{field},\"kg\":{kg}}").join(",")
+  "\{\"record\":{record},\"parts\":[{listed}],\"reason\":\"the cart's scale\"}"
+}
+
+fn TestFarm.divide(self, record: Int, parts: [(Int, Int)]) -> Reply {
+  @adjuster.post("{@path}/divisions", division(record, parts))
+}
+
 test "a record is kept as it was entered, with its author and its standard weight" {
   with_server(() => {
     farm = add_farm()
@@ -382,13 +392,14 @@ fn breaks(rule: Str, change: sql.Statement) -> Bool {
 }
 
 // Adds farms 1 and 2, with accounts 2 to 4 and 5 to 7. Record 1 is a load from field 1, and record
-// 2 is a voided measurement.
-fn add_saved_farms() {
+// 2 is a voided measurement. Returns farm 1.
+fn add_saved_farms() -> TestFarm {
   (farm, other) = (add_farm(), add_farm("Slough"))
   (field, bin) = (farm.add_field("Home"), farm.add_bin("East"))
   _ = [farm.add_field("Home", 2025), farm.add_field("Far", crop: "oats"), other.add_field("Home")]
   expect farm.load("2026-09-01", [field], bin, 5).int_at("id") == 1
   expect farm.void(farm.adjuster, farm.measure("2026-10-01", bin, "1").int_at("id")).status() == 204
+  farm
 }
 
 // Enters wheat on farm 1 in 2026. `members` is the part of the entry that names its fields.
@@ -416,7 +427,7 @@ fn void_copy(record: Int, by: Int) -> sql.Statement {
 
 test "the database never lets a record be erased, changed or un-voided" {
   with_server(() => {
-    add_saved_farms()
+    _ = add_saved_farms()
     for id in [1, 2] {
       expect breaks("record_is_never_erased", "delete from record where id = {id}")
     }
@@ -436,17 +447,40 @@ test "the database never lets a record be erased, changed or un-voided" {
   })
 }
 
+// Adds field 5 to farm 1, and record 3, which is a load of 8 kg from fields 1 and 5.
+fn add_saved_shared_load(farm: TestFarm) {
+  expect farm.load("2026-09-01", [1, farm.add_field("Far")], 1, 8).int_at("id") == 3
+}
+
+// Divides a record on farm 1. Each part is a field and its kilograms.
+fn division_insertion(
+  author: Int,
+  record: Int = 3,
+  parts: [(Int, Int)] = [(1, 3), (5, 5)],
+) -> sql.Statement {
+  entry = division(record, parts).replace(`{"record"`, `{"kind":"division","record"`)
+  """
+    insert into record (farm_id, kind, year, at, bin_ids, field_ids, entry, entered_by)
+    values (1, 'division', 2026, now(), array[]::bigint[], array[1, 5],
+      {entry}::text::jsonb, {author})
+    """
+}
+
+fn insertion_of(kind: entries.Kind, author: Int) -> sql.Statement {
+  if kind == :division { division_insertion(author) } else { insertion(kind.name, author) }
+}
+
 test "the database lets only the farm's own adjusters and farmers enter and void their records" {
   with_server(() => {
-    add_saved_farms()
+    add_saved_shared_load(add_saved_farms())
     for kind in entries.Kind.all {
       rightful = if kind.is_adjusters { 3 } else { 2 }
       for author in 1..=7 {
         if author == rightful { continue }
-        expect breaks("record_is_entered_by_its_role", insertion(kind.name, author))
+        expect breaks("record_is_entered_by_its_role", insertion_of(kind, author))
       }
 
-      expect refusal_of(insertion(kind.name, rightful)) is none
+      expect refusal_of(insertion_of(kind, rightful)) is none
       id = test_db.rows("select max(id) from record")[0][0]?.to_int() else panic("it was added")
       for voider in 1..=7 {
         if voider == rightful { continue }
@@ -462,7 +496,7 @@ test "the database lets only the farm's own adjusters and farmers enter and void
 
 test "the database keeps a live record's fields, with its farm, crop and year" {
   with_server(() => {
-    add_saved_farms()
+    _ = add_saved_farms()
 
     // These are last year's, another crop's, another farm's and nobody's.
     for stranger in [2, 3, 4, 99] {
@@ -482,6 +516,20 @@ test "the database keeps a live record's fields, with its farm, crop and year" {
 
     expect refusal_of(voiding(1, by: 2)) is none
     expect refusal_of("delete from field where id = 1") is none
+  })
+}
+
+test "the database keeps a division to its record's fields and weight, and to one at a time" {
+  with_server(() => {
+    add_saved_shared_load(add_saved_farms())
+    rule = "division_fits_its_record"
+    for parts in [[(1, 3), (5, 4)], [(1, 3), (4, 5)], [(1, 3), (1, 5)]] {
+      expect breaks(rule, division_insertion(3, parts: parts))
+    }
+
+    expect breaks(rule, division_insertion(3, record: 1, parts: [(1, 2), (5, 3)]))
+    expect refusal_of(division_insertion(3)) is none
+    expect refusal_of(division_insertion(3)) == "it already exists"
   })
 }
 
@@ -1117,6 +1165,122 @@ test "a sale straight from two fields may be all of either's" {
   })
 }
 
+// ## Divisions
+
+// The right division of the load that `share_one_load` returns.
+fn Yard.divide_load(self, record: Int) -> Reply {
+  @farm.divide(record, [(@home, 3000), (@far, 5000)])
+}
+
+test "a division is an adjuster's record, under its record's year and fields, and no bin" {
+  with_server(() => {
+    yard = add_yard()
+    Yard { farm, home, far, a, .. } = yard
+    shared_load = yard.share_one_load()
+    added = yard.divide_load(shared_load)
+    expect added.status() == 201 and added.int_at("year") == 2026
+
+    id = added.int_at("id")
+    shown = farm.reviewer.get("{farm.path}/records/{id}")
+    expect shown.json_at("entry").replace(`"kind":"division",`, "")
+      == division(shared_load, [(home, 3000), (far, 5000)])
+    for (query, count) in [
+      ("year=2026", 1),
+      ("field={home}", 1),
+      ("field={far}", 1),
+      ("year=2025", 0),
+      ("bin={a}", 0),
+    ] {
+      expect farm.reviewer.get("{farm.path}/records?{query}").body.count("division") == count
+    }
+
+    expect farm.report().int_at("records.4.id") == id
+    expect farm.report(2027).int_at("records.size") == 0
+
+    second = farm.divide(shared_load, [(home, 1), (far, 7999)])
+    expect second.status() == 409 and second.text_at("code") == "already_divided"
+    expect farm.void(farm.farmer, id).status() == 403
+    expect farm.void(farm.adjuster, id).status() == 204
+    expect yard.divide_load(shared_load).status() == 201
+  })
+}
+
+test "a division's parts have to be its record's fields, and add up to its weight" {
+  with_server(() => {
+    yard = add_yard()
+    Yard { farm, home, far, .. } = yard
+    (shared_load, third) = (yard.share_one_load(), farm.add_field("Third"))
+    wrong: List<List<(Int, Int)>> = [
+      [(home, 3000), (far, 4999)],
+      [(home, 3000), (far, 5001)],
+      [(home, 8000), (far, 0)],
+      [(home, 8001), (far, -1)],
+      [(home, Int.max_value()), (far, Int.max_value())],
+      [],
+      [(home, 8000)],
+      [(home, 3000), (home, 5000)],
+      [(home, 3000), (third, 5000)],
+      [(home, 1000), (home, 2000), (far, 5000)],
+      [(home, 1000), (third, 2000), (far, 5000)],
+    ]
+    for parts in wrong { expect farm.divide(shared_load, parts).status() == 400 }
+
+    right = division(shared_load, [(far, 5000), (home, 3000)])
+    for body in [right.replace("000}", "000.5}"), right.replace("the cart's scale", " ")] {
+      expect farm.adjuster.post("{farm.path}/divisions", body).status() == 400
+    }
+
+    for client in [copy farm.farmer, copy farm.reviewer, admin()] {
+      expect client.post("{farm.path}/divisions", right).status() == 403
+    }
+
+    expect farm.adjuster.post("{farm.path}/divisions", right).status() == 201
+    expect farm.divide(shared_load, wrong[0]).status() == 400
+  })
+}
+
+test "only this farm's live, weighed and shared records can be divided" {
+  with_server(() => {
+    yard = add_yard()
+    Yard { farm, home, far, a, b, .. } = yard
+    voided = farm.load(cut_day, [home, far], a, 8000).int_at("id")
+    earlier_division = yard.divide_load(voided)
+    expect farm.void(farm.farmer, voided).status() == 204
+    expect yard.divide_load(voided).status() == 400
+    for added in [
+      earlier_division,
+      farm.load(cut_day, [home, far], a, none),
+      farm.measure(visit_day, a, "0.8"),
+      farm.transfer(cut_day, a, b, 8000),
+      farm.sell(cut_day, a, 8000, "A1"),
+    ] {
+      expect yard.divide_load(added.int_at("id")).status() == 400
+    }
+
+    for fields in [List.filled(1, home), List.filled(2, home)] {
+      own = farm.load(cut_day, fields, a, 170_000).int_at("id")
+      expect farm.divide(own, [(home, 170_000)]).status() == 400
+      expect farm.divide(own, [(home, 100_000), (home, 70_000)]).status() == 400
+      expect farm.divide(own, [(home, 100_000), (far, 70_000)]).status() == 400
+    }
+
+    other = add_farm("Slough")
+    (near, hill) = (other.add_field("Near"), other.add_field("Hill"))
+    theirs = other.load(cut_day, [near, hill], other.add_bin("A"), 8000).int_at("id")
+    parts = [(near, 3000), (hill, 5000)]
+    (refusal, unknown) = (farm.divide(theirs, parts), farm.divide(9999, parts))
+    expect refusal.status() == 400 and unknown.status() == 400 and refusal.body == unknown.body
+  })
+}
+
+test "of two divisions that are sent at once, one is kept" {
+  with_server(() => {
+    yard = add_yard()
+    shared_load = yard.share_one_load()
+    expect tasks.map_index(2, _ => yard.divide_load(shared_load).status()).sorted() == [201, 409]
+  })
+}
+
 // ## Access
 
 fn set_up_farm(name: Str) -> Customer {
@@ -1130,6 +1294,8 @@ fn set_up_farm(name: Str) -> Customer {
   _ = farm.feed("2026-09-04", west, 1000)
   farm.deliver("2026-09-05", [field], 500, "{name} direct")
   _ = farm.measure("2026-10-01", east, "2.6")
+  far = farm.add_field("{name} far")
+  shared_load = farm.load("2026-09-01", [field, far], east, 800).int_at("id")
   _ = farm.void(
     farm.adjuster,
     farm.write_off("2026-08-01", spare, "{name} hail").int_at("id"),
@@ -1138,6 +1304,7 @@ fn set_up_farm(name: Str) -> Customer {
   _ = farm.report()
 
   leaver = join(farm.path, "{name} relief", "adjuster")
+  _ = farm.divide(shared_load, [(field, 300), (far, 500)])
   Customer {
     people: [copy farm.farmer, copy farm.adjuster, copy farm.reviewer],
     staff: [admin()],
@@ -1183,11 +1350,15 @@ fn TestFarm.fill(self) -> Reply {
     @write_off("2026-08-01", field),
   ]
   expect replies.all(reply => reply.status() == 201)
+  far = @add_field("Far")
+  shared_load = @load("2026-09-01", [field, far], east, 800).int_at("id")
+  expect @divide(shared_load, [(field, 300), (far, 500)]).status() == 201
   @void(@adjuster, replies[6].int_at("id"))
 }
 
 // The hidden farm is number 2. Its field, its first bin and its carryover are each number 1, and
-// its load is record 2. This tries them on both farms, in each write that `own`'s people may send.
+// its load is record 2, and its shared load record 8. This tries them on both farms, in each write
+// that `own`'s people may send.
 fn pry(own: TestFarm) {
   (field, bin) = (1001, 1001)
   for farm in [copy own, TestFarm { ..copy own, path: "/farms/2" }] {
@@ -1200,6 +1371,7 @@ fn pry(own: TestFarm) {
     _ = farm.measure("2026-09-01", 1, "1")
     _ = farm.carry_over(2026, 1, 5)
     _ = farm.write_off("2026-08-01", 1)
+    _ = [farm.divide(8, [(1, 300), (2, 500)]), farm.divide(8, [(field, 300), (field + 1, 500)])]
     _ = [farm.void(farm.adjuster, 1), farm.void(farm.farmer, 2)]
   }
 }
@@ -1214,6 +1386,7 @@ const sent_by_the_scene: List<Text> = [
   "POST /farms/:farm/measurements",
   "POST /farms/:farm/carryovers",
   "POST /farms/:farm/crop-failures",
+  "POST /farms/:farm/divisions",
   "POST /farms/:farm/records/:id/void",
 ]
 

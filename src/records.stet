@@ -27,6 +27,7 @@ pub fn add_routes(edit router: http.Router<Text>) {
   router.change("POST /farms/:farm/measurements", add_measurement)
   router.change("POST /farms/:farm/carryovers", add_carryover)
   router.change("POST /farms/:farm/crop-failures", add_crop_failure)
+  router.change("POST /farms/:farm/divisions", add_division)
   router.change("POST /farms/:farm/records/:id/void", void)
   router.query("GET /farms/:farm/records", list_records)
   router.query("GET /farms/:farm/records/:id", show_record)
@@ -64,14 +65,48 @@ fn add_crop_failure(member: Member, edit tx: Tx, new: entries.CropFailure) -> Cr
   enter(member, edit tx, :crop_failure(new))
 }
 
+// A division is filed with its record's time, year and fields, and under no bin.
+fn add_division(member: Member, edit tx: Tx, new: entries.Division) -> Created<Added> {
+  member.require_role_for(:division)
+  live = member.records().where("voided_at is null")
+  divided = tx.find<Stored>(live, new.record)
+    else fail error.bad_request("this farm has no such live record", code: "unknown_record")
+  mixed = divided.entry.value.mixed() else fail error.bad_request(
+    "the record must be a load, a sale or a feeding, with a weight and several fields",
+    code: "not_divisible",
+  )
+  error.check(
+    new.fits(mixed),
+    "the parts must name each of the record's fields once, and add up to its kg",
+    code: "wrong_parts",
+  )
+
+  earlier = tx.one<Int>("""
+    select id from {live}
+    where entry->>'kind' = 'division' and (entry->>'record')::bigint = {new.record}
+    """)
+  if earlier is not none {
+    fail error.conflict("that record is already divided", code: "already_divided")
+  }
+
+  outline = divided.entry.value.outline() else panic("only a division has none")
+  filed = Outline { ..outline, kind: :division, bins: [] }
+  save(member, edit tx, :division(new), filed, divided.year)
+}
+
 fn enter(member: Member, edit tx: Tx, entry: Entry) -> Created<Added> {
-  outline = entry.outline()
-  records = member.own_records(outline.kind)
+  outline = entry.outline() else panic("a division is checked against its record instead")
+  member.require_role_for(outline.kind)
   years = outline.years()
   dated_year = years.first() else fail error.bad_request("its time is out of range")
   error.check(outline.at <= Clock.now() + clock_allowance, "its time is in the future")
   check_bins(member, edit tx, outline)
   year = year_of_fields(member, edit tx, outline, years) else dated_year
+  save(member, edit tx, entry, outline, year)
+}
+
+fn save(member: Member, edit tx: Tx, entry: Entry, outline: Outline, year: Int) -> Created<Added> {
+  records = member.own_records(outline.kind)
   if row.required(tx.one<Int>("select count(*) from {member.records()}")) >= max_records {
     fail error.conflict("this farm has as many records as it may", code: "over_quota")
   }

@@ -86,7 +86,8 @@ fn timeline_of(history: [Stored]) -> List<Step> {
   var steps = List<Step>()
   for stored in history {
     if stored.voided_at is not none { continue }
-    outline = stored.entry.value.outline()
+    outline = stored.entry.value.outline() else continue
+    action = stored.entry.value.action() else continue
 
     // A carryover is the last measurement of the year before, and so what its own year opens with.
     year = if outline.kind == :carryover { stored.year - 1 } else { stored.year }
@@ -94,7 +95,7 @@ fn timeline_of(history: [Stored]) -> List<Step> {
     // A crop failure in spring has to come after all of the year before.
     var at = outline.at
     if outline.kind == :crop_failure { at = max(at, crop_year.start_of(year)) }
-    steps.push(Step { record: stored.id, year, at, outline, action: stored.entry.value.action() })
+    steps.push(Step { record: stored.id, year, at, outline, action })
   }
 
   steps.sort_by(step => (step.at, Int(step.outline.kind), step.outline.at, step.record))
