@@ -18,6 +18,7 @@ pub data Event {
   record: Int,
   year: Int,
   action: Action,
+  division: Int? = none,  // the division that makes this one part of its record
   true_kg: ProofOnly<TrueKg> = proof_only(1),  // See truth.stet.
 }
 

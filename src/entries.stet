@@ -7,6 +7,7 @@ import ./books { Action }
 import ./crop_year { CropYear }
 import ./grain { Crop, GrossKg, Standing, Weight }
 import ./names { Name, Note }
+import ./shares
 import ./spans { Use }
 
 // Several fields mean that their grain was already mixed, in unknown amounts.
@@ -206,6 +207,20 @@ pub fn Entry.mixed(self) -> Mixed? {
 pub fn Division.fits(self, mixed: Mixed) -> Bool {
   @parts.map(part => part.field).sorted() == mixed.fields
     and @parts.sum(part => Int(part.kg)) == mixed.kg
+}
+
+// What the divided record means, as one for each field. `whole` is what it means undivided.
+pub fn Division.actions(self, whole: Action) -> List<Action> {
+  (:load(_, _, some(kg)) | :delivery(_, kg)) = whole else panic("only those can be divided")
+  amounts = shares.split(kg, @parts.map(part => Int(part.kg))) else panic("its parts have weights")
+  List.filled_by(@parts.size, at => {
+    (field, part_kg) = (@parts[at].field, amounts[at])
+    if whole is :load(bin, _, _) {
+      :load(bin, [field], part_kg)
+    } else {
+      :delivery([field], part_kg)
+    }
+  })
 }
 
 // Two sales with the same key are the same receipt.

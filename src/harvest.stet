@@ -182,7 +182,7 @@ pub fn reconstruct(fields: [InsuredField], events: [Event], year: Int) -> Harves
   }
 
   bounds = ranges.by_field(settled, books.deliveries)
-  links = Links.of(settled, books.deliveries)
+  links = Links.of(settled, books.deliveries, events)
   Harvest {
     harvest_kg,
     carryover_kg: books.carryover_kg,

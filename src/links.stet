@@ -1,12 +1,12 @@
-// The records that join a result's fields, which tell an adjuster where to look.
-import ./books { Delivery }
+// The records that join a result's fields, and the divisions that have parted some.
+import ./books { Delivery, Event }
 import ./pools { Pool }
 
 // Records are kept by field. One that joins fields is under just its first, since they're all in
 // the same result.
-pub type Links { joining: Map<Int, List<Int>> = Map() }
+pub type Links { joining: Map<Int, List<Int>> = Map(), dividing: Map<Int, List<Int>> = Map() }
 
-pub fn Links.of(settled: [Pool], deliveries: [Delivery]) -> Links {
+pub fn Links.of(settled: [Pool], deliveries: [Delivery], events: [Event]) -> Links {
   var links = Links {}
   for pool in settled {
     for lot in pool.lots {
@@ -26,11 +26,19 @@ pub fn Links.of(settled: [Pool], deliveries: [Delivery]) -> Links {
     }
   }
 
+  for event in events {
+    if event.division is some(division)
+        and event.action is :load(_, [field], _) | :delivery([field], _) {
+      links.dividing.get_or_insert(field, []).push(division)
+    }
+  }
+
   links
 }
 
 // `fields` are all of one result's.
 pub fn Links.joined_by(self, fields: [Int]) -> List<Int> { records_of(fields, @joining) }
+pub fn Links.divided_by(self, fields: [Int]) -> List<Int> { records_of(fields, @dividing) }
 
 fn records_of(fields: [Int], by_field: Map<Int, List<Int>>) -> List<Int> {
   var records = List<Int>()
@@ -39,5 +47,6 @@ fn records_of(fields: [Int], by_field: Map<Int, List<Int>>) -> List<Int> {
   }
 
   records.sort()
+  records.dedup()
   records
 }

@@ -1092,17 +1092,24 @@ test "one shared load doesn't hide a field's loss behind its neighbour's good cr
     expect ranges(report) == [[home, 170_000, 178_000, 0, 0], [far, 60_000, 68_000, 76_000, 84_000]]
     expect result_at(report, 0, "least_shortfall_kg") == "76000"
     expect result_at(report, 0, "joined_by") == "[{shared_load}]"
+    expect result_at(report, 0, "divided_by") == "[]"
   })
+}
+
+// Both fields fill A, which measures 5% less than their loads. Returns the one that they share.
+fn Yard.share_one_bin(self) -> Int {
+  _ = @farm.load(cut_day, [@home], @a, 100_000)
+  topped_up = @farm.load(cut_day, [@home, @far], @a, 10_000).int_at("id")
+  _ = @farm.load(cut_day, [@far], @a, 90_000)
+  _ = @farm.measure(visit_day, @a, "19")
+  topped_up
 }
 
 test "ranges go by the bin's measurement, and the least shortfall may be the combined one" {
   with_server(() => {
-    Yard { farm, home, far, a, .. } = add_yard()
-    _ = farm.load(cut_day, [home], a, 100_000)
-    _ = farm.load(cut_day, [home, far], a, 10_000)
-    _ = farm.load(cut_day, [far], a, 90_000)
-    _ = farm.measure(visit_day, a, "19")
-
+    yard = add_yard()
+    Yard { farm, home, far, .. } = yard
+    _ = yard.share_one_bin()
     report = farm.report()
     expect ranges(report)
       == [[home, 95_000, 104_500, 39_500, 49_000], [far, 85_500, 95_000, 49_000, 58_500]]
@@ -1270,6 +1277,93 @@ test "only this farm's live, weighed and shared records can be divided" {
     parts = [(near, 3000), (hill, 5000)]
     (refusal, unknown) = (farm.divide(theirs, parts), farm.divide(9999, parts))
     expect refusal.status() == 400 and unknown.status() == 400 and refusal.body == unknown.body
+  })
+}
+
+// What each result has a yield on, or none if it has no yield of its own.
+fn yields_kg(report: Reply) -> List<Int?> {
+  json.decode<List<yields.Finding>>(report.json_at("crops.0.results"))
+    .map(result => result.yield.map(_ => result.harvest_kg))
+}
+
+test "a division gives each field its own yield, until it or its record is voided" {
+  with_server(() => {
+    yard = add_yard()
+    Yard { farm, far, b, .. } = yard
+    shared_load = yard.share_one_load()
+    _ = farm.measure(visit_day, b, "6")
+    undivided = farm.report().json_at("crops")
+
+    id = yard.divide_load(shared_load).int_at("id")
+    report = farm.report()
+    expect yields_kg(report) == [some(173_000), some(65_000)]
+    expect ranges(report, 1) == [[far, 65_000, 65_000, 79_000, 79_000]]
+    expect result_at(report, 1, "least_shortfall_kg") == "79000"
+    for position in 0..2 {
+      expect result_at(report, position, "joined_by") == "[]"
+      expect result_at(report, position, "divided_by") == "[{id}]"
+    }
+
+    _ = farm.void(farm.adjuster, id)
+    expect farm.report().json_at("crops") == undivided
+
+    again = yard.divide_load(shared_load).int_at("id")
+    expect farm.void(farm.farmer, shared_load).status() == 204
+    unloaded = farm.report()
+    expect yields_kg(unloaded) == [some(178_000), some(60_000)]
+    for position in 0..2 { expect result_at(unloaded, position, "divided_by") == "[]" }
+    expect farm.void(farm.adjuster, again).status() == 204
+  })
+}
+
+test "a division frees one field's yield while the other waits" {
+  with_server(() => {
+    yard = add_yard()
+    id = yard.divide_load(yard.share_one_load()).int_at("id")
+    report = yard.farm.report()
+    expect yields_kg(report) == [some(173_000), none] and outcome(report, 1) == `["measurement"]`
+    expect result_at(report, 1, "harvest_kg") == "5000"
+    expect result_at(report, 1, "divided_by") == "[{id}]"
+  })
+}
+
+test "a divided load's parts share their bin as any loads do" {
+  with_server(() => {
+    yard = add_yard()
+    Yard { farm, home, far, .. } = yard
+    _ = farm.divide(yard.share_one_bin(), [(home, 4000), (far, 6000)])
+    expect yields_kg(farm.report()) == [some(98_800), some(91_200)]
+  })
+}
+
+test "a damp sale is divided by its own kilograms, and its standard weight follows" {
+  with_server(() => {
+    yard = add_yard()
+    Yard { farm, home, far, .. } = yard
+    sale = yard.share_one_sale()
+    expect farm.divide(sale, [(home, 9628), (far, 19_256)]).status() == 400
+    expect farm.divide(sale, [(far, 20_000), (home, 10_000)]).status() == 201
+    expect yields_kg(farm.report()) == [some(9628), some(19_256)]
+  })
+}
+
+test "a division narrows the ranges of fields that an unweighed load still joins" {
+  with_server(() => {
+    Yard { farm, home, far, a, .. } = add_yard()
+    shared_load = farm.load(cut_day, [home, far], a, 100_000).int_at("id")
+    unweighed = farm.load(cut_day, [far], a, none).int_at("id")
+    visit = farm.measure(visit_day, a, "15").int_at("id")
+    expect ends(farm.report()) == [(0, 115_000), (35_000, 150_000)]
+
+    id = farm.divide(shared_load, [(home, 60_000), (far, 40_000)]).int_at("id")
+    report = farm.report()
+    expect yields_kg(report) == [none] and ends(report) == [(51_000, 69_000), (81_000, 99_000)]
+    expect result_at(report, 0, "joined_by") == "[{unweighed}]"
+    expect result_at(report, 0, "divided_by") == "[{id}]"
+    expect report.json_at("crops.0.pools.0.lots.0.shares.0.records")
+      == "[{shared_load},{unweighed}]"
+    expect report.json_at("crops.0.pools.0.spans.0.records")
+      == "[{shared_load},{unweighed},{visit}]"
   })
 }
 

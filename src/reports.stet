@@ -8,7 +8,7 @@ import ./access { Member }
 import ./bins { Bin }
 import ./books { Action, Event }
 import ./crop_year { CropYear }
-import ./entries { Kind, Outline }
+import ./entries { Division, Kind, Outline }
 import ./fields { Field }
 import ./grain { Crop, Percent }
 import ./harvest { Harvest }
@@ -49,7 +49,7 @@ fn report(year: CropYear, insured: [Field], farm_bins: [Bin], history: [Stored])
     crop_fields = insured.filter(field => field.crop == crop).map(field => as_insured(field))
     if crop_fields.is_empty() { continue }
 
-    found = harvest.reconstruct(crop_fields, timeline.filter_map(step => step.event(crop)), year)
+    found = harvest.reconstruct(crop_fields, timeline.flat_map(step => step.events(crop)), year)
     for pool in found.pools {
       for span in pool.spans {
         cited.extend(span.earlier_records)
@@ -79,11 +79,32 @@ fn as_insured(field: Field) -> InsuredField {
 }
 
 // A record that counts, the year whose books it belongs in, and when it enters them.
-data Step { record: Int, year: Int, at: Moment, outline: Outline, action: Action }
+data Step {
+  record: Int,
+  year: Int,
+  at: Moment,
+  outline: Outline,
+  action: Action,
+  division: LiveDivision?,
+}
+
+data LiveDivision { id: Int, entry: Division }
+
+// They're listed by the record that each divides.
+fn live_divisions(history: [Stored]) -> Map<Int, LiveDivision> {
+  var divisions = Map<Int, LiveDivision>()
+  for stored in history {
+    if stored.voided_at is none and stored.entry.value is :division(entry) {
+      divisions[entry.record] = LiveDivision { id: stored.id, entry }
+    }
+  }
+
+  divisions
+}
 
 // Records count in the order that they happened, whatever order they were entered in.
 fn timeline_of(history: [Stored]) -> List<Step> {
-  var steps = List<Step>()
+  var steps = List<Step>(), divisions = live_divisions(history)
   for stored in history {
     if stored.voided_at is not none { continue }
     outline = stored.entry.value.outline() else continue
@@ -95,19 +116,24 @@ fn timeline_of(history: [Stored]) -> List<Step> {
     // A crop failure in spring has to come after all of the year before.
     var at = outline.at
     if outline.kind == :crop_failure { at = max(at, crop_year.start_of(year)) }
-    steps.push(Step { record: stored.id, year, at, outline, action })
+    division = divisions.swap_remove(stored.id)
+    steps.push(Step { record: stored.id, year, at, outline, action, division })
   }
 
   steps.sort_by(step => (step.at, Int(step.outline.kind), step.outline.at, step.record))
   steps
 }
 
-// A bin holds one crop at a time, so measuring one there finds none of any other.
-fn Step.event(self, crop: Crop) -> Event? {
-  if @outline.crop == crop {
-    return Event { record: @record, year: @year, action: @action }
+// A divided record is an event for each of its fields.
+fn Step.events(self, crop: Crop) -> List<Event> {
+  if @outline.crop != crop {
+    // A bin holds one crop at a time, so measuring one there finds none of any other.
+    :stocktake(bin, _) = @action else return []
+    return [Event { record: @record, year: @year, action: :stocktake(bin, 0) }]
   }
 
-  :stocktake(bin, _) = @action else return none
-  Event { record: @record, year: @year, action: :stocktake(bin, 0) }
+  division = @division else return [Event { record: @record, year: @year, action: @action }]
+  division.entry.actions(@action).map(action => {
+    Event { record: @record, year: @year, action, division: division.id }
+  })
 }

@@ -280,7 +280,7 @@ fn Report.opening_kg(self, crop: Crop, bin: Int) -> Int {
   var kg = 0
   for step in timeline_of(@records.map(record => copy record.stored.value)) {
     if step.year >= @year { break }
-    match (step.event(crop) else continue).action {
+    match (step.events(crop).first() else continue).action {
       :stocktake(measured, found) if measured == bin => kg = found
       :transfer(_, to, some(moved)) if to == bin => kg += moved
       :transfer(from, _, some(taken)) | :removal(from, _, taken) if from == bin => kg -= taken

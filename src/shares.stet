@@ -100,5 +100,7 @@ fn joint_share(kg: Size, loads: [Load]) -> Share {
 
   var fields = Set<Int>()
   for load in loads { fields.extend(load.fields) }
-  Share { fields: fields.keys(), kg, load_kg: none, records: loads.map(load => load.record) }
+  var records = loads.map(load => load.record)
+  records.dedup()  // A divided load's parts come one after another.
+  Share { fields: fields.keys(), kg, load_kg: none, records }
 }

@@ -168,7 +168,9 @@ pub fn Span.add_load(edit self, take load: Load) {
 
   @is_uncounted = true
   @leeway_kg = none
-  @records.push(load.record)
+
+  // A divided load's parts come one after another.
+  if @records.last() != load.record { @records.push(load.record) }
   @loads.push(load)
 }
 

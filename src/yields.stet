@@ -264,6 +264,7 @@ pub data Finding {
   least_shortfall_kg: Int?,
   waiting_for: List<Wait>,
   joined_by: List<Int>,
+  divided_by: List<Int>,
   sources: List<Source>,
 }
 
@@ -305,6 +306,7 @@ pub fn Group.finding(self, is_explained: Bool, bounds: Map<Int, Bounds>, links: 
     least_shortfall_kg: measured.map(given => max(given.shortfall_kg, least_of_fields_kg)),
     waiting_for,
     joined_by: links.joined_by(ids),
+    divided_by: links.divided_by(ids),
     sources: @sources,
   }
 }

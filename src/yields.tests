@@ -9,7 +9,8 @@ fn findings(
   portions: [Portion],
   bounds: Map<Int, Bounds> = Map(),
 ) -> List<Finding> {
-  gather(fields, portions).map(group => group.finding(is_explained: true, bounds, Links.of([], [])))
+  gather(fields, portions)
+    .map(group => group.finding(is_explained: true, bounds, Links.of([], [], [])))
 }
 
 test "a field's yield is set against its insured level" {
