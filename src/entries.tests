@@ -35,3 +35,24 @@ test "a receipt is known by its buyer and number, however they're typed" {
   expect sale("Prairie Mill", "a1").receipt_key() == sale("prairie mill ", "A1").receipt_key()
   expect sale("Mill 1", "1").receipt_key() != sale("Mill", "1 1").receipt_key()
 }
+
+test "a division splits a record's standard weight in proportion, and loses none of it" (
+  amounts: [PartKg; 3],
+  kg: GrossKg,
+  is_load: Bool,
+) {
+  parts = List.filled_by(3, at => Part { field: 3 - at, kg: amounts[at] })
+  whole: Action = if is_load { :load(7, [1, 2, 3], kg) } else { :delivery([1, 2, 3], kg) }
+  whole_kg = amounts.sum(amount => Int(amount))
+
+  var total_kg = 0
+  for at, action in (Division { record: 1, parts, reason: "a scale" }).actions(whole) {
+    (:load(7, [field], some(part_kg)) | :delivery([field], part_kg)) =
+      action else panic("it's one field's")
+    expect field == parts[at].field and (action is :load(..)) == is_load
+    expect (part_kg * whole_kg - kg * parts[at].kg).abs() < whole_kg
+    total_kg += part_kg
+  }
+
+  expect total_kg == kg
+}

@@ -1347,6 +1347,21 @@ test "a damp sale is divided by its own kilograms, and its standard weight follo
   })
 }
 
+test "a feeding straight from two fields is divided as a sale is" {
+  with_server(() => {
+    Yard { farm, home, far, .. } = add_yard()
+    farm.deliver(cut_day, [home, far], 900, "A1")
+    (sale, feeding) = (1, 2)
+    _ = farm.divide(feeding, [(home, 100), (far, 800)])
+    report = farm.report()
+    expect ends(report) == [(100, 1000), (800, 1700)]
+    expect result_at(report, 0, "joined_by") == "[{sale}]"
+
+    _ = farm.divide(sale, [(home, 200), (far, 700)])
+    expect yields_kg(farm.report()) == [some(300), some(1500)]
+  })
+}
+
 test "a division narrows the ranges of fields that an unweighed load still joins" {
   with_server(() => {
     Yard { farm, home, far, a, .. } = add_yard()

@@ -3,7 +3,7 @@
 import json { AsText }
 import random
 import server/row_ids { Id }
-import ./entries { Entry, Origin }
+import ./entries { Entry, Origin, Part }
 import ./grain { Floor, Rectangular, Standing, Weight }
 import ./pools { Wait }
 import ./yields { Finding }
@@ -16,8 +16,9 @@ type Plot = Int where 0 <= it <= 2
 type BinId = Int where 0 <= it <= 2
 type Kg = Int where 1 <= it <= 50
 
-// Grain from a plot, which may have some from a second mixed in.
-data Cut { grown: Grown, plot: Plot, kg: Kg, mixed_with: (Plot, Kg)? }
+// Grain from a plot, which may have some from a second mixed in. If it's weighed, an adjuster may
+// then say how it divided.
+data Cut { grown: Grown, plot: Plot, kg: Kg, mixed_with: (Plot, Kg)?, is_divided: Bool }
 
 type Work =
   | haul(cut: Cut, bin: BinId, is_weighed: Bool)
@@ -37,12 +38,14 @@ data Outflow { from: BinId, to: BinId?, kg: Kg }
 fn field_id(year: Int, grown: Int, plot: Int) -> Int { year * 100 + grown * 10 + plot }
 
 data Held { grown: Grown = 0, kg: Int = 0 }
-data Paper { year: Int, entry: Entry, is_void: Bool }
+
+// If there are `parts`, the entry has a live division into them.
+data Paper { year: Int, entry: Entry, is_void: Bool, parts: List<Part> = [] }
 
 // What's true of one crop in one year.
 data Truth {
   produced: Map<Int, Int> = Map(),  // by field
-  mixed: List<List<Int>> = [],      // the fields of each load
+  mixed: List<List<Int>> = [],      // the fields of each undivided load
   carryover_kg: Int? = none,
   is_all_weighed: Bool = true,
 }
@@ -76,8 +79,19 @@ fn outgoing(at: Moment, grown: Grown, take from: Origin, kg: Int, is_fed: Bool) 
   :sale(entries.Sale { at, crop, from, buyer: "Mill", receipt: "1", weight })
 }
 
+// The parts of the work's division, if it has one.
+fn Work.parts(self, year: Int) -> List<Part> {
+  (:haul(cut, _, true) | :deliver(cut, _)) = self else return []
+  (plot, kg) = cut.mixed_with else return []
+  if not cut.is_divided or plot == cut.plot { return [] }
+  [
+    Part { field: field_id(year, cut.grown, cut.plot), kg: cut.kg },
+    Part { field: field_id(year, cut.grown, plot), kg },
+  ]
+}
+
 // Returns the fields that the grain came from, and its weight.
-fn Yard.cut(edit self, cut: Cut) -> (List<Int>, Int) {
+fn Yard.cut(edit self, cut: Cut, is_divided: Bool) -> (List<Int>, Int) {
   old_kg = @bins.sum(held => if held.grown == cut.grown { held.kg } else { 0 })
   edit truth = @truths.get_or_insert((@year, cut.grown), Truth {})
   if truth.carryover_kg is none { truth.carryover_kg = old_kg }
@@ -86,7 +100,7 @@ fn Yard.cut(edit self, cut: Cut) -> (List<Int>, Int) {
   if cut.mixed_with is some(part) { parts.push(part) }
   ids = parts.map(((plot, _)) => field_id(@year, cut.grown, plot))
   for at, (_, kg) in parts { truth.produced.get_or_insert(ids[at], 0) += kg }
-  truth.mixed.push(ids)
+  if not is_divided { truth.mixed.push(ids) }
   (ids, parts.sum(((_, kg)) => kg))
 }
 
@@ -104,17 +118,17 @@ fn Yard.pour(edit self, bin: BinId, grown: Grown, kg: Int, is_weighed: Bool) -> 
 
 // Does the work and returns its record, or none if it can't be done.
 fn Yard.work(edit self, work: Work) -> Entry? {
-  at = @now
+  (at, is_divided) = (@now, not work.parts(@year).is_empty())
   match work {
     :haul(cut, bin, is_weighed) => {
       // The three bins together then never hold more than one measurement can say.
       if not @can_take(bin, cut.grown) or @bins[bin].kg > 1000 { return none }
-      (fields, kg) = @cut(cut)
+      (fields, kg) = @cut(cut, is_divided)
       weight = @pour(bin, cut.grown, kg, is_weighed)
       :load(entries.Load { at, crop: crops[cut.grown], fields, bin, weight })
     }
     :deliver(cut, is_fed) => {
-      (fields, kg) = @cut(cut)
+      (fields, kg) = @cut(cut, is_divided)
       outgoing(at, cut.grown, :fields(fields), kg, is_fed)
     }
     :move(from_bin, to_bin, wanted, is_weighed) => {
@@ -158,7 +172,9 @@ fn Yard.run(edit self, year: CropYear, season: Season) {
     match chore {
       :voided(work) => {
         var imagined = Yard { ..copy self, papers: [] }
-        if imagined.work(work) is some(entry) { @papers.push(Paper { year, entry, is_void: true }) }
+        if imagined.work(work) is some(entry) {
+          @papers.push(Paper { year, entry, is_void: true, parts: work.parts(year) })
+        }
       }
       :later(work) | :at_once(work) => {
         is_tie =
@@ -174,7 +190,9 @@ fn Yard.run(edit self, year: CropYear, season: Season) {
 }
 
 fn Yard.record(edit self, work: Work) {
-  if @work(work) is some(entry) { @papers.push(Paper { year: @year, entry, is_void: false }) }
+  if @work(work) is some(entry) {
+    @papers.push(Paper { year: @year, entry, is_void: false, parts: work.parts(@year) })
+  }
 }
 
 fn Yard.end_year(edit self, season: Season) {
@@ -206,16 +224,32 @@ fn Yard.end_year(edit self, season: Season) {
 fn Yard.history(self, seed: u64) -> List<Stored> {
   var papers = copy @papers, rng = random.new(seed)
   rng.shuffle(edit papers)
-  List.filled_by(papers.size, at => Stored {
-    id: at + 1,
-    year: papers[at].year,
-    entry: AsText(papers[at].entry),
+  var history = List<Stored>()
+  for paper in papers { file(edit history, paper) }
+  for at, paper in papers {
+    if not paper.parts.is_empty() { file(edit history, division_of(history[at], paper.parts)) }
+  }
+
+  history
+}
+
+fn file(edit history: List<Stored>, paper: Paper) {
+  now = crop_year.start_of(2028)
+  history.push(Stored {
+    id: history.size + 1,
+    year: paper.year,
+    entry: AsText(paper.entry),
     entered_by: 2,
-    entered_at: @now,
-    voided_by: if papers[at].is_void { some(2) } else { none },
-    voided_at: if papers[at].is_void { some(@now) } else { none },
-    void_reason: if papers[at].is_void { some("a slip") } else { none },
+    entered_at: now,
+    voided_by: if paper.is_void { some(2) } else { none },
+    voided_at: if paper.is_void { some(now) } else { none },
+    void_reason: if paper.is_void { some("a slip") } else { none },
   })
+}
+
+fn division_of(stored: Stored, take parts: List<Part>, is_void: Bool = false) -> Paper {
+  entry = Entry.division(Division { record: stored.id, parts, reason: "the cart's scale" })
+  Paper { year: stored.year, entry, is_void }
 }
 
 // Each is one acre, and is insured for 100 kg.
@@ -334,8 +368,9 @@ fn busy_season(edit rng: random.Rng) -> Season {
   for done in 0..30 {
     (bin, kg, is_fed) = (rng.below(3), rng.below(50) + 1, rng.below(2) == 0)
     is_weighed = is_careful or rng.below(2) == 0
-    mixed_with: (Plot, Kg)? = if rng.below(8) == 0 { (rng.below(3), 7) } else { none }
-    cut = Cut { grown: rng.below(2), plot: rng.below(3), kg, mixed_with }
+    mixed_with: (Plot, Kg)? = if rng.below(4) == 0 { (rng.below(3), 7) } else { none }
+    is_divided = rng.below(2) == 0
+    cut = Cut { grown: rng.below(2), plot: rng.below(3), kg, mixed_with, is_divided }
     work: Work = match rng.below(if done < summer { 5 } else { 9 }) {
       0 | 1 => :move(bin, rng.below(3), kg, is_weighed)
       2 => :take_out(bin, kg, is_fed)
@@ -398,6 +433,99 @@ test "a crop failure on any of its days belongs to its field's year, and changes
       expect shown.records.last()?.stored.value.id == failure.id
     } else {
       expect json.encode(shown) == json.encode(report(year, insured, [], history))
+    }
+  }
+}
+
+// ## Divisions, true or not
+
+// Three busy years with no divisions. Some records are lost, and some loads' weights are far out.
+fn garbled_history(edit rng: random.Rng) -> List<Stored> {
+  var yard = Yard {}, history = List<Stored>()
+  for year in years { yard.run(year, busy_season(edit rng)) }
+  for edit paper in yard.papers {
+    if rng.below(20) == 0 { paper.is_void = true }
+    if rng.below(8) == 0 and edit paper.entry is :load(load) {
+      load.weight = Weight { kg: rng.below(9000) + 2, moisture_percent: 17.3, dockage_percent: 2.5 }
+    }
+
+    file(edit history, paper)
+  }
+
+  history
+}
+
+// Adds a division of each of some shared records, with any parts that fit. Some are void.
+fn with_divisions(history: [Stored], edit rng: random.Rng) -> List<Stored> {
+  var divided = copy history
+  for stored in history {
+    mixed = stored.entry.value.mixed() else continue
+    for is_void in [true, false] {
+      kg = rng.below(mixed.kg - 1) + 1
+      parts: List<Part> = [
+        Part { field: mixed.fields[1], kg },
+        Part { field: mixed.fields[0], kg: mixed.kg - kg },
+      ]
+      if rng.below(3) > 0 { file(edit divided, division_of(stored, parts, is_void)) }
+    }
+  }
+
+  divided
+}
+
+// All that the report says of a crop, but for how its grain is shared among fields.
+fn without_shares(crop: CropReport) -> Text {
+  var found = copy crop.harvest.value
+  found.results = []
+  for edit pool in found.pools {
+    for edit lot in pool.lots { lot.shares = [] }
+  }
+
+  json.encode(found)
+}
+
+test "a division only moves grain among fields, and changes no other year's report" (seed: u64) {
+  var rng = random.new(seed)
+  history = garbled_history(edit rng)
+  divided = with_divisions(history, edit rng)
+  for year in years {
+    before = report(year, fields_in(year), [], history)
+    after = report(year, fields_in(year), [], divided)
+    expect after.crops.map(crop => without_shares(crop))
+      == before.crops.map(crop => without_shares(crop))
+
+    of_other_years = divided.filter(stored => stored.id <= history.size or stored.year != year)
+    expect json.encode(report(year, fields_in(year), [], of_other_years)) == json.encode(before)
+  }
+}
+
+test "fields that share a record stay together unless both it and its division are live" (
+  seed: u64,
+) {
+  var rng = random.new(seed)
+  history = with_divisions(garbled_history(edit rng), edit rng)
+  live = history.filter(stored => stored.voided_at is none)
+  for year in years {
+    crops_shown = report(year, fields_in(year), [], history).crops
+    for finding in crops_shown.flat_map(crop => copy crop.harvest.value.results) {
+      ids = finding.fields.map(field => field.id)
+      var divided_by = List<Int>()
+      for stored in live {
+        named = (stored.entry.value.outline() else continue).fields
+        if named.size < 2 or not named.any(id => ids.has(id)) { continue }
+        division = live.first_where(other => {
+          other.entry.value is :division(entry) and entry.record == stored.id
+        })
+
+        expect finding.joined_by.has(stored.id) == (division is none)
+        if division is some(found) {
+          divided_by.push(found.id)
+        } else {
+          expect named.all(id => ids.has(id)) and finding.yield is none
+        }
+      }
+
+      expect finding.divided_by == divided_by.sorted()
     }
   }
 }
