@@ -16,8 +16,9 @@ import ./records { Record, Stored }
 import ./yields { InsuredField }
 
 pub fn add_routes(edit router: http.Router<Text>) {
-  // These allow for a farm that's at all of its quotas.
-  router.with(http.Options { cpu: 10s, memory: 1 << 30 }, group => {
+  // These allow for a farm that's at all of its quotas. Half of its records may be divisions into
+  // 50 parts, and its report then takes about 1 GiB.
+  router.with(http.Options { cpu: 10s, memory: 2 << 30 }, group => {
     group.read("GET /farms/:farm/harvests/:year", show_report)
   })
 }

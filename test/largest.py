@@ -59,11 +59,14 @@ def add_member(farm, role):
 
 
 def record_row(farm, n, entry, farmer, adjuster):
+    """A farm's records are numbered from the same id as its bins and its fields."""
     at = (datetime.datetime(2025, 8, 1) + datetime.timedelta(minutes=n)).isoformat() + "Z"
     bins = [entry[key] for key in ("bin", "from_bin", "to_bin") if key in entry]
-    bin_ids, field_ids = ("{" + ",".join(map(str, ids)) + "}" for ids in (bins, entry.get("fields", [])))
-    author = adjuster if entry["kind"] == "measurement" else farmer
-    return farm, entry["kind"], 2025, at, bin_ids, field_ids, json.dumps({**entry, "at": at}), author
+    fields = sorted(entry.get("fields") or [part["field"] for part in entry.get("parts", [])])
+    bin_ids, field_ids = ("{" + ",".join(map(str, ids)) + "}" for ids in (bins, fields))
+    author = adjuster if entry["kind"] in ("measurement", "division") else farmer
+    saved = json.dumps(entry if entry["kind"] == "division" else {**entry, "at": at})
+    return farm * 10**6 + n, farm, entry["kind"], 2025, at, bin_ids, field_ids, saved, author
 
 
 def try_farm(make_entry, crops):
@@ -76,7 +79,7 @@ def try_farm(make_entry, crops):
         ((id, farm, f"{id:x<100}", id, 2025, crops[n % len(crops)], 100_000, 20_000) for n, id in enumerate(fields)),
     )
     copy_in(
-        "record (farm_id, kind, year, at, bin_ids, field_ids, entry, entered_by)",
+        "record (id, farm_id, kind, year, at, bin_ids, field_ids, entry, entered_by)",
         (record_row(farm, n, make_entry(n, bins, fields), farmer, adjuster) for n in range(RECORDS)),
     )
 
@@ -95,6 +98,14 @@ def try_farm(make_entry, crops):
     assert call(f"/farms/{farm}/fields", field)["code"] == "over_quota"
     assert call(f"/farms/{farm}/feedings", feeding, token=token)["code"] == "over_quota"
     assert call(f"/farms/{farm}/records?field={fields[-1]}")["items"]
+    return farm, adjuster, report
+
+
+def divide(farm, adjuster, load):
+    """Divides a load evenly among its 50 fields."""
+    parts = [{"field": field, "kg": load["entry"]["weight"]["kg"] // 50} for field in load["entry"]["fields"]]
+    token = call(f"/accounts/{adjuster}/token", {})["token"]
+    return call(f"/farms/{farm}/divisions", {"record": load["id"], "parts": parts, "reason": "scale"}, token=token)
 
 
 def wait_until_up():
@@ -106,16 +117,26 @@ def wait_until_up():
     sys.exit("the server didn't start")
 
 
-if not shutil.which("psql"):
-    with open(os.environ["SKIP_FILE"], "w") as reason:
-        reason.write("psql isn't installed")
-    sys.exit()
+def with_server(scene):
+    if not shutil.which("psql"):
+        with open(os.environ["SKIP_FILE"], "w") as reason:
+            reason.write("psql isn't installed")
+        return
 
-server = subprocess.Popen(os.environ["PROGRAM"], env={**os.environ, "ADMIN_TOKEN": TOKEN})
-try:
-    wait_until_up()
-    try_farm(widest_loads, ["wheat"])
+    server = subprocess.Popen(os.environ["PROGRAM"], env={**os.environ, "ADMIN_TOKEN": TOKEN})
+    try:
+        wait_until_up()
+        scene()
+    finally:
+        server.terminate()
+        server.wait()
+
+
+def try_farms():
+    farm, adjuster, report = try_farm(widest_loads, ["wheat"])
+    assert divide(farm, adjuster, report["records"][0])["code"] == "over_quota"
     try_farm(most_spans, CROPS)
-finally:
-    server.terminate()
-    server.wait()
+
+
+if __name__ == "__main__":
+    with_server(try_farms)
