@@ -124,6 +124,9 @@ pub fn reconstruct(fields: [InsuredField], events: [Event], year: Int) -> Harves
   // A yield is its fields' harvest over their acres, set against what they're insured for.
   claim every finding in result.results { finding.has_right_figures() }
 
+  // Unless a result waits, each of its fields has a range, set against its own insured weight.
+  claim every finding in result.results { finding.has_right_ranges() }
+
   books = Books.of_year(events, year)
   settled = pools.of_books(books)
   prove if truth.are_true(events, year) { books.are_true() }

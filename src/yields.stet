@@ -242,7 +242,17 @@ pub data Range is Json {
   most_shortfall_kg: Int,
 }
 
+// Whether its shortfalls are against this field's insured weight, rounded half up.
+pub spec fn Range.is_of(self, field: InsuredField) -> Bool {
+  insured_kg = (field.acres.units * field.insured_kg_per_acre.units + 500) / 1000
+  @field == field.id
+    and @least_shortfall_kg == max(insured_kg - @most_kg, 0)
+    and @most_shortfall_kg == max(insured_kg - @least_kg, 0)
+}
+
 fn range_of(field: InsuredField, bounds: Bounds) -> Range {
+  claim result.is_of(field)
+
   insured_kg = yield_of([copy field], 0).insured_kg
   Range {
     field: field.id,
@@ -275,6 +285,16 @@ pub spec fn Finding.has_right_figures(self) -> Bool {
     and (if @combined_yield is some(given) { given.is_of(@fields, @harvest_kg) })
 }
 
+// Whether it has a range for each field and a least shortfall, or else is waiting and has neither.
+pub spec fn Finding.has_right_ranges(self) -> Bool {
+  if not @waiting_for.is_empty() { return @ranges.is_empty() and @least_shortfall_kg is none }
+  @ranges.size == @fields.size
+    and (every at, range in @ranges { range.is_of(@fields[at]) })
+    and (@yield else @combined_yield) is some(given)
+    and @least_shortfall_kg is some(kg)
+    and kg == max(given.shortfall_kg, @ranges.sum(range => range.least_shortfall_kg))
+}
+
 // `is_explained` says whether the crop's grain is accounted for well enough to give any yield.
 // `bounds` are by field, and a field with none grew nothing.
 pub fn Group.finding(self, is_explained: Bool, bounds: Map<Int, Bounds>, links: Links) -> Finding {
@@ -285,6 +305,7 @@ pub fn Group.finding(self, is_explained: Bool, bounds: Map<Int, Bounds>, links: 
   claim result.waiting_for.is_empty() == is_settled
   claim if is_settled { not @fields.is_empty() }
   claim result.has_right_figures()
+  claim result.has_right_ranges()
 
   var waiting_for = copy @waits
   if not is_explained { waiting_for.push(:explanation) }
