@@ -38,10 +38,32 @@ post $adjuster /farms/1/measurements '{"at":"2026-10-15T10:00:00-06:00","crop":"
 post $farmer /farms/1/sales '{"at":"2026-12-01T09:00:00-06:00","crop":"wheat","from":{"bin":1},
   "buyer":"Prairie Mill","receipt":"A-1041","weight":{"kg":42000,"moisture_percent":14,"dockage_percent":1.5}}'
 
-echo; curl -sS "${URL:-http://127.0.0.1:8080}/farms/1/harvests/2026" -H "Authorization: Bearer $reviewer"
+report() { echo; curl -sS "${URL:-http://127.0.0.1:8080}/farms/1/harvests/2026" -H "Authorization: Bearer $reviewer"; echo; }
+report
 ```
 The bin measures 122,145 kg. Less the carryover, the harvest is 102,145 kg, and the later sale adds
 nothing. Home gets 76,609 kg. Far gets 25,536 kg, which is 28,464 kg short of its insured level.
+
+Then the ticket turns up for a truck that was filled in both fields, which becomes record 6.
+
+```sh
+post $farmer /farms/1/loads '{"at":"2026-09-02T15:00:00-06:00","crop":"wheat","fields":[1,2],"bin":1,"weight":{"kg":8000,"moisture_percent":16}}'
+report
+```
+The fields are now one result, which is 23,855 kg short, with a range for each:
+
+    "ranges": [
+      {"field":1,"least_kg":70934,"most_kg":78501,"least_shortfall_kg":0,"most_shortfall_kg":1066},
+      {"field":2,"least_kg":23644,"most_kg":31211,"least_shortfall_kg":22789,"most_shortfall_kg":30356}],
+    "least_shortfall_kg": 23855, "joined_by": [6], "divided_by": []
+
+The grain cart's scale shows how that load divided, and the adjuster enters it.
+
+```sh
+post $adjuster /farms/1/divisions '{"record":6,"parts":[{"field":1,"kg":3000},{"field":2,"kg":5000}],"reason":"cart scale"}'
+report
+```
+Each field has its own yield again, Home's on 73,772 kg and Far's on 28,373 kg.
 
 ## Routes
 Everyone on a farm can read all of it. Lists take `limit` and `after`. A write that's repeated with
@@ -62,13 +84,18 @@ the same `Idempotency-Key` header is done once. Paths that begin with `…` are 
 | adjuster | `POST …/measurements` | `at`, `crop`, `bin`, `grain` |
 | adjuster | `POST …/carryovers` | `year`, `crop`, `bin`, and the `weight` that it held on July 1 |
 | adjuster | `POST …/crop-failures` | `at`, `crop`, `field`, `cause` |
+| adjuster | `POST …/divisions` | `record`, `parts`, `reason` |
 | the role that enters it | `POST …/records/:id/void` | `reason` |
 | everyone | `GET /farms`, `…/members`, `…/bins`, `…/fields?year=`, `…/records?year=&bin=&field=`, `…/records/:id` | |
 | everyone | `GET …/harvests/:year` | |
 
 - `at` is when the grain moved or was measured. Records may be entered in any order.
 - A crop failure may be dated from April 1 of its field's year, in UTC, to June 30 of the next. It
-  belongs to its field's year. Any other record belongs to the crop year of its date.
+  belongs to its field's year. A division has no time or bin, and belongs to its record's year
+  and fields. Any other record belongs to the crop year of its date.
+- A division's `record` is the id of a live load, sale or feeding with a weight and several fields.
+  Its `parts` give each of those a `field` and a whole `kg` over 0, and add up to the record's `kg`
+  as it was entered. A record has one live division at most, and another gets `already_divided`.
 - `crop` is barley, canola, corn, durum, flax, lentils, mustard, oats, peas, rye, soybeans or wheat.
 - `weight` has `kg`, `moisture_percent` and, if there's any, `dockage_percent`.
 - `from` is `{"bin":1}`, or `{"fields":[1]}` for grain that never went into a bin.
@@ -91,6 +118,25 @@ neither while it's `waiting_for` something, and its `harvest_kg` is then what's 
 | `load_records` | The field's loads or sales, or its crop failure |
 | `correction` | Loads went in but no new grain was found, or a lot `disagrees_with_loads`, so a record is wrong or missing |
 | `explanation` | The loads, transfers, carryovers or sales behind `unexplained_kg` or `missing_in_harvest_kg` |
+
+A result also has `ranges`, one for each of its `fields`, in their order. A range has the least and
+the most that its field can have grown, and the shortfalls that those leave of the field's own
+insured weight. It's never a yield, even if its ends meet.
+- A share, sale or feeding that's the field's alone counts in both ends. One that it has jointly
+  counts only in its most.
+- But in a lot with unweighed loads, the weighed ones together hold 85% to 115% of their weight, up
+  to the lot's, and share that in proportion. The rest belongs jointly to the fields of the
+  unweighed loads. Each field gets the least and the most that this allows, rounded down and up.
+- **A range trusts the loads' weights as far as a yield does,** so a wrong weight can put what a
+  field grew outside it.
+
+The result's own `least_shortfall_kg` is what the insurer can pay now: the greater of its shortfall
+and the sum of its fields' least. While it waits, that's null and `ranges` is empty.
+
+Waiting or not, `joined_by` lists its live, undivided records that name several fields, and its
+unweighed loads in any lot with several fields. While a record and its division are both live, the
+record counts as one for each field, with its standard weight split in proportion to the parts.
+`divided_by` lists the divisions that are in effect for a result's fields.
 
 A result's `sources` point to records and to `pools`, which show the working:
 - A **span** is one bin from one measurement to the next. Its `gain_kg` is its closing measurement,
@@ -151,13 +197,13 @@ while that plus `unexplained_kg` is over 5% of its harvest. The rule has these l
   that year. So **an adjuster should measure all of a crop's bins at one visit.**
 
 ## What's checked
-**Proved of each crop's report,** from its records once they're in order and in standard weights.
-The claims are on `reconstruct`, in src/harvest.stet.
+**Proved of each crop's report,** from its records once they're in order, in standard weights and
+divided. The claims are on `reconstruct`, in src/harvest.stet.
 
 *Whatever the records say:*
 - The results add up exactly to the harvest, and each field is in one result.
-- Fields that share a load, a sale or a feeding are in the same result, and a field that's reported
-  with others has no yield of its own.
+- Fields that share an undivided load, sale or feeding are in the same result, and a field that's
+  reported with others has no yield of its own.
 - A result has no yield, single or combined, if one of its fields has no records that year, or has a
   share in a pool that's waiting.
 - A pool waits if one of its lots is too far from its loads, and just those lots are marked, unless
@@ -170,6 +216,9 @@ The claims are on `reconstruct`, in src/harvest.stet.
   measured. What they count in other bins is only tested.
 - A yield is its result's harvest over its acres. That, the insured level and the insured weight
   are each rounded once, and the shortfall is what the harvest lacks of the insured weight.
+- A result that waits has no ranges and no least shortfall. Any other has a range for each field,
+  whose shortfalls are what its ends lack of that field's insured weight. The result's least
+  shortfall is the greater of its own shortfall and the sum of its fields' least.
 
 *If the records are true* (src/truth.stet), which means that every bin began empty or was measured
 in an earlier year, every movement is recorded, no bin gave more than it held, and this year's
@@ -186,6 +235,9 @@ wrong, and a load or a transfer may have none.
   355/113. A standard weight has the same clean dry matter as the grain, to the nearest kilogram.
 - A split by weights gives each part its proportion, to within a kilogram. One load with no weight
   puts all of its lot's fields in one share.
+- If a lot with unweighed loads weighs what its loads truly did, and the others' weights are true,
+  then what each field put in it is within the ends that it gets for that lot. That those ends are
+  no wider than the rule allows is only tested.
 - Even if the records are wrong, a pool with no loads has no harvest. Otherwise its harvest is at
   most what its spans with uncounted grain held and gave, less what they opened with and were given,
   leaving out any loss of their own stock.
@@ -193,8 +245,8 @@ wrong, and a load or a transfer may have none.
   than was moved into it or found in it, however little its measurement shows.
 - A span that's open at the year's end, and had a transfer, leaves its bin `unconfirmed` or
   `unknown`. So does one that opened that way.
-- The check of a record's role passes only adjusters for measurements, carryovers and crop failures,
-  and only farmers for the rest.
+- The check of a record's role passes only adjusters for measurements, carryovers, crop failures and
+  divisions, and only farmers for the rest.
 
 **Checked as it runs.** The database refuses these, whichever route or program tries them:
 - To erase a record, change it or un-void it.
@@ -202,6 +254,8 @@ wrong, and a load or a transfer may have none.
 - To enter a record whose fields aren't its farm's, with its crop and year, or to remove a field
   that a live record names, or to change a field's farm, crop or year.
 - A second live record with the same `receipt_key`. Working out a sale's key is only tested.
+- A division whose parts aren't its record's fields or don't add up to its weight, or a second live
+  division of one record.
 
 Each report also checks that its records are in order of year, and fails if they aren't.
 
@@ -210,6 +264,10 @@ Each report also checks that its records are in order of year, and fails if they
   `carryover_kg`. Turning saved records into a crop's history: their order, voiding, a carryover's
   year, and a bin that changes crop. A pretend farm with two crops checks all of these against what
   it truly grew over three years, with its paperwork shuffled.
+- That with true records and weights, what each field grew is within its range, on that same farm.
+- Which records count as divided, and how. True divisions give each field what it grew. Any others
+  change nothing that a crop, a pool or a lot weighs, and no pool's wait.
+- `joined_by` and `divided_by`.
 - That an opening stock can be worked out from the records that the report cites.
 - That when this year's transfers have wrong weights, and all bins are measured, the harvest is
   never more than grew, and unless a pool waits, what it lacks is unexplained. The same goes for
@@ -230,7 +288,7 @@ Each report also checks that its records are in order of year, and fails if they
   with a second farm and without it, and the first farm's farmer and adjuster have to get the same
   replies and refusals. That leaves out timing, and gaps in ids (NOTES.md).
 - The rest of the routes: who may call each, which rows a report reads, retries and races. A script
-  runs the season above, and another a farm that's at its quotas.
+  runs the season above, and two others run farms that are at their quotas.
 
 Nothing can find old grain that was never recorded in any way, so check a span whose
 `opening_basis` is `assumed_empty`.
