@@ -19,6 +19,9 @@ pub data InsuredField is Json {
   insured_kg_per_acre: InsuredLevel,
 }
 
+// It's rounded as for a yield.
+pub fn InsuredField.insured_kg(self) -> Int { yield_of([copy self], 0).insured_kg }
+
 // Grain that belongs to `fields` jointly. Its evidence is either a pool or a single record.
 pub data Portion { fields: List<Int>, source: Source, waits: List<Wait> = [] }
 pub data Source is Json { kg: Int, pool: Int? = none, record: Int? = none }
@@ -253,7 +256,7 @@ pub spec fn Range.is_of(self, field: InsuredField) -> Bool {
 fn range_of(field: InsuredField, bounds: Bounds) -> Range {
   claim result.is_of(field)
 
-  insured_kg = yield_of([copy field], 0).insured_kg
+  insured_kg = field.insured_kg()
   Range {
     field: field.id,
     least_kg: bounds.least_kg,
