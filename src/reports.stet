@@ -13,6 +13,7 @@ import ./fields { Field }
 import ./grain { Crop, Percent }
 import ./harvest { Harvest }
 import ./records { Record, Stored }
+import ./sheet
 import ./yields { InsuredField }
 
 pub fn add_routes(edit router: http.Router<Text>) {
@@ -20,6 +21,7 @@ pub fn add_routes(edit router: http.Router<Text>) {
   // 50 parts, and its report then takes about 1 GiB.
   router.with(http.Options { cpu: 10s, memory: 2 << 30 }, group => {
     group.read("GET /farms/:farm/harvests/:year", show_report)
+    group.read("GET /farms/:farm/harvests/:year/fields.csv", show_sheet)
   })
 }
 
@@ -29,7 +31,19 @@ data CropReport is Json { crop: Crop, standard_moisture_percent: Percent, harves
 data Report is Json { year: Int, crops: List<CropReport>, bins: List<Bin>, records: List<Record> }
 
 fn show_report(member: Member, request: http.Request, year: CropYear) -> http.Response {
-  (insured, farm_bins, history) = db.snapshot(
+  (insured, farm_bins, history) = read_farm(member, year)
+  http.json(200, request.compute(() => json.encode(report(year, insured, farm_bins, history))))
+}
+
+fn show_sheet(member: Member, request: http.Request, year: CropYear) -> http.Response {
+  (insured, farm_bins, history) = read_farm(member, year)
+  text = request.compute(() => report(year, insured, farm_bins, history).as_sheet())
+  http.bytes(200, "text/csv; charset=utf-8", text.into_bytes())
+}
+
+// All that the year's report is worked out from, as it was at one moment.
+fn read_farm(member: Member, year: CropYear) -> (List<Field>, List<Bin>, List<Stored>) {
+  db.snapshot(
     tx => (
       tx.all<Field>("select * from {member.fields()} where year = {year} order by id"),
       tx.all<Bin>("select id, name from {member.bins()} order by id"),
@@ -39,8 +53,6 @@ fn show_report(member: Member, request: http.Request, year: CropYear) -> http.Re
         """),
     )
   )
-
-  http.json(200, request.compute(() => json.encode(report(year, insured, farm_bins, history))))
 }
 
 fn report(year: CropYear, insured: [Field], farm_bins: [Bin], history: [Stored]) -> Report {
@@ -68,6 +80,10 @@ fn report(year: CropYear, insured: [Field], farm_bins: [Bin], history: [Stored])
 
   evidence = history.filter(stored => stored.year == year or cited.has(stored.id))
   Report { year, crops, bins: copy farm_bins, records: evidence.map(stored => Record.of(stored)) }
+}
+
+fn Report.as_sheet(self) -> Text {
+  sheet.text(@crops.flat_map(each => sheet.rows_of(each.crop, each.harvest.value.results)))
 }
 
 fn as_insured(field: Field) -> InsuredField {
