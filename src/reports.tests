@@ -1,5 +1,6 @@
 // A pretend farm grows two crops for three years, and knows what each field truly produced. Its
 // paperwork is true, but arrives in no order, among wrong records that were voided.
+import csv
 import json { AsText }
 import random
 import server/row_ids { Id }
@@ -526,6 +527,59 @@ test "fields that share a record stay together unless both it and its division a
       }
 
       expect finding.divided_by == divided_by.sorted()
+    }
+  }
+}
+
+// ## The sheet
+
+// Each row's cells from `harvest_kg` on, by its field.
+fn sheet_cells(shown: Report) -> List<(Int, List<Text>)> {
+  csv.rows(shown.as_sheet(), ',')[1..].map(cells => {
+    (cells[0].to_int() else panic("a row begins with its field's id"), copy cells[5..])
+  })
+}
+
+test "with true records, any figure in the sheet is what its field truly grew or lacks" (
+  seed: u64,
+) {
+  var rng = random.new(seed), yard = Yard {}
+  for year in years { yard.run(year, busy_season(edit rng)) }
+  history = yard.history(seed)
+  for year in years {
+    for (id, cells) in sheet_cells(report(year, fields_in(year), [], history)) {
+      truth = yard.truths.get((year, id % 100 / 10)) else Truth {}
+      kg = truth.produced.get(id) else 0
+      if kg == 0 {
+        expect cells == ["", "", "", "load_records"]
+      } else if cells != ["", "", "", "reported_together"] {
+        expect cells == ["{kg}", "{kg}.0", "{max(100 - kg, 0)}", ""]
+      }
+    }
+  }
+}
+
+test "whatever the records are, the sheet has each field once, as the report has it" (seed: u64) {
+  var rng = random.new(seed)
+  history = with_divisions(garbled_history(edit rng), edit rng)
+  for year in years {
+    shown = report(year, fields_in(year), [], history)
+    rows = sheet_cells(shown)
+    expect rows.map(((id, _)) => id) == fields_in(year).map(field => field.id.value)
+
+    results = shown.crops.flat_map(crop => copy crop.harvest.value.results)
+    for (id, cells) in rows {
+      finding = results.first_where(each => each.fields.any(field => field.id == id))
+        else panic("each field is in a result")
+      if finding.yield is some(given) {
+        expect cells
+          == ["{finding.harvest_kg}", json.encode(given.kg_per_acre), "{given.shortfall_kg}", ""]
+      } else if finding.combined_yield is not none {
+        expect cells == ["", "", "", "reported_together"]
+      } else {
+        waits = json.decode<List<Text>>(json.encode(finding.waiting_for))
+        expect not waits.is_empty() and cells == ["", "", "", waits.join(" ")]
+      }
     }
   }
 }

@@ -1,6 +1,6 @@
 #!/usr/bin/env python3
-"""Asks the built server for the reports of farms that are at all of their quotas."""
-import datetime, json, os, shutil, subprocess, sys, time, urllib.error, urllib.request
+"""Asks the built server for the reports and sheets of farms that are at all of their quotas."""
+import csv, datetime, io, json, os, shutil, subprocess, sys, time, urllib.error, urllib.request
 
 BINS, FIELDS, RECORDS = 1000, 10_000, 50_000
 CROPS = "barley canola corn durum flax lentils mustard oats peas rye soybeans wheat".split()
@@ -69,6 +69,26 @@ def record_row(farm, n, entry, farmer, adjuster):
     return farm * 10**6 + n, farm, entry["kind"], 2025, at, bin_ids, field_ids, saved, author
 
 
+def check_sheet(farm, report):
+    """Sets each row against what the report says of its field."""
+    url = f"{os.environ['URL']}/farms/{farm}/harvests/2025/fields.csv"
+    started = time.time()
+    with urllib.request.urlopen(urllib.request.Request(url, None, {"Authorization": f"Bearer {TOKEN}"}), timeout=120) as reply:
+        rows = list(csv.reader(io.StringIO(reply.read().decode(), newline="")))
+    print(f"its sheet: {time.time() - started:.1f} s")
+
+    expected = {}
+    for crop in report["crops"]:
+        for result in crop["results"]:
+            if own := result["yield"]:
+                outcome = [str(result["harvest_kg"]), f"{own['kg_per_acre']:.1f}", str(own["shortfall_kg"]), ""]
+            else:
+                outcome = ["", "", "", " ".join(result["waiting_for"]) or "reported_together"]
+            for field in result["fields"]:
+                expected[field["id"]] = [str(field["id"]), field["name"], crop["crop"], "100000.00", "2000000000", *outcome]
+    assert len(expected) == FIELDS and rows[1:] == [expected[id] for id in sorted(expected)]
+
+
 def try_farm(make_entry, crops):
     farm = call("/farms", {"name": make_entry.__name__})["id"]
     farmer, adjuster = add_member(farm, "farmer"), add_member(farm, "adjuster")
@@ -90,6 +110,7 @@ def try_farm(make_entry, crops):
     assert len(report["records"]) == RECORDS and len(report["crops"]) == len(crops)
     for crop in report["crops"]:
         assert sum(result["harvest_kg"] for result in crop["results"]) == crop["harvest_kg"] > 0
+    check_sheet(farm, report)
 
     token = call(f"/accounts/{farmer}/token", {})["token"]
     field = {"name": "More", "year": 2025, "crop": "rye", "acres": 1, "insured_kg_per_acre": 1}

@@ -1,5 +1,5 @@
 #!/usr/bin/env python3
-"""Asks the built server for the report of a farm that has used its quota on the widest divisions."""
+"""Asks the built server for the report and sheet of a farm that has used its quota on the widest divisions."""
 from largest import BINS, FIELDS, FULLEST, RECORDS, divide, try_farm, with_server
 
 
