@@ -1,6 +1,10 @@
 // A report's results as a spreadsheet, with a row for each field. Claims are paid from it, so it
 // gives a field no figure that the report doesn't give that field alone.
-import ./grain { Crop }
+part proofs/sheet
+
+import ./books { Event, events_name }
+import ./grain { Crop, is_rounded }
+import ./harvest
 import ./pools { Wait }
 import ./yields { Finding, InsuredField, KgPerAcre }
 
@@ -11,6 +15,24 @@ pub type Outcome = own(Figures) | waiting(List<Wait>) | reported_together
 pub data Figures { harvest_kg: Int, kg_per_acre: KgPerAcre, shortfall_kg: Int }
 
 pub fn rows_of(crop: Crop, results: [Finding]) -> List<Row> {
+  // A field has a row for each time that it's in a result.
+  claim every field: InsuredField {
+    result.count(row => row.field == field)
+      == results.sum(finding => finding.fields.count_of(field))
+  }
+
+  // Each row says what a result with its field does.
+  claim every row in result {
+    results.any(finding => finding.fields.has(row.field) and row.outcome.agrees_with(finding))
+  }
+
+  // Its insured weight is its own field's, rounded half up.
+  claim every row in result {
+    row.insured_kg == (row.field.acres.units * row.field.insured_kg_per_acre.units + 500) / 1000
+  }
+
+  claim every row in result { row.crop == crop }
+
   var rows = List<Row>()
   for finding in results {
     outcome = outcome_of(finding)

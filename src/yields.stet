@@ -217,6 +217,7 @@ pub spec fn Yield.is_of(self, fields: [InsuredField], kg: Int) -> Bool {
   is_rounded(@kg_per_acre.units, kg * 100 * 10, acres)
     and is_rounded(@insured_kg_per_acre.units, insured, acres)
     and is_rounded(@insured_kg, insured, 100 * 10)
+    and @insured_kg * 1000 + 500 > insured  // A half is rounded up.
     and @shortfall_kg == max(@insured_kg - kg, 0)
 }
 
