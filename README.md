@@ -288,7 +288,8 @@ Each report also checks that its records are in order of year, and fails if they
   with a second farm and without it, and the first farm's farmer and adjuster have to get the same
   replies and refusals. That leaves out timing, and gaps in ids (NOTES.md).
 - The rest of the routes: who may call each, which rows a report reads, retries and races. A script
-  runs the season above, and two others run farms that are at their quotas.
+  runs the season above, and two others run farms that are at their quotas. One of those,
+  slow/most_divided.py, is run by hand.
 
 Nothing can find old grain that was never recorded in any way, so check a span whose
 `opening_basis` is `assumed_empty`.

@@ -1,5 +1,13 @@
 #!/usr/bin/env python3
-"""Asks the built server for the report and sheet of a farm that has used its quota on the widest divisions."""
+"""Asks the built server for the report and sheet of a farm that has used its quota on the widest divisions.
+
+It can take over a minute, so the gate doesn't run it. After `stet build`, run it from the project's top:
+
+    DATA=$(mktemp -d) PROGRAM=tmp/main PORT=8123 URL=http://127.0.0.1:8123 kit/bin/with-database slow/most_divided.py
+"""
+import os, sys
+
+sys.path.insert(0, os.path.join(os.path.dirname(__file__), "..", "test"))
 from largest import BINS, FIELDS, FULLEST, RECORDS, divide, try_farm, with_server
 
 
