@@ -63,7 +63,17 @@ The grain cart's scale shows how that load divided, and the adjuster enters it.
 post $adjuster /farms/1/divisions '{"record":6,"parts":[{"field":1,"kg":3000},{"field":2,"kg":5000}],"reason":"cart scale"}'
 report
 ```
-Each field has its own yield again, Home's on 73,772 kg and Far's on 28,373 kg.
+Each field has its own yield again, Home's on 73,772 kg and Far's on 28,373 kg. The reviewer
+downloads the sheet to pay from.
+
+```sh
+curl -sS "${URL:-http://127.0.0.1:8080}/farms/1/harvests/2026/fields.csv" -H "Authorization: Bearer $reviewer" -o fields.csv
+```
+```csv
+field,name,crop,acres,insured_kg,harvest_kg,kg_per_acre,shortfall_kg,note
+1,Home,wheat,80.00,72000,73772,922.2,0,
+2,Far,wheat,60.00,54000,28373,472.9,25627,
+```
 
 ## Routes
 Everyone on a farm can read all of it. Lists take `limit` and `after`. A write that's repeated with
@@ -87,7 +97,7 @@ the same `Idempotency-Key` header is done once. Paths that begin with `…` are 
 | adjuster | `POST …/divisions` | `record`, `parts`, `reason` |
 | the role that enters it | `POST …/records/:id/void` | `reason` |
 | everyone | `GET /farms`, `…/members`, `…/bins`, `…/fields?year=`, `…/records?year=&bin=&field=`, `…/records/:id` | |
-| everyone | `GET …/harvests/:year` | |
+| everyone | `GET …/harvests/:year`, `…/harvests/:year/fields.csv` | |
 
 - `at` is when the grain moved or was measured. Records may be entered in any order.
 - A crop failure may be dated from April 1 of its field's year, in UTC, to June 30 of the next. It
@@ -196,6 +206,26 @@ while that plus `unexplained_kg` is over 5% of its harvest. The rule has these l
 - A year's report believes its own transfers' weights until the bin that each left is measured in
   that year. So **an adjuster should measure all of a crop's bins at one visit.**
 
+## Reading the sheet
+`fields.csv` has a row for each of the year's fields, of every crop, in order of id, and no totals.
+It's made from the report, so a late or voided record changes both.
+
+`field` is the id, and `insured_kg` is the field's acres times its insured level, to the nearest
+kilogram. `harvest_kg`, `kg_per_acre` and `shortfall_kg` are what it produced, its yield, and how
+far short of `insured_kg` it fell. Either all three are given and `note` is empty, or all three are
+empty and `note` says why. **An empty cell isn't a zero.**
+
+| `note` | Why the field has no figures |
+|-|-|
+| Words of `waiting_for` (above), such as `correction explanation` | It's waiting for those records |
+| `reported_together` | The records can't separate it from other fields. Its result in the report has their `combined_yield`, its range, and the `least_shortfall_kg` that **can be paid now** on them all. `joined_by` lists the records to divide or weigh |
+
+- A name that begins with `=`, `+`, `-` or `@` gets an apostrophe in front, so that a spreadsheet
+  doesn't run it. A name with a comma, a double quote or a line break is then put in double quotes,
+  with its own double quotes doubled. So a row can take more than one line.
+- The file is UTF-8 with no byte order mark, and its lines end in CR LF. If a name such as Côté
+  looks wrong in a spreadsheet, import it as UTF-8.
+
 ## What's checked
 **Proved of each crop's report,** from its records once they're in order, in standard weights and
 divided. The claims are on `reconstruct`, in src/harvest.stet.
@@ -229,6 +259,14 @@ wrong, and a load or a transfer may have none.
   or sold, and last year's never raises the harvest.
 - If each bin was also measured after its last movement of this year, and of the years before, then
   no pool waits except for such a lot, and nothing is unexplained or missing.
+
+**Proved of each crop's rows in the sheet,** from the same records, before the rows are sorted and
+written out. The claims are in src/sheet.stet and src/proofs/sheet.stet.
+- Each field has exactly one row, with its own insured weight.
+- A row has the harvest, yield and shortfall of its field's result, if that has a `yield`. Otherwise
+  it has none of them, and has the result's `waiting_for`, or if that's empty, `reported_together`.
+- A row's yield and shortfall are on its field's own acres and insured weight. A field with no
+  records has no figures, and nor has one that shares an undivided record with another.
 
 **Proved of single steps**
 - A bin's grain weighs its volume times its test weight, to the nearest kilogram, with pi as
@@ -268,6 +306,9 @@ Each report also checks that its records are in order of year, and fails if they
 - Which records count as divided, and how. True divisions give each field what it grew. Any others
   change nothing that a crop, a pool or a lot weighs, and no pool's wait.
 - `joined_by` and `divided_by`.
+- The sheet as a file: that it has every crop's rows, their order, and how each cell is written.
+  Other CSV readers find one row for each field, whatever its name, and the same figures as in the
+  report. With true records, any figure in it is what its field truly grew or lacks.
 - That an opening stock can be worked out from the records that the report cites.
 - That when this year's transfers have wrong weights, and all bins are measured, the harvest is
   never more than grew, and unless a pool waits, what it lacks is unexplained. The same goes for

@@ -33,6 +33,9 @@ found = [result["harvest_kg"] for result in divided["results"] if result["yield"
 assert found == [73772, 28373], found
 CHECK
 
+sed -n '/^```csv$/,/^```$/p' "$(dirname "$0")/../README.md" |
+  awk '!/^```/ { printf "%s\r\n", $0 }' | cmp - fields.csv
+
 kill $server
 wait $server || true
 start
