@@ -228,7 +228,8 @@ empty and `note` says why. **An empty cell isn't a zero.**
 
 ## What's checked
 **Proved of each crop's report,** from its records once they're in order, in standard weights and
-divided. The claims are on `reconstruct`, in src/harvest.stet.
+divided. The claims are on `reconstruct`, in src/harvest.stet. **None of them says that a field gets
+the right share of its crop's harvest.** That's only tested.
 
 *Whatever the records say:*
 - The results add up exactly to the harvest, and each field is in one result.
@@ -236,29 +237,35 @@ divided. The claims are on `reconstruct`, in src/harvest.stet.
   reported with others has no yield of its own.
 - A result has no yield, single or combined, if one of its fields has no records that year, or has a
   share in a pool that's waiting.
-- A pool waits if one of its lots is too far from its loads, and just those lots are marked, unless
-  the pool has no harvest. That a lot is set against the loads that it cites is only tested.
+- A pool waits if one of its lots is too far from its loads. Just those lots are marked, and none is
+  in a pool with no harvest. That a lot is set against the loads that it cites is only tested.
 - A pool that has a lot waits for `carryover` if one of its spans is `unknown` or `unconfirmed`.
 - A crop has no yield while its `unexplained_kg` and `missing_in_harvest_kg` come to over 5% of its
   harvest. Up to 5%, and with no pool waiting, each result whose fields all have records has one.
-- Those two weights count all that turns up in a *quiet* bin after the first load, and all that goes
-  from one in harvest. A bin is quiet if no load or transfer has touched it since it was last
-  measured. What they count in other bins is only tested.
+- Say that a bin is measured twice, with no load or transfer between. If the second measurement
+  comes after the crop's first load, any extra grain that it finds is unexplained. Any that it finds
+  gone in harvest is missing in harvest. What else those two weights count, such as a sale of more
+  than a bin held, is only tested. **Grain that turns up before the first load, or in a year with no
+  loads, is taken as old,** even in a bin whose carryover was 0 (see REVIEWS.md).
 - A yield is its result's harvest over its acres. That, the insured level and the insured weight
   are each rounded once, and the shortfall is what the harvest lacks of the insured weight.
 - A result that waits has no ranges and no least shortfall. Any other has a range for each field,
   whose shortfalls are what its ends lack of that field's insured weight. The result's least
   shortfall is the greater of its own shortfall and the sum of its fields' least.
 
-*If the records are true* (src/truth.stet), which means that every bin began empty or was measured
-in an earlier year, every movement is recorded, no bin gave more than it held, and this year's
-measurements and all weights of sales, feedings and transfers are exact. A load's weight may be
-wrong, and a load or a transfer may have none.
-- The harvest is never more than grew this year, and is exactly that unless a pool is waiting for
-  more than a lot that disagrees with its loads. So grain counts once, however it's measured, moved
-  or sold, and last year's never raises the harvest.
-- If each bin was also measured after its last movement of this year, and of the years before, then
-  no pool waits except for such a lot, and nothing is unexplained or missing.
+*If the records are true* (src/truth.stet):
+- The crop's harvest is never more than grew this year. It's exactly that if no pool is waiting, or
+  if pools wait only for lots that disagree with their loads. So grain counts once, however it's
+  measured, moved or sold, and last year's never raises the harvest.
+- Say that each bin was also measured after its last movement before July 1, and again after its
+  last of this year. Then no pool waits except for such a lot, and nothing is unexplained or missing.
+
+Records are true if all of these hold. A load's weight may still be wrong, and a load or a transfer
+may have none.
+- Each bin began empty, or **the carryover or measurement that its year opens from is exact.** One
+  that's too low does raise the harvest.
+- Every movement is recorded, no grain shrinks or spoils, and no bin gave more than it held.
+- This year's measurements are exact, and so are all weights of sales, feedings and transfers.
 
 **Proved of each crop's rows in the sheet,** from the same records, before the rows are sorted and
 written out. The claims are in src/sheet.stet and src/proofs/sheet.stet.
@@ -271,8 +278,9 @@ written out. The claims are in src/sheet.stet and src/proofs/sheet.stet.
 **Proved of single steps**
 - A bin's grain weighs its volume times its test weight, to the nearest kilogram, with pi as
   355/113. A standard weight has the same clean dry matter as the grain, to the nearest kilogram.
-- A split by weights gives each part its proportion, to within a kilogram. One load with no weight
-  puts all of its lot's fields in one share.
+- A split by weights gives each part its proportion, to within a kilogram. That a lot is split by
+  its own loads' weights is only tested.
+- One load with no weight puts all of its lot's fields in one share.
 - If a lot with unweighed loads weighs what its loads truly did, and the others' weights are true,
   then what each field put in it is within the ends that it gets for that lot. That those ends are
   no wider than the rule allows is only tested.
