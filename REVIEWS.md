@@ -70,3 +70,88 @@ figures that can be wrong, with an empty `note`. Should any of them wait, or car
 - Changing, deleting, un-voiding and truncating records in SQL, which the database refused.
 - Four farms of 50,000 records: all measurements of twelve crops, all loads into one bin, and two of
   transfers back and forth. Each report and sheet took 0.3 to 2.1 s.
+
+## 2027-01-08, a second review, of 2b0ca32
+The program is the same as above, and so are Home, Far and the grain. The bug above is still open.
+
+### Bug 1: old grain that went into one bin comes off another bin's field, which is paid for it
+The 2026 carryovers are 50 t for A, and 0 for X and Y.
+- Aug 1: all of A is moved to X, and the farmer guesses **10 t**. That's the only wrong figure.
+- Sep 1: Home puts a weighed 150 t into X, and Far a weighed 150 t into Y.
+- Sep 5: 5 t is moved from Y to X.
+- Oct 15: A measures 0, X 205 t and Y 145 t.
+
+**The right answer** is 150 t for each field and no shortfall, or else a wait. Y began empty, took
+only Far's load, and was given nothing. So whatever either transfer weighed, Far grew at least the
+145 t that the adjuster found in Y, and it's insured for 144 t. The spec has last year's grain
+removed and the rest apportioned by load records. README.md lets A's loss come off the *pool's*
+harvest, as it "may have gone with the transfers", but no transfer leads from A to Y.
+
+**The program** gave these rows, though the report shows Y's `gain_kg` as 150000:
+
+    1,Home,wheat,160.00,144000,167647,1047.8,0,
+    2,Far,wheat,160.00,144000,132353,827.2,11647,
+
+With unweighed loads, 200 t in A and 355 t in X, Far got 91,837 kg and was 52,163 kg short, again
+with no note. Without the true transfer of Sep 5, or with no weight on the one of Aug 1, both
+fields get 150 t. This differs from gap 4 above, where the records can't say which weight is wrong.
+
+### Bug 2: a repeat with the same key is entered again after a day
+The farmer posts a feeding of 80 t straight from Home with an `Idempotency-Key`, and sends the same
+request 25 hours later, as a phone might that lost the reply and then its signal.
+
+**The right answer** is the first reply and one record. README.md says that such a write "is done
+once", and neither it nor NOTES.md gives a time limit.
+
+**The program** answered 201 with a new id. Home went from 80 t to 160 t, and its shortfall from
+64 t to 0, with no note. For that run, I moved the stored key's times back 25 hours. On a test's
+simulated clock, with nothing else touched, a load was kept once at 23 hours and twice at 25.
+
+### More gaps for the owner to decide
+README.md or NOTES.md allows each of these. In 12 to 19, the sheet's `note` is empty.
+
+12. **A farmer alone can clear an `explanation`.** Home's weighed 10 t is measured in X. Z has a
+    carryover of 0 and measures 140 t on Oct 15, so Home waits. The farmer adds a bin Q, and a
+    transfer of 140 t from Q to Z on July 5. Home is then 134 t short, `carryover_kg` is 140000, and
+    nobody has to look at Q. A June 20 transfer does it too, with Q and Z both measured empty in May
+    and no carryovers. Is that what rules 5 and 10 mean to allow?
+13. **One filled bin that gained nothing turns off the check of each bin against its loads.** Home
+    puts a weighed 150 t into X, and Far a weighed 25 t into Y. X gives Y 1 t, and measures 149 t.
+    If Y measures 2 t, both wait for a `correction`. If it measures 0, which is further off, Far
+    gets 21,286 kg of Home's grain and Home is 16,286 kg short. Or say that X and Y measure 159 t and
+    41 t, against loads of 100 t each and that transfer, and so wait. Add a third bin, which got 1 t
+    from Home and 1 t from X and measures 1 t, and the fields get 101 t and 100 t.
+14. **A shortfall is given before the field is finished.** Nothing records that a harvest is over.
+    After Home's first 10 t, sold from the field or measured in a bin, it's 134 t short.
+15. **Measuring the bin that a transfer left doesn't always check its weight.** A's carryover of
+    100 t goes to X and W, as "50 t" each, but truly 80 t and 20 t. Home puts 100 t into X. A measures
+    0 and X 180 t. Home gets 130 t until W is measured too, and nothing asks for that.
+16. **A sale under the wrong crop is lost.** Home loads X, 120 t is sold from it as durum, and X
+    measures 30 t of wheat. Home is 114 t short. With no durum field, no figure shows the sale.
+17. **Another crop's load doesn't empty a bin.** X has a carryover of 50 t of wheat. Canola is loaded
+    into it and sold in August. Home then loads it, and it measures 150 t. Home gets 100 t.
+18. **A bin's unrecorded loss comes off the harvest, up to what the bin was given.** B's carryover of
+    50 t is fed with no record. Home puts 150 t into X, which gives B 50 t. X measures 100 t, and B
+    50 t. Home is 44 t short, and nothing is missing.
+19. **An empty hopper bin can count as grain.** README.md says that an empty bin has a `depth_m` of
+    0, and that `hopper_m` is "a cone below the wall". Entered so, a bin 6 m across with a 3 m hopper
+    added 22,619 kg to Home. `hopper_m` has to be 0 too, which README.md doesn't say.
+20. **The worse the crop, the less it takes to hold up its claim.** Home grew 20 t. Another bin's
+    carryover of 300 t measures 302 t in October, which is 0.7% off, and Home waits for an
+    `explanation`.
+21. **One receipt can't cover two bins.** Its second sale gets `duplicate_receipt`, so the farmer has
+    to alter the number or enter a transfer that didn't happen.
+
+### Tried, with no bug found
+- 2,000 random farms with true records, and measurements up to 2% off. No figure was further from
+  what grew than those errors add up to. About 3% of the results that had records waited.
+- Misspelt, doubled, null and too precise JSON members, times under a microsecond apart, the years
+  2000 and 2100, and one key for another farm, body or caller, or after its caller was removed.
+- Two copies of the server on one database, and 1,800 keyed loads from 12 callers, while one copy
+  was killed and the database's connections were cut, four times each. Each load was kept once.
+  Of the same division or measurement sent to both copies at once, one was kept.
+- An upgrade from the first version's database (7ca77cc), with each kind of record that it had, and
+  with another time zone and date style. The records were unchanged, and an old load could be divided.
+- Three more farms of 49,900 records: a chain of filled bins and weighed transfers, 26 years of
+  twelve crops, and a summer of unweighed transfers. No report or sheet took over 1.0 s, or over
+  1.5 s with 16 sheets at once.
