@@ -994,6 +994,86 @@ test "old grain that's fed with no record doesn't come off the harvest in anothe
   })
 }
 
+// ## Grain that turns up in a bin of known stock
+
+// The wheat's harvest, and what's unexplained.
+fn harvest_and_unexplained(report: Reply) -> (Int, Int) {
+  (report.int_at("crops.0.harvest_kg"), report.int_at("crops.0.unexplained_kg"))
+}
+
+fn TestFarm.sell_from_field(self, day: Str, field: Int, kg: Int) -> Reply {
+  members = "\"from\":\{\"fields\":[{field}]},\"buyer\":\"Mill\",\"receipt\":\"F1\",{weight(kg)}"
+  @farmer.post("{@path}/sales", wheat_on(day, members))
+}
+
+test "grain that turns up in a sale from an empty bin withholds yields, until its load is entered" {
+  with_server(() => {
+    Yard { farm, home, a, .. } = add_yard()
+    _ = farm.carry_over(2026, a, 0)
+    _ = farm.sell("2026-08-25", a, 140_000, "A1")
+    _ = farm.sell_from_field(cut_day, home, 10_000)
+    _ = farm.measure(visit_day, a, "0")
+
+    report = farm.report()
+    expect harvest_and_unexplained(report) == (10_000, 140_000) and outcome(report, 0) == withheld
+    expect report.int_at("crops.0.carryover_kg") == 0
+    expect farm.sheet().contains("1,Home,wheat,160.00,144000,,,,explanation\r\n")
+
+    _ = farm.load("2026-08-20", [home], a, none)
+    explained = farm.report()
+    expect harvest_and_unexplained(explained) == (150_000, 0) and outcome(explained, 0) == "937.5"
+  })
+}
+
+test "grain that turns up in an empty bin's measurement withholds yields, but is still carryover" {
+  with_server(() => {
+    Yard { farm, home, a, .. } = add_yard()
+    _ = farm.carry_over(2026, a, 0)
+    _ = farm.measure(visit_day, a, "14")
+    _ = farm.sell_from_field("2026-10-20", home, 10_000)
+
+    report = farm.report()
+    expect harvest_and_unexplained(report) == (10_000, 140_000) and outcome(report, 0) == withheld
+    expect report.int_at("crops.0.carryover_kg") == 140_000
+  })
+}
+
+test "a crop failure has no yield if over 5,000 kg turns up in a bin that was found empty" {
+  (has_carryover, depth_m, unexplained_kg, expected) = each(
+    (true, "14", 140_000, withheld),
+    (true, "0.51", 5100, withheld),
+    (true, "0.5", 0, "0.0"),
+    (false, "14", 0, "0.0"),
+  )
+  with_server(() => {
+    Yard { farm, home, a, .. } = add_yard()
+    if has_carryover { _ = farm.carry_over(2026, a, 0) }
+    _ = farm.write_off("2026-08-01", home)
+    _ = farm.measure(visit_day, a, depth_m)
+
+    report = farm.report()
+    expect harvest_and_unexplained(report) == (0, unexplained_kg) and outcome(report, 0) == expected
+  })
+}
+
+test "grain that turns up beyond last year's books withholds yields, until the bin has a carryover" {
+  with_server(() => {
+    Yard { farm, home, a, .. } = add_yard()
+    _ = farm.measure("2025-10-15", a, "5")
+    _ = farm.sell("2026-06-16", a, 40_000, "A1")
+    _ = farm.sell("2026-07-11", a, 30_000, "A2")
+    _ = farm.load(cut_day, [home], a, none)
+    _ = farm.measure(visit_day, a, "12")
+
+    report = farm.report()
+    expect harvest_and_unexplained(report) == (120_000, 20_000) and outcome(report, 0) == withheld
+
+    _ = farm.carry_over(2026, a, 50_000)
+    explained = farm.report()
+    expect harvest_and_unexplained(explained) == (100_000, 0) and outcome(explained, 0) == "625.0"
+  })
+}
+
 // ## Crop failures before July
 
 fn TestFarm.write_off_at(self, at: Str, field: Int) -> Reply {
