@@ -52,8 +52,9 @@ pub fn reconstruct(fields: [InsuredField], events: [Event], year: Int) -> Harves
       and result.missing_in_harvest_kg == 0
   }
 
-  // Whatever the records are, grain that turns up in a quiet bin once harvest has begun is
-  // unexplained, and grain that goes from one in harvest is missing. Nothing elsewhere cancels it.
+  // Whatever the records are, grain that turns up in a quiet bin is unexplained, if harvest has
+  // begun or it's over 5,000 kg. Grain that goes from one in harvest is missing. Nothing elsewhere
+  // cancels either.
   spec start = truth.before(events, year).size
   claim if events.all(event => event.year <= year) {
     result.unexplained_kg >= truth.appeared_kg(events, start)

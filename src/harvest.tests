@@ -448,6 +448,18 @@ fn is_far_from_loads(lot: Lot, actions: [Action]) -> Bool {
   lot.kg < total_kg - allowed_kg or (is_all_weighed and lot.kg > total_kg + allowed_kg)
 }
 
+// The pretend farm is too small to be 5,000 kg out, until its weights are multiplied by this.
+const scale = 200
+
+fn scaled(actions: [Action]) -> List<Action> {
+  actions.map(action => reweighed(action, kg => kg * scale))
+}
+
+// All but what's unexplained.
+fn Harvest.other_totals(self) -> List<Int> {
+  [@harvest_kg, @carryover_kg else 0, @missing_kg, @missing_in_harvest_kg]
+}
+
 fn Harvest.totals(self) -> List<Int> {
   [@harvest_kg, @carryover_kg else 0, @unexplained_kg, @missing_kg, @missing_in_harvest_kg]
 }
@@ -480,6 +492,75 @@ test "whichever record is wrong, a lot that's far from its loads holds up just i
 
       expect Set.of(finding.waiting_for) == waits
       expect ((finding.yield else finding.combined_yield) is not none) == waits.is_empty()
+    }
+  }
+}
+
+// ## Grain that turns up in a bin of known stock
+
+test "whether grain turns up in a known bin before the first load or after, as much is unexplained" (
+  seed: u64,
+) {
+  var rng = random.new(seed)
+  for _ in 0..20 {
+    // No bin is loaded, and any amount that turns up is over 5,000 kg.
+    records = garbled_season(edit rng)
+      .filter(action => not has_load([copy action]))
+      .map(action => reweighed(action, kg => kg * 5001))
+    var last_year = List.filled_by(3, bin => measure(bin, rng.below(3) * 5001))
+    if rng.below(2) == 0 { last_year.push(sale(rng.below(3), 5001)) }
+
+    first_load: List<Action> = [:delivery([1], 1)]
+    unexplained_kg = harvest_of(1, first_load + records, last_year).unexplained_kg
+    for this_year in [records + first_load, records + [:crop_failure(1)]] {
+      found = harvest_of(1, this_year, last_year)
+      expect found.unexplained_kg == unexplained_kg
+      expect has_any_yield(found) == (unexplained_kg == 0)
+    }
+  }
+}
+
+// What turned up in a span before the first load, if its stock was known and that's over 5,000 kg.
+fn large_early_find_kg(span: SpanEvidence, records: [Action], last_year: [Action]) -> Int {
+  in_summer = records[..records.find_where(action => has_load([copy action])) else records.size]
+  early = harvest_of(3, in_summer, last_year).pools.flat_map(pool => copy pool.spans)
+  same = early.first_where(other => {
+    other.bin == span.bin and other.opening_record == span.opening_record
+  })
+
+  kg = same?.found_kg else 0
+  if span.opening_basis is :measured | :books and kg > 5000 { kg } else { 0 }
+}
+
+test "over 5,000 kg that turns up early in a known bin is unexplained, and changes no other weight" (
+  seed: u64,
+) {
+  var rng = random.new(seed)
+  for _ in 0..20 {
+    // Less than that turns up on the small farm, so its report shows the other weights.
+    small_before = garbled_season(edit rng)
+    small_records = garbled_season(edit rng).filter(action => not has_load([copy action]))
+      + garbled_season(edit rng)
+    (last_year, records) = (scaled(small_before), scaled(small_records))
+    (small, found) = (harvest_of(3, small_records, small_before), harvest_of(3, records, last_year))
+    expect found.other_totals() == small.other_totals().map(kg => kg * scale)
+
+    for at, pool in found.pools {
+      var added_kg = 0, undoubted_kg = 0
+      for i, span in pool.spans {
+        (kg, small_span) = (large_early_find_kg(span, records, last_year), small.pools[at].spans[i])
+        expect span.found_kg == small_span.found_kg * scale
+        expect span.doubted_kg == if kg > 0 { 0 } else { small_span.doubted_kg * scale }
+        added_kg += kg
+        undoubted_kg += small_span.doubted_kg * scale - span.doubted_kg
+      }
+
+      // What was doubted may have counted already. With no loads, the pool's losses cancel a find.
+      otherwise_kg = small.pools[at].unexplained_kg * scale
+      expect otherwise_kg <= pool.unexplained_kg <= otherwise_kg + added_kg
+      if not pool.lots.is_empty() {
+        expect pool.unexplained_kg >= added_kg + max(otherwise_kg - undoubted_kg, 0)
+      }
     }
   }
 }

@@ -92,6 +92,9 @@ pub type Span {
   claim @gave_transfer or (@moved_out_kg == 0 and @shifted_kg.value >= 0)
   claim @opening_kg == 0 or @basis is not :assumed_empty | :unknown
 
+  // However grain turns up on top of a known stock, no more than 5,000 kg of it passes for old.
+  claim @basis is not :measured | :books or @undeclared_kg <= 5000
+
 pub fn Span.new(bin: Int) -> Span { Span { bin, basis: :assumed_empty } }
 
 // What the bin would hold if no load had gone into it.

@@ -134,15 +134,14 @@ pub spec fn has_harvest_begun(events: [Event], start: Int) -> Bool {
   is_load(events[events.size - 1]) or has_harvest_begun(events[..events.size - 1], start)
 }
 
-// What the last event found beyond that, if it's a measurement since the year's first load.
+// What the last event found beyond that, if it's a measurement. Before the year's first load, only
+// a gain of over 5,000 kg counts.
 pub spec fn excess_kg(events: [Event], start: Int) -> Int {
   last = events.last() else return 0
+  :stocktake(bin, kg) = last.action else return 0
   earlier = events[..events.size - 1]
-  if has_harvest_begun(earlier, start) and last.action is :stocktake(bin, kg) {
-    kg - (expected_kg(earlier, bin) else kg)
-  } else {
-    0
-  }
+  extra_kg = kg - (expected_kg(earlier, bin) else kg)
+  if has_harvest_begun(earlier, start) or extra_kg > 5000 { extra_kg } else { 0 }
 }
 
 // All that those measurements found extra.

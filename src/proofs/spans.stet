@@ -34,9 +34,13 @@ pub spec fn Span.is_true(self) -> Bool { @adds_up() and @summer_stray_kg == 0 }
 // Whether the span has had no load and no transfer, and so is a pool by itself.
 pub spec fn Span.is_quiet(self) -> Bool { not @has_transfer and not @is_uncounted }
 
-// What a quiet span's closing measurement found extra.
+// What had turned up in a quiet span by its closing measurement, and didn't pass for old grain.
 pub spec fn Span.appeared_kg(self) -> Int {
-  if @is_quiet() and @closing_kg is some(kg) { max(kg - @stock_kg(), 0) } else { 0 }
+  if @is_quiet() and @closing_kg is some(kg) {
+    max(@unexplained_kg + kg - @stock_kg(), 0)
+  } else {
+    0
+  }
 }
 
 // What it found gone, if harvest had begun.
