@@ -29,6 +29,7 @@
     its own, even if its range's ends meet.
 15. Each of the year's fields has exactly one row in the sheet, whatever its name.
 16. The sheet never disagrees with a report of the same records.
+17. Over 5,000 kg found in a span of known stock is never excused for coming before harvest.
 
 ## Other rules
 - Grain that no load leads to isn't counted as this year's, since it may be last year's.

@@ -176,6 +176,16 @@ weight may have put it in two bins' accounts, so it's also that span's `doubted_
 unexplained as far as old grain came off the pool's harvest. To settle it, correct the weight or
 give the bin's carryover.
 
+A span that opened as `measured` or by the `books` has a **known stock**. If over 5,000 kg in all is
+`found` in it before the crop's first load, or in a year with no loads, then all of that is
+unexplained, as it would be after that load, and none is `doubted_kg`. To settle it, enter the load
+or transfer that brought it, or give or correct the bin's carryover. The limits are:
+- No other weight changes, so what's still in the bin at the first load is in `carryover_kg` too.
+- Up to 5,000 kg in each span passes for old grain, and so does any amount in a span that opened
+  another way. A transfer from a bin with no history can therefore account for it.
+- In a pool with no loads, the pool's losses cancel it.
+- Among bins that unweighed transfers mix, it may be `found` in another's span, or be `stray_kg`.
+
 A bin opens as `unconfirmed`, and not by the `books`, if it gave or got a transfer of that crop
 since its last measurement or carryover, or ever, if it has had neither. Its `opening_kg` still
 counts in `carryover_kg` and in missing grain, but a pool with loads and such a span waits for
@@ -242,11 +252,10 @@ the right share of its crop's harvest.** That's only tested.
 - A pool that has a lot waits for `carryover` if one of its spans is `unknown` or `unconfirmed`.
 - A crop has no yield while its `unexplained_kg` and `missing_in_harvest_kg` come to over 5% of its
   harvest. Up to 5%, and with no pool waiting, each result whose fields all have records has one.
-- Say that a bin is measured twice, with no load or transfer between. If the second measurement
-  comes after the crop's first load, any extra grain that it finds is unexplained. Any that it finds
-  gone in harvest is missing in harvest. What else those two weights count, such as a sale of more
-  than a bin held, is only tested. **Grain that turns up before the first load, or in a year with no
-  loads, is taken as old,** even in a bin whose carryover was 0 (see REVIEWS.md).
+- Say that a bin is measured twice, with no load or transfer between. Any extra grain that the
+  second measurement finds is unexplained, if it comes after the crop's first load or finds over
+  5,000 kg. Any that it finds gone in harvest is missing in harvest. What else those two weights
+  count, such as a sale of more than a bin held, is only tested.
 - A yield is its result's harvest over its acres. That, the insured level and the insured weight
   are each rounded once, and the shortfall is what the harvest lacks of the insured weight.
 - A result that waits has no ranges and no least shortfall. Any other has a range for each field,
@@ -289,6 +298,7 @@ written out. The claims are in src/sheet.stet and src/proofs/sheet.stet.
   leaving out any loss of their own stock.
 - When a pool's harvest is added up, a span that took no load and gave no transfer takes off no more
   than was moved into it or found in it, however little its measurement shows.
+- A span of known stock takes no more than 5,000 kg of what's `found` in it for old grain.
 - A span that's open at the year's end, and had a transfer, leaves its bin `unconfirmed` or
   `unknown`. So does one that opened that way.
 - The check of a record's role passes only adjusters for measurements, carryovers, crop failures and
@@ -321,6 +331,8 @@ Each report also checks that its records are in order of year, and fails if they
 - That when this year's transfers have wrong weights, and all bins are measured, the harvest is
   never more than grew, and unless a pool waits, what it lacks is unexplained. The same goes for
   last spring's. With true records this year, no earlier year's transfer gives a wrong yield.
+- That a large find in a span of known stock is unexplained whether it comes before the first load
+  or after, where there are sales and transfers, and that it changes no other weight.
 - That a lot which disagrees changes no weight, and holds up no result without a share in its pool.
 - That a span's loss of its own stock is missing, is missing in harvest by its dates, and otherwise
   leaves each result as a recorded feeding would.

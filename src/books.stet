@@ -216,8 +216,8 @@ fn Books.replay(edit self, events: [Event]) {
   @follow_unweighed()
 }
 
-// No load has come in yet, so whatever has turned up beyond the accounts is old grain. After an
-// unweighed transfer, that may show only in the total of several spans.
+// No load has come in yet, so none can have brought what has turned up beyond the accounts. After
+// an unweighed transfer, that may show only in the total of several spans.
 fn Books.end_summer(edit self) {
   proved require @carryover_kg is none
 

@@ -460,20 +460,21 @@ fn Harvest.other_totals(self) -> List<Int> {
   [@harvest_kg, @carryover_kg else 0, @missing_kg, @missing_in_harvest_kg]
 }
 
-fn Harvest.totals(self) -> List<Int> {
-  [@harvest_kg, @carryover_kg else 0, @unexplained_kg, @missing_kg, @missing_in_harvest_kg]
-}
-
 test "whichever record is wrong, a lot that's far from its loads holds up just its pool's fields" (
   seed: u64,
 ) {
   var rng = random.new(seed)
   for _ in 0..20 {
-    // The pretend farm is too small to be 5,000 kg out, so its report shows all the other waits.
+    // The small farm's report shows all the other waits.
     small_records = garbled_season(edit rng)
-    records = small_records.map(action => reweighed(action, kg => kg * 200))
+    records = scaled(small_records)
     (small, found) = (harvest_of(3, small_records), harvest_of(3, records))
-    expect found.totals() == small.totals().map(kg => kg * 200)
+    expect found.other_totals() == small.other_totals().map(kg => kg * scale)
+
+    spans = found.pools.flat_map(pool => copy pool.spans)
+    expect found.unexplained_kg == small.unexplained_kg * scale
+      or spans.any(span => large_early_find_kg(span, records, last_year: []) > 0)
+    is_explained = (found.unexplained_kg + found.missing_in_harvest_kg) * 20 <= found.harvest_kg
 
     var held_up = Set<Int>()
     for at, pool in found.pools {
@@ -486,6 +487,7 @@ test "whichever record is wrong, a lot that's far from its loads holds up just i
 
     for at, finding in found.results {
       var waits = Set.of(small.results[at].waiting_for)
+      if not is_explained { waits.add(:explanation) }
       if finding.sources.any(source => source.pool is some(pool) and held_up.has(pool)) {
         waits.add(:correction)
       }

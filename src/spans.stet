@@ -9,6 +9,9 @@ import json { Json }
 import ./truth { Total, TrueKg }
 import ./unchecked { Unchecked }
 
+// Old grain weighs a little more or less each time, so this much can turn up on a known stock.
+const max_undeclared_kg = 5000
+
 // Grain from one or more fields, which may not have been weighed.
 pub data Load {
   record: Int,
@@ -44,7 +47,7 @@ pub type Span {
   // What earlier years recorded after that measurement.
   pub readonly earlier_records: List<Int> = [],
 
-  // Grain that turned up beyond the account, before this year's harvest began and after.
+  // Grain that turned up beyond the account. It's only undeclared if it can pass for old grain.
   pub readonly undeclared_kg: Size = 0,
   pub readonly unexplained_kg: Size = 0,
 
@@ -96,6 +99,8 @@ pub type Span {
   claim @basis is not :measured | :books or @undeclared_kg <= 5000
 
 pub fn Span.new(bin: Int) -> Span { Span { bin, basis: :assumed_empty } }
+
+pub fn Span.found_kg(self) -> Int { @undeclared_kg + @unexplained_kg }
 
 // What the bin would hold if no load had gone into it.
 pub fn Span.stock_kg(self) -> Int {
@@ -180,15 +185,24 @@ pub fn Span.add_load(edit self, take load: Load) {
 // Such a bin is taken as empty. If grain comes out of it, it wasn't, and there may be more.
 fn Span.has_no_history(self) -> Bool { @basis == :assumed_empty and @records.is_empty() }
 
-// Grain that the account didn't know of is never taken for new grain.
+// Grain that the account didn't know of is never taken for new grain. Before harvest it passes for
+// old, unless the bin's stock was known and too much has turned up in all.
 fn Span.add_found(edit self, kg: Size, has_harvest_begun: Bool) {
   proved require not @has_no_history()
 
-  if has_harvest_begun { @unexplained_kg += kg } else { @undeclared_kg += kg }
-  if @has_transfer and not has_harvest_begun { @doubted_kg += kg }
+  if has_harvest_begun {
+    @unexplained_kg += kg
+  } else if @basis is :measured | :books and @found_kg() + kg > max_undeclared_kg {
+    @unexplained_kg = @found_kg() + kg
+    @undeclared_kg = 0
+    @doubted_kg = 0
+  } else {
+    @undeclared_kg += kg
+    if @has_transfer { @doubted_kg += kg }
+  }
 }
 
-// Old grain that turned up among the spans of an unweighed transfer, of which this is one.
+// Grain that turned up before harvest among an unweighed transfer's spans, of which this is one.
 pub fn Span.add_undeclared(edit self, kg: Size) {
   require @is_uncounted
 

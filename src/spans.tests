@@ -25,6 +25,17 @@ test "old grain that weighs more than it measured isn't new grain" {
   expect span.gain_kg() == 100 and span.undeclared_kg == 3
 }
 
+test "all that turns up on a known stock before harvest is unexplained, once it's over 5,000 kg" {
+  var span = holding(20)
+  _ = span.move_out(2, 3020, has_harvest_begun: false, true_kg: proof_only(1))
+  _ = span.take_out(3, :sale, 2000, has_harvest_begun: false)
+  expect (span.undeclared_kg, span.doubted_kg, span.unexplained_kg) == (5000, 5000, 0)
+
+  _ = span.take_out(4, :feeding, 1, has_harvest_begun: false)
+  _ = span.close(5, 1, has_harvest_begun: false)
+  expect (span.undeclared_kg, span.doubted_kg, span.unexplained_kg) == (0, 0, 5002)
+}
+
 test "grain from a bin that was assumed empty makes its stock unknown" {
   var sold = Span(1), moved = Span(2)
   _ = sold.take_out(1, :sale, 10, has_harvest_begun: true)
