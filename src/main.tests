@@ -1074,6 +1074,92 @@ test "grain that turns up beyond last year's books withholds yields, until the b
   })
 }
 
+// ## Filled bins whose gains don't fit their pool's harvest
+
+// Each result's harvest, and its yield in kilograms an acre or else what it's waiting for.
+fn outcomes(report: Reply) -> List<(Int, Text)> {
+  List.filled_by(report.int_at("crops.0.results.size"), at => {
+    (report.int_at("crops.0.results.{at}.harvest_kg"), outcome(report, at))
+  })
+}
+
+fn has_lot_that_disagrees(report: Reply) -> Bool { report.contains(`"disagrees_with_loads":true`) }
+
+// All of A's carryover of 50 t moves to B, and is entered as `moved_kg`. Home then puts 150 t into
+// B, and `second` 150 t into C, which gives B 5 t. Returns the first transfer.
+fn Yard.move_old_grain_and_fill(self, moved_kg: Int, second: Int, load_kg: Int? = 150_000) -> Int {
+  _ = @farm.carry_over(2026, @a, 50_000)
+  guessed = @farm.transfer("2026-08-01", @a, @b, moved_kg).int_at("id")
+  _ = @farm.load(cut_day, [@home], @b, load_kg)
+  _ = @farm.load(cut_day, [second], @c, load_kg)
+  _ = @farm.transfer("2026-09-05", @c, @b, 5000)
+  for (bin, depth_m) in [(@a, "0"), (@b, "20.5"), (@c, "14.5")] {
+    _ = @farm.measure(visit_day, bin, depth_m)
+  }
+
+  guessed
+}
+
+test "old grain that raised one bin's gain can't come off another bin's field" {
+  load_kg = each(some(150_000), none)
+  with_server(() => {
+    yard = add_yard()
+    guessed = yard.move_old_grain_and_fill(10_000, yard.far, load_kg)
+    report = yard.farm.report()
+    expect outcomes(report) == [(167_647, needs_correction), (132_353, needs_correction)]
+    expect report.int_at("crops.0.harvest_kg") == 300_000 and not has_lot_that_disagrees(report)
+    expect yard.farm.sheet().contains("2,Far,wheat,160.00,144000,,,,correction\r\n")
+
+    _ = yard.farm.void(yard.farm.farmer, guessed)
+    _ = yard.farm.transfer("2026-08-01", yard.a, yard.b, none)
+    expect outcomes(yard.farm.report()) == [(150_000, "937.5"), (150_000, "937.5")]
+  })
+}
+
+test "the bins' gains may come to 5% more than their pool's harvest" {
+  (moved_kg, is_allowed) = each((35_000, true), (34_900, false))
+  with_server(() => {
+    yard = add_yard()
+    _ = yard.move_old_grain_and_fill(moved_kg, yard.far)
+    report = yard.farm.report()
+    if is_allowed {
+      expect outcomes(report) == [(157_143, "982.1"), (142_857, "892.9")]
+    } else {
+      expect outcome(report, 0) == needs_correction and outcome(report, 1) == needs_correction
+    }
+  })
+}
+
+test "the bins' gains may come to 5,000 kg less than their pool's harvest" {
+  (in_a, in_c, is_allowed) = each(("4.5", "1.5", true), ("4.51", "1.49", false))
+  with_server(() => {
+    Yard { farm, home, far, a, b, c } = add_yard()
+    for (field, bin) in [(home, b), (far, c)] {
+      _ = farm.load(cut_day, [field], bin, 40_000)
+      _ = farm.transfer("2026-09-05", bin, a, 20_000)
+    }
+
+    for (bin, depth_m) in [(a, in_a), (b, "2"), (c, in_c)] {
+      _ = farm.measure(visit_day, bin, depth_m)
+    }
+
+    report = farm.report()
+    if is_allowed {
+      expect outcomes(report) == [(42_667, "266.7"), (37_333, "233.3")]
+    } else {
+      expect outcome(report, 0) == needs_correction and outcome(report, 1) == needs_correction
+    }
+  })
+}
+
+test "the bins' gains hold up no pool whose loads are all one field's" {
+  with_server(() => {
+    yard = add_yard()
+    _ = yard.move_old_grain_and_fill(10_000, yard.home)
+    expect outcomes(yard.farm.report())[0] == (300_000, "1875.0")
+  })
+}
+
 // ## Crop failures before July
 
 fn TestFarm.write_off_at(self, at: Str, field: Int) -> Reply {
