@@ -567,6 +567,133 @@ test "over 5,000 kg that turns up early in a known bin is unexplained, and chang
   }
 }
 
+// ## Filled bins whose gains don't fit their pool's harvest
+
+// Last year's records and this year's, at full scale. Bin 0 may give its old grain to bin 1, and
+// bins 1 and 2 are then filled. Anything may follow.
+fn PretendFarm.crowded_years(edit self, edit rng: random.Rng) -> (List<Action>, List<Action>) {
+  @stocks = [rng.below(256), rng.below(2) * rng.below(256), 0]
+  last_year = @season([])
+  amounts = List.filled_by(6, _ => u8(rng.below(256)))
+  steps: List<Step> = [
+    :move(0, 1, amounts[0], :guessed(amounts[1])),
+    :haul(1, 1, amounts[2], rng.below(2) == 0),
+    :haul(rng.below(3) + 1, 2, amounts[3], rng.below(2) == 0),
+    :move(2, rng.below(2), amounts[4] / 8, :guessed(amounts[5] / 8)),
+  ]
+  this_year = @season(steps + if rng.below(4) == 0 { List<Step>() } else { busy_steps(edit rng) })
+  (scaled(last_year), scaled(this_year))
+}
+
+// What a span's records mean. `history` has both years', which are numbered from 1.
+fn SpanEvidence.actions(self, history: [Action]) -> List<Action> {
+  @records.map(record => copy history[record - 1])
+}
+
+// What a measured span adds to its filled bin's gain, by README.md.
+fn SpanEvidence.new_kg(self, history: [Action]) -> Int {
+  (some(gain_kg), some(closing_kg)) = (@gain_kg, @closing_kg) else panic("it was measured")
+  has_own_stock = not @actions(history).any(action => {
+    action is :load(..) or (action is :transfer(from, _, _) and from == @bin)
+  })
+
+  own_loss_kg = if has_own_stock {
+    max(@opening_kg - @sold_kg - @fed_kg - closing_kg, 0)
+  } else {
+    0
+  }
+
+  gain_kg - @stray_kg + own_loss_kg
+}
+
+// The gain of each filled bin, or of several that unweighed transfers mixed. It's empty unless
+// there are several such gains, and the loads name several fields.
+fn PoolEvidence.rival_gains(self, history: [Action]) -> List<Int> {
+  var labels = List.filled_by(@spans.size, at => at), fields = Set<Int>()
+  for at, span in @spans {
+    for record in span.records {
+      if history[record - 1] is :load(_, ids, _) { fields.extend(ids) }
+      if history[record - 1] is not :transfer(_, _, none) { continue }
+      other = @spans.find_where(one => one.records.has(record)) else panic("this span has it")
+      (from, to) = (labels[at], labels[other])
+      labels = labels.map(label => if label == from { to } else { label })
+    }
+  }
+
+  mixed = List.filled_by(@spans.size, at => at).group_by(at => labels[at]).values()
+  filled = mixed.filter(group => group.any(at => has_load(@spans[at].actions(history))))
+  if filled.size < 2 or fields.size < 2 { return [] }
+  filled.map(group => group.sum(at => @spans[at].new_kg(history)))
+}
+
+// `self` has been counted, and has a harvest.
+fn PoolEvidence.has_unfit_gains(self, history: [Action]) -> Bool {
+  gains = @rival_gains(history)
+  not gains.is_empty() and (gains.sum() - @harvest_kg).abs() > max(@harvest_kg / 20, 5000)
+}
+
+test "a counted pool waits just if a lot disagrees, or its filled bins' gains don't fit" (
+  seed: u64,
+) {
+  var rng = random.new(seed)
+  for _ in 0..50 {
+    var farm = PretendFarm { guesses: true }
+    (last_year, this_year) = farm.crowded_years(edit rng)
+    for pool in harvest_of(3, this_year, last_year).pools.filter(pool => pool.harvest_kg > 0) {
+      is_wrong = pool.lots.any(lot => lot.disagrees_with_loads)
+        or pool.has_unfit_gains(last_year + this_year)
+      expect pool.waiting_for == [Wait.correction].filter(_ => is_wrong)
+    }
+  }
+}
+
+// The one field whose grain a span held, if it began empty and no other grain can have reached it.
+fn SpanEvidence.only_field(self, history: [Action]) -> Int? {
+  var fields = Set<Int>()
+  for action in @actions(history) {
+    if action is :load(_, ids, _) { fields.extend(ids) }
+    if action is :transfer(_, to, kg) and (to == @bin or kg is none) { return none }
+  }
+
+  if @opening_kg + @found_kg == 0 and fields.size == 1 { fields.keys()[0] } else { none }
+}
+
+test "where several fields fill a pool's bins, none is paid for what was measured in its own" (
+  seed: u64,
+) {
+  var rng = random.new(seed)
+  for _ in 0..50 {
+    var farm = PretendFarm { guesses: true }
+    (last_year, this_year) = farm.crowded_years(edit rng)
+    (found, history) = (harvest_of(3, this_year, last_year), last_year + this_year)
+    paid = found.results.filter(finding => finding.waiting_for.is_empty())
+    for pool in found.pools.filter(pool => pool.lots.size > 1) {
+      if pool.rival_gains(history).is_empty() { continue }
+      for span in pool.spans {
+        id = span.only_field(history) else continue
+        finding = paid.first_where(one => one.fields.any(field => field.id == id)) else continue
+        seen_kg = (span.closing_kg else 0) + span.sold_kg + span.fed_kg
+        expect finding.harvest_kg >= seen_kg - max(pool.harvest_kg / 20, 5000) - 1
+      }
+    }
+  }
+}
+
+test "true records give each field its yield, however large the farm and its bins' gains" (
+  seed: u64,
+) {
+  var rng = random.new(seed)
+  for _ in 0..50 {
+    var farm = PretendFarm { guesses: false }
+    (last_year, this_year) = farm.crowded_years(edit rng)
+    for finding in harvest_of(3, this_year, last_year).results {
+      kg = finding.fields.sum(field => farm.produced[field.id - 1]) * scale
+      expect finding.harvest_kg == kg
+      expect finding.waiting_for.is_empty() or (kg == 0 and finding.waiting_for == [:load_records])
+    }
+  }
+}
+
 // ## What joins fields
 
 test "an unweighed load joins nothing in a lot of one field, even one that's joined elsewhere" {

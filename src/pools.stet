@@ -189,6 +189,9 @@ fn settle(parts: [List<Span>]) -> Pool {
     result.is_in_order()
   }
 
+  // No yield can rest on a harvest that the filled bins' own gains contradict.
+  claim if contradict_harvest(parts, result.harvest_kg) { not result.waits.is_empty() }
+
   spans = parts.flat_map(part => copy part)
   proof sum_by_pieces(spans, parts, span => span.loaded_kg())
   proof sum_by_pieces(spans, parts, span => span.shifted_kg.value)

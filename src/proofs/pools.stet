@@ -82,6 +82,26 @@ pub spec fn checks_loads(lots: [Lot], waits: [Wait], harvest_kg: Int) -> Bool {
   }
 }
 
+// Whether several fields filled several of these parts, whose gains together are over 5% and over
+// 5,000 kg from the pool's harvest.
+spec fn contradict_harvest(parts: [List<Span>], harvest_kg: Int) -> Bool {
+  filled = parts.filter(part => has_loads(part))
+  gained_kg = filled.map(part => uncounted_gain_kg(part)).sum()
+  is_short = gained_kg * 100 < harvest_kg * 95 and gained_kg < harvest_kg - 5000
+  is_over = gained_kg * 100 > harvest_kg * 105 and gained_kg > harvest_kg + 5000
+  filled.size > 1 and name_several_fields(parts) and (is_short or is_over)
+}
+
+spec fn name_several_fields(parts: [List<Span>]) -> Bool {
+  any a: Int {
+    any b: Int {
+      a != b
+        and parts.any(part => spans_name(part, a, a))
+        and parts.any(part => spans_name(part, b, b))
+    }
+  }
+}
+
 // Whether a pool waits for nothing, unless for a lot that disagrees with its loads.
 pub spec fn has_no_other_wait(lots: [Lot], waits: [Wait]) -> Bool {
   waits.is_empty() or (waits is [:correction] and lots.any(lot => lot.disagrees_with_loads))
