@@ -30,6 +30,8 @@
 15. Each of the year's fields has exactly one row in the sheet, whatever its name.
 16. The sheet never disagrees with a report of the same records.
 17. Over 5,000 kg found in a span of known stock is never excused for coming before harvest.
+18. No yield, single or combined, rests on a pool whose several filled bins, with several fields'
+    loads, have gains that add up to over 5% and over 5,000 kg more or less than its harvest.
 
 ## Other rules
 - Grain that no load leads to isn't counted as this year's, since it may be last year's.
@@ -60,6 +62,8 @@
 - `joined_by` goes by the lots as they're reported. A waiting pool may be one lot, so an unweighed
   load can be listed until its bin is measured, and not after.
 - A field that's reported together with one whose pool is waiting waits too.
+- A bin that's filled again after a measurement is another filled bin, with its own gain and lot,
+  even if transfers put both fillings in one pool.
 - If a filled bin gained nothing by its transfers' weights, those weights aren't believed, and the
   whole pool is divided by its loads.
 - A transfer with no weight has to be followed by a measurement of both bins. Until then their

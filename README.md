@@ -126,7 +126,7 @@ neither while it's `waiting_for` something, and its `harvest_kg` is then what's 
 | `measurement` | A measurement of each bin that has uncounted grain, even if it's now empty. After June 30, give its next carryover |
 | `carryover` | The carryover of a bin whose `opening_basis` is `unknown` or `unconfirmed` |
 | `load_records` | The field's loads or sales, or its crop failure |
-| `correction` | Loads went in but no new grain was found, or a lot `disagrees_with_loads`, so a record is wrong or missing |
+| `correction` | Loads went in but no new grain was found, a lot `disagrees_with_loads`, or the filled bins' gains don't fit (below). So a record is wrong or missing |
 | `explanation` | The loads, transfers, carryovers or sales behind `unexplained_kg` or `missing_in_harvest_kg` |
 
 A result also has `ranges`, one for each of its `fields`, in their order. A range has the least and
@@ -167,6 +167,21 @@ pool waits for another reason. The rule has these limits:
 - It doesn't say which record is wrong: a load, a transfer, a sale, a carryover or a measurement.
 - It misses a smaller error, and any error in a lot whose loads all lack weights.
 - It checks only the total, so one load's wrong weight can still shift grain among a lot's fields.
+
+Say that a pool's loads name several fields, and it has **several filled bins**, counting as one any
+that unweighed transfers mixed. Each has its own gain, which sets its lot's proportion. That's its
+spans' `gain_kg`, less `stray_kg`, with any loss of their own stock added back. The pool waits for a
+`correction` if its harvest differs from the sum of those gains by over 5% of that harvest, and also
+by over 5,000 kg.
+
+This changes no weight and marks no lot, and isn't added while the pool waits for a `measurement` or
+a `carryover`. To settle it, void the transfer whose weight was wrong, and enter it with its true
+weight or with none. Or enter the missing sale, feeding or transfer, or have an adjuster correct a
+measurement or a carryover. The limits are:
+- It doesn't say which record is wrong, and it holds up all of the pool's fields.
+- A smaller difference is still shared among all the lots, whichever bin it arose in.
+- It misses errors that cancel in the sum, such as a wrong weight between two filled bins.
+- It doesn't check a pool with one field or one filled bin, whose harvest still bears any loss.
 
 `carryover_kg` is the old grain that was known to be in the bins when harvest began.
 `unexplained_kg` turned up with no load behind it, and `missing_kg` left with no record.
@@ -298,6 +313,8 @@ written out. The claims are in src/sheet.stet and src/proofs/sheet.stet.
   leaving out any loss of their own stock.
 - When a pool's harvest is added up, a span that took no load and gave no transfer takes off no more
   than was moved into it or found in it, however little its measurement shows.
+- A pool waits if its loads name several fields, and its several filled bins' gains don't fit its
+  harvest. Which spans make up each filled bin, and so its gain, is only tested.
 - A span of known stock takes no more than 5,000 kg of what's `found` in it for old grain.
 - A span that's open at the year's end, and had a transfer, leaves its bin `unconfirmed` or
   `unknown`. So does one that opened that way.
@@ -333,6 +350,8 @@ Each report also checks that its records are in order of year, and fails if they
   last spring's. With true records this year, no earlier year's transfer gives a wrong yield.
 - That a large find in a span of known stock is unexplained whether it comes before the first load
   or after, where there are sales and transfers, and that it changes no other weight.
+- That a counted pool waits for nothing but its loads and its gains. Where several fields fill its
+  bins, no field is paid for more than that 5% or 5,000 kg of what was measured in a bin of its own.
 - That a lot which disagrees changes no weight, and holds up no result without a share in its pool.
 - That a span's loss of its own stock is missing, is missing in harvest by its dates, and otherwise
   leaves each result as a recorded feeding would.

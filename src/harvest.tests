@@ -483,6 +483,8 @@ test "whichever record is wrong, a lot that's far from its loads holds up just i
         expect lot.disagrees_with_loads == disagrees
         if disagrees { held_up.add(at) }
       }
+
+      if pool.harvest_kg > 0 and pool.has_unfit_gains(records) { held_up.add(at) }
     }
 
     for at, finding in found.results {

@@ -11,11 +11,15 @@ import ./spans { Load, OwnLoss, Span, loads_name, spans_name }
 pub const load_tolerance_percent = 15
 const load_tolerance_kg = 5000
 
+// The same goes for a pool's harvest and its filled bins' gains, which rest on transfers' weights.
+const gain_tolerance_percent = 5
+const gain_tolerance_kg = 5000
+
 // What has to be recorded before a yield can be given.
 pub type Wait =
   | measurement   // New grain is in a bin that hasn't been measured since.
   | carryover     // New grain may be in with an unknown amount of old.
-  | correction    // Loads went in, but no new grain was found, or a lot disagrees with them.
+  | correction    // No new grain was found, or what was doesn't fit its loads or its bins' gains.
   | load_records  // Nothing says where the field's grain went.
   | explanation   // Too much grain has turned up, or has vanished in harvest, with no record.
 
@@ -211,7 +215,11 @@ fn settle(parts: [List<Span>]) -> Pool {
   is_counted = waits.is_empty()
   harvest_kg = if is_counted { new_grain_kg(spans) } else { 0 }
   lots = lots_apart(harvest_kg, parts, is_counted) else [lot_of(harvest_kg, spans, is_counted)]
-  if lots.any(lot => lot.disagrees_with_loads) { waits.push(:correction) }
+  prove follow_loads(lots, parts)
+  if is_counted
+      and (lots.any(lot => lot.disagrees_with_loads) or gains_disagree(harvest_kg, parts)) {
+    waits.push(:correction)
+  }
 
   (extra_kg, missing_kg) = differences(spans)
   unexplained_kg = extra_kg + if harvest_kg > 0 { doubted_kg(spans, harvest_kg) } else { 0 }
@@ -418,4 +426,46 @@ fn disagrees(kg: Size, loads: [Load]) -> Bool {
   if kg > weighed_kg and loads.any(load => load.kg is none) { return false }
   difference_kg = (kg - weighed_kg).abs()
   difference_kg > load_tolerance_kg and difference_kg * 100 > weighed_kg * load_tolerance_percent
+}
+
+// Lots divide a harvest in proportion to the filled parts' gains. So where those don't fit it, the
+// error of one bin would be shared among the fields of all.
+fn gains_disagree(harvest_kg: Size, parts: [List<Span>]) -> Bool {
+  claim result == contradict_harvest(parts, harvest_kg)
+
+  // True records never do.
+  spec are_true = parts.all(part => is_true_and_counted(part))
+  claim if are_true and harvest_kg == parts.sum(part => part.sum(span => span.loaded_kg())) {
+    not result
+  }
+
+  filled = parts.filter(part => has_loads(part))
+  gains = filled.map(part => uncounted_gain_kg(part))
+  prove every part in parts { has_loads(part) or part.sum(span => span.loaded_kg()) == 0 }
+  prove filled.sum(part => part.sum(span => span.loaded_kg()))
+    == parts.sum(part => part.sum(span => span.loaded_kg()))
+  prove every at, part in filled {
+    if are_true { gains[at] == part.sum(span => span.loaded_kg()) }
+  } by {
+    if are_true { true_gains(part) }
+  }
+
+  if gains.size < 2 or not has_several_fields(parts) { return false }
+  difference_kg = (harvest_kg - gains.sum()).abs()
+  difference_kg > gain_tolerance_kg and difference_kg * 100 > harvest_kg * gain_tolerance_percent
+}
+
+fn has_several_fields(parts: [List<Span>]) -> Bool {
+  claim result == name_several_fields(parts)
+
+  var fields = Set<Int>()
+  for at, part in parts {
+    invariant every id: Int {
+      fields.has(id) == parts[..at].any(done => spans_name(done, id, id))
+    }
+
+    fields.extend(part.flat_map(span => span.loads.flat_map(load => copy load.fields)))
+  }
+
+  fields.size > 1
 }

@@ -165,6 +165,10 @@ proof fn true_gains(spans: [Span]) {
   }
 }
 
+spec fn is_true_and_counted(part: [Span]) -> Bool {
+  is_true_part(part) and part.all(span => not span.is_uncounted or span.has_known_ends())
+}
+
 spec fn Lot.follows_loads(self, spans: [Span]) -> Bool {
   every a: Int {
     every b: Int {
