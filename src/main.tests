@@ -1160,6 +1160,31 @@ test "the bins' gains hold up no pool whose loads are all one field's" {
   })
 }
 
+test "a filled bin that gained nothing can't take its neighbour's grain" {
+  is_weighed = each(true, false)
+  with_server(() => {
+    Yard { farm, home, far, b, c, .. } = add_yard()
+    _ = farm.load(cut_day, [home], b, if is_weighed { some(150_000) } else { none })
+    _ = farm.load(cut_day, [far], c, if is_weighed { some(25_000) } else { none })
+    _ = farm.transfer("2026-09-05", b, c, 1000)
+    _ = farm.measure(visit_day, b, "14.9")
+    _ = farm.measure(visit_day, c, "0")
+
+    report = farm.report()
+    if is_weighed {
+      expect outcomes(report) == [(127_714, needs_correction), (21_286, needs_correction)]
+    } else {
+      expect outcomes(report) == [(149_000, needs_correction)]
+      expect result_at(report, 0, "combined_yield") == "null"
+    }
+
+    expect not has_lot_that_disagrees(report)
+
+    _ = farm.sell("2026-10-01", c, 26_000, "A1")
+    expect outcomes(farm.report()) == [(150_000, "937.5"), (25_000, "156.3")]
+  })
+}
+
 // ## Crop failures before July
 
 fn TestFarm.write_off_at(self, at: Str, field: Int) -> Reply {
