@@ -572,7 +572,7 @@ test "over 5,000 kg that turns up early in a known bin is unexplained, and chang
 // ## Filled bins whose gains don't fit their pool's harvest
 
 // Last year's records and this year's, at full scale. Bin 0 may give its old grain to bin 1, and
-// bins 1 and 2 are then filled. Anything may follow.
+// bins 1 and 2 are then filled. A farm that guesses may also lose bin 1's grain.
 fn PretendFarm.crowded_years(edit self, edit rng: random.Rng) -> (List<Action>, List<Action>) {
   @stocks = [rng.below(256), rng.below(2) * rng.below(256), 0]
   last_year = @season([])
@@ -583,8 +583,11 @@ fn PretendFarm.crowded_years(edit self, edit rng: random.Rng) -> (List<Action>, 
     :haul(rng.below(3) + 1, 2, amounts[3], rng.below(2) == 0),
     :move(2, rng.below(2), amounts[4] / 8, :guessed(amounts[5] / 8)),
   ]
-  this_year = @season(steps + if rng.below(4) == 0 { List<Step>() } else { busy_steps(edit rng) })
-  (scaled(last_year), scaled(this_year))
+  for step in steps { @act(step) }
+  if @guesses and rng.below(3) == 0 { _ = @forget(1, none, 255) }
+  later = if rng.below(4) == 0 { List<Step>() } else { busy_steps(edit rng) }
+  for step in later + List.filled_by(3, bin => Step.visit(bin)) { @act(step) }
+  (scaled(last_year), scaled(@actions))
 }
 
 // What a span's records mean. `history` has both years', which are numbered from 1.
@@ -631,7 +634,8 @@ fn PoolEvidence.rival_gains(self, history: [Action]) -> List<Int> {
 // `self` has been counted, and has a harvest.
 fn PoolEvidence.has_unfit_gains(self, history: [Action]) -> Bool {
   gains = @rival_gains(history)
-  not gains.is_empty() and (gains.sum() - @harvest_kg).abs() > max(@harvest_kg / 20, 5000)
+  least_kg = gains.min() else return false
+  least_kg <= 0 or (gains.sum() - @harvest_kg).abs() > max(@harvest_kg / 20, 5000)
 }
 
 test "a counted pool waits just if a lot disagrees, or its filled bins' gains don't fit" (
@@ -669,7 +673,7 @@ test "where several fields fill a pool's bins, none is paid for what was measure
     (last_year, this_year) = farm.crowded_years(edit rng)
     (found, history) = (harvest_of(3, this_year, last_year), last_year + this_year)
     paid = found.results.filter(finding => finding.waiting_for.is_empty())
-    for pool in found.pools.filter(pool => pool.lots.size > 1) {
+    for pool in found.pools {
       if pool.rival_gains(history).is_empty() { continue }
       for span in pool.spans {
         id = span.only_field(history) else continue

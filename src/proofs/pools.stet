@@ -82,14 +82,15 @@ pub spec fn checks_loads(lots: [Lot], waits: [Wait], harvest_kg: Int) -> Bool {
   }
 }
 
-// Whether several fields filled several of these parts, whose gains together are over 5% and over
-// 5,000 kg from the pool's harvest.
+// Whether several fields filled several of these parts, and either one of those gained nothing, or
+// their gains together are over 5% and over 5,000 kg from the pool's harvest.
 spec fn contradict_harvest(parts: [List<Span>], harvest_kg: Int) -> Bool {
   filled = parts.filter(part => has_loads(part))
-  gained_kg = filled.map(part => uncounted_gain_kg(part)).sum()
+  gains = filled.map(part => uncounted_gain_kg(part))
+  gained_kg = gains.sum()
   is_short = gained_kg * 100 < harvest_kg * 95 and gained_kg < harvest_kg - 5000
   is_over = gained_kg * 100 > harvest_kg * 105 and gained_kg > harvest_kg + 5000
-  filled.size > 1 and name_several_fields(parts) and (is_short or is_over)
+  filled.size > 1 and name_several_fields(parts) and (is_short or is_over or not gains.all(kg => kg > 0))
 }
 
 spec fn name_several_fields(parts: [List<Span>]) -> Bool {
