@@ -31,7 +31,8 @@
 16. The sheet never disagrees with a report of the same records.
 17. Over 5,000 kg found in a span of known stock is never excused for coming before harvest.
 18. No yield, single or combined, rests on a pool whose several filled bins, with several fields'
-    loads, have gains that add up to over 5% and over 5,000 kg more or less than its harvest.
+    loads, have gains that add up to over 5% and over 5,000 kg more or less than its harvest, or
+    include one of 0 or less.
 
 ## Other rules
 - Grain that no load leads to isn't counted as this year's, since it may be last year's.
@@ -65,7 +66,7 @@
 - A bin that's filled again after a measurement is another filled bin, with its own gain and lot,
   even if transfers put both fillings in one pool.
 - If a filled bin gained nothing by its transfers' weights, those weights aren't believed, and the
-  whole pool is divided by its loads.
+  whole pool is one lot. With several fields it waits, and its weights so far go by its loads.
 - A transfer with no weight has to be followed by a measurement of both bins. Until then their
   pool's yields are withheld, even if they were given before.
 - Grain isn't missing in harvest while a transfer with no weight may have taken it to a bin that

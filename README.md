@@ -171,17 +171,20 @@ pool waits for another reason. The rule has these limits:
 Say that a pool's loads name several fields, and it has **several filled bins**, counting as one any
 that unweighed transfers mixed. Each has its own gain, which sets its lot's proportion. That's its
 spans' `gain_kg`, less `stray_kg`, with any loss of their own stock added back. The pool waits for a
-`correction` if its harvest differs from the sum of those gains by over 5% of that harvest, and also
-by over 5,000 kg.
+`correction` if either of these holds, whether or not its loads have weights:
+- Its harvest differs from the sum of those gains by over 5% of that harvest, and also by over
+  5,000 kg.
+- One of those gains is 0 or less. The whole pool is then shown as one lot.
 
-This changes no weight and marks no lot, and isn't added while the pool waits for a `measurement` or
-a `carryover`. To settle it, void the transfer whose weight was wrong, and enter it with its true
+Neither changes a weight or marks a lot, or is added while the pool waits for a `measurement` or a
+`carryover`. To settle them, void the transfer whose weight was wrong, and enter it with its true
 weight or with none. Or enter the missing sale, feeding or transfer, or have an adjuster correct a
 measurement or a carryover. The limits are:
-- It doesn't say which record is wrong, and it holds up all of the pool's fields.
+- They don't say which record is wrong, and they hold up all of the pool's fields.
 - A smaller difference is still shared among all the lots, whichever bin it arose in.
-- It misses errors that cancel in the sum, such as a wrong weight between two filled bins.
-- It doesn't check a pool with one field or one filled bin, whose harvest still bears any loss.
+- They miss errors that cancel in the sum and leave each gain over 0, such as a wrong weight between
+  two filled bins. Only weighed loads can catch those.
+- They don't check a pool with one field or one filled bin, whose harvest still bears any loss.
 
 `carryover_kg` is the old grain that was known to be in the bins when harvest began.
 `unexplained_kg` turned up with no load behind it, and `missing_kg` left with no record.
@@ -314,7 +317,7 @@ written out. The claims are in src/sheet.stet and src/proofs/sheet.stet.
 - When a pool's harvest is added up, a span that took no load and gave no transfer takes off no more
   than was moved into it or found in it, however little its measurement shows.
 - A pool waits if its loads name several fields, and its several filled bins' gains don't fit its
-  harvest. Which spans make up each filled bin, and so its gain, is only tested.
+  harvest, or one is 0 or less. Which spans make up each filled bin, and its gain, are only tested.
 - A span of known stock takes no more than 5,000 kg of what's `found` in it for old grain.
 - A span that's open at the year's end, and had a transfer, leaves its bin `unconfirmed` or
   `unknown`. So does one that opened that way.

@@ -479,7 +479,7 @@ test "whichever record is wrong, a lot that's far from its loads holds up just i
     var held_up = Set<Int>()
     for at, pool in found.pools {
       for lot in pool.lots {
-        disagrees = small.pools[at].waiting_for.is_empty() and is_far_from_loads(lot, records)
+        disagrees = small.pools[at].harvest_kg > 0 and is_far_from_loads(lot, records)
         expect lot.disagrees_with_loads == disagrees
         if disagrees { held_up.add(at) }
       }

@@ -428,8 +428,8 @@ fn disagrees(kg: Size, loads: [Load]) -> Bool {
   difference_kg > load_tolerance_kg and difference_kg * 100 > weighed_kg * load_tolerance_percent
 }
 
-// Lots divide a harvest in proportion to the filled parts' gains. So where those don't fit it, the
-// error of one bin would be shared among the fields of all.
+// Lots divide a harvest in proportion to the filled parts' gains. So where those don't fit it, or
+// one of them gained nothing, the error of one bin would be shared among the fields of all.
 fn gains_disagree(harvest_kg: Size, parts: [List<Span>]) -> Bool {
   claim result == contradict_harvest(parts, harvest_kg)
 
@@ -445,12 +445,15 @@ fn gains_disagree(harvest_kg: Size, parts: [List<Span>]) -> Bool {
   prove filled.sum(part => part.sum(span => span.loaded_kg()))
     == parts.sum(part => part.sum(span => span.loaded_kg()))
   prove every at, part in filled {
-    if are_true { gains[at] == part.sum(span => span.loaded_kg()) }
+    if are_true {
+      gains[at] == part.sum(span => span.loaded_kg()) and gains[at] > 0
+    }
   } by {
     if are_true { true_gains(part) }
   }
 
   if gains.size < 2 or not has_several_fields(parts) { return false }
+  if gains.any(gain => gain <= 0) { return true }
   difference_kg = (harvest_kg - gains.sum()).abs()
   difference_kg > gain_tolerance_kg and difference_kg * 100 > harvest_kg * gain_tolerance_percent
 }

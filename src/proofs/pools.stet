@@ -90,7 +90,9 @@ spec fn contradict_harvest(parts: [List<Span>], harvest_kg: Int) -> Bool {
   gained_kg = gains.sum()
   is_short = gained_kg * 100 < harvest_kg * 95 and gained_kg < harvest_kg - 5000
   is_over = gained_kg * 100 > harvest_kg * 105 and gained_kg > harvest_kg + 5000
-  filled.size > 1 and name_several_fields(parts) and (is_short or is_over or not gains.all(kg => kg > 0))
+  filled.size > 1
+    and name_several_fields(parts)
+    and (is_short or is_over or not gains.all(kg => kg > 0))
 }
 
 spec fn name_several_fields(parts: [List<Span>]) -> Bool {
