@@ -1185,6 +1185,64 @@ test "a filled bin that gained nothing can't take its neighbour's grain" {
   })
 }
 
+// ## Empty hopper bins
+
+// A round bin that's 6 m across. `heights` are the members that say how its grain stands.
+fn in_round_bin(bin: Int, heights: Str) -> Text {
+  floor = `"floor":{"shape":"round","diameter_m":6}`
+  sample = `"test_weight_kg_per_hl":80,"moisture_percent":14.5`
+  "\"bin\":{bin},\"grain\":\{{floor},{heights},{sample}}"
+}
+
+fn TestFarm.measure_round(self, bin: Int, heights: Str, day: Str = visit_day) -> Reply {
+  @adjuster.post("{@path}/measurements", wheat_on(day, in_round_bin(bin, heights)))
+}
+
+fn TestFarm.record_count(self) -> Int { @reviewer.get("{@path}/records").int_at("items.size") }
+
+test "a hopper under no depth of grain is refused, and isn't saved" {
+  with_server(() => {
+    farm = add_farm()
+    bin = farm.add_bin("X")
+    for peak in ["", `,"peak_m":1`, `,"peak_m":-3`] {
+      refusal = farm.measure_round(bin, `"depth_m":0,"hopper_m":3` + peak)
+      expect refusal.status() == 400
+        and refusal.text_at("error")
+          == "an empty bin has no hopper_m, and a cone of grain alone is entered as peak_m"
+    }
+
+    expect farm.record_count() == 0
+  })
+}
+
+test "a bin with no hopper may have no depth, and a hopper counts under any other" {
+  (heights, kg) = each(
+    (`"depth_m":0`, 0),
+    (`"depth_m":0,"hopper_m":0`, 0),
+    (`"depth_m":0,"peak_m":3`, 22_619),
+    (`"depth_m":0.01,"hopper_m":3`, 22_846),
+  )
+  with_server(() => {
+    farm = add_farm()
+    expect farm.measure_round(farm.add_bin("X"), heights).int_at("standard_kg") == kg
+  })
+}
+
+test "a hopper under no depth of grain still counts, if it's already saved" {
+  with_server(() => {
+    farm = add_farm()
+    (home, bin) = (farm.add_field("Home"), farm.add_bin("X"))
+    _ = farm.load(cut_day, [home], bin, none)
+    members = in_round_bin(bin, `"depth_m":0,"hopper_m":3`)
+    saved = insertion("measurement", 3, members: ",\"at\":\"{visit_day}T12:00:00Z\",{members}")
+    expect refusal_of(saved) is none
+
+    expect farm.reviewer.get("{farm.path}/records/2").int_at("standard_kg") == 22_619
+    expect outcomes(farm.report()) == [(22_619, "226.2")]
+    expect farm.void(farm.adjuster, 2).status() == 204
+  })
+}
+
 // ## Crop failures before July
 
 fn TestFarm.write_off_at(self, at: Str, field: Int) -> Reply {
