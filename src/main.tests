@@ -10,6 +10,7 @@ import server/scenarios { Reply, TestClient, anonymous, as_user }
 import server/test_db
 import server/two_worlds
 import ./entries
+import ./grain
 import ./harvest
 import ./yields
 
@@ -1194,8 +1195,8 @@ fn in_round_bin(bin: Int, heights: Str) -> Text {
   "\"bin\":{bin},\"grain\":\{{floor},{heights},{sample}}"
 }
 
-fn TestFarm.measure_round(self, bin: Int, heights: Str, day: Str = visit_day) -> Reply {
-  @adjuster.post("{@path}/measurements", wheat_on(day, in_round_bin(bin, heights)))
+fn TestFarm.measure_round(self, bin: Int, heights: Str) -> Reply {
+  @adjuster.post("{@path}/measurements", wheat_on(visit_day, in_round_bin(bin, heights)))
 }
 
 fn TestFarm.record_count(self) -> Int { @reviewer.get("{@path}/records").int_at("items.size") }
@@ -1225,6 +1226,25 @@ test "a bin with no hopper may have no depth, and a hopper counts under any othe
   with_server(() => {
     farm = add_farm()
     expect farm.measure_round(farm.add_bin("X"), heights).int_at("standard_kg") == kg
+  })
+}
+
+test "no bin that's entered as empty adds any grain, whatever its shape, hopper and sample" (
+  shapes: [grain.Standing; 10],
+) {
+  with_server(() => {
+    farm = add_farm()
+    bin = farm.add_bin("X")
+    for at, shape in shapes {
+      empty = json.encode(grain.Standing { ..copy shape, depth_m: 0, peak_m: 0 })
+      body = wheat_on("2026-10-1{at}", "\"bin\":{bin},\"grain\":{empty}")
+      reply = farm.adjuster.post("{farm.path}/measurements", body)
+      expect if reply.status() == 201 {
+        reply.int_at("standard_kg") == 0
+      } else {
+        reply.status() == 400 and shape.hopper_m > 0
+      }
+    }
   })
 }
 
