@@ -111,7 +111,9 @@ the same `Idempotency-Key` header is done once. Paths that begin with `…` are 
 - `from` is `{"bin":1}`, or `{"fields":[1]}` for grain that never went into a bin.
 - `grain` is as above. Its `floor` may be `{"shape":"rectangular","length_m":10,"width_m":4}`.
   `peak_m` is negative for a funnel, `hopper_m` is a cone below the wall, and `dockage_percent` is
-  optional. An empty bin has a `depth_m` of 0.
+  optional. An empty bin has a `depth_m` of 0 and no `hopper_m`, and a cone of grain alone is
+  entered as `peak_m`. A `hopper_m` over 0 with a `depth_m` of 0 gets 400. A hopper counts as full
+  under any other depth, and in such a measurement that's already saved, until that's voided.
 
 ## Reading a report
 A report has `crops`, the farm's `bins`, and the `records` that it cites. Outside a record's own
@@ -358,6 +360,7 @@ Each report also checks that its records are in order of year, and fails if they
 - That a lot which disagrees changes no weight, and holds up no result without a share in its pool.
 - That a span's loss of its own stock is missing, is missing in harvest by its dates, and otherwise
   leaves each result as a recorded feeding would.
+- That a bin which is entered as empty adds no grain.
 - Which dates a record may have, and that a crop failure changes no other year's report.
 - That old grain with no carryover stays out of the harvest, if the weights are true and every bin
   that holds any is measured just before the first load.

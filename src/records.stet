@@ -11,6 +11,7 @@ import ./access { Member }
 import ./crop_year { CropYear }
 import ./entries { Entry, Kind, Outline }
 import ./farms { Paging }
+import ./grain { Standing }
 import ./names { Note }
 
 // A report replays all of a farm's records. A large farm makes under 2,000 a year.
@@ -97,6 +98,7 @@ fn add_division(member: Member, edit tx: Tx, new: entries.Division) -> Created<A
 fn enter(member: Member, edit tx: Tx, entry: Entry) -> Created<Added> {
   outline = entry.outline() else panic("a division is checked against its record instead")
   member.require_role_for(outline.kind)
+  if entry is :measurement(visit) { check_hopper(visit.grain) }
   years = outline.years()
   dated_year = years.first() else fail error.bad_request("its time is out of range")
   error.check(outline.at <= Clock.now() + clock_allowance, "its time is in the future")
@@ -120,6 +122,15 @@ fn save(member: Member, edit tx: Tx, entry: Entry, outline: Outline, year: Int) 
     else fail error.conflict("that receipt is already entered", code: "duplicate_receipt")
 
   Created(Added { id, year, standard_kg: entry.standard_kg() })
+}
+
+// A hopper is taken as full, so it would put grain in an empty bin. This isn't a rule of the type,
+// since saved measurements may break it, and they still have to open.
+fn check_hopper(standing: Standing) {
+  error.check(
+    standing.depth_m > 0 or standing.hopper_m == 0,
+    "an empty bin has no hopper_m, and a cone of grain alone is entered as peak_m",
+  )
 }
 
 fn check_bins(member: Member, edit tx: Tx, outline: Outline) {
