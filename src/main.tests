@@ -6,7 +6,7 @@ import tasks
 import time
 import server/access_test { Customer }
 import server/db { Schema }
-import server/scenarios { Reply, TestClient, anonymous, as_user }
+import server/scenarios { Reply, TestClient, anonymous, as_user, move_clock, wait }
 import server/test_db
 import server/two_worlds
 import ./entries
@@ -1260,6 +1260,50 @@ test "a hopper under no depth of grain still counts, if it's already saved" {
     expect farm.reviewer.get("{farm.path}/records/2").int_at("standard_kg") == 22_619
     expect outcomes(farm.report()) == [(22_619, "226.2")]
     expect farm.void(farm.adjuster, 2).status() == 204
+  })
+}
+
+// ## Late repeats
+
+// The same farm, whose farmer and adjuster send `key` with each request.
+fn TestFarm.with_key(self, key: Str) -> TestFarm {
+  TestFarm {
+    ..copy self,
+    farmer: @farmer.with_header("idempotency-key", key),
+    adjuster: @adjuster.with_header("idempotency-key", key),
+  }
+}
+
+fn TestFarm.feed_from_field(self, field: Int, kg: Int) -> Reply {
+  @farmer.post(
+    "{@path}/feedings",
+    wheat_on(cut_day, "\"from\":\{\"fields\":[{field}]},{weight(kg)}"),
+  )
+}
+
+// The server has a moment to sweep out the keys that have lapsed.
+fn pass(time: Duration) {
+  move_clock(time)
+  wait(2s)
+}
+
+test "a late repeat of a feeding or a crop failure enters no second record" {
+  with_server(() => {
+    Yard { farm, home, far, .. } = add_yard()
+    keyed = farm.with_key("k")
+    feeding = keyed.feed_from_field(home, 80_000).int_at("id")
+    failure = keyed.write_off("2026-08-01", far).int_at("id")
+    for delay in [25h, 24h * 400] {
+      pass(delay)
+      (fed, failed) = (keyed.feed_from_field(home, 80_000), keyed.write_off("2026-08-01", far))
+      expect fed.status() == 201 and fed.int_at("id") == feeding
+      expect failed.status() == 201 and failed.int_at("id") == failure
+    }
+
+    expect farm.record_count() == 2 and outcomes(farm.report())[0] == (80_000, "500.0")
+
+    reused = keyed.feed_from_field(home, 70_000)
+    expect reused.status() == 409 and reused.text_at("code") == "key_reused"
   })
 }
 
