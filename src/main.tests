@@ -6,7 +6,7 @@ import tasks
 import time
 import server/access_test { Customer }
 import server/db { Schema }
-import server/scenarios { Reply, TestClient, anonymous, as_user, move_clock, wait }
+import server/scenarios { Reply, TestClient, anonymous, as_user, kill, move_clock, start, wait }
 import server/test_db
 import server/two_worlds
 import ./entries
@@ -1304,6 +1304,105 @@ test "a late repeat of a feeding or a crop failure enters no second record" {
 
     reused = keyed.feed_from_field(home, 70_000)
     expect reused.status() == 409 and reused.text_at("code") == "key_reused"
+  })
+}
+
+// A route and a body that enter a record of this kind. Record 1 is a load from both fields.
+fn Yard.request_for(self, kind: entries.Kind) -> (Str, Text) {
+  (from, kg) = ("\"from\":\{\"bin\":{@a}}", weight(5))
+  match kind {
+    :carryover => ("carryovers", "\{\"year\":2026,\"crop\":\"wheat\",\"bin\":{@a},{kg}}")
+    :load => ("loads", wheat_on(cut_day, "\"fields\":[{@home}],\"bin\":{@a}"))
+    :transfer => ("transfers", wheat_on(cut_day, "\"from_bin\":{@a},\"to_bin\":{@b},{kg}"))
+    :sale => ("sales", wheat_on(cut_day, "{from},\"buyer\":\"Mill\",\"receipt\":\"A1\",{kg}"))
+    :feeding => ("feedings", wheat_on(cut_day, "{from},{kg}"))
+    :measurement => ("measurements", measurement(visit_day, @a, "1"))
+    :crop_failure =>
+      ("crop-failures", wheat_on("2026-05-01", "\"field\":{@far},\"cause\":\"hail\""))
+    :division => ("divisions", division(1, [(@home, 3), (@far, 2)]))
+  }
+}
+
+// All of a reply that tells a client what became of its request.
+fn told(reply: Reply) -> Text {
+  marks = reply.header_text.lines().filter(line => {
+    line.starts_with("x-already-done") or line.starts_with("x-key-conflict")
+  })
+
+  "{reply.status()} {marks} {reply.body}"
+}
+
+// Whoever enters this kind of record, with a key that's just for that kind.
+fn Yard.keyed_client(self, kind: entries.Kind) -> TestClient {
+  keyed = @farm.with_key(kind.name)
+  if kind.is_adjusters { keyed.adjuster } else { keyed.farmer }
+}
+
+// Sends several other requests under a kind's key, and then its own. That comes last, since the
+// server library then answers for the key for another day.
+fn Yard.use_key(self, kind: entries.Kind, other_farm: Str) -> List<Text> {
+  (client, (route, body)) = (@keyed_client(kind), @request_for(kind))
+  (other_route, other_body) = @request_for(if kind == :load { :feeding } else { :load })
+  [
+    client.post("{@farm.path}/{route}", body + " "),
+    client.post("{@farm.path}/{route}?again=1", body),
+    client.post("{other_farm}/{route}", body),
+    client.post("{@farm.path}/{other_route}", other_body),
+    client.post("{@farm.path}/bins", named("More")),
+    @farm.void(client, 1),
+    client.post("{@farm.path}/{route}", body),
+  ].map(reply => told(reply))
+}
+
+test "however late, a key that entered any kind of record gets the replies of its first day" {
+  set_time_limit(120s)
+  with_server(() => {
+    (yard, other_farm) = (add_yard(), add_farm("Slough").path)
+    farm = yard.farm
+    _ = admin().put("{other_farm}/members/2", `{"role":"farmer"}`)
+    _ = admin().put("{other_farm}/members/3", `{"role":"adjuster"}`)
+    _ = farm.load(cut_day, [yard.home, yard.far], yard.a, 5)
+
+    kinds = entries.Kind.all
+    for kind in kinds {
+      (route, body) = yard.request_for(kind)
+      expect yard.keyed_client(kind).post("{farm.path}/{route}", body).status() == 201
+    }
+
+    first_day = kinds.map(kind => yard.use_key(kind, other_farm))
+    for replies in first_day {
+      expect replies[..6].all(each => each.contains("key_reused")) and replies[6].starts_with("201")
+    }
+
+    pass(25h)
+    expect kinds.map(kind => yard.use_key(kind, other_farm)) == first_day
+
+    // Once they're void, no other rule keeps the same records from being entered again.
+    for at, kind in kinds {
+      by = if kind.is_adjusters { farm.adjuster } else { farm.farmer }
+      expect farm.void(by, at + 2).status() == 204
+    }
+
+    kill()
+    start([])
+    pass(24h * 365 * 40)
+    expect kinds.map(kind => yard.use_key(kind, other_farm)) == first_day
+    expect farm.record_count() == kinds.size + 1
+  })
+}
+
+test "however late, repeats that come at once enter nothing, and another person's key is their own" {
+  with_server(() => {
+    Yard { farm, home, .. } = add_yard()
+    helped = TestFarm { ..copy farm, farmer: join(farm.path, "second", "farmer").client }
+    senders = [farm.with_key("k"), helped.with_key("k")]
+
+    // A request that's refused doesn't use up its key.
+    expect senders[0].feed_from_field(99, 5).status() == 400
+    id = senders[0].feed_from_field(home, 5).int_at("id")
+    pass(25h)
+    ids = tasks.map_index(6, i => senders[i % 2].feed_from_field(home, 5).int_at("id"))
+    expect ids == List.filled_by(6, i => id + i % 2) and farm.record_count() == 2
   })
 }
 
