@@ -33,6 +33,7 @@
 18. No yield, single or combined, rests on a pool whose several filled bins, with several fields'
     loads, have gains that add up to over 5% and over 5,000 kg more or less than its harvest, or
     include one of 0 or less.
+19. A repeat with the same key never enters a second record, however late.
 
 ## Other rules
 - Grain that no load leads to isn't counted as this year's, since it may be last year's.
@@ -93,6 +94,8 @@
   in the crop year of its date, or for a crop failure in April to June, in that year or the next.
 - A buyer's receipt number can be entered once on a farm, unless it's voided. Only case and spaces
   at either end are ignored, in buyers' and bins' names too, so "A-1041" and "A 1041" are two.
+- A late repeat gets its first reply even if its record has been voided since. So a record that's
+  entered again on purpose needs a new key.
 - A crop failure doesn't cancel a field's loads, if it has any.
 - A field's year and crop can't change. It can be removed while only voided records name it.
 - A field that's insured for 0 kg is uninsured land, and still takes its share.

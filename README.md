@@ -76,8 +76,16 @@ field,name,crop,acres,insured_kg,harvest_kg,kg_per_acre,shortfall_kg,note
 ```
 
 ## Routes
-Everyone on a farm can read all of it. Lists take `limit` and `after`. A write that's repeated with
-the same `Idempotency-Key` header is done once. Paths that begin with `…` are under `/farms/:farm`.
+Everyone on a farm can read all of it. Lists take `limit` and `after`. Paths that begin with `…` are
+under `/farms/:farm`.
+
+A write that's repeated with the same `Idempotency-Key` header is done once, and gets the first
+reply. A key is its sender's own, and a different request under it gets 409 `key_reused`. A repeat
+has the same method, URL and body, to the byte. A write that's refused doesn't use up its key.
+- **A key that entered a record never lapses.**
+- Any other key lapses after 24 hours, and a repeat is then a new request. That goes for a bin, a
+  void, the admin's writes, and a record that was entered before the table `record_key` was added.
+- `POST /accounts/:id/token` ignores the header, and gives a new token each time.
 
 | Who | Route | Body |
 |-|-|-|
@@ -361,6 +369,7 @@ Each report also checks that its records are in order of year, and fails if they
 - That a span's loss of its own stock is missing, is missing in harvest by its dates, and otherwise
   leaves each result as a recorded feeding would.
 - That a bin which is entered as empty adds no grain.
+- That a key which entered any kind of record gets the replies of its first day, however late.
 - Which dates a record may have, and that a crop failure changes no other year's report.
 - That old grain with no carryover stays out of the harvest, if the weights are true and every bin
   that holds any is measured just before the first load.

@@ -220,3 +220,13 @@ pub fn Member.void_record(self, id: Int, kind: Kind, reason: Str) -> sql.Stateme
     where id = {id} and kind = {kind} and voided_at is null
     """
 }
+
+pub type RecordKeys {}
+
+// A key is its sender's, whichever farm they use it on.
+RecordKeys is tables.OfMember {
+  name = "record_key"
+  member_column = "account_id"
+}
+
+pub fn Member.record_keys(self) -> sql.Writable<RecordKeys> { RecordKeys.writable(@account) }

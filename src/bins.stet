@@ -4,13 +4,14 @@ import json { Json }
 import sql { Row }
 import unicode
 import server/db { Page, Tx }
-import server/http { Created }
+import server/http { Body, Created, Request }
 import server/row
 import server/row_ids { Id }
 import server/verbs { Verbs }
 import ./access { Bins, Member }
 import ./farms { Paging }
 import ./names { Name }
+import ./record_keys { Sent }
 
 const max_bins = 1000
 
@@ -23,7 +24,8 @@ data NewBin is Json { name: Name }
 pub data Bin is Json, Row { id: Id<Bins>, name: Text }
 
 // One bin under two spellings could have its grain counted twice, so names are compared loosely.
-fn add_bin(member: Member, edit tx: Tx, new: NewBin) -> Created<Bin> {
+fn add_bin(member: Member, edit tx: Tx, request: Request, body: Body, new: NewBin) -> Created<Bin> {
+  Sent.of(request, body).check_key(member, edit tx)
   bins = member.editable_bins()
   if row.required(tx.one<Int>("select count(*) from {bins}")) >= max_bins {
     fail error.conflict("this farm has as many bins as it may", code: "over_quota")

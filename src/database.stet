@@ -240,5 +240,19 @@ pub Migrations is db.Schema {
     db_rules.drop("record_is_voided_by_its_role"),
     db_rules.drop("record_arrives_voided_by_its_role"),
     db_rules.drop("record_names_its_crops_fields"),
+
+    // A record is its farm's and a key is its sender's, so no foreign key joins them. Neither is
+    // ever erased.
+    db.step(
+      "create_record_key",
+      """
+        create table record_key (
+          account_id bigint not null references account,
+          key_hash bytea not null,
+          request_hash bytea not null,
+          record_id bigint not null,
+          primary key (account_id, key_hash))
+        """,
+    ),
   ]
 }

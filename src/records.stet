@@ -4,7 +4,7 @@ import format
 import json { AsText, Json }
 import sql { Row }
 import server/db { Page, Tx }
-import server/http { Created }
+import server/http { Body, Created, Reply, Request }
 import server/row
 import server/verbs { Verbs }
 import ./access { Member }
@@ -13,6 +13,7 @@ import ./entries { Entry, Kind, Outline }
 import ./farms { Paging }
 import ./grain { Standing }
 import ./names { Note }
+import ./record_keys { Sent }
 
 // A report replays all of a farm's records. A large farm makes under 2,000 a year.
 const max_records = 50_000
@@ -37,37 +38,115 @@ pub fn add_routes(edit router: http.Router<Text>) {
 // ## Entering
 
 data Added is Json { id: Int, year: Int, standard_kg: Int? }
+data Entered { added: Added, is_repeat: Bool = false }
 
-fn add_load(member: Member, edit tx: Tx, new: entries.Load) -> Created<Added> {
-  enter(member, edit tx, :load(new))
+Entered is Reply {
+  fn respond(take self) -> http.Response {
+    response = Created(@added).respond()
+    if @is_repeat { response.as_repeat() } else { response }
+  }
 }
 
-fn add_transfer(member: Member, edit tx: Tx, new: entries.Transfer) -> Created<Added> {
-  enter(member, edit tx, :transfer(new))
+fn add_load(
+  member: Member,
+  edit tx: Tx,
+  request: Request,
+  body: Body,
+  new: entries.Load,
+) -> Entered {
+  enter(member, edit tx, Sent.of(request, body), :load(new))
 }
 
-fn add_sale(member: Member, edit tx: Tx, new: entries.Sale) -> Created<Added> {
-  enter(member, edit tx, :sale(new))
+fn add_transfer(
+  member: Member,
+  edit tx: Tx,
+  request: Request,
+  body: Body,
+  new: entries.Transfer,
+) -> Entered {
+  enter(member, edit tx, Sent.of(request, body), :transfer(new))
 }
 
-fn add_feeding(member: Member, edit tx: Tx, new: entries.Feeding) -> Created<Added> {
-  enter(member, edit tx, :feeding(new))
+fn add_sale(
+  member: Member,
+  edit tx: Tx,
+  request: Request,
+  body: Body,
+  new: entries.Sale,
+) -> Entered {
+  enter(member, edit tx, Sent.of(request, body), :sale(new))
 }
 
-fn add_measurement(member: Member, edit tx: Tx, new: entries.Measurement) -> Created<Added> {
-  enter(member, edit tx, :measurement(new))
+fn add_feeding(
+  member: Member,
+  edit tx: Tx,
+  request: Request,
+  body: Body,
+  new: entries.Feeding,
+) -> Entered {
+  enter(member, edit tx, Sent.of(request, body), :feeding(new))
 }
 
-fn add_carryover(member: Member, edit tx: Tx, new: entries.Carryover) -> Created<Added> {
-  enter(member, edit tx, :carryover(new))
+fn add_measurement(
+  member: Member,
+  edit tx: Tx,
+  request: Request,
+  body: Body,
+  new: entries.Measurement,
+) -> Entered {
+  enter(member, edit tx, Sent.of(request, body), :measurement(new))
 }
 
-fn add_crop_failure(member: Member, edit tx: Tx, new: entries.CropFailure) -> Created<Added> {
-  enter(member, edit tx, :crop_failure(new))
+fn add_carryover(
+  member: Member,
+  edit tx: Tx,
+  request: Request,
+  body: Body,
+  new: entries.Carryover,
+) -> Entered {
+  enter(member, edit tx, Sent.of(request, body), :carryover(new))
 }
 
-// A division is filed with its record's time, year and fields, and under no bin.
-fn add_division(member: Member, edit tx: Tx, new: entries.Division) -> Created<Added> {
+fn add_crop_failure(
+  member: Member,
+  edit tx: Tx,
+  request: Request,
+  body: Body,
+  new: entries.CropFailure,
+) -> Entered {
+  enter(member, edit tx, Sent.of(request, body), :crop_failure(new))
+}
+
+fn add_division(
+  member: Member,
+  edit tx: Tx,
+  request: Request,
+  body: Body,
+  new: entries.Division,
+) -> Entered {
+  enter(member, edit tx, Sent.of(request, body), :division(new))
+}
+
+// A repeat is answered before any check, since what the first request passed may have changed.
+fn enter(member: Member, edit tx: Tx, sent: Sent, entry: Entry) -> Entered {
+  if sent.earlier_record(member, edit tx) is some(id) {
+    year = row.required(tx.one<Int>("select year from {member.records()} where id = {id}"))
+    return Entered { added: Added { id, year, standard_kg: entry.standard_kg() }, is_repeat: true }
+  }
+
+  (outline, year) = if entry is :division(new) {
+    check_division(member, edit tx, new)
+  } else {
+    check_entry(member, edit tx, entry)
+  }
+
+  id = save(member, edit tx, entry, outline, year)
+  sent.keep_key(member, edit tx, id)
+  Entered { added: Added { id, year, standard_kg: entry.standard_kg() } }
+}
+
+// Returns how a division is filed, which is with its record's time, fields and year, and no bin.
+fn check_division(member: Member, edit tx: Tx, new: entries.Division) -> (Outline, Int) {
   member.require_role_for(:division)
   live = member.records().where("voided_at is null")
   divided = tx.find<Stored>(live, new.record)
@@ -91,11 +170,11 @@ fn add_division(member: Member, edit tx: Tx, new: entries.Division) -> Created<A
   }
 
   outline = divided.entry.value.outline() else panic("only a division has none")
-  filed = Outline { ..outline, kind: :division, bins: [] }
-  save(member, edit tx, :division(new), filed, divided.year)
+  (Outline { ..outline, kind: :division, bins: [] }, divided.year)
 }
 
-fn enter(member: Member, edit tx: Tx, entry: Entry) -> Created<Added> {
+// Returns the outline and the year of any other entry.
+fn check_entry(member: Member, edit tx: Tx, entry: Entry) -> (Outline, Int) {
   outline = entry.outline() else panic("a division is checked against its record instead")
   member.require_role_for(outline.kind)
   if entry is :measurement(visit) { check_hopper(visit.grain) }
@@ -104,24 +183,23 @@ fn enter(member: Member, edit tx: Tx, entry: Entry) -> Created<Added> {
   error.check(outline.at <= Clock.now() + clock_allowance, "its time is in the future")
   check_bins(member, edit tx, outline)
   year = year_of_fields(member, edit tx, outline, years) else dated_year
-  save(member, edit tx, entry, outline, year)
+  (outline, year)
 }
 
-fn save(member: Member, edit tx: Tx, entry: Entry, outline: Outline, year: Int) -> Created<Added> {
+// Returns the record's id.
+fn save(member: Member, edit tx: Tx, entry: Entry, outline: Outline, year: Int) -> Int {
   records = member.own_records(outline.kind)
   if row.required(tx.one<Int>("select count(*) from {member.records()}")) >= max_records {
     fail error.conflict("this farm has as many records as it may", code: "over_quota")
   }
 
-  id = tx.execute_one<Int>("""
+  tx.execute_one<Int>("""
     insert into {records} (kind, year, at, bin_ids, field_ids, receipt_key, entry)
     values ({outline.kind}, {year}, {outline.at}, {outline.bins}::bigint[],
       {outline.fields}::bigint[], {entry.receipt_key()}, {AsText(entry)})
     on conflict (farm_id, receipt_key) where voided_at is null do nothing returning id
     """)
     else fail error.conflict("that receipt is already entered", code: "duplicate_receipt")
-
-  Created(Added { id, year, standard_kg: entry.standard_kg() })
 }
 
 // A hopper is taken as full, so it would put grain in an empty bin. This isn't a rule of the type,
@@ -168,7 +246,8 @@ fn year_of_fields(member: Member, edit tx: Tx, outline: Outline, years: [CropYea
 data Voiding is Json { reason: Note }
 
 // A voided record no longer counts, but stays for reviewers to see.
-fn void(member: Member, edit tx: Tx, id: Int, voiding: Voiding) {
+fn void(member: Member, edit tx: Tx, request: Request, body: Body, id: Int, voiding: Voiding) {
+  Sent.of(request, body).check_key(member, edit tx)
   kind = error.found(tx.one<Kind>("select kind from {member.records()} where id = {id}"))
   if tx.execute_and_count(member.void_record(id, kind, voiding.reason)) == 0 {
     fail error.conflict("that record is already void", code: "already_void")
