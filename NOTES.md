@@ -1,12 +1,7 @@
 # Notes
 
 ## Open questions
-- **What should the sheet show for fields that are reported together?** The ticket asks for each
-  field's harvest, yield and shortfall, but rules 4 and 14 give such a field none of its own. For
-  now its three figures are empty, and its `note` is `reported_together`. The combined figures on
-  each row would be paid twice, and a split or an end of a range would be an invented yield. So what
-  can be paid on those fields now is only in the report, as `least_shortfall_kg`. Should the sheet
-  have columns for ranges?
+None.
 
 ## Rules that must always hold
 1. Grain that's measured in a bin, and later sold, fed, moved or measured again, counts once.
@@ -101,7 +96,8 @@
 - A field that's insured for 0 kg is uninsured land, and still takes its share.
 - A report lists only the crops that have a field in its year.
 - In the sheet, a field that's reported together with others has no `shortfall_kg` even if both ends
-  of its range leave the same one. While it waits, its `note` is only its `waiting_for`.
+  of its range leave the same one, and there are no columns for ranges. While it waits, its `note`
+  is only its `waiting_for`.
 - Only a name's first character can get it an apostrophe in the sheet. So a name that has a space or
   a tab before its `=` is written as it is.
 - A farm may have 1,000 bins, 10,000 fields and 50,000 records, including voided ones, over all
