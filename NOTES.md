@@ -25,9 +25,8 @@ None.
 15. Each of the year's fields has exactly one row in the sheet, whatever its name.
 16. The sheet never disagrees with a report of the same records.
 17. Over 5,000 kg found in a span of known stock is never excused for coming before harvest.
-18. No yield, single or combined, rests on a pool whose several filled bins, with several fields'
-    loads, have gains that add up to over 5% and over 5,000 kg more or less than its harvest, or
-    include one of 0 or less.
+18. Say that several fields filled several of a pool's bins. No yield, single or combined, rests on
+    it if one of those gained nothing, or their gains are over 5% and 5,000 kg from its harvest.
 19. A repeat with the same key never enters a second record, however late.
 
 ## Other rules

@@ -281,7 +281,7 @@ the right share of its crop's harvest.** That's only tested.
 - A crop has no yield while its `unexplained_kg` and `missing_in_harvest_kg` come to over 5% of its
   harvest. Up to 5%, and with no pool waiting, each result whose fields all have records has one.
 - Say that a bin is measured twice, with no load or transfer between. Any extra grain that the
-  second measurement finds is unexplained, if it comes after the crop's first load or finds over
+  second measurement finds is unexplained, if it's after the crop's first load or the extra is over
   5,000 kg. Any that it finds gone in harvest is missing in harvest. What else those two weights
   count, such as a sale of more than a bin held, is only tested.
 - A yield is its result's harvest over its acres. That, the insured level and the insured weight
@@ -328,7 +328,8 @@ written out. The claims are in src/sheet.stet and src/proofs/sheet.stet.
   than was moved into it or found in it, however little its measurement shows.
 - A pool waits if its loads name several fields, and its several filled bins' gains don't fit its
   harvest, or one is 0 or less. Which spans make up each filled bin, and its gain, are only tested.
-- A span of known stock takes no more than 5,000 kg of what's `found` in it for old grain.
+- A span of known stock excuses no more than 5,000 kg of what's `found` in it for coming before
+  harvest. That the rest reaches the crop's `unexplained_kg` is only tested, except as above.
 - A span that's open at the year's end, and had a transfer, leaves its bin `unconfirmed` or
   `unknown`. So does one that opened that way.
 - The check of a record's role passes only adjusters for measurements, carryovers, crop failures and
@@ -363,8 +364,9 @@ Each report also checks that its records are in order of year, and fails if they
   last spring's. With true records this year, no earlier year's transfer gives a wrong yield.
 - That a large find in a span of known stock is unexplained whether it comes before the first load
   or after, where there are sales and transfers, and that it changes no other weight.
-- That a counted pool waits for nothing but its loads and its gains. Where several fields fill its
-  bins, no field is paid for more than that 5% or 5,000 kg of what was measured in a bin of its own.
+- That a pool with a harvest waits only for its loads or its gains. Where several fields fill its
+  bins, no field's yield is further under what was measured in a bin of its own than the 5% or
+  5,000 kg that the gains may be out.
 - That a lot which disagrees changes no weight, and holds up no result without a share in its pool.
 - That a span's loss of its own stock is missing, is missing in harvest by its dates, and otherwise
   leaves each result as a recorded feeding would.

@@ -1,4 +1,6 @@
 # Reviews
+The three bugs below are fixed, as are gaps 13 and 19, and the owner has settled gap 10. README.md
+has the rules that hold today.
 
 ## 2027-01-08, of 5dc0dd7
 Below, Home and Far are 2026 wheat fields of 160 acres, each insured for 144 t. Grain is clean and
