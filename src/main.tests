@@ -12,6 +12,10 @@ import server/two_worlds
 import ./entries
 import ./grain
 import ./harvest
+import ./scenes/helpers/requests {
+  NewRecord, carryover, crop_failure, cut_day, division, feeding, load, measurement, measurement_of,
+  round_floor, sale, transfer, visit_day,
+}
 import ./yields
 
 with scenarios
@@ -152,81 +156,27 @@ test "only the admin says what's insured" {
 }
 
 // ## Records
-// The clock starts on 2027-03-01, in crop year 2026. The wheat here is at its standard moisture.
 
-fn wheat_on(day: Str, members: Str) -> Text {
-  "\{\"at\":\"{day}T12:00:00Z\",\"crop\":\"wheat\",{members}}"
+// Sends a record as the farmer or the adjuster, by its kind.
+fn TestFarm.enter(self, new: NewRecord) -> Reply {
+  @author_of(new.kind).post("{@path}/{new.route()}", new.body)
 }
 
-fn weight(kg: Int?) -> Text {
-  if kg is some(n) { "\"weight\":\{\"kg\":{n},\"moisture_percent\":14.5}" } else { `"weight":null` }
-}
-
-fn TestFarm.load(self, day: Str, fields: [Int], bin: Int, kg: Int?) -> Reply {
-  members = "\"fields\":{json.encode(fields)},\"bin\":{bin},{weight(kg)}"
-  @farmer.post("{@path}/loads", wheat_on(day, members))
-}
-
-fn TestFarm.transfer(self, day: Str, from: Int, to: Int, kg: Int?) -> Reply {
-  members = "\"from_bin\":{from},\"to_bin\":{to},{weight(kg)}"
-  @farmer.post("{@path}/transfers", wheat_on(day, members))
-}
-
-fn TestFarm.sell(self, day: Str, bin: Int, kg: Int, receipt: Str) -> Reply {
-  members = "\"from\":\{\"bin\":{bin}},\"buyer\":\"Mill\",\"receipt\":\"{receipt}\",{weight(kg)}"
-  @farmer.post("{@path}/sales", wheat_on(day, members))
-}
-
-fn TestFarm.feed(self, day: Str, bin: Int, kg: Int) -> Reply {
-  @farmer.post("{@path}/feedings", wheat_on(day, "\"from\":\{\"bin\":{bin}},{weight(kg)}"))
-}
-
-// Sells one load straight from these fields, and feeds another.
-fn TestFarm.deliver(self, day: Str, fields: [Int], kg: Int, receipt: Str) {
-  members = "\"from\":\{\"fields\":{json.encode(fields)}},{weight(kg)}"
-  sale = wheat_on(day, "{members},\"buyer\":\"Mill\",\"receipt\":\"{receipt}\"")
-  expect @farmer.post("{@path}/sales", sale).status() == 201
-  expect @farmer.post("{@path}/feedings", wheat_on(day, members)).status() == 201
-}
-
-// Each metre of depth in this bin is 10,000 kg.
-fn measurement(day: Str, bin: Int, depth_m: Str) -> Text {
-  floor = `"floor":{"shape":"rectangular","length_m":5,"width_m":2.5}`
-  sample = `"test_weight_kg_per_hl":80,"moisture_percent":14.5`
-  wheat_on(day, "\"bin\":{bin},\"grain\":\{{floor},\"depth_m\":{depth_m},{sample}}")
-}
-
-fn TestFarm.measure(self, day: Str, bin: Int, depth_m: Str) -> Reply {
-  @adjuster.post("{@path}/measurements", measurement(day, bin, depth_m))
-}
-
-fn TestFarm.carry_over(self, year: Int, bin: Int, kg: Int) -> Reply {
-  body = "\{\"year\":{year},\"crop\":\"wheat\",\"bin\":{bin},{weight(kg)}}"
-  @adjuster.post("{@path}/carryovers", body)
-}
-
-fn TestFarm.write_off(self, day: Str, field: Int, cause: Str = "hail") -> Reply {
-  @adjuster.post("{@path}/crop-failures", wheat_on(day, "\"field\":{field},\"cause\":\"{cause}\""))
-}
-
-// Each part is a field and its kilograms.
-fn division(record: Int, parts: [(Int, Int)]) -> Text {
-  listed = parts.map(((field, kg)) => "\{\"field\":{field},\"kg\":{kg}}").join(",")
-  "\{\"record\":{record},\"parts\":[{listed}],\"reason\":\"the cart's scale\"}"
-}
-
-fn TestFarm.divide(self, record: Int, parts: [(Int, Int)]) -> Reply {
-  @adjuster.post("{@path}/divisions", division(record, parts))
+fn TestFarm.author_of(self, kind: entries.Kind) -> TestClient {
+  match kind {
+    :load | :transfer | :sale | :feeding => @farmer
+    :measurement | :carryover | :crop_failure | :division => @adjuster
+  }
 }
 
 test "a record is kept as it was entered, with its author and its standard weight" {
   with_server(() => {
     farm = add_farm()
     (field, east, west) = (farm.add_field("Home"), farm.add_bin("East"), farm.add_bin("West"))
-    expect farm.load("2026-09-01", [field], east, 9000).int_at("standard_kg") == 9000
-    expect farm.transfer("2026-09-02", east, west, none).status() == 201
-    expect farm.carry_over(2025, west, 0).int_at("year") == 2025
-    id = farm.measure("2027-01-05", east, "1.25").int_at("id")
+    expect farm.enter(load(cut_day, [field], east, 9000)).int_at("standard_kg") == 9000
+    expect farm.enter(transfer("2026-09-02", east, west, none)).status() == 201
+    expect farm.enter(carryover(2025, west, 0)).int_at("year") == 2025
+    id = farm.enter(measurement("2027-01-05", east, "1.25")).int_at("id")
 
     shown = farm.reviewer.get("{farm.path}/records/{id}")
     expect shown.text_at("entry.kind") == "measurement" and shown.int_at("entered_by") == 3
@@ -243,15 +193,15 @@ test "only adjusters say what stands in a bin, and only farmers where the grain 
     (field, bin) = (farm.add_field("Home"), farm.add_bin("East"))
     for client in [copy farm.farmer, copy farm.reviewer, admin()] {
       posing = TestFarm { ..copy farm, adjuster: client }
-      expect posing.measure("2026-10-01", bin, "1").status() == 403
-      expect posing.carry_over(2026, bin, 5).status() == 403
-      expect posing.write_off("2026-08-01", field).status() == 403
+      expect posing.enter(measurement("2026-10-01", bin, "1")).status() == 403
+      expect posing.enter(carryover(2026, bin, 5)).status() == 403
+      expect posing.enter(crop_failure("2026-08-01", field)).status() == 403
     }
 
     for client in [copy farm.adjuster, copy farm.reviewer, admin()] {
       posing = TestFarm { ..copy farm, farmer: client }
-      expect posing.load("2026-09-01", [field], bin, 5).status() == 403
-      expect posing.sell("2026-09-01", bin, 5, "1").status() == 403
+      expect posing.enter(load(cut_day, [field], bin, 5)).status() == 403
+      expect posing.enter(sale(cut_day, :bin(bin), 5, "1")).status() == 403
     }
   })
 }
@@ -266,15 +216,15 @@ test "a record has to fit the farm's bins, fields and calendar" {
       farm.add_field("Far", crop: "oats"),
     ]
     for stranger in strangers {
-      expect farm.load("2026-09-01", [field, stranger], bin, 5).text_at("code") == "unknown_field"
+      expect farm.enter(load(cut_day, [field, stranger], bin, 5)).text_at("code") == "unknown_field"
     }
 
-    expect farm.transfer("2026-09-01", bin, other.add_bin("East"), 5).text_at("code")
+    expect farm.enter(transfer(cut_day, bin, other.add_bin("East"), 5)).text_at("code")
       == "unknown_bin"
-    expect farm.transfer("2026-09-01", bin, bin, 5).status() == 400
-    expect farm.measure("2027-03-02", bin, "1").status() == 400
-    expect farm.measure("1999-10-01", bin, "1").status() == 400
-    expect farm.carry_over(2027, bin, 5).status() == 400
+    expect farm.enter(transfer(cut_day, bin, bin, 5)).status() == 400
+    expect farm.enter(measurement("2027-03-02", bin, "1")).status() == 400
+    expect farm.enter(measurement("1999-10-01", bin, "1")).status() == 400
+    expect farm.enter(carryover(2027, bin, 5)).status() == 400
     expect farm.reviewer.get("{farm.path}/records").int_at("items.size") == 0
   })
 }
@@ -283,13 +233,13 @@ test "a measurement is always before or after its bin's other records" {
   with_server(() => {
     farm = add_farm()
     (east, west) = (farm.add_bin("East"), farm.add_bin("West"))
-    expect farm.measure("2026-10-01", east, "1").status() == 201
-    expect farm.transfer("2026-10-01", west, east, 5).text_at("code") == "same_time"
-    expect farm.feed("2026-10-01", west, 5).status() == 201
-    expect farm.feed("2026-10-01", west, 5).status() == 201
-    expect farm.measure("2026-10-01", west, "1").text_at("code") == "same_time"
-    expect farm.carry_over(2026, east, 5).status() == 201
-    expect farm.carry_over(2026, east, 6).text_at("code") == "same_time"
+    expect farm.enter(measurement("2026-10-01", east, "1")).status() == 201
+    expect farm.enter(transfer("2026-10-01", west, east, 5)).text_at("code") == "same_time"
+    expect farm.enter(feeding("2026-10-01", :bin(west), 5)).status() == 201
+    expect farm.enter(feeding("2026-10-01", :bin(west), 5)).status() == 201
+    expect farm.enter(measurement("2026-10-01", west, "1")).text_at("code") == "same_time"
+    expect farm.enter(carryover(2026, east, 5)).status() == 201
+    expect farm.enter(carryover(2026, east, 6)).text_at("code") == "same_time"
   })
 }
 
@@ -297,12 +247,16 @@ test "of two clashing records that are sent at once, one is kept" {
   with_server(() => {
     farm = add_farm()
     bin = farm.add_bin("East")
-    receipts = tasks.map_index(3, _ => farm.sell("2026-09-01", bin, 5, "A1").status())
+    receipts = tasks.map_index(3, _ => farm.enter(sale(cut_day, :bin(bin), 5, "A1")).status())
     expect receipts.sorted() == [201, 409, 409]
 
     day = "2026-10-01"
     ties = tasks.map_index(2, i => {
-      (if i == 0 { farm.measure(day, bin, "1") } else { farm.feed(day, bin, 5) }).status()
+      (if i == 0 {
+        farm.enter(measurement(day, bin, "1"))
+      } else {
+        farm.enter(feeding(day, :bin(bin), 5))
+      }).status()
     })
 
     expect ties.sorted() == [201, 409]
@@ -315,8 +269,8 @@ test "a retry doesn't enter a load twice, even if a reply is lost" {
     farm = add_farm()
     (field, bin) = (farm.add_field("Home"), farm.add_bin("East"))
     keyed = TestFarm { ..copy farm, farmer: farm.farmer.with_header("idempotency-key", "k") }
-    _ = simulate(only: [:lost_reply], () => keyed.load("2026-09-01", [field], bin, 5))
-    expect keyed.load("2026-09-01", [field], bin, 5).status() == 201
+    _ = simulate(only: [:lost_reply], () => keyed.enter(load(cut_day, [field], bin, 5)))
+    expect keyed.enter(load(cut_day, [field], bin, 5)).status() == 201
     expect farm.farmer.get("{farm.path}/records").int_at("items.size") == 1
   })
 }
@@ -331,11 +285,12 @@ test "a voided record stays, with who voided it and why, and its receipt can be 
   with_server(() => {
     farm = add_farm()
     bin = farm.add_bin("East")
-    id = farm.sell("2026-09-01", bin, 50, "A1").int_at("id")
-    expect farm.sell("2026-09-02", bin, 500, "a1").text_at("code") == "duplicate_receipt"
+    id = farm.enter(sale(cut_day, :bin(bin), 50, "A1")).int_at("id")
+    expect farm.enter(sale("2026-09-02", :bin(bin), 500, "a1")).text_at("code")
+      == "duplicate_receipt"
     expect farm.void(farm.farmer, id).status() == 204
     expect farm.void(farm.farmer, id, "a better story").status() == 409
-    expect farm.sell("2026-09-01", bin, 500, "A1").status() == 201
+    expect farm.enter(sale(cut_day, :bin(bin), 500, "A1")).status() == 201
 
     shown = farm.reviewer.get("{farm.path}/records/{id}")
     expect shown.text_at("void_reason") == "a slip" and shown.int_at("voided_by") == 2
@@ -347,13 +302,13 @@ test "only an adjuster voids a measurement, and it needn't be the one who made i
   with_server(() => {
     farm = add_farm()
     bin = farm.add_bin("East")
-    id = farm.measure("2026-10-01", bin, "1").int_at("id")
+    id = farm.enter(measurement("2026-10-01", bin, "1")).int_at("id")
     for client in [copy farm.farmer, copy farm.reviewer, admin()] {
       expect farm.void(client, id).status() == 403
     }
 
     expect farm.void(join(farm.path, "relief", "adjuster").client, id).status() == 204
-    expect farm.measure("2026-10-01", bin, "2").status() == 201
+    expect farm.enter(measurement("2026-10-01", bin, "2")).status() == 201
   })
 }
 
@@ -361,14 +316,14 @@ test "a field can't be removed while a record names it, even one that's being en
   with_server(() => {
     farm = add_farm()
     (home, far, bin) = (farm.add_field("Home"), farm.add_field("Far"), farm.add_bin("East"))
-    id = farm.load("2026-09-01", [home], bin, 5).int_at("id")
+    id = farm.enter(load(cut_day, [home], bin, 5)).int_at("id")
     expect admin().delete("{farm.path}/fields/{home}").status() == 409
     _ = farm.void(farm.farmer, id)
     expect farm.farmer.delete("{farm.path}/fields/{home}").status() == 403
     expect admin().delete("{farm.path}/fields/{home}").status() == 204
 
     statuses = tasks.map_index(2, i => {
-      if i == 0 { return farm.load("2026-09-01", [far], bin, 5).status() }
+      if i == 0 { return farm.enter(load(cut_day, [far], bin, 5)).status() }
       admin().delete("{farm.path}/fields/{far}").status()
     })
 
@@ -398,18 +353,41 @@ fn add_saved_farms() -> TestFarm {
   (farm, other) = (add_farm(), add_farm("Slough"))
   (field, bin) = (farm.add_field("Home"), farm.add_bin("East"))
   _ = [farm.add_field("Home", 2025), farm.add_field("Far", crop: "oats"), other.add_field("Home")]
-  expect farm.load("2026-09-01", [field], bin, 5).int_at("id") == 1
-  expect farm.void(farm.adjuster, farm.measure("2026-10-01", bin, "1").int_at("id")).status() == 204
+  expect farm.enter(load(cut_day, [field], bin, 5)).int_at("id") == 1
+  expect farm.void(farm.adjuster, farm.enter(measurement("2026-10-01", bin, "1")).int_at("id"))
+      .status()
+    == 204
   farm
 }
 
-// Enters wheat on farm 1 in 2026. `members` is the part of the entry that names its fields.
-fn insertion(kind: Str, author: Int, field_ids: [Int] = [], members: Str = "") -> sql.Statement {
-  entry = "\{\"kind\":\"{kind}\",\"crop\":\"wheat\"{members}}"
+// Saves a record on farm 1 in 2026, with none of its route's checks.
+fn insertion_as_sent(
+  new: NewRecord,
+  author: Int,
+  bin_ids: [Int] = [],
+  field_ids: [Int] = [],
+) -> sql.Statement {
+  entry = "\{\"kind\":\"{new.kind.name}\",{new.body[1..]}"
   """
     insert into record (farm_id, kind, year, at, bin_ids, field_ids, entry, entered_by)
-    values (1, {kind}, 2026, now(), array[1], {field_ids}::bigint[], {entry}::text::jsonb, {author})
+    values (1, {new.kind}, 2026, now(), {bin_ids}::bigint[], {field_ids}::bigint[],
+      {entry}::text::jsonb, {author})
     """
+}
+
+// Saves a bare entry of wheat in bin 1. `members` is the part of it that names its fields.
+fn insertion(
+  kind: entries.Kind,
+  author: Int,
+  field_ids: [Int] = [],
+  members: Str = "",
+) -> sql.Statement {
+  insertion_as_sent(
+    NewRecord { kind, body: "\{\"crop\":\"wheat\"{members}}" },
+    author,
+    [1],
+    field_ids,
+  )
 }
 
 fn voiding(record: Int, by: Int) -> sql.Statement {
@@ -450,7 +428,7 @@ test "the database never lets a record be erased, changed or un-voided" {
 
 // Adds field 5 to farm 1, and record 3, which is a load of 8 kg from fields 1 and 5.
 fn add_saved_shared_load(farm: TestFarm) {
-  expect farm.load("2026-09-01", [1, farm.add_field("Far")], 1, 8).int_at("id") == 3
+  expect farm.enter(load(cut_day, [1, farm.add_field("Far")], 1, 8)).int_at("id") == 3
 }
 
 // Divides a record on farm 1. Each part is a field and its kilograms.
@@ -459,16 +437,11 @@ fn division_insertion(
   record: Int = 3,
   parts: [(Int, Int)] = [(1, 3), (5, 5)],
 ) -> sql.Statement {
-  entry = division(record, parts).replace(`{"record"`, `{"kind":"division","record"`)
-  """
-    insert into record (farm_id, kind, year, at, bin_ids, field_ids, entry, entered_by)
-    values (1, 'division', 2026, now(), array[]::bigint[], array[1, 5],
-      {entry}::text::jsonb, {author})
-    """
+  insertion_as_sent(division(record, parts), author, field_ids: [1, 5])
 }
 
 fn insertion_of(kind: entries.Kind, author: Int) -> sql.Statement {
-  if kind == :division { division_insertion(author) } else { insertion(kind.name, author) }
+  if kind == :division { division_insertion(author) } else { insertion(kind, author) }
 }
 
 test "the database lets only the farm's own adjusters and farmers enter and void their records" {
@@ -501,11 +474,11 @@ test "the database keeps a live record's fields, with its farm, crop and year" {
 
     // These are last year's, another crop's, another farm's and nobody's.
     for stranger in [2, 3, 4, 99] {
-      expect breaks("record_names_its_crops_fields", insertion("load", 2, [1, stranger]))
+      expect breaks("record_names_its_crops_fields", insertion(:load, 2, [1, stranger]))
     }
 
     for members in [`,"fields":[1,2]`, `,"from":{"fields":[2]}`, `,"field":2`] {
-      expect breaks("record_lists_its_fields", insertion("load", 2, [1], members))
+      expect breaks("record_lists_its_fields", insertion(:load, 2, [1], members))
     }
 
     rule = "field_keeps_its_crop_and_year"
@@ -544,13 +517,13 @@ test "a mixed bin is divided among its fields, without the carryover or a later 
     (home, far, bin) = (farm.add_field("Home"), farm.add_field("Far"), farm.add_bin("East"))
 
     // The paperwork arrives in no particular order.
-    _ = farm.sell("2026-12-01", bin, 90_000, "A2")
-    _ = farm.measure("2026-10-15", bin, "15")
-    _ = farm.load("2026-09-02", [far], bin, 45_000)
-    _ = farm.sell("2026-09-20", bin, 25_000, "A1")
-    _ = farm.feed("2026-10-01", bin, 5000)
-    _ = farm.load("2026-09-01", [home], bin, 135_000)
-    _ = farm.carry_over(2026, bin, 20_000)
+    _ = farm.enter(sale("2026-12-01", :bin(bin), 90_000, "A2"))
+    _ = farm.enter(measurement(visit_day, bin, "15"))
+    _ = farm.enter(load("2026-09-02", [far], bin, 45_000))
+    _ = farm.enter(sale("2026-09-20", :bin(bin), 25_000, "A1"))
+    _ = farm.enter(feeding("2026-10-01", :bin(bin), 5000))
+    _ = farm.enter(load(cut_day, [home], bin, 135_000))
+    _ = farm.enter(carryover(2026, bin, 20_000))
 
     report = farm.report()
     expect report.int_at("crops.0.harvest_kg") == 160_000
@@ -573,18 +546,18 @@ test "fields are reported together until a corrected record separates them" {
   with_server(() => {
     farm = add_farm()
     (home, far, bin) = (farm.add_field("Home"), farm.add_field("Far"), farm.add_bin("East"))
-    _ = farm.load("2026-09-01", [home], bin, 30_000)
-    unweighed = farm.load("2026-09-02", [far], bin, none).int_at("id")
+    _ = farm.enter(load(cut_day, [home], bin, 30_000))
+    unweighed = farm.enter(load("2026-09-02", [far], bin, none)).int_at("id")
     expect farm.report().json_at("crops.0.results.0.waiting_for") == `["measurement"]`
 
-    _ = farm.measure("2026-10-15", bin, "4")
+    _ = farm.enter(measurement(visit_day, bin, "4"))
     together = farm.report()
     expect together.int_at("crops.0.results.size") == 1
     expect together.json_at("crops.0.results.0.yield") == "null"
     expect together.json_at("crops.0.results.0.combined_yield.kg_per_acre") == "200.0"
 
     _ = farm.void(farm.farmer, unweighed, "found the ticket")
-    _ = farm.load("2026-09-02", [far], bin, 10_000)
+    _ = farm.enter(load("2026-09-02", [far], bin, 10_000))
     apart = farm.report()
     expect apart.int_at("crops.0.results.1.harvest_kg") == 10_000
     expect apart.text_at("records.1.void_reason") == "found the ticket"
@@ -596,11 +569,11 @@ test "last year's grain is carried over with no new entry" {
     farm = add_farm()
     (before, now, bin) =
       (farm.add_field("Home", 2025), farm.add_field("Home"), farm.add_bin("East"))
-    _ = farm.load("2025-09-01", [before], bin, none)
-    _ = farm.measure("2025-10-15", bin, "9")
-    _ = farm.sell("2026-07-20", bin, 60_000, "A1")
-    _ = farm.load("2026-09-01", [now], bin, none)
-    _ = farm.measure("2026-10-15", bin, "10")
+    _ = farm.enter(load("2025-09-01", [before], bin, none))
+    _ = farm.enter(measurement("2025-10-15", bin, "9"))
+    _ = farm.enter(sale("2026-07-20", :bin(bin), 60_000, "A1"))
+    _ = farm.enter(load(cut_day, [now], bin, none))
+    _ = farm.enter(measurement(visit_day, bin, "10"))
     expect farm.report(2025).int_at("crops.0.harvest_kg") == 90_000
     expect farm.report().int_at("crops.0.harvest_kg") == 70_000
     expect farm.report().int_at("records.0.id") == 2  // what the year opened with
@@ -612,10 +585,10 @@ test "a report has the records of last year that its opening stock rests on" {
   with_server(() => {
     farm = add_farm()
     (home, bin) = (farm.add_field("Home"), farm.add_bin("East"))
-    _ = farm.measure("2025-10-15", bin, "9")
-    sale = farm.sell("2026-02-01", bin, 60_000, "A1").int_at("id")
-    _ = farm.load("2026-09-01", [home], bin, none)
-    _ = farm.measure("2026-10-15", bin, "10")
+    _ = farm.enter(measurement("2025-10-15", bin, "9"))
+    sale = farm.enter(sale("2026-02-01", :bin(bin), 60_000, "A1")).int_at("id")
+    _ = farm.enter(load(cut_day, [home], bin, none))
+    _ = farm.enter(measurement(visit_day, bin, "10"))
 
     report = farm.report()
     expect report.int_at("crops.0.pools.0.spans.0.opening_kg") == 30_000
@@ -628,14 +601,14 @@ test "a carryover settles both years of a bin that wasn't measured between them"
     farm = add_farm()
     (before, now, bin) =
       (farm.add_field("Home", 2025), farm.add_field("Home"), farm.add_bin("East"))
-    _ = farm.load("2025-09-01", [before], bin, 80_000)
-    _ = farm.sell("2026-02-01", bin, 60_000, "A1")
-    _ = farm.load("2026-09-01", [now], bin, 70_000)
-    _ = farm.measure("2026-10-15", bin, "10")
+    _ = farm.enter(load("2025-09-01", [before], bin, 80_000))
+    _ = farm.enter(sale("2026-02-01", :bin(bin), 60_000, "A1"))
+    _ = farm.enter(load(cut_day, [now], bin, 70_000))
+    _ = farm.enter(measurement(visit_day, bin, "10"))
     expect farm.report(2025).json_at("crops.0.results.0.waiting_for") == `["measurement"]`
     expect farm.report().json_at("crops.0.results.0.waiting_for") == `["carryover"]`
 
-    _ = farm.carry_over(2026, bin, 25_000)
+    _ = farm.enter(carryover(2026, bin, 25_000))
     expect farm.report(2025).int_at("crops.0.harvest_kg") == 85_000
     expect farm.report().int_at("crops.0.harvest_kg") == 75_000
   })
@@ -646,12 +619,11 @@ test "two crops that take turns in a bin are kept apart" {
     farm = add_farm()
     (home, far, bin) =
       (farm.add_field("Home"), farm.add_field("Far", crop: "rye"), farm.add_bin("East"))
-    _ = farm.load("2026-08-10", [home], bin, none)
-    _ = farm.sell("2026-08-20", bin, 60_000, "A1")
-    rye_load = wheat_on("2026-09-01", "\"fields\":[{far}],\"bin\":{bin}").replace("wheat", "rye")
-    _ = farm.farmer.post("{farm.path}/loads", rye_load)
-    rye = measurement("2026-10-15", bin, "8.6").replace("wheat", "rye")
-    _ = farm.adjuster.post("{farm.path}/measurements", rye)
+    _ = farm.enter(load("2026-08-10", [home], bin, none))
+    _ = farm.enter(sale("2026-08-20", :bin(bin), 60_000, "A1"))
+    rye_load = load(cut_day, [far], bin, none).in_crop("rye")
+    _ = farm.enter(rye_load.replacing(`,"weight":null`, ""))  // It may be left out.
+    _ = farm.enter(measurement(visit_day, bin, "8.6").in_crop("rye"))
 
     report = farm.report()
     expect report.text_at("crops.0.crop") == "rye" and report.int_at("crops.0.harvest_kg") == 85_500
@@ -663,10 +635,12 @@ test "grain that goes straight from the field needs no measurement" {
   with_server(() => {
     farm = add_farm()
     (home, far) = (farm.add_field("Home"), farm.add_field("Far"))
-    farm.deliver("2026-09-01", [home], 10_000, "A1")
+    expect farm.enter(sale(cut_day, :fields([home]), 10_000, "A1")).status() == 201
+    expect farm.enter(feeding(cut_day, :fields([home]), 10_000)).status() == 201
     expect farm.report().json_at("crops.0.results.0.yield.kg_per_acre") == "200.0"
 
-    farm.deliver("2026-09-02", [home, far], 5000, "A2")
+    expect farm.enter(sale("2026-09-02", :fields([home, far]), 5000, "A2")).status() == 201
+    expect farm.enter(feeding("2026-09-02", :fields([home, far]), 5000)).status() == 201
     expect farm.report().json_at("crops.0.results.0.combined_yield.kg_per_acre") == "150.0"
   })
 }
@@ -676,8 +650,8 @@ test "land that isn't insured takes its share of a bin, and has no shortfall" {
     farm = add_farm()
     (home, far, bin) = (farm.add_field("Home"), farm.add_field("Far"), farm.add_bin("East"))
     _ = admin().put("{farm.path}/fields/{far}/coverage", `{"acres":10,"insured_kg_per_acre":0}`)
-    for field in [home, far] { _ = farm.load("2026-09-01", [field], bin, 5000) }
-    _ = farm.measure("2026-10-15", bin, "1")
+    for field in [home, far] { _ = farm.enter(load(cut_day, [field], bin, 5000)) }
+    _ = farm.enter(measurement(visit_day, bin, "1"))
     expect farm.report().int_at("crops.0.results.0.yield.shortfall_kg") == 85_000
     expect farm.report().int_at("crops.0.results.1.yield.shortfall_kg") == 0
   })
@@ -688,7 +662,7 @@ test "a field yields nothing only if an adjuster says so" {
     farm = add_farm()
     field = farm.add_field("Home")
     expect farm.report().json_at("crops.0.results.0.waiting_for") == `["load_records"]`
-    _ = farm.write_off("2026-08-01", field)
+    _ = farm.enter(crop_failure("2026-08-01", field))
     expect farm.report().int_at("crops.0.results.0.yield.shortfall_kg") == 90_000
   })
 }
@@ -724,9 +698,9 @@ const withheld_and_overfull: Str = `["correction","explanation"]`
 
 // Home fills B, and A's carryover is measured between the two loads. Returns that measurement.
 fn Yard.measure_carryover_between_loads(self) -> Int {
-  _ = @farm.carry_over(2026, @a, 40_000)
-  for day in ["2026-09-01", "2026-09-10"] { _ = @farm.load(day, [@home], @b, 50_000) }
-  @farm.measure("2026-09-02", @a, "4").int_at("id")
+  _ = @farm.enter(carryover(2026, @a, 40_000))
+  for day in [cut_day, "2026-09-10"] { _ = @farm.enter(load(day, [@home], @b, 50_000)) }
+  @farm.enter(measurement("2026-09-02", @a, "4")).int_at("id")
 }
 
 test "carryover that vanishes withholds yields, even if it was measured between the loads" {
@@ -734,8 +708,8 @@ test "carryover that vanishes withholds yields, even if it was measured between 
     yard = add_yard()
     Yard { farm, a, b, .. } = yard
     september = yard.measure_carryover_between_loads()
-    _ = farm.measure("2026-10-15", a, "0")
-    _ = farm.measure("2026-10-15", b, "14")
+    _ = farm.enter(measurement(visit_day, a, "0"))
+    _ = farm.enter(measurement(visit_day, b, "14"))
 
     measured = farm.report()
     expect farm.void(farm.adjuster, september).status() == 204
@@ -752,18 +726,18 @@ test "carryover that vanishes withholds yields, even if it was measured between 
 test "this year's measured grain that vanishes withholds yields, until its transfer is entered" {
   with_server(() => {
     Yard { farm, home, far, a, b, .. } = add_yard()
-    _ = farm.load("2026-09-01", [home], a, 100_000)
-    _ = farm.measure("2026-09-02", a, "10")
-    _ = farm.load("2026-09-10", [far], b, 50_000)
-    _ = farm.measure("2026-10-15", a, "0")
-    _ = farm.measure("2026-10-15", b, "15")
+    _ = farm.enter(load(cut_day, [home], a, 100_000))
+    _ = farm.enter(measurement("2026-09-02", a, "10"))
+    _ = farm.enter(load("2026-09-10", [far], b, 50_000))
+    _ = farm.enter(measurement(visit_day, a, "0"))
+    _ = farm.enter(measurement(visit_day, b, "15"))
 
     doubled = farm.report()
     expect outcome(doubled, 0) == withheld and outcome(doubled, 1) == withheld_and_overfull
     expect doubled.int_at("crops.0.harvest_kg") == 250_000
     expect doubled.int_at("crops.0.missing_in_harvest_kg") == 100_000
 
-    _ = farm.transfer("2026-09-05", a, b, none)
+    _ = farm.enter(transfer("2026-09-05", a, b, none))
     explained = farm.report()
     expect outcome(explained, 0) == "625.0" and outcome(explained, 1) == "312.5"
     expect explained.int_at("crops.0.harvest_kg") == 150_000
@@ -775,11 +749,11 @@ test "this year's measured grain that vanishes withholds yields, until its trans
 test "carryover that vanishes from the bin that it was moved to withholds yields" {
   with_server(() => {
     Yard { farm, home, a, b, c, .. } = add_yard()
-    _ = farm.carry_over(2026, a, 40_000)
-    _ = farm.transfer("2026-08-01", a, c, 40_000)
-    _ = farm.load("2026-09-01", [home], b, 100_000)
-    _ = farm.measure("2026-10-15", b, "14")
-    _ = farm.measure("2026-10-15", c, "0")
+    _ = farm.enter(carryover(2026, a, 40_000))
+    _ = farm.enter(transfer("2026-08-01", a, c, 40_000))
+    _ = farm.enter(load(cut_day, [home], b, 100_000))
+    _ = farm.enter(measurement(visit_day, b, "14"))
+    _ = farm.enter(measurement(visit_day, c, "0"))
 
     report = farm.report()
     expect outcome(report, 0) == withheld_and_overfull
@@ -794,8 +768,8 @@ test "exactly 5% of the harvest may vanish" {
     yard = add_yard()
     Yard { farm, a, b, .. } = yard
     _ = yard.measure_carryover_between_loads()
-    _ = farm.measure("2026-10-15", a, depth_m)
-    _ = farm.measure("2026-10-15", b, "10")
+    _ = farm.enter(measurement(visit_day, a, depth_m))
+    _ = farm.enter(measurement(visit_day, b, "10"))
 
     report = farm.report()
     expect outcome(report, 0) == expected
@@ -806,14 +780,11 @@ test "exactly 5% of the harvest may vanish" {
 test "grain that's measured after the last load, and vanishes later, withholds nothing" {
   with_server(() => {
     Yard { farm, home, far, a, b, .. } = add_yard()
-    _ = farm.load("2026-09-01", [home], a, 100_000)
-    _ = farm.load("2026-09-10", [far], b, 50_000)
-    for (bin, depth_m, hour) in [(a, "10", "T10"), (b, "5", "T11")] {
-      body = measurement("2026-10-15", bin, depth_m).replace("T12", hour)
-      _ = farm.adjuster.post("{farm.path}/measurements", body)
-    }
-
-    _ = farm.measure("2026-12-15", a, "7")
+    _ = farm.enter(load(cut_day, [home], a, 100_000))
+    _ = farm.enter(load("2026-09-10", [far], b, 50_000))
+    _ = farm.enter(measurement("2026-10-15T10:00:00Z", a, "10"))
+    _ = farm.enter(measurement("2026-10-15T11:00:00Z", b, "5"))
+    _ = farm.enter(measurement("2026-12-15", a, "7"))
 
     report = farm.report()
     expect outcome(report, 0) == "625.0" and outcome(report, 1) == "312.5"
@@ -825,10 +796,10 @@ test "grain that's measured after the last load, and vanishes later, withholds n
 test "grain that's found to have vanished before the first load withholds nothing" {
   with_server(() => {
     Yard { farm, home, a, b, .. } = add_yard()
-    _ = farm.carry_over(2026, a, 40_000)
-    _ = farm.measure("2026-08-01", a, "0")
-    _ = farm.load("2026-09-01", [home], b, 100_000)
-    _ = farm.measure("2026-10-15", b, "10")
+    _ = farm.enter(carryover(2026, a, 40_000))
+    _ = farm.enter(measurement("2026-08-01", a, "0"))
+    _ = farm.enter(load(cut_day, [home], b, 100_000))
+    _ = farm.enter(measurement(visit_day, b, "10"))
 
     report = farm.report()
     expect outcome(report, 0) == "625.0"
@@ -858,10 +829,10 @@ test "a bin may differ from its loads by 15% or by 5,000 kg, and holds up only i
     farm = add_farm()
     (home, far) = (farm.add_field("Home"), farm.add_field("Far"))
     (x, y, _) = farm.add_three_bins()
-    _ = farm.load("2026-09-01", [home], x, load_kg)
-    _ = farm.load("2026-09-01", [far], y, 50_000)
-    _ = farm.measure("2026-10-15", x, depth_m)
-    _ = farm.measure("2026-10-15", y, "5")
+    _ = farm.enter(load(cut_day, [home], x, load_kg))
+    _ = farm.enter(load(cut_day, [far], y, 50_000))
+    _ = farm.enter(measurement(visit_day, x, depth_m))
+    _ = farm.enter(measurement(visit_day, y, "5"))
 
     report = farm.report()
     expect outcome(report, 0) == expected and outcome(report, 1) == "500.0"
@@ -876,12 +847,12 @@ test "a mistyped transfer can't give one field's grain to another's yield" {
     farm = add_farm()
     (home, far) = (farm.add_field("Home"), farm.add_field("Far"))
     (x, y, z) = farm.add_three_bins()
-    _ = farm.load("2026-09-01", [home], x, 100_000)
-    _ = farm.load("2026-09-01", [far], y, 100_000)
-    mistyped = farm.transfer("2026-09-10", x, z, 10_000).int_at("id")
-    _ = farm.transfer("2026-09-10", y, z, 100_000)
+    _ = farm.enter(load(cut_day, [home], x, 100_000))
+    _ = farm.enter(load(cut_day, [far], y, 100_000))
+    mistyped = farm.enter(transfer("2026-09-10", x, z, 10_000)).int_at("id")
+    _ = farm.enter(transfer("2026-09-10", y, z, 100_000))
     for (bin, depth_m) in [(x, "0"), (y, "0"), (z, "20")] {
-      _ = farm.measure("2026-10-15", bin, depth_m)
+      _ = farm.enter(measurement(visit_day, bin, depth_m))
     }
 
     report = farm.report()
@@ -890,7 +861,7 @@ test "a mistyped transfer can't give one field's grain to another's yield" {
     expect report.int_at("crops.0.results.1.harvest_kg") == 181_818
 
     _ = farm.void(farm.farmer, mistyped)
-    _ = farm.transfer("2026-09-10", x, z, 100_000)
+    _ = farm.enter(transfer("2026-09-10", x, z, 100_000))
     corrected = farm.report()
     expect outcome(corrected, 0) == "1000.0" and outcome(corrected, 1) == "1000.0"
   })
@@ -901,9 +872,9 @@ test "a load with no weight can explain any gain, but no shortage" {
   with_server(() => {
     farm = add_farm()
     (home, x) = (farm.add_field("Home"), farm.add_bin("X"))
-    _ = farm.load("2026-09-01", [home], x, 100_000)
-    _ = farm.load("2026-09-02", [home], x, none)
-    _ = farm.measure("2026-10-15", x, depth_m)
+    _ = farm.enter(load(cut_day, [home], x, 100_000))
+    _ = farm.enter(load("2026-09-02", [home], x, none))
+    _ = farm.enter(measurement(visit_day, x, depth_m))
     expect outcome(farm.report(), 0) == expected
   })
 }
@@ -926,21 +897,21 @@ test "a bin that got a transfer last spring waits until an adjuster says what it
     farm = add_farm()
     home = farm.add_field("Home")
     (x, y, _) = farm.add_three_bins()
-    _ = farm.measure("2025-10-15", x, "4")
-    _ = farm.measure("2025-10-15", y, "0")
-    _ = farm.transfer("2026-06-16", x, y, 10_000)
-    _ = farm.measure("2026-08-01", x, "0")
-    _ = farm.load("2026-09-01", [home], y, none)
-    _ = farm.measure("2026-10-15", y, "14")
+    _ = farm.enter(measurement("2025-10-15", x, "4"))
+    _ = farm.enter(measurement("2025-10-15", y, "0"))
+    _ = farm.enter(transfer("2026-06-16", x, y, 10_000))
+    _ = farm.enter(measurement("2026-08-01", x, "0"))
+    _ = farm.enter(load(cut_day, [home], y, none))
+    _ = farm.enter(measurement(visit_day, y, "14"))
 
     report = farm.report()
     expect outcome(report, 0) == needs_carryover and report.int_at("crops.0.harvest_kg") == 0
     expect opening(report, y) == ("unconfirmed", 10_000)
 
     _ = if has_carryover {
-      farm.carry_over(2026, y, 40_000)
+      farm.enter(carryover(2026, y, 40_000))
     } else {
-      farm.measure("2026-08-01", y, "4")
+      farm.enter(measurement("2026-08-01", y, "4"))
     }
 
     expect outcome(farm.report(), 0) == "1000.0"
@@ -954,11 +925,16 @@ test "a bin that gave a transfer last spring waits too, but not one that made a 
     farm = add_farm()
     home = farm.add_field("Home")
     (x, y, _) = farm.add_three_bins()
-    _ = farm.measure("2025-10-15", x, "8")
+    _ = farm.enter(measurement("2025-10-15", x, "8"))
     day = "2026-06-16"
-    _ = if is_sold { farm.sell(day, x, 10_000, "A1") } else { farm.transfer(day, x, y, 10_000) }
-    _ = farm.load("2026-09-01", [home], x, none)
-    _ = farm.measure("2026-10-15", x, "17")
+    _ = if is_sold {
+      farm.enter(sale(day, :bin(x), 10_000, "A1"))
+    } else {
+      farm.enter(transfer(day, x, y, 10_000))
+    }
+
+    _ = farm.enter(load(cut_day, [home], x, none))
+    _ = farm.enter(measurement(visit_day, x, "17"))
 
     report = farm.report()
     expect outcome(report, 0) == expected and opening(report, x) == (basis, 70_000)
@@ -978,18 +954,18 @@ test "old grain that's fed with no record doesn't come off the harvest in anothe
     farm = add_farm()
     home = farm.add_field("Home")
     (x, y, _) = farm.add_three_bins()
-    _ = farm.carry_over(2026, x, 40_000)
-    _ = farm.carry_over(2026, y, 10_000)
-    _ = farm.transfer("2026-08-01", y, x, moved_kg)
-    _ = farm.load("2026-09-01", [home], y, none)
-    _ = farm.measure("2026-10-15", y, "5")
-    _ = farm.measure("2026-12-15", x, "2")
+    _ = farm.enter(carryover(2026, x, 40_000))
+    _ = farm.enter(carryover(2026, y, 10_000))
+    _ = farm.enter(transfer("2026-08-01", y, x, moved_kg))
+    _ = farm.enter(load(cut_day, [home], y, none))
+    _ = farm.enter(measurement(visit_day, y, "5"))
+    _ = farm.enter(measurement("2026-12-15", x, "2"))
 
     // The transfer's 10 t may have stayed in Y.
     report = farm.report()
     expect weights(report) == [40_000, missing_kg, 20_000] and outcome(report, 0) == withheld
 
-    _ = farm.feed("2026-11-15", x, 30_000)
+    _ = farm.enter(feeding("2026-11-15", :bin(x), 30_000))
     explained = farm.report()
     expect weights(explained) == [50_000, 0, 0] and outcome(explained, 0) == "500.0"
   })
@@ -1002,25 +978,20 @@ fn harvest_and_unexplained(report: Reply) -> (Int, Int) {
   (report.int_at("crops.0.harvest_kg"), report.int_at("crops.0.unexplained_kg"))
 }
 
-fn TestFarm.sell_from_field(self, day: Str, field: Int, kg: Int) -> Reply {
-  members = "\"from\":\{\"fields\":[{field}]},\"buyer\":\"Mill\",\"receipt\":\"F1\",{weight(kg)}"
-  @farmer.post("{@path}/sales", wheat_on(day, members))
-}
-
 test "grain that turns up in a sale from an empty bin withholds yields, until its load is entered" {
   with_server(() => {
     Yard { farm, home, a, .. } = add_yard()
-    _ = farm.carry_over(2026, a, 0)
-    _ = farm.sell("2026-08-25", a, 140_000, "A1")
-    _ = farm.sell_from_field(cut_day, home, 10_000)
-    _ = farm.measure(visit_day, a, "0")
+    _ = farm.enter(carryover(2026, a, 0))
+    _ = farm.enter(sale("2026-08-25", :bin(a), 140_000, "A1"))
+    _ = farm.enter(sale(cut_day, :fields([home]), 10_000, "F1"))
+    _ = farm.enter(measurement(visit_day, a, "0"))
 
     report = farm.report()
     expect harvest_and_unexplained(report) == (10_000, 140_000) and outcome(report, 0) == withheld
     expect report.int_at("crops.0.carryover_kg") == 0
     expect farm.sheet().contains("1,Home,wheat,160.00,144000,,,,explanation\r\n")
 
-    _ = farm.load("2026-08-20", [home], a, none)
+    _ = farm.enter(load("2026-08-20", [home], a, none))
     explained = farm.report()
     expect harvest_and_unexplained(explained) == (150_000, 0) and outcome(explained, 0) == "937.5"
   })
@@ -1029,9 +1000,9 @@ test "grain that turns up in a sale from an empty bin withholds yields, until it
 test "grain that turns up in an empty bin's measurement withholds yields, but is still carryover" {
   with_server(() => {
     Yard { farm, home, a, .. } = add_yard()
-    _ = farm.carry_over(2026, a, 0)
-    _ = farm.measure(visit_day, a, "14")
-    _ = farm.sell_from_field("2026-10-20", home, 10_000)
+    _ = farm.enter(carryover(2026, a, 0))
+    _ = farm.enter(measurement(visit_day, a, "14"))
+    _ = farm.enter(sale("2026-10-20", :fields([home]), 10_000, "F1"))
 
     report = farm.report()
     expect harvest_and_unexplained(report) == (10_000, 140_000) and outcome(report, 0) == withheld
@@ -1048,9 +1019,9 @@ test "a crop failure has no yield if over 5,000 kg turns up in a bin that was fo
   )
   with_server(() => {
     Yard { farm, home, a, .. } = add_yard()
-    if has_carryover { _ = farm.carry_over(2026, a, 0) }
-    _ = farm.write_off("2026-08-01", home)
-    _ = farm.measure(visit_day, a, depth_m)
+    if has_carryover { _ = farm.enter(carryover(2026, a, 0)) }
+    _ = farm.enter(crop_failure("2026-08-01", home))
+    _ = farm.enter(measurement(visit_day, a, depth_m))
 
     report = farm.report()
     expect harvest_and_unexplained(report) == (0, unexplained_kg) and outcome(report, 0) == expected
@@ -1060,16 +1031,16 @@ test "a crop failure has no yield if over 5,000 kg turns up in a bin that was fo
 test "grain that turns up beyond last year's books withholds yields, until the bin has a carryover" {
   with_server(() => {
     Yard { farm, home, a, .. } = add_yard()
-    _ = farm.measure("2025-10-15", a, "5")
-    _ = farm.sell("2026-06-16", a, 40_000, "A1")
-    _ = farm.sell("2026-07-11", a, 30_000, "A2")
-    _ = farm.load(cut_day, [home], a, none)
-    _ = farm.measure(visit_day, a, "12")
+    _ = farm.enter(measurement("2025-10-15", a, "5"))
+    _ = farm.enter(sale("2026-06-16", :bin(a), 40_000, "A1"))
+    _ = farm.enter(sale("2026-07-11", :bin(a), 30_000, "A2"))
+    _ = farm.enter(load(cut_day, [home], a, none))
+    _ = farm.enter(measurement(visit_day, a, "12"))
 
     report = farm.report()
     expect harvest_and_unexplained(report) == (120_000, 20_000) and outcome(report, 0) == withheld
 
-    _ = farm.carry_over(2026, a, 50_000)
+    _ = farm.enter(carryover(2026, a, 50_000))
     explained = farm.report()
     expect harvest_and_unexplained(explained) == (100_000, 0) and outcome(explained, 0) == "625.0"
   })
@@ -1089,13 +1060,13 @@ fn has_lot_that_disagrees(report: Reply) -> Bool { report.contains(`"disagrees_w
 // All of A's carryover of 50 t moves to B, and is entered as `moved_kg`. Home then puts 150 t into
 // B, and `second` 150 t into C, which gives B 5 t. Returns the first transfer.
 fn Yard.move_old_grain_and_fill(self, moved_kg: Int, second: Int, load_kg: Int? = 150_000) -> Int {
-  _ = @farm.carry_over(2026, @a, 50_000)
-  guessed = @farm.transfer("2026-08-01", @a, @b, moved_kg).int_at("id")
-  _ = @farm.load(cut_day, [@home], @b, load_kg)
-  _ = @farm.load(cut_day, [second], @c, load_kg)
-  _ = @farm.transfer("2026-09-05", @c, @b, 5000)
+  _ = @farm.enter(carryover(2026, @a, 50_000))
+  guessed = @farm.enter(transfer("2026-08-01", @a, @b, moved_kg)).int_at("id")
+  _ = @farm.enter(load(cut_day, [@home], @b, load_kg))
+  _ = @farm.enter(load(cut_day, [second], @c, load_kg))
+  _ = @farm.enter(transfer("2026-09-05", @c, @b, 5000))
   for (bin, depth_m) in [(@a, "0"), (@b, "20.5"), (@c, "14.5")] {
-    _ = @farm.measure(visit_day, bin, depth_m)
+    _ = @farm.enter(measurement(visit_day, bin, depth_m))
   }
 
   guessed
@@ -1112,7 +1083,7 @@ test "old grain that raised one bin's gain can't come off another bin's field" {
     expect yard.farm.sheet().contains("2,Far,wheat,160.00,144000,,,,correction\r\n")
 
     _ = yard.farm.void(yard.farm.farmer, guessed)
-    _ = yard.farm.transfer("2026-08-01", yard.a, yard.b, none)
+    _ = yard.farm.enter(transfer("2026-08-01", yard.a, yard.b, none))
     expect outcomes(yard.farm.report()) == [(150_000, "937.5"), (150_000, "937.5")]
   })
 }
@@ -1136,12 +1107,12 @@ test "the bins' gains may come to 5,000 kg less than their pool's harvest" {
   with_server(() => {
     Yard { farm, home, far, a, b, c } = add_yard()
     for (field, bin) in [(home, b), (far, c)] {
-      _ = farm.load(cut_day, [field], bin, 40_000)
-      _ = farm.transfer("2026-09-05", bin, a, 20_000)
+      _ = farm.enter(load(cut_day, [field], bin, 40_000))
+      _ = farm.enter(transfer("2026-09-05", bin, a, 20_000))
     }
 
     for (bin, depth_m) in [(a, in_a), (b, "2"), (c, in_c)] {
-      _ = farm.measure(visit_day, bin, depth_m)
+      _ = farm.enter(measurement(visit_day, bin, depth_m))
     }
 
     report = farm.report()
@@ -1165,11 +1136,11 @@ test "a filled bin that gained nothing can't take its neighbour's grain" {
   is_weighed = each(true, false)
   with_server(() => {
     Yard { farm, home, far, b, c, .. } = add_yard()
-    _ = farm.load(cut_day, [home], b, if is_weighed { some(150_000) } else { none })
-    _ = farm.load(cut_day, [far], c, if is_weighed { some(25_000) } else { none })
-    _ = farm.transfer("2026-09-05", b, c, 1000)
-    _ = farm.measure(visit_day, b, "14.9")
-    _ = farm.measure(visit_day, c, "0")
+    _ = farm.enter(load(cut_day, [home], b, if is_weighed { some(150_000) } else { none }))
+    _ = farm.enter(load(cut_day, [far], c, if is_weighed { some(25_000) } else { none }))
+    _ = farm.enter(transfer("2026-09-05", b, c, 1000))
+    _ = farm.enter(measurement(visit_day, b, "14.9"))
+    _ = farm.enter(measurement(visit_day, c, "0"))
 
     report = farm.report()
     if is_weighed {
@@ -1181,23 +1152,12 @@ test "a filled bin that gained nothing can't take its neighbour's grain" {
 
     expect not has_lot_that_disagrees(report)
 
-    _ = farm.sell("2026-10-01", c, 26_000, "A1")
+    _ = farm.enter(sale("2026-10-01", :bin(c), 26_000, "A1"))
     expect outcomes(farm.report()) == [(150_000, "937.5"), (25_000, "156.3")]
   })
 }
 
 // ## Empty hopper bins
-
-// A round bin that's 6 m across. `heights` are the members that say how its grain stands.
-fn in_round_bin(bin: Int, heights: Str) -> Text {
-  floor = `"floor":{"shape":"round","diameter_m":6}`
-  sample = `"test_weight_kg_per_hl":80,"moisture_percent":14.5`
-  "\"bin\":{bin},\"grain\":\{{floor},{heights},{sample}}"
-}
-
-fn TestFarm.measure_round(self, bin: Int, heights: Str) -> Reply {
-  @adjuster.post("{@path}/measurements", wheat_on(visit_day, in_round_bin(bin, heights)))
-}
 
 fn TestFarm.record_count(self) -> Int { @reviewer.get("{@path}/records").int_at("items.size") }
 
@@ -1206,7 +1166,7 @@ test "a hopper under no depth of grain is refused, and isn't saved" {
     farm = add_farm()
     bin = farm.add_bin("X")
     for peak in ["", `,"peak_m":1`, `,"peak_m":-3`] {
-      refusal = farm.measure_round(bin, `"depth_m":0,"hopper_m":3` + peak)
+      refusal = farm.enter(measurement(visit_day, bin, "0", `"hopper_m":3` + peak, round_floor))
       expect refusal.status() == 400
         and refusal.text_at("error")
           == "an empty bin has no hopper_m, and a cone of grain alone is entered as peak_m"
@@ -1217,15 +1177,16 @@ test "a hopper under no depth of grain is refused, and isn't saved" {
 }
 
 test "a bin with no hopper may have no depth, and a hopper counts under any other" {
-  (heights, kg) = each(
-    (`"depth_m":0`, 0),
-    (`"depth_m":0,"hopper_m":0`, 0),
-    (`"depth_m":0,"peak_m":3`, 22_619),
-    (`"depth_m":0.01,"hopper_m":3`, 22_846),
+  (depth_m, cones, kg) = each(
+    ("0", "", 0),
+    ("0", `"hopper_m":0`, 0),
+    ("0", `"peak_m":3`, 22_619),
+    ("0.01", `"hopper_m":3`, 22_846),
   )
   with_server(() => {
     farm = add_farm()
-    expect farm.measure_round(farm.add_bin("X"), heights).int_at("standard_kg") == kg
+    new = measurement(visit_day, farm.add_bin("X"), depth_m, cones, round_floor)
+    expect farm.enter(new).int_at("standard_kg") == kg
   })
 }
 
@@ -1237,8 +1198,7 @@ test "no bin that's entered as empty adds any grain, whatever its shape, hopper 
     bin = farm.add_bin("X")
     for at, shape in shapes {
       empty = json.encode(grain.Standing { ..copy shape, depth_m: 0, peak_m: 0 })
-      body = wheat_on("2026-10-1{at}", "\"bin\":{bin},\"grain\":{empty}")
-      reply = farm.adjuster.post("{farm.path}/measurements", body)
+      reply = farm.enter(measurement_of("2026-10-1{at}", bin, empty))
       expect if reply.status() == 201 {
         reply.int_at("standard_kg") == 0
       } else {
@@ -1252,10 +1212,9 @@ test "a hopper under no depth of grain still counts, if it's already saved" {
   with_server(() => {
     farm = add_farm()
     (home, bin) = (farm.add_field("Home"), farm.add_bin("X"))
-    _ = farm.load(cut_day, [home], bin, none)
-    members = in_round_bin(bin, `"depth_m":0,"hopper_m":3`)
-    saved = insertion("measurement", 3, members: ",\"at\":\"{visit_day}T12:00:00Z\",{members}")
-    expect refusal_of(saved) is none
+    _ = farm.enter(load(cut_day, [home], bin, none))
+    refused = measurement(visit_day, bin, "0", `"hopper_m":3`, round_floor)
+    expect refusal_of(insertion_as_sent(refused, author: 3, bin_ids: [bin])) is none
 
     expect farm.reviewer.get("{farm.path}/records/2").int_at("standard_kg") == 22_619
     expect outcomes(farm.report()) == [(22_619, "226.2")]
@@ -1274,13 +1233,6 @@ fn TestFarm.with_key(self, key: Str) -> TestFarm {
   }
 }
 
-fn TestFarm.feed_from_field(self, field: Int, kg: Int) -> Reply {
-  @farmer.post(
-    "{@path}/feedings",
-    wheat_on(cut_day, "\"from\":\{\"fields\":[{field}]},{weight(kg)}"),
-  )
-}
-
 // The server has a moment to sweep out the keys that have lapsed.
 fn pass(time: Duration) {
   move_clock(time)
@@ -1291,35 +1243,34 @@ test "a late repeat of a feeding or a crop failure enters no second record" {
   with_server(() => {
     Yard { farm, home, far, .. } = add_yard()
     keyed = farm.with_key("k")
-    feeding = keyed.feed_from_field(home, 80_000).int_at("id")
-    failure = keyed.write_off("2026-08-01", far).int_at("id")
+    sent = [feeding(cut_day, :fields([home]), 80_000), crop_failure("2026-08-01", far)]
+    ids = sent.map(new => keyed.enter(new).int_at("id"))
     for delay in [25h, 24h * 400] {
       pass(delay)
-      (fed, failed) = (keyed.feed_from_field(home, 80_000), keyed.write_off("2026-08-01", far))
-      expect fed.status() == 201 and fed.int_at("id") == feeding
-      expect failed.status() == 201 and failed.int_at("id") == failure
+      for at, new in sent {
+        repeat = keyed.enter(new)
+        expect repeat.status() == 201 and repeat.int_at("id") == ids[at]
+      }
     }
 
     expect farm.record_count() == 2 and outcomes(farm.report())[0] == (80_000, "500.0")
 
-    reused = keyed.feed_from_field(home, 70_000)
+    reused = keyed.enter(feeding(cut_day, :fields([home]), 70_000))
     expect reused.status() == 409 and reused.text_at("code") == "key_reused"
   })
 }
 
-// A route and a body that enter a record of this kind. Record 1 is a load from both fields.
-fn Yard.request_for(self, kind: entries.Kind) -> (Str, Text) {
-  (from, kg) = ("\"from\":\{\"bin\":{@a}}", weight(5))
+// A record of this kind. Record 1 is a load from both fields.
+fn Yard.record_of(self, kind: entries.Kind) -> NewRecord {
   match kind {
-    :carryover => ("carryovers", "\{\"year\":2026,\"crop\":\"wheat\",\"bin\":{@a},{kg}}")
-    :load => ("loads", wheat_on(cut_day, "\"fields\":[{@home}],\"bin\":{@a}"))
-    :transfer => ("transfers", wheat_on(cut_day, "\"from_bin\":{@a},\"to_bin\":{@b},{kg}"))
-    :sale => ("sales", wheat_on(cut_day, "{from},\"buyer\":\"Mill\",\"receipt\":\"A1\",{kg}"))
-    :feeding => ("feedings", wheat_on(cut_day, "{from},{kg}"))
-    :measurement => ("measurements", measurement(visit_day, @a, "1"))
-    :crop_failure =>
-      ("crop-failures", wheat_on("2026-05-01", "\"field\":{@far},\"cause\":\"hail\""))
-    :division => ("divisions", division(1, [(@home, 3), (@far, 2)]))
+    :carryover => carryover(2026, @a, 5)
+    :load => load(cut_day, [@home], @a, none)
+    :transfer => transfer(cut_day, @a, @b, 5)
+    :sale => sale(cut_day, :bin(@a), 5, "A1")
+    :feeding => feeding(cut_day, :bin(@a), 5)
+    :measurement => measurement(visit_day, @a, "1")
+    :crop_failure => crop_failure("2026-05-01", @far)
+    :division => division(1, [(@home, 3), (@far, 2)])
   }
 }
 
@@ -1332,25 +1283,20 @@ fn told(reply: Reply) -> Text {
   "{reply.status()} {marks} {reply.body}"
 }
 
-// Whoever enters this kind of record, with a key that's just for that kind.
-fn Yard.keyed_client(self, kind: entries.Kind) -> TestClient {
-  keyed = @farm.with_key(kind.name)
-  if kind.is_adjusters { keyed.adjuster } else { keyed.farmer }
-}
-
 // Sends several other requests under a kind's key, and then its own. That comes last, since the
 // server library then answers for the key for another day.
 fn Yard.use_key(self, kind: entries.Kind, other_farm: Str) -> List<Text> {
-  (client, (route, body)) = (@keyed_client(kind), @request_for(kind))
-  (other_route, other_body) = @request_for(if kind == :load { :feeding } else { :load })
+  client = @farm.with_key(kind.name).author_of(kind)
+  (own, other) = (@record_of(kind), @record_of(if kind == :load { :feeding } else { :load }))
+  path = "{@farm.path}/{own.route()}"
   [
-    client.post("{@farm.path}/{route}", body + " "),
-    client.post("{@farm.path}/{route}?again=1", body),
-    client.post("{other_farm}/{route}", body),
-    client.post("{@farm.path}/{other_route}", other_body),
+    client.post(path, own.body + " "),
+    client.post("{path}?again=1", own.body),
+    client.post("{other_farm}/{own.route()}", own.body),
+    client.post("{@farm.path}/{other.route()}", other.body),
     client.post("{@farm.path}/bins", named("More")),
     @farm.void(client, 1),
-    client.post("{@farm.path}/{route}", body),
+    client.post(path, own.body),
   ].map(reply => told(reply))
 }
 
@@ -1361,12 +1307,11 @@ test "however late, a key that entered any kind of record gets the replies of it
     farm = yard.farm
     _ = admin().put("{other_farm}/members/2", `{"role":"farmer"}`)
     _ = admin().put("{other_farm}/members/3", `{"role":"adjuster"}`)
-    _ = farm.load(cut_day, [yard.home, yard.far], yard.a, 5)
+    _ = farm.enter(load(cut_day, [yard.home, yard.far], yard.a, 5))
 
     kinds = entries.Kind.all
     for kind in kinds {
-      (route, body) = yard.request_for(kind)
-      expect yard.keyed_client(kind).post("{farm.path}/{route}", body).status() == 201
+      expect farm.with_key(kind.name).enter(yard.record_of(kind)).status() == 201
     }
 
     first_day = kinds.map(kind => yard.use_key(kind, other_farm))
@@ -1379,8 +1324,7 @@ test "however late, a key that entered any kind of record gets the replies of it
 
     // Once they're void, no other rule keeps the same records from being entered again.
     for at, kind in kinds {
-      by = if kind.is_adjusters { farm.adjuster } else { farm.farmer }
-      expect farm.void(by, at + 2).status() == 204
+      expect farm.void(farm.author_of(kind), at + 2).status() == 204
     }
 
     kill()
@@ -1398,33 +1342,31 @@ test "however late, repeats that come at once enter nothing, and another person'
     senders = [farm.with_key("k"), helped.with_key("k")]
 
     // A request that's refused doesn't use up its key.
-    expect senders[0].feed_from_field(99, 5).status() == 400
-    id = senders[0].feed_from_field(home, 5).int_at("id")
+    expect senders[0].enter(feeding(cut_day, :fields([99]), 5)).status() == 400
+    id = senders[0].enter(feeding(cut_day, :fields([home]), 5)).int_at("id")
     pass(25h)
-    ids = tasks.map_index(6, i => senders[i % 2].feed_from_field(home, 5).int_at("id"))
+    ids = tasks.map_index(
+      6,
+      i => senders[i % 2].enter(feeding(cut_day, :fields([home]), 5)).int_at("id"),
+    )
     expect ids == List.filled_by(6, i => id + i % 2) and farm.record_count() == 2
   })
 }
 
 // ## Crop failures before July
 
-fn TestFarm.write_off_at(self, at: Str, field: Int) -> Reply {
-  body = json.object().put("at", at).put("crop", "wheat").put("field", field).put("cause", "flood")
-  @adjuster.post("{@path}/crop-failures", body.finish())
-}
-
 test "a crop can fail from April 1, and that leaves last year's report alone" {
   with_server(() => {
     farm = add_farm()
     (before, now, x) = (farm.add_field("Home", 2025), farm.add_field("Home"), farm.add_bin("X"))
-    _ = farm.load("2025-09-01", [before], x, none)
-    _ = farm.measure("2025-10-15", x, "4")
-    _ = farm.sell("2026-06-16", x, 10_000, "A1")
+    _ = farm.enter(load("2025-09-01", [before], x, none))
+    _ = farm.enter(measurement("2025-10-15", x, "4"))
+    _ = farm.enter(sale("2026-06-16", :bin(x), 10_000, "A1"))
     last_year = farm.report(2025)
     expect outcome(last_year, 0) == "400.0"
 
-    expect farm.write_off_at("2026-03-31T23:59:00Z", now).status() == 400
-    added = farm.write_off_at("2026-04-01T00:00:00Z", now)
+    expect farm.enter(crop_failure("2026-03-31T23:59:00Z", now)).status() == 400
+    added = farm.enter(crop_failure("2026-04-01T00:00:00Z", now))
     expect added.status() == 201 and added.int_at("year") == 2026
 
     listed = farm.reviewer.get("{farm.path}/records?year=2026")
@@ -1446,7 +1388,7 @@ test "a field can fail from its April to the next June, and is loaded only in it
       first_day = time.Date.of(year + month / 12, month % 12 + 1, 1) else panic("it's a date")
       for moment in [first_day.start_of_day() - 1ms, first_day.start_of_day()] {
         at = "{moment}"
-        failure = farm.write_off_at(at, field)
+        failure = farm.enter(crop_failure(at, field))
         if "{year}-04" <= at < "{year + 1}-07" {
           expect failure.status() == 201 and failure.int_at("year") == year
         } else {
@@ -1454,7 +1396,8 @@ test "a field can fail from its April to the next June, and is loaded only in it
         }
 
         is_in_year = "{year}-07" <= at < "{year + 1}-07"
-        expect farm.load(at[..10], [field], bin, 5).status() == if is_in_year { 201 } else { 400 }
+        expect farm.enter(load(at[..10], [field], bin, 5)).status()
+          == if is_in_year { 201 } else { 400 }
       }
     }
   })
@@ -1473,16 +1416,13 @@ fn result_at(report: Reply, position: Int, name: Str) -> Text {
   report.json_at("crops.0.results.{position}.{name}")
 }
 
-const cut_day: Str = "2026-09-01"
-const visit_day: Str = "2026-10-15"
-
 // Home fills A, which is measured, and Far fills B, which isn't yet. One truck is topped up in Far
 // on its way to A. Returns that load.
 fn Yard.share_one_load(self) -> Int {
-  _ = @farm.load(cut_day, [@home], @a, 170_000)
-  topped_up = @farm.load(cut_day, [@home, @far], @a, 8000).int_at("id")
-  _ = @farm.load(cut_day, [@far], @b, 60_000)
-  _ = @farm.measure(visit_day, @a, "17.8")
+  _ = @farm.enter(load(cut_day, [@home], @a, 170_000))
+  topped_up = @farm.enter(load(cut_day, [@home, @far], @a, 8000)).int_at("id")
+  _ = @farm.enter(load(cut_day, [@far], @b, 60_000))
+  _ = @farm.enter(measurement(visit_day, @a, "17.8"))
   topped_up
 }
 
@@ -1496,7 +1436,7 @@ test "one shared load doesn't hide a field's loss behind its neighbour's good cr
     expect ranges(waiting).is_empty() and result_at(waiting, 0, "least_shortfall_kg") == "null"
     expect result_at(waiting, 0, "joined_by") == "[{shared_load}]"
 
-    _ = farm.measure(visit_day, b, "6")
+    _ = farm.enter(measurement(visit_day, b, "6"))
     report = farm.report()
     expect report.int_at("crops.0.results.size") == 1 and result_at(report, 0, "yield") == "null"
     expect result_at(report, 0, "harvest_kg") == "238000"
@@ -1510,10 +1450,10 @@ test "one shared load doesn't hide a field's loss behind its neighbour's good cr
 
 // Both fields fill A, which measures 5% less than their loads. Returns the one that they share.
 fn Yard.share_one_bin(self) -> Int {
-  _ = @farm.load(cut_day, [@home], @a, 100_000)
-  topped_up = @farm.load(cut_day, [@home, @far], @a, 10_000).int_at("id")
-  _ = @farm.load(cut_day, [@far], @a, 90_000)
-  _ = @farm.measure(visit_day, @a, "19")
+  _ = @farm.enter(load(cut_day, [@home], @a, 100_000))
+  topped_up = @farm.enter(load(cut_day, [@home, @far], @a, 10_000)).int_at("id")
+  _ = @farm.enter(load(cut_day, [@far], @a, 90_000))
+  _ = @farm.enter(measurement(visit_day, @a, "19"))
   topped_up
 }
 
@@ -1532,10 +1472,10 @@ test "ranges go by the bin's measurement, and the least shortfall may be the com
 test "a load with no weight leaves the weighed ones 15% either way, within their bin" {
   with_server(() => {
     Yard { farm, home, far, a, .. } = add_yard()
-    _ = farm.load(cut_day, [home], a, 140_000)
-    unweighed = farm.load(cut_day, [home], a, none).int_at("id")
-    _ = farm.load(cut_day, [far], a, 50_000)
-    _ = farm.measure(visit_day, a, "20")
+    _ = farm.enter(load(cut_day, [home], a, 140_000))
+    unweighed = farm.enter(load(cut_day, [home], a, none)).int_at("id")
+    _ = farm.enter(load(cut_day, [far], a, 50_000))
+    _ = farm.enter(measurement(visit_day, a, "20"))
 
     report = farm.report()
     expect ranges(report)
@@ -1551,12 +1491,12 @@ fn ends(report: Reply) -> List<(Int, Int)> { ranges(report).map(range => (range[
 test "the rest of a bin belongs jointly to the fields of its unweighed loads" {
   with_server(() => {
     Yard { farm, home, far, a, .. } = add_yard()
-    weighed = farm.load(cut_day, [home], a, 100_000).int_at("id")
-    _ = farm.load(cut_day, [far], a, none)
-    _ = farm.measure(visit_day, a, "15")
+    weighed = farm.enter(load(cut_day, [home], a, 100_000)).int_at("id")
+    _ = farm.enter(load(cut_day, [far], a, none))
+    _ = farm.enter(measurement(visit_day, a, "15"))
     expect ends(farm.report()) == [(85_000, 115_000), (35_000, 65_000)]
 
-    _ = farm.load(cut_day, [home], a, none)
+    _ = farm.enter(load(cut_day, [home], a, none))
     expect ends(farm.report()) == [(85_000, 150_000), (0, 65_000)]
 
     _ = farm.void(farm.farmer, weighed)
@@ -1566,21 +1506,19 @@ test "the rest of a bin belongs jointly to the fields of its unweighed loads" {
 
 // Sells 30 t of damp wheat straight from both fields, which is 28,884 kg. Returns that sale.
 fn Yard.share_one_sale(self) -> Int {
-  damp = `"weight":{"kg":30000,"moisture_percent":16,"dockage_percent":2},`
-  from = "\"from\":\{\"fields\":[{@home},{@far}]}"
-  sale = wheat_on(cut_day, damp + from + `,"buyer":"Mill","receipt":"A1"`)
-  @farm.farmer.post("{@farm.path}/sales", sale).int_at("id")
+  damp = sale(cut_day, :fields([@home, @far]), 30_000, "A1").with_sample("16", "2")
+  @farm.enter(damp).int_at("id")
 }
 
 test "a sale straight from two fields may be all of either's" {
   with_server(() => {
     yard = add_yard()
     Yard { farm, home, far, .. } = yard
-    sale = yard.share_one_sale()
+    sold = yard.share_one_sale()
     report = farm.report()
     expect ranges(report)
       == [[home, 0, 28_884, 115_116, 144_000], [far, 0, 28_884, 115_116, 144_000]]
-    expect result_at(report, 0, "joined_by") == "[{sale}]"
+    expect result_at(report, 0, "joined_by") == "[{sold}]"
   })
 }
 
@@ -1588,7 +1526,7 @@ test "a sale straight from two fields may be all of either's" {
 
 // The right division of the load that `share_one_load` returns.
 fn Yard.divide_load(self, record: Int) -> Reply {
-  @farm.divide(record, [(@home, 3000), (@far, 5000)])
+  @farm.enter(division(record, [(@home, 3000), (@far, 5000)]))
 }
 
 test "a division is an adjuster's record, under its record's year and fields, and no bin" {
@@ -1602,7 +1540,7 @@ test "a division is an adjuster's record, under its record's year and fields, an
     id = added.int_at("id")
     shown = farm.reviewer.get("{farm.path}/records/{id}")
     expect shown.json_at("entry").replace(`"kind":"division",`, "")
-      == division(shared_load, [(home, 3000), (far, 5000)])
+      == division(shared_load, [(home, 3000), (far, 5000)]).body
     for (query, count) in [
       ("year=2026", 1),
       ("field={home}", 1),
@@ -1616,7 +1554,7 @@ test "a division is an adjuster's record, under its record's year and fields, an
     expect farm.report().int_at("records.4.id") == id
     expect farm.report(2027).int_at("records.size") == 0
 
-    second = farm.divide(shared_load, [(home, 1), (far, 7999)])
+    second = farm.enter(division(shared_load, [(home, 1), (far, 7999)]))
     expect second.status() == 409 and second.text_at("code") == "already_divided"
     expect farm.void(farm.farmer, id).status() == 403
     expect farm.void(farm.adjuster, id).status() == 204
@@ -1642,19 +1580,21 @@ test "a division's parts have to be its record's fields, and add up to its weigh
       [(home, 1000), (home, 2000), (far, 5000)],
       [(home, 1000), (third, 2000), (far, 5000)],
     ]
-    for parts in wrong { expect farm.divide(shared_load, parts).status() == 400 }
+    for parts in wrong {
+      expect farm.enter(division(shared_load, parts)).status() == 400
+    }
 
     right = division(shared_load, [(far, 5000), (home, 3000)])
-    for body in [right.replace("000}", "000.5}"), right.replace("the cart's scale", " ")] {
-      expect farm.adjuster.post("{farm.path}/divisions", body).status() == 400
+    for new in [right.replacing("000}", "000.5}"), right.replacing("the cart's scale", " ")] {
+      expect farm.enter(new).status() == 400
     }
 
     for client in [copy farm.farmer, copy farm.reviewer, admin()] {
-      expect client.post("{farm.path}/divisions", right).status() == 403
+      expect client.post("{farm.path}/divisions", right.body).status() == 403
     }
 
-    expect farm.adjuster.post("{farm.path}/divisions", right).status() == 201
-    expect farm.divide(shared_load, wrong[0]).status() == 400
+    expect farm.enter(right).status() == 201
+    expect farm.enter(division(shared_load, wrong[0])).status() == 400
   })
 }
 
@@ -1662,32 +1602,32 @@ test "only this farm's live, weighed and shared records can be divided" {
   with_server(() => {
     yard = add_yard()
     Yard { farm, home, far, a, b, .. } = yard
-    voided = farm.load(cut_day, [home, far], a, 8000).int_at("id")
+    voided = farm.enter(load(cut_day, [home, far], a, 8000)).int_at("id")
     earlier_division = yard.divide_load(voided)
     expect farm.void(farm.farmer, voided).status() == 204
     expect yard.divide_load(voided).status() == 400
     for added in [
       earlier_division,
-      farm.load(cut_day, [home, far], a, none),
-      farm.measure(visit_day, a, "0.8"),
-      farm.transfer(cut_day, a, b, 8000),
-      farm.sell(cut_day, a, 8000, "A1"),
+      farm.enter(load(cut_day, [home, far], a, none)),
+      farm.enter(measurement(visit_day, a, "0.8")),
+      farm.enter(transfer(cut_day, a, b, 8000)),
+      farm.enter(sale(cut_day, :bin(a), 8000, "A1")),
     ] {
       expect yard.divide_load(added.int_at("id")).status() == 400
     }
 
     for fields in [List.filled(1, home), List.filled(2, home)] {
-      own = farm.load(cut_day, fields, a, 170_000).int_at("id")
-      expect farm.divide(own, [(home, 170_000)]).status() == 400
-      expect farm.divide(own, [(home, 100_000), (home, 70_000)]).status() == 400
-      expect farm.divide(own, [(home, 100_000), (far, 70_000)]).status() == 400
+      own = farm.enter(load(cut_day, fields, a, 170_000)).int_at("id")
+      expect farm.enter(division(own, [(home, 170_000)])).status() == 400
+      expect farm.enter(division(own, [(home, 100_000), (home, 70_000)])).status() == 400
+      expect farm.enter(division(own, [(home, 100_000), (far, 70_000)])).status() == 400
     }
 
     other = add_farm("Slough")
     (near, hill) = (other.add_field("Near"), other.add_field("Hill"))
-    theirs = other.load(cut_day, [near, hill], other.add_bin("A"), 8000).int_at("id")
+    theirs = other.enter(load(cut_day, [near, hill], other.add_bin("A"), 8000)).int_at("id")
     parts = [(near, 3000), (hill, 5000)]
-    (refusal, unknown) = (farm.divide(theirs, parts), farm.divide(9999, parts))
+    (refusal, unknown) = (farm.enter(division(theirs, parts)), farm.enter(division(9999, parts)))
     expect refusal.status() == 400 and unknown.status() == 400 and refusal.body == unknown.body
   })
 }
@@ -1703,7 +1643,7 @@ test "a division gives each field its own yield, until it or its record is voide
     yard = add_yard()
     Yard { farm, far, b, .. } = yard
     shared_load = yard.share_one_load()
-    _ = farm.measure(visit_day, b, "6")
+    _ = farm.enter(measurement(visit_day, b, "6"))
     undivided = farm.report().json_at("crops")
 
     id = yard.divide_load(shared_load).int_at("id")
@@ -1743,7 +1683,7 @@ test "a divided load's parts share their bin as any loads do" {
   with_server(() => {
     yard = add_yard()
     Yard { farm, home, far, .. } = yard
-    _ = farm.divide(yard.share_one_bin(), [(home, 4000), (far, 6000)])
+    _ = farm.enter(division(yard.share_one_bin(), [(home, 4000), (far, 6000)]))
     expect yields_kg(farm.report()) == [some(98_800), some(91_200)]
   })
 }
@@ -1752,9 +1692,9 @@ test "a damp sale is divided by its own kilograms, and its standard weight follo
   with_server(() => {
     yard = add_yard()
     Yard { farm, home, far, .. } = yard
-    sale = yard.share_one_sale()
-    expect farm.divide(sale, [(home, 9628), (far, 19_256)]).status() == 400
-    expect farm.divide(sale, [(far, 20_000), (home, 10_000)]).status() == 201
+    sold = yard.share_one_sale()
+    expect farm.enter(division(sold, [(home, 9628), (far, 19_256)])).status() == 400
+    expect farm.enter(division(sold, [(far, 20_000), (home, 10_000)])).status() == 201
     expect yields_kg(farm.report()) == [some(9628), some(19_256)]
   })
 }
@@ -1762,14 +1702,14 @@ test "a damp sale is divided by its own kilograms, and its standard weight follo
 test "a feeding straight from two fields is divided as a sale is" {
   with_server(() => {
     Yard { farm, home, far, .. } = add_yard()
-    farm.deliver(cut_day, [home, far], 900, "A1")
-    (sale, feeding) = (1, 2)
-    _ = farm.divide(feeding, [(home, 100), (far, 800)])
+    sold = farm.enter(sale(cut_day, :fields([home, far]), 900, "A1")).int_at("id")
+    fed = farm.enter(feeding(cut_day, :fields([home, far]), 900)).int_at("id")
+    _ = farm.enter(division(fed, [(home, 100), (far, 800)]))
     report = farm.report()
     expect ends(report) == [(100, 1000), (800, 1700)]
-    expect result_at(report, 0, "joined_by") == "[{sale}]"
+    expect result_at(report, 0, "joined_by") == "[{sold}]"
 
-    _ = farm.divide(sale, [(home, 200), (far, 700)])
+    _ = farm.enter(division(sold, [(home, 200), (far, 700)]))
     expect yields_kg(farm.report()) == [some(300), some(1500)]
   })
 }
@@ -1777,12 +1717,12 @@ test "a feeding straight from two fields is divided as a sale is" {
 test "a division narrows the ranges of fields that an unweighed load still joins" {
   with_server(() => {
     Yard { farm, home, far, a, .. } = add_yard()
-    shared_load = farm.load(cut_day, [home, far], a, 100_000).int_at("id")
-    unweighed = farm.load(cut_day, [far], a, none).int_at("id")
-    visit = farm.measure(visit_day, a, "15").int_at("id")
+    shared_load = farm.enter(load(cut_day, [home, far], a, 100_000)).int_at("id")
+    unweighed = farm.enter(load(cut_day, [far], a, none)).int_at("id")
+    visit = farm.enter(measurement(visit_day, a, "15")).int_at("id")
     expect ends(farm.report()) == [(0, 115_000), (35_000, 150_000)]
 
-    id = farm.divide(shared_load, [(home, 60_000), (far, 40_000)]).int_at("id")
+    id = farm.enter(division(shared_load, [(home, 60_000), (far, 40_000)])).int_at("id")
     report = farm.report()
     expect yields_kg(report) == [none] and ends(report) == [(51_000, 69_000), (81_000, 99_000)]
     expect result_at(report, 0, "joined_by") == "[{unweighed}]"
@@ -1816,9 +1756,9 @@ fn sheet_with(rows: [Str]) -> Text {
 
 // Home fills A, which is measured, and Far fills B, which isn't yet.
 fn Yard.fill_apart(self) {
-  _ = @farm.load(cut_day, [@home], @a, 170_000)
-  _ = @farm.load(cut_day, [@far], @b, 60_000)
-  _ = @farm.measure(visit_day, @a, "17")
+  _ = @farm.enter(load(cut_day, [@home], @a, 170_000))
+  _ = @farm.enter(load(cut_day, [@far], @b, 60_000))
+  _ = @farm.enter(measurement(visit_day, @a, "17"))
 }
 
 // Their rows, once B has measured 60 t.
@@ -1832,7 +1772,7 @@ test "the sheet has a field's figures once its bin is measured" {
     expect yard.farm.sheet().body
       == sheet_with([home_row, "2,Far,wheat,160.00,144000,,,,measurement"])
 
-    _ = yard.farm.measure(visit_day, yard.b, "6")
+    _ = yard.farm.enter(measurement(visit_day, yard.b, "6"))
     sheet = yard.farm.sheet()
     expect sheet.header("content-type") == "text/csv; charset=utf-8"
     expect sheet.bytes() == sheet_with([home_row, far_row]).bytes
@@ -1842,9 +1782,9 @@ test "the sheet has a field's figures once its bin is measured" {
 test "the sheet has each field's share of a mixed bin" {
   with_server(() => {
     Yard { farm, home, far, a, .. } = add_yard()
-    _ = farm.load(cut_day, [home], a, 150_000)
-    _ = farm.load(cut_day, [far], a, 50_000)
-    _ = farm.measure(visit_day, a, "19")
+    _ = farm.enter(load(cut_day, [home], a, 150_000))
+    _ = farm.enter(load(cut_day, [far], a, 50_000))
+    _ = farm.enter(measurement(visit_day, a, "19"))
     expect farm.sheet().body == sheet_with([
       "1,Home,wheat,160.00,144000,142500,890.6,1500,",
       "2,Far,wheat,160.00,144000,47500,296.9,96500,",
@@ -1856,8 +1796,8 @@ test "the sheet says all that a field waits for, in the report's order" {
   with_server(() => {
     yard = add_yard()
     yard.fill_apart()
-    _ = yard.farm.measure(visit_day, yard.b, "10")
-    _ = yard.farm.measure(visit_day, yard.c, "3")
+    _ = yard.farm.enter(measurement(visit_day, yard.b, "10"))
+    _ = yard.farm.enter(measurement(visit_day, yard.c, "3"))
     expect yard.farm.sheet().body == sheet_with([
       "1,Home,wheat,160.00,144000,,,,explanation",
       "2,Far,wheat,160.00,144000,,,,correction explanation",
@@ -1870,15 +1810,14 @@ test "the sheet has every crop's fields in order of id, and zeros only after a c
     yard = add_yard()
     Yard { farm, b, .. } = yard
     yard.fill_apart()
-    _ = farm.measure(visit_day, b, "6")
+    _ = farm.enter(measurement(visit_day, b, "6"))
     north = farm.add_field(`North, "low" end`, crop: "oats")
     _ = admin()
       .put("{farm.path}/fields/{north}/coverage", `{"acres":1.5,"insured_kg_per_acre":333.3}`)
     expect farm.sheet().body
       == sheet_with([home_row, far_row, `3,"North, ""low"" end",oats,1.50,500,,,,load_records`])
 
-    failure = `{"at":"2026-08-01T12:00:00Z","crop":"oats","field":3,"cause":"hail"}`
-    _ = farm.adjuster.post("{farm.path}/crop-failures", failure)
+    _ = farm.enter(crop_failure("2026-08-01", north).in_crop("oats"))
     expect farm.sheet().body
       == sheet_with([home_row, far_row, `3,"North, ""low"" end",oats,1.50,500,0,0.0,500,`])
   })
@@ -1907,7 +1846,7 @@ test "the sheet gives fields that share a load no figures, until it's divided" {
       "2,Far,wheat,160.00,144000,,,,measurement",
     ])
 
-    _ = farm.measure(visit_day, b, "6")
+    _ = farm.enter(measurement(visit_day, b, "6"))
     expect farm.sheet().body == sheet_with([
       "1,Home,wheat,160.00,144000,,,,reported_together",
       "2,Far,wheat,160.00,144000,,,,reported_together",
@@ -1926,10 +1865,8 @@ test "the sheet gives fields that are reported together no figures, even if thei
     yard = add_yard()
     Yard { farm, home, far, b, .. } = yard
     yard.fill_apart()
-    chaff = `"weight":{"kg":1,"moisture_percent":14.5,"dockage_percent":90}`
-    load = wheat_on(cut_day, "\"fields\":[{home},{far}],\"bin\":{b},{chaff}")
-    _ = farm.farmer.post("{farm.path}/loads", load)
-    _ = farm.measure(visit_day, b, "6")
+    _ = farm.enter(load(cut_day, [home, far], b, 1).with_sample("14.5", dockage_percent: "90"))
+    _ = farm.enter(measurement(visit_day, b, "6"))
     expect ends(farm.report()) == [(170_000, 170_000), (60_000, 60_000)]
     expect farm.sheet().body == sheet_with([
       "1,Home,wheat,160.00,144000,,,,reported_together",
@@ -1943,7 +1880,7 @@ test "everyone on the farm gets the same sheet, and it's refused just as the rep
     yard = add_yard()
     Yard { farm, b, .. } = yard
     yard.fill_apart()
-    _ = farm.measure(visit_day, b, "6")
+    _ = farm.enter(measurement(visit_day, b, "6"))
     for client in [copy farm.farmer, copy farm.adjuster, copy farm.reviewer, admin()] {
       expect client.get("{farm.path}/harvests/2026/fields.csv").body
         == sheet_with([home_row, far_row])
@@ -1970,24 +1907,25 @@ fn set_up_farm(name: Str) -> Customer {
   farm = add_farm(name)
   (field, spare) = (farm.add_field("{name} home"), farm.add_field("{name} spare"))
   (east, west) = (farm.add_bin("{name} east"), farm.add_bin("{name} west"))
-  _ = farm.carry_over(2026, east, 1000)
-  _ = farm.load("2026-09-01", [field], east, 30_000)
-  _ = farm.transfer("2026-09-02", east, west, 5000)
-  _ = farm.sell("2026-09-03", west, 4000, "{name} ticket")
-  _ = farm.feed("2026-09-04", west, 1000)
-  farm.deliver("2026-09-05", [field], 500, "{name} direct")
-  _ = farm.measure("2026-10-01", east, "2.6")
+  _ = farm.enter(carryover(2026, east, 1000))
+  _ = farm.enter(load(cut_day, [field], east, 30_000))
+  _ = farm.enter(transfer("2026-09-02", east, west, 5000))
+  _ = farm.enter(sale("2026-09-03", :bin(west), 4000, "{name} ticket"))
+  _ = farm.enter(feeding("2026-09-04", :bin(west), 1000))
+  expect farm.enter(sale("2026-09-05", :fields([field]), 500, "{name} direct")).status() == 201
+  expect farm.enter(feeding("2026-09-05", :fields([field]), 500)).status() == 201
+  _ = farm.enter(measurement("2026-10-01", east, "2.6"))
   far = farm.add_field("{name} far")
-  shared_load = farm.load("2026-09-01", [field, far], east, 800).int_at("id")
+  shared_load = farm.enter(load(cut_day, [field, far], east, 800)).int_at("id")
   _ = farm.void(
     farm.adjuster,
-    farm.write_off("2026-08-01", spare, "{name} hail").int_at("id"),
+    farm.enter(crop_failure("2026-08-01", spare, "{name} hail")).int_at("id"),
     name,
   )
   _ = [farm.report(), farm.sheet()]
 
   leaver = join(farm.path, "{name} relief", "adjuster")
-  _ = farm.divide(shared_load, [(field, 300), (far, 500)])
+  _ = farm.enter(division(shared_load, [(field, 300), (far, 500)]))
   Customer {
     people: [copy farm.farmer, copy farm.adjuster, copy farm.reviewer],
     staff: [admin()],
@@ -2024,18 +1962,18 @@ fn align_ids() {
 fn TestFarm.fill(self) -> Reply {
   (field, east, west) = (@add_field("Home"), @add_bin("East"), @add_bin("West"))
   replies = [
-    @carry_over(2026, east, 1000),
-    @load("2026-09-01", [field], east, 30_000),
-    @transfer("2026-09-02", east, west, 5000),
-    @sell("2026-09-03", west, 4000, "A1"),
-    @feed("2026-09-04", west, 1000),
-    @measure("2026-10-01", east, "2.6"),
-    @write_off("2026-08-01", field),
+    @enter(carryover(2026, east, 1000)),
+    @enter(load(cut_day, [field], east, 30_000)),
+    @enter(transfer("2026-09-02", east, west, 5000)),
+    @enter(sale("2026-09-03", :bin(west), 4000, "A1")),
+    @enter(feeding("2026-09-04", :bin(west), 1000)),
+    @enter(measurement("2026-10-01", east, "2.6")),
+    @enter(crop_failure("2026-08-01", field)),
   ]
   expect replies.all(reply => reply.status() == 201)
   far = @add_field("Far")
-  shared_load = @load("2026-09-01", [field, far], east, 800).int_at("id")
-  expect @divide(shared_load, [(field, 300), (far, 500)]).status() == 201
+  shared_load = @enter(load(cut_day, [field, far], east, 800)).int_at("id")
+  expect @enter(division(shared_load, [(field, 300), (far, 500)])).status() == 201
   @void(@adjuster, replies[6].int_at("id"))
 }
 
@@ -2046,15 +1984,18 @@ fn pry(own: TestFarm) {
   (field, bin) = (1001, 1001)
   for farm in [copy own, TestFarm { ..copy own, path: "/farms/2" }] {
     _ = farm.farmer.post("{farm.path}/bins", named("East"))
-    _ = farm.load("2026-10-01", [field], 1, 5)
-    _ = farm.load("2026-09-01", [1], bin, 5)
-    _ = farm.transfer("2026-10-01", bin, 1, 5)
-    _ = farm.sell("2026-09-03", 1, 5, "A1")
-    _ = farm.feed("2026-10-01", 1, 5)
-    _ = farm.measure("2026-09-01", 1, "1")
-    _ = farm.carry_over(2026, 1, 5)
-    _ = farm.write_off("2026-08-01", 1)
-    _ = [farm.divide(8, [(1, 300), (2, 500)]), farm.divide(8, [(field, 300), (field + 1, 500)])]
+    _ = farm.enter(load("2026-10-01", [field], 1, 5))
+    _ = farm.enter(load(cut_day, [1], bin, 5))
+    _ = farm.enter(transfer("2026-10-01", bin, 1, 5))
+    _ = farm.enter(sale("2026-09-03", :bin(1), 5, "A1"))
+    _ = farm.enter(feeding("2026-10-01", :bin(1), 5))
+    _ = farm.enter(measurement(cut_day, 1, "1"))
+    _ = farm.enter(carryover(2026, 1, 5))
+    _ = farm.enter(crop_failure("2026-08-01", 1))
+    _ = [
+      farm.enter(division(8, [(1, 300), (2, 500)])),
+      farm.enter(division(8, [(field, 300), (field + 1, 500)])),
+    ]
     _ = [farm.void(farm.adjuster, 1), farm.void(farm.farmer, 2)]
   }
 }
