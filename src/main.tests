@@ -12,11 +12,14 @@ import server/two_worlds
 import ./entries
 import ./grain
 import ./harvest
+import ./scenes/helpers/readings {
+  Totals, ends, harvests_kg, has_lot_that_disagrees, needs_carryover, needs_correction,
+  needs_explanation, needs_measurement, outcomes, ranges, reported_together, result_at, totals,
+}
 import ./scenes/helpers/requests {
   NewRecord, carryover, crop_failure, cut_day, division, feeding, load, measurement, measurement_of,
   round_floor, sale, transfer, visit_day,
 }
-import ./yields
 
 with scenarios
 
@@ -548,7 +551,7 @@ test "fields are reported together until a corrected record separates them" {
     (home, far, bin) = (farm.add_field("Home"), farm.add_field("Far"), farm.add_bin("East"))
     _ = farm.enter(load(cut_day, [home], bin, 30_000))
     unweighed = farm.enter(load("2026-09-02", [far], bin, none)).int_at("id")
-    expect farm.report().json_at("crops.0.results.0.waiting_for") == `["measurement"]`
+    expect result_at(farm.report(), 0, "waiting_for") == needs_measurement
 
     _ = farm.enter(measurement(visit_day, bin, "4"))
     together = farm.report()
@@ -605,8 +608,8 @@ test "a carryover settles both years of a bin that wasn't measured between them"
     _ = farm.enter(sale("2026-02-01", :bin(bin), 60_000, "A1"))
     _ = farm.enter(load(cut_day, [now], bin, 70_000))
     _ = farm.enter(measurement(visit_day, bin, "10"))
-    expect farm.report(2025).json_at("crops.0.results.0.waiting_for") == `["measurement"]`
-    expect farm.report().json_at("crops.0.results.0.waiting_for") == `["carryover"]`
+    expect result_at(farm.report(2025), 0, "waiting_for") == needs_measurement
+    expect result_at(farm.report(), 0, "waiting_for") == needs_carryover
 
     _ = farm.enter(carryover(2026, bin, 25_000))
     expect farm.report(2025).int_at("crops.0.harvest_kg") == 85_000
@@ -661,7 +664,7 @@ test "a field yields nothing only if an adjuster says so" {
   with_server(() => {
     farm = add_farm()
     field = farm.add_field("Home")
-    expect farm.report().json_at("crops.0.results.0.waiting_for") == `["load_records"]`
+    expect result_at(farm.report(), 0, "waiting_for") == `["load_records"]`
     _ = farm.enter(crop_failure("2026-08-01", field))
     expect farm.report().int_at("crops.0.results.0.yield.shortfall_kg") == 90_000
   })
@@ -684,17 +687,8 @@ fn add_yard() -> Yard {
   Yard { farm, home, far, a, b, c }
 }
 
-// A result's yield in kilograms an acre, or else what it's waiting for.
-fn outcome(report: Reply, position: Int) -> Text {
-  path = "crops.0.results.{position}"
-  has_yield = report.json_at("{path}.yield") != "null"
-  report.json_at(if has_yield { "{path}.yield.kg_per_acre" } else { "{path}.waiting_for" })
-}
-
-const withheld: Str = `["explanation"]`
-
 // The grain that vanished has also left a bin with far more than its loads.
-const withheld_and_overfull: Str = `["correction","explanation"]`
+const needs_both: Str = `["correction","explanation"]`
 
 // Home fills B, and A's carryover is measured between the two loads. Returns that measurement.
 fn Yard.measure_carryover_between_loads(self) -> Int {
@@ -714,7 +708,7 @@ test "carryover that vanishes withholds yields, even if it was measured between 
     measured = farm.report()
     expect farm.void(farm.adjuster, september).status() == 204
     for report in [measured, farm.report()] {
-      expect outcome(report, 0) == withheld_and_overfull
+      expect outcomes(report)[0] == needs_both
       expect report.int_at("crops.0.harvest_kg") == 140_000
       expect report.int_at("crops.0.missing_kg") == 40_000
       expect report.int_at("crops.0.missing_in_harvest_kg") == 40_000
@@ -733,13 +727,13 @@ test "this year's measured grain that vanishes withholds yields, until its trans
     _ = farm.enter(measurement(visit_day, b, "15"))
 
     doubled = farm.report()
-    expect outcome(doubled, 0) == withheld and outcome(doubled, 1) == withheld_and_overfull
+    expect outcomes(doubled) == [needs_explanation, needs_both]
     expect doubled.int_at("crops.0.harvest_kg") == 250_000
     expect doubled.int_at("crops.0.missing_in_harvest_kg") == 100_000
 
     _ = farm.enter(transfer("2026-09-05", a, b, none))
     explained = farm.report()
-    expect outcome(explained, 0) == "625.0" and outcome(explained, 1) == "312.5"
+    expect outcomes(explained) == ["625.0", "312.5"]
     expect explained.int_at("crops.0.harvest_kg") == 150_000
     expect explained.int_at("crops.0.missing_kg") == 0
     expect explained.int_at("crops.0.missing_in_harvest_kg") == 0
@@ -756,14 +750,14 @@ test "carryover that vanishes from the bin that it was moved to withholds yields
     _ = farm.enter(measurement(visit_day, c, "0"))
 
     report = farm.report()
-    expect outcome(report, 0) == withheld_and_overfull
+    expect outcomes(report)[0] == needs_both
     expect report.int_at("crops.0.harvest_kg") == 140_000
     expect report.int_at("crops.0.missing_in_harvest_kg") == 40_000
   })
 }
 
 test "exactly 5% of the harvest may vanish" {
-  (depth_m, missing_kg, expected) = each(("3.49", 5100, withheld), ("3.5", 5000, "625.0"))
+  (depth_m, missing_kg, expected) = each(("3.49", 5100, needs_explanation), ("3.5", 5000, "625.0"))
   with_server(() => {
     yard = add_yard()
     Yard { farm, a, b, .. } = yard
@@ -772,7 +766,7 @@ test "exactly 5% of the harvest may vanish" {
     _ = farm.enter(measurement(visit_day, b, "10"))
 
     report = farm.report()
-    expect outcome(report, 0) == expected
+    expect outcomes(report)[0] == expected
     expect report.int_at("crops.0.missing_in_harvest_kg") == missing_kg
   })
 }
@@ -787,7 +781,7 @@ test "grain that's measured after the last load, and vanishes later, withholds n
     _ = farm.enter(measurement("2026-12-15", a, "7"))
 
     report = farm.report()
-    expect outcome(report, 0) == "625.0" and outcome(report, 1) == "312.5"
+    expect outcomes(report) == ["625.0", "312.5"]
     expect report.int_at("crops.0.missing_kg") == 30_000
     expect report.int_at("crops.0.missing_in_harvest_kg") == 0
   })
@@ -802,7 +796,7 @@ test "grain that's found to have vanished before the first load withholds nothin
     _ = farm.enter(measurement(visit_day, b, "10"))
 
     report = farm.report()
-    expect outcome(report, 0) == "625.0"
+    expect outcomes(report)[0] == "625.0"
     expect report.int_at("crops.0.missing_kg") == 40_000
     expect report.int_at("crops.0.missing_in_harvest_kg") == 0
   })
@@ -813,8 +807,6 @@ test "grain that's found to have vanished before the first load withholds nothin
 fn TestFarm.add_three_bins(self) -> (Int, Int, Int) {
   (@add_bin("X"), @add_bin("Y"), @add_bin("Z"))
 }
-
-const needs_correction: Str = `["correction"]`
 
 test "a bin may differ from its loads by 15% or by 5,000 kg, and holds up only its own fields" {
   (load_kg, depth_m, harvest_kg, expected) = each(
@@ -835,7 +827,7 @@ test "a bin may differ from its loads by 15% or by 5,000 kg, and holds up only i
     _ = farm.enter(measurement(visit_day, y, "5"))
 
     report = farm.report()
-    expect outcome(report, 0) == expected and outcome(report, 1) == "500.0"
+    expect outcomes(report) == [expected, "500.0"]
     expect report.int_at("crops.0.results.0.harvest_kg") == harvest_kg
     expect report.json_at("crops.0.pools.0.lots.0.disagrees_with_loads")
       == "{expected == needs_correction}"
@@ -856,14 +848,14 @@ test "a mistyped transfer can't give one field's grain to another's yield" {
     }
 
     report = farm.report()
-    expect outcome(report, 0) == needs_correction and outcome(report, 1) == needs_correction
+    expect outcomes(report) == [needs_correction, needs_correction]
     expect report.int_at("crops.0.results.0.harvest_kg") == 18_182
     expect report.int_at("crops.0.results.1.harvest_kg") == 181_818
 
     _ = farm.void(farm.farmer, mistyped)
     _ = farm.enter(transfer("2026-09-10", x, z, 100_000))
     corrected = farm.report()
-    expect outcome(corrected, 0) == "1000.0" and outcome(corrected, 1) == "1000.0"
+    expect outcomes(corrected) == ["1000.0", "1000.0"]
   })
 }
 
@@ -875,7 +867,7 @@ test "a load with no weight can explain any gain, but no shortage" {
     _ = farm.enter(load(cut_day, [home], x, 100_000))
     _ = farm.enter(load("2026-09-02", [home], x, none))
     _ = farm.enter(measurement(visit_day, x, depth_m))
-    expect outcome(farm.report(), 0) == expected
+    expect outcomes(farm.report())[0] == expected
   })
 }
 
@@ -888,8 +880,6 @@ fn opening(report: Reply, bin: Int) -> (Text, Int) {
   span = spans.first_where(span => span.bin == bin) else panic("the bin is in the report")
   ("{span.opening_basis.name}", span.opening_kg)
 }
-
-const needs_carryover: Str = `["carryover"]`
 
 test "a bin that got a transfer last spring waits until an adjuster says what it held" {
   has_carryover = each(true, false)
@@ -905,7 +895,7 @@ test "a bin that got a transfer last spring waits until an adjuster says what it
     _ = farm.enter(measurement(visit_day, y, "14"))
 
     report = farm.report()
-    expect outcome(report, 0) == needs_carryover and report.int_at("crops.0.harvest_kg") == 0
+    expect outcomes(report)[0] == needs_carryover and report.int_at("crops.0.harvest_kg") == 0
     expect opening(report, y) == ("unconfirmed", 10_000)
 
     _ = if has_carryover {
@@ -914,7 +904,7 @@ test "a bin that got a transfer last spring waits until an adjuster says what it
       farm.enter(measurement("2026-08-01", y, "4"))
     }
 
-    expect outcome(farm.report(), 0) == "1000.0"
+    expect outcomes(farm.report())[0] == "1000.0"
   })
 }
 
@@ -937,16 +927,11 @@ test "a bin that gave a transfer last spring waits too, but not one that made a 
     _ = farm.enter(measurement(visit_day, x, "17"))
 
     report = farm.report()
-    expect outcome(report, 0) == expected and opening(report, x) == (basis, 70_000)
+    expect outcomes(report)[0] == expected and opening(report, x) == (basis, 70_000)
   })
 }
 
 // ## A bin that loses its own stock
-
-// The wheat's harvest, what's missing, and what's missing in harvest.
-fn weights(report: Reply) -> List<Int> {
-  ["harvest_kg", "missing_kg", "missing_in_harvest_kg"].map(name => report.int_at("crops.0.{name}"))
-}
 
 test "old grain that's fed with no record doesn't come off the harvest in another bin" {
   (moved_kg, missing_kg) = each((some(10_000), 30_000), (none, 20_000))
@@ -963,20 +948,18 @@ test "old grain that's fed with no record doesn't come off the harvest in anothe
 
     // The transfer's 10 t may have stayed in Y.
     report = farm.report()
-    expect weights(report) == [40_000, missing_kg, 20_000] and outcome(report, 0) == withheld
+    expect totals(report)
+      == Totals { harvest_kg: 40_000, missing_kg, missing_in_harvest_kg: 20_000 }
+    expect outcomes(report)[0] == needs_explanation
 
     _ = farm.enter(feeding("2026-11-15", :bin(x), 30_000))
     explained = farm.report()
-    expect weights(explained) == [50_000, 0, 0] and outcome(explained, 0) == "500.0"
+    expect totals(explained) == Totals { harvest_kg: 50_000 }
+    expect outcomes(explained)[0] == "500.0"
   })
 }
 
 // ## Grain that turns up in a bin of known stock
-
-// The wheat's harvest, and what's unexplained.
-fn harvest_and_unexplained(report: Reply) -> (Int, Int) {
-  (report.int_at("crops.0.harvest_kg"), report.int_at("crops.0.unexplained_kg"))
-}
 
 test "grain that turns up in a sale from an empty bin withholds yields, until its load is entered" {
   with_server(() => {
@@ -987,13 +970,15 @@ test "grain that turns up in a sale from an empty bin withholds yields, until it
     _ = farm.enter(measurement(visit_day, a, "0"))
 
     report = farm.report()
-    expect harvest_and_unexplained(report) == (10_000, 140_000) and outcome(report, 0) == withheld
+    expect totals(report) == Totals { harvest_kg: 10_000, unexplained_kg: 140_000 }
+    expect outcomes(report)[0] == needs_explanation
     expect report.int_at("crops.0.carryover_kg") == 0
     expect farm.sheet().contains("1,Home,wheat,160.00,144000,,,,explanation\r\n")
 
     _ = farm.enter(load("2026-08-20", [home], a, none))
     explained = farm.report()
-    expect harvest_and_unexplained(explained) == (150_000, 0) and outcome(explained, 0) == "937.5"
+    expect totals(explained) == Totals { harvest_kg: 150_000 }
+    expect outcomes(explained)[0] == "937.5"
   })
 }
 
@@ -1005,15 +990,16 @@ test "grain that turns up in an empty bin's measurement withholds yields, but is
     _ = farm.enter(sale("2026-10-20", :fields([home]), 10_000, "F1"))
 
     report = farm.report()
-    expect harvest_and_unexplained(report) == (10_000, 140_000) and outcome(report, 0) == withheld
+    expect totals(report) == Totals { harvest_kg: 10_000, unexplained_kg: 140_000 }
+    expect outcomes(report)[0] == needs_explanation
     expect report.int_at("crops.0.carryover_kg") == 140_000
   })
 }
 
 test "a crop failure has no yield if over 5,000 kg turns up in a bin that was found empty" {
   (has_carryover, depth_m, unexplained_kg, expected) = each(
-    (true, "14", 140_000, withheld),
-    (true, "0.51", 5100, withheld),
+    (true, "14", 140_000, needs_explanation),
+    (true, "0.51", 5100, needs_explanation),
     (true, "0.5", 0, "0.0"),
     (false, "14", 0, "0.0"),
   )
@@ -1024,7 +1010,8 @@ test "a crop failure has no yield if over 5,000 kg turns up in a bin that was fo
     _ = farm.enter(measurement(visit_day, a, depth_m))
 
     report = farm.report()
-    expect harvest_and_unexplained(report) == (0, unexplained_kg) and outcome(report, 0) == expected
+    expect totals(report) == Totals { harvest_kg: 0, unexplained_kg }
+    expect outcomes(report)[0] == expected
   })
 }
 
@@ -1038,24 +1025,17 @@ test "grain that turns up beyond last year's books withholds yields, until the b
     _ = farm.enter(measurement(visit_day, a, "12"))
 
     report = farm.report()
-    expect harvest_and_unexplained(report) == (120_000, 20_000) and outcome(report, 0) == withheld
+    expect totals(report) == Totals { harvest_kg: 120_000, unexplained_kg: 20_000 }
+    expect outcomes(report)[0] == needs_explanation
 
     _ = farm.enter(carryover(2026, a, 50_000))
     explained = farm.report()
-    expect harvest_and_unexplained(explained) == (100_000, 0) and outcome(explained, 0) == "625.0"
+    expect totals(explained) == Totals { harvest_kg: 100_000 }
+    expect outcomes(explained)[0] == "625.0"
   })
 }
 
 // ## Filled bins whose gains don't fit their pool's harvest
-
-// Each result's harvest, and its yield in kilograms an acre or else what it's waiting for.
-fn outcomes(report: Reply) -> List<(Int, Text)> {
-  List.filled_by(report.int_at("crops.0.results.size"), at => {
-    (report.int_at("crops.0.results.{at}.harvest_kg"), outcome(report, at))
-  })
-}
-
-fn has_lot_that_disagrees(report: Reply) -> Bool { report.contains(`"disagrees_with_loads":true`) }
 
 // All of A's carryover of 50 t moves to B, and is entered as `moved_kg`. Home then puts 150 t into
 // B, and `second` 150 t into C, which gives B 5 t. Returns the first transfer.
@@ -1078,13 +1058,16 @@ test "old grain that raised one bin's gain can't come off another bin's field" {
     yard = add_yard()
     guessed = yard.move_old_grain_and_fill(10_000, yard.far, load_kg)
     report = yard.farm.report()
-    expect outcomes(report) == [(167_647, needs_correction), (132_353, needs_correction)]
+    expect harvests_kg(report) == [167_647, 132_353]
+    expect outcomes(report) == [needs_correction, needs_correction]
     expect report.int_at("crops.0.harvest_kg") == 300_000 and not has_lot_that_disagrees(report)
     expect yard.farm.sheet().contains("2,Far,wheat,160.00,144000,,,,correction\r\n")
 
     _ = yard.farm.void(yard.farm.farmer, guessed)
     _ = yard.farm.enter(transfer("2026-08-01", yard.a, yard.b, none))
-    expect outcomes(yard.farm.report()) == [(150_000, "937.5"), (150_000, "937.5")]
+    corrected = yard.farm.report()
+    expect harvests_kg(corrected) == [150_000, 150_000]
+    expect outcomes(corrected) == ["937.5", "937.5"]
   })
 }
 
@@ -1095,9 +1078,10 @@ test "the bins' gains may come to 5% more than their pool's harvest" {
     _ = yard.move_old_grain_and_fill(moved_kg, yard.far)
     report = yard.farm.report()
     if is_allowed {
-      expect outcomes(report) == [(157_143, "982.1"), (142_857, "892.9")]
+      expect harvests_kg(report) == [157_143, 142_857]
+      expect outcomes(report) == ["982.1", "892.9"]
     } else {
-      expect outcome(report, 0) == needs_correction and outcome(report, 1) == needs_correction
+      expect outcomes(report) == [needs_correction, needs_correction]
     }
   })
 }
@@ -1117,9 +1101,10 @@ test "the bins' gains may come to 5,000 kg less than their pool's harvest" {
 
     report = farm.report()
     if is_allowed {
-      expect outcomes(report) == [(42_667, "266.7"), (37_333, "233.3")]
+      expect harvests_kg(report) == [42_667, 37_333]
+      expect outcomes(report) == ["266.7", "233.3"]
     } else {
-      expect outcome(report, 0) == needs_correction and outcome(report, 1) == needs_correction
+      expect outcomes(report) == [needs_correction, needs_correction]
     }
   })
 }
@@ -1128,7 +1113,8 @@ test "the bins' gains hold up no pool whose loads are all one field's" {
   with_server(() => {
     yard = add_yard()
     _ = yard.move_old_grain_and_fill(10_000, yard.home)
-    expect outcomes(yard.farm.report())[0] == (300_000, "1875.0")
+    report = yard.farm.report()
+    expect harvests_kg(report)[0] == 300_000 and outcomes(report)[0] == "1875.0"
   })
 }
 
@@ -1144,16 +1130,20 @@ test "a filled bin that gained nothing can't take its neighbour's grain" {
 
     report = farm.report()
     if is_weighed {
-      expect outcomes(report) == [(127_714, needs_correction), (21_286, needs_correction)]
+      expect harvests_kg(report) == [127_714, 21_286]
+      expect outcomes(report) == [needs_correction, needs_correction]
     } else {
-      expect outcomes(report) == [(149_000, needs_correction)]
+      expect harvests_kg(report) == [149_000]
+      expect outcomes(report) == [needs_correction]
       expect result_at(report, 0, "combined_yield") == "null"
     }
 
     expect not has_lot_that_disagrees(report)
 
     _ = farm.enter(sale("2026-10-01", :bin(c), 26_000, "A1"))
-    expect outcomes(farm.report()) == [(150_000, "937.5"), (25_000, "156.3")]
+    corrected = farm.report()
+    expect harvests_kg(corrected) == [150_000, 25_000]
+    expect outcomes(corrected) == ["937.5", "156.3"]
   })
 }
 
@@ -1217,7 +1207,9 @@ test "a hopper under no depth of grain still counts, if it's already saved" {
     expect refusal_of(insertion_as_sent(refused, author: 3, bin_ids: [bin])) is none
 
     expect farm.reviewer.get("{farm.path}/records/2").int_at("standard_kg") == 22_619
-    expect outcomes(farm.report()) == [(22_619, "226.2")]
+    report = farm.report()
+    expect harvests_kg(report) == [22_619]
+    expect outcomes(report) == ["226.2"]
     expect farm.void(farm.adjuster, 2).status() == 204
   })
 }
@@ -1253,7 +1245,9 @@ test "a late repeat of a feeding or a crop failure enters no second record" {
       }
     }
 
-    expect farm.record_count() == 2 and outcomes(farm.report())[0] == (80_000, "500.0")
+    report = farm.report()
+    expect farm.record_count() == 2
+    expect harvests_kg(report)[0] == 80_000 and outcomes(report)[0] == "500.0"
 
     reused = keyed.enter(feeding(cut_day, :fields([home]), 70_000))
     expect reused.status() == 409 and reused.text_at("code") == "key_reused"
@@ -1363,7 +1357,7 @@ test "a crop can fail from April 1, and that leaves last year's report alone" {
     _ = farm.enter(measurement("2025-10-15", x, "4"))
     _ = farm.enter(sale("2026-06-16", :bin(x), 10_000, "A1"))
     last_year = farm.report(2025)
-    expect outcome(last_year, 0) == "400.0"
+    expect outcomes(last_year)[0] == "400.0"
 
     expect farm.enter(crop_failure("2026-03-31T23:59:00Z", now)).status() == 400
     added = farm.enter(crop_failure("2026-04-01T00:00:00Z", now))
@@ -1372,7 +1366,7 @@ test "a crop can fail from April 1, and that leaves last year's report alone" {
     listed = farm.reviewer.get("{farm.path}/records?year=2026")
     expect listed.int_at("items.size") == 1 and listed.int_at("items.0.id") == added.int_at("id")
     expect farm.reviewer.get("{farm.path}/records?year=2025").int_at("items.size") == 3
-    expect outcome(farm.report(), 0) == "0.0"
+    expect outcomes(farm.report())[0] == "0.0"
     expect farm.report(2025).body == last_year.body
   })
 }
@@ -1405,17 +1399,6 @@ test "a field can fail from its April to the next June, and is loaded only in it
 
 // ## Ranges
 
-// A result's ranges, each as its field, its least and most, and its least and most shortfall.
-fn ranges(report: Reply, position: Int = 0) -> List<List<Int>> {
-  json.decode<List<yields.Range>>(result_at(report, position, "ranges")).map(range => {
-    [range.field, range.least_kg, range.most_kg, range.least_shortfall_kg, range.most_shortfall_kg]
-  })
-}
-
-fn result_at(report: Reply, position: Int, name: Str) -> Text {
-  report.json_at("crops.0.results.{position}.{name}")
-}
-
 // Home fills A, which is measured, and Far fills B, which isn't yet. One truck is topped up in Far
 // on its way to A. Returns that load.
 fn Yard.share_one_load(self) -> Int {
@@ -1432,7 +1415,7 @@ test "one shared load doesn't hide a field's loss behind its neighbour's good cr
     Yard { farm, home, far, b, .. } = yard
     shared_load = yard.share_one_load()
     waiting = farm.report()
-    expect outcome(waiting, 0) == `["measurement"]`
+    expect outcomes(waiting)[0] == needs_measurement
     expect ranges(waiting).is_empty() and result_at(waiting, 0, "least_shortfall_kg") == "null"
     expect result_at(waiting, 0, "joined_by") == "[{shared_load}]"
 
@@ -1484,9 +1467,6 @@ test "a load with no weight leaves the weighed ones 15% either way, within their
     expect result_at(report, 0, "joined_by") == "[{unweighed}]"
   })
 }
-
-// The least and the most of each field in the first result.
-fn ends(report: Reply) -> List<(Int, Int)> { ranges(report).map(range => (range[1], range[2])) }
 
 test "the rest of a bin belongs jointly to the fields of its unweighed loads" {
   with_server(() => {
@@ -1632,12 +1612,6 @@ test "only this farm's live, weighed and shared records can be divided" {
   })
 }
 
-// What each result has a yield on, or none if it has no yield of its own.
-fn yields_kg(report: Reply) -> List<Int?> {
-  json.decode<List<yields.Finding>>(report.json_at("crops.0.results"))
-    .map(result => result.yield.map(_ => result.harvest_kg))
-}
-
 test "a division gives each field its own yield, until it or its record is voided" {
   with_server(() => {
     yard = add_yard()
@@ -1648,7 +1622,7 @@ test "a division gives each field its own yield, until it or its record is voide
 
     id = yard.divide_load(shared_load).int_at("id")
     report = farm.report()
-    expect yields_kg(report) == [some(173_000), some(65_000)]
+    expect harvests_kg(report) == [173_000, 65_000] and outcomes(report) == ["1081.3", "406.3"]
     expect ranges(report, 1) == [[far, 65_000, 65_000, 79_000, 79_000]]
     expect result_at(report, 1, "least_shortfall_kg") == "79000"
     for position in 0..2 {
@@ -1662,7 +1636,7 @@ test "a division gives each field its own yield, until it or its record is voide
     again = yard.divide_load(shared_load).int_at("id")
     expect farm.void(farm.farmer, shared_load).status() == 204
     unloaded = farm.report()
-    expect yields_kg(unloaded) == [some(178_000), some(60_000)]
+    expect harvests_kg(unloaded) == [178_000, 60_000] and outcomes(unloaded) == ["1112.5", "375.0"]
     for position in 0..2 { expect result_at(unloaded, position, "divided_by") == "[]" }
     expect farm.void(farm.adjuster, again).status() == 204
   })
@@ -1673,8 +1647,8 @@ test "a division frees one field's yield while the other waits" {
     yard = add_yard()
     id = yard.divide_load(yard.share_one_load()).int_at("id")
     report = yard.farm.report()
-    expect yields_kg(report) == [some(173_000), none] and outcome(report, 1) == `["measurement"]`
-    expect result_at(report, 1, "harvest_kg") == "5000"
+    expect harvests_kg(report) == [173_000, 5000]
+      and outcomes(report) == ["1081.3", needs_measurement]
     expect result_at(report, 1, "divided_by") == "[{id}]"
   })
 }
@@ -1684,7 +1658,8 @@ test "a divided load's parts share their bin as any loads do" {
     yard = add_yard()
     Yard { farm, home, far, .. } = yard
     _ = farm.enter(division(yard.share_one_bin(), [(home, 4000), (far, 6000)]))
-    expect yields_kg(farm.report()) == [some(98_800), some(91_200)]
+    divided = farm.report()
+    expect harvests_kg(divided) == [98_800, 91_200] and outcomes(divided) == ["617.5", "570.0"]
   })
 }
 
@@ -1695,7 +1670,8 @@ test "a damp sale is divided by its own kilograms, and its standard weight follo
     sold = yard.share_one_sale()
     expect farm.enter(division(sold, [(home, 9628), (far, 19_256)])).status() == 400
     expect farm.enter(division(sold, [(far, 20_000), (home, 10_000)])).status() == 201
-    expect yields_kg(farm.report()) == [some(9628), some(19_256)]
+    divided = farm.report()
+    expect harvests_kg(divided) == [9628, 19_256] and outcomes(divided) == ["60.2", "120.4"]
   })
 }
 
@@ -1710,7 +1686,8 @@ test "a feeding straight from two fields is divided as a sale is" {
     expect result_at(report, 0, "joined_by") == "[{sold}]"
 
     _ = farm.enter(division(sold, [(home, 200), (far, 700)]))
-    expect yields_kg(farm.report()) == [some(300), some(1500)]
+    divided = farm.report()
+    expect harvests_kg(divided) == [300, 1500] and outcomes(divided) == ["1.9", "9.4"]
   })
 }
 
@@ -1724,7 +1701,8 @@ test "a division narrows the ranges of fields that an unweighed load still joins
 
     id = farm.enter(division(shared_load, [(home, 60_000), (far, 40_000)])).int_at("id")
     report = farm.report()
-    expect yields_kg(report) == [none] and ends(report) == [(51_000, 69_000), (81_000, 99_000)]
+    expect outcomes(report) == [reported_together]
+    expect ends(report) == [(51_000, 69_000), (81_000, 99_000)]
     expect result_at(report, 0, "joined_by") == "[{unweighed}]"
     expect result_at(report, 0, "divided_by") == "[{id}]"
     expect report.json_at("crops.0.pools.0.lots.0.shares.0.records")
