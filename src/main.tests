@@ -1881,29 +1881,40 @@ test "everyone on the farm gets the same sheet, and it's refused just as the rep
 
 // ## Access
 
-fn set_up_farm(name: Str) -> Customer {
-  farm = add_farm(name)
-  (field, spare) = (farm.add_field("{name} home"), farm.add_field("{name} spare"))
-  (east, west) = (farm.add_bin("{name} east"), farm.add_bin("{name} west"))
-  _ = farm.enter(carryover(2026, east, 1000))
-  _ = farm.enter(load(cut_day, [field], east, 30_000))
-  _ = farm.enter(transfer("2026-09-02", east, west, 5000))
-  _ = farm.enter(sale("2026-09-03", :bin(west), 4000, "{name} ticket"))
-  _ = farm.enter(feeding("2026-09-04", :bin(west), 1000))
-  expect farm.enter(sale("2026-09-05", :fields([field]), 500, "{name} direct")).status() == 201
-  expect farm.enter(feeding("2026-09-05", :fields([field]), 500)).status() == 201
-  _ = farm.enter(measurement("2026-10-01", east, "2.6"))
-  far = farm.add_field("{name} far")
-  shared_load = farm.enter(load(cut_day, [field, far], east, 800)).int_at("id")
-  _ = farm.void(
-    farm.adjuster,
-    farm.enter(crop_failure("2026-08-01", spare, "{name} hail")).int_at("id"),
-    name,
-  )
-  _ = [farm.report(), farm.sheet()]
+// Enters each kind of record, and returns the last reply. All of the text begins with `name`, so
+// farms that are filled under one name have the same names, receipts and times.
+fn TestFarm.fill(self, name: Str) -> Reply {
+  (home, far) = (@add_field("{name} home"), @add_field("{name} far"))
+  spare = @add_field("{name} spare")
+  (east, west) = (@add_bin("{name} east"), @add_bin("{name} west"))
+  for new in [
+    carryover(2026, east, 1000),
+    load(cut_day, [home], east, 30_000),
+    transfer("2026-09-02", east, west, 5000),
+    sale("2026-09-03", :bin(west), 4000, "{name} ticket"),
+    feeding("2026-09-04", :bin(west), 1000),
+    sale("2026-09-05", :fields([home]), 500, "{name} direct"),
+    feeding("2026-09-05", :fields([home]), 500),
+    measurement("2026-10-01", east, "2.6"),
+  ] {
+    expect @enter(new).status() == 201
+  }
 
+  shared_load = @enter(load(cut_day, [home, far], east, 800)).int_at("id")
+  failure = @enter(crop_failure("2026-08-01", spare, "{name} hail")).int_at("id")
+  expect @void(@adjuster, failure, name).status() == 204
+  divided = @enter(division(shared_load, [(home, 300), (far, 500)]))
+  expect divided.status() == 201
+  divided
+}
+
+fn add_customer(name: Str) -> Customer {
+  farm = add_farm(name)
   leaver = join(farm.path, "{name} relief", "adjuster")
-  _ = farm.enter(division(shared_load, [(field, 300), (far, 500)]))
+  _ = [farm.report(), farm.sheet()]  // These show the test which year to ask for.
+
+  // Its division only works once, so the test needs that to come last.
+  _ = farm.fill(name)
   Customer {
     people: [copy farm.farmer, copy farm.adjuster, copy farm.reviewer],
     staff: [admin()],
@@ -1924,7 +1935,7 @@ fn set_up_farm(name: Str) -> Customer {
 // This finds each route by itself, and fails if one farm's people can see or change another's data.
 test "each route keeps farms apart" {
   set_time_limit(10m)
-  access_test.run(with_server, set_up_farm)
+  access_test.run(with_server, add_customer)
 }
 
 // Every farm's ids come from the same counters (NOTES.md). This moves them to the same place in
@@ -1936,43 +1947,24 @@ fn align_ids() {
     is none
 }
 
-// Gives the farm the same names, receipt and times as any other that's filled by this.
-fn TestFarm.fill(self) -> Reply {
-  (field, east, west) = (@add_field("Home"), @add_bin("East"), @add_bin("West"))
-  replies = [
-    @enter(carryover(2026, east, 1000)),
-    @enter(load(cut_day, [field], east, 30_000)),
-    @enter(transfer("2026-09-02", east, west, 5000)),
-    @enter(sale("2026-09-03", :bin(west), 4000, "A1")),
-    @enter(feeding("2026-09-04", :bin(west), 1000)),
-    @enter(measurement("2026-10-01", east, "2.6")),
-    @enter(crop_failure("2026-08-01", field)),
-  ]
-  expect replies.all(reply => reply.status() == 201)
-  far = @add_field("Far")
-  shared_load = @enter(load(cut_day, [field, far], east, 800)).int_at("id")
-  expect @enter(division(shared_load, [(field, 300), (far, 500)])).status() == 201
-  @void(@adjuster, replies[6].int_at("id"))
-}
-
 // The hidden farm is number 2. Its field, its first bin and its carryover are each number 1, and
-// its load is record 2, and its shared load record 8. This tries them on both farms, in each write
+// its load is record 2, and its shared load record 9. This tries them on both farms, in each write
 // that `own`'s people may send.
 fn pry(own: TestFarm) {
   (field, bin) = (1001, 1001)
   for farm in [copy own, TestFarm { ..copy own, path: "/farms/2" }] {
-    _ = farm.farmer.post("{farm.path}/bins", named("East"))
+    _ = farm.farmer.post("{farm.path}/bins", named("Same east"))
     _ = farm.enter(load("2026-10-01", [field], 1, 5))
     _ = farm.enter(load(cut_day, [1], bin, 5))
     _ = farm.enter(transfer("2026-10-01", bin, 1, 5))
-    _ = farm.enter(sale("2026-09-03", :bin(1), 5, "A1"))
+    _ = farm.enter(sale("2026-09-03", :bin(1), 5, "Same ticket"))
     _ = farm.enter(feeding("2026-10-01", :bin(1), 5))
     _ = farm.enter(measurement(cut_day, 1, "1"))
     _ = farm.enter(carryover(2026, 1, 5))
     _ = farm.enter(crop_failure("2026-08-01", 1))
     _ = [
-      farm.enter(division(8, [(1, 300), (2, 500)])),
-      farm.enter(division(8, [(field, 300), (field + 1, 500)])),
+      farm.enter(division(9, [(1, 300), (2, 500)])),
+      farm.enter(division(9, [(field, 300), (field + 1, 500)])),
     ]
     _ = [farm.void(farm.adjuster, 1), farm.void(farm.farmer, 2)]
   }
@@ -1999,11 +1991,11 @@ test "no reply or refusal depends on another farm's data, or on whether it exist
     _ = worlds.secretly(
       owner: admin(),
       outsiders: [copy own.farmer, copy own.adjuster],
-      () => add_farm("Slough").fill(),
+      () => add_farm("Slough").fill("Same"),
     )
 
     align_ids()
-    _ = own.fill()
+    _ = own.fill("Same")
     pry(own)
     worlds.also_get(["{own.path}/records?bin=1", "{own.path}/records?field=1"])
   })
