@@ -6,64 +6,34 @@ import tasks
 import time
 import server/access_test { Customer }
 import server/db { Schema }
-import server/scenarios { Reply, TestClient, anonymous, as_user, kill, move_clock, start, wait }
+import server/scenarios { Reply, anonymous, kill, move_clock, start, wait }
 import server/test_db
 import server/two_worlds
-import ./entries
+import ./entries { Kind }
 import ./grain
-import ./harvest
+import ./scenes/helpers/clients { TestFarm, add_farm, add_person, admin, field_body, join, named }
+import ./scenes/helpers/direct_sql { insertion_as_sent, refusal_of }
 import ./scenes/helpers/readings {
   Totals, ends, harvests_kg, has_lot_that_disagrees, needs_carryover, needs_correction,
-  needs_explanation, needs_measurement, outcomes, ranges, reported_together, result_at, totals,
+  needs_explanation, needs_measurement, opening, outcomes, ranges, reported_together, result_at,
+  totals,
 }
 import ./scenes/helpers/requests {
   NewRecord, carryover, crop_failure, cut_day, division, feeding, load, measurement, measurement_of,
   round_floor, sale, transfer, visit_day,
 }
+import ./scenes/helpers/yard { Yard, add_yard }
 
-with scenarios
+with scenarios, Keys, KeyChecks = test_keys()
 
-const admin_token: Str = "the admin's token for tests"
+pub const admin_token: Str = "the admin's token for tests"
 
 // The test database accepts any client, so its password is empty.
-with Keys, KeyChecks =
+pub fn test_keys() -> FakeKeys {
   FakeKeys.with_keys([("DATABASE_URL", "".bytes), ("ADMIN_TOKEN", admin_token.bytes)])
-
-fn with_server(scene: fn()) { test_db.run(main, database.Migrations.steps, scene) }
-
-fn with_token(name: Str, token: Str) -> TestClient {
-  as_user(name).with_header("authorization", "Bearer {token}")
 }
 
-fn admin() -> TestClient { with_token("admin", admin_token) }
-
-fn named(name: Str) -> Text { json.object().put("name", name).finish() }
-
-data Person { id: Int, client: TestClient }
-
-fn add_person(name: Str) -> Person {
-  id = admin().post("/accounts", named(name)).int_at("id")
-  Person { id, client: with_token(name, admin().post("/accounts/{id}/token", "").text_at("token")) }
-}
-
-fn join(farm_path: Str, name: Str, role: Str) -> Person {
-  person = add_person("{name} {role}")
-  body = json.object().put("role", role).finish()
-  expect admin().put("{farm_path}/members/{person.id}", body).status() == 204
-  person
-}
-
-data TestFarm { path: Text, farmer: TestClient, adjuster: TestClient, reviewer: TestClient }
-
-fn add_farm(name: Str = "Coulee") -> TestFarm {
-  path = "/farms/{admin().post("/farms", named(name)).int_at("id")}"
-  TestFarm {
-    path,
-    farmer: join(path, name, "farmer").client,
-    adjuster: join(path, name, "adjuster").client,
-    reviewer: join(path, name, "reviewer").client,
-  }
-}
+pub fn with_server(scene: fn()) { test_db.run(main, database.Migrations.steps, scene) }
 
 // ## Accounts and farms
 
@@ -115,20 +85,6 @@ test "only the admin assigns roles, and there's no second admin" {
 
 // ## Bins and fields
 
-fn TestFarm.add_bin(self, name: Str) -> Int {
-  @farmer.post("{@path}/bins", named(name)).int_at("id")
-}
-
-// The body for 100 acres, insured for 900 kg each.
-fn field_body(name: Str, year: Int = 2026, crop: Str = "wheat") -> Text {
-  field = json.object().put("name", name).put("year", year).put("crop", crop)
-  field.put("acres", 100).put("insured_kg_per_acre", 900).finish()
-}
-
-fn TestFarm.add_field(self, name: Str, year: Int = 2026, crop: Str = "wheat") -> Int {
-  admin().post("{@path}/fields", field_body(name, year, crop)).int_at("id")
-}
-
 test "a bin can't be added twice under two spellings" {
   with_server(() => {
     farm = add_farm()
@@ -159,18 +115,6 @@ test "only the admin says what's insured" {
 }
 
 // ## Records
-
-// Sends a record as the farmer or the adjuster, by its kind.
-fn TestFarm.enter(self, new: NewRecord) -> Reply {
-  @author_of(new.kind).post("{@path}/{new.route()}", new.body)
-}
-
-fn TestFarm.author_of(self, kind: entries.Kind) -> TestClient {
-  match kind {
-    :load | :transfer | :sale | :feeding => @farmer
-    :measurement | :carryover | :crop_failure | :division => @adjuster
-  }
-}
 
 test "a record is kept as it was entered, with its author and its standard weight" {
   with_server(() => {
@@ -280,10 +224,6 @@ test "a retry doesn't enter a load twice, even if a reply is lost" {
 
 // ## Corrections
 
-fn TestFarm.void(self, by: TestClient, record: Int, reason: Str = "a slip") -> Reply {
-  by.post("{@path}/records/{record}/void", json.object().put("reason", reason).finish())
-}
-
 test "a voided record stays, with who voided it and why, and its receipt can be entered again" {
   with_server(() => {
     farm = add_farm()
@@ -337,15 +277,6 @@ test "a field can't be removed while a record names it, even one that's being en
 // ## Rules on saved data
 // These go around the routes, as a later route with a bug might.
 
-// Returns why the database refused `change`, or none if it was saved.
-fn refusal_of(change: sql.Statement) -> Text? {
-  with db.Pool = db.new_pool(), db.Db = test_db.of_scene() {
-    db.transaction(tx => tx.execute(change)) catch e { return "{e}" }
-  }
-
-  none
-}
-
 fn breaks(rule: Str, change: sql.Statement) -> Bool {
   refusal_of(change) is some(why) and why.contains(rule)
 }
@@ -363,28 +294,8 @@ fn add_saved_farms() -> TestFarm {
   farm
 }
 
-// Saves a record on farm 1 in 2026, with none of its route's checks.
-fn insertion_as_sent(
-  new: NewRecord,
-  author: Int,
-  bin_ids: [Int] = [],
-  field_ids: [Int] = [],
-) -> sql.Statement {
-  entry = "\{\"kind\":\"{new.kind.name}\",{new.body[1..]}"
-  """
-    insert into record (farm_id, kind, year, at, bin_ids, field_ids, entry, entered_by)
-    values (1, {new.kind}, 2026, now(), {bin_ids}::bigint[], {field_ids}::bigint[],
-      {entry}::text::jsonb, {author})
-    """
-}
-
 // Saves a bare entry of wheat in bin 1. `members` is the part of it that names its fields.
-fn insertion(
-  kind: entries.Kind,
-  author: Int,
-  field_ids: [Int] = [],
-  members: Str = "",
-) -> sql.Statement {
+fn insertion(kind: Kind, author: Int, field_ids: [Int] = [], members: Str = "") -> sql.Statement {
   insertion_as_sent(
     NewRecord { kind, body: "\{\"crop\":\"wheat\"{members}}" },
     author,
@@ -443,14 +354,14 @@ fn division_insertion(
   insertion_as_sent(division(record, parts), author, field_ids: [1, 5])
 }
 
-fn insertion_of(kind: entries.Kind, author: Int) -> sql.Statement {
+fn insertion_of(kind: Kind, author: Int) -> sql.Statement {
   if kind == :division { division_insertion(author) } else { insertion(kind, author) }
 }
 
 test "the database lets only the farm's own adjusters and farmers enter and void their records" {
   with_server(() => {
     add_saved_shared_load(add_saved_farms())
-    for kind in entries.Kind.all {
+    for kind in Kind.all {
       rightful = if kind.is_adjusters { 3 } else { 2 }
       for author in 1..=7 {
         if author == rightful { continue }
@@ -511,8 +422,6 @@ test "the database keeps a division to its record's fields and weight, and to on
 }
 
 // ## Reports
-
-fn TestFarm.report(self, year: Int = 2026) -> Reply { @reviewer.get("{@path}/harvests/{year}") }
 
 test "a mixed bin is divided among its fields, without the carryover or a later sale" {
   with_server(() => {
@@ -672,21 +581,6 @@ test "a field yields nothing only if an adjuster says so" {
 
 // ## Grain that goes missing in harvest
 
-// A farm with two fields of 160 acres, and three bins.
-data Yard { farm: TestFarm, home: Int, far: Int, a: Int, b: Int, c: Int }
-
-fn add_yard() -> Yard {
-  farm = add_farm()
-  (home, far) = (farm.add_field("Home"), farm.add_field("Far"))
-  coverage = `{"acres":160,"insured_kg_per_acre":900}`
-  for field in [home, far] {
-    _ = admin().put("{farm.path}/fields/{field}/coverage", coverage)
-  }
-
-  (a, b, c) = (farm.add_bin("A"), farm.add_bin("B"), farm.add_bin("C"))
-  Yard { farm, home, far, a, b, c }
-}
-
 // The grain that vanished has also left a bin with far more than its loads.
 const needs_both: Str = `["correction","explanation"]`
 
@@ -804,10 +698,6 @@ test "grain that's found to have vanished before the first load withholds nothin
 
 // ## Loads that disagree with their bin
 
-fn TestFarm.add_three_bins(self) -> (Int, Int, Int) {
-  (@add_bin("X"), @add_bin("Y"), @add_bin("Z"))
-}
-
 test "a bin may differ from its loads by 15% or by 5,000 kg, and holds up only its own fields" {
   (load_kg, depth_m, harvest_kg, expected) = each(
     (100_000, "8.5", 85_000, "850.0"),
@@ -872,14 +762,6 @@ test "a load with no weight can explain any gain, but no shortage" {
 }
 
 // ## Last spring's transfers
-
-// How the first span of a bin opened, and with what.
-fn opening(report: Reply, bin: Int) -> (Text, Int) {
-  pools = json.decode<List<harvest.PoolEvidence>>(report.json_at("crops.0.pools"))
-  spans = pools.flat_map(pool => copy pool.spans)
-  span = spans.first_where(span => span.bin == bin) else panic("the bin is in the report")
-  ("{span.opening_basis.name}", span.opening_kg)
-}
 
 test "a bin that got a transfer last spring waits until an adjuster says what it held" {
   has_carryover = each(true, false)
@@ -1149,8 +1031,6 @@ test "a filled bin that gained nothing can't take its neighbour's grain" {
 
 // ## Empty hopper bins
 
-fn TestFarm.record_count(self) -> Int { @reviewer.get("{@path}/records").int_at("items.size") }
-
 test "a hopper under no depth of grain is refused, and isn't saved" {
   with_server(() => {
     farm = add_farm()
@@ -1216,15 +1096,6 @@ test "a hopper under no depth of grain still counts, if it's already saved" {
 
 // ## Late repeats
 
-// The same farm, whose farmer and adjuster send `key` with each request.
-fn TestFarm.with_key(self, key: Str) -> TestFarm {
-  TestFarm {
-    ..copy self,
-    farmer: @farmer.with_header("idempotency-key", key),
-    adjuster: @adjuster.with_header("idempotency-key", key),
-  }
-}
-
 // The server has a moment to sweep out the keys that have lapsed.
 fn pass(time: Duration) {
   move_clock(time)
@@ -1255,7 +1126,7 @@ test "a late repeat of a feeding or a crop failure enters no second record" {
 }
 
 // A record of this kind. Record 1 is a load from both fields.
-fn Yard.record_of(self, kind: entries.Kind) -> NewRecord {
+fn Yard.record_of(self, kind: Kind) -> NewRecord {
   match kind {
     :carryover => carryover(2026, @a, 5)
     :load => load(cut_day, [@home], @a, none)
@@ -1279,7 +1150,7 @@ fn told(reply: Reply) -> Text {
 
 // Sends several other requests under a kind's key, and then its own. That comes last, since the
 // server library then answers for the key for another day.
-fn Yard.use_key(self, kind: entries.Kind, other_farm: Str) -> List<Text> {
+fn Yard.use_key(self, kind: Kind, other_farm: Str) -> List<Text> {
   client = @farm.with_key(kind.name).author_of(kind)
   (own, other) = (@record_of(kind), @record_of(if kind == :load { :feeding } else { :load }))
   path = "{@farm.path}/{own.route()}"
@@ -1303,7 +1174,7 @@ test "however late, a key that entered any kind of record gets the replies of it
     _ = admin().put("{other_farm}/members/3", `{"role":"adjuster"}`)
     _ = farm.enter(load(cut_day, [yard.home, yard.far], yard.a, 5))
 
-    kinds = entries.Kind.all
+    kinds = Kind.all
     for kind in kinds {
       expect farm.with_key(kind.name).enter(yard.record_of(kind)).status() == 201
     }
@@ -1399,16 +1270,6 @@ test "a field can fail from its April to the next June, and is loaded only in it
 
 // ## Ranges
 
-// Home fills A, which is measured, and Far fills B, which isn't yet. One truck is topped up in Far
-// on its way to A. Returns that load.
-fn Yard.share_one_load(self) -> Int {
-  _ = @farm.enter(load(cut_day, [@home], @a, 170_000))
-  topped_up = @farm.enter(load(cut_day, [@home, @far], @a, 8000)).int_at("id")
-  _ = @farm.enter(load(cut_day, [@far], @b, 60_000))
-  _ = @farm.enter(measurement(visit_day, @a, "17.8"))
-  topped_up
-}
-
 test "one shared load doesn't hide a field's loss behind its neighbour's good crop" {
   with_server(() => {
     yard = add_yard()
@@ -1429,15 +1290,6 @@ test "one shared load doesn't hide a field's loss behind its neighbour's good cr
     expect result_at(report, 0, "joined_by") == "[{shared_load}]"
     expect result_at(report, 0, "divided_by") == "[]"
   })
-}
-
-// Both fields fill A, which measures 5% less than their loads. Returns the one that they share.
-fn Yard.share_one_bin(self) -> Int {
-  _ = @farm.enter(load(cut_day, [@home], @a, 100_000))
-  topped_up = @farm.enter(load(cut_day, [@home, @far], @a, 10_000)).int_at("id")
-  _ = @farm.enter(load(cut_day, [@far], @a, 90_000))
-  _ = @farm.enter(measurement(visit_day, @a, "19"))
-  topped_up
 }
 
 test "ranges go by the bin's measurement, and the least shortfall may be the combined one" {
@@ -1484,12 +1336,6 @@ test "the rest of a bin belongs jointly to the fields of its unweighed loads" {
   })
 }
 
-// Sells 30 t of damp wheat straight from both fields, which is 28,884 kg. Returns that sale.
-fn Yard.share_one_sale(self) -> Int {
-  damp = sale(cut_day, :fields([@home, @far]), 30_000, "A1").with_sample("16", "2")
-  @farm.enter(damp).int_at("id")
-}
-
 test "a sale straight from two fields may be all of either's" {
   with_server(() => {
     yard = add_yard()
@@ -1503,11 +1349,6 @@ test "a sale straight from two fields may be all of either's" {
 }
 
 // ## Divisions
-
-// The right division of the load that `share_one_load` returns.
-fn Yard.divide_load(self, record: Int) -> Reply {
-  @farm.enter(division(record, [(@home, 3000), (@far, 5000)]))
-}
 
 test "a division is an adjuster's record, under its record's year and fields, and no bin" {
   with_server(() => {
@@ -1721,10 +1562,6 @@ test "of two divisions that are sent at once, one is kept" {
 }
 
 // ## The sheet
-
-fn TestFarm.sheet(self, year: Int = 2026) -> Reply {
-  @reviewer.get("{@path}/harvests/{year}/fields.csv")
-}
 
 fn sheet_with(rows: [Str]) -> Text {
   var text = "field,name,crop,acres,insured_kg,harvest_kg,kg_per_acre,shortfall_kg,note\r\n"

@@ -1,6 +1,7 @@
 // Reads what a report says of its first crop.
 import json
 import server/scenarios { Reply }
+import /src/harvest { PoolEvidence }
 import /src/yields { Finding, Range }
 
 pub data Totals {
@@ -48,6 +49,14 @@ pub const reported_together: Str = "[]"
 
 pub fn has_lot_that_disagrees(report: Reply) -> Bool {
   report.contains(`"disagrees_with_loads":true`)
+}
+
+// How the first span of a bin opened, and with what.
+pub fn opening(report: Reply, bin: Int) -> (Text, Int) {
+  pools = json.decode<List<PoolEvidence>>(report.json_at("crops.0.pools"))
+  spans = pools.flat_map(pool => copy pool.spans)
+  span = spans.first_where(span => span.bin == bin) else panic("the bin is in the report")
+  ("{span.opening_basis.name}", span.opening_kg)
 }
 
 // A result's ranges, each as its field, its least and most, and its least and most shortfall.
