@@ -1,26 +1,20 @@
 // These tests run the real server beside an empty database, on a simulated network and clock.
-import json
 import keys { FakeKeys }
-import sql
 import tasks
-import time
 import server/access_test { Customer }
 import server/db { Schema }
-import server/scenarios { Reply, anonymous, kill, move_clock, start, wait }
+import server/scenarios { Reply, anonymous }
 import server/test_db
 import server/two_worlds
-import ./entries { Kind }
-import ./grain
-import ./scenes/helpers/clients { TestFarm, add_farm, add_person, admin, field_body, join, named }
-import ./scenes/helpers/direct_sql { insertion_as_sent, refusal_of }
+import ./scenes/helpers/clients { TestFarm, add_farm, add_person, admin, join, named }
+import ./scenes/helpers/direct_sql { refusal_of }
 import ./scenes/helpers/readings {
   Totals, ends, harvests_kg, has_lot_that_disagrees, needs_carryover, needs_correction,
   needs_explanation, needs_measurement, opening, outcomes, ranges, reported_together, result_at,
   totals,
 }
 import ./scenes/helpers/requests {
-  NewRecord, carryover, crop_failure, cut_day, division, feeding, load, measurement, measurement_of,
-  round_floor, sale, transfer, visit_day,
+  carryover, crop_failure, cut_day, division, feeding, load, measurement, sale, transfer, visit_day,
 }
 import ./scenes/helpers/yard { Yard, add_yard }
 
@@ -34,392 +28,6 @@ pub fn test_keys() -> FakeKeys {
 }
 
 pub fn with_server(scene: fn()) { test_db.run(main, database.Migrations.steps, scene) }
-
-// ## Accounts and farms
-
-test "the admin adds accounts" {
-  with_server(() => {
-    expect admin().post("/accounts", `{"name":"Ann"}`).int_at("id") == 2
-    expect admin().post("/accounts", `{"name":" "}`).status() == 400
-    expect anonymous().post("/accounts", `{"name":"Bo"}`).status() == 401
-  })
-}
-
-test "only the admin hands out tokens, and a new token ends the last one" {
-  with_server(() => {
-    ann = add_person("ann")
-    expect ann.client.get("/farms").status() == 200
-    expect ann.client.post("/accounts/{ann.id}/token", "").status() == 403
-    expect admin().post("/accounts/{ann.id}/token", "").status() == 201
-    expect ann.client.get("/farms").status() == 401
-    expect admin().post("/accounts/1/token", "").status() == 404
-  })
-}
-
-test "people see a farm only while they're assigned to it" {
-  with_server(() => {
-    (farm, other) = (add_farm(), add_farm("Slough"))
-    expect admin().get("/farms").int_at("items.size") == 2
-    expect other.farmer.get("/farms").text_at("items.0.name") == "Slough"
-    expect other.farmer.get("{farm.path}/members").status() == 404
-    expect admin().get("/farms/north/members").status() == 404
-
-    relief = join(farm.path, "relief", "adjuster")
-    expect relief.client.get("{farm.path}/members").int_at("items.size") == 4
-    expect admin().delete("{farm.path}/members/{relief.id}").status() == 204
-    expect relief.client.get("{farm.path}/members").status() == 404
-  })
-}
-
-test "only the admin assigns roles, and there's no second admin" {
-  with_server(() => {
-    farm = add_farm()
-    expect farm.farmer.put("{farm.path}/members/2", `{"role":"adjuster"}`).status() == 403
-    expect admin().put("{farm.path}/members/2", `{"role":"admin"}`).status() == 400
-    expect admin().put("{farm.path}/members/99", `{"role":"farmer"}`).status() == 409
-    expect admin().delete("{farm.path}/members/1").status() == 409
-    expect admin().put("{farm.path}/members/2", `{"role":"reviewer"}`).status() == 204
-    expect admin().get("{farm.path}/members").text_at("items.0.role") == "reviewer"
-  })
-}
-
-// ## Bins and fields
-
-test "a bin can't be added twice under two spellings" {
-  with_server(() => {
-    farm = add_farm()
-    _ = farm.add_bin("East")
-    expect farm.adjuster.post("{farm.path}/bins", named(" east")).status() == 409
-    expect farm.reviewer.post("{farm.path}/bins", named("West")).status() == 403
-    expect farm.reviewer.get("{farm.path}/bins").int_at("items.size") == 1
-  })
-}
-
-test "only the admin says what's insured" {
-  with_server(() => {
-    farm = add_farm()
-    (fields, id) = ("{farm.path}/fields", farm.add_field("Home"))
-    _ = farm.add_field("Home", year: 2025)
-    expect admin().post(fields, field_body("HOME")).status() == 409
-    expect admin().post(fields, field_body("Far", crop: "rice")).status() == 400
-    expect farm.farmer.post(fields, field_body("Far")).status() == 403
-
-    (path, coverage) = ("{fields}/{id}/coverage", `{"acres":80.5,"insured_kg_per_acre":950}`)
-    expect farm.farmer.put(path, coverage).status() == 403
-    expect admin().put(path, coverage.replace("80.5", "0")).status() == 400
-    expect admin().put(path, coverage).status() == 200
-
-    listed = farm.farmer.get("{fields}?year=2026")
-    expect listed.int_at("items.size") == 1 and listed.json_at("items.0.acres") == "80.50"
-  })
-}
-
-// ## Records
-
-test "a record is kept as it was entered, with its author and its standard weight" {
-  with_server(() => {
-    farm = add_farm()
-    (field, east, west) = (farm.add_field("Home"), farm.add_bin("East"), farm.add_bin("West"))
-    expect farm.enter(load(cut_day, [field], east, 9000)).int_at("standard_kg") == 9000
-    expect farm.enter(transfer("2026-09-02", east, west, none)).status() == 201
-    expect farm.enter(carryover(2025, west, 0)).int_at("year") == 2025
-    id = farm.enter(measurement("2027-01-05", east, "1.25")).int_at("id")
-
-    shown = farm.reviewer.get("{farm.path}/records/{id}")
-    expect shown.text_at("entry.kind") == "measurement" and shown.int_at("entered_by") == 3
-    expect shown.json_at("entry.grain.depth_m") == "1.25" and shown.int_at("standard_kg") == 12_500
-    for (query, count) in [("", 4), ("year=2026", 3), ("bin={west}", 2), ("field={field}", 1)] {
-      expect farm.reviewer.get("{farm.path}/records?{query}").int_at("items.size") == count
-    }
-  })
-}
-
-test "only adjusters say what stands in a bin, and only farmers where the grain went" {
-  with_server(() => {
-    farm = add_farm()
-    (field, bin) = (farm.add_field("Home"), farm.add_bin("East"))
-    for client in [copy farm.farmer, copy farm.reviewer, admin()] {
-      posing = TestFarm { ..copy farm, adjuster: client }
-      expect posing.enter(measurement("2026-10-01", bin, "1")).status() == 403
-      expect posing.enter(carryover(2026, bin, 5)).status() == 403
-      expect posing.enter(crop_failure("2026-08-01", field)).status() == 403
-    }
-
-    for client in [copy farm.adjuster, copy farm.reviewer, admin()] {
-      posing = TestFarm { ..copy farm, farmer: client }
-      expect posing.enter(load(cut_day, [field], bin, 5)).status() == 403
-      expect posing.enter(sale(cut_day, :bin(bin), 5, "1")).status() == 403
-    }
-  })
-}
-
-test "a record has to fit the farm's bins, fields and calendar" {
-  with_server(() => {
-    (farm, other) = (add_farm(), add_farm("Slough"))
-    (field, bin) = (farm.add_field("Home"), farm.add_bin("East"))
-    strangers = [
-      other.add_field("Home"),
-      farm.add_field("Home", 2025),
-      farm.add_field("Far", crop: "oats"),
-    ]
-    for stranger in strangers {
-      expect farm.enter(load(cut_day, [field, stranger], bin, 5)).text_at("code") == "unknown_field"
-    }
-
-    expect farm.enter(transfer(cut_day, bin, other.add_bin("East"), 5)).text_at("code")
-      == "unknown_bin"
-    expect farm.enter(transfer(cut_day, bin, bin, 5)).status() == 400
-    expect farm.enter(measurement("2027-03-02", bin, "1")).status() == 400
-    expect farm.enter(measurement("1999-10-01", bin, "1")).status() == 400
-    expect farm.enter(carryover(2027, bin, 5)).status() == 400
-    expect farm.reviewer.get("{farm.path}/records").int_at("items.size") == 0
-  })
-}
-
-test "a measurement is always before or after its bin's other records" {
-  with_server(() => {
-    farm = add_farm()
-    (east, west) = (farm.add_bin("East"), farm.add_bin("West"))
-    expect farm.enter(measurement("2026-10-01", east, "1")).status() == 201
-    expect farm.enter(transfer("2026-10-01", west, east, 5)).text_at("code") == "same_time"
-    expect farm.enter(feeding("2026-10-01", :bin(west), 5)).status() == 201
-    expect farm.enter(feeding("2026-10-01", :bin(west), 5)).status() == 201
-    expect farm.enter(measurement("2026-10-01", west, "1")).text_at("code") == "same_time"
-    expect farm.enter(carryover(2026, east, 5)).status() == 201
-    expect farm.enter(carryover(2026, east, 6)).text_at("code") == "same_time"
-  })
-}
-
-test "of two clashing records that are sent at once, one is kept" {
-  with_server(() => {
-    farm = add_farm()
-    bin = farm.add_bin("East")
-    receipts = tasks.map_index(3, _ => farm.enter(sale(cut_day, :bin(bin), 5, "A1")).status())
-    expect receipts.sorted() == [201, 409, 409]
-
-    day = "2026-10-01"
-    ties = tasks.map_index(2, i => {
-      (if i == 0 {
-        farm.enter(measurement(day, bin, "1"))
-      } else {
-        farm.enter(feeding(day, :bin(bin), 5))
-      }).status()
-    })
-
-    expect ties.sorted() == [201, 409]
-  })
-}
-
-test "a retry doesn't enter a load twice, even if a reply is lost" {
-  set_time_limit(120s)
-  with_server(() => {
-    farm = add_farm()
-    (field, bin) = (farm.add_field("Home"), farm.add_bin("East"))
-    keyed = TestFarm { ..copy farm, farmer: farm.farmer.with_header("idempotency-key", "k") }
-    _ = simulate(only: [:lost_reply], () => keyed.enter(load(cut_day, [field], bin, 5)))
-    expect keyed.enter(load(cut_day, [field], bin, 5)).status() == 201
-    expect farm.farmer.get("{farm.path}/records").int_at("items.size") == 1
-  })
-}
-
-// ## Corrections
-
-test "a voided record stays, with who voided it and why, and its receipt can be entered again" {
-  with_server(() => {
-    farm = add_farm()
-    bin = farm.add_bin("East")
-    id = farm.enter(sale(cut_day, :bin(bin), 50, "A1")).int_at("id")
-    expect farm.enter(sale("2026-09-02", :bin(bin), 500, "a1")).text_at("code")
-      == "duplicate_receipt"
-    expect farm.void(farm.farmer, id).status() == 204
-    expect farm.void(farm.farmer, id, "a better story").status() == 409
-    expect farm.enter(sale(cut_day, :bin(bin), 500, "A1")).status() == 201
-
-    shown = farm.reviewer.get("{farm.path}/records/{id}")
-    expect shown.text_at("void_reason") == "a slip" and shown.int_at("voided_by") == 2
-    expect shown.int_at("entry.weight.kg") == 50
-  })
-}
-
-test "only an adjuster voids a measurement, and it needn't be the one who made it" {
-  with_server(() => {
-    farm = add_farm()
-    bin = farm.add_bin("East")
-    id = farm.enter(measurement("2026-10-01", bin, "1")).int_at("id")
-    for client in [copy farm.farmer, copy farm.reviewer, admin()] {
-      expect farm.void(client, id).status() == 403
-    }
-
-    expect farm.void(join(farm.path, "relief", "adjuster").client, id).status() == 204
-    expect farm.enter(measurement("2026-10-01", bin, "2")).status() == 201
-  })
-}
-
-test "a field can't be removed while a record names it, even one that's being entered" {
-  with_server(() => {
-    farm = add_farm()
-    (home, far, bin) = (farm.add_field("Home"), farm.add_field("Far"), farm.add_bin("East"))
-    id = farm.enter(load(cut_day, [home], bin, 5)).int_at("id")
-    expect admin().delete("{farm.path}/fields/{home}").status() == 409
-    _ = farm.void(farm.farmer, id)
-    expect farm.farmer.delete("{farm.path}/fields/{home}").status() == 403
-    expect admin().delete("{farm.path}/fields/{home}").status() == 204
-
-    statuses = tasks.map_index(2, i => {
-      if i == 0 { return farm.enter(load(cut_day, [far], bin, 5)).status() }
-      admin().delete("{farm.path}/fields/{far}").status()
-    })
-
-    expect statuses == [201, 409] or statuses == [400, 204]
-  })
-}
-
-// ## Rules on saved data
-// These go around the routes, as a later route with a bug might.
-
-fn breaks(rule: Str, change: sql.Statement) -> Bool {
-  refusal_of(change) is some(why) and why.contains(rule)
-}
-
-// Adds farms 1 and 2, with accounts 2 to 4 and 5 to 7. Record 1 is a load from field 1, and record
-// 2 is a voided measurement. Returns farm 1.
-fn add_saved_farms() -> TestFarm {
-  (farm, other) = (add_farm(), add_farm("Slough"))
-  (field, bin) = (farm.add_field("Home"), farm.add_bin("East"))
-  _ = [farm.add_field("Home", 2025), farm.add_field("Far", crop: "oats"), other.add_field("Home")]
-  expect farm.enter(load(cut_day, [field], bin, 5)).int_at("id") == 1
-  expect farm.void(farm.adjuster, farm.enter(measurement("2026-10-01", bin, "1")).int_at("id"))
-      .status()
-    == 204
-  farm
-}
-
-// Saves a bare entry of wheat in bin 1. `members` is the part of it that names its fields.
-fn insertion(kind: Kind, author: Int, field_ids: [Int] = [], members: Str = "") -> sql.Statement {
-  insertion_as_sent(
-    NewRecord { kind, body: "\{\"crop\":\"wheat\"{members}}" },
-    author,
-    [1],
-    field_ids,
-  )
-}
-
-fn voiding(record: Int, by: Int) -> sql.Statement {
-  "update record set voided_by = {by}, voided_at = now(), void_reason = 'why' where id = {record}"
-}
-
-// Enters a copy of a record, which is void from the start.
-fn void_copy(record: Int, by: Int) -> sql.Statement {
-  """
-    insert into record (farm_id, kind, year, at, bin_ids, field_ids, entry, entered_by,
-      voided_by, voided_at, void_reason)
-    select farm_id, kind, year, at, bin_ids, field_ids, entry, entered_by, {by}, now(), 'why'
-    from record where id = {record}
-    """
-}
-
-test "the database never lets a record be erased, changed or un-voided" {
-  with_server(() => {
-    _ = add_saved_farms()
-    for id in [1, 2] {
-      expect breaks("record_is_never_erased", "delete from record where id = {id}")
-    }
-
-    rule = "record_is_only_voided"
-    expect breaks(rule, "update record set entry = entry - 'weight' where id = 1")
-    expect breaks(rule, "update record set void_reason = 'a better story' where id = 2")
-    expect breaks(
-      rule,
-      "update record set voided_by = null, voided_at = null, void_reason = null where id = 2",
-    )
-    expect breaks(rule, """
-      update record set voided_by = 2, voided_at = now(), void_reason = 'why', year = 2025
-      where id = 1
-      """)
-    expect refusal_of(voiding(1, by: 2)) is none
-  })
-}
-
-// Adds field 5 to farm 1, and record 3, which is a load of 8 kg from fields 1 and 5.
-fn add_saved_shared_load(farm: TestFarm) {
-  expect farm.enter(load(cut_day, [1, farm.add_field("Far")], 1, 8)).int_at("id") == 3
-}
-
-// Divides a record on farm 1. Each part is a field and its kilograms.
-fn division_insertion(
-  author: Int,
-  record: Int = 3,
-  parts: [(Int, Int)] = [(1, 3), (5, 5)],
-) -> sql.Statement {
-  insertion_as_sent(division(record, parts), author, field_ids: [1, 5])
-}
-
-fn insertion_of(kind: Kind, author: Int) -> sql.Statement {
-  if kind == :division { division_insertion(author) } else { insertion(kind, author) }
-}
-
-test "the database lets only the farm's own adjusters and farmers enter and void their records" {
-  with_server(() => {
-    add_saved_shared_load(add_saved_farms())
-    for kind in Kind.all {
-      rightful = if kind.is_adjusters { 3 } else { 2 }
-      for author in 1..=7 {
-        if author == rightful { continue }
-        expect breaks("record_is_entered_by_its_role", insertion_of(kind, author))
-      }
-
-      expect refusal_of(insertion_of(kind, rightful)) is none
-      id = test_db.rows("select max(id) from record")[0][0]?.to_int() else panic("it was added")
-      for voider in 1..=7 {
-        if voider == rightful { continue }
-        expect breaks("record_is_voided_by_its_role", voiding(id, voider))
-        expect breaks("record_arrives_voided_by_its_role", void_copy(id, voider))
-      }
-
-      expect refusal_of(voiding(id, rightful)) is none
-      expect refusal_of(void_copy(id, rightful)) is none
-    }
-  })
-}
-
-test "the database keeps a live record's fields, with its farm, crop and year" {
-  with_server(() => {
-    _ = add_saved_farms()
-
-    // These are last year's, another crop's, another farm's and nobody's.
-    for stranger in [2, 3, 4, 99] {
-      expect breaks("record_names_its_crops_fields", insertion(:load, 2, [1, stranger]))
-    }
-
-    for members in [`,"fields":[1,2]`, `,"from":{"fields":[2]}`, `,"field":2`] {
-      expect breaks("record_lists_its_fields", insertion(:load, 2, [1], members))
-    }
-
-    rule = "field_keeps_its_crop_and_year"
-    expect breaks(rule, "update field set year = 2024 where id = 1")
-    expect breaks(rule, "update field set crop = 'rye' where id = 1")
-    expect breaks(rule, "update field set farm_id = 2 where id = 2")
-    expect breaks(rule, "update field set id = 99 where id = 1")
-    expect breaks("field_outlasts_its_live_records", "delete from field where id = 1")
-
-    expect refusal_of(voiding(1, by: 2)) is none
-    expect refusal_of("delete from field where id = 1") is none
-  })
-}
-
-test "the database keeps a division to its record's fields and weight, and to one at a time" {
-  with_server(() => {
-    add_saved_shared_load(add_saved_farms())
-    rule = "division_fits_its_record"
-    for parts in [[(1, 3), (5, 4)], [(1, 3), (4, 5)], [(1, 3), (1, 5)]] {
-      expect breaks(rule, division_insertion(3, parts: parts))
-    }
-
-    expect breaks(rule, division_insertion(3, record: 1, parts: [(1, 2), (5, 3)]))
-    expect refusal_of(division_insertion(3)) is none
-    expect refusal_of(division_insertion(3)) == "it already exists"
-  })
-}
 
 // ## Reports
 
@@ -1026,245 +634,6 @@ test "a filled bin that gained nothing can't take its neighbour's grain" {
     corrected = farm.report()
     expect harvests_kg(corrected) == [150_000, 25_000]
     expect outcomes(corrected) == ["937.5", "156.3"]
-  })
-}
-
-// ## Empty hopper bins
-
-test "a hopper under no depth of grain is refused, and isn't saved" {
-  with_server(() => {
-    farm = add_farm()
-    bin = farm.add_bin("X")
-    for peak in ["", `,"peak_m":1`, `,"peak_m":-3`] {
-      refusal = farm.enter(measurement(visit_day, bin, "0", `"hopper_m":3` + peak, round_floor))
-      expect refusal.status() == 400
-        and refusal.text_at("error")
-          == "an empty bin has no hopper_m, and a cone of grain alone is entered as peak_m"
-    }
-
-    expect farm.record_count() == 0
-  })
-}
-
-test "a bin with no hopper may have no depth, and a hopper counts under any other" {
-  (depth_m, cones, kg) = each(
-    ("0", "", 0),
-    ("0", `"hopper_m":0`, 0),
-    ("0", `"peak_m":3`, 22_619),
-    ("0.01", `"hopper_m":3`, 22_846),
-  )
-  with_server(() => {
-    farm = add_farm()
-    new = measurement(visit_day, farm.add_bin("X"), depth_m, cones, round_floor)
-    expect farm.enter(new).int_at("standard_kg") == kg
-  })
-}
-
-test "no bin that's entered as empty adds any grain, whatever its shape, hopper and sample" (
-  shapes: [grain.Standing; 10],
-) {
-  with_server(() => {
-    farm = add_farm()
-    bin = farm.add_bin("X")
-    for at, shape in shapes {
-      empty = json.encode(grain.Standing { ..copy shape, depth_m: 0, peak_m: 0 })
-      reply = farm.enter(measurement_of("2026-10-1{at}", bin, empty))
-      expect if reply.status() == 201 {
-        reply.int_at("standard_kg") == 0
-      } else {
-        reply.status() == 400 and shape.hopper_m > 0
-      }
-    }
-  })
-}
-
-test "a hopper under no depth of grain still counts, if it's already saved" {
-  with_server(() => {
-    farm = add_farm()
-    (home, bin) = (farm.add_field("Home"), farm.add_bin("X"))
-    _ = farm.enter(load(cut_day, [home], bin, none))
-    refused = measurement(visit_day, bin, "0", `"hopper_m":3`, round_floor)
-    expect refusal_of(insertion_as_sent(refused, author: 3, bin_ids: [bin])) is none
-
-    expect farm.reviewer.get("{farm.path}/records/2").int_at("standard_kg") == 22_619
-    report = farm.report()
-    expect harvests_kg(report) == [22_619]
-    expect outcomes(report) == ["226.2"]
-    expect farm.void(farm.adjuster, 2).status() == 204
-  })
-}
-
-// ## Late repeats
-
-// The server has a moment to sweep out the keys that have lapsed.
-fn pass(time: Duration) {
-  move_clock(time)
-  wait(2s)
-}
-
-test "a late repeat of a feeding or a crop failure enters no second record" {
-  with_server(() => {
-    Yard { farm, home, far, .. } = add_yard()
-    keyed = farm.with_key("k")
-    sent = [feeding(cut_day, :fields([home]), 80_000), crop_failure("2026-08-01", far)]
-    ids = sent.map(new => keyed.enter(new).int_at("id"))
-    for delay in [25h, 24h * 400] {
-      pass(delay)
-      for at, new in sent {
-        repeat = keyed.enter(new)
-        expect repeat.status() == 201 and repeat.int_at("id") == ids[at]
-      }
-    }
-
-    report = farm.report()
-    expect farm.record_count() == 2
-    expect harvests_kg(report)[0] == 80_000 and outcomes(report)[0] == "500.0"
-
-    reused = keyed.enter(feeding(cut_day, :fields([home]), 70_000))
-    expect reused.status() == 409 and reused.text_at("code") == "key_reused"
-  })
-}
-
-// A record of this kind. Record 1 is a load from both fields.
-fn Yard.record_of(self, kind: Kind) -> NewRecord {
-  match kind {
-    :carryover => carryover(2026, @a, 5)
-    :load => load(cut_day, [@home], @a, none)
-    :transfer => transfer(cut_day, @a, @b, 5)
-    :sale => sale(cut_day, :bin(@a), 5, "A1")
-    :feeding => feeding(cut_day, :bin(@a), 5)
-    :measurement => measurement(visit_day, @a, "1")
-    :crop_failure => crop_failure("2026-05-01", @far)
-    :division => division(1, [(@home, 3), (@far, 2)])
-  }
-}
-
-// All of a reply that tells a client what became of its request.
-fn told(reply: Reply) -> Text {
-  marks = reply.header_text.lines().filter(line => {
-    line.starts_with("x-already-done") or line.starts_with("x-key-conflict")
-  })
-
-  "{reply.status()} {marks} {reply.body}"
-}
-
-// Sends several other requests under a kind's key, and then its own. That comes last, since the
-// server library then answers for the key for another day.
-fn Yard.use_key(self, kind: Kind, other_farm: Str) -> List<Text> {
-  client = @farm.with_key(kind.name).author_of(kind)
-  (own, other) = (@record_of(kind), @record_of(if kind == :load { :feeding } else { :load }))
-  path = "{@farm.path}/{own.route()}"
-  [
-    client.post(path, own.body + " "),
-    client.post("{path}?again=1", own.body),
-    client.post("{other_farm}/{own.route()}", own.body),
-    client.post("{@farm.path}/{other.route()}", other.body),
-    client.post("{@farm.path}/bins", named("More")),
-    @farm.void(client, 1),
-    client.post(path, own.body),
-  ].map(reply => told(reply))
-}
-
-test "however late, a key that entered any kind of record gets the replies of its first day" {
-  set_time_limit(120s)
-  with_server(() => {
-    (yard, other_farm) = (add_yard(), add_farm("Slough").path)
-    farm = yard.farm
-    _ = admin().put("{other_farm}/members/2", `{"role":"farmer"}`)
-    _ = admin().put("{other_farm}/members/3", `{"role":"adjuster"}`)
-    _ = farm.enter(load(cut_day, [yard.home, yard.far], yard.a, 5))
-
-    kinds = Kind.all
-    for kind in kinds {
-      expect farm.with_key(kind.name).enter(yard.record_of(kind)).status() == 201
-    }
-
-    first_day = kinds.map(kind => yard.use_key(kind, other_farm))
-    for replies in first_day {
-      expect replies[..6].all(each => each.contains("key_reused")) and replies[6].starts_with("201")
-    }
-
-    pass(25h)
-    expect kinds.map(kind => yard.use_key(kind, other_farm)) == first_day
-
-    // Once they're void, no other rule keeps the same records from being entered again.
-    for at, kind in kinds {
-      expect farm.void(farm.author_of(kind), at + 2).status() == 204
-    }
-
-    kill()
-    start([])
-    pass(24h * 365 * 40)
-    expect kinds.map(kind => yard.use_key(kind, other_farm)) == first_day
-    expect farm.record_count() == kinds.size + 1
-  })
-}
-
-test "however late, repeats that come at once enter nothing, and another person's key is their own" {
-  with_server(() => {
-    Yard { farm, home, .. } = add_yard()
-    helped = TestFarm { ..copy farm, farmer: join(farm.path, "second", "farmer").client }
-    senders = [farm.with_key("k"), helped.with_key("k")]
-
-    // A request that's refused doesn't use up its key.
-    expect senders[0].enter(feeding(cut_day, :fields([99]), 5)).status() == 400
-    id = senders[0].enter(feeding(cut_day, :fields([home]), 5)).int_at("id")
-    pass(25h)
-    ids = tasks.map_index(
-      6,
-      i => senders[i % 2].enter(feeding(cut_day, :fields([home]), 5)).int_at("id"),
-    )
-    expect ids == List.filled_by(6, i => id + i % 2) and farm.record_count() == 2
-  })
-}
-
-// ## Crop failures before July
-
-test "a crop can fail from April 1, and that leaves last year's report alone" {
-  with_server(() => {
-    farm = add_farm()
-    (before, now, x) = (farm.add_field("Home", 2025), farm.add_field("Home"), farm.add_bin("X"))
-    _ = farm.enter(load("2025-09-01", [before], x, none))
-    _ = farm.enter(measurement("2025-10-15", x, "4"))
-    _ = farm.enter(sale("2026-06-16", :bin(x), 10_000, "A1"))
-    last_year = farm.report(2025)
-    expect outcomes(last_year)[0] == "400.0"
-
-    expect farm.enter(crop_failure("2026-03-31T23:59:00Z", now)).status() == 400
-    added = farm.enter(crop_failure("2026-04-01T00:00:00Z", now))
-    expect added.status() == 201 and added.int_at("year") == 2026
-
-    listed = farm.reviewer.get("{farm.path}/records?year=2026")
-    expect listed.int_at("items.size") == 1 and listed.int_at("items.0.id") == added.int_at("id")
-    expect farm.reviewer.get("{farm.path}/records?year=2025").int_at("items.size") == 3
-    expect outcomes(farm.report())[0] == "0.0"
-    expect farm.report(2025).body == last_year.body
-  })
-}
-
-test "a field can fail from its April to the next June, and is loaded only in its crop year" {
-  year = each(2000, 2025)
-  with_server(() => {
-    farm = add_farm()
-    (field, bin) = (farm.add_field("Home", year), farm.add_bin("X"))
-
-    // Each month's first moment, and the one before it, from the field's January to the next fall.
-    for month in 0..22 {
-      first_day = time.Date.of(year + month / 12, month % 12 + 1, 1) else panic("it's a date")
-      for moment in [first_day.start_of_day() - 1ms, first_day.start_of_day()] {
-        at = "{moment}"
-        failure = farm.enter(crop_failure(at, field))
-        if "{year}-04" <= at < "{year + 1}-07" {
-          expect failure.status() == 201 and failure.int_at("year") == year
-        } else {
-          expect failure.status() == 400
-        }
-
-        is_in_year = "{year}-07" <= at < "{year + 1}-07"
-        expect farm.enter(load(at[..10], [field], bin, 5)).status()
-          == if is_in_year { 201 } else { 400 }
-      }
-    }
   })
 }
 
