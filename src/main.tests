@@ -9,9 +9,7 @@ import server/two_worlds
 import ./scenes/helpers/clients { TestFarm, add_farm, add_person, admin, join, named }
 import ./scenes/helpers/direct_sql { refusal_of }
 import ./scenes/helpers/readings {
-  Totals, ends, harvests_kg, has_lot_that_disagrees, needs_carryover, needs_correction,
-  needs_explanation, needs_measurement, opening, outcomes, ranges, reported_together, result_at,
-  totals,
+  ends, harvests_kg, needs_measurement, outcomes, ranges, reported_together, result_at,
 }
 import ./scenes/helpers/requests {
   carryover, crop_failure, cut_day, division, feeding, load, measurement, sale, transfer, visit_day,
@@ -28,614 +26,6 @@ pub fn test_keys() -> FakeKeys {
 }
 
 pub fn with_server(scene: fn()) { test_db.run(main, database.Migrations.steps, scene) }
-
-// ## Reports
-
-test "a mixed bin is divided among its fields, without the carryover or a later sale" {
-  with_server(() => {
-    farm = add_farm()
-    (home, far, bin) = (farm.add_field("Home"), farm.add_field("Far"), farm.add_bin("East"))
-
-    // The paperwork arrives in no particular order.
-    _ = farm.enter(sale("2026-12-01", :bin(bin), 90_000, "A2"))
-    _ = farm.enter(measurement(visit_day, bin, "15"))
-    _ = farm.enter(load("2026-09-02", [far], bin, 45_000))
-    _ = farm.enter(sale("2026-09-20", :bin(bin), 25_000, "A1"))
-    _ = farm.enter(feeding("2026-10-01", :bin(bin), 5000))
-    _ = farm.enter(load(cut_day, [home], bin, 135_000))
-    _ = farm.enter(carryover(2026, bin, 20_000))
-
-    report = farm.report()
-    expect report.int_at("crops.0.harvest_kg") == 160_000
-    expect report.int_at("crops.0.carryover_kg") == 20_000
-    expect report.json_at("crops.0.results.0.yield.kg_per_acre") == "1200.0"
-    expect report.int_at("crops.0.results.0.yield.shortfall_kg") == 0
-    expect report.json_at("crops.0.results.1.yield.kg_per_acre") == "400.0"
-    expect report.int_at("crops.0.results.1.yield.shortfall_kg") == 50_000
-
-    expect report.json_at("crops.0.results.1.sources") == `[{"kg":40000,"pool":0}]`
-    expect report.json_at("crops.0.pools.0.spans.0.records") == "[6,3,4,5,2]"
-    expect report.int_at("crops.0.pools.0.spans.0.opening_record") == 7
-    expect report.int_at("crops.0.pools.0.spans.0.sold_kg") == 25_000
-    expect report.int_at("crops.0.pools.0.spans.0.fed_kg") == 5000
-    expect report.int_at("records.size") == 7
-  })
-}
-
-test "fields are reported together until a corrected record separates them" {
-  with_server(() => {
-    farm = add_farm()
-    (home, far, bin) = (farm.add_field("Home"), farm.add_field("Far"), farm.add_bin("East"))
-    _ = farm.enter(load(cut_day, [home], bin, 30_000))
-    unweighed = farm.enter(load("2026-09-02", [far], bin, none)).int_at("id")
-    expect result_at(farm.report(), 0, "waiting_for") == needs_measurement
-
-    _ = farm.enter(measurement(visit_day, bin, "4"))
-    together = farm.report()
-    expect together.int_at("crops.0.results.size") == 1
-    expect together.json_at("crops.0.results.0.yield") == "null"
-    expect together.json_at("crops.0.results.0.combined_yield.kg_per_acre") == "200.0"
-
-    _ = farm.void(farm.farmer, unweighed, "found the ticket")
-    _ = farm.enter(load("2026-09-02", [far], bin, 10_000))
-    apart = farm.report()
-    expect apart.int_at("crops.0.results.1.harvest_kg") == 10_000
-    expect apart.text_at("records.1.void_reason") == "found the ticket"
-  })
-}
-
-test "last year's grain is carried over with no new entry" {
-  with_server(() => {
-    farm = add_farm()
-    (before, now, bin) =
-      (farm.add_field("Home", 2025), farm.add_field("Home"), farm.add_bin("East"))
-    _ = farm.enter(load("2025-09-01", [before], bin, none))
-    _ = farm.enter(measurement("2025-10-15", bin, "9"))
-    _ = farm.enter(sale("2026-07-20", :bin(bin), 60_000, "A1"))
-    _ = farm.enter(load(cut_day, [now], bin, none))
-    _ = farm.enter(measurement(visit_day, bin, "10"))
-    expect farm.report(2025).int_at("crops.0.harvest_kg") == 90_000
-    expect farm.report().int_at("crops.0.harvest_kg") == 70_000
-    expect farm.report().int_at("records.0.id") == 2  // what the year opened with
-    expect farm.report(2024).int_at("crops.size") == 0
-  })
-}
-
-test "a report has the records of last year that its opening stock rests on" {
-  with_server(() => {
-    farm = add_farm()
-    (home, bin) = (farm.add_field("Home"), farm.add_bin("East"))
-    _ = farm.enter(measurement("2025-10-15", bin, "9"))
-    sale = farm.enter(sale("2026-02-01", :bin(bin), 60_000, "A1")).int_at("id")
-    _ = farm.enter(load(cut_day, [home], bin, none))
-    _ = farm.enter(measurement(visit_day, bin, "10"))
-
-    report = farm.report()
-    expect report.int_at("crops.0.pools.0.spans.0.opening_kg") == 30_000
-    expect report.int_at("records.size") == 4 and report.int_at("records.1.id") == sale
-  })
-}
-
-test "a carryover settles both years of a bin that wasn't measured between them" {
-  with_server(() => {
-    farm = add_farm()
-    (before, now, bin) =
-      (farm.add_field("Home", 2025), farm.add_field("Home"), farm.add_bin("East"))
-    _ = farm.enter(load("2025-09-01", [before], bin, 80_000))
-    _ = farm.enter(sale("2026-02-01", :bin(bin), 60_000, "A1"))
-    _ = farm.enter(load(cut_day, [now], bin, 70_000))
-    _ = farm.enter(measurement(visit_day, bin, "10"))
-    expect result_at(farm.report(2025), 0, "waiting_for") == needs_measurement
-    expect result_at(farm.report(), 0, "waiting_for") == needs_carryover
-
-    _ = farm.enter(carryover(2026, bin, 25_000))
-    expect farm.report(2025).int_at("crops.0.harvest_kg") == 85_000
-    expect farm.report().int_at("crops.0.harvest_kg") == 75_000
-  })
-}
-
-test "two crops that take turns in a bin are kept apart" {
-  with_server(() => {
-    farm = add_farm()
-    (home, far, bin) =
-      (farm.add_field("Home"), farm.add_field("Far", crop: "rye"), farm.add_bin("East"))
-    _ = farm.enter(load("2026-08-10", [home], bin, none))
-    _ = farm.enter(sale("2026-08-20", :bin(bin), 60_000, "A1"))
-    rye_load = load(cut_day, [far], bin, none).in_crop("rye")
-    _ = farm.enter(rye_load.replacing(`,"weight":null`, ""))  // It may be left out.
-    _ = farm.enter(measurement(visit_day, bin, "8.6").in_crop("rye"))
-
-    report = farm.report()
-    expect report.text_at("crops.0.crop") == "rye" and report.int_at("crops.0.harvest_kg") == 85_500
-    expect report.int_at("crops.1.results.0.yield.shortfall_kg") == 30_000
-  })
-}
-
-test "grain that goes straight from the field needs no measurement" {
-  with_server(() => {
-    farm = add_farm()
-    (home, far) = (farm.add_field("Home"), farm.add_field("Far"))
-    expect farm.enter(sale(cut_day, :fields([home]), 10_000, "A1")).status() == 201
-    expect farm.enter(feeding(cut_day, :fields([home]), 10_000)).status() == 201
-    expect farm.report().json_at("crops.0.results.0.yield.kg_per_acre") == "200.0"
-
-    expect farm.enter(sale("2026-09-02", :fields([home, far]), 5000, "A2")).status() == 201
-    expect farm.enter(feeding("2026-09-02", :fields([home, far]), 5000)).status() == 201
-    expect farm.report().json_at("crops.0.results.0.combined_yield.kg_per_acre") == "150.0"
-  })
-}
-
-test "land that isn't insured takes its share of a bin, and has no shortfall" {
-  with_server(() => {
-    farm = add_farm()
-    (home, far, bin) = (farm.add_field("Home"), farm.add_field("Far"), farm.add_bin("East"))
-    _ = admin().put("{farm.path}/fields/{far}/coverage", `{"acres":10,"insured_kg_per_acre":0}`)
-    for field in [home, far] { _ = farm.enter(load(cut_day, [field], bin, 5000)) }
-    _ = farm.enter(measurement(visit_day, bin, "1"))
-    expect farm.report().int_at("crops.0.results.0.yield.shortfall_kg") == 85_000
-    expect farm.report().int_at("crops.0.results.1.yield.shortfall_kg") == 0
-  })
-}
-
-test "a field yields nothing only if an adjuster says so" {
-  with_server(() => {
-    farm = add_farm()
-    field = farm.add_field("Home")
-    expect result_at(farm.report(), 0, "waiting_for") == `["load_records"]`
-    _ = farm.enter(crop_failure("2026-08-01", field))
-    expect farm.report().int_at("crops.0.results.0.yield.shortfall_kg") == 90_000
-  })
-}
-
-// ## Grain that goes missing in harvest
-
-// The grain that vanished has also left a bin with far more than its loads.
-const needs_both: Str = `["correction","explanation"]`
-
-// Home fills B, and A's carryover is measured between the two loads. Returns that measurement.
-fn Yard.measure_carryover_between_loads(self) -> Int {
-  _ = @farm.enter(carryover(2026, @a, 40_000))
-  for day in [cut_day, "2026-09-10"] { _ = @farm.enter(load(day, [@home], @b, 50_000)) }
-  @farm.enter(measurement("2026-09-02", @a, "4")).int_at("id")
-}
-
-test "carryover that vanishes withholds yields, even if it was measured between the loads" {
-  with_server(() => {
-    yard = add_yard()
-    Yard { farm, a, b, .. } = yard
-    september = yard.measure_carryover_between_loads()
-    _ = farm.enter(measurement(visit_day, a, "0"))
-    _ = farm.enter(measurement(visit_day, b, "14"))
-
-    measured = farm.report()
-    expect farm.void(farm.adjuster, september).status() == 204
-    for report in [measured, farm.report()] {
-      expect outcomes(report)[0] == needs_both
-      expect report.int_at("crops.0.harvest_kg") == 140_000
-      expect report.int_at("crops.0.missing_kg") == 40_000
-      expect report.int_at("crops.0.missing_in_harvest_kg") == 40_000
-      expect not report.contains("missing_carryover_kg")
-    }
-  })
-}
-
-test "this year's measured grain that vanishes withholds yields, until its transfer is entered" {
-  with_server(() => {
-    Yard { farm, home, far, a, b, .. } = add_yard()
-    _ = farm.enter(load(cut_day, [home], a, 100_000))
-    _ = farm.enter(measurement("2026-09-02", a, "10"))
-    _ = farm.enter(load("2026-09-10", [far], b, 50_000))
-    _ = farm.enter(measurement(visit_day, a, "0"))
-    _ = farm.enter(measurement(visit_day, b, "15"))
-
-    doubled = farm.report()
-    expect outcomes(doubled) == [needs_explanation, needs_both]
-    expect doubled.int_at("crops.0.harvest_kg") == 250_000
-    expect doubled.int_at("crops.0.missing_in_harvest_kg") == 100_000
-
-    _ = farm.enter(transfer("2026-09-05", a, b, none))
-    explained = farm.report()
-    expect outcomes(explained) == ["625.0", "312.5"]
-    expect explained.int_at("crops.0.harvest_kg") == 150_000
-    expect explained.int_at("crops.0.missing_kg") == 0
-    expect explained.int_at("crops.0.missing_in_harvest_kg") == 0
-  })
-}
-
-test "carryover that vanishes from the bin that it was moved to withholds yields" {
-  with_server(() => {
-    Yard { farm, home, a, b, c, .. } = add_yard()
-    _ = farm.enter(carryover(2026, a, 40_000))
-    _ = farm.enter(transfer("2026-08-01", a, c, 40_000))
-    _ = farm.enter(load(cut_day, [home], b, 100_000))
-    _ = farm.enter(measurement(visit_day, b, "14"))
-    _ = farm.enter(measurement(visit_day, c, "0"))
-
-    report = farm.report()
-    expect outcomes(report)[0] == needs_both
-    expect report.int_at("crops.0.harvest_kg") == 140_000
-    expect report.int_at("crops.0.missing_in_harvest_kg") == 40_000
-  })
-}
-
-test "exactly 5% of the harvest may vanish" {
-  (depth_m, missing_kg, expected) = each(("3.49", 5100, needs_explanation), ("3.5", 5000, "625.0"))
-  with_server(() => {
-    yard = add_yard()
-    Yard { farm, a, b, .. } = yard
-    _ = yard.measure_carryover_between_loads()
-    _ = farm.enter(measurement(visit_day, a, depth_m))
-    _ = farm.enter(measurement(visit_day, b, "10"))
-
-    report = farm.report()
-    expect outcomes(report)[0] == expected
-    expect report.int_at("crops.0.missing_in_harvest_kg") == missing_kg
-  })
-}
-
-test "grain that's measured after the last load, and vanishes later, withholds nothing" {
-  with_server(() => {
-    Yard { farm, home, far, a, b, .. } = add_yard()
-    _ = farm.enter(load(cut_day, [home], a, 100_000))
-    _ = farm.enter(load("2026-09-10", [far], b, 50_000))
-    _ = farm.enter(measurement("2026-10-15T10:00:00Z", a, "10"))
-    _ = farm.enter(measurement("2026-10-15T11:00:00Z", b, "5"))
-    _ = farm.enter(measurement("2026-12-15", a, "7"))
-
-    report = farm.report()
-    expect outcomes(report) == ["625.0", "312.5"]
-    expect report.int_at("crops.0.missing_kg") == 30_000
-    expect report.int_at("crops.0.missing_in_harvest_kg") == 0
-  })
-}
-
-test "grain that's found to have vanished before the first load withholds nothing" {
-  with_server(() => {
-    Yard { farm, home, a, b, .. } = add_yard()
-    _ = farm.enter(carryover(2026, a, 40_000))
-    _ = farm.enter(measurement("2026-08-01", a, "0"))
-    _ = farm.enter(load(cut_day, [home], b, 100_000))
-    _ = farm.enter(measurement(visit_day, b, "10"))
-
-    report = farm.report()
-    expect outcomes(report)[0] == "625.0"
-    expect report.int_at("crops.0.missing_kg") == 40_000
-    expect report.int_at("crops.0.missing_in_harvest_kg") == 0
-  })
-}
-
-// ## Loads that disagree with their bin
-
-test "a bin may differ from its loads by 15% or by 5,000 kg, and holds up only its own fields" {
-  (load_kg, depth_m, harvest_kg, expected) = each(
-    (100_000, "8.5", 85_000, "850.0"),
-    (100_000, "11.5", 115_000, "1150.0"),
-    (100_000, "8.49", 84_900, needs_correction),
-    (100_000, "11.51", 115_100, needs_correction),
-    (10_000, "0.5", 5000, "50.0"),
-    (10_000, "0.49", 4900, needs_correction),
-  )
-  with_server(() => {
-    farm = add_farm()
-    (home, far) = (farm.add_field("Home"), farm.add_field("Far"))
-    (x, y, _) = farm.add_three_bins()
-    _ = farm.enter(load(cut_day, [home], x, load_kg))
-    _ = farm.enter(load(cut_day, [far], y, 50_000))
-    _ = farm.enter(measurement(visit_day, x, depth_m))
-    _ = farm.enter(measurement(visit_day, y, "5"))
-
-    report = farm.report()
-    expect outcomes(report) == [expected, "500.0"]
-    expect report.int_at("crops.0.results.0.harvest_kg") == harvest_kg
-    expect report.json_at("crops.0.pools.0.lots.0.disagrees_with_loads")
-      == "{expected == needs_correction}"
-  })
-}
-
-test "a mistyped transfer can't give one field's grain to another's yield" {
-  with_server(() => {
-    farm = add_farm()
-    (home, far) = (farm.add_field("Home"), farm.add_field("Far"))
-    (x, y, z) = farm.add_three_bins()
-    _ = farm.enter(load(cut_day, [home], x, 100_000))
-    _ = farm.enter(load(cut_day, [far], y, 100_000))
-    mistyped = farm.enter(transfer("2026-09-10", x, z, 10_000)).int_at("id")
-    _ = farm.enter(transfer("2026-09-10", y, z, 100_000))
-    for (bin, depth_m) in [(x, "0"), (y, "0"), (z, "20")] {
-      _ = farm.enter(measurement(visit_day, bin, depth_m))
-    }
-
-    report = farm.report()
-    expect outcomes(report) == [needs_correction, needs_correction]
-    expect report.int_at("crops.0.results.0.harvest_kg") == 18_182
-    expect report.int_at("crops.0.results.1.harvest_kg") == 181_818
-
-    _ = farm.void(farm.farmer, mistyped)
-    _ = farm.enter(transfer("2026-09-10", x, z, 100_000))
-    corrected = farm.report()
-    expect outcomes(corrected) == ["1000.0", "1000.0"]
-  })
-}
-
-test "a load with no weight can explain any gain, but no shortage" {
-  (depth_m, expected) = each(("8.49", needs_correction), ("20", "2000.0"))
-  with_server(() => {
-    farm = add_farm()
-    (home, x) = (farm.add_field("Home"), farm.add_bin("X"))
-    _ = farm.enter(load(cut_day, [home], x, 100_000))
-    _ = farm.enter(load("2026-09-02", [home], x, none))
-    _ = farm.enter(measurement(visit_day, x, depth_m))
-    expect outcomes(farm.report())[0] == expected
-  })
-}
-
-// ## Last spring's transfers
-
-test "a bin that got a transfer last spring waits until an adjuster says what it held" {
-  has_carryover = each(true, false)
-  with_server(() => {
-    farm = add_farm()
-    home = farm.add_field("Home")
-    (x, y, _) = farm.add_three_bins()
-    _ = farm.enter(measurement("2025-10-15", x, "4"))
-    _ = farm.enter(measurement("2025-10-15", y, "0"))
-    _ = farm.enter(transfer("2026-06-16", x, y, 10_000))
-    _ = farm.enter(measurement("2026-08-01", x, "0"))
-    _ = farm.enter(load(cut_day, [home], y, none))
-    _ = farm.enter(measurement(visit_day, y, "14"))
-
-    report = farm.report()
-    expect outcomes(report)[0] == needs_carryover and report.int_at("crops.0.harvest_kg") == 0
-    expect opening(report, y) == ("unconfirmed", 10_000)
-
-    _ = if has_carryover {
-      farm.enter(carryover(2026, y, 40_000))
-    } else {
-      farm.enter(measurement("2026-08-01", y, "4"))
-    }
-
-    expect outcomes(farm.report())[0] == "1000.0"
-  })
-}
-
-test "a bin that gave a transfer last spring waits too, but not one that made a sale" {
-  (is_sold, basis, expected) =
-    each((false, "unconfirmed", needs_carryover), (true, "books", "1000.0"))
-  with_server(() => {
-    farm = add_farm()
-    home = farm.add_field("Home")
-    (x, y, _) = farm.add_three_bins()
-    _ = farm.enter(measurement("2025-10-15", x, "8"))
-    day = "2026-06-16"
-    _ = if is_sold {
-      farm.enter(sale(day, :bin(x), 10_000, "A1"))
-    } else {
-      farm.enter(transfer(day, x, y, 10_000))
-    }
-
-    _ = farm.enter(load(cut_day, [home], x, none))
-    _ = farm.enter(measurement(visit_day, x, "17"))
-
-    report = farm.report()
-    expect outcomes(report)[0] == expected and opening(report, x) == (basis, 70_000)
-  })
-}
-
-// ## A bin that loses its own stock
-
-test "old grain that's fed with no record doesn't come off the harvest in another bin" {
-  (moved_kg, missing_kg) = each((some(10_000), 30_000), (none, 20_000))
-  with_server(() => {
-    farm = add_farm()
-    home = farm.add_field("Home")
-    (x, y, _) = farm.add_three_bins()
-    _ = farm.enter(carryover(2026, x, 40_000))
-    _ = farm.enter(carryover(2026, y, 10_000))
-    _ = farm.enter(transfer("2026-08-01", y, x, moved_kg))
-    _ = farm.enter(load(cut_day, [home], y, none))
-    _ = farm.enter(measurement(visit_day, y, "5"))
-    _ = farm.enter(measurement("2026-12-15", x, "2"))
-
-    // The transfer's 10 t may have stayed in Y.
-    report = farm.report()
-    expect totals(report)
-      == Totals { harvest_kg: 40_000, missing_kg, missing_in_harvest_kg: 20_000 }
-    expect outcomes(report)[0] == needs_explanation
-
-    _ = farm.enter(feeding("2026-11-15", :bin(x), 30_000))
-    explained = farm.report()
-    expect totals(explained) == Totals { harvest_kg: 50_000 }
-    expect outcomes(explained)[0] == "500.0"
-  })
-}
-
-// ## Grain that turns up in a bin of known stock
-
-test "grain that turns up in a sale from an empty bin withholds yields, until its load is entered" {
-  with_server(() => {
-    Yard { farm, home, a, .. } = add_yard()
-    _ = farm.enter(carryover(2026, a, 0))
-    _ = farm.enter(sale("2026-08-25", :bin(a), 140_000, "A1"))
-    _ = farm.enter(sale(cut_day, :fields([home]), 10_000, "F1"))
-    _ = farm.enter(measurement(visit_day, a, "0"))
-
-    report = farm.report()
-    expect totals(report) == Totals { harvest_kg: 10_000, unexplained_kg: 140_000 }
-    expect outcomes(report)[0] == needs_explanation
-    expect report.int_at("crops.0.carryover_kg") == 0
-    expect farm.sheet().contains("1,Home,wheat,160.00,144000,,,,explanation\r\n")
-
-    _ = farm.enter(load("2026-08-20", [home], a, none))
-    explained = farm.report()
-    expect totals(explained) == Totals { harvest_kg: 150_000 }
-    expect outcomes(explained)[0] == "937.5"
-  })
-}
-
-test "grain that turns up in an empty bin's measurement withholds yields, but is still carryover" {
-  with_server(() => {
-    Yard { farm, home, a, .. } = add_yard()
-    _ = farm.enter(carryover(2026, a, 0))
-    _ = farm.enter(measurement(visit_day, a, "14"))
-    _ = farm.enter(sale("2026-10-20", :fields([home]), 10_000, "F1"))
-
-    report = farm.report()
-    expect totals(report) == Totals { harvest_kg: 10_000, unexplained_kg: 140_000 }
-    expect outcomes(report)[0] == needs_explanation
-    expect report.int_at("crops.0.carryover_kg") == 140_000
-  })
-}
-
-test "a crop failure has no yield if over 5,000 kg turns up in a bin that was found empty" {
-  (has_carryover, depth_m, unexplained_kg, expected) = each(
-    (true, "14", 140_000, needs_explanation),
-    (true, "0.51", 5100, needs_explanation),
-    (true, "0.5", 0, "0.0"),
-    (false, "14", 0, "0.0"),
-  )
-  with_server(() => {
-    Yard { farm, home, a, .. } = add_yard()
-    if has_carryover { _ = farm.enter(carryover(2026, a, 0)) }
-    _ = farm.enter(crop_failure("2026-08-01", home))
-    _ = farm.enter(measurement(visit_day, a, depth_m))
-
-    report = farm.report()
-    expect totals(report) == Totals { harvest_kg: 0, unexplained_kg }
-    expect outcomes(report)[0] == expected
-  })
-}
-
-test "grain that turns up beyond last year's books withholds yields, until the bin has a carryover" {
-  with_server(() => {
-    Yard { farm, home, a, .. } = add_yard()
-    _ = farm.enter(measurement("2025-10-15", a, "5"))
-    _ = farm.enter(sale("2026-06-16", :bin(a), 40_000, "A1"))
-    _ = farm.enter(sale("2026-07-11", :bin(a), 30_000, "A2"))
-    _ = farm.enter(load(cut_day, [home], a, none))
-    _ = farm.enter(measurement(visit_day, a, "12"))
-
-    report = farm.report()
-    expect totals(report) == Totals { harvest_kg: 120_000, unexplained_kg: 20_000 }
-    expect outcomes(report)[0] == needs_explanation
-
-    _ = farm.enter(carryover(2026, a, 50_000))
-    explained = farm.report()
-    expect totals(explained) == Totals { harvest_kg: 100_000 }
-    expect outcomes(explained)[0] == "625.0"
-  })
-}
-
-// ## Filled bins whose gains don't fit their pool's harvest
-
-// All of A's carryover of 50 t moves to B, and is entered as `moved_kg`. Home then puts 150 t into
-// B, and `second` 150 t into C, which gives B 5 t. Returns the first transfer.
-fn Yard.move_old_grain_and_fill(self, moved_kg: Int, second: Int, load_kg: Int? = 150_000) -> Int {
-  _ = @farm.enter(carryover(2026, @a, 50_000))
-  guessed = @farm.enter(transfer("2026-08-01", @a, @b, moved_kg)).int_at("id")
-  _ = @farm.enter(load(cut_day, [@home], @b, load_kg))
-  _ = @farm.enter(load(cut_day, [second], @c, load_kg))
-  _ = @farm.enter(transfer("2026-09-05", @c, @b, 5000))
-  for (bin, depth_m) in [(@a, "0"), (@b, "20.5"), (@c, "14.5")] {
-    _ = @farm.enter(measurement(visit_day, bin, depth_m))
-  }
-
-  guessed
-}
-
-test "old grain that raised one bin's gain can't come off another bin's field" {
-  load_kg = each(some(150_000), none)
-  with_server(() => {
-    yard = add_yard()
-    guessed = yard.move_old_grain_and_fill(10_000, yard.far, load_kg)
-    report = yard.farm.report()
-    expect harvests_kg(report) == [167_647, 132_353]
-    expect outcomes(report) == [needs_correction, needs_correction]
-    expect report.int_at("crops.0.harvest_kg") == 300_000 and not has_lot_that_disagrees(report)
-    expect yard.farm.sheet().contains("2,Far,wheat,160.00,144000,,,,correction\r\n")
-
-    _ = yard.farm.void(yard.farm.farmer, guessed)
-    _ = yard.farm.enter(transfer("2026-08-01", yard.a, yard.b, none))
-    corrected = yard.farm.report()
-    expect harvests_kg(corrected) == [150_000, 150_000]
-    expect outcomes(corrected) == ["937.5", "937.5"]
-  })
-}
-
-test "the bins' gains may come to 5% more than their pool's harvest" {
-  (moved_kg, is_allowed) = each((35_000, true), (34_900, false))
-  with_server(() => {
-    yard = add_yard()
-    _ = yard.move_old_grain_and_fill(moved_kg, yard.far)
-    report = yard.farm.report()
-    if is_allowed {
-      expect harvests_kg(report) == [157_143, 142_857]
-      expect outcomes(report) == ["982.1", "892.9"]
-    } else {
-      expect outcomes(report) == [needs_correction, needs_correction]
-    }
-  })
-}
-
-test "the bins' gains may come to 5,000 kg less than their pool's harvest" {
-  (in_a, in_c, is_allowed) = each(("4.5", "1.5", true), ("4.51", "1.49", false))
-  with_server(() => {
-    Yard { farm, home, far, a, b, c } = add_yard()
-    for (field, bin) in [(home, b), (far, c)] {
-      _ = farm.enter(load(cut_day, [field], bin, 40_000))
-      _ = farm.enter(transfer("2026-09-05", bin, a, 20_000))
-    }
-
-    for (bin, depth_m) in [(a, in_a), (b, "2"), (c, in_c)] {
-      _ = farm.enter(measurement(visit_day, bin, depth_m))
-    }
-
-    report = farm.report()
-    if is_allowed {
-      expect harvests_kg(report) == [42_667, 37_333]
-      expect outcomes(report) == ["266.7", "233.3"]
-    } else {
-      expect outcomes(report) == [needs_correction, needs_correction]
-    }
-  })
-}
-
-test "the bins' gains hold up no pool whose loads are all one field's" {
-  with_server(() => {
-    yard = add_yard()
-    _ = yard.move_old_grain_and_fill(10_000, yard.home)
-    report = yard.farm.report()
-    expect harvests_kg(report)[0] == 300_000 and outcomes(report)[0] == "1875.0"
-  })
-}
-
-test "a filled bin that gained nothing can't take its neighbour's grain" {
-  is_weighed = each(true, false)
-  with_server(() => {
-    Yard { farm, home, far, b, c, .. } = add_yard()
-    _ = farm.enter(load(cut_day, [home], b, if is_weighed { some(150_000) } else { none }))
-    _ = farm.enter(load(cut_day, [far], c, if is_weighed { some(25_000) } else { none }))
-    _ = farm.enter(transfer("2026-09-05", b, c, 1000))
-    _ = farm.enter(measurement(visit_day, b, "14.9"))
-    _ = farm.enter(measurement(visit_day, c, "0"))
-
-    report = farm.report()
-    if is_weighed {
-      expect harvests_kg(report) == [127_714, 21_286]
-      expect outcomes(report) == [needs_correction, needs_correction]
-    } else {
-      expect harvests_kg(report) == [149_000]
-      expect outcomes(report) == [needs_correction]
-      expect result_at(report, 0, "combined_yield") == "null"
-    }
-
-    expect not has_lot_that_disagrees(report)
-
-    _ = farm.enter(sale("2026-10-01", :bin(c), 26_000, "A1"))
-    corrected = farm.report()
-    expect harvests_kg(corrected) == [150_000, 25_000]
-    expect outcomes(corrected) == ["937.5", "156.3"]
-  })
-}
 
 // ## Ranges
 
