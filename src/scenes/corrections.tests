@@ -187,3 +187,24 @@ test "a filled bin that gained nothing can't take its neighbour's grain" {
     expect outcomes(corrected) == ["937.5", "156.3"]
   })
 }
+
+test "a bin that's filled again is another filled bin, whose gain has to fit too" {
+  (in_a, in_b, expected_kg, of_home, of_far) = each(
+    ("2", "7", [40_000, 50_000], "250.0", "312.5"),
+    ("3.2", "5.8", [46_154, 43_846], needs_correction, needs_correction),
+  )
+  with_server(() => {
+    Yard { farm, home, far, a, b, .. } = add_yard()
+    _ = farm.enter(load(cut_day, [home], b, none))
+    _ = farm.enter(transfer("2026-09-02", b, a, 10_000))
+    _ = farm.enter(measurement("2026-09-03", b, "3"))
+    _ = farm.enter(load("2026-09-05", [far], b, none))
+    _ = farm.enter(transfer("2026-09-06", b, a, 10_000))
+    _ = farm.enter(measurement(visit_day, a, in_a))
+    _ = farm.enter(measurement(visit_day, b, in_b))
+
+    report = farm.report()
+    expect harvests_kg(report) == expected_kg and outcomes(report) == [of_home, of_far]
+    expect not has_lot_that_disagrees(report)
+  })
+}

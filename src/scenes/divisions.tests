@@ -119,6 +119,21 @@ test "only this farm's live, weighed and shared records can be divided" {
   })
 }
 
+test "a division keeps its fields from being removed, even once its record is voided" {
+  with_server(() => {
+    yard = add_yard()
+    Yard { farm, home, far, a, .. } = yard
+    shared_load = farm.enter(load(cut_day, [home, far], a, 8000)).int_at("id")
+    id = yard.divide_load(shared_load).int_at("id")
+    expect farm.void(farm.farmer, shared_load).status() == 204
+
+    refusal = admin().delete("{farm.path}/fields/{far}")
+    expect refusal.status() == 409 and refusal.text_at("code") == "in_use"
+    expect farm.void(farm.adjuster, id).status() == 204
+    expect admin().delete("{farm.path}/fields/{far}").status() == 204
+  })
+}
+
 test "of two divisions that are sent at once, one is kept" {
   with_server(() => {
     yard = add_yard()

@@ -3,7 +3,7 @@ import keys
 import server/scenarios
 import /src/main { test_keys, with_server }
 import ./helpers/clients { add_farm }
-import ./helpers/readings { Totals, needs_explanation, outcomes, totals }
+import ./helpers/readings { Totals, needs_explanation, outcomes, result_at, totals }
 import ./helpers/requests {
   carryover, crop_failure, cut_day, feeding, load, measurement, sale, transfer, visit_day,
 }
@@ -229,5 +229,46 @@ test "grain that turns up beyond last year's books withholds yields, until the b
     explained = farm.report()
     expect totals(explained) == Totals { harvest_kg: 100_000 }
     expect outcomes(explained)[0] == "625.0"
+  })
+}
+
+test "among bins with no loads, one's loss cancels what turned up in another" {
+  with_server(() => {
+    Yard { farm, home, a, b, .. } = add_yard()
+    _ = farm.enter(carryover(2026, a, 20_000))
+    _ = farm.enter(carryover(2026, b, 0))
+    _ = farm.enter(transfer("2026-08-01", a, b, 2000))
+    _ = farm.enter(measurement("2026-08-10", b, "1.2"))
+    _ = farm.enter(sale(cut_day, :fields([home]), 100_000, "A1"))
+
+    report = farm.report()
+    expect totals(report) == Totals { harvest_kg: 100_000, unexplained_kg: 10_000 }
+    expect report.int_at("crops.0.carryover_kg") == 30_000
+    expect outcomes(report)[0] == needs_explanation
+
+    _ = farm.enter(measurement("2026-08-11", a, "0.8"))
+    explained = farm.report()
+    expect totals(explained) == Totals { harvest_kg: 100_000, missing_kg: 10_000 }
+    expect explained.int_at("crops.0.carryover_kg") == 20_000 and outcomes(explained)[0] == "625.0"
+  })
+}
+
+test "a farmer's transfer from a bin with no history clears an explanation" {
+  with_server(() => {
+    Yard { farm, home, a, b, c, .. } = add_yard()
+    _ = farm.enter(carryover(2026, c, 0))
+    _ = farm.enter(load(cut_day, [home], b, 10_000))
+    _ = farm.enter(measurement(visit_day, b, "1"))
+    _ = farm.enter(measurement(visit_day, c, "14"))
+
+    report = farm.report()
+    expect totals(report) == Totals { harvest_kg: 10_000, unexplained_kg: 140_000 }
+    expect outcomes(report)[0] == needs_explanation
+
+    _ = farm.enter(transfer("2026-07-05", a, c, 140_000))
+    cleared = farm.report()
+    expect totals(cleared) == Totals { harvest_kg: 10_000 }
+    expect cleared.int_at("crops.0.carryover_kg") == 140_000 and outcomes(cleared)[0] == "62.5"
+    expect result_at(cleared, 0, "yield.shortfall_kg") == "134000"
   })
 }

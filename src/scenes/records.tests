@@ -8,7 +8,7 @@ import /src/grain
 import /src/main { test_keys, with_server }
 import ./helpers/clients { TestFarm, add_farm, admin, join }
 import ./helpers/direct_sql { insertion_as_sent, refusal_of }
-import ./helpers/readings { harvests_kg, outcomes }
+import ./helpers/readings { harvests_kg, outcomes, result_at }
 import ./helpers/requests {
   carryover, crop_failure, cut_day, feeding, load, measurement, measurement_of, round_floor, sale,
   transfer, visit_day,
@@ -75,6 +75,33 @@ test "a record has to fit the farm's bins, fields and calendar" {
     expect farm.enter(measurement("1999-10-01", bin, "1")).status() == 400
     expect farm.enter(carryover(2027, bin, 5)).status() == 400
     expect farm.reviewer.get("{farm.path}/records").int_at("items.size") == 0
+  })
+}
+
+test "a record is checked for its role, then its hopper, then its time and then its bin" {
+  with_server(() => {
+    farm = add_farm()
+    (bin, unknown_bin) = (farm.add_bin("X"), 99)
+    (too_far_ahead, just_ahead) = ("{Clock.now() + 6m}", "{Clock.now() + 4m}")
+    (hopper, no_hopper) = (`"hopper_m":3`, `"hopper_m":0`)
+
+    all_wrong = measurement(too_far_ahead, unknown_bin, "0", hopper)
+    expect farm.farmer.post("{farm.path}/measurements", all_wrong.body).status() == 403
+
+    for (new, member, text) in [
+      (all_wrong, "error", "hopper_m"),
+      (
+        measurement(too_far_ahead, unknown_bin, "0", no_hopper),
+        "error",
+        "its time is in the future",
+      ),
+      (measurement(just_ahead, unknown_bin, "0", no_hopper), "code", "unknown_bin"),
+    ] {
+      refusal = farm.enter(new)
+      expect refusal.status() == 400 and refusal.text_at(member).contains(text)
+    }
+
+    expect farm.enter(measurement(just_ahead, bin, "0", no_hopper)).status() == 201
   })
 }
 
@@ -227,6 +254,19 @@ test "a field can fail from its April to the next June, and is loaded only in it
   })
 }
 
+test "crop failures in spring are cited in order of date, whichever was entered first" {
+  with_server(() => {
+    farm = add_farm()
+    field = farm.add_field("Home")
+    for day in ["2026-07-01", "2026-06-01", "2026-05-01"] {
+      _ = farm.enter(crop_failure(day, field))
+    }
+
+    expect result_at(farm.report(), 0, "sources")
+      == `[{"kg":0,"record":3},{"kg":0,"record":2},{"kg":0,"record":1}]`
+  })
+}
+
 // ## Voiding
 
 test "a voided record stays, with who voided it and why, and its receipt can be entered again" {
@@ -257,6 +297,23 @@ test "only an adjuster voids a measurement, and it needn't be the one who made i
 
     expect farm.void(join(farm.path, "relief", "adjuster").client, id).status() == 204
     expect farm.enter(measurement("2026-10-01", bin, "2")).status() == 201
+  })
+}
+
+test "the list of records comes in pages, and keeps the voided ones" {
+  with_server(() => {
+    farm = add_farm()
+    bin = farm.add_bin("X")
+    ids = List.filled_by(3, _ => farm.enter(feeding(cut_day, :bin(bin), 5)).int_at("id"))
+    expect farm.void(farm.farmer, ids[1]).status() == 204
+
+    first = farm.reviewer.get("{farm.path}/records?limit=2")
+    expect first.int_at("items.size") == 2
+    expect first.int_at("items.0.id") == ids[0] and first.int_at("items.1.id") == ids[1]
+
+    last = farm.reviewer.get("{farm.path}/records?limit=2&after={first.text_at("next")}")
+    expect last.int_at("items.size") == 1 and last.int_at("items.0.id") == ids[2]
+    expect not last.body.contains(`"next"`)
   })
 }
 

@@ -55,6 +55,28 @@ test "a late repeat of a feeding or a crop failure enters no second record" {
   })
 }
 
+test "a record's key outlasts its record and its field, but a bin's lapses" {
+  with_server(() => {
+    Yard { farm, far, .. } = add_yard()
+    (fed, bins) = (feeding(cut_day, :fields([far]), 80_000), "{farm.path}/bins")
+    (first, second) = (farm.with_key("first"), farm.with_key("second"))
+    id = first.enter(fed).int_at("id")
+    expect second.farmer.post(bins, named("New")).status() == 201
+    expect farm.void(farm.farmer, id).status() == 204
+    expect admin().delete("{farm.path}/fields/{far}").status() == 204
+
+    pass(25h)
+    repeat = first.enter(fed)
+    expect repeat.status() == 201 and repeat.int_at("id") == id and farm.record_count() == 1
+
+    anew = farm.with_key("third").enter(fed)
+    expect anew.status() == 400 and anew.text_at("code") == "unknown_field"
+
+    lapsed = second.farmer.post(bins, named("New"))
+    expect lapsed.status() == 409 and lapsed.text_at("code") == "name_taken"
+  })
+}
+
 // A record of this kind. Record 1 is a load from both fields.
 fn Yard.record_of(self, kind: Kind) -> NewRecord {
   match kind {

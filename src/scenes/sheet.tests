@@ -4,7 +4,7 @@ import server/scenarios { anonymous }
 import /src/main { test_keys, with_server }
 import ./helpers/clients { add_farm, add_person, admin }
 import ./helpers/readings { ends, reported_together }
-import ./helpers/requests { crop_failure, cut_day, load, measurement, visit_day }
+import ./helpers/requests { crop_failure, cut_day, load, measurement, sale, visit_day }
 import ./helpers/yard { Yard, add_yard }
 
 with scenarios, Keys, keys.KeyChecks = test_keys()
@@ -133,6 +133,24 @@ test "the sheet gives fields that are reported together no figures, even if thei
       "1,Home,wheat,160.00,144000,,,,reported_together",
       "2,Far,wheat,160.00,144000,,,,reported_together",
     ])
+  })
+}
+
+test "a shortfall shows from the first counted grain, and a sale under the wrong crop leaves it" {
+  with_server(() => {
+    Yard { farm, home, a, .. } = add_yard()
+    _ = farm.enter(load(cut_day, [home], a, none))
+    _ = farm.enter(measurement(visit_day, a, "3"))
+    short = "\r\n1,Home,wheat,160.00,144000,30000,187.5,114000,\r\n"
+    expect farm.sheet().body.contains(short)
+
+    sold = sale("2026-09-19", :bin(a), 120_000, "A1")
+    as_durum = farm.enter(sold.in_crop("durum")).int_at("id")
+    expect farm.sheet().body.contains(short)
+
+    _ = farm.void(farm.farmer, as_durum)
+    _ = farm.enter(sold)
+    expect farm.sheet().body.contains("\r\n1,Home,wheat,160.00,144000,150000,937.5,0,\r\n")
   })
 }
 
