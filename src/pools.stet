@@ -4,6 +4,10 @@ part proofs/pools
 
 import json { Json }
 import ./books { Books, Tally, shifts_cancel, true_books_have_true_spans }
+import ./gains {
+  counted_gain_kg, has_loads, is_balanced, is_measured, is_true_part, most_new_kg, new_grain_kg,
+  true_gains, uncounted_gain_kg,
+}
 import ./shares { Share, shares_name }
 import ./spans { Load, OwnLoss, Span, loads_name, spans_name }
 
@@ -225,52 +229,6 @@ fn settle(parts: [List<Span>]) -> Pool {
   unexplained_kg = extra_kg + if harvest_kg > 0 { doubted_kg(spans, harvest_kg) } else { 0 }
   missing_in_harvest_kg = lost_in_harvest_kg(parts)
   Pool { spans, harvest_kg, lots, waits, unexplained_kg, missing_kg, missing_in_harvest_kg }
-}
-
-fn has_loads(spans: [Span]) -> Bool { spans.any(span => not span.loads.is_empty()) }
-
-// What the measurements of the spans with uncounted grain found beyond their accounts. A span that
-// hasn't been measured is taken as empty, which is the least that it could hold. Stray grain is
-// left out, and so is a loss of a span's own stock.
-fn uncounted_gain_kg(spans: [Span]) -> Int {
-  spans.sum(span => if span.is_uncounted {
-    (span.closing_kg else 0) - span.stock_kg() - span.stray_kg() + span.own_loss().kg
-  } else {
-    0
-  })
-}
-
-// The same for the other spans, whose grain is old or was counted before. Until one is measured,
-// its account stands. Stray grain goes with these, since it isn't new either.
-fn counted_gain_kg(spans: [Span]) -> Int {
-  spans.sum(span => if span.is_uncounted {
-    span.stray_kg()
-  } else {
-    (span.gain_kg() else 0) + span.own_loss().kg
-  })
-}
-
-fn is_measured(spans: [Span]) -> Bool {
-  spans.all(span => not span.is_uncounted or span.closing_kg is not none)
-}
-
-// If a bin of counted grain lost more than its transfers say, the rest may have gone with them. So
-// that loss comes off the harvest, but such a bin's gain is never added.
-fn new_grain_kg(spans: [Span]) -> Size {
-  claim if spans.all(span => span.loads.is_empty()) { result == 0 }
-  claim result <= max(uncounted_gain_kg(spans), 0)
-  claim result <= max(spans.sum(span => most_new_kg(span)), 0)
-  claim if has_loads(spans) and is_measured(spans) {
-    result >= spans.sum(span => least_new_kg(span))
-  }
-
-  claim result <= max(uncounted_gain_kg(spans) + counted_gain_kg(spans), 0)
-  claim if has_loads(spans) and counted_gain_kg(spans) == 0 {
-    result == max(uncounted_gain_kg(spans), 0)
-  }
-
-  if not has_loads(spans) { return 0 }
-  max(uncounted_gain_kg(spans) + min(counted_gain_kg(spans), 0), 0)
 }
 
 // A bin needs its carryover even if it got no new grain, or nothing could check its transfers.

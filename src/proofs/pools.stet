@@ -3,34 +3,10 @@ part of pools
 
 pub spec fn Pool.shared_kg(self) -> Int { @lots.sum(lot => lot.shares.sum(share => share.kg)) }
 
-// Whether a span has closed with no load, and gave no transfer.
-spec fn only_received(span: Span) -> Bool {
-  span.closing_kg is not none and span.loads.is_empty() and not span.gave_transfer
-}
-
-// The most that can be new in a span: all that it was seen to hold or give, less what it opened
-// with and what it was given. A span whose grain was all counted before has nothing new. One that
-// took no load and gave no transfer can take off a harvest only what it was given.
-spec fn most_new_kg(span: Span) -> Int {
-  if not span.is_uncounted { return 0 }
-  held = span.closing_kg else 0
-  beyond_opening = held + span.sold_kg + span.fed_kg + span.moved_out_kg - span.opening_kg
-  (if only_received(span) { max(beyond_opening, 0) } else { beyond_opening }) - span.moved_in_kg
-}
-
 // Grain that's old, or was counted before, never raises the harvest.
 pub spec fn Pool.counts_only_new_grain(self) -> Bool {
   if @spans.all(span => span.loads.is_empty()) { return @harvest_kg == 0 }
   @harvest_kg <= max(@spans.sum(span => most_new_kg(span)), 0)
-}
-
-// The least that a span adds to its pool's harvest, which is negative if it may take some off. One
-// that only received can take off no more than it got, however little its measurement found.
-spec fn least_new_kg(span: Span) -> Int {
-  gain_kg = (span.gain_kg() else 0) - span.stray_kg()
-  got_kg = span.moved_in_kg + span.undeclared_kg + span.unexplained_kg
-  least_kg = if only_received(span) { max(gain_kg, -got_kg - span.stray_kg()) } else { gain_kg }
-  if span.is_uncounted { least_kg } else { min(least_kg, 0) }
 }
 
 // New grain is never counted on top of a stock that's unknown, or that rests on an old transfer.
@@ -55,13 +31,6 @@ spec fn follow_loads(lots: [Lot], parts: [List<Span>]) -> Bool {
       if parts.any(part => spans_name(part, a, b)) { lots_name(lots, a, b) }
     } and (if lots_name(lots, a, a) { parts.any(part => spans_name(part, a, a)) })
   }
-}
-
-// Whether these spans, which no weights keep apart, are accounts of a true history.
-spec fn is_true_part(part: [Span]) -> Bool {
-  part.all(span => span.is_true())
-    and part.sum(span => span.shifted_kg.value) == 0
-    and (part.size == 1 or part.all(span => span.is_uncounted))
 }
 
 // Whether it's over 15% and over 5,000 kg from its weighed loads. If there are others too, only a
@@ -139,33 +108,6 @@ spec fn Pool.is_blank(self) -> Bool {
     and @waits.is_empty()
     and @unexplained_kg == 0
     and @missing_in_harvest_kg == 0
-}
-
-spec fn is_balanced(spans: [Span]) -> Bool {
-  spans.all(span => span.is_true()) and spans.sum(span => span.shifted_kg.value) == 0
-}
-
-proof fn true_gains(spans: [Span]) {
-  require is_balanced(spans)
-
-  spec loaded_kg = spans.sum(span => span.loaded_kg())
-  claim if spans.all(span => span.loads.is_empty()) { loaded_kg == 0 } else { loaded_kg > 0 }
-  claim if spans.all(span => not span.is_uncounted or span.has_known_ends()) {
-    uncounted_gain_kg(spans) == loaded_kg
-  }
-
-  claim counted_gain_kg(spans) >= 0
-  claim if spans.all(span => span.is_settled()) {
-    counted_gain_kg(spans) == 0 and spans.sum(span => span.unexplained_kg) == 0
-  }
-
-  prove every span in spans {
-    if not span.is_uncounted {
-      span.loaded_kg() + span.shifted_kg.value == 0
-    } else if span.has_known_ends() {
-      (span.closing_kg else 0) - span.stock_kg() == span.loaded_kg() + span.shifted_kg.value
-    }
-  }
 }
 
 spec fn is_true_and_counted(part: [Span]) -> Bool {
