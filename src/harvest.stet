@@ -2,7 +2,8 @@
 import json { Json }
 import ./books { Books, Event, true_books_have_true_spans, events_name }
 import ./links { Links }
-import ./pools { Lot, Pool, Wait, checks_loads, has_no_other_wait, lots_name, pools_name }
+import ./lots { Lot, lots_name }
+import ./pools { Pool, Wait, checks_loads, has_no_other_wait, pools_name }
 import ./ranges
 import ./spans { Basis, Span }
 import ./truth

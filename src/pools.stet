@@ -8,16 +8,8 @@ import ./gains {
   counted_gain_kg, has_loads, is_balanced, is_measured, is_true_part, most_new_kg, new_grain_kg,
   true_gains, uncounted_gain_kg,
 }
-import ./shares { Share, shares_name }
-import ./spans { Load, OwnLoss, Span, loads_name, spans_name }
-
-// Loads' weights are often estimates, so a lot disagrees with them only if it's past both of these.
-pub const load_tolerance_percent = 15
-const load_tolerance_kg = 5000
-
-// The same goes for a pool's harvest and its filled bins' gains, which rest on transfers' weights.
-const gain_tolerance_percent = 5
-const gain_tolerance_kg = 5000
+import ./lots { FilledBins, Lot, contradict_harvest, follow_loads, lots_name }
+import ./spans { OwnLoss, Span, loads_name, spans_name }
 
 // What has to be recorded before a yield can be given.
 pub type Wait =
@@ -28,17 +20,6 @@ pub type Wait =
   | explanation   // Too much grain has turned up, or has vanished in harvest, with no record.
 
 pub Wait is Json
-
-// The grain of one span, or of several that no weights keep apart.
-pub data Lot {
-  bins: List<Int>,
-  kg: Int,
-  disagrees_with_loads: Bool,
-  shares: List<Share>,
-  loads: List<Load> = [],
-}
-
-pub Lot is Json { skip loads }
 
 pub data Pool {
   spans: List<Span>,
@@ -218,10 +199,11 @@ fn settle(parts: [List<Span>]) -> Pool {
   var waits = waits_of(spans)
   is_counted = waits.is_empty()
   harvest_kg = if is_counted { new_grain_kg(spans) } else { 0 }
-  lots = lots_apart(harvest_kg, parts, is_counted) else [lot_of(harvest_kg, spans, is_counted)]
+  filled = FilledBins.of(parts)
+  lots = filled.lots(harvest_kg) else [Lot.of(harvest_kg, spans, has_harvest: harvest_kg > 0)]
   prove follow_loads(lots, parts)
   if is_counted
-      and (lots.any(lot => lot.disagrees_with_loads) or gains_disagree(harvest_kg, parts)) {
+      and (lots.any(lot => lot.disagrees_with_loads) or filled.disagree_with(harvest_kg)) {
     waits.push(:correction)
   }
 
@@ -326,107 +308,4 @@ fn shown_loss_kg(part: [Span], is_loaded: Bool) -> Int {
   most_kg = part.sum(span => span.unfound_kg() - set_apart(span, is_loaded).kg)
   least_kg = part.sum(span => span.least_unfound_kg() - set_apart(span, is_loaded).kg)
   min(max(least_kg, 0), most_kg)
-}
-
-// A lot for each part that has loads, in proportion to its own gain. Returns none if one of them
-// gained nothing, since the transfers' weights can't be right then.
-fn lots_apart(kg: Size, parts: [List<Span>], is_counted: Bool) -> List<Lot>? {
-  claim if result is some(lots) { lots.sum(lot => lot.shares.sum(share => share.kg)) == kg }
-  claim if result is some(lots) { follow_loads(lots, parts) }
-  claim if result is some(lots) {
-    every lot in lots {
-      lot.disagrees_with_loads == (is_counted and lot.is_contradicted())
-    }
-  }
-
-  claim if kg == 0 and not parts.any(part => has_loads(part)) {
-    result is some(lots) and lots.is_empty()
-  }
-
-  loaded = parts.filter(part => has_loads(part))
-  if loaded.is_empty() and kg == 0 { return List<Lot>() }
-
-  gains = loaded.map(part => uncounted_gain_kg(part))
-  if gains.any(gain => gain <= 0) { return none }
-
-  amounts = try shares.split(kg, gains)
-  var lots = List<Lot>()
-  for at, amount in amounts {
-    invariant lots.sum(lot => lot.shares.sum(share => share.kg)) == amounts[..at].sum()
-    invariant lots.size == at and every i, lot in lots { lot.follows_loads(loaded[i]) }
-
-    lots.push(lot_of(amount, loaded[at], is_counted))
-  }
-
-  lots
-}
-
-// Until its pool's harvest is counted, a lot has no weight to set against its loads.
-fn lot_of(kg: Size, spans: [Span], is_counted: Bool) -> Lot {
-  claim result.shares.sum(share => share.kg) == kg
-  claim result.follows_loads(spans)
-  claim result.disagrees_with_loads == (is_counted and result.is_contradicted())
-
-  bins = Set.of(spans.map(span => span.bin)).keys()
-  loads = spans.flat_map(span => copy span.loads)
-  Lot {
-    bins,
-    kg,
-    disagrees_with_loads: is_counted and disagrees(kg, loads),
-    shares: shares.by_loads(kg, loads),
-    loads,
-  }
-}
-
-// A load with no weight can explain any excess, but no shortage.
-fn disagrees(kg: Size, loads: [Load]) -> Bool {
-  weighed_kg = loads.sum(load => load.kg else 0)
-  if kg > weighed_kg and loads.any(load => load.kg is none) { return false }
-  difference_kg = (kg - weighed_kg).abs()
-  difference_kg > load_tolerance_kg and difference_kg * 100 > weighed_kg * load_tolerance_percent
-}
-
-// Lots divide a harvest in proportion to the filled parts' gains. So where those don't fit it, or
-// one of them gained nothing, the error of one bin would be shared among the fields of all.
-fn gains_disagree(harvest_kg: Size, parts: [List<Span>]) -> Bool {
-  claim result == contradict_harvest(parts, harvest_kg)
-
-  // True records never do.
-  spec are_true = parts.all(part => is_true_and_counted(part))
-  claim if are_true and harvest_kg == parts.sum(part => part.sum(span => span.loaded_kg())) {
-    not result
-  }
-
-  filled = parts.filter(part => has_loads(part))
-  gains = filled.map(part => uncounted_gain_kg(part))
-  prove every part in parts { has_loads(part) or part.sum(span => span.loaded_kg()) == 0 }
-  prove filled.sum(part => part.sum(span => span.loaded_kg()))
-    == parts.sum(part => part.sum(span => span.loaded_kg()))
-  prove every at, part in filled {
-    if are_true {
-      gains[at] == part.sum(span => span.loaded_kg()) and gains[at] > 0
-    }
-  } by {
-    if are_true { true_gains(part) }
-  }
-
-  if gains.size < 2 or not has_several_fields(parts) { return false }
-  if gains.any(gain => gain <= 0) { return true }
-  difference_kg = (harvest_kg - gains.sum()).abs()
-  difference_kg > gain_tolerance_kg and difference_kg * 100 > harvest_kg * gain_tolerance_percent
-}
-
-fn has_several_fields(parts: [List<Span>]) -> Bool {
-  claim result == name_several_fields(parts)
-
-  var fields = Set<Int>()
-  for at, part in parts {
-    invariant every id: Int {
-      fields.has(id) == parts[..at].any(done => spans_name(done, id, id))
-    }
-
-    fields.extend(part.flat_map(span => span.loads.flat_map(load => copy load.fields)))
-  }
-
-  fields.size > 1
 }

@@ -2,7 +2,8 @@
 part proofs/ranges
 
 import ./books { Delivery }
-import ./pools { Lot, Pool, load_tolerance_percent }
+import ./lots { Lot, load_tolerance }
+import ./pools { Pool }
 import ./spans { Load }
 
 pub data Bounds { least_kg: Int = 0, most_kg: Int = 0 }
@@ -115,8 +116,8 @@ fn beside_unweighed(lot_kg: Int, weighed_kg: Int, own: Bounds, rest: Rest) -> Bo
   }
 
   // What the weighed loads may hold, in hundredths of a kilogram so that nothing is rounded yet.
-  low = min(weighed_kg * (100 - load_tolerance_percent), lot_kg * 100)
-  high = min(weighed_kg * (100 + load_tolerance_percent), lot_kg * 100)
+  low = min(weighed_kg * (100 - load_tolerance.percent), lot_kg * 100)
+  high = min(weighed_kg * (100 + load_tolerance.percent), lot_kg * 100)
 
   // A field that takes the rest has all of the lot but the other fields' part of those loads.
   Bounds {
