@@ -4,12 +4,12 @@ part proofs/pools
 
 import json { Json }
 import ./books { Books, Tally, shifts_cancel, true_books_have_true_spans }
+import ./discrepancies { Discrepancy }
 import ./gains {
-  counted_gain_kg, has_loads, is_balanced, is_measured, is_true_part, most_new_kg, new_grain_kg,
-  true_gains, uncounted_gain_kg,
+  has_loads, is_balanced, is_measured, is_true_part, most_new_kg, new_grain_kg, true_gains,
 }
 import ./lots { FilledBins, Lot, contradict_harvest, follow_loads, lots_name }
-import ./spans { OwnLoss, Span, loads_name, spans_name }
+import ./spans { Span, loads_name, spans_name }
 
 // What has to be recorded before a yield can be given.
 pub type Wait =
@@ -207,9 +207,8 @@ fn settle(parts: [List<Span>]) -> Pool {
     waits.push(:correction)
   }
 
-  (extra_kg, missing_kg) = differences(spans)
-  unexplained_kg = extra_kg + if harvest_kg > 0 { doubted_kg(spans, harvest_kg) } else { 0 }
-  missing_in_harvest_kg = lost_in_harvest_kg(parts)
+  Discrepancy { unexplained_kg, missing_kg } = Discrepancy.of(spans, harvest_kg)
+  missing_in_harvest_kg = discrepancies.missing_in_harvest_kg(parts)
   Pool { spans, harvest_kg, lots, waits, unexplained_kg, missing_kg, missing_in_harvest_kg }
 }
 
@@ -227,85 +226,4 @@ fn waits_of(spans: [Span]) -> List<Wait> {
   if spans.any(span => span.basis.needs_carryover()) { waits.push(:carryover) }
   if waits.is_empty() and new_grain_kg(spans) == 0 { waits.push(:correction) }
   waits
-}
-
-// The grain that no load accounts for, and the grain that's gone with no record.
-fn differences(spans: [Span]) -> (Int, Int) {
-  claim result.0 >= 0
-  claim if spans is [span] { result.0 >= span.appeared_kg() }
-  claim if spans.all(span => not span.has_seen_grain()) { result.0 == 0 }
-  claim if is_balanced(spans) and spans.all(span => span.is_settled()) { result == (0, 0) }
-
-  proof if is_balanced(spans) { true_gains(spans) }
-  found_kg = spans.sum(span => span.unexplained_kg)
-  own_loss_kg = spans.sum(span => span.own_loss().kg)
-  if has_loads(spans) {
-    // A loss has come off the harvest, so it can't also cancel what was found.
-    gain_kg = counted_gain_kg(spans)
-    return (found_kg + max(gain_kg, 0), max(-gain_kg, 0) + own_loss_kg)
-  }
-
-  gain_kg = counted_gain_kg(spans) + uncounted_gain_kg(spans) - own_loss_kg
-  (max(found_kg + gain_kg, 0), if is_measured(spans) { max(-gain_kg, 0) } else { 0 })
-}
-
-// The old grain that came off the harvest, and may never have been there.
-fn doubted_kg(spans: [Span], harvest_kg: Size) -> Int {
-  claim result >= 0
-  claim if spans.all(span => span.is_settled()) { result == 0 }
-
-  gross_kg = spans.sum(span => {
-    if span.is_uncounted { (span.closing_kg else 0) + span.sold_kg + span.fed_kg } else { 0 }
-  })
-
-  deducted_kg = max(gross_kg - harvest_kg, 0)
-  min(spans.sum(span => span.doubted_kg), deducted_kg)
-}
-
-// Grain that vanished between the first and last loads may have been counted as new in another
-// pool. This pool's gains cancel its losses, and that includes the new grain that they come off.
-// But where there are loads, nothing cancels a loss of a span's own stock.
-fn lost_in_harvest_kg(parts: [List<Span>]) -> Int {
-  claim if parts.all(part => is_true_part(part) and part.all(span => span.is_settled())) {
-    result == 0
-  }
-
-  claim result >= 0
-  claim if parts.all(part => part.all(span => not span.has_seen_grain())) { result == 0 }
-  claim if parts is [[span]] { result >= span.vanished_in_harvest_kg() }
-
-  is_loaded = parts.any(part => has_loads(part))
-  net_loss_kg = parts.sum(part => shown_loss_kg(part, is_loaded))
-  gone_kg = parts.sum(part => {
-    most_kg =
-      part.sum(span => span.most_gone_in_harvest_kg() - set_apart(span, is_loaded).in_harvest_kg)
-    min(max(shown_loss_kg(part, is_loaded), 0), most_kg)
-  })
-
-  // Unweighed transfers can leave the same unchecked grain in the accounts of several parts.
-  held_kg = parts.sum(part => {
-    part.sum(span => span.unfound_at_last_load_kg - set_apart(span, is_loaded).held_by_last_load_kg)
-  })
-
-  own_kg = parts.sum(part => part.sum(span => set_apart(span, is_loaded).in_harvest_kg))
-  own_kg + max(min(gone_kg, min(net_loss_kg, held_kg)), 0)
-}
-
-// The loss that's kept out of the pool's net. `is_loaded` says whether the pool has loads.
-fn set_apart(span: Span, is_loaded: Bool) -> OwnLoss {
-  if is_loaded { span.own_loss() } else { OwnLoss {} }
-}
-
-// What spans that no weights keep apart are known to have lost, which is negative for a gain.
-// Grain that may be in a bin that hasn't been measured isn't lost.
-fn shown_loss_kg(part: [Span], is_loaded: Bool) -> Int {
-  claim if is_true_part(part) and part.all(span => span.is_settled()) { result <= 0 }
-  claim if part.all(span => not span.has_seen_grain()) { result <= 0 }
-  claim if part is [span] and span.measured != :not_yet {
-    result == span.unfound_kg() - set_apart(span, is_loaded).kg
-  }
-
-  most_kg = part.sum(span => span.unfound_kg() - set_apart(span, is_loaded).kg)
-  least_kg = part.sum(span => span.least_unfound_kg() - set_apart(span, is_loaded).kg)
-  min(max(least_kg, 0), most_kg)
 }
