@@ -74,6 +74,8 @@ pub fn FilledBins.of(parts: [List<Span>]) -> FilledBins {
   FilledBins { all_parts: parts, filled, gains }
 }
 
+pub fn FilledBins.is_empty(self) -> Bool { @filled.is_empty() }
+
 // If one of them gained nothing, the transfers' weights can't be right.
 fn FilledBins.have_all_gained(self) -> Bool { @gains.all(gain => gain > 0) }
 
@@ -94,7 +96,7 @@ pub fn FilledBins.lots(self, harvest_kg: Size) -> List<Lot>? {
     result is some(lots) and lots.is_empty()
   }
 
-  if @filled.is_empty() and harvest_kg == 0 { return List<Lot>() }
+  if @is_empty() and harvest_kg == 0 { return List<Lot>() }
   if not @have_all_gained() { return none }
 
   amounts = try shares.split(harvest_kg, @gains)

@@ -46,11 +46,13 @@ pub fn of_books(books: Books) -> List<Pool> {
     if pools_name(result, a, a) { spans_name(books.spans, a, a) }
   }
 
-  // True records lead to what the loads truly weighed, less those of any pool that isn't counted.
+  // True records lead to what the loads truly weighed, less any whose pool has no harvest yet.
   spec harvest_kg = result.sum(pool => pool.harvest_kg)
   spec loaded_kg = books.spans.sum(span => span.loaded_kg())
   claim if books.are_true() { harvest_kg <= loaded_kg }
-  claim if books.are_true() and result.all(pool => pool.is_counted()) { harvest_kg == loaded_kg }
+  claim if books.are_true() and result.all(pool => pool.has_full_harvest()) {
+    harvest_kg == loaded_kg
+  }
 
   claim if books.are_true() and books.are_settled() { result.all(pool => pool.is_in_order()) }
 
@@ -85,7 +87,7 @@ pub fn of_books(books: Books) -> List<Pool> {
 
   proof if books.are_true() { harvests_add_up(pools, loads) }
   prove if books.are_true() { pools.sum(pool => pool.harvest_kg) <= loaded_kg }
-  prove if books.are_true() and pools.all(pool => pool.is_counted()) {
+  prove if books.are_true() and pools.all(pool => pool.has_full_harvest()) {
     pools.sum(pool => pool.harvest_kg) == loaded_kg
   }
 
@@ -157,6 +159,7 @@ fn spans_of(part: [Int], books: Books) -> List<Span> {
   part.map(at => copy books.spans[at])
 }
 
+// Each of `parts` is one span, or several that unweighed transfers mixed.
 fn settle(parts: [List<Span>]) -> Pool {
   claim result.shared_kg() == result.harvest_kg
   claim result.counts_only_new_grain()
@@ -196,34 +199,36 @@ fn settle(parts: [List<Span>]) -> Pool {
     spans.all(span => span.is_settled())
   }
 
-  var waits = waits_of(spans)
-  is_counted = waits.is_empty()
-  harvest_kg = if is_counted { new_grain_kg(spans) } else { 0 }
+  var waits = records_lacking(spans)
+  harvest_kg = if waits.is_empty() { new_grain_kg(spans) } else { 0 }
   filled = FilledBins.of(parts)
   lots = filled.lots(harvest_kg) else [Lot.of(harvest_kg, spans, has_harvest: harvest_kg > 0)]
   prove follow_loads(lots, parts)
-  if is_counted
-      and (lots.any(lot => lot.disagrees_with_loads) or filled.disagree_with(harvest_kg)) {
-    waits.push(:correction)
-  }
+  if waits.is_empty() and needs_correction(harvest_kg, lots, filled) { waits.push(:correction) }
 
   Discrepancy { unexplained_kg, missing_kg } = Discrepancy.of(spans, harvest_kg)
   missing_in_harvest_kg = discrepancies.missing_in_harvest_kg(parts)
   Pool { spans, harvest_kg, lots, waits, unexplained_kg, missing_kg, missing_in_harvest_kg }
 }
 
-// A bin needs its carryover even if it got no new grain, or nothing could check its transfers.
-fn waits_of(spans: [Span]) -> List<Wait> {
+// What has to be entered before a pool's harvest can be worked out. A bin needs its carryover even
+// if it got no new grain, or nothing could check its transfers.
+fn records_lacking(spans: [Span]) -> List<Wait> {
   claim if has_loads(spans) and result.is_empty() {
     every span in spans { span.has_known_ends() }
   }
 
-  claim if is_balanced(spans) and spans.all(span => span.is_settled()) { result.is_empty() }
+  claim if spans.all(span => span.is_settled()) { result.is_empty() }
 
   var waits = List<Wait>()
   if not has_loads(spans) { return waits }
   if not is_measured(spans) { waits.push(:measurement) }
   if spans.any(span => span.basis.needs_carryover()) { waits.push(:carryover) }
-  if waits.is_empty() and new_grain_kg(spans) == 0 { waits.push(:correction) }
   waits
+}
+
+// Whether a pool that lacks no measurement or carryover must have a wrong or missing record.
+fn needs_correction(harvest_kg: Size, lots: [Lot], filled: FilledBins) -> Bool {
+  if harvest_kg == 0 { return not filled.is_empty() }  // Loads went in, and nothing came of them.
+  lots.any(lot => lot.disagrees_with_loads) or filled.disagree_with(harvest_kg)
 }

@@ -34,21 +34,22 @@ pub spec fn has_no_other_wait(lots: [Lot], waits: [Wait]) -> Bool {
   waits.is_empty() or (waits is [:correction] and lots.any(lot => lot.disagrees_with_loads))
 }
 
-pub spec fn Pool.is_counted(self) -> Bool { has_no_other_wait(@lots, @waits) }
+// Such a pool keeps its weights, whether or not it waits.
+pub spec fn Pool.has_full_harvest(self) -> Bool { has_no_other_wait(@lots, @waits) }
 
-// Whether its harvest is what its loads truly weighed, or nothing until it's counted.
+// Whether its harvest is what its loads truly weighed, or nothing while it has another wait.
 spec fn Pool.harvests(self, loaded_kg: Int) -> Bool {
-  loaded_kg >= 0 and @harvest_kg == if @is_counted() { loaded_kg } else { 0 }
+  loaded_kg >= 0 and @harvest_kg == if @has_full_harvest() { loaded_kg } else { 0 }
 }
 
 pub spec fn Pool.is_in_order(self) -> Bool {
-  @is_counted() and @unexplained_kg == 0 and @missing_kg == 0 and @missing_in_harvest_kg == 0
+  @has_full_harvest() and @unexplained_kg == 0 and @missing_kg == 0 and @missing_in_harvest_kg == 0
 }
 
 proof fn harvests_add_up(pools: [Pool], loads: [Int]) {
   require pools.size == loads.size, every i, pool in pools { pool.harvests(loads[i]) }
   claim pools.sum(pool => pool.harvest_kg) <= loads.sum()
-  claim if pools.all(pool => pool.is_counted()) {
+  claim if pools.all(pool => pool.has_full_harvest()) {
     pools.sum(pool => pool.harvest_kg) == loads.sum()
   }
 
