@@ -83,64 +83,81 @@ pub table Kind | is_adjusters: Bool {
 
 pub Kind is Json, Row
 
-// What every kind of entry has. `bins` and `fields` are all that it names.
-pub data Outline {
-  kind: Kind,
-  at: Moment,
-  crop: Crop,
-  bins: List<Int> = [],
-  fields: List<Int> = [],
-}
+// What an entry means for the books. A division has no time, crop or bin of its own, and only
+// changes the fact that another record states.
+pub type Meaning = fact(Fact) | division(Division)
 
-// Returns none for a division, which has no time, crop or bin of its own.
-pub fn Entry.outline(self) -> Outline? {
+// Something that happened to one crop, in standard kilograms.
+pub data Fact { kind: Kind, at: Moment, crop: Crop, action: Action }
+
+pub fn Entry.meaning(self) -> Meaning {
   match self {
-    :load(load) => Outline {
-      kind: :load,
-      at: load.at,
-      crop: load.crop,
-      bins: [load.bin],
-      fields: distinct(load.fields),
+    :load(load) => {
+      action = Action.load(load.bin, distinct(load.fields), @standard_kg())
+      :fact(Fact { kind: :load, at: load.at, crop: load.crop, action })
     }
-    :transfer(move) => Outline {
-      kind: :transfer,
-      at: move.at,
-      crop: move.crop,
-      bins: [move.from_bin, move.to_bin],
+    :transfer(move) => {
+      action = Action.transfer(move.from_bin, move.to_bin, @standard_kg())
+      :fact(Fact { kind: :transfer, at: move.at, crop: move.crop, action })
     }
-    :sale(sale) => sale.from.outline(:sale, sale.at, sale.crop)
-    :feeding(feeding) => feeding.from.outline(:feeding, feeding.at, feeding.crop)
-    :measurement(visit) => Outline {
-      kind: :measurement,
-      at: visit.at,
-      crop: visit.crop,
-      bins: [visit.bin],
+    :sale(sale) => {
+      action = sale.from.action(:sale, sale.weight.standard_kg(sale.crop))
+      :fact(Fact { kind: :sale, at: sale.at, crop: sale.crop, action })
     }
-    :carryover(old_grain) => {
-      at = crop_year.start_of(old_grain.year)
-      Outline { kind: :carryover, at, crop: old_grain.crop, bins: [old_grain.bin] }
+    :feeding(feeding) => {
+      action = feeding.from.action(:feeding, feeding.weight.standard_kg(feeding.crop))
+      :fact(Fact { kind: :feeding, at: feeding.at, crop: feeding.crop, action })
     }
-    :crop_failure(loss) => Outline {
-      kind: :crop_failure,
-      at: loss.at,
-      crop: loss.crop,
-      fields: [loss.field],
+    :measurement(visit) => {
+      action = Action.stocktake(visit.bin, visit.standard_kg())
+      :fact(Fact { kind: :measurement, at: visit.at, crop: visit.crop, action })
     }
-    :division(_) => none
+    :carryover(Carryover { year, crop, bin, weight }) => {
+      action = Action.stocktake(bin, weight.standard_kg(crop))
+      :fact(Fact { kind: :carryover, at: crop_year.start_of(year), crop, action })
+    }
+    :crop_failure(loss) => {
+      action = Action.crop_failure(loss.field)
+      :fact(Fact { kind: :crop_failure, at: loss.at, crop: loss.crop, action })
+    }
+    :division(division) => :division(division)
   }
 }
 
-// The crop years that an entry may belong to. If there are two, its field says which.
-pub fn Outline.years(self) -> List<CropYear> {
+fn Origin.action(self, use: Use, kg: Size) -> Action {
+  match self {
+    :bin(bin) => :removal(bin, use, kg)
+    :fields(fields) => :delivery(distinct(fields), kg)
+  }
+}
+
+pub fn Meaning.kind(self) -> Kind {
+  match self {
+    :fact(fact) => fact.kind
+    :division(_) => :division
+  }
+}
+
+pub fn Fact.bins(self) -> List<Int> {
+  match @action {
+    :load(bin, _, _) | :removal(bin, _, _) | :stocktake(bin, _) => [bin]
+    :transfer(from, to, _) => [from, to]
+    :delivery(..) | :crop_failure(_) => []
+  }
+}
+
+pub fn Fact.fields(self) -> List<Int> {
+  match @action {
+    :load(_, fields, _) | :delivery(fields, _) => fields
+    :crop_failure(field) => [field]
+    :transfer(..) | :removal(..) | :stocktake(..) => []
+  }
+}
+
+// The crop years that a fact may belong to. If there are two, its field says which.
+pub fn Fact.years(self) -> List<CropYear> {
   seeded = if @kind == :crop_failure { crop_year.seeded_at(@at) } else { none }
   [crop_year.at(@at), seeded].filter_map(year => year)
-}
-
-fn Origin.outline(self, kind: Kind, at: Moment, crop: Crop) -> Outline {
-  match self {
-    :bin(bin) => Outline { kind, at, crop, bins: [bin] }
-    :fields(fields) => Outline { kind, at, crop, fields: distinct(fields) }
-  }
 }
 
 fn distinct(ids: [Int]) -> List<Int> {
@@ -166,29 +183,8 @@ fn Measurement.standard_kg(self) -> Size {
   (@grain.weight() else panic("its type says that it has a weight")).standard_kg(@crop)
 }
 
-// What the entry means for its own crop, or none for a division, which only changes another's.
-pub fn Entry.action(self) -> Action? {
-  match self {
-    :load(load) => :load(load.bin, distinct(load.fields), @standard_kg())
-    :transfer(move) => :transfer(move.from_bin, move.to_bin, @standard_kg())
-    :sale(sale) => sale.from.action(:sale, sale.weight.standard_kg(sale.crop))
-    :feeding(feeding) => feeding.from.action(:feeding, feeding.weight.standard_kg(feeding.crop))
-    :measurement(visit) => :stocktake(visit.bin, visit.standard_kg())
-    :carryover(old_grain) => :stocktake(old_grain.bin, old_grain.weight.standard_kg(old_grain.crop))
-    :crop_failure(loss) => :crop_failure(loss.field)
-    :division(_) => none
-  }
-}
-
-fn Origin.action(self, use: Use, kg: Size) -> Action {
-  match self {
-    :bin(bin) => :removal(bin, use, kg)
-    :fields(fields) => :delivery(distinct(fields), kg)
-  }
-}
-
 // Grain from several fields, with its weight as it was entered.
-pub data Mixed { fields: List<Int>, kg: Int }
+pub data Mixed { at: Moment, fields: List<Int>, kg: Int }
 
 // Returns none unless this is a load, a sale or a feeding with a weight and several fields.
 pub fn Entry.mixed(self) -> Mixed? {
@@ -199,8 +195,9 @@ pub fn Entry.mixed(self) -> Mixed? {
     :transfer(_) | :measurement(_) | :carryover(_) | :crop_failure(_) | :division(_) => return none
   }
 
-  fields = (try @outline()).fields
-  if fields.size > 1 { Mixed { fields, kg: weight.kg } } else { none }
+  :fact(fact) = @meaning() else return none
+  fields = fact.fields()
+  if fields.size > 1 { Mixed { at: fact.at, fields, kg: weight.kg } } else { none }
 }
 
 // Whether the parts name each field once, and add up to the weight.

@@ -4,6 +4,10 @@ fn entry(kind: Str, members: Str) -> Entry {
   )
 }
 
+fn Entry.action(self) -> Action? {
+  if @meaning() is :fact(fact) { fact.action } else { none }
+}
+
 const wet: Str = `"weight":{"kg":10000,"moisture_percent":18}`
 
 fn sale(buyer: Str, receipt: Str, from: Str = `{"bin":7}`) -> Entry {

@@ -9,7 +9,7 @@ import server/row
 import server/verbs { Verbs }
 import ./access { Member }
 import ./crop_year { CropYear }
-import ./entries { Entry, Kind, Outline }
+import ./entries { Division, Entry, Fact, Kind }
 import ./farms { Paging }
 import ./grain { Standing }
 import ./names { Note }
@@ -127,27 +127,61 @@ fn add_division(
   enter(member, edit tx, Sent.of(request, body), :division(new))
 }
 
+// What's saved beside an entry, to find it by.
+data Filing { kind: Kind, year: Int, at: Moment, bins: List<Int>, fields: List<Int> }
+
 // A repeat is answered before any check, since what the first request passed may have changed.
 fn enter(member: Member, edit tx: Tx, sent: Sent, entry: Entry) -> Entered {
-  if sent.earlier_record(member, edit tx) is some(id) {
-    year = row.required(tx.one<Int>("select year from {member.records()} where id = {id}"))
-    return Entered { added: Added { id, year, standard_kg: entry.standard_kg() }, is_repeat: true }
-  }
-
-  (outline, year) = if entry is :division(new) {
-    check_division(member, edit tx, new)
+  earlier = sent.earlier_record(member, edit tx)
+  (id, year) = if earlier is some(first) {
+    (first, row.required(tx.one<Int>("select year from {member.records()} where id = {first}")))
   } else {
-    check_entry(member, edit tx, entry)
+    filing = check_entry(member, edit tx, entry)
+    saved = save(member, edit tx, entry, filing)
+    sent.keep_key(member, edit tx, saved)
+    (saved, filing.year)
   }
 
-  id = save(member, edit tx, entry, outline, year)
-  sent.keep_key(member, edit tx, id)
-  Entered { added: Added { id, year, standard_kg: entry.standard_kg() } }
+  added = Added { id, year, standard_kg: entry.standard_kg() }
+  Entered { added, is_repeat: earlier is not none }
 }
 
-// Returns how a division is filed, which is with its record's time, fields and year, and no bin.
-fn check_division(member: Member, edit tx: Tx, new: entries.Division) -> (Outline, Int) {
-  member.require_role_for(:division)
+// Returns the record's id.
+fn save(member: Member, edit tx: Tx, entry: Entry, filing: Filing) -> Int {
+  records = member.own_records(filing.kind)
+  if row.required(tx.one<Int>("select count(*) from {member.records()}")) >= max_records {
+    fail error.conflict("this farm has as many records as it may", code: "over_quota")
+  }
+
+  tx.execute_one<Int>("""
+    insert into {records} (kind, year, at, bin_ids, field_ids, receipt_key, entry)
+    values ({filing.kind}, {filing.year}, {filing.at}, {filing.bins}::bigint[],
+      {filing.fields}::bigint[], {entry.receipt_key()}, {AsText(entry)})
+    on conflict (farm_id, receipt_key) where voided_at is null do nothing returning id
+    """)
+    else fail error.conflict("that receipt is already entered", code: "duplicate_receipt")
+}
+
+fn check_entry(member: Member, edit tx: Tx, entry: Entry) -> Filing {
+  meaning = entry.meaning()
+  member.require_role_for(meaning.kind())
+  if entry is :measurement(visit) { check_hopper(visit.grain) }
+  match meaning {
+    :fact(fact) => check_fact(member, edit tx, fact)
+    :division(division) => check_division(member, edit tx, division)
+  }
+}
+
+fn check_fact(member: Member, edit tx: Tx, fact: Fact) -> Filing {
+  dated_year = fact.years().first() else fail error.bad_request("its time is out of range")
+  error.check(fact.at <= Clock.now() + clock_allowance, "its time is in the future")
+  check_bins(member, edit tx, fact)
+  year = year_of_fields(member, edit tx, fact) else dated_year
+  Filing { kind: fact.kind, year, at: fact.at, bins: fact.bins(), fields: fact.fields() }
+}
+
+// A division is filed with its record's year, time and fields, and no bin.
+fn check_division(member: Member, edit tx: Tx, new: Division) -> Filing {
   live = member.records().where("voided_at is null")
   divided = tx.find<Stored>(live, new.record)
     else fail error.bad_request("this farm has no such live record", code: "unknown_record")
@@ -169,37 +203,7 @@ fn check_division(member: Member, edit tx: Tx, new: entries.Division) -> (Outlin
     fail error.conflict("that record is already divided", code: "already_divided")
   }
 
-  outline = divided.entry.value.outline() else panic("only a division has none")
-  (Outline { ..outline, kind: :division, bins: [] }, divided.year)
-}
-
-// Returns the outline and the year of any other entry.
-fn check_entry(member: Member, edit tx: Tx, entry: Entry) -> (Outline, Int) {
-  outline = entry.outline() else panic("a division is checked against its record instead")
-  member.require_role_for(outline.kind)
-  if entry is :measurement(visit) { check_hopper(visit.grain) }
-  years = outline.years()
-  dated_year = years.first() else fail error.bad_request("its time is out of range")
-  error.check(outline.at <= Clock.now() + clock_allowance, "its time is in the future")
-  check_bins(member, edit tx, outline)
-  year = year_of_fields(member, edit tx, outline, years) else dated_year
-  (outline, year)
-}
-
-// Returns the record's id.
-fn save(member: Member, edit tx: Tx, entry: Entry, outline: Outline, year: Int) -> Int {
-  records = member.own_records(outline.kind)
-  if row.required(tx.one<Int>("select count(*) from {member.records()}")) >= max_records {
-    fail error.conflict("this farm has as many records as it may", code: "over_quota")
-  }
-
-  tx.execute_one<Int>("""
-    insert into {records} (kind, year, at, bin_ids, field_ids, receipt_key, entry)
-    values ({outline.kind}, {year}, {outline.at}, {outline.bins}::bigint[],
-      {outline.fields}::bigint[], {entry.receipt_key()}, {AsText(entry)})
-    on conflict (farm_id, receipt_key) where voided_at is null do nothing returning id
-    """)
-    else fail error.conflict("that receipt is already entered", code: "duplicate_receipt")
+  Filing { kind: :division, year: divided.year, at: mixed.at, bins: [], fields: mixed.fields }
 }
 
 // A hopper is taken as full, so it would put grain in an empty bin. This isn't a rule of the type,
@@ -211,15 +215,16 @@ fn check_hopper(standing: Standing) {
   )
 }
 
-fn check_bins(member: Member, edit tx: Tx, outline: Outline) {
-  known = tx.all<Int>("select id from {member.bins()} where id = any({outline.bins})")
-  error.check(known.size == outline.bins.size, "this farm has no such bin", code: "unknown_bin")
+fn check_bins(member: Member, edit tx: Tx, fact: Fact) {
+  bins = fact.bins()
+  known = tx.all<Int>("select id from {member.bins()} where id = any({bins})")
+  error.check(known.size == bins.size, "this farm has no such bin", code: "unknown_bin")
 
   at_once = tx.all<Kind>("""
     select distinct kind from {member.records()}
-    where at = {outline.at} and bin_ids && {outline.bins}::bigint[] and voided_at is null
+    where at = {fact.at} and bin_ids && {bins}::bigint[] and voided_at is null
     """)
-  if at_once.any(kind => entries.clashes(kind, outline.kind)) {
+  if at_once.any(kind => entries.clashes(kind, fact.kind)) {
     fail error.conflict(
       "a bin's measurement or carryover can't have the same time as another of its records",
       code: "same_time",
@@ -227,14 +232,15 @@ fn check_bins(member: Member, edit tx: Tx, outline: Outline) {
   }
 }
 
-// Checks the fields that an entry names, and returns their year, or none if it names none.
-fn year_of_fields(member: Member, edit tx: Tx, outline: Outline, years: [CropYear]) -> Int? {
+// Checks the fields that a fact names, and returns their year, or none if it names none.
+fn year_of_fields(member: Member, edit tx: Tx, fact: Fact) -> Int? {
+  fields = fact.fields()
   known = tx.all<Int>("""
     select year from {member.fields()}
-    where id = any({outline.fields}) and crop = {outline.crop} and year = any({years})
+    where id = any({fields}) and crop = {fact.crop} and year = any({fact.years()})
     """)
   error.check(
-    known.size == outline.fields.size,
+    known.size == fields.size,
     "each field must be this farm's, with that crop in that crop year",
     code: "unknown_field",
   )

@@ -6,9 +6,9 @@ import server/http
 import server/verbs { Verbs }
 import ./access { Member }
 import ./bins { Bin }
-import ./books { Action, Event }
+import ./books { Event }
 import ./crop_year { CropYear }
-import ./entries { Division, Kind, Outline }
+import ./entries { Division, Fact, Kind }
 import ./fields { Field }
 import ./grain { Crop, Percent }
 import ./harvest { Harvest }
@@ -96,14 +96,7 @@ fn as_insured(field: Field) -> InsuredField {
 }
 
 // A record that counts, the year whose books it belongs in, and when it enters them.
-data Step {
-  record: Int,
-  year: Int,
-  at: Moment,
-  outline: Outline,
-  action: Action,
-  division: LiveDivision?,
-}
+data Step { record: Int, year: Int, at: Moment, fact: Fact, division: LiveDivision? }
 
 data LiveDivision { id: Int, entry: Division }
 
@@ -124,33 +117,32 @@ fn timeline_of(history: [Stored]) -> List<Step> {
   var steps = List<Step>(), divisions = live_divisions(history)
   for stored in history {
     if stored.voided_at is not none { continue }
-    outline = stored.entry.value.outline() else continue
-    action = stored.entry.value.action() else continue
+    :fact(fact) = stored.entry.value.meaning() else continue
 
     // A carryover is the last measurement of the year before, and so what its own year opens with.
-    year = if outline.kind == :carryover { stored.year - 1 } else { stored.year }
+    year = if fact.kind == :carryover { stored.year - 1 } else { stored.year }
 
     // A crop failure in spring has to come after all of the year before.
-    var at = outline.at
-    if outline.kind == :crop_failure { at = max(at, crop_year.start_of(year)) }
+    var at = fact.at
+    if fact.kind == :crop_failure { at = max(at, crop_year.start_of(year)) }
     division = divisions.swap_remove(stored.id)
-    steps.push(Step { record: stored.id, year, at, outline, action, division })
+    steps.push(Step { record: stored.id, year, at, fact, division })
   }
 
-  steps.sort_by(step => (step.at, Int(step.outline.kind), step.outline.at, step.record))
+  steps.sort_by(step => (step.at, Int(step.fact.kind), step.fact.at, step.record))
   steps
 }
 
 // A divided record is an event for each of its fields.
 fn Step.events(self, crop: Crop) -> List<Event> {
-  if @outline.crop != crop {
+  if @fact.crop != crop {
     // A bin holds one crop at a time, so measuring one there finds none of any other.
-    :stocktake(bin, _) = @action else return []
+    :stocktake(bin, _) = @fact.action else return []
     return [Event { record: @record, year: @year, action: :stocktake(bin, 0) }]
   }
 
-  division = @division else return [Event { record: @record, year: @year, action: @action }]
-  division.entry.actions(@action).map(action => {
+  division = @division else return [Event { record: @record, year: @year, action: @fact.action }]
+  division.entry.actions(@fact.action).map(action => {
     Event { record: @record, year: @year, action, division: division.id }
   })
 }

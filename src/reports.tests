@@ -512,7 +512,8 @@ test "fields that share a record stay together unless both it and its division a
       ids = finding.fields.map(field => field.id)
       var divided_by = List<Int>()
       for stored in live {
-        named = (stored.entry.value.outline() else continue).fields
+        :fact(fact) = stored.entry.value.meaning() else continue
+        named = fact.fields()
         if named.size < 2 or not named.any(id => ids.has(id)) { continue }
         division = live.first_where(other => {
           other.entry.value is :division(entry) and entry.record == stored.id
