@@ -11,7 +11,7 @@ import server/verbs { Verbs }
 import ./access { Bins, Member }
 import ./farms { Paging }
 import ./names { Name }
-import ./record_keys { Sent }
+import ./record_keys { KeyedRequest }
 
 const max_bins = 1000
 
@@ -25,7 +25,7 @@ pub data Bin is Json, Row { id: Id<Bins>, name: Text }
 
 // One bin under two spellings could have its grain counted twice, so names are compared loosely.
 fn add_bin(member: Member, edit tx: Tx, request: Request, body: Body, new: NewBin) -> Created<Bin> {
-  Sent.of(request, body).check_key(member, edit tx)
+  KeyedRequest.of(request, body).require_unused_key(member, edit tx)
   bins = member.editable_bins()
   if row.required(tx.one<Int>("select count(*) from {bins}")) >= max_bins {
     fail error.conflict("this farm has as many bins as it may", code: "over_quota")

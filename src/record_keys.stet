@@ -9,10 +9,10 @@ import ./access { Member }
 
 // A write's key, if it has one, and what's sent under it. As for the library, a repeat has the same
 // method, target and body, to the byte.
-pub type Sent { key_hash: List<u8>?, request_hash: List<u8> }
+pub type KeyedRequest { key_hash: List<u8>?, request_hash: List<u8> }
 
-pub fn Sent.of(request: Request, body: Body) -> Sent {
-  Sent {
+pub fn KeyedRequest.of(request: Request, body: Body) -> KeyedRequest {
+  KeyedRequest {
     key_hash: request.header("idempotency-key").map(key => hash(key)),
     request_hash: hash(concat(["{request.method} {request.target()}\n", body.bytes])),
   }
@@ -20,28 +20,34 @@ pub fn Sent.of(request: Request, body: Body) -> Sent {
 
 fn hash(bytes: [u8]) -> List<u8> { copy sha256.sha256(bytes)[..] }
 
-data Use is Row { request_hash: List<u8>, record_id: Int }
+data KeptKey is Row { request_hash: List<u8>, record_id: Int }
 
-// The record that this same request entered under its key, if any. Fails if a different one did.
-pub fn Sent.earlier_record(self, member: Member, edit tx: Tx) -> Int? {
+fn KeyedRequest.find_key(self, member: Member, edit tx: Tx) -> KeptKey? {
   key_hash = try @key_hash
-  earlier = try tx.one<Use>(
+  tx.one<KeptKey>(
     "select request_hash, record_id from {member.record_keys()} where key_hash = {key_hash}"
   )
+}
 
-  if earlier.request_hash != @request_hash {
-    // This is the library's own refusal, whose header says that an earlier write was saved.
-    http.add_response_header("x-key-conflict", "key_reused")
-    fail error.conflict("this key was already used for a different request", code: "key_reused")
-  }
-
-  earlier.record_id
+// The record that this same request entered under its key, if any. Fails if a different one did.
+pub fn KeyedRequest.earlier_record(self, member: Member, edit tx: Tx) -> Int? {
+  kept = try @find_key(member, edit tx)
+  if kept.request_hash != @request_hash { refuse_reuse() }
+  kept.record_id
 }
 
 // For a farmer's or an adjuster's other writes, which fail if their key has entered a record.
-pub fn Sent.check_key(self, member: Member, edit tx: Tx) { _ = @earlier_record(member, edit tx) }
+pub fn KeyedRequest.require_unused_key(self, member: Member, edit tx: Tx) {
+  if @find_key(member, edit tx) is not none { refuse_reuse() }
+}
 
-pub fn Sent.keep_key(self, member: Member, edit tx: Tx, record: Int) {
+// This is the library's own refusal, whose header says that an earlier write was saved.
+fn refuse_reuse() {
+  http.add_response_header("x-key-conflict", "key_reused")
+  fail error.conflict("this key was already used for a different request", code: "key_reused")
+}
+
+pub fn KeyedRequest.keep_key(self, member: Member, edit tx: Tx, record: Int) {
   key_hash = @key_hash else return
   tx.execute("""
     insert into {member.record_keys()} (key_hash, request_hash, record_id)

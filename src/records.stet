@@ -9,11 +9,13 @@ import server/row
 import server/verbs { Verbs }
 import ./access { Member }
 import ./crop_year { CropYear }
-import ./entries { Division, Entry, Fact, Kind }
+import ./entries {
+  Carryover, CropFailure, Division, Entry, Fact, Feeding, Kind, Load, Measurement, Sale, Transfer,
+}
 import ./farms { Paging }
 import ./grain { Standing }
 import ./names { Note }
-import ./record_keys { Sent }
+import ./record_keys { KeyedRequest }
 
 // A report replays all of a farm's records. A large farm makes under 2,000 a year.
 const max_records = 50_000
@@ -37,113 +39,66 @@ pub fn add_routes(edit router: http.Router<Text>) {
 
 // ## Entering
 
-data Added is Json { id: Int, year: Int, standard_kg: Int? }
-data Entered { added: Added, is_repeat: Bool = false }
+data Summary is Json { id: Int, year: Int, standard_kg: Int? }
+data Added { summary: Summary, is_repeat: Bool }
 
-Entered is Reply {
+Added is Reply {
   fn respond(take self) -> http.Response {
-    response = Created(@added).respond()
+    response = Created(@summary).respond()
     if @is_repeat { response.as_repeat() } else { response }
   }
 }
 
-fn add_load(
-  member: Member,
-  edit tx: Tx,
-  request: Request,
-  body: Body,
-  new: entries.Load,
-) -> Entered {
-  enter(member, edit tx, Sent.of(request, body), :load(new))
+fn add_load(by: Member, edit tx: Tx, head: Request, body: Body, new: Load) -> Added {
+  enter(by, edit tx, head, body, :load(new))
 }
 
-fn add_transfer(
-  member: Member,
-  edit tx: Tx,
-  request: Request,
-  body: Body,
-  new: entries.Transfer,
-) -> Entered {
-  enter(member, edit tx, Sent.of(request, body), :transfer(new))
+fn add_transfer(by: Member, edit tx: Tx, head: Request, body: Body, new: Transfer) -> Added {
+  enter(by, edit tx, head, body, :transfer(new))
 }
 
-fn add_sale(
-  member: Member,
-  edit tx: Tx,
-  request: Request,
-  body: Body,
-  new: entries.Sale,
-) -> Entered {
-  enter(member, edit tx, Sent.of(request, body), :sale(new))
+fn add_sale(by: Member, edit tx: Tx, head: Request, body: Body, new: Sale) -> Added {
+  enter(by, edit tx, head, body, :sale(new))
 }
 
-fn add_feeding(
-  member: Member,
-  edit tx: Tx,
-  request: Request,
-  body: Body,
-  new: entries.Feeding,
-) -> Entered {
-  enter(member, edit tx, Sent.of(request, body), :feeding(new))
+fn add_feeding(by: Member, edit tx: Tx, head: Request, body: Body, new: Feeding) -> Added {
+  enter(by, edit tx, head, body, :feeding(new))
 }
 
-fn add_measurement(
-  member: Member,
-  edit tx: Tx,
-  request: Request,
-  body: Body,
-  new: entries.Measurement,
-) -> Entered {
-  enter(member, edit tx, Sent.of(request, body), :measurement(new))
+fn add_measurement(by: Member, edit tx: Tx, head: Request, body: Body, new: Measurement) -> Added {
+  enter(by, edit tx, head, body, :measurement(new))
 }
 
-fn add_carryover(
-  member: Member,
-  edit tx: Tx,
-  request: Request,
-  body: Body,
-  new: entries.Carryover,
-) -> Entered {
-  enter(member, edit tx, Sent.of(request, body), :carryover(new))
+fn add_carryover(by: Member, edit tx: Tx, head: Request, body: Body, new: Carryover) -> Added {
+  enter(by, edit tx, head, body, :carryover(new))
 }
 
-fn add_crop_failure(
-  member: Member,
-  edit tx: Tx,
-  request: Request,
-  body: Body,
-  new: entries.CropFailure,
-) -> Entered {
-  enter(member, edit tx, Sent.of(request, body), :crop_failure(new))
+fn add_crop_failure(by: Member, edit tx: Tx, head: Request, body: Body, new: CropFailure) -> Added {
+  enter(by, edit tx, head, body, :crop_failure(new))
 }
 
-fn add_division(
-  member: Member,
-  edit tx: Tx,
-  request: Request,
-  body: Body,
-  new: entries.Division,
-) -> Entered {
-  enter(member, edit tx, Sent.of(request, body), :division(new))
+fn add_division(by: Member, edit tx: Tx, head: Request, body: Body, new: Division) -> Added {
+  enter(by, edit tx, head, body, :division(new))
 }
 
 // What's saved beside an entry, to find it by.
 data Filing { kind: Kind, year: Int, at: Moment, bins: List<Int>, fields: List<Int> }
 
 // A repeat is answered before any check, since what the first request passed may have changed.
-fn enter(member: Member, edit tx: Tx, sent: Sent, entry: Entry) -> Entered {
-  earlier = sent.earlier_record(member, edit tx)
+fn enter(member: Member, edit tx: Tx, head: Request, body: Body, entry: Entry) -> Added {
+  keyed = KeyedRequest.of(head, body)
+  earlier = keyed.earlier_record(member, edit tx)
   (id, year) = if earlier is some(first) {
     (first, row.required(tx.one<Int>("select year from {member.records()} where id = {first}")))
   } else {
     filing = check_entry(member, edit tx, entry)
     saved = save(member, edit tx, entry, filing)
-    sent.keep_key(member, edit tx, saved)
+    keyed.keep_key(member, edit tx, saved)
     (saved, filing.year)
   }
 
-  added = Added { id, year, standard_kg: entry.standard_kg() }
-  Entered { added, is_repeat: earlier is not none }
+  summary = Summary { id, year, standard_kg: entry.standard_kg() }
+  Added { summary, is_repeat: earlier is not none }
 }
 
 // Returns the record's id.
@@ -253,7 +208,7 @@ data Voiding is Json { reason: Note }
 
 // A voided record no longer counts, but stays for reviewers to see.
 fn void(member: Member, edit tx: Tx, request: Request, body: Body, id: Int, voiding: Voiding) {
-  Sent.of(request, body).check_key(member, edit tx)
+  KeyedRequest.of(request, body).require_unused_key(member, edit tx)
   kind = error.found(tx.one<Kind>("select kind from {member.records()} where id = {id}"))
   if tx.execute_and_count(member.void_record(id, kind, voiding.reason)) == 0 {
     fail error.conflict("that record is already void", code: "already_void")
