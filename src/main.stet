@@ -10,18 +10,20 @@ import server/db { Db }
 import server/http
 import ./access
 import ./accounts
-import ./database
-import ./reports
-import ./records
-import ./fields
 import ./bins
+import ./database
+import ./entering
 import ./farms
+import ./fields
+import ./records
+import ./reports
 
 fn add_routes(edit router: http.Router<Text>) {
   accounts.add_routes(edit router)
   farms.add_routes(edit router)
   bins.add_routes(edit router)
   fields.add_routes(edit router)
+  entering.add_routes(edit router)
   records.add_routes(edit router)
   reports.add_routes(edit router)
   router.health("/healthz", () => true)
