@@ -78,11 +78,13 @@ pub type Books {
   }
   claim if @are_true() {
     every span in @spans {
-      span.summer_stray_kg == 0 and if span.closing_kg is some(kg) { span.agrees_with(kg) }
+      span.found.hidden_kg == 0 and if span.closing_kg is some(kg) { span.agrees_with(kg) }
     }
   }
   claim if @are_true() and truth.are_all_measured(@history[..@year_start.value]) {
-    every span in @spans { not span.basis.needs_carryover() and span.doubted_kg == 0 }
+    every span in @spans {
+      not span.basis.needs_carryover() and span.found.doubted_kg == 0
+    }
   }
 
   // True or not, what turns up in a quiet bin or goes from it is in its span's account.
@@ -207,28 +209,31 @@ fn Books.replay(edit self, events: [Event]) {
     invariant (@carryover_kg is none)
       == (old @carryover_kg is none and not events[..at].any(done => truth.is_load(done)))
 
-    if event.action is :load(..) | :delivery(..) and not @has_harvest_begun() { @end_summer() }
+    if event.action is :load(..) | :delivery(..) and not @has_harvest_begun() {
+      @add_found_before_harvest()
+    }
+
     @apply(event)
     if at == last_load { @end_harvest() }
   }
 
-  if not @has_harvest_begun() { @end_summer() }
+  if not @has_harvest_begun() { @add_found_before_harvest() }
   @follow_unweighed()
 }
 
 // No load has come in yet, so none can have brought what has turned up beyond the accounts. After
 // an unweighed transfer, that may show only in the total of several spans.
-fn Books.end_summer(edit self) {
+fn Books.add_found_before_harvest(edit self) {
   proved require @carryover_kg is none
 
   parts = @parts()
   for part in parts {
-    @add_undeclared(part)
-    @add_summer_stray(part)
+    @add_found_in(part)
+    @add_hidden_in(part)
   }
 }
 
-fn Books.add_undeclared(edit self, part: [Int]) {
+fn Books.add_found_in(edit self, part: [Int]) {
   proved require @carryover_kg is none and @are_whole(part)
   claim @spans.size == old @spans.size
 
@@ -245,12 +250,12 @@ fn Books.add_undeclared(edit self, part: [Int]) {
   prove @spans[finder].basis == :unknown
     or @spans[finder].closing_kg is not none
     or not truth.are_possible(@history)
-  @spans[finder].add_undeclared(extra_kg)
+  @spans[finder].add_found_among_mixed(extra_kg)
 }
 
 // A bin's loss of its own stock can hide more such grain in that total. The loss won't come off a
 // harvest, so the grain has to be kept out of it. With an unknown stock, there'll be no harvest.
-fn Books.add_summer_stray(edit self, part: [Int]) {
+fn Books.add_hidden_in(edit self, part: [Int]) {
   proved require @are_whole(part)
   claim @spans.size == old @spans.size
 
@@ -260,7 +265,7 @@ fn Books.add_summer_stray(edit self, part: [Int]) {
   finder = part.min_by(at => @spans[at].unfound_kg()) else panic("one of them has a loss")
   proof if @are_true() { true_books_have_true_spans(self) }
   prove not @are_true()
-  @spans[finder].add_summer_stray(hidden_kg)
+  @spans[finder].add_hidden(hidden_kg)
 }
 
 fn Books.end_harvest(edit self) {

@@ -72,5 +72,5 @@ test "grain that turns up after an unweighed transfer is doubted, but not the gr
     each(sale(9, shown_kg), measure(9, shown_kg)),
   ]
   books = books_of(this_year, last_year: [measure(7, 100), measure(9, 0)])
-  expect books.spans.sum(span => span.doubted_kg) == doubted_kg
+  expect books.spans.sum(span => span.found.doubted_kg) == doubted_kg
 }

@@ -15,7 +15,7 @@ pub fn Discrepancy.of(spans: [Span], harvest_kg: Size) -> Discrepancy {
   }
 
   proof if is_balanced(spans) { true_gains(spans) }
-  found_kg = spans.sum(span => span.unexplained_kg)
+  found_kg = spans.sum(span => span.found.unexplained_kg)
   own_loss_kg = spans.sum(span => span.own_loss().kg)
   if has_loads(spans) {
     // A loss has come off the harvest, so it can't also cancel what was found.
@@ -44,7 +44,7 @@ fn doubted_kg(spans: [Span], harvest_kg: Size) -> Int {
   })
 
   deducted_kg = max(gross_kg - harvest_kg, 0)
-  min(spans.sum(span => span.doubted_kg), deducted_kg)
+  min(spans.sum(span => span.found.doubted_kg), deducted_kg)
 }
 
 // Grain that vanished between the first and last loads may have been counted as new in another

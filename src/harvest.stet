@@ -330,8 +330,8 @@ fn span_evidence(span: Span) -> SpanEvidence {
     opening_record: span.opened_by,
     earlier_records: span.earlier_records,
     opening_kg: span.opening_kg,
-    found_kg: span.found_kg(),
-    doubted_kg: span.doubted_kg,
+    found_kg: span.found.kg(),
+    doubted_kg: span.found.doubted_kg,
     moved_in_kg: span.moved_in_kg,
     moved_out_kg: span.moved_out_kg,
     sold_kg: span.sold_kg,

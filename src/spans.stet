@@ -6,11 +6,9 @@
 part proofs/spans
 
 import json { Json }
+import ./found_grain { FoundGrain }
 import ./truth { Total, TrueKg }
 import ./unchecked { Unchecked }
-
-// Old grain weighs a little more or less each time, so this much can turn up on a known stock.
-const max_undeclared_kg = 5000
 
 // Grain from one or more fields, which may not have been weighed.
 pub data Load {
@@ -47,16 +45,7 @@ pub type Span {
   // What earlier years recorded after that measurement.
   pub readonly earlier_records: List<Int> = [],
 
-  // Grain that turned up beyond the account. It's only undeclared if it can pass for old grain.
-  pub readonly undeclared_kg: Size = 0,
-  pub readonly unexplained_kg: Size = 0,
-
-  // Old grain that turned up after one of this year's transfers. If that was given a wrong weight,
-  // the same grain is in two bins' accounts.
-  pub readonly doubted_kg: Size = 0,
-
-  // More that turned up before harvest, which only another bin's loss of its own stock offsets.
-  pub readonly summer_stray_kg: Size = 0,
+  pub readonly found: FoundGrain = FoundGrain {},
 
   pub readonly has_transfer: Bool = false,
   pub readonly gave_transfer: Bool = false,
@@ -96,15 +85,13 @@ pub type Span {
   claim @opening_kg == 0 or @basis is not :assumed_empty | :unknown
 
   // However grain turns up on top of a known stock, no more than 5,000 kg of it passes for old.
-  claim @basis is not :measured | :books or @undeclared_kg <= 5000
+  claim @basis is not :measured | :books or @found.old_kg <= 5000
 
 pub fn Span.new(bin: Int) -> Span { Span { bin, basis: :assumed_empty } }
 
-pub fn Span.found_kg(self) -> Int { @undeclared_kg + @unexplained_kg }
-
 // What the bin would hold if no load had gone into it.
 pub fn Span.stock_kg(self) -> Int {
-  @opening_kg + @undeclared_kg + @unexplained_kg + @moved_in_kg - @moved_out_kg - @sold_kg - @fed_kg
+  @opening_kg + @found.kg() + @moved_in_kg - @moved_out_kg - @sold_kg - @fed_kg
 }
 
 // What the closing measurement found beyond that, or none if there hasn't been one.
@@ -116,14 +103,14 @@ pub fn Span.most_kg(self) -> Int? {
   @stock_kg() + try @leeway_kg
 }
 
-// What an uncounted span was seen to hold or give beyond that, and its stray grain from the summer.
+// What an uncounted span was seen to hold or give beyond that, and any found grain that was hidden.
 // No load can have brought either.
 pub fn Span.stray_kg(self) -> Int {
   claim result >= 0 and (@is_uncounted or result == 0)
   claim if @is_true() { result == 0 }
 
   if not @is_uncounted { return 0 }
-  @summer_stray_kg + if @most_kg() is some(most) { max((@closing_kg else 0) - most, 0) } else { 0 }
+  @found.hidden_kg + if @most_kg() is some(most) { max((@closing_kg else 0) - most, 0) } else { 0 }
 }
 
 // What's gone of a span's own stock, which is what it opened with, less its sales and feedings.
@@ -166,7 +153,7 @@ pub fn Span.most_gone_in_harvest_kg(self) -> Size {
 // False if the bin was empty of this crop throughout, as when it held another.
 pub fn Span.has_seen_grain(self) -> Bool {
   @is_uncounted
-    or @opening_kg + @undeclared_kg + @unexplained_kg + @moved_in_kg > 0
+    or @opening_kg + @found.kg() + @moved_in_kg > 0
     or (@closing_kg is some(kg) and kg > 0)
 }
 
@@ -185,31 +172,25 @@ pub fn Span.add_load(edit self, take load: Load) {
 // Such a bin is taken as empty. If grain comes out of it, it wasn't, and there may be more.
 fn Span.has_no_history(self) -> Bool { @basis == :assumed_empty and @records.is_empty() }
 
-// Grain that the account didn't know of is never taken for new grain. Before harvest it passes for
-// old, unless the bin's stock was known and too much has turned up in all.
 fn Span.add_found(edit self, kg: Size, has_harvest_begun: Bool) {
   proved require not @has_no_history()
 
   if has_harvest_begun {
-    @unexplained_kg += kg
-  } else if @basis is :measured | :books and @found_kg() + kg > max_undeclared_kg {
-    @unexplained_kg = @found_kg() + kg
-    @undeclared_kg = 0
-    @doubted_kg = 0
+    @found.add_since_harvest_began(kg)
   } else {
-    @undeclared_kg += kg
-    if @has_transfer { @doubted_kg += kg }
+    is_stock_known = @basis is :measured | :books
+    @found.add_before_harvest(kg, is_stock_known, is_after_transfer: @has_transfer)
   }
 }
 
 // Grain that turned up before harvest among an unweighed transfer's spans, of which this is one.
-pub fn Span.add_undeclared(edit self, kg: Size) {
+pub fn Span.add_found_among_mixed(edit self, kg: Size) {
   require @is_uncounted
 
   @add_found(kg, has_harvest_begun: false)
 }
 
-pub fn Span.add_summer_stray(edit self, kg: Size) { @summer_stray_kg += kg }
+pub fn Span.add_hidden(edit self, kg: Size) { @found.add_hidden(kg) }
 
 // Returns what's unchecked of the grain that left.
 pub fn Span.take_out(
@@ -257,8 +238,8 @@ pub fn Span.move_out(
   claim if moved_kg <= (old self).true_stock_kg() or old @basis == :unknown { @basis == old @basis }
   claim if moved_kg <= (old self).true_stock_kg() and moved_kg <= ((old @most_kg()) else moved_kg) {
     @true_stock_kg() == (old self).true_stock_kg() - moved_kg
-      and @unexplained_kg == old @unexplained_kg
-      and @doubted_kg == old @doubted_kg
+      and @found.unexplained_kg == old @found.unexplained_kg
+      and @found.doubted_kg == old @found.doubted_kg
   }
 
   claim @is_uncounted or @stock_kg() == max((old self).stock_kg() - moved_kg, 0)
@@ -291,8 +272,8 @@ pub fn Span.move_in(
   spec moved_kg = kg else true_kg
   claim @follows_transfer(old self, moved_kg, kg is not none) and @basis == old @basis
   claim @true_stock_kg() == (old self).true_stock_kg() + moved_kg
-    and @unexplained_kg == old @unexplained_kg
-    and @doubted_kg == old @doubted_kg
+    and @found.unexplained_kg == old @found.unexplained_kg
+    and @found.doubted_kg == old @found.doubted_kg
 
   @has_transfer = true
   if is_uncounted {

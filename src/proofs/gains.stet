@@ -20,7 +20,7 @@ pub spec fn most_new_kg(span: Span) -> Int {
 // that only received can take off no more than it got, however little its measurement found.
 spec fn least_new_kg(span: Span) -> Int {
   gain_kg = (span.gain_kg() else 0) - span.stray_kg()
-  got_kg = span.moved_in_kg + span.undeclared_kg + span.unexplained_kg
+  got_kg = span.moved_in_kg + span.found.old_kg + span.found.unexplained_kg
   least_kg = if only_received(span) { max(gain_kg, -got_kg - span.stray_kg()) } else { gain_kg }
   if span.is_uncounted { least_kg } else { min(least_kg, 0) }
 }
@@ -47,7 +47,7 @@ pub proof fn true_gains(spans: [Span]) {
 
   claim counted_gain_kg(spans) >= 0
   claim if spans.all(span => span.is_settled()) {
-    counted_gain_kg(spans) == 0 and spans.sum(span => span.unexplained_kg) == 0
+    counted_gain_kg(spans) == 0 and spans.sum(span => span.found.unexplained_kg) == 0
   }
 
   prove every span in spans {

@@ -23,13 +23,13 @@ pub spec fn Span.true_stock_kg(self) -> Int { @stock_kg() + @loaded_kg() + @shif
 // Whether the account agrees with a bin that truly holds `kg`.
 pub spec fn Span.agrees_with(self, kg: Int) -> Bool {
   if @basis == :unknown { return kg >= 0 and (@is_uncounted or kg >= @stock_kg()) }
-  kg >= 0 and kg == @true_stock_kg() and @unexplained_kg == 0 and kg <= (@most_kg() else kg)
+  kg >= 0 and kg == @true_stock_kg() and @found.unexplained_kg == 0 and kg <= (@most_kg() else kg)
 }
 
 // Whether the account agrees with its closing measurement, or else with some amount.
 pub spec fn Span.adds_up(self) -> Bool { @agrees_with(@closing_kg else max(@true_stock_kg(), 0)) }
 
-pub spec fn Span.is_true(self) -> Bool { @adds_up() and @summer_stray_kg == 0 }
+pub spec fn Span.is_true(self) -> Bool { @adds_up() and @found.hidden_kg == 0 }
 
 // Whether the span has had no load and no transfer, and so is a pool by itself.
 pub spec fn Span.is_quiet(self) -> Bool { not @has_transfer and not @is_uncounted }
@@ -37,7 +37,7 @@ pub spec fn Span.is_quiet(self) -> Bool { not @has_transfer and not @is_uncounte
 // What had turned up in a quiet span by its closing measurement, and didn't pass for old grain.
 pub spec fn Span.appeared_kg(self) -> Int {
   if @is_quiet() and @closing_kg is some(kg) {
-    max(@unexplained_kg + kg - @stock_kg(), 0)
+    max(@found.unexplained_kg + kg - @stock_kg(), 0)
   } else {
     0
   }
@@ -63,7 +63,7 @@ pub spec fn Span.has_known_ends(self) -> Bool {
 }
 
 // Whether nothing about the span is still to be found out.
-pub spec fn Span.is_settled(self) -> Bool { @has_known_ends() and @doubted_kg == 0 }
+pub spec fn Span.is_settled(self) -> Bool { @has_known_ends() and @found.doubted_kg == 0 }
 
 // Whether this is `earlier` after one end of a transfer. `kg` is what that truly brought, which is
 // negative for the giving end.
@@ -83,10 +83,10 @@ pub spec fn Span.takes_over_from(self, last: Span) -> Bool {
     and @loads.is_empty()
     and @is_quiet()
     and @closing_kg is none
-    and @unexplained_kg == 0
+    and @found.unexplained_kg == 0
     and (@basis != :unknown) == is_known
     and @stock_kg() == (if is_known { last.stock_kg() } else { 0 })
     and (if last.is_quiet() and last.basis is :measured | :books { @basis is :measured | :books })
     and (if last.is_quiet() and last.basis != :unconfirmed { @basis != :unconfirmed })
-    and @doubted_kg == 0
+    and @found.doubted_kg == 0
 }
