@@ -279,7 +279,7 @@ fn Books.end_harvest(edit self) {
 fn Books.follow_unweighed(edit self) {
   // Going backward follows grain along a chain of unweighed transfers.
   for move in reverse @moves {
-    if not move.is_weighed { @spans[move.from].wait_for(@spans[move.to].measured) }
+    if not move.is_weighed { @spans[move.from].wait_for(@spans[move.to].when_measured) }
   }
 }
 

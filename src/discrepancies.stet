@@ -93,7 +93,7 @@ data PartLoss {
 fn PartLoss.of(part: [Span], set_apart: OwnLoss) -> PartLoss {
   claim if is_true_part(part) and part.all(span => span.is_settled()) { result.shown_kg <= 0 }
   claim if part.all(span => not span.has_seen_grain()) { result.shown_kg <= 0 }
-  claim if part is [span] and span.measured != :not_yet {
+  claim if part is [span] and span.when_measured != :not_yet {
     result.shown_kg == span.unfound_kg() - set_apart.kg
   }
 

@@ -125,10 +125,11 @@ test "old grain that turns up withholds nothing, if no transfer can have taken i
 
 test "old grain that turns up before harvest is carryover, even after an unweighed transfer" {
   // Bin 7 is cleaned out into bin 8, whose own 50 kg had no record.
-  (in_summer, left_kg) = each((measure(8, 60), 60), (sale(8, 60), 0))
+  (before_harvest, left_kg) = each((measure(8, 60), 60), (sale(8, 60), 0))
   filled = each(7, 9)
-  in_fall = [load(1, filled, 100), measure(filled, 100), measure(8, left_kg)]
-  found = harvest_of(1, [transfer(7, 8, none), in_summer] + in_fall, last_year: [measure(7, 10)])
+  in_harvest = [load(1, filled, 100), measure(filled, 100), measure(8, left_kg)]
+  found =
+    harvest_of(1, [transfer(7, 8, none), before_harvest] + in_harvest, last_year: [measure(7, 10)])
   expect found.harvest_kg == 100
 
   // If bin 7 was filled, nothing says how much it had kept.
@@ -144,9 +145,9 @@ test "grain that no load leads to isn't harvest, even after an unweighed transfe
   expect found.pools[0].spans.map(span => span.stray_kg) == [0, stray_kg]
 }
 
-test "old grain stays old when it's measured in summer, and moved back before harvest" {
-  in_summer = [transfer(7, 8, none), measure(8, 200), transfer(8, 7, 100)]
-  found = harvest_of(1, in_summer + [load(1, 7, 100), measure(7, 200)], [measure(7, 100)])
+test "old grain stays old when it's measured and moved back before harvest" {
+  before_harvest = [transfer(7, 8, none), measure(8, 200), transfer(8, 7, 100)]
+  found = harvest_of(1, before_harvest + [load(1, 7, 100), measure(7, 200)], [measure(7, 100)])
   expect found.harvest_kg == 100 and found.carryover_kg == 200
 }
 
@@ -299,8 +300,8 @@ test "however wrong the transfers' weights are, what they take off the harvest i
   for _ in 0..20 {
     var farm = PretendFarm { guesses: true }
     last_year = farm.season(busy_steps(edit rng))
-    in_summer = without_loads(busy_steps(edit rng))
-    found = harvest_of(3, farm.season(in_summer + busy_steps(edit rng)), last_year)
+    before_harvest = without_loads(busy_steps(edit rng))
+    found = harvest_of(3, farm.season(before_harvest + busy_steps(edit rng)), last_year)
     expect_no_hidden_grain(found, farm)
   }
 }
@@ -526,8 +527,9 @@ test "whether grain turns up in a known bin before the first load or after, as m
 
 // What turned up in a span before the first load, if its stock was known and that's over 5,000 kg.
 fn large_early_find_kg(span: SpanEvidence, records: [Action], last_year: [Action]) -> Int {
-  in_summer = records[..records.find_where(action => has_load([copy action])) else records.size]
-  early = harvest_of(3, in_summer, last_year).pools.flat_map(pool => copy pool.spans)
+  before_harvest =
+    records[..records.find_where(action => has_load([copy action])) else records.size]
+  early = harvest_of(3, before_harvest, last_year).pools.flat_map(pool => copy pool.spans)
   same = early.first_where(other => {
     other.bin == span.bin and other.opening_record == span.opening_record
   })
@@ -844,12 +846,12 @@ test "a loss in harvest counts in full, however its grain was moved or measured 
 
 test "true records show nothing missing in harvest, whichever bins are still to be measured" (
   before: List<Step>,
-  in_summer: List<LossyStep>,
+  before_harvest: List<LossyStep>,
   steps: List<Step>,
 ) {
   var farm = PretendFarm { guesses: false }
   last_year = farm.season(before)
-  _ = farm.lose(in_summer)
+  _ = farm.lose(before_harvest)
   found_early = farm.season([])
   for step in steps {
     farm.act(step)

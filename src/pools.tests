@@ -217,7 +217,7 @@ test "a loss still comes off the harvest if its bin gave a transfer, with a weig
 test "that loss doesn't hide old grain that turns up before harvest" {
   // Bin 2 had 10 kg to give, but bins 3 and 4 have 20 kg.
   cleaned = [1, 3, 4].map(bin => transfer(2, bin, none))
-  in_summer = [measure(1, 20), measure(3, 10), measure(4, 10)]
-  expect weights(cleaned + in_summer + [load(1, 2, none), measure(2, 100)]) == [100, 10, 20, 0]
-  expect weights(cleaned + in_summer + [harvest(), measure(2, 0)]) == [0, 0, 10, 10]
+  before_harvest = [measure(1, 20), measure(3, 10), measure(4, 10)]
+  expect weights(cleaned + before_harvest + [load(1, 2, none), measure(2, 100)]) == [100, 10, 20, 0]
+  expect weights(cleaned + before_harvest + [harvest(), measure(2, 0)]) == [0, 0, 10, 10]
 }

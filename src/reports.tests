@@ -362,9 +362,9 @@ test "each year's report says what each crop's fields truly produced" (
   expect_true_reports(seasons, seed)
 }
 
-// Generated lists are mostly short, so these make full years. Each has a summer with no loads.
+// Generated lists are mostly short, so these make full years. Each begins with no loads.
 fn busy_season(edit rng: random.Rng) -> Season {
-  (summer, is_careful) = (rng.below(8), rng.below(2) == 0)
+  (before_harvest, is_careful) = (rng.below(8), rng.below(2) == 0)
   var chores = List<Chore>()
   for done in 0..30 {
     (bin, kg, is_fed) = (rng.below(3), rng.below(50) + 1, rng.below(2) == 0)
@@ -372,7 +372,7 @@ fn busy_season(edit rng: random.Rng) -> Season {
     mixed_with: (Plot, Kg)? = if rng.below(4) == 0 { (rng.below(3), 7) } else { none }
     is_divided = rng.below(2) == 0
     cut = Cut { grown: rng.below(2), plot: rng.below(3), kg, mixed_with, is_divided }
-    work: Work = match rng.below(if done < summer { 5 } else { 9 }) {
+    work: Work = match rng.below(if done < before_harvest { 5 } else { 9 }) {
       0 | 1 => :move(bin, rng.below(3), kg, is_weighed)
       2 => :take_out(bin, kg, is_fed)
       3 => :take_out(bin, none, is_fed)

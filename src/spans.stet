@@ -34,7 +34,7 @@ pub fn Basis.needs_carryover(self) -> Bool { self is :unconfirmed | :unknown }
 pub type Use = sale | feeding | transfer
 
 // When a span's grain is next measured, from the earliest to the latest.
-pub type Measured = before_harvest | since_harvest_began | not_yet
+pub type Timing = before_harvest | since_harvest_began | not_yet
 
 pub type Span {
   pub readonly bin: Int,
@@ -56,7 +56,7 @@ pub type Span {
   pub readonly closing_kg: Size? = none,
 
   // This is later than the span's own closing if unweighed transfers took its grain elsewhere.
-  pub readonly measured: Measured = :not_yet,
+  pub readonly when_measured: Timing = :not_yet,
 
   // These are set at the year's last load, and `unchecked` then follows the grain.
   pub readonly unfound_at_last_load_kg: Int = 0,
@@ -78,7 +78,7 @@ pub type Span {
   // A bin never gives more than it had, unless some of what it had hasn't been counted yet.
   claim @is_uncounted or (@stock_kg() >= 0 and @loads.is_empty())
   claim not (@has_no_history() and @has_seen_grain())
-  claim @closing_kg is not none or @measured == :not_yet
+  claim @closing_kg is not none or @when_measured == :not_yet
   claim @is_uncounted or @leeway_kg == 0
   claim @is_uncounted or @shifted_kg.value == 0
   claim @gave_transfer or (@moved_out_kg == 0 and @shifted_kg.value >= 0)
@@ -130,7 +130,7 @@ pub fn Span.own_loss(self) -> OwnLoss {
   closing_kg = @closing_kg else return OwnLoss {}
   kg = max(@opening_kg - @sold_kg - @fed_kg - closing_kg, 0)
   held_by_last_load_kg = if @unfound_at_last_load_kg > 0 { kg } else { 0 }
-  in_harvest_kg = if @measured == :since_harvest_began { held_by_last_load_kg } else { 0 }
+  in_harvest_kg = if @when_measured == :since_harvest_began { held_by_last_load_kg } else { 0 }
   OwnLoss { kg, held_by_last_load_kg, in_harvest_kg }
 }
 
@@ -140,14 +140,14 @@ pub fn Span.unfound_kg(self) -> Int { @stock_kg() - (@closing_kg else 0) }
 // The same, leaving out any stock that may be in a bin that hasn't been measured. What such a span
 // was seen to hold or give may still be another's grain, if some came with no weight.
 pub fn Span.least_unfound_kg(self) -> Int {
-  if @measured != :not_yet { return @unfound_kg() }
+  if @when_measured != :not_yet { return @unfound_kg() }
   held_kg = @closing_kg else return 0
   if @was_given_unweighed { -(held_kg + @moved_out_kg + @sold_kg + @fed_kg) } else { 0 }
 }
 
 // The most that can be gone of what this span held between the first and last loads.
 pub fn Span.most_gone_in_harvest_kg(self) -> Size {
-  if @measured == :since_harvest_began { @unchecked.most_gone_kg(@unfound_kg()) } else { 0 }
+  if @when_measured == :since_harvest_began { @unchecked.most_gone_kg(@unfound_kg()) } else { 0 }
 }
 
 // False if the bin was empty of this crop throughout, as when it held another.
@@ -303,7 +303,7 @@ pub fn Span.end_harvest(edit self) {
   @unfound_at_last_load_kg = @unfound_kg()
 
   // A measurement before harvest may have found another bin's grain in place of this one's.
-  has_more_checked = @was_given_unweighed and @measured == :before_harvest
+  has_more_checked = @was_given_unweighed and @when_measured == :before_harvest
   @unchecked = Unchecked {
     kg: max(@stock_kg(), 0),
     has_more_unchecked: @is_uncounted,
@@ -312,8 +312,8 @@ pub fn Span.end_harvest(edit self) {
 }
 
 // Some of this span's grain may be in another, whose grain is next measured at `other`.
-pub fn Span.wait_for(edit self, other: Measured) {
-  if Int(other) > Int(@measured) { @measured = other }
+pub fn Span.wait_for(edit self, other: Timing) {
+  if Int(other) > Int(@when_measured) { @when_measured = other }
 }
 
 // Ends this span with a measurement, and returns the next.
@@ -327,7 +327,7 @@ pub fn Span.close(edit self, record: Int, kg: Size, has_harvest_begun: Bool) -> 
   }
 
   @closing_kg = kg
-  @measured = if has_harvest_begun { :since_harvest_began } else { :before_harvest }
+  @when_measured = if has_harvest_begun { :since_harvest_began } else { :before_harvest }
   Span { bin: @bin, basis: :measured, opened_by: record, opening_kg: kg }
 }
 

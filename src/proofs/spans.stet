@@ -45,7 +45,7 @@ pub spec fn Span.appeared_kg(self) -> Int {
 
 // What it found gone, if harvest had begun.
 pub spec fn Span.vanished_kg(self) -> Int {
-  if @is_quiet() and @measured == :since_harvest_began and @closing_kg is some(kg) {
+  if @is_quiet() and @when_measured == :since_harvest_began and @closing_kg is some(kg) {
     max(@stock_kg() - kg, 0)
   } else {
     0
