@@ -1,18 +1,12 @@
 import random
 import ./books { Action }
-import ./history { events_of, feeding, load, measure, sale, transfer }
-
-fn fields_of(count: Size) -> List<InsuredField> {
-  List.filled_by(count, at => InsuredField {
-    id: at + 1,
-    name: "",
-    acres: 1,
-    insured_kg_per_acre: 100,
-  })
+import ./history {
+  events_of, feeding, fields_of, harvest_of, has_any_yield, has_load, is_load, load, measure, sale,
+  transfer,
 }
-
-fn harvest_of(field_count: Size, this_year: [Action], last_year: [Action] = []) -> Harvest {
-  reconstruct(fields_of(field_count), events_of(this_year, last_year), 2026)
+import ./pretend/one_crop {
+  CarelessStep, LossyStep, OneCropFarm, Step, busy_steps, garbled_season, reweighed, scale, scaled,
+  season_with_shared_loads, without_loads,
 }
 
 test "a field's harvest is its share of each bin, and what it delivered directly" {
@@ -164,94 +158,13 @@ test "a crop with no records has no harvest and no yields" {
     == [[:load_records], [:load_records]]
 }
 
-// ## A pretend farm
-// It moves real grain about, so it knows what each field truly produced, and writes the records.
-
-type Bin = Int where 0 <= it <= 2
-type FieldId = Int where 1 <= it <= 3
-
-type Step =
-  | haul(field: FieldId, bin: Bin, kg: u8, is_weighed: Bool)
-  | deliver(field: FieldId, kg: u8)
-  | move(from: Bin, to: Bin, kg: u8, recorded: Recorded)
-  | sell(bin: Bin, kg: u8)
-  | visit(bin: Bin)
-
-fn Step.is_load(self) -> Bool { self is :haul(..) | :deliver(..) }
-fn without_loads(steps: [Step]) -> List<Step> { steps.filter(step => not step.is_load()) }
-
-type Recorded = exactly | unweighed | guessed(u8)
-
-type PretendFarm {
-  guesses: Bool,
-  stocks: [Int; 3] = [0; 3],
-  produced: [Int; 3] = [0; 3],
-  actions: List<Action> = [],
-}
-
-fn PretendFarm.act(edit self, step: Step) {
-  match step {
-    :haul(field, bin, less_one, is_weighed) => {
-      kg = Int(less_one) + 1
-      @stocks[bin] += kg
-      @produced[field - 1] += kg
-      @actions.push(load(field, bin, if is_weighed { some(kg) } else { none }))
-    }
-    :deliver(field, kg) => {
-      @produced[field - 1] += kg
-      @actions.push(:delivery([field], kg))
-    }
-    :move(from, to, wanted, recorded) => {
-      kg = min(Int(wanted), @stocks[from])
-      if from == to or kg == 0 { return }
-      @stocks[from] -= kg
-      @stocks[to] += kg
-      @actions.push(:transfer(from, to, match recorded {
-        :unweighed => none
-        :guessed(guess) if @guesses => some(Int(guess))
-        else => some(kg)
-      }))
-    }
-    :sell(bin, wanted) => {
-      kg = min(Int(wanted), @stocks[bin])
-      @stocks[bin] -= kg
-      @actions.push(sale(bin, kg))
-    }
-    :visit(bin) => @actions.push(measure(bin, @stocks[bin]))
-  }
-}
-
-// Takes the steps, has every bin measured, and returns the records since the last call.
-fn PretendFarm.season(edit self, steps: [Step]) -> List<Action> {
-  @produced = [0; 3]
-  for step in steps { @act(step) }
-  for bin in 0..3 { @act(:visit(bin)) }
-  replace(edit @actions, [])
-}
-
-// Generated lists are mostly short, so this makes one in which the bins' grain does get mixed.
-fn busy_steps(edit rng: random.Rng) -> List<Step> {
-  var steps = List<Step>()
-  for _ in 0..rng.below(10) {
-    (field, bin, kg) = (rng.below(3) + 1, rng.below(3), u8(rng.below(256)))
-    steps.push(match rng.below(10) {
-      0 | 1 | 2 => :move(bin, rng.below(3), kg, :guessed(u8(rng.below(256))))
-      3 => :move(bin, rng.below(3), kg, :unweighed)
-      4 => :sell(bin, kg)
-      5 => :visit(bin)
-      6 => :deliver(field, kg)
-      else => :haul(field, bin, kg, true)
-    })
-  }
-
-  steps
-}
+// ## Counting the harvest
 
 test "true records give each reported field or group what it truly produced" (
   before: List<Step>,
   steps: List<Step>,
 ) {
-  var farm = PretendFarm { guesses: false }
+  var farm = OneCropFarm { guesses: false }
   last_year = farm.season(before)
   found = harvest_of(3, farm.season(steps), last_year)
   expect found.harvest_kg == farm.produced.sum()
@@ -267,7 +180,7 @@ test "however wrong the transfers' weights are, old grain never raises the harve
   before: List<Step>,
   steps: List<Step>,
 ) {
-  var farm = PretendFarm { guesses: true }
+  var farm = OneCropFarm { guesses: true }
   last_year = farm.season(before)
   found = harvest_of(3, farm.season(steps), last_year)
   expect found.harvest_kg <= farm.produced.sum()
@@ -276,9 +189,9 @@ test "however wrong the transfers' weights are, old grain never raises the harve
 test "nor does old grain raise it when some bins weren't measured last year" (seed: u64) {
   var rng = random.new(seed)
   for _ in 0..20 {
-    var farm = PretendFarm { guesses: false }
+    var farm = OneCropFarm { guesses: false }
     for step in busy_steps(edit rng) { farm.act(step) }
-    last_year = replace(edit farm.actions, [])
+    last_year = farm.take_records()
 
     farm.guesses = true
     found = harvest_of(3, farm.season(busy_steps(edit rng)), last_year)
@@ -287,7 +200,7 @@ test "nor does old grain raise it when some bins weren't measured last year" (se
 }
 
 // Unless a pool is waiting, all that the harvest lacks counts toward withholding its yields.
-fn expect_no_hidden_grain(found: Harvest, farm: PretendFarm) {
+fn expect_no_hidden_grain(found: Harvest, farm: OneCropFarm) {
   if found.pools.all(pool => pool.waiting_for.is_empty()) {
     expect farm.produced.sum() - found.harvest_kg <= found.unexplained_kg
   }
@@ -298,7 +211,7 @@ test "however wrong the transfers' weights are, what they take off the harvest i
 ) {
   var rng = random.new(seed)
   for _ in 0..20 {
-    var farm = PretendFarm { guesses: true }
+    var farm = OneCropFarm { guesses: true }
     last_year = farm.season(busy_steps(edit rng))
     before_harvest = without_loads(busy_steps(edit rng))
     found = harvest_of(3, farm.season(before_harvest + busy_steps(edit rng)), last_year)
@@ -309,10 +222,10 @@ test "however wrong the transfers' weights are, what they take off the harvest i
 test "so is what last spring's wrong weights take off it, and they never raise it" (seed: u64) {
   var rng = random.new(seed)
   for _ in 0..20 {
-    var farm = PretendFarm { guesses: true }
+    var farm = OneCropFarm { guesses: true }
     var last_year = farm.season(busy_steps(edit rng))
     for step in without_loads(busy_steps(edit rng)) { farm.act(step) }
-    last_year += replace(edit farm.actions, [])
+    last_year += farm.take_records()
 
     found = harvest_of(3, farm.season(busy_steps(edit rng)), last_year)
     expect_no_hidden_grain(found, farm)
@@ -323,10 +236,10 @@ test "so is what last spring's wrong weights take off it, and they never raise i
 test "no yield rests on the weight of a transfer in any earlier year" (seed: u64) {
   var rng = random.new(seed)
   for _ in 0..20 {
-    var farm = PretendFarm { guesses: true, stocks: [200, 200, 200] }
+    var farm = OneCropFarm { guesses: true, stocks: [200, 200, 200] }
     var earlier = farm.season([])
     for step in without_loads(busy_steps(edit rng)) { farm.act(step) }
-    earlier += replace(edit farm.actions, [])
+    earlier += farm.take_records()
 
     farm.guesses = false
     var events = events_of(farm.season(busy_steps(edit rng)), earlier)
@@ -342,7 +255,7 @@ test "no yield rests on the weight of a transfer in any earlier year" (seed: u64
 test "in a farm's first year, old grain that's measured before harvest never counts" (seed: u64) {
   var rng = random.new(seed)
   for _ in 0..20 {
-    var farm = PretendFarm { guesses: false }
+    var farm = OneCropFarm { guesses: false }
     for edit kg in farm.stocks { kg = rng.below(3) * 100 }
     for step in without_loads(busy_steps(edit rng)) { farm.act(step) }
     skips_empty_bins = rng.below(2) == 0
@@ -365,7 +278,7 @@ test "in a farm's first year, old grain that's measured before harvest never cou
 test "bins that began empty never need a carryover, however wrong the weights are" (seed: u64) {
   var rng = random.new(seed)
   for _ in 0..20 {
-    var farm = PretendFarm { guesses: true, stocks: [200, 0, 0] }
+    var farm = OneCropFarm { guesses: true, stocks: [200, 0, 0] }
     found = harvest_of(3, farm.season(busy_steps(edit rng)), last_year: [measure(0, 200)])
     expect found.results.all(finding => not finding.waiting_for.has(:carryover))
     expect found.harvest_kg <= farm.produced.sum()
@@ -389,7 +302,7 @@ test "a heap of old grain in a bin that no load reached is never taken for harve
   heap_kg = 1_000_000_000
   var rng = random.new(seed)
   for _ in 0..20 {
-    var farm = PretendFarm { guesses: true, stocks: [100, 100, 100] }
+    var farm = OneCropFarm { guesses: true, stocks: [100, 100, 100] }
     (last_year, bin) = (farm.season([]), rng.below(3))
     for step in busy_steps(edit rng) { farm.act(step) }
     if is_reached_by_a_load(bin, farm.actions) { continue }
@@ -405,7 +318,7 @@ test "once the bins are measured, nothing done with their grain changes a field'
   steps: List<Step>,
   afterward: List<Step>,
 ) {
-  var farm = PretendFarm { guesses: true }
+  var farm = OneCropFarm { guesses: true }
   counted = farm.season(steps)
   later = farm.season(without_loads(afterward))
   (first, second) = (harvest_of(3, counted), harvest_of(3, counted + later))
@@ -414,28 +327,6 @@ test "once the bins are measured, nothing done with their grain changes a field'
 }
 
 // ## Loads that disagree with their bin
-
-fn reweighed(action: Action, change: fn(Size) -> Size) -> Action {
-  match action {
-    :load(bin, fields, some(kg)) => :load(bin, fields, change(kg))
-    :delivery(fields, kg) => :delivery(fields, change(kg))
-    :transfer(from, to, some(kg)) => :transfer(from, to, change(kg))
-    :removal(bin, use, kg) => :removal(bin, use, change(kg))
-    :stocktake(bin, kg) => :stocktake(bin, change(kg))
-    :load(..) | :transfer(..) | :crop_failure(_) => action
-  }
-}
-
-// A season's records, of which any may be lost or mistyped.
-fn garbled_season(edit rng: random.Rng) -> List<Action> {
-  var farm = PretendFarm { guesses: true }
-  farm.season(busy_steps(edit rng)).filter_map(action => match rng.below(12) {
-    0 => none
-    1 | 2 => some(reweighed(action, _ => rng.below(256)))
-    3 | 4 if action is :load(bin, fields, _) => some(Action.load(bin, fields, none))
-    else => some(copy action)
-  })
-}
 
 // Whether a lot is too far from the loads that it cites, whose records are numbered from 1.
 fn is_far_from_loads(lot: Lot, actions: [Action]) -> Bool {
@@ -447,13 +338,6 @@ fn is_far_from_loads(lot: Lot, actions: [Action]) -> Bool {
 
   allowed_kg = max(total_kg * 3 / 20, 5000)
   lot.kg < total_kg - allowed_kg or (is_all_weighed and lot.kg > total_kg + allowed_kg)
-}
-
-// The pretend farm is too small to be 5,000 kg out, until its weights are multiplied by this.
-const scale = 200
-
-fn scaled(actions: [Action]) -> List<Action> {
-  actions.map(action => reweighed(action, kg => kg * scale))
 }
 
 // All but what's unexplained.
@@ -510,7 +394,7 @@ test "whether grain turns up in a known bin before the first load or after, as m
   for _ in 0..20 {
     // No bin is loaded, and any amount that turns up is over 5,000 kg.
     records = garbled_season(edit rng)
-      .filter(action => not has_load([copy action]))
+      .filter(action => not is_load(action))
       .map(action => reweighed(action, kg => kg * 5001))
     var last_year = List.filled_by(3, bin => measure(bin, rng.below(3) * 5001))
     if rng.below(2) == 0 { last_year.push(sale(rng.below(3), 5001)) }
@@ -527,8 +411,7 @@ test "whether grain turns up in a known bin before the first load or after, as m
 
 // What turned up in a span before the first load, if its stock was known and that's over 5,000 kg.
 fn large_early_find_kg(span: SpanEvidence, records: [Action], last_year: [Action]) -> Int {
-  before_harvest =
-    records[..records.find_where(action => has_load([copy action])) else records.size]
+  before_harvest = records[..records.find_where(action => is_load(action)) else records.size]
   early = harvest_of(3, before_harvest, last_year).pools.flat_map(pool => copy pool.spans)
   same = early.first_where(other => {
     other.bin == span.bin and other.opening_record == span.opening_record
@@ -545,8 +428,8 @@ test "over 5,000 kg that turns up early in a known bin is unexplained, and chang
   for _ in 0..20 {
     // Less than that turns up on the small farm, so its report shows the other weights.
     small_before = garbled_season(edit rng)
-    small_records = garbled_season(edit rng).filter(action => not has_load([copy action]))
-      + garbled_season(edit rng)
+    small_records =
+      garbled_season(edit rng).filter(action => not is_load(action)) + garbled_season(edit rng)
     (last_year, records) = (scaled(small_before), scaled(small_records))
     (small, found) = (harvest_of(3, small_records, small_before), harvest_of(3, records, last_year))
     expect found.other_totals() == small.other_totals().map(kg => kg * scale)
@@ -572,25 +455,6 @@ test "over 5,000 kg that turns up early in a known bin is unexplained, and chang
 }
 
 // ## Filled bins whose gains don't fit their pool's harvest
-
-// Last year's records and this year's, at full scale. Bin 0 may give its old grain to bin 1, and
-// bins 1 and 2 are then filled. A farm that guesses may also lose bin 1's grain.
-fn PretendFarm.crowded_years(edit self, edit rng: random.Rng) -> (List<Action>, List<Action>) {
-  @stocks = [rng.below(256), rng.below(2) * rng.below(256), 0]
-  last_year = @season([])
-  amounts = List.filled_by(6, _ => u8(rng.below(256)))
-  steps: List<Step> = [
-    :move(0, 1, amounts[0], :guessed(amounts[1])),
-    :haul(1, 1, amounts[2], rng.below(2) == 0),
-    :haul(rng.below(3) + 1, 2, amounts[3], rng.below(2) == 0),
-    :move(2, rng.below(2), amounts[4] / 8, :guessed(amounts[5] / 8)),
-  ]
-  for step in steps { @act(step) }
-  if @guesses and rng.below(3) == 0 { _ = @forget(1, none, 255) }
-  later = if rng.below(4) == 0 { List<Step>() } else { busy_steps(edit rng) }
-  for step in later + List.filled_by(3, bin => Step.visit(bin)) { @act(step) }
-  (scaled(last_year), scaled(@actions))
-}
 
 // What a span's records mean. `history` has both years', which are numbered from 1.
 fn SpanEvidence.actions(self, history: [Action]) -> List<Action> {
@@ -645,7 +509,7 @@ test "a counted pool waits just if a lot disagrees, or its filled bins' gains do
 ) {
   var rng = random.new(seed)
   for _ in 0..50 {
-    var farm = PretendFarm { guesses: true }
+    var farm = OneCropFarm { guesses: true }
     (last_year, this_year) = farm.crowded_years(edit rng)
     for pool in harvest_of(3, this_year, last_year).pools.filter(pool => pool.harvest_kg > 0) {
       is_wrong = pool.lots.any(lot => lot.disagrees_with_loads)
@@ -671,7 +535,7 @@ test "where several fields fill a pool's bins, none is paid for what was measure
 ) {
   var rng = random.new(seed)
   for _ in 0..50 {
-    var farm = PretendFarm { guesses: true }
+    var farm = OneCropFarm { guesses: true }
     (last_year, this_year) = farm.crowded_years(edit rng)
     (found, history) = (harvest_of(3, this_year, last_year), last_year + this_year)
     paid = found.results.filter(finding => finding.waiting_for.is_empty())
@@ -692,7 +556,7 @@ test "true records give each field its yield, however large the farm and its bin
 ) {
   var rng = random.new(seed)
   for _ in 0..50 {
-    var farm = PretendFarm { guesses: false }
+    var farm = OneCropFarm { guesses: false }
     (last_year, this_year) = farm.crowded_years(edit rng)
     for finding in harvest_of(3, this_year, last_year).results {
       kg = finding.fields.sum(field => farm.produced[field.id - 1]) * scale
@@ -713,15 +577,6 @@ test "an unweighed load joins nothing in a lot of one field, even one that's joi
     measure(8, 10),
   ])
   expect found.results.map(finding => copy finding.joined_by) == [[1, 3]]
-}
-
-// A garbled season, with a second field in some of its loads and deliveries.
-fn season_with_shared_loads(edit rng: random.Rng) -> List<Action> {
-  garbled_season(edit rng).map(action => match action {
-    :load(bin, [field], kg) if rng.below(4) == 0 => Action.load(bin, [field, field % 3 + 1], kg)
-    :delivery([field], kg) if rng.below(4) == 0 => Action.delivery([field, field % 3 + 1], kg)
-    else => copy action
-  })
 }
 
 // Whether the lot that cites a load has several fields.
@@ -760,27 +615,12 @@ test "waiting or not, a result lists its shared records, and its unweighed loads
 
 // ## Grain that leaves a bin with no record
 
-// A step that's recorded, or grain that's taken with no record, to another bin or off the farm.
-type CarelessStep = recorded(Step) | forgotten(from: Bin, to: Bin?, kg: u8)
-
-// Returns how much was taken.
-fn PretendFarm.forget(edit self, from: Bin, to: Bin?, wanted: u8) -> Int {
-  kg = min(Int(wanted), @stocks[from])
-  @stocks[from] -= kg
-  if to is some(bin) { @stocks[bin] += kg }
-  kg
-}
-
-fn has_any_yield(found: Harvest) -> Bool {
-  found.results.any(finding => finding.yield is not none or finding.combined_yield is not none)
-}
-
 test "whatever is forgotten in harvest, no yield is given on a harvest that's over 5% too high" (
   before: List<Step>,
   in_harvest: List<CarelessStep>,
   afterward: List<Step>,
 ) {
-  var farm = PretendFarm { guesses: false }
+  var farm = OneCropFarm { guesses: false }
   last_year = farm.season(before)
   farm.produced = [0; 3]
   farm.act(:deliver(1, 1))
@@ -799,20 +639,6 @@ test "whatever is forgotten in harvest, no yield is given on a harvest that's ov
   }
 }
 
-// A step, and then a loss from one bin.
-data LossyStep { step: Step, bin: Bin, lost_kg: u8 }
-
-// Leaves out the steps that are loads, and returns how much was lost.
-fn PretendFarm.lose(edit self, steps: [LossyStep]) -> Int {
-  var lost_kg = 0
-  for lossy in steps {
-    if not lossy.step.is_load() { @act(lossy.step) }
-    lost_kg += @forget(lossy.bin, none, lossy.lost_kg)
-  }
-
-  lost_kg
-}
-
 test "a loss in harvest counts in full, however its grain was moved or measured before and after" (
   before: List<Step>,
   filling: List<Step>,
@@ -821,14 +647,14 @@ test "a loss in harvest counts in full, however its grain was moved or measured 
   afterward: List<Step>,
   in_winter: List<LossyStep>,
 ) {
-  var farm = PretendFarm { guesses: false }
+  var farm = OneCropFarm { guesses: false }
   last_year = farm.season(before)
   filled = farm.season(filling)
   for step in without_loads(moving) { farm.act(step) }
   farm.act(:deliver(1, 1))
   lost_kg = farm.lose(in_harvest)
 
-  until_last_load = filled + replace(edit farm.actions, [])
+  until_last_load = filled + farm.take_records()
   var since = farm.season(without_loads(afterward))
   _ = farm.lose(in_winter)
   since += farm.season([])
@@ -849,7 +675,7 @@ test "true records show nothing missing in harvest, whichever bins are still to 
   before_harvest: List<LossyStep>,
   steps: List<Step>,
 ) {
-  var farm = PretendFarm { guesses: false }
+  var farm = OneCropFarm { guesses: false }
   last_year = farm.season(before)
   _ = farm.lose(before_harvest)
   found_early = farm.season([])
@@ -881,29 +707,12 @@ fn own_loss_of(actions: [Action], opening_kg: Int) -> (Size, Size)? {
   (try Size.of((try own_kg) - closing_kg), start)
 }
 
-// Grain may vanish after any step. Once harvest has begun it may also turn up in another bin, and
-// transfers' weights are guesses.
-fn PretendFarm.careless_season(edit self, edit rng: random.Rng) -> List<Action> {
-  for step in busy_steps(edit rng) + without_loads(busy_steps(edit rng)) {
-    @act(step)
-    if step.is_load() { @guesses = true }
-    to: Bin? = if @guesses and rng.below(2) == 0 { rng.below(3) } else { none }
-    if rng.below(3) == 0 { _ = @forget(rng.below(3), to, u8(rng.below(256))) }
-  }
-
-  @season([])
-}
-
-fn has_load(actions: [Action]) -> Bool {
-  actions.any(action => action is :load(..) | :delivery(..))
-}
-
 test "a bin's loss of its own stock is missing, and otherwise counts as a feeding would" (
   seed: u64,
 ) {
   var rng = random.new(seed)
   for _ in 0..50 {
-    var farm = PretendFarm { guesses: false, stocks: [200, 200, 200] }
+    var farm = OneCropFarm { guesses: false, stocks: [200, 200, 200] }
     last_year = farm.season([])
     records = farm.careless_season(edit rng)
     found = harvest_of(3, records, last_year)
