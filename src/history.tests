@@ -47,3 +47,8 @@ pub fn harvest_of(field_count: Size, this_year: [Action], last_year: [Action] = 
 pub fn has_any_yield(found: Harvest) -> Bool {
   found.results.any(finding => finding.yield is not none or finding.combined_yield is not none)
 }
+
+// All but what's unexplained.
+pub fn other_totals(found: Harvest) -> List<Int> {
+  [found.harvest_kg, found.carryover_kg else 0, found.missing_kg, found.missing_in_harvest_kg]
+}
