@@ -6,14 +6,14 @@ import server/http
 import server/verbs { Verbs }
 import ./access { Member }
 import ./bins { Bin }
-import ./books { Event }
 import ./crop_year { CropYear }
-import ./entries { Division, Fact, Kind }
+import ./entries { Kind }
 import ./fields { Field }
 import ./grain { Crop, Percent }
 import ./harvest { Harvest }
 import ./records { Record, Stored }
 import ./sheet
+import ./timeline { Timeline }
 import ./yields { InsuredField }
 
 pub fn add_routes(edit router: http.Router<Text>) {
@@ -56,13 +56,13 @@ fn read_farm(member: Member, year: CropYear) -> (List<Field>, List<Bin>, List<St
 }
 
 fn report(year: CropYear, insured: [Field], farm_bins: [Bin], history: [Stored]) -> Report {
-  timeline = timeline_of(history)
+  timeline = Timeline.of(history)
   var crops = List<CropReport>(), cited = Set<Int>()
   for crop in Crop.all {
     crop_fields = insured.filter(field => field.crop == crop).map(field => as_insured(field))
     if crop_fields.is_empty() { continue }
 
-    found = harvest.reconstruct(crop_fields, timeline.flat_map(step => step.events(crop)), year)
+    found = harvest.reconstruct(crop_fields, timeline.events(crop), year)
     for pool in found.pools {
       for span in pool.spans {
         cited.extend(span.earlier_records)
@@ -93,56 +93,4 @@ fn as_insured(field: Field) -> InsuredField {
     acres: field.acres,
     insured_kg_per_acre: field.insured_kg_per_acre,
   }
-}
-
-// A record that counts, the year whose books it belongs in, and when it enters them.
-data Step { record: Int, year: Int, at: Moment, fact: Fact, division: LiveDivision? }
-
-data LiveDivision { id: Int, entry: Division }
-
-// They're listed by the record that each divides.
-fn live_divisions(history: [Stored]) -> Map<Int, LiveDivision> {
-  var divisions = Map<Int, LiveDivision>()
-  for stored in history {
-    if stored.voided_at is none and stored.entry.value is :division(entry) {
-      divisions[entry.record] = LiveDivision { id: stored.id, entry }
-    }
-  }
-
-  divisions
-}
-
-// Records count in the order that they happened, whatever order they were entered in.
-fn timeline_of(history: [Stored]) -> List<Step> {
-  var steps = List<Step>(), divisions = live_divisions(history)
-  for stored in history {
-    if stored.voided_at is not none { continue }
-    :fact(fact) = stored.entry.value.meaning() else continue
-
-    // A carryover is the last measurement of the year before, and so what its own year opens with.
-    year = if fact.kind == :carryover { stored.year - 1 } else { stored.year }
-
-    // A crop failure in spring has to come after all of the year before.
-    var at = fact.at
-    if fact.kind == :crop_failure { at = max(at, crop_year.start_of(year)) }
-    division = divisions.swap_remove(stored.id)
-    steps.push(Step { record: stored.id, year, at, fact, division })
-  }
-
-  steps.sort_by(step => (step.at, Int(step.fact.kind), step.fact.at, step.record))
-  steps
-}
-
-// A divided record is an event for each of its fields.
-fn Step.events(self, crop: Crop) -> List<Event> {
-  if @fact.crop != crop {
-    // A bin holds one crop at a time, so measuring one there finds none of any other.
-    :stocktake(bin, _) = @fact.action else return []
-    return [Event { record: @record, year: @year, action: :stocktake(bin, 0) }]
-  }
-
-  division = @division else return [Event { record: @record, year: @year, action: @fact.action }]
-  division.entry.actions(@fact.action).map(action => {
-    Event { record: @record, year: @year, action, division: division.id }
-  })
 }

@@ -58,9 +58,9 @@ fn expect_true_ranges(finding: Finding, truth: Truth) {
 // What a reviewer would work out that a bin opened with, from only the records in the report.
 fn Report.opening_kg(self, crop: Crop, bin: Int) -> Int {
   var kg = 0
-  for step in timeline_of(@records.map(record => copy record.stored.value)) {
-    if step.year >= @year { break }
-    match (step.events(crop).first() else continue).action {
+  for event in Timeline.of(@records.map(record => copy record.stored.value)).events(crop) {
+    if event.year >= @year { break }
+    match event.action {
       :stocktake(measured, found) if measured == bin => kg = found
       :transfer(_, to, some(moved)) if to == bin => kg += moved
       :transfer(from, _, some(taken)) | :removal(from, _, taken) if from == bin => kg -= taken
