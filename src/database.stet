@@ -104,7 +104,7 @@ pub Migrations is db.Schema {
         """,
     ),
 
-    // A record is entered and voided only by someone on its farm, in the role that knows about it.
+    // These two rules are no longer in force. They're replaced below, by names that end in _2.
     db_rules.on_insert(
       "record_is_entered_by_its_role",
       "record",
@@ -124,8 +124,9 @@ pub Migrations is db.Schema {
         """,
     ),
 
-    // A live record's fields exist, with its farm, crop and year, or its report would panic. As one
-    // `always` rule, this would read all of a farm's records whenever a field was added.
+    // A live record's fields have to exist, with its farm, crop and year, or its report would
+    // panic. That takes four rules, since one `always` rule would read all of a farm's records
+    // whenever a field was added. This one makes `field_ids` list all that the entry names.
     db_rules.always(
       "record_lists_its_fields",
       "record",
@@ -134,6 +135,8 @@ pub Migrations is db.Schema {
         @> coalesce(entry->'fields', entry->'from'->'fields', entry->'field', '[]')
         """,
     ),
+
+    // This is no longer in force. Its _2 below is the second of the four.
     db_rules.on_insert(
       "record_names_its_crops_fields",
       "record",
@@ -144,6 +147,8 @@ pub Migrations is db.Schema {
             and year = new.year and crop = new.entry->>'crop')
         """,
     ),
+
+    // These are the other two, which keep a field as its records found it.
     db_rules.on_update(
       "field_keeps_its_crop_and_year",
       "field",
@@ -159,7 +164,7 @@ pub Migrations is db.Schema {
         """,
     ),
 
-    // An import may add a record that's already void.
+    // This is no longer in force either, and is replaced by its _2.
     db_rules.on_insert(
       "record_arrives_voided_by_its_role",
       "record",
@@ -171,8 +176,9 @@ pub Migrations is db.Schema {
         """,
     ),
 
-    // Divisions are adjusters' records too, and have their record's crop. Each of these four rules
-    // is in place before the one that it replaces is dropped.
+    // The next four rules are in force. They differ from those that they replace by allowing for
+    // divisions. A record is entered and voided only by someone on its farm, in the role that knows
+    // about it.
     db_rules.on_insert(
       "record_is_entered_by_its_role_2",
       "record",
@@ -191,6 +197,8 @@ pub Migrations is db.Schema {
           then 'adjuster' else 'farmer' end
         """,
     ),
+
+    // An import may add a record that's already void.
     db_rules.on_insert(
       "record_arrives_voided_by_its_role_2",
       "record",
@@ -201,6 +209,8 @@ pub Migrations is db.Schema {
           then 'adjuster' else 'farmer' end
         """,
     ),
+
+    // A new record's fields have its farm, year and crop. A division has its record's crop.
     db_rules.on_insert(
       "record_names_its_crops_fields_2",
       "record",
@@ -236,6 +246,8 @@ pub Migrations is db.Schema {
           where entry->>'kind' = 'division' and voided_at is null
         """,
     ),
+
+    // Each of these is dropped only once its _2 is in place.
     db_rules.drop("record_is_entered_by_its_role"),
     db_rules.drop("record_is_voided_by_its_role"),
     db_rules.drop("record_arrives_voided_by_its_role"),

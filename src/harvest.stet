@@ -1,7 +1,7 @@
 // Reconstructs one crop's harvest for one year, with the evidence behind it.
 import json { Json }
 import ./books { Books, Event, true_books_have_true_spans, events_name }
-import ./links { Links }
+import ./joins { Joins }
 import ./lots { Lot, lots_name }
 import ./pools { Pool, Wait, checks_loads, has_no_other_wait, pools_name }
 import ./ranges
@@ -187,14 +187,14 @@ pub fn reconstruct(fields: [InsuredField], events: [Event], year: Int) -> Harves
   }
 
   bounds = ranges.by_field(settled, books.deliveries)
-  links = Links.of(settled, books.deliveries, events)
+  joins = Joins.of(settled, books.deliveries, events)
   Harvest {
     harvest_kg,
     carryover_kg: books.carryover_kg,
     unexplained_kg,
     missing_kg: settled.sum(pool => pool.missing_kg),
     missing_in_harvest_kg,
-    results: groups.map(group => group.finding(is_explained, bounds, links)),
+    results: groups.map(group => group.finding(is_explained, bounds, joins)),
     pools: List.filled_by(settled.size, at => evidence_of(at, settled[at])),
   }
 }

@@ -2,7 +2,7 @@
 import graph { UnionFind }
 import json { Json }
 import ./grain { is_rounded }
-import ./links { Links }
+import ./joins { Joins }
 import ./pools { Wait }
 import ./ranges { Bounds }
 
@@ -19,8 +19,13 @@ pub data InsuredField is Json {
   insured_kg_per_acre: InsuredLevel,
 }
 
-// It's rounded as for a yield.
-pub fn InsuredField.insured_kg(self) -> Int { yield_of([copy self], 0).insured_kg }
+// This is exact, since it's hundredths of an acre times tenths of a kilogram.
+fn InsuredField.insured_grams(self) -> Int { @acres.units * @insured_kg_per_acre.units }
+
+pub fn InsuredField.insured_kg(self) -> Int { nearest_kg(@insured_grams()) }
+
+// A half is rounded up.
+fn nearest_kg(grams: Int) -> Int { (grams + 500) / 1000 }
 
 // Grain that belongs to `fields` jointly. Its evidence is either a pool or a single record.
 pub data Portion { fields: List<Int>, source: Source, waits: List<Wait> = [] }
@@ -224,13 +229,12 @@ pub spec fn Yield.is_of(self, fields: [InsuredField], kg: Int) -> Bool {
 fn yield_of(fields: [InsuredField], kg: Int) -> Yield {
   claim result.is_of(fields, kg)
 
-  // These are in hundredths of an acre, and thousandths of a kilogram.
-  area = fields.sum(field => field.acres.units)
-  insured = fields.sum(field => field.acres.units * field.insured_kg_per_acre.units)
-  insured_kg = (insured + 500) / 1000
+  area = fields.sum(field => field.acres.units)  // in hundredths of an acre
+  insured_grams = fields.sum(field => field.insured_grams())
+  insured_kg = nearest_kg(insured_grams)
   Yield {
     kg_per_acre: KgPerAcre.from_ratio(kg * 100, area, :half_up) else panic("a group has acres"),
-    insured_kg_per_acre: KgPerAcre.from_ratio(insured, area * 10, :half_up)
+    insured_kg_per_acre: KgPerAcre.from_ratio(insured_grams, area * 10, :half_up)
       else panic("a group has acres"),
     insured_kg,
     shortfall_kg: max(insured_kg - kg, 0),
@@ -301,7 +305,7 @@ pub spec fn Finding.has_right_ranges(self) -> Bool {
 
 // `is_explained` says whether the crop's grain is accounted for well enough to give any yield.
 // `bounds` are by field, and a field with none grew nothing.
-pub fn Group.finding(self, is_explained: Bool, bounds: Map<Int, Bounds>, links: Links) -> Finding {
+pub fn Group.finding(self, is_explained: Bool, bounds: Map<Int, Bounds>, joins: Joins) -> Finding {
   spec is_settled = is_explained and @waits.is_empty()
   claim result.harvest_kg == @kg and result.fields == @fields
   claim (result.yield is not none) == (is_settled and @fields.size == 1)
@@ -330,8 +334,8 @@ pub fn Group.finding(self, is_explained: Bool, bounds: Map<Int, Bounds>, links: 
     ranges,
     least_shortfall_kg: measured.map(given => max(given.shortfall_kg, least_of_fields_kg)),
     waiting_for,
-    joined_by: links.joined_by(ids),
-    divided_by: links.divided_by(ids),
+    joined_by: joins.joined_by(ids),
+    divided_by: joins.divided_by(ids),
     sources: @sources,
   }
 }

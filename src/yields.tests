@@ -10,7 +10,7 @@ fn findings(
   bounds: Map<Int, Bounds> = Map(),
 ) -> List<Finding> {
   gather(fields, portions)
-    .map(group => group.finding(is_explained: true, bounds, Links.of([], [], [])))
+    .map(group => group.finding(is_explained: true, bounds, Joins.of([], [], [])))
 }
 
 test "a field's yield is set against its insured level" {

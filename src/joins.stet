@@ -4,17 +4,17 @@ import ./pools { Pool }
 
 // Records are kept by field. One that joins fields is under just its first, since they're all in
 // the same result.
-pub type Links { joining: Map<Int, List<Int>> = Map(), dividing: Map<Int, List<Int>> = Map() }
+pub type Joins { joining: Map<Int, List<Int>> = Map(), dividing: Map<Int, List<Int>> = Map() }
 
-pub fn Links.of(settled: [Pool], deliveries: [Delivery], events: [Event]) -> Links {
-  var links = Links {}
+pub fn Joins.of(settled: [Pool], deliveries: [Delivery], events: [Event]) -> Joins {
+  var joins = Joins {}
   for pool in settled {
     for lot in pool.lots {
       // A load with no weight puts all of its lot's fields in one share.
       is_mixed = lot.shares.any(share => share.fields.size > 1)
       for load in lot.loads {
         if load.fields.size > 1 or (is_mixed and load.kg is none) {
-          links.joining.get_or_insert(load.fields[0], []).push(load.record)
+          joins.joining.get_or_insert(load.fields[0], []).push(load.record)
         }
       }
     }
@@ -22,23 +22,23 @@ pub fn Links.of(settled: [Pool], deliveries: [Delivery], events: [Event]) -> Lin
 
   for delivery in deliveries {
     if delivery.fields.size > 1 {
-      links.joining.get_or_insert(delivery.fields[0], []).push(delivery.record)
+      joins.joining.get_or_insert(delivery.fields[0], []).push(delivery.record)
     }
   }
 
   for event in events {
     if event.division is some(division)
         and event.action is :load(_, [field], _) | :delivery([field], _) {
-      links.dividing.get_or_insert(field, []).push(division)
+      joins.dividing.get_or_insert(field, []).push(division)
     }
   }
 
-  links
+  joins
 }
 
 // `fields` are all of one result's.
-pub fn Links.joined_by(self, fields: [Int]) -> List<Int> { records_of(fields, @joining) }
-pub fn Links.divided_by(self, fields: [Int]) -> List<Int> { records_of(fields, @dividing) }
+pub fn Joins.joined_by(self, fields: [Int]) -> List<Int> { records_of(fields, @joining) }
+pub fn Joins.divided_by(self, fields: [Int]) -> List<Int> { records_of(fields, @dividing) }
 
 fn records_of(fields: [Int], by_field: Map<Int, List<Int>>) -> List<Int> {
   var records = List<Int>()
