@@ -65,6 +65,8 @@ pub type FilledBins {
   claim every at, part in @filled { is_true_gain(@gains[at], part) }
 
 pub fn FilledBins.of(parts: [List<Span>]) -> FilledBins {
+  claim identical(result.all_parts, parts)
+
   filled = parts.filter(part => has_loads(part))
   gains = filled.map(part => uncounted_gain_kg(part))
   prove every at, part in filled { is_true_gain(gains[at], part) } by {
@@ -74,7 +76,11 @@ pub fn FilledBins.of(parts: [List<Span>]) -> FilledBins {
   FilledBins { all_parts: parts, filled, gains }
 }
 
-pub fn FilledBins.is_empty(self) -> Bool { @filled.is_empty() }
+pub fn FilledBins.is_empty(self) -> Bool {
+  claim result == not @all_parts.any(part => has_loads(part))
+
+  @filled.is_empty()
+}
 
 // If one of them gained nothing, the transfers' weights can't be right.
 fn FilledBins.have_all_gained(self) -> Bool { @gains.all(gain => gain > 0) }

@@ -199,11 +199,13 @@ fn settle(parts: [List<Span>]) -> Pool {
     spans.all(span => span.is_settled())
   }
 
+  prove has_loads(spans) == parts.any(part => has_loads(part))
   var waits = records_lacking(spans)
   harvest_kg = if waits.is_empty() { new_grain_kg(spans) } else { 0 }
   filled = FilledBins.of(parts)
   lots = filled.lots(harvest_kg) else [Lot.of(harvest_kg, spans, has_harvest: harvest_kg > 0)]
   prove follow_loads(lots, parts)
+  prove has_loads(spans) or (harvest_kg == 0 and lots.is_empty() and filled.is_empty())
   if waits.is_empty() and needs_correction(harvest_kg, lots, filled) { waits.push(:correction) }
 
   Discrepancy { unexplained_kg, missing_kg } = Discrepancy.of(spans, harvest_kg)

@@ -20,11 +20,11 @@ pub fn KeyedRequest.of(request: Request, body: Body) -> KeyedRequest {
 
 fn hash(bytes: [u8]) -> List<u8> { copy sha256.sha256(bytes)[..] }
 
-data KeptKey is Row { request_hash: List<u8>, record_id: Int }
+data Use is Row { request_hash: List<u8>, record_id: Int }
 
-fn KeyedRequest.find_key(self, member: Member, edit tx: Tx) -> KeptKey? {
+fn KeyedRequest.find_key(self, member: Member, edit tx: Tx) -> Use? {
   key_hash = try @key_hash
-  tx.one<KeptKey>(
+  tx.one<Use>(
     "select request_hash, record_id from {member.record_keys()} where key_hash = {key_hash}"
   )
 }
