@@ -61,11 +61,12 @@ pub type FilledBins {
   gains: List<Int>,
 }
   claim identical(@filled, @all_parts.filter(part => has_loads(part)))
-  claim identical(@gains, @filled.map(part => uncounted_gain_kg(part)))
+  claim @gains.size == @filled.size
   claim every at, part in @filled { is_true_gain(@gains[at], part) }
 
 pub fn FilledBins.of(parts: [List<Span>]) -> FilledBins {
   claim identical(result.all_parts, parts)
+  claim result.has_own_gains()
 
   filled = parts.filter(part => has_loads(part))
   gains = filled.map(part => uncounted_gain_kg(part))
@@ -120,7 +121,7 @@ pub fn FilledBins.lots(self, harvest_kg: Size) -> List<Lot>? {
 // Whether the gains don't fit the harvest, where that would share one bin's error among the fields
 // of all.
 pub fn FilledBins.disagree_with(self, harvest_kg: Size) -> Bool {
-  claim result == contradict_harvest(@all_parts, harvest_kg)
+  claim if @has_own_gains() { result == contradict_harvest(@all_parts, harvest_kg) }
 
   // True records never do.
   spec are_true = @all_parts.all(part => is_true_with_known_ends(part))
@@ -129,6 +130,14 @@ pub fn FilledBins.disagree_with(self, harvest_kg: Size) -> Bool {
 
   prove every part in @all_parts { has_loads(part) or part.sum(span => span.loaded_kg()) == 0 }
   prove @filled.sum(part => part.sum(span => span.loaded_kg())) == loaded_kg
+  prove if are_true { @filled.all(part => is_true_with_known_ends(part)) }
+  prove if are_true {
+    every at, part in @filled {
+      @gains[at] == part.sum(span => span.loaded_kg()) and @gains[at] > 0
+    }
+  }
+
+  prove if are_true { @gains.sum() == loaded_kg }
 
   if @filled.size < 2 or not has_several_fields(@all_parts) { return false }
   not @have_all_gained() or gain_tolerance.is_exceeded(@gains.sum(), expected_kg: harvest_kg)

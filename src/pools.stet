@@ -221,6 +221,9 @@ fn records_lacking(spans: [Span]) -> List<Wait> {
   }
 
   claim if spans.all(span => span.is_settled()) { result.is_empty() }
+  claim if has_loads(spans) and spans.any(span => span.basis is :unconfirmed | :unknown) {
+    result.has(:carryover)
+  }
 
   var waits = List<Wait>()
   if not has_loads(spans) { return waits }

@@ -62,3 +62,9 @@ spec fn is_true_with_known_ends(part: [Span]) -> Bool {
 spec fn is_true_gain(kg: Int, part: [Span]) -> Bool {
   if is_true_with_known_ends(part) { kg == part.sum(span => span.loaded_kg()) and kg > 0 }
 }
+
+// This isn't a claim of the type, or every proof that used one would assume that the sums don't
+// overflow.
+pub spec fn FilledBins.has_own_gains(self) -> Bool {
+  identical(@gains, @filled.map(part => uncounted_gain_kg(part)))
+}
