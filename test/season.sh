@@ -1,24 +1,31 @@
 #!/bin/sh
-# Runs README.md's example, as it's written, against the built server, and then restarts the server.
+# Runs README.md's season as it's written, and checks its sheets and reports. Then restarts the server.
 set -e
-export ADMIN_TOKEN=a-token-only-for-this-test
+project=$(cd "$(dirname "$0")/.." && pwd)
+mkdir tmp
+ln -s "$PROGRAM" tmp/main
+ln -s "$project/kit" kit
 
-start() {
-  "$PROGRAM" 2>>server.log &
-  server=$!
-  curl -fsS --retry 60 --retry-connrefused --retry-delay 1 "$URL/healthz" >/dev/null 2>&1
-}
+# Each fenced block becomes a file, such as 1.sh or 1.csv. The sheet's lines end in CR LF.
+awk '
+  /^```/ { kind = substr($0, 4); file = kind ? ++count[kind] "." kind : ""; next }
+  file { printf "%s%s\n", $0, (kind == "csv" ? "\r" : "") > file }
+' "$project/README.md"
+[ ! -e 6.sh ]
 
 trap 'kill $server; wait' EXIT
-start
-sed -n '/^```sh$/,/^```$/p' "$(dirname "$0")/../README.md" | grep -v '^```' >example.sh
-. ./example.sh >replies.txt
-grep '^{"year"' replies.txt >reports.jsonl
+. ./1.sh >/dev/null
+. ./2.sh >/dev/null
+for stage in 1 2 3; do
+  . ./$((stage + 2)).sh >printed.txt
+  tail -n 3 printed.txt | cmp - $stage.csv
+  get "$reviewer" /farms/1/harvests/2026 >report$stage.json
+done
 
 python3 - <<'CHECK'
 import json
 
-(wheat,), (joined,), (divided,) = (json.loads(line)["crops"] for line in open("reports.jsonl"))
+(wheat,), (joined,), (divided,) = (json.load(open(f"report{stage}.json"))["crops"] for stage in (1, 2, 3))
 assert (wheat["harvest_kg"], wheat["carryover_kg"]) == (102145, 20000), wheat
 found = [(result["harvest_kg"], result["yield"]["shortfall_kg"]) for result in wheat["results"]]
 assert found == [(76609, 0), (25536, 28464)], found
@@ -33,11 +40,8 @@ found = [result["harvest_kg"] for result in divided["results"] if result["yield"
 assert found == [73772, 28373], found
 CHECK
 
-sed -n '/^```csv$/,/^```$/p' "$(dirname "$0")/../README.md" |
-  awk '!/^```/ { printf "%s\r\n", $0 }' | cmp - fields.csv
-
+# DATABASE_URL is set here, so the server comes back on the same database.
 kill $server
 wait $server || true
-start
-tail -n 1 reports.jsonl | tr -d '\n' >report.json
-curl -fsS "$URL/farms/1/harvests/2026" -H "Authorization: Bearer $reviewer" | cmp - report.json
+. ./1.sh >/dev/null
+get "$reviewer" /farms/1/harvests/2026 | cmp - report3.json
