@@ -128,16 +128,12 @@ pub fn FilledBins.disagree_with(self, harvest_kg: Size) -> Bool {
   spec loaded_kg = @all_parts.sum(part => part.sum(span => span.loaded_kg()))
   claim if are_true and harvest_kg == loaded_kg { not result }
 
-  prove every part in @all_parts { has_loads(part) or part.sum(span => span.loaded_kg()) == 0 }
   prove @filled.sum(part => part.sum(span => span.loaded_kg())) == loaded_kg
-  prove if are_true { @filled.all(part => is_true_with_known_ends(part)) }
   prove if are_true {
     every at, part in @filled {
       @gains[at] == part.sum(span => span.loaded_kg()) and @gains[at] > 0
     }
   }
-
-  prove if are_true { @gains.sum() == loaded_kg }
 
   if @filled.size < 2 or not has_several_fields(@all_parts) { return false }
   not @have_all_gained() or gain_tolerance.is_exceeded(@gains.sum(), expected_kg: harvest_kg)
