@@ -136,7 +136,7 @@ pub Migrations is db.Schema {
         """,
     ),
 
-    // This is no longer in force. Its _2 below is the second of the four.
+    // This is no longer in force. The rule below whose name adds _2 is the second of the four.
     db_rules.on_insert(
       "record_names_its_crops_fields",
       "record",
@@ -164,7 +164,7 @@ pub Migrations is db.Schema {
         """,
     ),
 
-    // This is no longer in force either, and is replaced by its _2.
+    // This is no longer in force either, and is replaced in the same way.
     db_rules.on_insert(
       "record_arrives_voided_by_its_role",
       "record",
@@ -247,7 +247,7 @@ pub Migrations is db.Schema {
         """,
     ),
 
-    // Each of these is dropped only once its _2 is in place.
+    // Each of these is dropped only once its replacement is in place.
     db_rules.drop("record_is_entered_by_its_role"),
     db_rules.drop("record_is_voided_by_its_role"),
     db_rules.drop("record_arrives_voided_by_its_role"),

@@ -1,5 +1,5 @@
 // When the pretend farm's pools wait for a correction. The models here work from a report's
-// evidence, and share no code with the program.
+// evidence, and have to stay apart from the code that they check.
 import random
 import /src/books { Action }
 import /src/harvest { PoolEvidence, SpanEvidence }

@@ -20,7 +20,8 @@ pub spec fn pools_name(pools: [Pool], a: Int, b: Int) -> Bool {
   pools.any(pool => lots_name(pool.lots, a, b))
 }
 
-// Whether a pool waits if it has such a lot, and marks those lots unless it has no harvest yet.
+// Whether a pool waits if one of its lots is too far from its loads, and marks those lots unless it
+// has no harvest yet.
 pub spec fn checks_loads(lots: [Lot], waits: [Wait], harvest_kg: Int) -> Bool {
   every lot in lots {
     lot.disagrees_with_loads == (harvest_kg > 0 and lot.is_contradicted())

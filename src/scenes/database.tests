@@ -22,20 +22,15 @@ fn add_saved_farms() -> TestFarm {
   (field, bin) = (farm.add_field("Home"), farm.add_bin("East"))
   _ = [farm.add_field("Home", 2025), farm.add_field("Far", crop: "oats"), other.add_field("Home")]
   expect farm.enter(load(cut_day, [field], bin, 5)).int_at("id") == 1
-  expect farm.void(farm.adjuster, farm.enter(measurement("2026-10-01", bin, "1")).int_at("id"))
-      .status()
-    == 204
+  visit = farm.enter(measurement("2026-10-01", bin, "1")).int_at("id")
+  expect farm.void(farm.adjuster, visit).status() == 204
   farm
 }
 
 // Saves a bare entry of wheat in bin 1. `members` is the part of it that names its fields.
 fn insertion(kind: Kind, author: Int, field_ids: [Int] = [], members: Str = "") -> sql.Statement {
-  insertion_as_sent(
-    NewRecord { kind, body: "\{\"crop\":\"wheat\"{members}}" },
-    author,
-    [1],
-    field_ids,
-  )
+  bare = NewRecord { kind, body: "\{\"crop\":\"wheat\"{members}}" }
+  insertion_as_sent(bare, author, bin_ids: [1], field_ids: field_ids)
 }
 
 fn voiding(record: Int, by: Int) -> sql.Statement {

@@ -19,7 +19,7 @@ test "a retry doesn't enter a load twice, even if a reply is lost" {
   with_server(() => {
     farm = add_farm()
     (field, bin) = (farm.add_field("Home"), farm.add_bin("East"))
-    keyed = TestFarm { ..copy farm, farmer: farm.farmer.with_header("idempotency-key", "k") }
+    keyed = farm.with_key("k")
     _ = simulate(only: [:lost_reply], () => keyed.enter(load(cut_day, [field], bin, 5)))
     expect keyed.enter(load(cut_day, [field], bin, 5)).status() == 201
     expect farm.farmer.get("{farm.path}/records").int_at("items.size") == 1
