@@ -1,9 +1,11 @@
 #!/usr/bin/env python3
-"""Asks the built server for the reports and sheets of farms that are at all of their quotas."""
+"""Asks the built server for the report and sheet of a farm that's at all of its quotas.
+
+The scripts for other such farms import their helpers from here.
+"""
 import csv, datetime, io, json, os, shutil, subprocess, sys, time, urllib.error, urllib.request
 
 BINS, FIELDS, RECORDS = 1000, 10_000, 50_000
-CROPS = "barley canola corn durum flax lentils mustard oats peas rye soybeans wheat".split()
 TOKEN = "a-token-only-for-this-test"
 HEAVIEST = {"kg": 500_000_000, "moisture_percent": 0}
 FULLEST = {
@@ -42,14 +44,6 @@ def widest_loads(n, bins, fields):
         return {"kind": "transfer", "crop": "wheat", **ends}
     sources = [fields[(n + step * (1 + n // FIELDS)) % FIELDS] for step in range(50)]
     return {"kind": "load", "crop": "wheat", "fields": sources, "bin": bins[n % BINS], "weight": HEAVIEST}
-
-
-def most_spans(n, bins, fields):
-    """Every crop takes turns in every bin, and each load is measured."""
-    crop, bin = CROPS[n // 2 % FIELDS % 12], bins[n // 2 % BINS]
-    if n % 2:
-        return {"kind": "measurement", "crop": crop, "bin": bin, "grain": FULLEST}
-    return {"kind": "load", "crop": crop, "fields": [fields[n // 2 % FIELDS]], "bin": bin}
 
 
 def add_member(farm, role):
@@ -153,11 +147,10 @@ def with_server(scene):
         server.wait()
 
 
-def try_farms():
+def try_widest_farm():
     farm, adjuster, report = try_farm(widest_loads, ["wheat"])
     assert divide(farm, adjuster, report["records"][0])["code"] == "over_quota"
-    try_farm(most_spans, CROPS)
 
 
 if __name__ == "__main__":
-    with_server(try_farms)
+    with_server(try_widest_farm)
